@@ -1,0 +1,42 @@
+import test_tabs { css, open_tab }
+import server/scenarios { TestClient, anonymous, kill, start }
+import ./account { join_by_form, joined }
+import ./board
+import ./main { play }
+
+// Returns the question's id.
+pub fn ask_about(asker: TestClient, title: Title) -> Text {
+  asker.send(Server.questions.ask(Wording { title }))
+}
+
+test "a newcomer asks a question, and signing out clears every tab" with scenarios, test_tabs {
+  play(() => {
+    tab = open_tab("/")
+    join_by_form(tab, "ann")
+    tab.click("Ask a question")
+    tab.type("Question", " ")
+    tab.click("Post question")
+    expect tab.is_visible("Ask your question in up to 150 characters.")
+    tab.type("Question", "Where's the key?")
+    tab.click("Post question")
+    expect tab.is_visible("Where's the key?")
+
+    other_tab = open_tab("/")
+    other_tab.click("Account menu")
+    other_tab.click("Sign out")
+    expect tab.is_visible("Sign in") and not tab.is_visible("Where's the key?")
+  })
+}
+
+test "a question is saved once, even if it's sent again after a crash" with scenarios {
+  play(() => {
+    ann = joined("ann")
+    same_call = ann.with_header("idempotency-key", "k1")
+    id = ask_about(same_call, "Where's the key?")
+    kill()
+    start([])
+    expect ask_about(same_call, "Where's the key?") == id
+    expect ann.send(Server.board.list()).size == 1
+    expect anonymous().send(Server.board.list()) fails e and e.kind is :signed_out
+  })
+}

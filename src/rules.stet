@@ -1,0 +1,26 @@
+// The rules that run after every change, whichever mutation or sign-up made it. If one is broken,
+// nothing is saved. Each `proved require` also has `stet prove` show that no mutation breaks it.
+part of state
+
+pub State is saved_state.Stored {
+  keeps_members = true
+  keeps_jobs = true
+  staff_role = Role.staff.rank()  // The lowest rank for an export that takes `Staff`.
+
+  fn rules(before: State, after: State, edit tx: saved_state.Tx) {
+    // A new table won't compile until it's listed here.
+    State { names, questions } = after
+
+    only_own_name = names.all_changes(before.names, (member_id, _, _) => member_id == tx.user_id)
+    tx.guard_rule(
+      "only staff can set someone else's name",
+      only_own_name or tx.role >= Role.staff.rank(),
+    )
+
+    askers_are_real = tx.keeps_rule(
+      "nobody asks in someone else's name",
+      questions.all_new_values(before.questions, it => it.asker_id, id => id == tx.user_id),
+    )
+    proved require askers_are_real
+  }
+}
