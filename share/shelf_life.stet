@@ -1,0 +1,45 @@
+// How long an answer counts as fresh. A month is 30 days, so that doubling is exact.
+
+pub table Lifespan | days: Int | label: Str | short_label: Str {
+  one_month        | 30        | "1 month"  | "1 mo"
+  two_months       | 60        | "2 months" | "2 mo"
+  four_months      | 120       | "4 months" | "4 mo"
+  eight_months     | 240       | "8 months" | "8 mo"
+  one_year         | 365       | "1 year"   | "1 yr"
+}
+
+pub table Lifespan.doubled(self) -> Lifespan {
+  :one_month                 => :two_months
+  :two_months                => :four_months
+  :four_months               => :eight_months
+  :eight_months or :one_year => :one_year
+}
+
+claim every lifespan: Lifespan { lifespan.doubled().days == min(2 * lifespan.days, 365) }
+
+// An answer's latest lifespan, which began when it was accepted or last confirmed. Freshness is
+// worked out from this whenever it's needed, so no job has to run for an answer to go stale.
+pub data ShelfLife { since: Moment, lifespan: Lifespan }
+
+pub fn ShelfLife.starting(now: Moment) -> ShelfLife {
+  claim result.since == now and result.lifespan.days == 30
+
+  ShelfLife { since: now, lifespan: :one_month }
+}
+
+pub fn ShelfLife.confirmed(self, now: Moment) -> ShelfLife {
+  claim result.since == now and result.lifespan.days == min(2 * @lifespan.days, 365)
+
+  ShelfLife { since: now, lifespan: @lifespan.doubled() }
+}
+
+pub fn ShelfLife.ends_at(self) -> Moment { @since + 24h * @lifespan.days }
+
+pub fn ShelfLife.is_fresh(self, now: Moment) -> Bool {
+  claim result == (now.micros() < @since.micros() + @lifespan.days * 86_400_000_000)
+
+  // Nobody is told to trust an answer that has gone unchecked for a year.
+  claim if now - @since >= 24h * 365 { not result }
+
+  now - @since < 24h * @lifespan.days
+}

@@ -1,0 +1,21 @@
+fn on_day(number: Int) -> Moment { Moment.epoch() + 24h * number }
+
+test "confirmations double a lifespan until it's a year" {
+  var life = ShelfLife.starting(on_day(0)), days = List<Int>()
+  for _ in 0..7 {
+    days.push(life.lifespan.days)
+    life = life.confirmed(life.ends_at())
+  }
+
+  expect days == [30, 60, 120, 240, 365, 365, 365]
+}
+
+test "an answer is stale from the very moment that its lifespan ends" (lifespan: Lifespan) {
+  life = ShelfLife { since: on_day(10), lifespan }
+  expect life.is_fresh(life.since) and life.is_fresh(life.ends_at() - 1us)
+  expect not life.is_fresh(life.ends_at()) and not life.is_fresh(on_day(3_000_000))
+}
+
+test "a late confirmation counts from when it's made" {
+  expect ShelfLife.starting(on_day(0)).confirmed(on_day(500)).ends_at() == on_day(560)
+}
