@@ -13,6 +13,7 @@
 h1 { font-size: 2rem; overflow-wrap: anywhere }
 h2 { font-size: 1.3rem }
 
+.short-form { max-width: 28rem }
 .sign-in { width: 100%; max-width: 24rem; margin-inline: auto }
 .signed-out { visibility: hidden }
 .sign-in-again { width: 26rem; border: 0; background: none; box-shadow: none }

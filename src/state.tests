@@ -16,17 +16,17 @@ fn asked() -> State {
 
 // Returns the name of the first rule that the edit breaks, or "allowed". Mo is the moderator.
 fn verdict(before: State, user_id: Str, day: Int = 0, make_edit: fn(edit State)) -> Text {
-  role: Role = if user_id == "mo" { :staff } else { :member }
+  role: Role = if user_id == "mo" { :moderator } else { :member }
   var after = copy before, tx = saved_state.fake_tx(user_id, on_day(day), role.rank())
   make_edit(edit after)
   saved_state.run_rules(before, after, edit tx)
   if tx.broken_rule is some(rule) { "{rule.text()}" } else { "allowed" }
 }
 
-test "only staff can set someone else's name" {
+test "only moderators can set someone else's name" {
   expect verdict(asked(), each("ann", "mo"), db => db.names.put("ann", "Ann")) == "allowed"
   expect verdict(asked(), "bo", db => db.names.put("ann", "Ann"))
-    == "only staff can set someone else's name"
+    == "only moderators can set someone else's name"
 }
 
 test "nobody asks in someone else's name" {

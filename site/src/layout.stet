@@ -24,6 +24,7 @@ pub view VisitorLayout(children: view()) in Layout { <main class="flow narrow">c
 // Goes around the screens that need an account.
 pub view Shell(children: view()) in Layout {
   live name = await Server.account.my_name()
+  live is_moderator = await Server.account.is_moderator()
   live section = router.segments().first() else ""
 
   task live { await Server.follow_changes() }
@@ -36,19 +37,20 @@ pub view Shell(children: view()) in Layout {
           <Icon name={icons.messages_square}/>"Questions"
         </a>
       </nav>
-      <div class="row"><AccountMenu name={@name}/></div>
+      <div class="row"><AccountMenu name={@name} is_moderator={@is_moderator}/></div>
     </header>
     <main class="flow">children()</main>
   </div>
 }
 
-view AccountMenu(name: Str) {
+view AccountMenu(name: Str, is_moderator: Bool) {
   <menus.Menu aria-label="Account menu" class="ghost">
     view label() {
       <Avatar name={name}/>
       <span class="wide-only">{name}</span>
     }
     <menus.MenuLink href="/account">"Your account"</menus.MenuLink>
+    if is_moderator { <menus.MenuLink href="/people">"People"</menus.MenuLink> }
     <menus.MenuItem on.click={Server.sign_out("/")}>"Sign out"</menus.MenuItem>
   </menus.Menu>
 }

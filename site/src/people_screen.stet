@@ -1,4 +1,7 @@
-// The staff's list of accounts. For anyone else the query is refused, and they get the error page.
+// The moderators' list of accounts. Anyone else's query is refused, and they get the error page.
+import icons { Icon }
+import extra/data_table { DataTable }
+import widgets/menus
 import ../../src/account
 import ../../src/people { Person }
 import ../../src/roles { Role }
@@ -7,16 +10,32 @@ import ./layout { Field, Shell }
 view PeopleScreen() at "/people" in Shell {
   live everyone = await Server.people.list()
   live is_admin = await Server.account.is_admin()
+  live columns = [
+    data_table.column("name", "Name"),
+    data_table.column("email", "Email"),
+    data_table.column("role", "Role", filter: true),
+    data_table.actions_column("Manage"),
+  ]
+  live table = data_table.table(@everyone, person => person.id, @columns, default_sort: "name")
 
-  <title>"People"</title>
-  <nav><a href="/account">"Back"</a></nav>
+  <title>"People · Shelf Life"</title>
   <h1>"People"</h1>
-  <ul class="list">
-    for person in @everyone { <PersonRow person={person} is_admin={@is_admin}/> }
-  </ul>
+  <DataTable table={@table} label="People">
+    view cell(person, field) {
+      match field {
+        "name" => <PersonName person={person}/>
+        "actions" => if person.may_change { <PersonMenu person={person} is_admin={@is_admin}/> }
+        else => "{@table.cell_text(person, field)}"
+      }
+    }
+  </DataTable>
   <h2>"Invite someone"</h2>
+  <InviteForm is_admin={@is_admin}/>
+}
+
+view InviteForm(is_admin: Bool) {
   <form
-    class="card"
+    class="card short-form"
     on.submit={
       await Server.people.invite(form)
       form.reset()
@@ -27,51 +46,39 @@ view PeopleScreen() at "/people" in Shell {
     <label>
       "Their role"
       <select name="role">
-        for role in Role.all.filter(it => @is_admin or it is :member) key role {
+        for role in Role.all.filter(it => is_admin or it is :member) key role {
           <option value={role}>{role.name}</option>
         }
       </select>
     </label>
-    if @is_admin {
+    if is_admin {
       <p class="muted">"An admin can demote or disable any other admin, including you."</p>
     }
     <button class="primary">"Invite"</button>
   </form>
 }
 
-view PersonRow(person: Person, is_admin: Bool) {
-  <li tabindex="-1">
-    <div>
-      "{person.name} ({person.email})"
-      <small>
-        {person.role.name}
-        if person.is_invited { ", invited" }
-      </small>
-    </div>
-    if person.may_change {
-      for role in Role.all.filter(it => is_admin and it != person.role) key role {
-        <button
-          aria-label="Make {person.email} {role.name}"
-          on.click={await Server.people.set_role(person.id, role)}
-        >
-          "Make {role.name}"
-        </button>
-      }
-      verb = if person.is_disabled { "Enable" } else { "Disable" }
-      <button
-        aria-label="{verb} {person.email}"
-        on.click={await Server.people.set_disabled(person.id, not person.is_disabled)}
-      >
-        {verb}
-      </button>
-      if person.is_invited {
-        <button
-          aria-label="Delete {person.email}"
-          on.click={await Server.people.withdraw(person.id)}
-        >
-          "Delete"
-        </button>
-      }
+view PersonName(person: Person) {
+  "{person.name} "
+  if person.is_invited { <span class="badge">"Invited"</span> }
+  if person.is_disabled { <span class="badge danger">"Disabled"</span> }
+}
+
+view PersonMenu(person: Person, is_admin: Bool) {
+  <menus.Menu aria-label="Manage {person.email}" class="ghost icon small">
+    view label() { <Icon name={icons.ellipsis}/> }
+    for role in Role.all.filter(it => is_admin and it != person.role) key role {
+      <menus.MenuItem on.click={await Server.people.set_role(person.id, role)}>
+        "Make {role.name}"
+      </menus.MenuItem>
     }
-  </li>
+    <menus.MenuItem on.click={await Server.people.set_disabled(person.id, not person.is_disabled)}>
+      if person.is_disabled { "Enable" } else { "Disable" }
+    </menus.MenuItem>
+    if person.is_invited {
+      <menus.MenuItem on.click={await Server.people.withdraw(person.id)}>
+        "Withdraw invitation"
+      </menus.MenuItem>
+    }
+  </menus.Menu>
 }
