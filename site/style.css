@@ -13,6 +13,21 @@
 h1 { font-size: 2rem; overflow-wrap: anywhere }
 h2 { font-size: 1.3rem }
 
+/* A screen with a main column and a narrow one beside it. */
+.with-aside { display: grid; grid-template-columns: minmax(0, 1fr) 17rem; gap: 3rem; align-items: start }
+.with-aside > * { --gap: 1.25rem; min-width: 0 }
+.with-aside > aside { font-size: 0.93em }
+.with-aside > aside h2 { font-size: 1.1rem }
+@media (max-width: 56rem) {
+  .with-aside { grid-template-columns: minmax(0, 1fr); gap: 2rem }
+}
+
+.writing { white-space: pre-wrap; overflow-wrap: anywhere; line-height: 1.6 }
+
+.reply { display: grid; grid-template-columns: auto minmax(0, 1fr); gap: 0.75rem; align-items: start }
+.reply + .reply { border-top: 1px solid var(--border); padding-top: 1.25rem }
+.reply .stack, .reply .row { --gap: 0.5rem }
+
 .short-form { max-width: 28rem }
 .sign-in { width: 100%; max-width: 24rem; margin-inline: auto }
 .signed-out { visibility: hidden }

@@ -6,8 +6,10 @@ import ./account_mail
 import ./board
 import ./people
 import ./questions
+import ./replies
 import ./reset
 import ./state { database }
+import ./threads
 
 // To keep one user from filling the server, add `calls_per_tenant` (`stet doc OVERLOAD`).
 pub fn config() -> http.Config {
@@ -22,7 +24,9 @@ pub fn add(edit router: backend.Router) {
   board.add_routes(edit router)
   people.add_routes(edit router)
   questions.add_routes(edit router)
+  replies.add_routes(edit router)
   reset.add_routes(edit router)
+  threads.add_routes(edit router)
   backend.add_sign_out(edit router, database)
   router.background(() => account_mail.send_codes(database))
   router.background(() => account_mail.send_links(database))

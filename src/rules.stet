@@ -9,7 +9,7 @@ pub State is saved_state.Stored {
 
   fn rules(before: State, after: State, edit tx: saved_state.Tx) {
     // A new table won't compile until it's listed here.
-    State { names, questions } = after
+    State { names, questions, replies } = after
     is_moderator = roles.is_moderator(tx.role)
 
     only_own_name = names.all_changes(before.names, (member_id, _, _) => member_id == tx.user_id)
@@ -20,5 +20,25 @@ pub State is saved_state.Stored {
       questions.all_new_values(before.questions, it => it.asker_id, id => id == tx.user_id),
     )
     proved require askers_are_real
+
+    authors_are_real = tx.keeps_rule(
+      "nobody writes or rewrites a reply in someone else's name",
+      replies.all_new_values(
+        before.replies,
+        it => (it.author_id, it.text),
+        it => it.0 == tx.user_id,
+      ),
+    )
+    proved require authors_are_real
+  }
+
+  fn invariants(before: State, after: State, edit checks: saved_state.Checks) {
+    State { questions, replies, .. } = after
+
+    replies_belong = checks.keeps_rule(
+      "a reply's question exists",
+      replies.all_changes(before.replies, (key, _, reply) => reply is none or questions.has(key.0)),
+    )
+    proved require replies_belong
   }
 }

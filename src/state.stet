@@ -16,7 +16,12 @@ pub type Title = Text
 
 pub type Details = Text where it.char_count() <= 5_000, "Keep the details to 5,000 characters."
 
+pub type ReplyText = Text
+  where not it.is_blank() and it.char_count() <= 5_000, "Write a reply of up to 5,000 characters."
+
 pub data Question { asker_id: Text, asked_at: Moment, title: Title, details: Details }
+
+pub data Reply { author_id: Text, posted_at: Moment, text: ReplyText }
 
 pub type State {
   // By user id. Show these to others, and not email addresses.
@@ -24,6 +29,9 @@ pub type State {
 
   // By id, which puts the oldest first.
   pub questions: store.Table<Text, Question> = store.Table(),
+
+  // By the question's id and then their own.
+  pub replies: store.Table<(Text, Text), Reply> = store.Table(),
 }
 
 pub State is store.Tables

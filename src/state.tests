@@ -7,10 +7,15 @@ fn question_by(asker_id: Str) -> Question {
   Question { asker_id, asked_at: on_day(0), title: "Where's the key?", details: "" }
 }
 
-// Ann has asked a question.
+fn reply_by(author_id: Str) -> Reply {
+  Reply { author_id, posted_at: on_day(0), text: "Under the mat." }
+}
+
+// Ann has asked a question. Bo and Cy have replied, and each reply's id is its author's.
 fn asked() -> State {
   var sample = State {}
   sample.questions.insert("q", question_by("ann"))
+  for id in ["bo", "cy"] { sample.replies.insert(("q", id), reply_by(id)) }
   sample
 }
 
@@ -33,4 +38,16 @@ test "nobody asks in someone else's name" {
   expect verdict(asked(), "ann", db => db.questions.put("q2", question_by("ann"))) == "allowed"
   expect verdict(asked(), each("bo", "mo"), db => db.questions.put("q2", question_by("ann")))
     == "nobody asks in someone else's name"
+}
+
+test "nobody writes or rewrites a reply in someone else's name" {
+  (id, forged) = (each("bo", "new"), Reply { ..reply_by("bo"), text: "I lost it." })
+  expect verdict(asked(), "bo", db => db.replies.put(("q", id), forged)) == "allowed"
+  expect verdict(asked(), each("ann", "mo"), db => db.replies.put(("q", id), forged))
+    == "nobody writes or rewrites a reply in someone else's name"
+}
+
+test "a reply's question exists" {
+  expect verdict(asked(), "bo", db => db.replies.put(("gone", "bo"), reply_by("bo")))
+    == "a reply's question exists"
 }

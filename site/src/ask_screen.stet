@@ -8,8 +8,8 @@ view AskScreen() at "/ask" in Shell {
   <h1>"Ask a question"</h1>
   <form
     on.submit={
-      _ = await Server.questions.ask(form)
-      router.push("/")
+      id = await Server.questions.ask(form)
+      router.push("/questions/{id}")
     }
   >
     <Field label="Question" name="title" required autofocus autocomplete="off"/>

@@ -16,7 +16,7 @@ view BoardScreen() at "/" in Shell {
     for summary in @summaries {
       <li>
         <div>
-          <h3>{summary.title}</h3>
+          <h3><a href="/questions/{summary.id}">{summary.title}</a></h3>
           <small>
             "{summary.asker} asked " <RelativeTime at={summary.asked_at} is_past={true}/>
           </small>
