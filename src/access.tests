@@ -2,6 +2,7 @@ import server/access_test { Customer }
 import server/scenarios { anonymous }
 import server/two_worlds
 import ./account { joined, signed_in }
+import ./answers { answered }
 import ./main { play }
 import ./people { invited }
 
@@ -47,6 +48,7 @@ fn set_up_users(name: Str) -> Customer {
   expect signed_out.post("/_calls/sign_out", "").status() == 204
   ((clerk, _), (leaver, leaver_id)) =
     (invited("clerk-{name}", :moderator), invited("left-{name}", :moderator))
+  _ = answered(user, leaver, "Where is {name}'s key?", "Under {name}'s mat.")
   Customer {
     people: [user],
     staff: [copy admin, copy clerk],  // They may see every user's data.

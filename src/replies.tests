@@ -3,7 +3,7 @@ import server/scenarios { TestClient, becomes_true, wait }
 import ./account { joined }
 import ./main { play }
 import ./questions { ask_about }
-import ./threads { Post }
+import ./threads
 
 // Posts a reply, and returns it as the question's screen has it.
 pub fn reply_with(author: TestClient, question_id: Str, text: ReplyText) -> Post {

@@ -7,9 +7,9 @@ pub State is saved_state.Stored {
   keeps_jobs = true
   staff_role = Role.moderator.rank()  // The lowest rank for an export that takes `Staff`.
 
-  fn rules(before: State, after: State, edit tx: saved_state.Tx) {
+  fn rules(before: State, after: State, edit tx: Tx) {
     // A new table won't compile until it's listed here.
-    State { names, questions, replies } = after
+    State { names, questions, replies, answers: _ } = after
     is_moderator = roles.is_moderator(tx.role)
 
     only_own_name = names.all_changes(before.names, (member_id, _, _) => member_id == tx.user_id)
@@ -30,6 +30,30 @@ pub State is saved_state.Stored {
       ),
     )
     proved require authors_are_real
+
+    answers_start_over = tx.keeps_rule(
+      "a newly accepted answer starts at one month",
+      starts_at_one_month(before, after, tx),
+    )
+    proved require answers_start_over
+
+    askers_accept = tx.keeps_rule(
+      "only the asker or a moderator accepts a reply",
+      asker_or_moderator_accepts(before, after, tx),
+    )
+    proved require askers_accept
+
+    no_second_acceptance = tx.keeps_rule(
+      "nobody accepts their own reply a second time",
+      own_reply_is_accepted_once(before, after, tx),
+    )
+    proved require no_second_acceptance
+
+    words_stay = tx.keeps_rule(
+      "a reply never changes once it has been accepted",
+      accepted_words_stay(before, after),
+    )
+    proved require words_stay
   }
 
   fn invariants(before: State, after: State, edit checks: saved_state.Checks) {
@@ -40,5 +64,11 @@ pub State is saved_state.Stored {
       replies.all_changes(before.replies, (key, _, reply) => reply is none or questions.has(key.0)),
     )
     proved require replies_belong
+
+    answers_belong = checks.keeps_rule(
+      "an answer is one of its question's accepted replies",
+      answers_are_replies(before, after),
+    )
+    proved require answers_belong
   }
 }

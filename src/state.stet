@@ -1,10 +1,13 @@
 // What the server saves. Rows are held in memory, and each change is synced to a log on disk before
 // the reply is sent. rules.stet has the rules that every change has to follow.
+part answer_rules
 part rules
 
 import server/members
-import server/saved_state
+import server/saved_state { Tx }
 import server/store
+import ../share/shelf_life { ShelfLife }
+import ../share/status { Status }
 import ./roles { Role }
 
 // A form shows the message that follows each `where`.
@@ -21,7 +24,15 @@ pub type ReplyText = Text
 
 pub data Question { asker_id: Text, asked_at: Moment, title: Title, details: Details }
 
-pub data Reply { author_id: Text, posted_at: Moment, text: ReplyText }
+// `was_accepted` stays true after another reply has replaced this one.
+pub data Reply { author_id: Text, posted_at: Moment, text: ReplyText, was_accepted: Bool = false }
+
+// A question's accepted reply. The checker is whoever accepted it, or last confirmed it.
+pub data Answer { reply_id: Text, life: ShelfLife, checker_id: Text }
+
+pub fn Answer.status(self, now: Moment) -> Status {
+  if @life.is_fresh(now) { :fresh } else { :stale }
+}
 
 pub type State {
   // By user id. Show these to others, and not email addresses.
@@ -32,9 +43,16 @@ pub type State {
 
   // By the question's id and then their own.
   pub replies: store.Table<(Text, Text), Reply> = store.Table(),
+
+  // By the question's id.
+  pub answers: store.Table<Text, Answer> = store.Table(),
 }
 
 pub State is store.Tables
+
+pub fn State.reply_of(self, question_id: Str, answer: Answer) -> Reply {
+  @replies.get((question_id, answer.reply_id)) else panic("an invariant keeps an answer's reply")
+}
 
 pub const database = saved_state.Database<State>.new()
 

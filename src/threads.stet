@@ -1,38 +1,70 @@
 // One question, with everything that its screen shows.
-import server/backend { User }
-import ./access
+import server/backend { Now, User }
+import ../share/status { Status }
+import ./access { ReplyInThread }
 import ./account { name_of }
+import ./answers { Version }
 import ./questions { Wording }
-import ./state { Reply, ReplyText, State }
+import ./replies { Post }
+import ./state { Answer, State }
 
 pub data Thread {
   id: Text,
   wording: Wording,
   asker: Text,
   asked_at: Moment,
-  replies: List<ListedReply>,
+  answer: ShownAnswer?,
+  replies: List<ListedReply>,  // These leave out the answer.
 }
 
-// A reply as someone saw it.
-pub data Post { question_id: Text, id: Text, text: ReplyText }
+pub data ShownAnswer { version: Version, status: Status, text: Text, author: Text, checker: Text }
 
-pub data ListedReply { post: Post, author: Text, posted_at: Moment }
+pub data ListedReply {
+  post: Post,
+  author: Text,
+  posted_at: Moment,
+  was_accepted: Bool,
+  may_accept: Bool,
+}
 
-export query get(user: User, db: State, id: Text) -> Thread {
+export query get(user: User, db: State, now: Now, id: Text) -> Thread {
   question = access.question(db, user, id)
+  answer = db.answers.get(id)
+  all_replies = db.replies.all().under(id).map(row => ReplyInThread {
+    id: row.key().1,
+    reply: row.value(),
+    asker_id: question.asker_id,
+    answer,
+  })
+
   Thread {
     id,
     wording: Wording { title: question.title, details: question.details },
     asker: name_of(db, question.asker_id),
     asked_at: question.asked_at,
-    replies: db.replies.all().under(id).map(row => list_reply(db, id, row.key().1, row.value())),
+    answer: answer.map(it => show_answer(db, now, id, it)),
+    replies: all_replies.filter(it => not it.is_answer()).map(it => list_reply(db, user, id, it)),
   }
 }
 
-fn list_reply(db: State, question_id: Str, id: Str, reply: Reply) -> ListedReply {
+fn show_answer(db: State, now: Moment, question_id: Str, answer: Answer) -> ShownAnswer {
+  reply = db.reply_of(question_id, answer)
+  ShownAnswer {
+    version: Version(question_id, answer),
+    status: answer.status(now),
+    text: reply.text,
+    author: name_of(db, reply.author_id),
+    checker: name_of(db, answer.checker_id),
+  }
+}
+
+fn list_reply(db: State, user: User, question_id: Str, found: ReplyInThread) -> ListedReply {
+  ReplyInThread { id, reply, .. } = found
   ListedReply {
     post: Post { question_id, id, text: reply.text },
     author: name_of(db, reply.author_id),
     posted_at: reply.posted_at,
+    was_accepted: reply.was_accepted,
+    may_accept: access.accept_refusal(user, found) is none,
   }
 }

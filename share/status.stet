@@ -1,0 +1,6 @@
+// Where a question stands.
+pub table Status | label: Str {
+  open           | "Open"
+  fresh          | "Fresh"
+  stale          | "Stale"
+}

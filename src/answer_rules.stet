@@ -1,0 +1,50 @@
+// The rules about an answer's shelf life, which rules.stet applies to every change. They do their
+// own sums on days, so that a slip in shelf_life.stet can't excuse itself.
+part of state
+
+// ## Accepting
+
+// Tests each answer that's new, or is now another reply. `rule` is given its question's id.
+fn all_acceptances(before: State, after: State, rule: fn(Text, Answer) -> Bool) -> Bool {
+  after.answers.all_changes(before.answers, (id, old_answer, new_answer) => {
+    answer = new_answer else return true
+    old_answer?.reply_id == answer.reply_id or rule(id, answer)
+  })
+}
+
+fn starts_at_one_month(before: State, after: State, tx: Tx) -> Bool {
+  all_acceptances(before, after, (_, answer) => {
+    answer.life.since == tx.now and answer.life.lifespan.days == 30
+  })
+}
+
+fn asker_or_moderator_accepts(before: State, after: State, tx: Tx) -> Bool {
+  all_acceptances(before, after, (id, _) => {
+    before.questions.get(id)?.asker_id == tx.user_id or roles.is_moderator(tx.role)
+  })
+}
+
+fn own_reply_is_accepted_once(before: State, after: State, tx: Tx) -> Bool {
+  all_acceptances(before, after, (id, answer) => {
+    reply = before.replies.get((id, answer.reply_id)) else return true
+    not reply.was_accepted or reply.author_id != tx.user_id
+  })
+}
+
+fn accepted_words_stay(before: State, after: State) -> Bool {
+  after.replies.all_changes(before.replies, (_, old_reply, new_reply) => {
+    old_reply?.was_accepted != true or new_reply is none or new_reply == old_reply
+  })
+}
+
+// This can be broken by saving an answer, or by changing or removing its reply.
+fn answers_are_replies(before: State, after: State) -> Bool {
+  after.answers.all_changes(before.answers, (id, _, new_answer) => {
+    answer = new_answer else return true
+    after.replies.get((id, answer.reply_id))?.was_accepted == true
+  })
+    and after.replies.all_changes(before.replies, (key, old_reply, new_reply) => {
+      is_lost = old_reply?.was_accepted == true and new_reply?.was_accepted != true
+      not is_lost or after.answers.get(key.0)?.reply_id != key.1
+    })
+}

@@ -1,0 +1,29 @@
+// An answer's life, from the moment that a reply is accepted.
+import calls { Seen }
+import server/backend { Tx, User }
+import ../share/shelf_life { ShelfLife }
+import ./access
+import ./replies { Post }
+import ./state { Answer, Reply, State }
+
+// An answer as someone saw it. Their screen may be out of date, so the page passes this back in
+// place of an id, and a mutation refuses if any of it has changed since.
+pub data Version { question_id: Text, reply_id: Text, life: ShelfLife }
+
+pub fn Version.new(question_id: Str, answer: Answer) -> Version {
+  Version { question_id, reply_id: answer.reply_id, life: answer.life }
+}
+
+// A reply to accept, and the answer that it would replace.
+pub data Choice { post: Post, replaces: Version? }
+
+export mutation accept(user: User, edit db: State, edit tx: Tx, seen: Seen<Choice>) {
+  Post { question_id, id, .. } = seen.value.post
+  reply = access.reply_to_accept(db, user, question_id, id)
+  replaces = db.answers.get(question_id).map(answer => Version(question_id, answer))
+  seen.check_unchanged(Choice { post: Post { question_id, id, text: reply.text }, replaces })
+
+  db.replies.put((question_id, id), Reply { ..reply, was_accepted: true })
+  answer = Answer { reply_id: id, life: ShelfLife.starting(tx.now), checker_id: user.id }
+  db.answers.put(question_id, answer)
+}

@@ -1,0 +1,95 @@
+// An answer's life, through calls that anyone could make without the page.
+import calls { ExportCall }
+import server/scenarios { TestClient, day, kill, move_clock, start }
+import ./account { joined, signed_in }
+import ./main { play }
+import ./people { invited }
+import ./questions { ask_about }
+import ./replies { reply_with }
+import ./state { ReplyText, Title }
+import ./threads { ShownAnswer }
+
+pub fn answer_to(reader: TestClient, id: Str) -> ShownAnswer {
+  reader.send(Server.threads.get(id)).answer else panic("the question has no answer")
+}
+
+pub fn accept_post(user: TestClient, post: Post) {
+  replaces = user.send(Server.threads.get(post.question_id)).answer?.version
+  user.send(Server.answers.accept(Seen.of(Choice { post, replaces })))
+}
+
+// Has `asker` ask a question and accept `author`'s reply. Returns the question's id.
+pub fn answered(
+  asker: TestClient,
+  author: TestClient,
+  title: Title = "Where's the key?",
+  text: ReplyText = "Under the mat.",
+) -> Text {
+  id = ask_about(asker, title)
+  accept_post(asker, reply_with(author, id, text))
+  id
+}
+
+// A session lasts 30 days, so after a longer skip everyone has to be `signed_in` again.
+pub fn skip_days(count: Int) { move_clock(day * count) }
+
+// ## Accepting
+
+test "an answer is fresh for 30 days, even if the server is down when they end" with scenarios {
+  play(() => {
+    id = answered(joined("ann"), joined("bo"))
+    move_clock(day * 30 - 1m)
+    ann = signed_in("ann")
+    expect answer_to(ann, id).status is :fresh
+    kill()
+    move_clock(1m)
+    start([])
+    expect answer_to(ann, id).status is :stale
+  })
+}
+
+test "only the asker or a moderator can accept a reply" with scenarios {
+  play(() => {
+    (ann, bo, (mo, _)) = (joined("ann"), joined("bo"), invited("mo", :moderator))
+    id = ask_about(ann, "Where's the key?")
+    post = reply_with(bo, id, "Under the mat.")
+    expect not bo.send(Server.threads.get(id)).replies[0].may_accept
+    expect accept_post(bo, post) fails e and e.kind is :forbidden
+    accept_post(mo, post)
+    expect answer_to(ann, id).checker == "mo"
+  })
+}
+
+test "accepting a stale answer again doesn't renew it" with scenarios {
+  play(() => {
+    id = answered(joined("ann"), signed_in("ann"))
+    skip_days(31)
+    ann = signed_in("ann")
+    own = Post { question_id: id, id: answer_to(ann, id).version.reply_id, text: "Under the mat." }
+    expect accept_post(ann, own) fails e and e.message == "That reply is already the answer."
+
+    accept_post(ann, reply_with(ann, id, "Never mind."))
+    expect accept_post(ann, own) fails e and e.message.contains("someone else has to accept it")
+  })
+}
+
+test "a screen that's behind can't replace an answer that it hasn't shown" with scenarios {
+  play(() => {
+    (ann, (mo, _)) = (joined("ann"), invited("mo", :moderator))
+    id = ask_about(ann, "Where's the key?")
+    first_choice = Choice { post: reply_with(ann, id, "Under the mat."), replaces: none }
+    accept_post(mo, reply_with(mo, id, "At reception."))
+    expect ann.send(Server.answers.accept(Seen.of(first_choice))) fails e
+      and e.code == "changed_elsewhere"
+    expect answer_to(ann, id).text == "At reception."
+  })
+}
+
+test "a reply can't be accepted for another question" with scenarios {
+  play(() => {
+    (ann, bo) = (joined("ann"), joined("bo"))
+    post = reply_with(bo, ask_about(ann, "Where's the key?"), "Under the mat.")
+    moved = Post { ..post, question_id: ask_about(bo, "Where's my lunch?") }
+    expect accept_post(bo, moved) fails e and e.kind is :not_found
+  })
+}
