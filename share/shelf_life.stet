@@ -43,3 +43,11 @@ pub fn ShelfLife.is_fresh(self, now: Moment) -> Bool {
 
   now - @since < 24h * @lifespan.days
 }
+
+// A part of a day counts as one, so this is 0 only once the answer is stale.
+pub fn ShelfLife.days_left(self, now: Moment) -> Int {
+  claim (result > 0) == @is_fresh(now)
+
+  days_used = (now - @since) / 24h
+  (@lifespan.days - days_used).clamp(0, @lifespan.days)
+}

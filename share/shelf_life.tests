@@ -19,3 +19,17 @@ test "an answer is stale from the very moment that its lifespan ends" (lifespan:
 test "a late confirmation counts from when it's made" {
   expect ShelfLife.starting(on_day(0)).confirmed(on_day(500)).ends_at() == on_day(560)
 }
+
+test "the days that are left count down to 0, even if the clock has been set back" {
+  life = ShelfLife.starting(on_day(0))
+  moments = [
+    on_day(-2),
+    on_day(0),
+    on_day(1) - 1s,
+    on_day(1),
+    on_day(30) - 1s,
+    on_day(30),
+    on_day(99),
+  ]
+  expect moments.map(now => life.days_left(now)) == [30, 30, 30, 29, 1, 0, 0]
+}

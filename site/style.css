@@ -13,6 +13,12 @@
 h1 { font-size: 2rem; overflow-wrap: anywhere }
 h2 { font-size: 1.3rem }
 
+/* Each status has a color, which the badges and drawings inside it use. */
+.is-open { --status-color: #3f7fd0; --status-text: light-dark(#1f5aa6, #94bdf2) }
+.is-fresh { --status-color: #3c9a5f; --status-text: light-dark(#1f6b3d, #82d4a0) }
+.is-stale { --status-color: #d9992b; --status-text: light-dark(#82540a, #eec273) }
+.is-open, .is-fresh, .is-stale { --status-tint: color-mix(in srgb, var(--status-color) 15%, transparent) }
+
 /* A screen with a main column and a narrow one beside it. */
 .with-aside { display: grid; grid-template-columns: minmax(0, 1fr) 17rem; gap: 3rem; align-items: start }
 .with-aside > * { --gap: 1.25rem; min-width: 0 }

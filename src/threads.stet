@@ -17,7 +17,14 @@ pub data Thread {
   replies: List<ListedReply>,  // These leave out the answer.
 }
 
-pub data ShownAnswer { version: Version, status: Status, text: Text, author: Text, checker: Text }
+pub data ShownAnswer {
+  version: Version,
+  status: Status,
+  days_left: Int,
+  text: Text,
+  author: Text,
+  checker: Text,
+}
 
 pub data ListedReply {
   post: Post,
@@ -52,6 +59,7 @@ fn show_answer(db: State, now: Moment, question_id: Str, answer: Answer) -> Show
   ShownAnswer {
     version: Version(question_id, answer),
     status: answer.status(now),
+    days_left: answer.life.days_left(now),
     text: reply.text,
     author: name_of(db, reply.author_id),
     checker: name_of(db, answer.checker_id),

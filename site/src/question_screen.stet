@@ -1,6 +1,7 @@
 // One question, with its answer, its replies and its history.
 import widgets/relative_time { RelativeTime }
 import ../../src/threads
+import ./answer_card { AnswerCard, ShelfLifePanel }
 import ./layout { Shell }
 import ./reply_list { ReplyForm, ReplyList }
 
@@ -18,8 +19,19 @@ view QuestionScreen(id: Text) at "/questions/{id}" in Shell {
   <div class="with-aside">
     <div class="stack">
       if not @wording.details.is_blank() { <p class="writing">{@wording.details}</p> }
+      if @thread.answer is some(answer) { <AnswerCard answer={answer}/> }
       <ReplyList thread={@thread}/>
       <ReplyForm question_id={id}/>
     </div>
+    <aside class="stack">
+      if @thread.answer is some(answer) {
+        <ShelfLifePanel answer={answer}/>
+      } else {
+        <h2>"No answer yet"</h2>
+        <p class="muted">
+          "Once {@thread.asker} accepts the reply that worked, it's fresh for a month."
+        </p>
+      }
+    </aside>
   </div>
 }

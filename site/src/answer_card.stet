@@ -1,0 +1,45 @@
+// A question's accepted answer, and what a reader can do about it.
+import avatar { Avatar }
+import locale
+import ../../src/threads { ShownAnswer }
+import ./freshness { LifespanLadder, StatusBadge, TimeLeft, best_before }
+
+pub view AnswerCard(answer: ShownAnswer) {
+  live life = answer.version.life
+  live last_check = if @life.lifespan is :one_month { "Accepted" } else { "Confirmed" }
+
+  <article class="answer is-{answer.status.name}" aria-label="Accepted answer">
+    <header class="row">
+      <h2>"Answer"</h2>
+      <StatusBadge status={answer.status}/>
+      <span class="stamp end">{best_before(answer.status, @life)}</span>
+    </header>
+    <p class="writing">{answer.text}</p>
+    <footer class="row">
+      <Avatar name={answer.author}/>
+      <strong>{answer.author}</strong>
+      <span class="muted end">
+        "{@last_check} by {answer.checker} on {locale.moment_date(@life.since)}"
+      </span>
+    </footer>
+  </article>
+}
+
+pub view ShelfLifePanel(answer: ShownAnswer) {
+  live lifespan = answer.version.life.lifespan
+
+  <div class="stack shelf-life is-{answer.status.name}">
+    <h2>"Shelf life"</h2>
+    <LifespanLadder current={@lifespan}/>
+    if answer.status is :fresh {
+      <TimeLeft days_left={answer.days_left} lifespan={@lifespan}/>
+      <p>
+        "{answer.days_left} of {@lifespan.days} days left. A confirmation after that earns it {@lifespan.doubled().label}."
+      </p>
+    } else {
+      <p>
+        "Its {@lifespan.days} days have run out. The next confirmation earns it {@lifespan.doubled().label}."
+      </p>
+    }
+  </div>
+}

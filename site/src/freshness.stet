@@ -1,0 +1,40 @@
+// The badge and the drawings that show how fresh an answer is.
+import icons { Icon }
+import locale
+import ../../share/shelf_life { Lifespan, ShelfLife }
+import ../../share/status { Status }
+
+pub view StatusBadge(status: Status) {
+  <span class="badge status-badge is-{status.name}">
+    match status {
+      :open => <Icon name={icons.circle_dashed}/>
+      :fresh => <Icon name={icons.leaf}/>
+      :stale => <Icon name={icons.hourglass}/>
+    }
+    {status.label}
+  </span>
+}
+
+pub fn best_before(status: Status, life: ShelfLife) -> Text {
+  date = locale.moment_date(life.ends_at())
+  if status is :fresh { "Best before {date}" } else { "Stale since {date}" }
+}
+
+// A bar that drains as the lifespan runs out.
+pub view TimeLeft(days_left: Int, lifespan: Lifespan) {
+  <div class="time-left" role="img" aria-label="{days_left} of {lifespan.days} days left">
+    <div style.width="{100 * days_left / lifespan.days}%"></div>
+  </div>
+}
+
+// The steps from a month to a year, with those that an answer has reached filled in.
+pub view LifespanLadder(current: Lifespan) {
+  <ol class="ladder" aria-label="Lifespan">
+    for step in Lifespan.all key step {
+      <li class.reached={step.days <= current.days} aria-current={if step == current { "step" }}>
+        <span style.height="{step.days / 6}px"></span>
+        {step.short_label}
+      </li>
+    }
+  </ol>
+}
