@@ -28,6 +28,9 @@ h2 { font-size: 1.3rem }
   .with-aside { grid-template-columns: minmax(0, 1fr); gap: 2rem }
 }
 
+.callout { --gap: 0.75rem; padding: 1rem; border-radius: var(--radius); background: var(--status-tint) }
+.callout .row { --gap: 0.5rem }
+
 .writing { white-space: pre-wrap; overflow-wrap: anywhere; line-height: 1.6 }
 
 .reply { display: grid; grid-template-columns: auto minmax(0, 1fr); gap: 0.75rem; align-items: start }

@@ -3,6 +3,7 @@
 // may. The screens ask those too, so they offer only what the server would allow.
 import calls
 import server/backend { User }
+import ../share/status { Status }
 import ./roles
 import ./state { Answer, Question, Reply, State }
 
@@ -47,4 +48,41 @@ pub fn reply_to_accept(db: State, user: User, question_id: Str, id: Str) -> Repl
   found = find_reply(db, user, question_id, id)
   refuse_if(accept_refusal(user, found))
   found.reply
+}
+
+// ## Answers
+
+pub type AnswerAction = confirm
+
+pub fn answer_refusal(user: User, author_id: Str, status: Status, action: AnswerAction) -> Str? {
+  // The rules would all hold if everything were refused, so this says exactly what's allowed.
+  claim if action is :confirm {
+    (result is none) == (status is :stale and user.id != author_id)
+  }
+
+  answer_rules(action, status, is_author: user.id == author_id)
+}
+
+// The first row that matches wins.
+table answer_rules(action: AnswerAction, status: Status, is_author: Bool) -> Str? {
+  _        | :open  | _    => no_answer
+  :confirm | _      | true => "You can't confirm your own answer. A coworker has to check it."
+  :confirm | :fresh | _    => "This answer is already fresh. Someone may have just confirmed it."
+  :confirm | :stale | _    => none
+}
+
+const no_answer = "This question has no accepted answer now."
+
+pub fn answer(
+  db: State,
+  user: User,
+  now: Moment,
+  question_id: Str,
+  action: AnswerAction,
+) -> Answer {
+  _ = question(db, user, question_id)
+  saved = db.answers.get(question_id) else fail calls.forbidden(no_answer)
+  author_id = db.reply_of(question_id, saved).author_id
+  refuse_if(answer_refusal(user, author_id, saved.status(now), action))
+  saved
 }

@@ -16,6 +16,7 @@ test "each route keeps users apart" with scenarios {
     :shared("/_calls/board/*"),
     :shared("/_calls/threads/get"),
     :shared("/_calls/replies/post"),
+    :shared("/_calls/answers/confirm"),
   ])
 }
 

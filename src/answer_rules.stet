@@ -37,14 +37,54 @@ fn accepted_words_stay(before: State, after: State) -> Bool {
   })
 }
 
-// This can be broken by saving an answer, or by changing or removing its reply.
+// This can be broken by accepting an answer, or by changing or removing its reply.
 fn answers_are_replies(before: State, after: State) -> Bool {
-  after.answers.all_changes(before.answers, (id, _, new_answer) => {
-    answer = new_answer else return true
+  all_acceptances(before, after, (id, answer) => {
     after.replies.get((id, answer.reply_id))?.was_accepted == true
   })
     and after.replies.all_changes(before.replies, (key, old_reply, new_reply) => {
       is_lost = old_reply?.was_accepted == true and new_reply?.was_accepted != true
       not is_lost or after.answers.get(key.0)?.reply_id != key.1
     })
+}
+
+// ## Confirming
+
+// Tests each answer that's still the same reply, but whose shelf life has changed in any way.
+// `rule` is given its question's id, and the answer as it was and as it is.
+fn all_extensions(before: State, after: State, rule: fn(Text, Answer, Answer) -> Bool) -> Bool {
+  after.answers.all_changes(before.answers, (id, old_answer, new_answer) => {
+    earlier = old_answer else return true
+    later = new_answer else return true
+    earlier.reply_id != later.reply_id or earlier.life == later.life or rule(id, earlier, later)
+  })
+}
+
+fn has_run_out(life: ShelfLife, now: Moment) -> Bool {
+  now - life.since >= 24h * life.lifespan.days
+}
+
+fn others_confirm(before: State, after: State, tx: Tx) -> Bool {
+  all_extensions(before, after, (id, earlier, _) => {
+    before.replies.get((id, earlier.reply_id)) is some(reply) and reply.author_id != tx.user_id
+  })
+}
+
+fn only_stale_is_extended(before: State, after: State, tx: Tx) -> Bool {
+  all_extensions(before, after, (_, earlier, _) => has_run_out(earlier.life, tx.now))
+}
+
+fn extensions_double(before: State, after: State, tx: Tx) -> Bool {
+  all_extensions(before, after, (_, earlier, later) => {
+    later.life.since == tx.now
+      and later.life.lifespan.days == min(2 * earlier.life.lifespan.days, 365)
+  })
+}
+
+fn checks_are_signed(before: State, after: State, tx: Tx) -> Bool {
+  after.answers.all_new_values(
+    before.answers,
+    it => (it.checker_id, it.reply_id, it.life),
+    it => it.0 == tx.user_id,
+  )
 }

@@ -27,3 +27,12 @@ export mutation accept(user: User, edit db: State, edit tx: Tx, seen: Seen<Choic
   answer = Answer { reply_id: id, life: ShelfLife.starting(tx.now), checker_id: user.id }
   db.answers.put(question_id, answer)
 }
+
+// Changes are saved one at a time. So if two people confirm at once, the second finds the answer
+// fresh, and is refused.
+export mutation confirm(user: User, edit db: State, edit tx: Tx, seen: Seen<Version>) {
+  id = seen.value.question_id
+  answer = access.answer(db, user, tx.now, id, :confirm)
+  seen.check_unchanged(Version(id, answer))
+  db.answers.put(id, Answer { ..answer, life: answer.life.confirmed(tx.now), checker_id: user.id })
+}

@@ -1,5 +1,6 @@
 // An answer's life, through calls that anyone could make without the page.
 import calls { ExportCall }
+import tasks
 import server/scenarios { TestClient, day, kill, move_clock, start }
 import ./account { joined, signed_in }
 import ./main { play }
@@ -91,5 +92,91 @@ test "a reply can't be accepted for another question" with scenarios {
     post = reply_with(bo, ask_about(ann, "Where's the key?"), "Under the mat.")
     moved = Post { ..post, question_id: ask_about(bo, "Where's my lunch?") }
     expect accept_post(bo, moved) fails e and e.kind is :not_found
+  })
+}
+
+// ## Confirming
+
+pub fn confirm_answer(reader: TestClient, id: Str) {
+  reader.send(Server.answers.confirm(Seen.of(answer_to(reader, id).version)))
+}
+
+fn lifespan_of(reader: TestClient, id: Str) -> Int {
+  answer_to(reader, id).version.life.lifespan.days
+}
+
+test "each confirmation doubles a lifespan up to a year, and a replacement starts again"
+    with scenarios {
+  play(() => {
+    id = answered(joined("ann"), joined("bo"))
+    for (lasted, earned) in [(30, 60), (60, 120), (120, 240), (240, 365), (365, 365)] {
+      skip_days(lasted - 1)
+      ann = signed_in("ann")
+      expect confirm_answer(ann, id) fails e and e.message.contains("already fresh")
+      skip_days(1)
+      confirm_answer(ann, id)
+      expect lifespan_of(ann, id) == earned
+    }
+
+    asker = signed_in("ann")
+    accept_post(asker, reply_with(signed_in("bo"), id, "At reception."))
+    expect lifespan_of(asker, id) == 30
+
+    // The first answer doesn't get its year back either.
+    accept_post(asker, asker.send(Server.threads.get(id)).replies[0].post)
+    expect answer_to(asker, id).text == "Under the mat." and lifespan_of(asker, id) == 30
+  })
+}
+
+test "nobody can confirm their own answer, whatever their role" with scenarios {
+  play(() => {
+    (bo, _) = invited("bo", each(:member, :moderator, :admin))
+    id = answered(joined("ann"), bo)
+    skip_days(30)
+    expect confirm_answer(signed_in("bo"), id) fails e
+      and e.message.starts_with("You can't confirm your own answer.")
+    expect answer_to(signed_in("ann"), id).status is :stale
+  })
+}
+
+test "four people who confirm at once extend an answer only once" with scenarios {
+  play(() => {
+    id = answered(joined("ann"), joined("bo"))
+    names = ["cy", "di", "ed", "flo"]
+    for name in names { _ = joined(name) }
+    skip_days(400)
+    readers = names.map(name => signed_in(name))
+    confirming = Server.answers.confirm(Seen.of(answer_to(readers[0], id).version))
+    statuses = simulate(
+      only: [],
+      () => tasks.map_index(readers.size, i => readers[i].post_call(confirming).status()),
+    )
+    expect statuses.sorted() == [200, 403, 403, 403]
+    expect lifespan_of(readers[0], id) == 60
+  })
+}
+
+test "a confirmation counts once, even if the server crashes or its disk fails" with scenarios {
+  play(() => {
+    id = answered(joined("ann"), joined("bo"))
+    skip_days(30)
+    ann = signed_in("ann")
+    confirming = Server.answers.confirm(Seen.of(answer_to(ann, id).version))
+    same_call = ann.with_header("idempotency-key", "k1")
+    _ = simulate(() => same_call.post_call(confirming))
+    same_call.send(confirming)
+    expect lifespan_of(ann, id) == 60
+  })
+}
+
+test "a screen that's behind can't confirm an answer that it hasn't shown" with scenarios {
+  play(() => {
+    (ann, bo) = (joined("ann"), joined("bo"))
+    id = answered(ann, bo)
+    seen = Seen.of(answer_to(ann, id).version)
+    accept_post(ann, reply_with(bo, id, "At reception."))
+    skip_days(30)
+    expect signed_in("ann").send(Server.answers.confirm(seen)) fails e
+      and e.code == "changed_elsewhere"
   })
 }

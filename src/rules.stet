@@ -54,6 +54,25 @@ pub State is saved_state.Stored {
       accepted_words_stay(before, after),
     )
     proved require words_stay
+
+    never_own = tx.keeps_rule("nobody confirms their own answer", others_confirm(before, after, tx))
+    proved require never_own
+
+    extended_once =
+      tx.keeps_rule("only a stale answer is extended", only_stale_is_extended(before, after, tx))
+    proved require extended_once
+
+    lifespans_double = tx.keeps_rule(
+      "a confirmation doubles the lifespan, up to a year",
+      extensions_double(before, after, tx),
+    )
+    proved require lifespans_double
+
+    checkers_are_real = tx.keeps_rule(
+      "nobody accepts or confirms in someone else's name",
+      checks_are_signed(before, after, tx),
+    )
+    proved require checkers_are_real
   }
 
   fn invariants(before: State, after: State, edit checks: saved_state.Checks) {

@@ -21,16 +21,22 @@ fn asked() -> State {
 }
 
 // Makes a reply the answer, with none of a mutation's checks.
-fn force_answer(edit db: State, reply_id: Str, day: Int, lifespan: Lifespan = :one_month) {
+fn force_answer(
+  edit db: State,
+  checker_id: Str,
+  reply_id: Str,
+  day: Int,
+  lifespan: Lifespan = :one_month,
+) {
   _ = db.replies.update(("q", reply_id), reply => { reply.was_accepted = true })
   life = ShelfLife { since: on_day(day), lifespan }
-  db.answers.put("q", Answer { reply_id, life, checker_id: "ann" })
+  db.answers.put("q", Answer { reply_id, life, checker_id })
 }
 
 // Bo's reply is the answer, and its lifespan began on day 0.
 fn answered(lifespan: Lifespan = :one_month) -> State {
   var sample = asked()
-  force_answer(edit sample, "bo", 0, lifespan)
+  force_answer(edit sample, "ann", "bo", 0, lifespan)
   sample
 }
 
@@ -69,30 +75,39 @@ test "a reply's question exists" {
 
 // ## Accepting
 
+fn accepting(
+  before: State,
+  user_id: Str,
+  reply_id: Str,
+  day: Int = 0,
+  lifespan: Lifespan = :one_month,
+) -> Text {
+  verdict(before, user_id, day, db => force_answer(edit db, user_id, reply_id, day, lifespan))
+}
+
 test "a newly accepted answer starts at one month" {
   before = each(asked(), answered(:eight_months))
-  expect verdict(before, "ann", 5, db => force_answer(edit db, "cy", 5)) == "allowed"
-  (day, lifespan) =
-    each((5, Lifespan.two_months), (5, :eight_months), (0, :one_month), (6, :one_month))
-  expect verdict(before, "ann", 5, db => force_answer(edit db, "cy", day, lifespan))
-    == "a newly accepted answer starts at one month"
+  expect accepting(before, "ann", "cy", 5) == "allowed"
+  rule = "a newly accepted answer starts at one month"
+  expect accepting(before, "ann", "cy", 5, each(:two_months, :eight_months)) == rule
+  start_day = each(0, 6)
+  expect verdict(before, "ann", 5, db => force_answer(edit db, "ann", "cy", start_day)) == rule
 }
 
 test "only the asker or a moderator accepts a reply" {
-  expect verdict(answered(), each("ann", "mo"), db => force_answer(edit db, "cy", 0)) == "allowed"
-  expect verdict(answered(), each("bo", "cy"), db => force_answer(edit db, "cy", 0))
+  expect accepting(answered(), each("ann", "mo"), "cy") == "allowed"
+  expect accepting(answered(), each("bo", "cy"), "cy")
     == "only the asker or a moderator accepts a reply"
 }
 
 test "nobody accepts their own reply a second time" {
   var before = answered()
   before.replies.insert(("q", "ann"), reply_by("ann"))
-  expect verdict(before, "ann", db => force_answer(edit db, "ann", 0)) == "allowed"
+  expect accepting(before, "ann", "ann") == "allowed"
 
   before.replies.put(("q", "ann"), Reply { ..reply_by("ann"), was_accepted: true })
-  expect verdict(before, "mo", db => force_answer(edit db, "ann", 0)) == "allowed"
-  expect verdict(before, "ann", db => force_answer(edit db, "ann", 0))
-    == "nobody accepts their own reply a second time"
+  expect accepting(before, "mo", "ann") == "allowed"
+  expect accepting(before, "ann", "ann") == "nobody accepts their own reply a second time"
 }
 
 test "a reply never changes once it has been accepted" {
@@ -103,6 +118,42 @@ test "a reply never changes once it has been accepted" {
 
 test "an answer is one of its question's accepted replies" {
   rule = "an answer is one of its question's accepted replies"
-  expect verdict(asked(), "ann", db => force_answer(edit db, "nothing", 0)) == rule
+  expect accepting(asked(), "ann", "nothing") == rule
   expect verdict(answered(), "mo", db => db.replies.remove(("q", "bo"))) == rule
+}
+
+// ## Confirming
+
+fn force_life(edit db: State, checker_id: Str, day: Int, lifespan: Lifespan) {
+  _ = db.answers.update("q", answer => {
+    answer.life = ShelfLife { since: on_day(day), lifespan }
+    answer.checker_id = checker_id
+  })
+}
+
+// The verdict on giving the answer a new lifespan that starts on that day.
+fn extending(before: State, user_id: Str, day: Int, lifespan: Lifespan) -> Text {
+  verdict(before, user_id, day, db => force_life(edit db, user_id, day, lifespan))
+}
+
+test "nobody confirms their own answer" {
+  expect extending(answered(), each("ann", "cy"), 30, :two_months) == "allowed"
+  expect extending(answered(), "bo", 30, :two_months) == "nobody confirms their own answer"
+}
+
+test "only a stale answer is extended" {
+  expect extending(answered(), "cy", each(0, 29), :two_months) == "only a stale answer is extended"
+}
+
+test "a confirmation doubles the lifespan, up to a year" {
+  rule = "a confirmation doubles the lifespan, up to a year"
+  expect extending(answered(each(:eight_months, :one_year)), "cy", 365, :one_year) == "allowed"
+  expect extending(answered(), "cy", 30, each(:one_month, :four_months)) == rule
+  expect verdict(answered(), "cy", 30, db => force_life(edit db, "cy", 31, :two_months)) == rule
+}
+
+test "nobody accepts or confirms in someone else's name" {
+  rule = "nobody accepts or confirms in someone else's name"
+  expect verdict(answered(), "cy", 30, db => force_life(edit db, "ann", 30, :two_months)) == rule
+  expect verdict(asked(), "mo", db => force_answer(edit db, "ann", "bo", 0)) == rule
 }

@@ -24,6 +24,7 @@ pub data ShownAnswer {
   text: Text,
   author: Text,
   checker: Text,
+  may_confirm: Bool,
 }
 
 pub data ListedReply {
@@ -49,20 +50,28 @@ export query get(user: User, db: State, now: Now, id: Text) -> Thread {
     wording: Wording { title: question.title, details: question.details },
     asker: name_of(db, question.asker_id),
     asked_at: question.asked_at,
-    answer: answer.map(it => show_answer(db, now, id, it)),
+    answer: answer.map(it => show_answer(db, user, now, id, it)),
     replies: all_replies.filter(it => not it.is_answer()).map(it => list_reply(db, user, id, it)),
   }
 }
 
-fn show_answer(db: State, now: Moment, question_id: Str, answer: Answer) -> ShownAnswer {
+fn show_answer(
+  db: State,
+  user: User,
+  now: Moment,
+  question_id: Str,
+  answer: Answer,
+) -> ShownAnswer {
   reply = db.reply_of(question_id, answer)
+  status = answer.status(now)
   ShownAnswer {
     version: Version(question_id, answer),
-    status: answer.status(now),
+    status,
     days_left: answer.life.days_left(now),
     text: reply.text,
     author: name_of(db, reply.author_id),
     checker: name_of(db, answer.checker_id),
+    may_confirm: access.answer_refusal(user, reply.author_id, status, :confirm) is none,
   }
 }
 

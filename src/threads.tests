@@ -1,6 +1,6 @@
 // An answer's life, as a question's screen shows it. Each scene starts on March 1, 2027.
 import test_tabs { BrowserTab, css }
-import server/scenarios
+import server/scenarios { becomes_true }
 import ./account { joined, signed_in }
 import ./answers { answered, skip_days }
 import ./main { play }
@@ -52,5 +52,36 @@ test "an asker replaces an answer, which stays among the replies" {
     expect label_on(tab) == ["Fresh", "Best before Apr 10, 2027", "1 mo"]
     expect tab.texts(css(".answer .writing")) == ["At reception."]
     expect tab.texts(css(".reply .badge, .reply .writing")) == ["Former answer", "Under the mat."]
+  })
+}
+
+test "a stale answer's author is told that someone else has to confirm it" {
+  play(() => {
+    id = answered(joined("ann"), joined("bo"))
+    expect not open_question("ann", id).is_visible("Yes, it's still right")
+    skip_days(30)
+    tab = open_question("bo", id)
+    expect not tab.is_visible("Yes, it's still right")
+    expect tab.is_visible("You wrote it, so a coworker has to confirm it.")
+  })
+}
+
+test "of two readers who both confirm, the second is told that it's already fresh" {
+  play(() => {
+    (id, _) = (answered(joined("ann"), joined("bo")), joined("cy"))
+    skip_days(40)
+    (ann, cy) = (open_question("ann", id), open_question("cy", id))
+
+    // Cy clicks first, on a slow connection, and Ann's request overtakes theirs.
+    cy.set_network(:late_request(2s))
+    cy.click("Yes, it's still right")
+    ann.click("Yes, it's still right")
+    expect ann.is_visible("Thanks! It's now fresh for 2 months.")
+    expect becomes_true(5s, () => cy.has_text(css("body"), "Someone may have just confirmed it."))
+    for tab in [ann, cy] {
+      expect label_on(tab) == ["Fresh", "Best before Jun 9, 2027", "2 mo"]
+      expect tab.texts(css(".ladder .reached")) == ["1 mo", "2 mo"]
+      expect tab.is_visible("Confirmed by ann on Apr 10, 2027")
+    }
   })
 }

@@ -3,6 +3,7 @@ import avatar { Avatar }
 import locale
 import ../../src/threads { ShownAnswer }
 import ./freshness { LifespanLadder, StatusBadge, TimeLeft, best_before }
+import ./stale_check { StaleCheck }
 
 pub view AnswerCard(answer: ShownAnswer) {
   live life = answer.version.life
@@ -22,6 +23,7 @@ pub view AnswerCard(answer: ShownAnswer) {
         "{@last_check} by {answer.checker} on {locale.moment_date(@life.since)}"
       </span>
     </footer>
+    if answer.status is :stale { <StaleCheck answer={answer}/> }
   </article>
 }
 
