@@ -17,7 +17,8 @@ h2 { font-size: 1.3rem }
 .is-open { --status-color: #3f7fd0; --status-text: light-dark(#1f5aa6, #94bdf2) }
 .is-fresh { --status-color: #3c9a5f; --status-text: light-dark(#1f6b3d, #82d4a0) }
 .is-stale { --status-color: #d9992b; --status-text: light-dark(#82540a, #eec273) }
-.is-open, .is-fresh, .is-stale { --status-tint: color-mix(in srgb, var(--status-color) 15%, transparent) }
+.is-reopened { --status-color: #d65745; --status-text: light-dark(#a53222, #f5a295) }
+.is-open, .is-fresh, .is-stale, .is-reopened { --status-tint: color-mix(in srgb, var(--status-color) 15%, transparent) }
 
 /* A screen with a main column and a narrow one beside it. */
 .with-aside { display: grid; grid-template-columns: minmax(0, 1fr) 17rem; gap: 3rem; align-items: start }

@@ -32,13 +32,19 @@ fn find_reply(db: State, user: User, question_id: Str, id: Str) -> ReplyInThread
 }
 
 pub fn accept_refusal(user: User, found: ReplyInThread) -> Str? {
-  if found.asker_id != user.id and not roles.is_moderator(user.role) {
+  is_moderator = roles.is_moderator(user.role)
+  if found.asker_id != user.id and not is_moderator {
     return "Only the person who asked, or a moderator, can accept a reply."
   }
 
   if found.is_answer() { return "That reply is already the answer." }
-  if found.reply.was_accepted and found.reply.author_id == user.id {
-    return "Your reply has been the answer before, so someone else has to accept it this time."
+  if found.answer?.challenge is not none and not is_moderator {
+    return "The answer has been challenged, so a moderator has to decide what replaces it."
+  }
+
+  // Otherwise an author could renew their own answer, or an asker undo a moderator's ruling.
+  if found.reply.was_accepted and (found.reply.author_id == user.id or not is_moderator) {
+    return "Only a moderator who didn't write it can bring back a former answer."
   }
 
   none
@@ -52,23 +58,41 @@ pub fn reply_to_accept(db: State, user: User, question_id: Str, id: Str) -> Repl
 
 // ## Answers
 
-pub type AnswerAction = confirm
+pub type AnswerAction = confirm | challenge | settle
 
 pub fn answer_refusal(user: User, author_id: Str, status: Status, action: AnswerAction) -> Str? {
   // The rules would all hold if everything were refused, so this says exactly what's allowed.
-  claim if action is :confirm {
-    (result is none) == (status is :stale and user.id != author_id)
+  claim (result is none) == match action {
+    :confirm => status is :stale and user.id != author_id
+    :challenge => status is :stale
+    :settle => status is :reopened and user.role >= roles.Role.moderator.rank()
   }
 
-  answer_rules(action, status, is_author: user.id == author_id)
+  answer_rules(
+    action,
+    status,
+    is_author: user.id == author_id,
+    is_moderator: roles.is_moderator(user.role),
+  )
 }
 
 // The first row that matches wins.
-table answer_rules(action: AnswerAction, status: Status, is_author: Bool) -> Str? {
-  _        | :open  | _    => no_answer
-  :confirm | _      | true => "You can't confirm your own answer. A coworker has to check it."
-  :confirm | :fresh | _    => "This answer is already fresh. Someone may have just confirmed it."
-  :confirm | :stale | _    => none
+table answer_rules(
+  action: AnswerAction,
+  status: Status,
+  is_author: Bool,
+  is_moderator: Bool,
+) -> Str? {
+  _          | :open     | _    | _     => no_answer
+  :settle    | _         | _    | false => "Only a moderator can settle a challenge."
+  :settle    | :reopened | _    | _     => none
+  :settle    | _         | _    | _     => "That challenge has already been settled."
+  :confirm   | _         | true | _     => "You can't confirm your own answer. A coworker has to."
+  :confirm   | :fresh    | _    | _     => "It's already fresh. Someone may have just confirmed it."
+  :confirm   | :reopened | _    | _     => "It's been challenged, and a moderator has to settle that."
+  :challenge | :fresh    | _    | _     => "A fresh answer can't be challenged. Post a reply instead."
+  :challenge | :reopened | _    | _     => "It's already been challenged. Post a reply instead."
+  _          | :stale    | _    | _     => none
 }
 
 const no_answer = "This question has no accepted answer now."

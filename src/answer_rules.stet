@@ -24,10 +24,10 @@ fn asker_or_moderator_accepts(before: State, after: State, tx: Tx) -> Bool {
   })
 }
 
-fn own_reply_is_accepted_once(before: State, after: State, tx: Tx) -> Bool {
+fn another_moderator_restores(before: State, after: State, tx: Tx) -> Bool {
   all_acceptances(before, after, (id, answer) => {
     reply = before.replies.get((id, answer.reply_id)) else return true
-    not reply.was_accepted or reply.author_id != tx.user_id
+    not reply.was_accepted or (roles.is_moderator(tx.role) and reply.author_id != tx.user_id)
   })
 }
 
@@ -60,8 +60,8 @@ fn all_extensions(before: State, after: State, rule: fn(Text, Answer, Answer) ->
   })
 }
 
-fn has_run_out(life: ShelfLife, now: Moment) -> Bool {
-  now - life.since >= 24h * life.lifespan.days
+fn is_stale(answer: Answer, now: Moment) -> Bool {
+  answer.challenge is none and now - answer.life.since >= 24h * answer.life.lifespan.days
 }
 
 fn others_confirm(before: State, after: State, tx: Tx) -> Bool {
@@ -71,7 +71,7 @@ fn others_confirm(before: State, after: State, tx: Tx) -> Bool {
 }
 
 fn only_stale_is_extended(before: State, after: State, tx: Tx) -> Bool {
-  all_extensions(before, after, (_, earlier, _) => has_run_out(earlier.life, tx.now))
+  all_extensions(before, after, (_, earlier, _) => is_stale(earlier, tx.now))
 }
 
 fn extensions_double(before: State, after: State, tx: Tx) -> Bool {
@@ -87,4 +87,22 @@ fn checks_are_signed(before: State, after: State, tx: Tx) -> Bool {
     it => (it.checker_id, it.reply_id, it.life),
     it => it.0 == tx.user_id,
   )
+}
+
+// ## Challenging
+
+fn only_stale_is_challenged(before: State, after: State, tx: Tx) -> Bool {
+  after.answers.all_changes(before.answers, (_, old_answer, new_answer) => {
+    challenge = new_answer?.challenge else return true
+    earlier = old_answer else return false
+    earlier.challenge == challenge
+      or (is_stale(earlier, tx.now) and challenge.challenger_id == tx.user_id)
+  })
+}
+
+fn moderators_settle(before: State, after: State, tx: Tx) -> Bool {
+  roles.is_moderator(tx.role)
+    or after.answers.all_changes(before.answers, (_, old_answer, new_answer) => {
+      old_answer?.challenge is none and new_answer is not none
+    })
 }

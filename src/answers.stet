@@ -4,14 +4,19 @@ import server/backend { Tx, User }
 import ../share/shelf_life { ShelfLife }
 import ./access
 import ./replies { Post }
-import ./state { Answer, Reply, State }
+import ./state { Answer, Challenge, Reply, State, WhatChanged }
 
 // An answer as someone saw it. Their screen may be out of date, so the page passes this back in
 // place of an id, and a mutation refuses if any of it has changed since.
-pub data Version { question_id: Text, reply_id: Text, life: ShelfLife }
+pub data Version { question_id: Text, reply_id: Text, life: ShelfLife, challenged_at: Moment? }
 
 pub fn Version.new(question_id: Str, answer: Answer) -> Version {
-  Version { question_id, reply_id: answer.reply_id, life: answer.life }
+  Version {
+    question_id,
+    reply_id: answer.reply_id,
+    life: answer.life,
+    challenged_at: answer.challenge?.made_at,
+  }
 }
 
 // A reply to accept, and the answer that it would replace.
@@ -35,4 +40,18 @@ export mutation confirm(user: User, edit db: State, edit tx: Tx, seen: Seen<Vers
   answer = access.answer(db, user, tx.now, id, :confirm)
   seen.check_unchanged(Version(id, answer))
   db.answers.put(id, Answer { ..answer, life: answer.life.confirmed(tx.now), checker_id: user.id })
+}
+
+export mutation challenge(
+  user: User,
+  edit db: State,
+  edit tx: Tx,
+  seen: Seen<Version>,
+  what_changed: WhatChanged,
+) {
+  id = seen.value.question_id
+  var answer = access.answer(db, user, tx.now, id, :challenge)
+  seen.check_unchanged(Version(id, answer))
+  answer.challenge = Challenge { challenger_id: user.id, made_at: tx.now, what_changed }
+  db.answers.put(id, answer)
 }

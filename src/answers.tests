@@ -70,7 +70,7 @@ test "accepting a stale answer again doesn't renew it" with scenarios {
     expect accept_post(ann, own) fails e and e.message == "That reply is already the answer."
 
     accept_post(ann, reply_with(ann, id, "Never mind."))
-    expect accept_post(ann, own) fails e and e.message.contains("someone else has to accept it")
+    expect accept_post(ann, own) fails e and e.message.contains("bring back a former answer")
   })
 }
 
@@ -123,7 +123,7 @@ test "each confirmation doubles a lifespan up to a year, and a replacement start
     expect lifespan_of(asker, id) == 30
 
     // The first answer doesn't get its year back either.
-    accept_post(asker, asker.send(Server.threads.get(id)).replies[0].post)
+    accept_post(signed_in("admin"), asker.send(Server.threads.get(id)).replies[0].post)
     expect answer_to(asker, id).text == "Under the mat." and lifespan_of(asker, id) == 30
   })
 }

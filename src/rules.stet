@@ -43,11 +43,11 @@ pub State is saved_state.Stored {
     )
     proved require askers_accept
 
-    no_second_acceptance = tx.keeps_rule(
-      "nobody accepts their own reply a second time",
-      own_reply_is_accepted_once(before, after, tx),
+    no_self_renewal = tx.keeps_rule(
+      "only a moderator who didn't write it brings back a former answer",
+      another_moderator_restores(before, after, tx),
     )
-    proved require no_second_acceptance
+    proved require no_self_renewal
 
     words_stay = tx.keeps_rule(
       "a reply never changes once it has been accepted",
@@ -73,6 +73,18 @@ pub State is saved_state.Stored {
       checks_are_signed(before, after, tx),
     )
     proved require checkers_are_real
+
+    challenges_are_real = tx.keeps_rule(
+      "a challenge is to a stale answer, and in the challenger's own name",
+      only_stale_is_challenged(before, after, tx),
+    )
+    proved require challenges_are_real
+
+    only_moderators_settle = tx.keeps_rule(
+      "only a moderator settles a challenge or retires an answer",
+      moderators_settle(before, after, tx),
+    )
+    proved require only_moderators_settle
   }
 
   fn invariants(before: State, after: State, edit checks: saved_state.Checks) {

@@ -22,15 +22,26 @@ pub type Details = Text where it.char_count() <= 5_000, "Keep the details to 5,0
 pub type ReplyText = Text
   where not it.is_blank() and it.char_count() <= 5_000, "Write a reply of up to 5,000 characters."
 
+pub type WhatChanged = Text
+  where not it.is_blank() and it.char_count() <= 1_000,
+    "Say what has changed, in up to 1,000 characters."
+
 pub data Question { asker_id: Text, asked_at: Moment, title: Title, details: Details }
 
 // `was_accepted` stays true after another reply has replaced this one.
 pub data Reply { author_id: Text, posted_at: Moment, text: ReplyText, was_accepted: Bool = false }
 
+pub data Challenge { challenger_id: Text, made_at: Moment, what_changed: WhatChanged }
+
 // A question's accepted reply. The checker is whoever accepted it, or last confirmed it.
-pub data Answer { reply_id: Text, life: ShelfLife, checker_id: Text }
+pub data Answer { reply_id: Text, life: ShelfLife, checker_id: Text, challenge: Challenge? = none }
 
 pub fn Answer.status(self, now: Moment) -> Status {
+  claim (result is :fresh) == (@challenge is none and now - @life.since < 24h * @life.lifespan.days)
+  claim (result is :reopened) == (@challenge is not none)
+  claim result is not :open
+
+  if @challenge is not none { return :reopened }
   if @life.is_fresh(now) { :fresh } else { :stale }
 }
 

@@ -100,14 +100,19 @@ test "only the asker or a moderator accepts a reply" {
     == "only the asker or a moderator accepts a reply"
 }
 
-test "nobody accepts their own reply a second time" {
+test "only a moderator who didn't write it brings back a former answer" {
+  rule = "only a moderator who didn't write it brings back a former answer"
   var before = answered()
   before.replies.insert(("q", "ann"), reply_by("ann"))
   expect accepting(before, "ann", "ann") == "allowed"
 
-  before.replies.put(("q", "ann"), Reply { ..reply_by("ann"), was_accepted: true })
+  for id in ["ann", "mo"] {
+    before.replies.put(("q", id), Reply { ..reply_by(id), was_accepted: true })
+  }
+
   expect accepting(before, "mo", "ann") == "allowed"
-  expect accepting(before, "ann", "ann") == "nobody accepts their own reply a second time"
+  expect accepting(before, "mo", "mo") == rule
+  expect accepting(before, "ann", each("ann", "mo")) == rule
 }
 
 test "a reply never changes once it has been accepted" {
@@ -156,4 +161,41 @@ test "nobody accepts or confirms in someone else's name" {
   rule = "nobody accepts or confirms in someone else's name"
   expect verdict(answered(), "cy", 30, db => force_life(edit db, "ann", 30, :two_months)) == rule
   expect verdict(asked(), "mo", db => force_answer(edit db, "ann", "bo", 0)) == rule
+}
+
+// ## Challenging
+
+fn force_challenge(edit db: State, challenger_id: Str) {
+  challenge = Challenge { challenger_id, made_at: on_day(30), what_changed: "The mat has gone." }
+  _ = db.answers.update("q", answer => { answer.challenge = challenge })
+}
+
+fn challenged() -> State {
+  var sample = answered()
+  force_challenge(edit sample, "cy")
+  sample
+}
+
+test "a challenge is to a stale answer, and in the challenger's own name" {
+  rule = "a challenge is to a stale answer, and in the challenger's own name"
+  expect verdict(answered(), "cy", 30, db => force_challenge(edit db, "cy")) == "allowed"
+  expect verdict(answered(), "cy", 29, db => force_challenge(edit db, "cy")) == rule
+  expect verdict(answered(), "cy", 30, db => force_challenge(edit db, "ann")) == rule
+  expect verdict(challenged(), "mo", 30, db => force_challenge(edit db, "mo")) == rule
+}
+
+test "not even a moderator confirms a challenged answer" {
+  expect extending(challenged(), "mo", 30, :two_months) == "only a stale answer is extended"
+}
+
+test "only a moderator settles a challenge or retires an answer" {
+  rule = "only a moderator settles a challenge or retires an answer"
+  (user_id, expected) = each(("mo", "allowed"), ("ann", rule))
+  expect accepting(challenged(), user_id, "cy", 31) == expected
+  expect verdict(each(answered(), challenged()), user_id, db => db.answers.remove("q")) == expected
+  dismissing = verdict(challenged(), user_id, db => {
+    _ = db.answers.update("q", answer => { answer.challenge = none })
+  })
+
+  expect dismissing == expected
 }

@@ -1,0 +1,119 @@
+// Challenges, through calls that anyone could make without the page.
+import tasks
+import server/scenarios { TestClient }
+import ./account { joined, signed_in }
+import ./answers { accept_post, answer_to, answered, confirm_answer, skip_days }
+import ./main { play }
+import ./people { invited }
+import ./replies { reply_with }
+import ./state { WhatChanged }
+import ./threads
+
+pub fn challenge_answer(
+  reader: TestClient,
+  id: Str,
+  what_changed: WhatChanged = "The mat has gone.",
+) {
+  reader.send(Server.answers.challenge(Seen.of(answer_to(reader, id).version), what_changed))
+}
+
+pub fn rule_on(moderator: TestClient, id: Str, ruling: Ruling) {
+  moderator.send(Server.moderation.settle(Seen.of(answer_to(moderator, id).version), ruling))
+}
+
+// Ann accepted Bo's reply 30 days ago, and Mo is a moderator. Returns the question's id.
+pub fn gone_stale() -> Text {
+  (id, _) = (answered(joined("ann"), joined("bo")), invited("mo", :moderator))
+  skip_days(30)
+  id
+}
+
+test "a fresh answer can't be challenged" with scenarios {
+  play(() => {
+    ann = joined("ann")
+    expect challenge_answer(ann, answered(ann, joined("bo"))) fails e
+      and e.message.starts_with("A fresh answer can't be challenged.")
+  })
+}
+
+test "a challenge reopens the question, and only a moderator can close it again" with scenarios {
+  play(() => {
+    id = gone_stale()
+    (ann, bo) = (signed_in("ann"), signed_in("bo"))
+    challenge_answer(bo, id)
+    post = reply_with(bo, id, "At reception.")
+    expect confirm_answer(ann, id) fails e and e.message.contains("a moderator has to settle")
+    expect challenge_answer(ann, id) fails e and e.message.contains("already been challenged")
+    expect accept_post(ann, post) fails e and e.message.contains("a moderator has to decide")
+    expect rule_on(ann, id, each(:keep, :retire)) fails e and e.kind is :forbidden
+    expect answer_to(ann, id).status is :reopened
+  })
+}
+
+test "an answer that's kept is stale again, and hasn't lost the lifespan that it earned"
+    with scenarios {
+  play(() => {
+    id = gone_stale()
+    confirm_answer(signed_in("ann"), id)
+    skip_days(60)
+    ann = signed_in("ann")
+    challenge_answer(ann, id)
+    rule_on(signed_in("mo"), id, :keep)
+    expect answer_to(ann, id).status is :stale
+    confirm_answer(ann, id)
+    expect answer_to(ann, id).days_left == 120
+  })
+}
+
+test "a moderator's replacement starts again at one month" with scenarios {
+  play(() => {
+    id = gone_stale()
+    confirm_answer(signed_in("ann"), id)
+    skip_days(60)
+    ann = signed_in("ann")
+    challenge_answer(ann, id)
+    accept_post(signed_in("mo"), reply_with(ann, id, "At reception."))
+    answer = answer_to(ann, id)
+    expect answer.status is :fresh and answer.days_left == 30 and answer.text == "At reception."
+  })
+}
+
+test "an asker can't bring back a retired answer, but can accept a new one" with scenarios {
+  play(() => {
+    id = gone_stale()
+    ann = signed_in("ann")
+    challenge_answer(ann, id)
+    rule_on(signed_in("mo"), id, :retire)
+    thread = ann.send(Server.threads.get(id))
+    expect thread.answer is none
+    expect accept_post(ann, thread.replies[0].post) fails e and e.kind is :forbidden
+    accept_post(ann, reply_with(ann, id, "At reception."))
+  })
+}
+
+test "a ruling on one challenge doesn't settle a later one" with scenarios {
+  play(() => {
+    id = gone_stale()
+    (ann, mo) = (signed_in("ann"), signed_in("mo"))
+    challenge_answer(ann, id)
+    late_ruling = Server.moderation.settle(Seen.of(answer_to(mo, id).version), :keep)
+    rule_on(signed_in("admin"), id, :keep)
+    expect mo.send(late_ruling) fails e and e.message == "That challenge has already been settled."
+    challenge_answer(ann, id, "The locks have been changed.")
+    expect mo.send(late_ruling) fails e and e.code == "changed_elsewhere"
+  })
+}
+
+test "of a confirmation and a challenge at once, just one counts" with scenarios {
+  play(() => {
+    id = gone_stale()
+    (ann, mo) = (signed_in("ann"), signed_in("mo"))
+    seen = Seen.of(answer_to(ann, id).version)
+    racing = [
+      ann.new_call(Server.answers.confirm(seen)),
+      mo.new_call(Server.answers.challenge(seen, "It's gone.")),
+    ]
+    statuses = simulate(only: [], () => tasks.map_index(2, i => racing[i].send().status()))
+    expect (statuses, answer_to(ann, id).status) is ([200, 403], :fresh) | ([403, 200], :reopened)
+  })
+}
