@@ -6,7 +6,7 @@ import ./account { name_of }
 import ./answers { Version }
 import ./questions { Wording }
 import ./replies { Post }
-import ./state { Answer, State }
+import ./state { Answer, Challenge, State }
 
 pub data Thread {
   id: Text,
@@ -24,8 +24,12 @@ pub data ShownAnswer {
   text: Text,
   author: Text,
   checker: Text,
+  challenge: ShownChallenge?,
   may_confirm: Bool,
+  may_settle: Bool,
 }
+
+pub data ShownChallenge { challenger: Text, made_at: Moment, what_changed: Text }
 
 pub data ListedReply {
   post: Post,
@@ -71,8 +75,15 @@ fn show_answer(
     text: reply.text,
     author: name_of(db, reply.author_id),
     checker: name_of(db, answer.checker_id),
+    challenge: answer.challenge.map(it => show_challenge(db, it)),
     may_confirm: access.answer_refusal(user, reply.author_id, status, :confirm) is none,
+    may_settle: access.answer_refusal(user, reply.author_id, status, :settle) is none,
   }
+}
+
+pub fn show_challenge(db: State, challenge: Challenge) -> ShownChallenge {
+  Challenge { challenger_id, made_at, what_changed } = challenge
+  ShownChallenge { challenger: name_of(db, challenger_id), made_at, what_changed }
 }
 
 fn list_reply(db: State, user: User, question_id: Str, found: ReplyInThread) -> ListedReply {

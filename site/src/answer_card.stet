@@ -2,6 +2,7 @@
 import avatar { Avatar }
 import locale
 import ../../src/threads { ShownAnswer }
+import ./challenge_panel { ChallengePanel }
 import ./freshness { LifespanLadder, StatusBadge, TimeLeft, best_before }
 import ./stale_check { StaleCheck }
 
@@ -24,6 +25,13 @@ pub view AnswerCard(answer: ShownAnswer) {
       </span>
     </footer>
     if answer.status is :stale { <StaleCheck answer={answer}/> }
+    if answer.challenge is some(challenge) {
+      <ChallengePanel
+        challenge={challenge}
+        version={answer.version}
+        may_settle={answer.may_settle}
+      />
+    }
   </article>
 }
 
@@ -37,6 +45,10 @@ pub view ShelfLifePanel(answer: ShownAnswer) {
       <TimeLeft days_left={answer.days_left} lifespan={@lifespan}/>
       <p>
         "{answer.days_left} of {@lifespan.days} days left. A confirmation after that earns it {@lifespan.doubled().label}."
+      </p>
+    } else if answer.status is :reopened {
+      <p>
+        "It can't be confirmed while it's challenged. A replacement would start again at 1 month."
       </p>
     } else {
       <p>

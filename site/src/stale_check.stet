@@ -2,12 +2,13 @@
 import calls
 import icons { Icon }
 import widgets/toasts
-import ../../src/answers
+import ../../src/answers { Version }
 import ../../src/threads { ShownAnswer }
 
 pub view StaleCheck(answer: ShownAnswer) {
   live decision = calls.deciding_on(answer.version)
   live next = answer.version.life.lifespan.doubled()
+  var is_challenging = false
 
   fn confirm() {
     earned = @next
@@ -24,12 +25,36 @@ pub view StaleCheck(answer: ShownAnswer) {
         <p>"You wrote it, so a coworker has to confirm it."</p>
       }
     </div>
-    <div class="row">
-      if answer.may_confirm {
-        <button class="primary" on.click={await confirm()}>
-          <Icon name={icons.check}/>"Yes, it's still right"
+    if @is_challenging {
+      <ChallengeForm version={answer.version} on.cancel={@is_challenging = false}/>
+    } else {
+      <div class="row">
+        if answer.may_confirm {
+          <button class="primary" on.click={await confirm()}>
+            <Icon name={icons.check}/>"Yes, it's still right"
+          </button>
+        }
+        <button on.click={@is_challenging = true}>
+          <Icon name={icons.flag}/>"Something has changed"
         </button>
-      }
-    </div>
+      </div>
+    }
   </div>
+}
+
+view ChallengeForm(version: Version, on.cancel) {
+  live decision = calls.deciding_on(version)
+
+  <form on.submit={await Server.answers.challenge(@decision.seen, form)}>
+    <div>
+      <label>
+        "What has changed?"
+        <textarea name="what_changed" required autofocus></textarea>
+      </label>
+    </div>
+    <footer>
+      <button class="primary">"Reopen the question"</button>
+      <button type="button" on.click={on.cancel()}>"Cancel"</button>
+    </footer>
+  </form>
 }

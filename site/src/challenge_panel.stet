@@ -1,0 +1,50 @@
+// An open challenge, with the buttons by which a moderator settles it.
+import calls
+import widgets/dialog
+import widgets/relative_time { RelativeTime }
+import widgets/toasts
+import ../../src/answers { Version }
+import ../../src/moderation
+import ../../src/threads { ShownChallenge }
+
+pub view ChallengePanel(challenge: ShownChallenge, version: Version, may_settle: Bool) {
+  <div class="callout stack challenge">
+    <div class="row">
+      <h3>"{challenge.challenger} says that this has changed"</h3>
+      <RelativeTime class="muted end" at={challenge.made_at} is_past={true}/>
+    </div>
+    <p class="writing">{challenge.what_changed}</p>
+    if may_settle {
+      <p class="muted">"To settle this, accept a reply below in its place, or:"</p>
+      <RulingButtons version={version}/>
+    } else {
+      <p class="muted">"A moderator will settle this. If you know the answer now, reply below."</p>
+    }
+  </div>
+}
+
+view RulingButtons(version: Version) {
+  live decision = calls.deciding_on(version)
+
+  fn keep() {
+    await Server.moderation.settle(@decision.seen, :keep)
+    toasts.show("Kept. It's stale until someone confirms it.")
+  }
+
+  fn retire() {
+    detail = "The question will be open until another reply is accepted."
+    if await dialog.confirm(
+      "Retire this answer?",
+      detail: detail,
+      accept: "Retire",
+      is_destructive: true,
+    ) {
+      await Server.moderation.settle(@decision.seen, :retire)
+    }
+  }
+
+  <div class="row">
+    <button on.click={await keep()}>"Keep the answer"</button>
+    <button on.click={await retire()}>"Retire the answer"</button>
+  </div>
+}
