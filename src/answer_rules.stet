@@ -106,3 +106,17 @@ fn moderators_settle(before: State, after: State, tx: Tx) -> Bool {
       old_answer?.challenge is none and new_answer is not none
     })
 }
+
+// ## History
+
+fn changes_are_recorded(before: State, after: State) -> Bool {
+  after.answers.all_changes(before.answers, (id, _, _) => {
+    after.history.count_under(id) > before.history.count_under(id)
+  })
+}
+
+fn history_is_only_added_to(before: State, after: State, tx: Tx) -> Bool {
+  after.history.all_changes(before.history, (_, old_event, new_event) => {
+    old_event is none and new_event?.person_id == tx.user_id
+  })
+}

@@ -31,6 +31,7 @@ export mutation accept(user: User, edit db: State, edit tx: Tx, seen: Seen<Choic
   db.replies.put((question_id, id), Reply { ..reply, was_accepted: true })
   answer = Answer { reply_id: id, life: ShelfLife.starting(tx.now), checker_id: user.id }
   db.answers.put(question_id, answer)
+  db.record(edit tx, question_id, answer, if replaces is none { :accepted } else { :replaced })
 }
 
 // Changes are saved one at a time. So if two people confirm at once, the second finds the answer
@@ -39,7 +40,9 @@ export mutation confirm(user: User, edit db: State, edit tx: Tx, seen: Seen<Vers
   id = seen.value.question_id
   answer = access.answer(db, user, tx.now, id, :confirm)
   seen.check_unchanged(Version(id, answer))
-  db.answers.put(id, Answer { ..answer, life: answer.life.confirmed(tx.now), checker_id: user.id })
+  life = answer.life.confirmed(tx.now)
+  db.answers.put(id, Answer { ..answer, life, checker_id: user.id })
+  db.record(edit tx, id, answer, :confirmed(life.lifespan))
 }
 
 export mutation challenge(
@@ -54,4 +57,5 @@ export mutation challenge(
   seen.check_unchanged(Version(id, answer))
   answer.challenge = Challenge { challenger_id: user.id, made_at: tx.now, what_changed }
   db.answers.put(id, answer)
+  db.record(edit tx, id, answer, :challenged(what_changed))
 }

@@ -21,7 +21,13 @@ export mutation settle(
   answer = access.answer(db, User.of_staff(staff), tx.now, id, :settle)
   seen.check_unchanged(Version(id, answer))
   match ruling {
-    :keep => db.answers.put(id, Answer { ..answer, challenge: none })
-    :retire => db.answers.remove(id)
+    :keep => {
+      db.answers.put(id, Answer { ..answer, challenge: none })
+      db.record(edit tx, id, answer, :kept)
+    }
+    :retire => {
+      db.answers.remove(id)
+      db.record(edit tx, id, answer, :retired)
+    }
   }
 }

@@ -9,7 +9,7 @@ pub State is saved_state.Stored {
 
   fn rules(before: State, after: State, edit tx: Tx) {
     // A new table won't compile until it's listed here.
-    State { names, questions, replies, answers: _ } = after
+    State { names, questions, replies, answers: _, history: _ } = after
     is_moderator = roles.is_moderator(tx.role)
 
     only_own_name = names.all_changes(before.names, (member_id, _, _) => member_id == tx.user_id)
@@ -85,6 +85,18 @@ pub State is saved_state.Stored {
       moderators_settle(before, after, tx),
     )
     proved require only_moderators_settle
+
+    history_is_whole = tx.keeps_rule(
+      "every change to an answer goes in its history",
+      changes_are_recorded(before, after),
+    )
+    proved require history_is_whole
+
+    history_is_true = tx.keeps_rule(
+      "a history is never forged or rewritten",
+      history_is_only_added_to(before, after, tx),
+    )
+    proved require history_is_true
   }
 
   fn invariants(before: State, after: State, edit checks: saved_state.Checks) {

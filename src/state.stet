@@ -6,6 +6,7 @@ part rules
 import server/members
 import server/saved_state { Tx }
 import server/store
+import ../share/happening { Happening }
 import ../share/shelf_life { ShelfLife }
 import ../share/status { Status }
 import ./roles { Role }
@@ -45,6 +46,9 @@ pub fn Answer.status(self, now: Moment) -> Status {
   if @life.is_fresh(now) { :fresh } else { :stale }
 }
 
+// The person did something to the author's answer.
+pub data Event { person_id: Text, author_id: Text, happened_at: Moment, happening: Happening }
+
 pub type State {
   // By user id. Show these to others, and not email addresses.
   pub names: store.Table<Text, UserName> = store.Table(),
@@ -57,12 +61,28 @@ pub type State {
 
   // By the question's id.
   pub answers: store.Table<Text, Answer> = store.Table(),
+
+  // By the question's id and then their own.
+  pub history: store.Table<(Text, Text), Event> = store.Table(),
 }
 
 pub State is store.Tables
 
 pub fn State.reply_of(self, question_id: Str, answer: Answer) -> Reply {
   @replies.get((question_id, answer.reply_id)) else panic("an invariant keeps an answer's reply")
+}
+
+// Adds to a question's history what the caller has just done to `answer`.
+pub fn State.record(
+  edit self,
+  edit tx: Tx,
+  question_id: Str,
+  answer: Answer,
+  happening: Happening,
+) {
+  author_id = @reply_of(question_id, answer).author_id
+  event = Event { person_id: tx.user_id, author_id, happened_at: tx.now, happening }
+  @history.insert((question_id, tx.new_id()), event)
 }
 
 pub const database = saved_state.Database<State>.new()

@@ -41,12 +41,24 @@ fn answered(lifespan: Lifespan = :one_month) -> State {
 }
 
 // Returns the name of the first rule that the edit breaks, or "allowed". Mo is the moderator.
-fn verdict(before: State, user_id: Str, day: Int = 0, make_edit: fn(edit State)) -> Text {
+fn bare_verdict(before: State, user_id: Str, day: Int = 0, make_edit: fn(edit State)) -> Text {
   role: Role = if user_id == "mo" { :moderator } else { :member }
   var after = copy before, tx = saved_state.fake_tx(user_id, on_day(day), role.rank())
   make_edit(edit after)
   saved_state.run_rules(before, after, edit tx)
   if tx.broken_rule is some(rule) { "{rule.text()}" } else { "allowed" }
+}
+
+fn event_by(person_id: Str) -> Event {
+  Event { person_id, author_id: "bo", happened_at: on_day(0), happening: :kept }
+}
+
+// The same, for an edit that's also put in the history.
+fn verdict(before: State, user_id: Str, day: Int = 0, make_edit: fn(edit State)) -> Text {
+  bare_verdict(before, user_id, day, db => {
+    db.history.put(("q", "latest"), event_by(user_id))
+    make_edit(edit db)
+  })
 }
 
 test "only moderators can set someone else's name" {
@@ -198,4 +210,21 @@ test "only a moderator settles a challenge or retires an answer" {
   })
 
   expect dismissing == expected
+}
+
+// ## History
+
+test "every change to an answer goes in its history" {
+  rule = "every change to an answer goes in its history"
+  expect bare_verdict(answered(), "cy", 30, db => force_challenge(edit db, "cy")) == rule
+  expect bare_verdict(answered(), "mo", db => db.answers.remove("q")) == rule
+}
+
+test "a history is never forged or rewritten" {
+  rule = "a history is never forged or rewritten"
+  var before = answered()
+  before.history.insert(("q", "first"), event_by("ann"))
+  expect verdict(before, "mo", db => db.history.put(("q", "second"), event_by("ann"))) == rule
+  expect verdict(before, "mo", db => db.history.put(("q", "first"), event_by("mo"))) == rule
+  expect verdict(before, "mo", db => db.history.remove(("q", "first"))) == rule
 }

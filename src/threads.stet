@@ -1,12 +1,13 @@
 // One question, with everything that its screen shows.
 import server/backend { Now, User }
+import ../share/happening { Happening }
 import ../share/status { Status }
 import ./access { ReplyInThread }
 import ./account { name_of }
 import ./answers { Version }
 import ./questions { Wording }
 import ./replies { Post }
-import ./state { Answer, Challenge, State }
+import ./state { Answer, Challenge, Event, State }
 
 pub data Thread {
   id: Text,
@@ -15,6 +16,7 @@ pub data Thread {
   asked_at: Moment,
   answer: ShownAnswer?,
   replies: List<ListedReply>,  // These leave out the answer.
+  history: List<ShownEvent>,
 }
 
 pub data ShownAnswer {
@@ -39,6 +41,14 @@ pub data ListedReply {
   may_accept: Bool,
 }
 
+pub data ShownEvent {
+  key id: Text,
+  person: Text,
+  author: Text,
+  happened_at: Moment,
+  happening: Happening,
+}
+
 export query get(user: User, db: State, now: Now, id: Text) -> Thread {
   question = access.question(db, user, id)
   answer = db.answers.get(id)
@@ -56,6 +66,10 @@ export query get(user: User, db: State, now: Now, id: Text) -> Thread {
     asked_at: question.asked_at,
     answer: answer.map(it => show_answer(db, user, now, id, it)),
     replies: all_replies.filter(it => not it.is_answer()).map(it => list_reply(db, user, id, it)),
+    history: db.history.all()
+      .under(id)
+      .reversed()
+      .map(row => show_event(db, row.key().1, row.value())),
   }
 }
 
@@ -94,5 +108,15 @@ fn list_reply(db: State, user: User, question_id: Str, found: ReplyInThread) -> 
     posted_at: reply.posted_at,
     was_accepted: reply.was_accepted,
     may_accept: access.accept_refusal(user, found) is none,
+  }
+}
+
+fn show_event(db: State, id: Str, event: Event) -> ShownEvent {
+  ShownEvent {
+    id,
+    person: name_of(db, event.person_id),
+    author: name_of(db, event.author_id),
+    happened_at: event.happened_at,
+    happening: event.happening,
   }
 }

@@ -2,9 +2,9 @@
 import test_tabs { BrowserTab, css }
 import server/scenarios { becomes_true }
 import ./account { joined, signed_in }
-import ./answers { answered, confirm_answer, skip_days }
+import ./answers { accept_post, answered, confirm_answer, skip_days }
 import ./main { play }
-import ./moderation { challenge_answer, gone_stale }
+import ./moderation { challenge_answer, gone_stale, rule_on }
 import ./questions { ask_about }
 import ./replies { reply_with }
 
@@ -137,5 +137,33 @@ test "a half-written challenge isn't lost when someone else confirms the answer"
     confirm_answer(signed_in("mo"), id)
     expect becomes_true(3s, () => ann.is_visible("Fresh"))
     expect ann.has_text(css("body"), "The mat has gone.")
+  })
+}
+
+test "the history says who did what and when, with the newest first" {
+  play(() => {
+    id = gone_stale()
+    (ann, bo, mo) = (signed_in("ann"), signed_in("bo"), signed_in("mo"))
+    challenge_answer(ann, id, "No mat.")
+    rule_on(mo, id, :keep)
+    confirm_answer(mo, id)
+    accept_post(ann, reply_with(mo, id, "At reception."))
+    _ = answered(ann, bo, "Which printer?")
+    skip_days(30)
+    challenge_answer(signed_in("bo"), id, "No reception.")
+    rule_on(signed_in("admin"), id, :retire)
+
+    tab = open_question("ann", id)
+    expect tab.texts(css(".history p")) == [
+      "Admin settled the challenge, and retired mo's answer",
+      "bo challenged it: “No reception.”",
+      "ann replaced the answer with mo's reply",
+      "mo confirmed it for 2 months",
+      "mo settled the challenge, and kept bo's answer",
+      "ann challenged it: “No mat.”",
+      "ann accepted bo's reply",
+    ]
+    dates = tab.texts(css(".history small"))
+    expect (dates[0], dates[3], dates[6]) == ("Apr 30, 2027", "Mar 31, 2027", "Mar 1, 2027")
   })
 }

@@ -2,6 +2,7 @@
 import widgets/relative_time { RelativeTime }
 import ../../src/threads
 import ./answer_card { AnswerCard, ShelfLifePanel }
+import ./history_list { HistoryList }
 import ./layout { Shell }
 import ./reply_list { ReplyForm, ReplyList }
 
@@ -32,6 +33,7 @@ view QuestionScreen(id: Text) at "/questions/{id}" in Shell {
           "Once {@thread.asker} accepts the reply that worked, it's fresh for a month."
         </p>
       }
+      if not @thread.history.is_empty() { <HistoryList events={@thread.history}/> }
     </aside>
   </div>
 }

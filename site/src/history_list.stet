@@ -1,0 +1,35 @@
+// What has happened to a question's answers, with the newest first.
+import locale
+import ../../share/happening { Happening }
+import ../../share/status { Status }
+import ../../src/threads { ShownEvent }
+
+pub view HistoryList(events: List<ShownEvent>) {
+  <h2>"History"</h2>
+  <ol class="history">
+    for entry in events {
+      <li class="is-{status_after(entry.happening).name}">
+        <p>"{entry.person} {describe(entry.happening, entry.author)}"</p>
+        <small class="muted">{locale.moment_date(entry.happened_at)}</small>
+      </li>
+    }
+  </ol>
+}
+
+fn describe(happening: Happening, author: Str) -> Text {
+  match happening {
+    :accepted => "accepted {author}'s reply"
+    :replaced => "replaced the answer with {author}'s reply"
+    :confirmed(lifespan) => "confirmed it for {lifespan.label}"
+    :challenged(what_changed) => "challenged it: “{what_changed}”"
+    :kept => "settled the challenge, and kept {author}'s answer"
+    :retired => "settled the challenge, and retired {author}'s answer"
+  }
+}
+
+table status_after(happening: Happening) -> Status {
+  :accepted or :replaced or :confirmed(_) => :fresh
+  :challenged(_)                          => :reopened
+  :kept                                   => :stale
+  :retired                                => :open
+}
