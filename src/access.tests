@@ -3,8 +3,10 @@ import server/scenarios { anonymous }
 import server/two_worlds
 import ./account { joined, signed_in }
 import ./answers { answered }
+import ./bookmarks
 import ./main { play }
 import ./people { invited }
+import ./questions { ask_about }
 
 // This fails if a user can see or change what's another's, or use what's only for staff. It finds
 // each export by itself. The list has those that coworkers are meant to share.
@@ -18,12 +20,12 @@ test "each route keeps users apart" with scenarios {
     :shared("/_calls/replies/post"),
     :shared("/_calls/answers/confirm"),
     :shared("/_calls/answers/challenge"),
+    :shared("/_calls/bookmarks/set"),
   ])
 }
 
-// The test above lets a `:shared` route send anything. This one plays a scene twice, changing only
-// a secret, and fails if any route then sends an outsider something different. Copy it for each
-// thing that your app hides, such as a private title or a bid.
+// The test above lets a `:shared` route send anything. Each of these plays a scene twice, changing
+// only a secret, and fails if any route then sends an outsider something different.
 test "only moderators can tell what a member's email address is" with scenarios {
   set_time_limit(5m)
   two_worlds.run(play, worlds => {
@@ -34,6 +36,30 @@ test "only moderators can tell what a member's email address is" with scenarios 
       () => admin.post_call(Server.people.invite("Ann", "ann@example.com", :member)),
       () => admin.post_call(Server.people.invite("Ann", "amy@example.com", :member)),
     )
+  })
+}
+
+test "not even an admin can tell whose a bookmark is" with scenarios {
+  set_time_limit(5m)
+  two_worlds.run(play, worlds => {
+    (ann, bo, cy) = (joined("ann"), joined("bo"), joined("cy"))
+    bookmarking = Server.bookmarks.set(ask_about(cy, "Where's the key?"), true)
+    _ = worlds.secretly_either(
+      owner: ann,
+      outsiders: [cy, signed_in("admin"), anonymous()],
+      () => ann.post_call(bookmarking),
+      () => bo.post_call(bookmarking),
+    )
+  })
+}
+
+test "a visitor can't tell that anything has been asked" with scenarios {
+  set_time_limit(5m)
+  two_worlds.run(play, worlds => {
+    ann = joined("ann")
+    _ = worlds.secretly(owner: ann, outsiders: [anonymous()], () => {
+      ann.post_call(Server.bookmarks.set(answered(ann, ann), true))
+    })
   })
 }
 

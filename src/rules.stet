@@ -9,7 +9,7 @@ pub State is saved_state.Stored {
 
   fn rules(before: State, after: State, edit tx: Tx) {
     // A new table won't compile until it's listed here.
-    State { names, questions, replies, answers: _, history: _ } = after
+    State { names, questions, replies, answers: _, history: _, bookmarks } = after
     is_moderator = roles.is_moderator(tx.role)
 
     only_own_name = names.all_changes(before.names, (member_id, _, _) => member_id == tx.user_id)
@@ -97,6 +97,12 @@ pub State is saved_state.Stored {
       history_is_only_added_to(before, after, tx),
     )
     proved require history_is_true
+
+    only_own_bookmarks = tx.keeps_rule(
+      "only its owner adds or removes a bookmark",
+      bookmarks.all_changes(before.bookmarks, (key, _, _) => key.1 == tx.user_id),
+    )
+    proved require only_own_bookmarks
   }
 
   fn invariants(before: State, after: State, edit checks: saved_state.Checks) {

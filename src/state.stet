@@ -1,8 +1,10 @@
 // What the server saves. Rows are held in memory, and each change is synced to a log on disk before
 // the reply is sent. rules.stet has the rules that every change has to follow.
 part answer_rules
+part bookmark_table
 part rules
 
+import server/backend { User }
 import server/members
 import server/saved_state { Tx }
 import server/store
@@ -64,6 +66,9 @@ pub type State {
 
   // By the question's id and then their own.
   pub history: store.Table<(Text, Text), Event> = store.Table(),
+
+  // When each was added, by the question's id and then the reader's. See bookmark_table.stet.
+  bookmarks: store.Table<(Text, Text), Moment, store.InMemory, BookmarkIndexes> = store.Table(),
 }
 
 pub State is store.Tables

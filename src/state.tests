@@ -228,3 +228,14 @@ test "a history is never forged or rewritten" {
   expect verdict(before, "mo", db => db.history.put(("q", "first"), event_by("mo"))) == rule
   expect verdict(before, "mo", db => db.history.remove(("q", "first"))) == rule
 }
+
+// ## Bookmarks
+
+test "only its owner adds or removes a bookmark" {
+  var before = asked()
+  before.bookmarks.put(("q", "bo"), on_day(0))
+  rule = "only its owner adds or removes a bookmark"
+  expect verdict(before, "bo", db => db.bookmarks.remove(("q", "bo"))) == "allowed"
+  expect verdict(before, each("ann", "mo"), db => db.bookmarks.remove(("q", "bo"))) == rule
+  expect verdict(before, each("bo", "mo"), db => db.bookmarks.put(("q", "cy"), on_day(0))) == rule
+}

@@ -14,6 +14,8 @@ pub data Thread {
   wording: Wording,
   asker: Text,
   asked_at: Moment,
+  bookmark_count: Int,
+  is_bookmarked: Bool,
   answer: ShownAnswer?,
   replies: List<ListedReply>,  // These leave out the answer.
   history: List<ShownEvent>,
@@ -64,6 +66,8 @@ export query get(user: User, db: State, now: Now, id: Text) -> Thread {
     wording: Wording { title: question.title, details: question.details },
     asker: name_of(db, question.asker_id),
     asked_at: question.asked_at,
+    bookmark_count: db.bookmark_count(id),
+    is_bookmarked: db.has_bookmarked(user, id),
     answer: answer.map(it => show_answer(db, user, now, id, it)),
     replies: all_replies.filter(it => not it.is_answer()).map(it => list_reply(db, user, id, it)),
     history: db.history.all()

@@ -2,6 +2,7 @@
 import widgets/relative_time { RelativeTime }
 import ../../src/threads
 import ./answer_card { AnswerCard, ShelfLifePanel }
+import ./bookmark_button { BookmarkButton }
 import ./history_list { HistoryList }
 import ./layout { Shell }
 import ./reply_list { ReplyForm, ReplyList }
@@ -16,6 +17,12 @@ view QuestionScreen(id: Text) at "/questions/{id}" in Shell {
       <h1>{@wording.title}</h1>
       <p>"{@thread.asker} asked " <RelativeTime at={@thread.asked_at} is_past={true}/></p>
     </hgroup>
+    <BookmarkButton
+      question_id={id}
+      count={@thread.bookmark_count}
+      is_saved={@thread.is_bookmarked}
+      aria-label="Bookmark"
+    />
   </header>
   <div class="with-aside">
     <div class="stack">
