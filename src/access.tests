@@ -5,6 +5,7 @@ import ./account { joined, signed_in }
 import ./answers { answered }
 import ./bookmarks
 import ./main { play }
+import ./moderation { challenge_answer, gone_stale }
 import ./people { invited }
 import ./questions { ask_about }
 
@@ -12,7 +13,7 @@ import ./questions { ask_about }
 // each export by itself. The list has those that coworkers are meant to share.
 test "each route keeps users apart" with scenarios {
   set_time_limit(5m)
-  access_test.run(play, set_up_users, [
+  access_test.run(play_with_a_challenge, set_up_users, [
     :shared("/_calls/account/join"),
     :shared("/_calls/reset/*"),
     :shared("/_calls/board/*"),
@@ -60,6 +61,15 @@ test "a visitor can't tell that anything has been asked" with scenarios {
     _ = worlds.secretly(owner: ann, outsiders: [anonymous()], () => {
       ann.post_call(Server.bookmarks.set(answered(ann, ann), true))
     })
+  })
+}
+
+// An answer takes as long to go stale as a session lasts, so this has to come before the set-up.
+fn play_with_a_challenge(scene: fn()) {
+  play(() => {
+    id = gone_stale()
+    challenge_answer(signed_in("ann"), id)
+    scene()
   })
 }
 

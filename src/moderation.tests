@@ -1,12 +1,14 @@
-// Challenges, through calls that anyone could make without the page.
+// Challenges, and the moderators' screen.
 import tasks
+import test_tabs { css }
 import server/scenarios { TestClient }
 import ./account { joined, signed_in }
 import ./answers { accept_post, answer_to, answered, confirm_answer, skip_days }
+import ./bookmarks { bookmark }
 import ./main { play }
 import ./people { invited }
 import ./replies { reply_with }
-import ./state { WhatChanged }
+import ./state { Title, WhatChanged }
 import ./threads
 
 pub fn challenge_answer(
@@ -115,5 +117,60 @@ test "of a confirmation and a challenge at once, just one counts" with scenarios
     ]
     statuses = simulate(only: [], () => tasks.map_index(2, i => racing[i].send().status()))
     expect (statuses, answer_to(ann, id).status) is ([200, 403], :fresh) | ([403, 200], :reopened)
+  })
+}
+
+// ## The moderators' screen
+
+test "only stale answers are ranked, by bookmarks and then by how long they've been stale"
+    with scenarios, test_tabs {
+  play(() => {
+    (ann, bo) = (joined("ann"), joined("bo"))
+    titles: [Title] = ["None", "Later", "Earlier", "Most", "Confirmed", "Challenged"]
+    [_, later, earlier, most, confirmed, challenged] =
+      titles.map(title => answered(ann, bo, title)) else panic("there are six")
+    for id in [later, earlier, most, confirmed, challenged] { bookmark(ann, id) }
+    for id in [most, confirmed, challenged] { bookmark(bo, id) }
+    skip_days(5)
+    accept_post(ann, reply_with(ann, later, "At reception."))
+    skip_days(30)
+    confirm_answer(signed_in("ann"), confirmed)
+    challenge_answer(signed_in("ann"), challenged)
+
+    tab = signed_in("admin").open_tab("/")
+    tab.click("Moderation")
+    expect tab.texts(css(".stats dd")) == ["1", "4", "1"]
+    expect tab.texts(css("tbody td")).chunks(5).map(row => row.join(" | ")) == [
+      "1 | Most | 2 | Mar 31, 2027 | bo",
+      "2 | Earlier | 1 | Mar 31, 2027 | bo",
+      "3 | Later | 1 | Apr 5, 2027 | ann",
+      "4 | None | 0 | Mar 31, 2027 | bo",
+    ]
+  })
+}
+
+test "the challenge that has waited longest is first" with scenarios, test_tabs {
+  play(() => {
+    (ann, bo) = (joined("ann"), joined("bo"))
+    (key, printer) = (answered(ann, bo), answered(ann, bo, "Which printer?"))
+    skip_days(30)
+    challenge_answer(signed_in("ann"), printer, "It was sold.")
+    challenge_answer(signed_in("bo"), key)
+    tab = signed_in("admin").open_tab("/moderation")
+    expect tab.texts(css(".open-challenge p")) == ["“It was sold.”", "“The mat has gone.”"]
+    tab.click("Settle Which printer?")
+    expect tab.address() == "/questions/{printer}"
+  })
+}
+
+test "the screen says when there's nothing to do, and is closed to members"
+    with scenarios, test_tabs {
+  play(() => {
+    tab = invited("mo", :moderator).0.open_tab("/moderation")
+    expect tab.texts(css(".empty")) == ["No challenges are waiting.", "Nothing has gone stale."]
+
+    ann = joined("ann")
+    expect not ann.open_tab("/").is_visible("Moderation")
+    expect ann.send(Server.moderation.desk()) fails e and e.kind is :forbidden
   })
 }

@@ -39,6 +39,11 @@ pub view Shell(children: view()) in Layout {
         <a href="/" aria-current={if @section is "" | "questions" { "page" }}>
           <Icon name={icons.messages_square}/>"Questions"
         </a>
+        if @is_moderator {
+          <a href="/moderation" aria-current={if @section == "moderation" { "page" }}>
+            <Icon name={icons.scale}/>"Moderation"
+          </a>
+        }
       </nav>
       <div class="row"><AccountMenu name={@name} is_moderator={@is_moderator}/></div>
     </header>

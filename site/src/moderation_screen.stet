@@ -1,0 +1,80 @@
+// The challenges that wait for a moderator, and the stale answers that most people rely on.
+import icons { Icon }
+import locale
+import extra/data_table
+import widgets/relative_time { RelativeTime }
+import ../../src/moderation { OpenChallenge, StaleAnswer }
+import ./layout { Shell }
+
+view ModerationScreen() at "/moderation" in Shell {
+  live desk = await Server.moderation.desk()
+
+  <title>"Moderation · Shelf Life"</title>
+  <h1>"Moderation"</h1>
+  <dl class="stats">
+    <div><dt>"Challenged answers"</dt><dd>{@desk.challenges.size}</dd></div>
+    <div><dt>"Stale answers"</dt><dd>{@desk.stale.size}</dd></div>
+    <div><dt>"Fresh answers"</dt><dd>{@desk.fresh_count}</dd></div>
+  </dl>
+  <section>
+    <header>
+      <hgroup>
+        <h2>"Challenges to settle"</h2><p>"The one that has waited longest is first."</p>
+      </hgroup>
+    </header>
+    if @desk.challenges.is_empty() { <p class="empty">"No challenges are waiting."</p> }
+    for waiting in @desk.challenges { <ChallengeRow waiting={waiting}/> }
+  </section>
+  <section>
+    <header>
+      <hgroup>
+        <h2>"Stale answers"</h2><p>"Ranked by how many people have bookmarked them."</p>
+      </hgroup>
+    </header>
+    if @desk.stale.is_empty() {
+      <p class="empty">"Nothing has gone stale."</p>
+    } else {
+      <StaleTable answers={@desk.stale}/>
+    }
+  </section>
+}
+
+view ChallengeRow(waiting: OpenChallenge) {
+  live challenge = waiting.challenge
+
+  <article class="callout is-reopened open-challenge">
+    <div class="stack">
+      <h3>{waiting.title}</h3>
+      <p class="writing">"“{@challenge.what_changed}”"</p>
+      <small class="muted">
+        "{@challenge.challenger}, " <RelativeTime at={@challenge.made_at} is_past={true}/>
+      </small>
+    </div>
+    <a class="button" href="/questions/{waiting.question_id}" aria-label="Settle {waiting.title}">
+      "Settle"<Icon name={icons.arrow_right}/>
+    </a>
+  </article>
+}
+
+view StaleTable(answers: List<StaleAnswer>) {
+  live columns = [
+    data_table.column("rank", "Rank", width: 80, cell_class: "wide-only"),
+    data_table.column("title", "Question", cell_class: "wrap card-top"),
+    data_table.column("bookmark_count", "Bookmarks"),
+    data_table.column("stale_since", "Stale since"),
+    data_table.column("author", "Answered by"),
+  ]
+  live table =
+    data_table.table(answers, answer => answer.question_id, @columns, default_sort: "rank")
+
+  <data_table.Table table={@table} label="Stale answers">
+    view cell(answer, field) {
+      match field {
+        "title" => <a class="row-link" href="/questions/{answer.question_id}">{answer.title}</a>
+        "stale_since" => "{locale.moment_date(answer.stale_since)}"
+        else => "{@table.cell_text(answer, field)}"
+      }
+    }
+  </data_table.Table>
+  if answers.size > 10 { <data_table.Footer table={@table}/> }
+}
