@@ -5,3 +5,19 @@ pub table Status | label: Str {
   stale          | "Stale"
   reopened       | "Reopened"
 }
+
+// The tabs above the list of questions.
+pub table Filter | label: Str {
+  everything     | "All"
+  open           | "Open"
+  fresh          | "Fresh"
+  stale          | "Stale"
+}
+
+pub table Filter.includes(self, status: Status) -> Bool {
+  :everything | _                  => true
+  :open       | :open or :reopened => true
+  :fresh      | :fresh             => true
+  :stale      | :stale             => true
+  _           | _                  => false
+}

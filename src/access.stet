@@ -13,6 +13,10 @@ pub fn question(db: State, _user: User, id: Str) -> Question {
     else fail calls.not_found("That question isn't here. It may have been deleted.")
 }
 
+pub fn newest_questions(db: State, _user: User) -> List<(Text, Question)> {
+  db.questions.all().reversed().to_list()
+}
+
 fn refuse_if(refusal: Str?) {
   if refusal is some(reason) { fail calls.forbidden(reason) }
 }

@@ -1,21 +1,53 @@
-// The list of questions.
-import server/backend { User }
-import ./account
+// The list of questions, to filter and search.
+import server/backend { Now, User }
+import ../share/status { Filter }
+import ./access
+import ./search { Search }
 import ./state { Question, State }
+import ./summaries { Summary, summarize }
 
-// A question as a list shows it.
-pub data Summary { key id: Text, title: Text, asker: Text, asked_at: Moment }
+pub data Request { filter: Filter = :everything, search: Text = "", page: Int = 1 }
 
-fn summarize(db: State, id: Str, question: Question) -> Summary {
-  Summary {
-    id,
-    title: question.title,
-    asker: account.name_of(db, question.asker_id),
-    asked_at: question.asked_at,
+pub data Listing {
+  summaries: List<Summary>,
+  page: Size,
+  page_count: Size,
+  counts: List<Int>,  // How many questions the same search finds under each of `Filter.all`.
+}
+
+const page_size = 20
+
+// Gives the newest questions first, except that a search begins with those whose titles match.
+export query list(user: User, db: State, now: Now, request: Request) -> Listing {
+  found = matching_ids(db, user, request).map(id => (copy id, db.status_of(id, now)))
+  shown = found.filter(((_, status)) => request.filter.includes(status))
+  page_count = max(1, shown.size.ceil_div(page_size))
+  page = request.page.clamp(1, page_count)
+  on_page = shown[(page - 1) * page_size..min(page * page_size, shown.size)]
+  Listing {
+    summaries: on_page.map(((id, _)) => summarize(db, user, now, id)),
+    page,
+    page_count,
+    counts: Filter.all.map(filter => found.count(((_, status)) => filter.includes(status))),
   }
 }
 
-// Gives the newest questions first.
-export query list(_: User, db: State) -> List<Summary> {
-  db.questions.all().reversed().map(row => summarize(db, row.key(), row.value()))
+fn matching_ids(db: State, user: User, request: Request) -> List<Text> {
+  wanted = Search(request.search)
+  var by_title = List<Text>(), by_text = List<Text>()
+  for (id, question) in access.newest_questions(db, user) {
+    if wanted.matches(question.title) {
+      by_title.push(id)
+    } else if wanted.matches(searched_text(db, id, question)) {
+      by_text.push(id)
+    }
+  }
+
+  by_title + by_text
+}
+
+// This leaves out the other replies, since nobody vouches for those.
+fn searched_text(db: State, id: Str, question: Question) -> Text {
+  answer_text = db.answers.get(id).map(answer => db.reply_of(id, answer).text) else ""
+  "{question.title} {question.details} {answer_text}"
 }

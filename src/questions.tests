@@ -1,7 +1,7 @@
 import test_tabs { css, open_tab }
 import server/scenarios { TestClient, anonymous, kill, start }
 import ./account { join_by_form, joined }
-import ./board
+import ./board { Request }
 import ./main { play }
 
 // Returns the question's id.
@@ -36,7 +36,7 @@ test "a question is saved once, even if it's sent again after a crash" with scen
     kill()
     start([])
     expect ask_about(same_call, "Where's the key?") == id
-    expect ann.send(Server.board.list()).size == 1
-    expect anonymous().send(Server.board.list()) fails e and e.kind is :signed_out
+    expect ann.send(Server.board.list(Request {})).summaries.size == 1
+    expect anonymous().send(Server.board.list(Request {})) fails e and e.kind is :signed_out
   })
 }

@@ -73,6 +73,10 @@ pub type State {
 
 pub State is store.Tables
 
+pub fn State.status_of(self, question_id: Str, now: Moment) -> Status {
+  @answers.get(question_id)?.status(now) else :open
+}
+
 pub fn State.reply_of(self, question_id: Str, answer: Answer) -> Reply {
   @replies.get((question_id, answer.reply_id)) else panic("an invariant keeps an answer's reply")
 }

@@ -1,27 +1,68 @@
 // The first screen, which lists the questions.
 import icons { Icon }
-import widgets/relative_time { RelativeTime }
-import ../../src/board
+import extra/data_table/pagination { Pagination }
+import widgets/tabs
+import ../../share/status { Filter }
+import ../../src/board { Request }
 import ./layout { Shell }
+import ./question_list { QuestionList }
 
-view BoardScreen() at "/" in Shell {
-  live summaries = await Server.board.list()
+view BoardScreen(
+  edit filter: Filter = :everything,
+  edit search: Text = "",
+  edit page: Int = 1,
+) at "/" in Shell {
+  live listing = await Server.board.list(Request { filter: @filter, search: @search, page: @page })
 
   <title>"Questions · Shelf Life"</title>
   <header>
-    <h1>"Questions"</h1>
+    <hgroup>
+      <h1>"Questions"</h1>
+      <p>"Answers that keep proving right need checking less often."</p>
+    </hgroup>
     <a class="button primary" href="/ask"><Icon name={icons.plus}/>"Ask a question"</a>
   </header>
-  <ul class="list">
-    for summary in @summaries {
-      <li>
-        <div>
-          <h3><a href="/questions/{summary.id}">{summary.title}</a></h3>
-          <small>
-            "{summary.asker} asked " <RelativeTime at={summary.asked_at} is_past={true}/>
-          </small>
-        </div>
-      </li>
+  <div class="stack">
+    <div class="input">
+      <Icon name={icons.search}/>
+      <input
+        type="search"
+        aria-label="Search"
+        placeholder="Search questions and answers"
+        value={edit @search}
+        on.input={@page = 1}
+      />
+    </div>
+    <div>
+      <tabs.Tabs
+        id="filters"
+        aria-label="Status"
+        items={Filter.all}
+        selected={@filter}
+        on.select={(@filter, @page) = (value, 1)}
+      >
+        view label(tab) {
+          "{tab.label} " <span class="muted">{@listing.counts[Int(tab)]}</span>
+        }
+      </tabs.Tabs>
+      <tabs.Panel id="filters">
+        if @listing.summaries.is_empty() {
+          <p class="empty">{why_empty(@filter, is_narrowed: not @search.is_blank())}</p>
+        } else {
+          <QuestionList summaries={@listing.summaries}/>
+        }
+      </tabs.Panel>
+    </div>
+    if @listing.page_count > 1 {
+      <Pagination page={@listing.page} page_count={@listing.page_count} on.change={@page = value}/>
     }
-  </ul>
+  </div>
+}
+
+table why_empty(filter: Filter, is_narrowed: Bool) -> Str {
+  _           | true => "Nothing matches. Try fewer words, or ask it yourself."
+  :everything | _    => "Nobody has asked anything yet. What do you keep having to look up?"
+  :open       | _    => "No question is waiting for an answer."
+  :fresh      | _    => "No answer is fresh right now."
+  :stale      | _    => "Nothing has gone stale."
 }

@@ -1,0 +1,84 @@
+import test_tabs { BrowserTab, css }
+import server/scenarios { becomes_true, day, move_clock, wait }
+import ./account { joined, signed_in }
+import ./answers { answered, confirm_answer, skip_days }
+import ./bookmarks { bookmark }
+import ./main { play }
+import ./moderation { challenge_answer }
+import ./questions { ask_about }
+import ./replies { reply_with }
+
+with scenarios, test_tabs
+
+fn titles_on(tab: BrowserTab) -> List<Text> { tab.texts(css(".questions h3")) }
+
+test "each tab has its questions, and a challenged one counts as open" {
+  play(() => {
+    (ann, bo) = (joined("ann"), joined("bo"))
+    (keys, printer) = (answered(ann, bo, "Keys"), answered(ann, bo, "Printer"))
+    for title in ["Lunch", "Parking", "Post"] { _ = answered(ann, bo, title) }
+    _ = ask_about(bo, "Wi-Fi")
+    _ = reply_with(ann, keys, "Thanks!")
+    bookmark(bo, keys)
+    skip_days(31)
+    confirm_answer(signed_in("ann"), keys)
+    challenge_answer(signed_in("ann"), printer)
+    skip_days(15)
+
+    tab = signed_in("ann").open_tab("/")
+    expect tab.texts(css("[role=tab]")) == ["All 6", "Open 2", "Fresh 1", "Stale 3"]
+    tab.click("Stale 3")
+    expect titles_on(tab) == ["Post", "Parking", "Lunch"]
+    tab.click("Open 2")
+    expect tab.texts(css(".questions h3, .status-badge"))
+      == ["Wi-Fi", "Open", "Printer", "Reopened"]
+    tab.click("Fresh 1")
+    expect tab.texts(css(".gist > *"))
+      == ["Keys", "Under the mat.", "ann asked 1 month ago · 2 replies"]
+    expect tab.texts(css(".freshness small")) == ["Best before May 31, 2027"]
+    expect tab.texts(css(".bookmark[aria-pressed=false]")) == ["1"]
+    expect tab.name_of(css(".time-left")) == "45 of 60 days left"
+  })
+}
+
+test "an answer goes stale on a screen that's been left open" {
+  play(() => {
+    _ = answered(joined("ann"), joined("bo"))
+    move_clock(day * 30 - 1m)
+    tab = signed_in("ann").open_tab("/")
+    expect tab.texts(css(".status-badge")) == ["Fresh"]
+    expect becomes_true(2m, () => tab.texts(css(".status-badge")) == ["Stale"])
+  })
+}
+
+test "a search finds titles and then answers, but not other replies" {
+  play(() => {
+    ann = joined("ann")
+    _ = ask_about(ann, "When is the café open?")
+    _ = answered(ann, ann, "Where's lunch?", "In the Cafe.")
+    _ = reply_with(ann, ask_about(ann, "Where's the key?"), "Try the cafe.")
+    tab = ann.open_tab("/")
+    tab.type("Search", "CAFE")
+    wait(1s)
+    expect titles_on(tab) == ["When is the café open?", "Where's lunch?"]
+    expect tab.texts(css("[role=tab]")) == ["All 2", "Open 1", "Fresh 1", "Stale 0"]
+    tab.type("Search", "cafe zebra")
+    wait(1s)
+    expect tab.is_visible("Nothing matches. Try fewer words, or ask it yourself.")
+  })
+}
+
+test "the second page starts where the first one ends" {
+  play(() => {
+    ann = joined("ann")
+    expect ann.open_tab("/").has_text(css(".empty"), "Nobody has asked anything yet.")
+    for number in 1..=22 { _ = ask_about(ann, "Q{number}") }
+    tab = ann.open_tab("/")
+    expect titles_on(tab).size == 20 and titles_on(tab)[19] == "Q3"
+    tab.click("Next page")
+    expect titles_on(tab) == ["Q2", "Q1"]
+
+    (asked_for, given) = each((Int.max_value(), 2), (-1, 1))
+    expect ann.send(Server.board.list(Request { page: asked_for })).page == given
+  })
+}

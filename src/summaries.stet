@@ -1,0 +1,50 @@
+// A question as a list shows it.
+import unicode
+import server/backend { User }
+import ../share/shelf_life { ShelfLife }
+import ../share/status { Status }
+import ./access
+import ./account { name_of }
+import ./state { Answer, State }
+
+pub data Summary {
+  key id: Text,
+  title: Text,
+  asker: Text,
+  asked_at: Moment,
+  status: Status,
+  answer: AnswerSummary?,
+  reply_count: Int,
+  bookmark_count: Int,
+  is_bookmarked: Bool,
+}
+
+pub data AnswerSummary { excerpt: Text, life: ShelfLife, days_left: Int }
+
+pub fn summarize(db: State, user: User, now: Moment, id: Str) -> Summary {
+  question = access.question(db, user, id)
+  Summary {
+    id,
+    title: question.title,
+    asker: name_of(db, question.asker_id),
+    asked_at: question.asked_at,
+    status: db.status_of(id, now),
+    answer: db.answers.get(id).map(answer => summarize_answer(db, now, id, answer)),
+    reply_count: db.replies.count_under(id),
+    bookmark_count: db.bookmark_count(id),
+    is_bookmarked: db.has_bookmarked(user, id),
+  }
+}
+
+fn summarize_answer(db: State, now: Moment, question_id: Str, answer: Answer) -> AnswerSummary {
+  AnswerSummary {
+    excerpt: excerpt_of(db.reply_of(question_id, answer).text),
+    life: answer.life,
+    days_left: answer.life.days_left(now),
+  }
+}
+
+fn excerpt_of(text: Str) -> Text { unicode.truncate(unicode.words(text).join(" "), 160) }
+
+expect excerpt_of(" Under\n\nthe mat. ") == "Under the mat."
+expect excerpt_of("é".repeat(161)) == "{"é".repeat(159)}…"
