@@ -7,11 +7,10 @@
   --font-heading: "Iowan Old Style", Charter, Georgia, "Liberation Serif", serif;
 }
 
-.shell > main { max-width: 68rem }
 .brand { font-family: var(--font-heading); font-size: 1.3rem }
-.brand svg { color: var(--primary-text) }
 h1 { font-size: 2rem; overflow-wrap: anywhere }
-h2 { font-size: 1.3rem }
+h2 { font-family: var(--font-heading); font-size: 1.4rem }
+form > footer { border: 0; padding-top: 0; margin-top: 0 }
 
 /* Each status has a color, which the badges and drawings inside it use. */
 .is-open { --status-color: #3f7fd0; --status-text: light-dark(#1f5aa6, #94bdf2) }
@@ -21,16 +20,17 @@ h2 { font-size: 1.3rem }
 .is-open, .is-fresh, .is-stale, .is-reopened { --status-tint: color-mix(in srgb, var(--status-color) 15%, transparent) }
 
 /* A screen with a main column and a narrow one beside it. */
-.with-aside { display: grid; grid-template-columns: minmax(0, 1fr) 17rem; gap: 3rem; align-items: start }
+.with-aside { display: grid; grid-template-columns: minmax(0, 1fr) 18rem; gap: 3rem; align-items: start }
 .with-aside > * { --gap: 1.25rem; min-width: 0 }
 .with-aside > aside { font-size: 0.93em }
-.with-aside > aside h2 { font-size: 1.1rem }
+.with-aside > aside h2 { font-size: 1.2rem }
 @media (max-width: 56rem) {
   .with-aside { grid-template-columns: minmax(0, 1fr); gap: 2rem }
 }
 
 .callout { --gap: 0.75rem; padding: 1rem; border-radius: var(--radius); background: var(--status-tint) }
 .callout .row { --gap: 0.5rem }
+.callout :is(button, .button):not(.primary, :hover) { background: var(--card) }
 
 .writing { white-space: pre-wrap; overflow-wrap: anywhere; line-height: 1.6 }
 

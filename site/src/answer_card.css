@@ -8,6 +8,8 @@
   border-radius: var(--radius);
   background: var(--card);
 }
+.answer > :global(*) { margin: 0 }
+.answer h2 { flex: none; margin: 0 }
 .answer .row { --gap: 0.6rem }
 
 /* This is meant to look like the date that's stamped on a jar. */

@@ -23,16 +23,13 @@ view BoardScreen(
     <a class="button primary" href="/ask"><Icon name={icons.plus}/>"Ask a question"</a>
   </header>
   <div class="stack">
-    <div class="input">
-      <Icon name={icons.search}/>
-      <input
-        type="search"
-        aria-label="Search"
-        placeholder="Search questions and answers"
-        value={edit @search}
-        on.input={@page = 1}
-      />
-    </div>
+    <input
+      type="search"
+      aria-label="Search"
+      placeholder="Search questions and answers"
+      value={edit @search}
+      on.input={@page = 1}
+    />
     <div>
       <tabs.Tabs
         id="filters"

@@ -10,7 +10,8 @@
 .questions > li + li { border-top: 1px solid var(--border) }
 
 .gist { grid-area: gist; display: grid; gap: 0.3rem; overflow-wrap: anywhere }
-.gist h3 { font-size: 1.2rem }
+.gist > * { margin: 0 }
+.gist h3 { font-family: var(--font-heading); font-size: 1.25rem }
 .gist h3 a { color: inherit; text-decoration: none }
 .gist h3 a:hover { color: var(--primary-text); text-decoration: underline }
 
