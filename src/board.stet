@@ -6,7 +6,12 @@ import ./search { Search }
 import ./state { Question, State }
 import ./summaries { Summary, summarize }
 
-pub data Request { filter: Filter = :everything, search: Text = "", page: Int = 1 }
+pub data Request {
+  filter: Filter = :everything,
+  search: Text = "",
+  topic: Text = "",
+  page: Int = 1,
+}
 
 pub data Listing {
   summaries: List<Summary>,
@@ -36,6 +41,7 @@ fn matching_ids(db: State, user: User, request: Request) -> List<Text> {
   wanted = Search(request.search)
   var by_title = List<Text>(), by_text = List<Text>()
   for (id, question) in access.newest_questions(db, user) {
+    if request.topic != "" and not question.topics.has(request.topic) { continue }
     if wanted.matches(question.title) {
       by_title.push(id)
     } else if wanted.matches(searched_text(db, id, question)) {
@@ -49,5 +55,19 @@ fn matching_ids(db: State, user: User, request: Request) -> List<Text> {
 // This leaves out the other replies, since nobody vouches for those.
 fn searched_text(db: State, id: Str, question: Question) -> Text {
   answer_text = db.answers.get(id).map(answer => db.reply_of(id, answer).text) else ""
-  "{question.title} {question.details} {answer_text}"
+  "{question.title} {question.details} {question.topics.join(" ")} {answer_text}"
+}
+
+pub data TopicCount { key name: Text, question_count: Int }
+
+// Gives the most used topics first.
+export query topics(user: User, db: State) -> List<TopicCount> {
+  var counts = Map<Text, Int>()
+  for (_, question) in access.newest_questions(db, user) {
+    for topic in question.topics { counts.get_or_insert(topic, 0) += 1 }
+  }
+
+  counts
+    .map((name, question_count) => TopicCount { name, question_count })
+    .sorted_by(it => (-it.question_count, it.name[..]))
 }

@@ -1,14 +1,46 @@
 // Asking a question.
+import calls
+import unicode
 import server/backend { Tx, User }
 import ./state { Details, Question, State, Title }
 
+pub type Topics = state.Topics
+
 // The parts of a question that its asker writes.
-pub data Wording { title: Title, details: Details = "" }
+pub data Wording { title: Title, details: Details = "", topics: Topics = [] }
+
+pub fn Wording.new(question: Question) -> Wording {
+  Wording { title: question.title, details: question.details, topics: question.topics }
+}
 
 // Returns the new question's id.
 export mutation ask(user: User, edit db: State, edit tx: Tx, wording: Wording) -> Text {
-  Wording { title, details } = wording
+  Wording { title, details, topics } = wording
   id = tx.new_id()
-  db.questions.insert(id, Question { asker_id: user.id, asked_at: tx.now, title, details })
+  db.questions.insert(id, Question {
+    asker_id: user.id,
+    asked_at: tx.now,
+    title,
+    details,
+    topics: tidy(topics),
+  })
+
   id
 }
+
+// Gives each topic one spelling, so that "#IT" and "it" are the same.
+fn tidy(typed: [Text]) -> Topics {
+  var topics = List<Text>()
+  for spelling in typed {
+    topic =
+      unicode.words(unicode.nfc(unicode.lower(spelling.strip_prefix("#") else spelling))).join(" ")
+    if not topic.is_empty() and not topics.has(topic) { topics.push(topic) }
+  }
+
+  // A few letters are longer in lower case.
+  Topics.of(topics) else fail calls.invalid("One of those topics is too long.")
+}
+
+expect tidy(["#IT", " it ", "Remote  Work"]) == ["it", "remote work"]
+expect tidy(["#", " ", "C#"]) == ["c#"]
+expect tidy(["İ".repeat(24)]) fails _

@@ -22,6 +22,10 @@ pub type Title = Text
 
 pub type Details = Text where it.char_count() <= 5_000, "Keep the details to 5,000 characters."
 
+pub type Topics = List<Text>
+  where it.size <= 3 and it.all(topic => topic.char_count() <= 24),
+    "Choose up to three topics, of up to 24 characters each."
+
 pub type ReplyText = Text
   where not it.is_blank() and it.char_count() <= 5_000, "Write a reply of up to 5,000 characters."
 
@@ -29,7 +33,13 @@ pub type WhatChanged = Text
   where not it.is_blank() and it.char_count() <= 1_000,
     "Say what has changed, in up to 1,000 characters."
 
-pub data Question { asker_id: Text, asked_at: Moment, title: Title, details: Details }
+pub data Question {
+  asker_id: Text,
+  asked_at: Moment,
+  title: Title,
+  details: Details,
+  topics: Topics = [],
+}
 
 // `was_accepted` stays true after another reply has replaced this one.
 pub data Reply { author_id: Text, posted_at: Moment, text: ReplyText, was_accepted: Bool = false }

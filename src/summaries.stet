@@ -10,6 +10,7 @@ import ./state { Answer, State }
 pub data Summary {
   key id: Text,
   title: Text,
+  topics: List<Text>,
   asker: Text,
   asked_at: Moment,
   status: Status,
@@ -26,6 +27,7 @@ pub fn summarize(db: State, user: User, now: Moment, id: Str) -> Summary {
   Summary {
     id,
     title: question.title,
+    topics: question.topics,
     asker: name_of(db, question.asker_id),
     asked_at: question.asked_at,
     status: db.status_of(id, now),

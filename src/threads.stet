@@ -63,7 +63,7 @@ export query get(user: User, db: State, now: Now, id: Text) -> Thread {
 
   Thread {
     id,
-    wording: Wording { title: question.title, details: question.details },
+    wording: Wording(question),
     asker: name_of(db, question.asker_id),
     asked_at: question.asked_at,
     bookmark_count: db.bookmark_count(id),

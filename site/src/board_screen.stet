@@ -6,53 +6,78 @@ import ../../share/status { Filter }
 import ../../src/board { Request }
 import ./layout { Shell }
 import ./question_list { QuestionList }
+import ./topics { TopicPicker }
 
 view BoardScreen(
   edit filter: Filter = :everything,
   edit search: Text = "",
+  edit topic: Text = "",
   edit page: Int = 1,
 ) at "/" in Shell {
-  live listing = await Server.board.list(Request { filter: @filter, search: @search, page: @page })
+  live listing = await Server.board.list(Request {
+    filter: @filter,
+    search: @search,
+    topic: @topic,
+    page: @page,
+  })
+
+  live all_topics = await Server.board.topics()
 
   <title>"Questions · Shelf Life"</title>
   <header>
     <hgroup>
-      <h1>"Questions"</h1>
+      <h1>
+        if @topic == "" { "Questions" } else { "Questions about #{@topic}" }
+      </h1>
       <p>"Answers that keep proving right need checking less often."</p>
     </hgroup>
     <a class="button primary" href="/ask"><Icon name={icons.plus}/>"Ask a question"</a>
   </header>
-  <div class="stack">
-    <input
-      type="search"
-      aria-label="Search"
-      placeholder="Search questions and answers"
-      value={edit @search}
-      on.input={@page = 1}
-    />
-    <div>
-      <tabs.Tabs
-        id="filters"
-        aria-label="Status"
-        items={Filter.all}
-        selected={@filter}
-        on.select={(@filter, @page) = (value, 1)}
-      >
-        view label(tab) {
-          "{tab.label} " <span class="muted">{@listing.counts[Int(tab)]}</span>
-        }
-      </tabs.Tabs>
-      <tabs.Panel id="filters">
-        if @listing.summaries.is_empty() {
-          <p class="empty">{why_empty(@filter, is_narrowed: not @search.is_blank())}</p>
-        } else {
-          <QuestionList summaries={@listing.summaries}/>
-        }
-      </tabs.Panel>
+  <div class="with-aside">
+    <div class="stack">
+      <input
+        type="search"
+        aria-label="Search"
+        placeholder="Search questions and answers"
+        value={edit @search}
+        on.input={@page = 1}
+      />
+      <div>
+        <tabs.Tabs
+          id="filters"
+          aria-label="Status"
+          items={Filter.all}
+          selected={@filter}
+          on.select={(@filter, @page) = (value, 1)}
+        >
+          view label(tab) {
+            "{tab.label} " <span class="muted">{@listing.counts[Int(tab)]}</span>
+          }
+        </tabs.Tabs>
+        <tabs.Panel id="filters">
+          if @listing.summaries.is_empty() {
+            <p class="empty">
+              {why_empty(@filter, is_narrowed: not @search.is_blank() or @topic != "")}
+            </p>
+          } else {
+            <QuestionList summaries={@listing.summaries}/>
+          }
+        </tabs.Panel>
+      </div>
+      if @listing.page_count > 1 {
+        <Pagination
+          page={@listing.page}
+          page_count={@listing.page_count}
+          on.change={@page = value}
+        />
+      }
     </div>
-    if @listing.page_count > 1 {
-      <Pagination page={@listing.page} page_count={@listing.page_count} on.change={@page = value}/>
-    }
+    <aside class="stack">
+      if not @all_topics.is_empty() {
+        <h2>"Topics"</h2>
+        <TopicPicker topics={@all_topics} chosen={@topic} on.choose={(@topic, @page) = (value, 1)}/>
+      }
+    </aside>
   </div>
 }
 

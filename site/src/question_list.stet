@@ -3,6 +3,7 @@ import widgets/relative_time { RelativeTime }
 import ../../src/summaries { Summary }
 import ./bookmark_button { BookmarkButton }
 import ./freshness { StatusBadge, TimeLeft, best_before }
+import ./topics { TopicLinks }
 
 pub view QuestionList(summaries: List<Summary>) {
   <ul class="questions">
@@ -18,6 +19,7 @@ view QuestionRow(summary: Summary) {
       <small class="muted">
         "{summary.asker} asked " <RelativeTime at={summary.asked_at} is_past={true}/>
         " · {summary.reply_count.with_noun("reply", "replies")}"
+        <TopicLinks topics={summary.topics}/>
       </small>
     </div>
     <div class="freshness">

@@ -6,6 +6,7 @@ import ./bookmark_button { BookmarkButton }
 import ./history_list { HistoryList }
 import ./layout { Shell }
 import ./reply_list { ReplyForm, ReplyList }
+import ./topics { TopicLinks }
 
 view QuestionScreen(id: Text) at "/questions/{id}" in Shell {
   live thread = await Server.threads.get(id)
@@ -15,7 +16,11 @@ view QuestionScreen(id: Text) at "/questions/{id}" in Shell {
   <header>
     <hgroup>
       <h1>{@wording.title}</h1>
-      <p>"{@thread.asker} asked " <RelativeTime at={@thread.asked_at} is_past={true}/></p>
+      <p>
+        "{@thread.asker} asked "
+        <RelativeTime at={@thread.asked_at} is_past={true}/>
+        <TopicLinks topics={@wording.topics}/>
+      </p>
     </hgroup>
     <BookmarkButton
       question_id={id}
