@@ -38,6 +38,8 @@ form > footer { border: 0; padding-top: 0; margin-top: 0 }
 .reply + .reply { border-top: 1px solid var(--border); padding-top: 1.25rem }
 .reply .stack, .reply .row { --gap: 0.5rem }
 
+.similar { --gap: 0.3rem; overflow-wrap: anywhere }
+.similar a { font-weight: 600 }
 .topics-field { --gap: 0.375rem }
 .short-form { max-width: 28rem }
 .sign-in { width: 100%; max-width: 24rem; margin-inline: auto }

@@ -21,6 +21,7 @@ pub data Listing {
 }
 
 const page_size = 20
+const max_suggestions = 4
 
 // Gives the newest questions first, except that a search begins with those whose titles match.
 export query list(user: User, db: State, now: Now, request: Request) -> Listing {
@@ -56,6 +57,22 @@ fn matching_ids(db: State, user: User, request: Request) -> List<Text> {
 fn searched_text(db: State, id: Str, question: Question) -> Text {
   answer_text = db.answers.get(id).map(answer => db.reply_of(id, answer).text) else ""
   "{question.title} {question.details} {question.topics.join(" ")} {answer_text}"
+}
+
+// Gives the few questions whose titles share the most keywords with this one.
+export query similar(user: User, db: State, now: Now, title: Text) -> List<Summary> {
+  wanted = search.keywords(title)
+  if wanted.is_empty() { return [] }
+
+  var found = List<(Text, Int)>()
+  for (id, question) in access.newest_questions(db, user) {
+    shared = search.keywords(question.title).count(word => wanted.has(word))
+    if shared > 0 { found.push((id, shared)) }
+  }
+
+  found.sort_by(((_, shared)) => -shared)
+  found.truncate(max_suggestions)
+  found.map(((id, _)) => summarize(db, user, now, id))
 }
 
 pub data TopicCount { key name: Text, question_count: Int }

@@ -82,3 +82,16 @@ test "the second page starts where the first one ends" {
     expect ann.send(Server.board.list(Request { page: asked_for })).page == given
   })
 }
+
+test "someone who is asking is shown the closest questions first" {
+  play(() => {
+    ann = joined("ann")
+    _ = answered(ann, ann, "Where can visitors park?", "Level B1.")
+    for title in ["Can a visitor have lunch?", "Where can I print?"] { _ = ask_about(ann, title) }
+    tab = ann.open_tab("/ask")
+    tab.type("Question", "Where can my visitor park")
+    wait(1s)
+    expect tab.texts(css(".similar a, .similar p"))
+      == ["Where can visitors park?", "Level B1.", "Can a visitor have lunch?"]
+  })
+}

@@ -24,3 +24,24 @@ pub fn Search.matches(self, text: Str) -> Bool {
 
 expect Search(each("", " ? ", "cafe", "OPEN, Café?", "ope")).matches("When is the café open")
 expect not Search("cafe shut").matches("When is the café open")
+
+const filler = """
+  a an and any are at be can do does for from get how i if in is it me my of on or our s should t
+  that the there this to we what when where which who why with you
+  """
+
+const filler_words: List<Text> = words_in(filler)
+
+// The different words in a title that say what it's about, without the s of a plural.
+pub fn keywords(title: Str) -> List<Text> {
+  var found = List<Text>()
+  for word in words_in(title) {
+    if filler_words.has(word) { continue }
+    singular = word.strip_suffix("s") else word
+    if not found.has(singular) { found.push(singular) }
+  }
+
+  found
+}
+
+expect keywords("What's the code for the doors? Which door?") == ["code", "door"]
