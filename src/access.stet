@@ -28,14 +28,30 @@ pub data ReplyInThread { id: Text, reply: Reply, asker_id: Text, answer: Answer?
 
 pub fn ReplyInThread.is_answer(self) -> Bool { @answer?.reply_id == @id }
 
-fn find_reply(db: State, user: User, question_id: Str, id: Str) -> ReplyInThread {
+pub type ReplyAction = accept | update | delete
+
+pub fn reply(db: State, user: User, question_id: Str, id: Str, action: ReplyAction) -> Reply {
   asker_id = question(db, user, question_id).asker_id
-  reply =
+  saved =
     db.replies.get((question_id, id)) else fail calls.not_found("That reply has been deleted.")
-  ReplyInThread { id, reply, asker_id, answer: db.answers.get(question_id) }
+  found = ReplyInThread { id, reply: saved, asker_id, answer: db.answers.get(question_id) }
+  refuse_if(reply_refusal(user, found, action))
+  saved
 }
 
-pub fn accept_refusal(user: User, found: ReplyInThread) -> Str? {
+pub fn reply_refusal(user: User, found: ReplyInThread, action: ReplyAction) -> Str? {
+  match action {
+    :accept => accept_refusal(user, found)
+    :delete if found.is_answer() => "That reply is the answer, so it can't be deleted."
+    :delete if roles.is_moderator(user.role) => none
+    _ if found.reply.author_id != user.id => "That isn't your reply."
+    _ if found.reply.was_accepted =>
+      "A reply that has been accepted stays as it is. Post a new one."
+    else => none
+  }
+}
+
+fn accept_refusal(user: User, found: ReplyInThread) -> Str? {
   is_moderator = roles.is_moderator(user.role)
   if found.asker_id != user.id and not is_moderator {
     return "Only the person who asked, or a moderator, can accept a reply."
@@ -52,12 +68,6 @@ pub fn accept_refusal(user: User, found: ReplyInThread) -> Str? {
   }
 
   none
-}
-
-pub fn reply_to_accept(db: State, user: User, question_id: Str, id: Str) -> Reply {
-  found = find_reply(db, user, question_id, id)
-  refuse_if(accept_refusal(user, found))
-  found.reply
 }
 
 // ## Answers

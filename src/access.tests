@@ -8,6 +8,7 @@ import ./main { play }
 import ./moderation { challenge_answer, gone_stale }
 import ./people { invited }
 import ./questions { ask_about }
+import ./replies { reply_with, rewrite }
 
 // This fails if a user can see or change what's another's, or use what's only for staff. It finds
 // each export by itself. The list has those that coworkers are meant to share.
@@ -86,7 +87,8 @@ fn set_up_users(name: Str) -> Customer {
   expect signed_out.post("/_calls/sign_out", "").status() == 204
   ((clerk, _), (leaver, leaver_id)) =
     (invited("clerk-{name}", :moderator), invited("left-{name}", :moderator))
-  _ = answered(user, leaver, "Where is {name}'s key?", "Under {name}'s mat.")
+  id = answered(user, leaver, "Where is {name}'s key?", "Under {name}'s mat.")
+  rewrite(user, reply_with(user, id, "Thanks from {name}."), "Many thanks from {name}.")
   Customer {
     people: [user],
     staff: [copy admin, copy clerk],  // They may see every user's data.

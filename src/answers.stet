@@ -24,7 +24,7 @@ pub data Choice { post: Post, replaces: Version? }
 
 export mutation accept(user: User, edit db: State, edit tx: Tx, seen: Seen<Choice>) {
   Post { question_id, id, .. } = seen.value.post
-  reply = access.reply_to_accept(db, user, question_id, id)
+  reply = access.reply(db, user, question_id, id, :accept)
   replaces = db.answers.get(question_id).map(answer => Version(question_id, answer))
   seen.check_unchanged(Choice { post: Post { question_id, id, text: reply.text }, replaces })
 

@@ -1,4 +1,5 @@
-// Writing a reply.
+// Writing, editing and deleting a reply.
+import calls { Edit, Seen }
 import server/backend { Tx, User }
 import ./access
 import ./state { Reply, ReplyText, State }
@@ -10,4 +11,24 @@ export mutation post(user: User, edit db: State, edit tx: Tx, question_id: Text,
   _ = access.question(db, user, question_id)
   reply = Reply { author_id: user.id, posted_at: tx.now, text }
   db.replies.insert((question_id, tx.new_id()), reply)
+}
+
+export mutation update(
+  user: User,
+  edit db: State,
+  question_id: Text,
+  id: Text,
+  change: Edit<ReplyText>,
+) -> ReplyText {
+  saved = access.reply(db, user, question_id, id, :update)
+  text = change.over(saved.text)
+  db.replies.put((question_id, id), Reply { ..saved, text })
+  text
+}
+
+export mutation delete(user: User, edit db: State, seen: Seen<Post>) {
+  Post { question_id, id, .. } = seen.value
+  saved = access.reply(db, user, question_id, id, :delete)
+  seen.check_unchanged(Post { question_id, id, text: saved.text })
+  db.replies.remove((question_id, id))
 }

@@ -1,6 +1,8 @@
+import calls { CallError }
 import test_tabs { css }
 import server/scenarios { TestClient, becomes_true, wait }
-import ./account { joined }
+import ./account { joined, signed_in }
+import ./answers { accept_post }
 import ./main { play }
 import ./questions { ask_about }
 import ./threads
@@ -49,5 +51,57 @@ test "a question that doesn't exist can't be opened or replied to" with scenario
     expect ann.send(Server.replies.post("nothing", "Hello?")) fails e and e.kind is :not_found
     expect ann.open_tab("/questions/nothing")
       .is_visible("That question isn't here. It may have been deleted.")
+  })
+}
+
+pub fn rewrite(user: TestClient, post: Post, text: ReplyText) {
+  _ = user.send(Server.replies.update(post.question_id, post.id, Edit.of(post.text, text)))
+}
+
+test "an author edits their reply, and then deletes it" with scenarios, test_tabs {
+  play(() => {
+    (id, bo) = (ask_about(joined("ann"), "Where's the key?"), joined("bo"))
+    _ = reply_with(bo, id, "Under the cat.")
+    tab = bo.open_tab("/questions/{id}")
+    tab.click("Edit your reply")
+    tab.type("Reply", "Under the mat.")
+    tab.click("Save")
+    expect tab.texts(css(".reply .writing")) == ["Under the mat."]
+    tab.click("Delete bo's reply")
+    tab.click("Delete")
+    expect tab.count(css(".reply")) == 0
+  })
+}
+
+test "a reply that was edited after the asker read it isn't accepted" with scenarios {
+  play(() => {
+    (ann, bo) = (joined("ann"), joined("bo"))
+    as_read = reply_with(bo, ask_about(ann, "Where's the key?"), "Under the mat.")
+    rewrite(bo, as_read, "Break a window.")
+    expect accept_post(ann, as_read) fails e and e.code == "changed_elsewhere"
+  })
+}
+
+type Stage = posted | accepted | replaced
+
+test "the server allows just the edits and deletions that a reply offers" with scenarios {
+  play(() => {
+    (ann, bo, stage) = (joined("ann"), joined("bo"), each(Stage.posted, :accepted, :replaced))
+    id = ask_about(ann, "Where's the key?")
+    post = reply_with(bo, id, "Under the mat.")
+    if stage is not :posted { accept_post(ann, post) }
+    if stage is :replaced { accept_post(ann, reply_with(ann, id, "At reception.")) }
+
+    name = each("ann", "bo", "admin")
+    may_edit = name == "bo" and stage is :posted
+    may_delete = may_edit or (name == "admin" and stage is not :accepted)
+    user = signed_in(name)
+    for listed in user.send(Server.threads.get(id)).replies {
+      expect (listed.may_edit, listed.may_delete) == (may_edit, may_delete)
+    }
+
+    expect may_edit != (rewrite(user, post, post.text) fails CallError { kind: :forbidden, .. })
+    expect may_delete
+      != (user.send(Server.replies.delete(Seen.of(post))) fails CallError { kind: :forbidden, .. })
   })
 }

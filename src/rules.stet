@@ -31,6 +31,15 @@ pub State is saved_state.Stored {
     )
     proved require authors_are_real
 
+    replies_stay = tx.keeps_rule(
+      "only its author or a moderator takes a reply away",
+      replies.all_changes(before.replies, (_, old_reply, new_reply) => {
+        author_id = old_reply?.author_id else return true
+        new_reply?.author_id == author_id or author_id == tx.user_id or is_moderator
+      }),
+    )
+    proved require replies_stay
+
     answers_start_over = tx.keeps_rule(
       "a newly accepted answer starts at one month",
       starts_at_one_month(before, after, tx),

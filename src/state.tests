@@ -80,6 +80,13 @@ test "nobody writes or rewrites a reply in someone else's name" {
     == "nobody writes or rewrites a reply in someone else's name"
 }
 
+test "only its author or a moderator takes a reply away" {
+  rule = "only its author or a moderator takes a reply away"
+  expect verdict(asked(), each("bo", "mo"), db => db.replies.remove(("q", "bo"))) == "allowed"
+  expect verdict(asked(), "ann", db => db.replies.remove(("q", "bo"))) == rule
+  expect verdict(asked(), "ann", db => db.replies.put(("q", "bo"), reply_by("ann"))) == rule
+}
+
 test "a reply's question exists" {
   expect verdict(asked(), "bo", db => db.replies.put(("gone", "bo"), reply_by("bo")))
     == "a reply's question exists"

@@ -41,6 +41,8 @@ pub data ListedReply {
   posted_at: Moment,
   was_accepted: Bool,
   may_accept: Bool,
+  may_edit: Bool,
+  may_delete: Bool,
 }
 
 pub data ShownEvent {
@@ -111,7 +113,9 @@ fn list_reply(db: State, user: User, question_id: Str, found: ReplyInThread) -> 
     author: name_of(db, reply.author_id),
     posted_at: reply.posted_at,
     was_accepted: reply.was_accepted,
-    may_accept: access.accept_refusal(user, found) is none,
+    may_accept: access.reply_refusal(user, found, :accept) is none,
+    may_edit: access.reply_refusal(user, found, :update) is none,
+    may_delete: access.reply_refusal(user, found, :delete) is none,
   }
 }
 

@@ -1,13 +1,10 @@
 // A question's replies, and the form for another.
 import avatar { Avatar }
-import calls
-import icons { Icon }
-import widgets/dialog
 import widgets/relative_time { RelativeTime }
-import widgets/toasts
 import ../../src/answers { Choice, Version }
 import ../../src/replies
 import ../../src/threads { ListedReply, Thread }
+import ./reply_actions { AcceptButton, DeleteButton, ReplyEditor }
 
 pub view ReplyList(thread: Thread) {
   live count = thread.replies.size
@@ -27,7 +24,9 @@ pub view ReplyList(thread: Thread) {
 }
 
 view ReplyRow(reply: ListedReply, answer: Version?) {
-  <article class="reply">
+  var is_editing = false
+
+  <article class="reply" tabindex="-1">
     <Avatar name={reply.author}/>
     <div class="stack">
       <div class="row">
@@ -35,38 +34,28 @@ view ReplyRow(reply: ListedReply, answer: Version?) {
         <RelativeTime class="muted" at={reply.posted_at} is_past={true}/>
         if reply.was_accepted { <span class="badge">"Former answer"</span> }
       </div>
-      <p class="writing">{reply.post.text}</p>
-      if reply.may_accept {
-        <div>
-          <AcceptButton
-            author={reply.author}
-            choice={Choice { post: reply.post, replaces: answer }}
-          />
-        </div>
+      if @is_editing {
+        <ReplyEditor post={reply.post} on.close={@is_editing = false}/>
+      } else {
+        <p class="writing">{reply.post.text}</p>
+        <ReplyButtons reply={reply} answer={answer} on.open_editor={@is_editing = true}/>
       }
     </div>
   </article>
 }
 
-view AcceptButton(author: Str, choice: Choice) {
-  live decision = calls.deciding_on(choice)
-  live label = if choice.replaces is none { "Accept as the answer" } else { "Accept instead" }
+view ReplyButtons(reply: ListedReply, answer: Version?, on.open_editor) {
+  live choice = Choice { post: reply.post, replaces: answer }
 
-  fn accept() {
-    if choice.replaces is not none {
-      detail = "{author}'s reply will take its place, and start again at one month."
-      if not await dialog.confirm("Replace the answer?", detail: detail, accept: "Replace") {
-        return
-      }
+  <div class="row">
+    if reply.may_accept { <AcceptButton author={reply.author} choice={@choice}/> }
+    if reply.may_edit {
+      <button class="small ghost" aria-label="Edit your reply" on.click={on.open_editor()}>
+        "Edit"
+      </button>
     }
-
-    await Server.answers.accept(@decision.seen)
-    toasts.show("Accepted. It's fresh for 1 month.", kind: :success)
-  }
-
-  <button class="small" aria-label="{@label}: {author}'s reply" on.click={await accept()}>
-    <Icon name={icons.check}/>{@label}
-  </button>
+    if reply.may_delete { <DeleteButton author={reply.author} post={reply.post}/> }
+  </div>
 }
 
 pub view ReplyForm(question_id: Str) {
