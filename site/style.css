@@ -42,6 +42,7 @@ form > footer { border: 0; padding-top: 0; margin-top: 0 }
 .similar { --gap: 0.3rem; overflow-wrap: anywhere }
 .similar a { font-weight: 600 }
 .topics-field { --gap: 0.375rem }
+.wide-dialog { width: 40rem }
 .short-form { max-width: 28rem }
 .sign-in { width: 100%; max-width: 24rem; margin-inline: auto }
 .signed-out { visibility: hidden }

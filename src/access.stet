@@ -7,6 +7,12 @@ import ../share/status { Status }
 import ./roles
 import ./state { Answer, Question, Reply, State }
 
+fn refuse_if(refusal: Str?) {
+  if refusal is some(reason) { fail calls.forbidden(reason) }
+}
+
+// ## Questions
+
 // Every member may read every question, with all that belongs to it.
 pub fn question(db: State, _user: User, id: Str) -> Question {
   db.questions.get(id)
@@ -17,8 +23,23 @@ pub fn newest_questions(db: State, _user: User) -> List<(Text, Question)> {
   db.questions.all().reversed().to_list()
 }
 
-fn refuse_if(refusal: Str?) {
-  if refusal is some(reason) { fail calls.forbidden(reason) }
+pub type QuestionAction = update | delete
+
+pub fn question_to_change(db: State, user: User, id: Str, action: QuestionAction) -> Question {
+  saved = question(db, user, id)
+  refuse_if(question_refusal(db, user, id, action))
+  saved
+}
+
+pub fn question_refusal(db: State, user: User, id: Str, action: QuestionAction) -> Str? {
+  if roles.is_moderator(user.role) { return none }
+  if db.questions.get(id)?.asker_id != user.id { return "That isn't your question." }
+  match action {
+    :update if db.answers.has(id) => "This has an answer now, so only a moderator can reword it."
+    :delete if db.answers.has(id) or db.replies.count_under(id) > 0 =>
+      "This has replies now, so only a moderator can delete it."
+    else => none
+  }
 }
 
 // ## Replies

@@ -1,3 +1,4 @@
+import calls { Seen }
 import server/access_test { Customer }
 import server/scenarios { anonymous }
 import server/two_worlds
@@ -9,6 +10,7 @@ import ./moderation { challenge_answer, gone_stale }
 import ./people { invited }
 import ./questions { ask_about }
 import ./replies { reply_with, rewrite }
+import ./threads
 
 // This fails if a user can see or change what's another's, or use what's only for staff. It finds
 // each export by itself. The list has those that coworkers are meant to share.
@@ -89,6 +91,8 @@ fn set_up_users(name: Str) -> Customer {
     (invited("clerk-{name}", :moderator), invited("left-{name}", :moderator))
   id = answered(user, leaver, "Where is {name}'s key?", "Under {name}'s mat.")
   rewrite(user, reply_with(user, id, "Thanks from {name}."), "Many thanks from {name}.")
+  mistake = user.send(Server.threads.get(ask_about(user, "Who is {name}?")))
+  user.send(Server.questions.delete(Seen.of(mistake.outline)))
   Customer {
     people: [user],
     staff: [copy admin, copy clerk],  // They may see every user's data.

@@ -108,15 +108,17 @@ fn moderators_settle(before: State, after: State, tx: Tx) -> Bool {
 }
 
 // ## History
+// It lasts as long as its question does.
 
 fn changes_are_recorded(before: State, after: State) -> Bool {
   after.answers.all_changes(before.answers, (id, _, _) => {
-    after.history.count_under(id) > before.history.count_under(id)
+    not after.questions.has(id) or after.history.count_under(id) > before.history.count_under(id)
   })
 }
 
 fn history_is_only_added_to(before: State, after: State, tx: Tx) -> Bool {
-  after.history.all_changes(before.history, (_, old_event, new_event) => {
-    old_event is none and new_event?.person_id == tx.user_id
+  after.history.all_changes(before.history, (key, old_event, new_event) => {
+    event = new_event else return not after.questions.has(key.0)
+    old_event is none and event.person_id == tx.user_id
   })
 }

@@ -1,7 +1,8 @@
-// Asking a question.
-import calls
+// Asking, editing and deleting a question.
+import calls { Edit, Seen }
 import unicode
 import server/backend { Tx, User }
+import ./access
 import ./state { Details, Question, State, Title }
 
 pub type Topics = state.Topics
@@ -11,6 +12,13 @@ pub data Wording { title: Title, details: Details = "", topics: Topics = [] }
 
 pub fn Wording.new(question: Question) -> Wording {
   Wording { title: question.title, details: question.details, topics: question.topics }
+}
+
+// A question as someone saw it when they chose to delete it.
+pub data Outline { id: Text, wording: Wording, reply_count: Int }
+
+pub fn Outline.new(db: State, id: Str, question: Question) -> Outline {
+  Outline { id, wording: Wording(question), reply_count: db.replies.count_under(id) }
 }
 
 // Returns the new question's id.
@@ -26,6 +34,21 @@ export mutation ask(user: User, edit db: State, edit tx: Tx, wording: Wording) -
   })
 
   id
+}
+
+export mutation update(user: User, edit db: State, id: Text, change: Edit<Wording>) -> Wording {
+  saved = access.question_to_change(db, user, id, :update)
+  Wording { title, details, topics } = change.over(Wording(saved))
+  edited = Question { ..saved, title, details, topics: tidy(topics) }
+  db.questions.put(id, edited)
+  Wording(edited)
+}
+
+export mutation delete(user: User, edit db: State, seen: Seen<Outline>) {
+  id = seen.value.id
+  saved = access.question_to_change(db, user, id, :delete)
+  seen.check_unchanged(Outline(db, id, saved))
+  db.remove_question(id)
 }
 
 // Gives each topic one spelling, so that "#IT" and "it" are the same.

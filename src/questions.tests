@@ -1,8 +1,13 @@
+import calls { CallError }
 import test_tabs { css, open_tab }
 import server/scenarios { TestClient, anonymous, kill, start }
-import ./account { join_by_form, joined }
+import ./account { join_by_form, joined, signed_in }
+import ./answers { accept_post, answered }
 import ./board { Request }
+import ./bookmarks { bookmark }
 import ./main { play }
+import ./replies { reply_with }
+import ./threads
 
 // Returns the question's id.
 pub fn ask_about(asker: TestClient, title: Title) -> Text {
@@ -61,5 +66,68 @@ test "topics are counted however they're spelled, and narrow the list" with scen
     expect tab.texts(css(".questions h3")) == ["Where's the key?", "Which printer?"]
     tab.click("office 2")
     expect tab.count(css(".questions h3")) == 3
+  })
+}
+
+test "an asker rewords their question, and then deletes it" with scenarios, test_tabs {
+  play(() => {
+    ann = joined("ann")
+    id = ann.send(Server.questions.ask(Wording { title: "Where's the kye?", topics: ["office"] }))
+    tab = ann.open_tab("/questions/{id}")
+    tab.click("Question menu")
+    tab.click("Edit question")
+    tab.type("Question", "Where's the key?")
+    tab.paste("Topics", "Keys,")
+    tab.click("Save")
+    expect tab.texts(css("h1, .topic")) == ["Where's the key?", "#office", "#keys"]
+
+    tab.click("Question menu")
+    tab.click("Delete question")
+    tab.click("Delete")
+    expect tab.address() == "/" and tab.is_visible("All 0")
+  })
+}
+
+// Tries to edit and then delete a question, and checks that its screen offered just what worked.
+fn can_edit_and_delete(user: TestClient, id: Str) -> (Bool, Bool) {
+  thread = user.send(Server.threads.get(id))
+  wording = thread.outline.wording
+  was_edited = not (user.send(
+    Server.questions.update(id, Edit.of(wording, wording))
+  ) fails CallError { kind: :forbidden, .. })
+  was_deleted = not (user.send(Server.questions.delete(Seen.of(thread.outline))) fails CallError {
+    kind: :forbidden,
+    ..,
+  })
+
+  expect (thread.may_edit, thread.may_delete) == (was_edited, was_deleted)
+  (was_edited, was_deleted)
+}
+
+test "an asker can delete until there's a reply, and edit until there's an answer" with scenarios {
+  play(() => {
+    (ann, bo) = (joined("ann"), joined("bo"))
+    id = ask_about(ann, "Where's the key?")
+    expect can_edit_and_delete(bo, id) == (false, false)
+    post = reply_with(bo, id, "Under the mat.")
+    expect can_edit_and_delete(ann, id) == (true, false)
+    accept_post(ann, post)
+    expect can_edit_and_delete(ann, id) == (false, false)
+
+    bookmark(bo, id)
+    other = answered(ann, bo, "Which printer?")
+    expect can_edit_and_delete(signed_in("admin"), id) == (true, true)
+    expect bo.send(Server.threads.get(id)) fails e and e.kind is :not_found
+    expect bo.send(Server.threads.get(other)).history.size == 1
+  })
+}
+
+test "a question isn't deleted along with a reply that the moderator hasn't seen" with scenarios {
+  play(() => {
+    (ann, admin) = (joined("ann"), signed_in("admin"))
+    id = ask_about(ann, "Where's the key?")
+    seen = Seen.of(admin.send(Server.threads.get(id)).outline)
+    _ = reply_with(ann, id, "Under the mat.")
+    expect admin.send(Server.questions.delete(seen)) fails e and e.code == "changed_elsewhere"
   })
 }

@@ -21,6 +21,17 @@ pub State is saved_state.Stored {
     )
     proved require askers_are_real
 
+    questions_stay = tx.keeps_rule(
+      "only a moderator changes a question that's another's, or that others rely on",
+      questions.all_changes(before.questions, (id, old_question, new_question) => {
+        asker_id = old_question?.asker_id else return true
+        is_relied_on =
+          before.answers.has(id) or (new_question is none and before.replies.count_under(id) > 0)
+        is_moderator or (asker_id == tx.user_id and not is_relied_on)
+      }),
+    )
+    proved require questions_stay
+
     authors_are_real = tx.keeps_rule(
       "nobody writes or rewrites a reply in someone else's name",
       replies.all_new_values(
@@ -109,7 +120,9 @@ pub State is saved_state.Stored {
 
     only_own_bookmarks = tx.keeps_rule(
       "only its owner adds or removes a bookmark",
-      bookmarks.all_changes(before.bookmarks, (key, _, _) => key.1 == tx.user_id),
+      bookmarks.all_changes(before.bookmarks, (key, _, added_at) => {
+        key.1 == tx.user_id or (added_at is none and not questions.has(key.0))
+      }),
     )
     proved require only_own_bookmarks
   }
@@ -128,5 +141,21 @@ pub State is saved_state.Stored {
       answers_are_replies(before, after),
     )
     proved require answers_belong
+
+    nothing_is_left = checks.keeps_rule(
+      "a deleted question leaves nothing behind",
+      questions.all_changes(
+        before.questions,
+        (id, _, question) => question is not none or not after.has_rows_for(id),
+      ),
+    )
+    proved require nothing_is_left
   }
+}
+
+fn State.has_rows_for(self, question_id: Str) -> Bool {
+  @answers.has(question_id)
+    or @replies.count_under(question_id) > 0
+    or @history.count_under(question_id) > 0
+    or @bookmarks.count_under(question_id) > 0
 }

@@ -104,6 +104,14 @@ pub fn State.record(
   @history.insert((question_id, tx.new_id()), event)
 }
 
+pub fn State.remove_question(edit self, id: Str) {
+  @questions.remove(id)
+  @answers.remove(id)
+  _ = @replies.remove_range(:under(id))
+  _ = @history.remove_range(:under(id))
+  _ = @bookmarks.remove_range(:under(id))
+}
+
 pub const database = saved_state.Database<State>.new()
 
 // Users sign in with an email address that they've shown is theirs. Their session is in a cookie.

@@ -73,6 +73,30 @@ test "nobody asks in someone else's name" {
     == "nobody asks in someone else's name"
 }
 
+test "only a moderator changes a question that's another's, or that others rely on" {
+  rule = "only a moderator changes a question that's another's, or that others rely on"
+  reworded = Question { ..question_by("ann"), title: "Where's the cat?" }
+  expect verdict(asked(), "ann", db => db.questions.put("q", reworded)) == "allowed"
+  expect verdict(asked(), "bo", db => db.questions.put("q", reworded)) == rule
+  expect verdict(answered(), "ann", db => db.questions.put("q", reworded)) == rule
+  expect verdict(asked(), "ann", db => db.remove_question("q")) == rule
+  expect bare_verdict(answered(), "mo", db => db.remove_question("q")) == "allowed"
+}
+
+test "a deleted question leaves nothing behind" {
+  var before = State {}
+  before.questions.insert("q", question_by("ann"))
+  match each("reply", "answer", "event", "bookmark") {
+    "reply" => before.replies.insert(("q", "bo"), reply_by("bo"))
+    "answer" => force_answer(edit before, "ann", "bo", 0)
+    "event" => before.history.insert(("q", "first"), event_by("ann"))
+    else => before.bookmarks.insert(("q", "bo"), on_day(0))
+  }
+
+  expect bare_verdict(before, "mo", db => db.questions.remove("q"))
+    == "a deleted question leaves nothing behind"
+}
+
 test "nobody writes or rewrites a reply in someone else's name" {
   (id, forged) = (each("bo", "new"), Reply { ..reply_by("bo"), text: "I lost it." })
   expect verdict(asked(), "bo", db => db.replies.put(("q", id), forged)) == "allowed"

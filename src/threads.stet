@@ -5,17 +5,18 @@ import ../share/status { Status }
 import ./access { ReplyInThread }
 import ./account { name_of }
 import ./answers { Version }
-import ./questions { Wording }
+import ./questions { Outline }
 import ./replies { Post }
 import ./state { Answer, Challenge, Event, State }
 
 pub data Thread {
-  id: Text,
-  wording: Wording,
+  outline: Outline,
   asker: Text,
   asked_at: Moment,
   bookmark_count: Int,
   is_bookmarked: Bool,
+  may_edit: Bool,
+  may_delete: Bool,
   answer: ShownAnswer?,
   replies: List<ListedReply>,  // These leave out the answer.
   history: List<ShownEvent>,
@@ -64,12 +65,13 @@ export query get(user: User, db: State, now: Now, id: Text) -> Thread {
   })
 
   Thread {
-    id,
-    wording: Wording(question),
+    outline: Outline(db, id, question),
     asker: name_of(db, question.asker_id),
     asked_at: question.asked_at,
     bookmark_count: db.bookmark_count(id),
     is_bookmarked: db.has_bookmarked(user, id),
+    may_edit: access.question_refusal(db, user, id, :update) is none,
+    may_delete: access.question_refusal(db, user, id, :delete) is none,
     answer: answer.map(it => show_answer(db, user, now, id, it)),
     replies: all_replies.filter(it => not it.is_answer()).map(it => list_reply(db, user, id, it)),
     history: db.history.all()

@@ -1,34 +1,20 @@
 // One question, with its answer, its replies and its history.
 import widgets/relative_time { RelativeTime }
-import ../../src/threads
+import ../../src/threads { Thread }
 import ./answer_card { AnswerCard, ShelfLifePanel }
 import ./bookmark_button { BookmarkButton }
 import ./history_list { HistoryList }
 import ./layout { Shell }
+import ./question_actions { QuestionMenu }
 import ./reply_list { ReplyForm, ReplyList }
 import ./topics { TopicLinks }
 
 view QuestionScreen(id: Text) at "/questions/{id}" in Shell {
   live thread = await Server.threads.get(id)
-  live wording = @thread.wording
+  live wording = @thread.outline.wording
 
   <title>"{@wording.title} · Shelf Life"</title>
-  <header>
-    <hgroup>
-      <h1>{@wording.title}</h1>
-      <p>
-        "{@thread.asker} asked "
-        <RelativeTime at={@thread.asked_at} is_past={true}/>
-        <TopicLinks topics={@wording.topics}/>
-      </p>
-    </hgroup>
-    <BookmarkButton
-      question_id={id}
-      count={@thread.bookmark_count}
-      is_saved={@thread.is_bookmarked}
-      aria-label="Bookmark"
-    />
-  </header>
+  <QuestionHeader thread={@thread}/>
   <div class="with-aside">
     <div class="stack">
       if not @wording.details.is_blank() { <p class="writing">{@wording.details}</p> }
@@ -48,4 +34,26 @@ view QuestionScreen(id: Text) at "/questions/{id}" in Shell {
       if not @thread.history.is_empty() { <HistoryList events={@thread.history}/> }
     </aside>
   </div>
+}
+
+view QuestionHeader(thread: Thread) {
+  <header>
+    <hgroup>
+      <h1>{thread.outline.wording.title}</h1>
+      <p>
+        "{thread.asker} asked "
+        <RelativeTime at={thread.asked_at} is_past={true}/>
+        <TopicLinks topics={thread.outline.wording.topics}/>
+      </p>
+    </hgroup>
+    <div class="row">
+      <BookmarkButton
+        question_id={thread.outline.id}
+        count={thread.bookmark_count}
+        is_saved={thread.is_bookmarked}
+        aria-label="Bookmark"
+      />
+      if thread.may_edit { <QuestionMenu thread={thread}/> }
+    </div>
+  </header>
 }
