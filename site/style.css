@@ -32,8 +32,6 @@ form > footer { border: 0; padding-top: 0; margin-top: 0 }
 .callout .row { --gap: 0.5rem }
 .callout :is(button, .button):not(.primary, :hover) { background: var(--card) }
 
-.writing { white-space: pre-wrap; overflow-wrap: anywhere; line-height: 1.6 }
-
 .reply { display: grid; grid-template-columns: auto minmax(0, 1fr); gap: 0.75rem; align-items: start }
 .reply + .reply { border-top: 1px solid var(--border); padding-top: 1.25rem }
 .reply .row:empty { display: none }

@@ -157,7 +157,7 @@ test "the challenge that has waited longest is first" with scenarios, test_tabs 
     challenge_answer(signed_in("ann"), printer, "It was sold.")
     challenge_answer(signed_in("bo"), key)
     tab = signed_in("admin").open_tab("/moderation")
-    expect tab.texts(css(".open-challenge p")) == ["“It was sold.”", "“The mat has gone.”"]
+    expect tab.texts(css(".open-challenge p")) == ["It was sold.", "The mat has gone."]
     tab.click("Settle Which printer?")
     expect tab.address() == "/questions/{printer}"
   })

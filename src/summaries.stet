@@ -1,6 +1,7 @@
 // A question as a list shows it.
 import unicode
 import server/backend { User }
+import ../share/formatting { without_formatting }
 import ../share/shelf_life { ShelfLife }
 import ../share/status { Status }
 import ./access
@@ -46,7 +47,9 @@ fn summarize_answer(db: State, now: Moment, question_id: Str, answer: Answer) ->
   }
 }
 
-fn excerpt_of(text: Str) -> Text { unicode.truncate(unicode.words(text).join(" "), 160) }
+fn excerpt_of(text: Str) -> Text {
+  unicode.truncate(unicode.words(without_formatting(text)).join(" "), 160)
+}
 
 expect excerpt_of(" Under\n\nthe mat. ") == "Under the mat."
 expect excerpt_of("é".repeat(161)) == "{"é".repeat(159)}…"

@@ -5,6 +5,7 @@ import ../../src/threads { ShownAnswer }
 import ./challenge_panel { ChallengePanel }
 import ./freshness { LifespanLadder, StatusBadge, TimeLeft, best_before }
 import ./stale_check { StaleCheck }
+import ./writing { Writing }
 
 pub view AnswerCard(answer: ShownAnswer) {
   live life = answer.version.life
@@ -16,7 +17,7 @@ pub view AnswerCard(answer: ShownAnswer) {
       <StatusBadge status={answer.status}/>
       <span class="stamp end">{best_before(answer.status, @life)}</span>
     </header>
-    <p class="writing">{answer.text}</p>
+    <Writing text={answer.text}/>
     <footer class="row">
       <Avatar name={answer.author}/>
       <strong>{answer.author}</strong>

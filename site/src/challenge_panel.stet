@@ -6,6 +6,7 @@ import widgets/toasts
 import ../../src/answers { Version }
 import ../../src/moderation
 import ../../src/threads { ShownChallenge }
+import ./writing { Writing }
 
 pub view ChallengePanel(challenge: ShownChallenge, version: Version, may_settle: Bool) {
   <div class="callout stack challenge">
@@ -13,7 +14,7 @@ pub view ChallengePanel(challenge: ShownChallenge, version: Version, may_settle:
       <h3>"{challenge.challenger} says that this has changed"</h3>
       <RelativeTime class="muted end" at={challenge.made_at} is_past={true}/>
     </div>
-    <p class="writing">{challenge.what_changed}</p>
+    <Writing text={challenge.what_changed}/>
     if may_settle {
       <p class="muted">"To settle this, accept a reply below in its place, or:"</p>
       <RulingButtons version={version}/>

@@ -5,6 +5,7 @@ import extra/data_table
 import widgets/relative_time { RelativeTime }
 import ../../src/moderation { OpenChallenge, StaleAnswer }
 import ./layout { Shell }
+import ./writing { Writing }
 
 view ModerationScreen() at "/moderation" in Shell {
   live desk = await Server.moderation.desk()
@@ -45,7 +46,7 @@ view ChallengeRow(waiting: OpenChallenge) {
   <article class="callout is-reopened open-challenge">
     <div class="stack">
       <h3>{waiting.title}</h3>
-      <p class="writing">"“{@challenge.what_changed}”"</p>
+      <Writing text={@challenge.what_changed}/>
       <small class="muted">
         "{@challenge.challenger}, " <RelativeTime at={@challenge.made_at} is_past={true}/>
       </small>

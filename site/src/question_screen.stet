@@ -8,6 +8,7 @@ import ./layout { Shell }
 import ./question_actions { QuestionMenu }
 import ./reply_list { ReplyForm, ReplyList }
 import ./topics { TopicLinks }
+import ./writing { Writing }
 
 view QuestionScreen(id: Text) at "/questions/{id}" in Shell {
   live thread = await Server.threads.get(id)
@@ -17,7 +18,7 @@ view QuestionScreen(id: Text) at "/questions/{id}" in Shell {
   <QuestionHeader thread={@thread}/>
   <div class="with-aside">
     <div class="stack">
-      if not @wording.details.is_blank() { <p class="writing">{@wording.details}</p> }
+      if not @wording.details.is_blank() { <Writing text={@wording.details}/> }
       if @thread.answer is some(answer) { <AnswerCard answer={answer}/> }
       <ReplyList thread={@thread}/>
       <ReplyForm question_id={id}/>

@@ -5,6 +5,7 @@ import ../../src/answers { Choice, Version }
 import ../../src/replies
 import ../../src/threads { ListedReply, Thread }
 import ./reply_actions { AcceptButton, DeleteButton, ReplyEditor }
+import ./writing { Writing, formatting_hint }
 
 pub view ReplyList(thread: Thread) {
   live count = thread.replies.size
@@ -37,7 +38,7 @@ view ReplyRow(reply: ListedReply, answer: Version?) {
       if @is_editing {
         <ReplyEditor post={reply.post} on.close={@is_editing = false}/>
       } else {
-        <p class="writing">{reply.post.text}</p>
+        <Writing text={reply.post.text}/>
         <ReplyButtons reply={reply} answer={answer} on.open_editor={@is_editing = true}/>
       }
     </div>
@@ -65,7 +66,11 @@ pub view ReplyForm(question_id: Str) {
       form.reset()
     }
   >
-    <div><label>"Your reply" <textarea name="text" required></textarea></label></div>
+    <div>
+      <label>
+        "Your reply" <textarea name="text" placeholder={formatting_hint} required></textarea>
+      </label>
+    </div>
     <footer><button>"Post reply"</button></footer>
   </form>
 }

@@ -1,0 +1,31 @@
+test "a fence sets code apart, and keeps its indentation" {
+  expect blocks("Run:\n\n```sh\n  ls\n```\nDone.")
+    == [:prose("Run:"), :listing("sh", "  ls"), :prose("Done.")]
+  expect blocks("```\nnever closed") == [:listing("", "never closed")]
+  expect blocks("```ls -l```") == [:prose("```ls -l```")]
+  expect blocks(" \n") == []
+}
+
+test "a link leaves out the punctuation around it" {
+  expect spans("Café (https://a.example/é?b=1).")
+    == [:plain("Café ("), :link("https://a.example/é?b=1"), :plain(").")]
+  expect spans("http://a.example/Key_(lock)") == [:link("http://a.example/Key_(lock)")]
+  expect spans("javascript:alert(1)") == [:plain("javascript:alert(1)")]
+}
+
+test "code isn't linked, and a lone backtick is kept" {
+  expect spans("`http://a.example` or ` alone")
+    == [:code("http://a.example"), :plain(" or ` alone")]
+}
+
+test "formatting a paragraph loses nothing but backticks" (choices: List<u8>) {
+  pieces = ["`", "http://", "https://", "é", " ", ".", ")", "(", "a", "\n"]
+  text = choices.map(choice => pieces[Int(choice) % pieces.size]).join("")
+  shown = spans(text).map(span => match span {
+    :plain(part) | :code(part) | :link(part) => copy part
+  })
+
+  expect shown.join("").replace("`", "") == text.replace("`", "")
+}
+
+expect without_formatting("Run `ls`:\n```sh\nls -l\n```") == "Run ls:\nls -l"
