@@ -145,3 +145,14 @@ pub fn answer(
   refuse_if(answer_refusal(user, author_id, saved.status(now), action))
   saved
 }
+
+pub fn may_confirm(db: State, user: User, now: Moment, question_id: Str) -> Bool {
+  saved = db.answers.get(question_id) else return false
+  author_id = db.reply_of(question_id, saved).author_id
+  answer_refusal(user, author_id, saved.status(now), :confirm) is none
+}
+
+pub fn challenges_to_settle(db: State, user: User) -> Int {
+  if not roles.is_moderator(user.role) { return 0 }
+  db.answers.all().values().count(saved => saved.challenge is not none)
+}

@@ -14,6 +14,11 @@ pub fn State.has_bookmarked(self, user: User, question_id: Str) -> Bool {
   @bookmarks.has((question_id, user.id))
 }
 
+// Returns the questions' ids.
+pub fn State.bookmarked_by(self, user: User) -> List<Text> {
+  @bookmarks.all_with_key(it => it.reader, user.id).map(row => row.key().0)
+}
+
 pub fn State.add_bookmark(edit self, user: User, question_id: Str, now: Moment) {
   @bookmarks.put((question_id, user.id), now)
 }

@@ -138,7 +138,7 @@ test "only stale answers are ranked, by bookmarks and then by how long they've b
     challenge_answer(signed_in("ann"), challenged)
 
     tab = signed_in("admin").open_tab("/")
-    tab.click("Moderation")
+    tab.click("Moderation 1")
     expect tab.texts(css(".stats dd")) == ["1", "4", "1"]
     expect tab.texts(css("tbody td")).chunks(5).map(row => row.join(" | ")) == [
       "1 | Most | 2 | Mar 31, 2027 | bo",

@@ -41,8 +41,22 @@ pub data Question {
   topics: Topics = [],
 }
 
+pub data QuestionIndexes { asker: store.Index<Text> }
+
+pub QuestionIndexes is store.Indexes<Text, Question> {
+  fn add_keys(edit self, _id: Text, question: Question) { @asker.add(question.asker_id) }
+}
+
 // `was_accepted` stays true after another reply has replaced this one.
 pub data Reply { author_id: Text, posted_at: Moment, text: ReplyText, was_accepted: Bool = false }
+
+pub data ReplyIndexes { accepted_author: store.Index<Text> }
+
+pub ReplyIndexes is store.Indexes<(Text, Text), Reply> {
+  fn add_keys(edit self, _key: (Text, Text), reply: Reply) {
+    if reply.was_accepted { @accepted_author.add(reply.author_id) }
+  }
+}
 
 pub data Challenge { challenger_id: Text, made_at: Moment, what_changed: WhatChanged }
 
@@ -66,10 +80,10 @@ pub type State {
   pub names: store.Table<Text, UserName> = store.Table(),
 
   // By id, which puts the oldest first.
-  pub questions: store.Table<Text, Question> = store.Table(),
+  pub questions: store.Table<Text, Question, store.InMemory, QuestionIndexes> = store.Table(),
 
   // By the question's id and then their own.
-  pub replies: store.Table<(Text, Text), Reply> = store.Table(),
+  pub replies: store.Table<(Text, Text), Reply, store.InMemory, ReplyIndexes> = store.Table(),
 
   // By the question's id.
   pub answers: store.Table<Text, Answer> = store.Table(),

@@ -6,6 +6,7 @@ import ./layout { Layout }
 import ./account_screen
 import ./ask_screen
 import ./board_screen
+import ./for_you_screen
 import ./moderation_screen
 import ./people_screen
 import ./question_screen

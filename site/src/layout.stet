@@ -7,6 +7,7 @@ import widgets/menus
 import widgets/toasts
 import widgets/tooltips
 import ../../src/account
+import ../../src/for_you
 import ./sign_in { SignInAgain }
 
 // Goes around every screen.
@@ -28,6 +29,7 @@ pub view VisitorLayout(children: view()) in Layout { <main class="flow narrow">c
 pub view Shell(children: view()) in Layout {
   live name = await Server.account.my_name()
   live is_moderator = await Server.account.is_moderator()
+  live counts = await Server.for_you.counts()
   live section = router.segments().first() else ""
 
   task live { await Server.follow_changes() }
@@ -39,9 +41,12 @@ pub view Shell(children: view()) in Layout {
         <a href="/" aria-current={if @section is "" | "questions" { "page" }}>
           <Icon name={icons.messages_square}/>"Questions"
         </a>
+        <a href="/for-you" aria-current={if @section == "for-you" { "page" }}>
+          <Icon name={icons.inbox}/>"For you"<CountBadge count={@counts.to_do}/>
+        </a>
         if @is_moderator {
           <a href="/moderation" aria-current={if @section == "moderation" { "page" }}>
-            <Icon name={icons.scale}/>"Moderation"
+            <Icon name={icons.scale}/>"Moderation"<CountBadge count={@counts.challenges}/>
           </a>
         }
       </nav>
@@ -52,6 +57,10 @@ pub view Shell(children: view()) in Layout {
   <dialog.ConfirmDialog/>
   <toasts.ToastList/>
   <tooltips.Tooltips/>
+}
+
+view CountBadge(count: Int) {
+  if count > 0 { <span class="badge warning count">{count}</span> }
 }
 
 view AccountMenu(name: Str, is_moderator: Bool) {
