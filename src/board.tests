@@ -30,7 +30,7 @@ test "each tab has its questions, and a challenged one counts as open" {
     tab.click("Stale 3")
     expect titles_on(tab) == ["Post", "Parking", "Lunch"]
     tab.click("Open 2")
-    expect tab.texts(css(".questions h3, .status-badge"))
+    expect tab.texts(css(".questions h3, .questions .status-badge"))
       == ["Wi-Fi", "Open", "Printer", "Reopened"]
     tab.click("Fresh 1")
     expect tab.texts(css(".gist > *"))
@@ -46,8 +46,8 @@ test "an answer goes stale on a screen that's been left open" {
     _ = answered(joined("ann"), joined("bo"))
     move_clock(day * 30 - 1m)
     tab = signed_in("ann").open_tab("/")
-    expect tab.texts(css(".status-badge")) == ["Fresh"]
-    expect becomes_true(2m, () => tab.texts(css(".status-badge")) == ["Stale"])
+    expect tab.texts(css(".questions .status-badge")) == ["Fresh"]
+    expect becomes_true(2m, () => tab.texts(css(".questions .status-badge")) == ["Stale"])
   })
 }
 

@@ -7,6 +7,7 @@ import ../../src/board { Request }
 import ./layout { Shell }
 import ./question_list { QuestionList }
 import ./topics { TopicPicker }
+import ./welcome { HowItWorks }
 
 view BoardScreen(
   edit filter: Filter = :everything,
@@ -77,6 +78,8 @@ view BoardScreen(
         <h2>"Topics"</h2>
         <TopicPicker topics={@all_topics} chosen={@topic} on.choose={(@topic, @page) = (value, 1)}/>
       }
+      <h2>"How it works"</h2>
+      <HowItWorks/>
     </aside>
   </div>
 }
