@@ -8,7 +8,7 @@
 }
 
 .brand { font-family: var(--font-heading); font-size: 1.3rem }
-h1 { font-size: 2rem; overflow-wrap: anywhere }
+h1 { font-size: clamp(1.6rem, 5vw, 2rem); overflow-wrap: anywhere }
 h2 { font-family: var(--font-heading); font-size: 1.4rem }
 form > footer { border: 0; padding-top: 0; margin-top: 0 }
 
@@ -24,6 +24,8 @@ form > footer { border: 0; padding-top: 0; margin-top: 0 }
 .with-aside > * { --gap: 1.25rem; min-width: 0 }
 .with-aside > aside { font-size: 0.93em }
 .with-aside > aside h2 { font-size: 1.2rem }
+.with-aside > aside > h2 { margin-bottom: -0.5rem }
+.with-aside > * > h2:not(:first-child) { margin-top: 0.75rem }
 @media (max-width: 56rem) {
   .with-aside { grid-template-columns: minmax(0, 1fr); gap: 2rem }
 }
@@ -36,6 +38,13 @@ form > footer { border: 0; padding-top: 0; margin-top: 0 }
 .reply + .reply { border-top: 1px solid var(--border); padding-top: 1.25rem }
 .reply .row:empty { display: none }
 .reply .stack, .reply .row { --gap: 0.5rem }
+
+[role=tabpanel] > .empty { margin-top: 1rem }
+.to-do { gap: 0 }
+.to-do h2 { font: 600 1rem var(--font-sans); color: var(--primary-text) }
+@media (min-width: 48rem) {
+  nav .count { border-radius: 1em; background: var(--primary); color: var(--primary-foreground) }
+}
 
 .similar { --gap: 0.3rem; overflow-wrap: anywhere }
 .similar a { font-weight: 600 }

@@ -26,3 +26,7 @@
 
 .shelf-life { --gap: 0.75rem }
 .shelf-life p { color: var(--muted-foreground) }
+
+@media (max-width: 40rem) {
+  .answer .end { margin-inline-start: 0 }
+}

@@ -3,7 +3,7 @@ import icons { Icon }
 import extra/data_table/pagination { Pagination }
 import widgets/tabs
 import ../../share/status { Filter }
-import ../../src/board { Request }
+import ../../src/board { Listing, Request }
 import ./layout { Shell }
 import ./question_list { QuestionList }
 import ./topics { TopicPicker }
@@ -25,15 +25,7 @@ view BoardScreen(
   live all_topics = await Server.board.topics()
 
   <title>"Questions · Shelf Life"</title>
-  <header>
-    <hgroup>
-      <h1>
-        if @topic == "" { "Questions" } else { "Questions about #{@topic}" }
-      </h1>
-      <p>"Answers that keep proving right need checking less often."</p>
-    </hgroup>
-    <a class="button primary" href="/ask"><Icon name={icons.plus}/>"Ask a question"</a>
-  </header>
+  <BoardHeader topic={@topic}/>
   <div class="with-aside">
     <div class="stack">
       <input
@@ -43,35 +35,13 @@ view BoardScreen(
         value={edit @search}
         on.input={@page = 1}
       />
-      <div>
-        <tabs.Tabs
-          id="filters"
-          aria-label="Status"
-          items={Filter.all}
-          selected={@filter}
-          on.select={(@filter, @page) = (value, 1)}
-        >
-          view label(tab) {
-            "{tab.label} " <span class="muted">{@listing.counts[Int(tab)]}</span>
-          }
-        </tabs.Tabs>
-        <tabs.Panel id="filters">
-          if @listing.summaries.is_empty() {
-            <p class="empty">
-              {why_empty(@filter, is_narrowed: not @search.is_blank() or @topic != "")}
-            </p>
-          } else {
-            <QuestionList summaries={@listing.summaries}/>
-          }
-        </tabs.Panel>
-      </div>
-      if @listing.page_count > 1 {
-        <Pagination
-          page={@listing.page}
-          page_count={@listing.page_count}
-          on.change={@page = value}
-        />
-      }
+      <Results
+        listing={@listing}
+        filter={@filter}
+        is_narrowed={not @search.is_blank() or @topic != ""}
+        on.filter={(@filter, @page) = (value, 1)}
+        on.turn_page={@page = value}
+      />
     </div>
     <aside class="stack">
       if not @all_topics.is_empty() {
@@ -82,6 +52,60 @@ view BoardScreen(
       <HowItWorks/>
     </aside>
   </div>
+}
+
+view BoardHeader(topic: Str) {
+  <header id="board-top">
+    <hgroup>
+      if topic == "" {
+        <h1>"Questions"</h1>
+        <p>"Answers that keep proving right need checking less often."</p>
+      } else {
+        <h1>"Questions about #{topic}"</h1>
+        <p><a href="/">"Show every topic"</a></p>
+      }
+    </hgroup>
+    <a class="button primary" href="/ask"><Icon name={icons.plus}/>"Ask a question"</a>
+  </header>
+}
+
+view Results(
+  listing: Listing,
+  filter: Filter,
+  is_narrowed: Bool,
+  on.filter: Filter,
+  on.turn_page: Int,
+) {
+  <div>
+    <tabs.Tabs
+      id="filters"
+      aria-label="Status"
+      items={Filter.all}
+      selected={filter}
+      on.select={on.filter(value)}
+    >
+      view label(tab) {
+        "{tab.label} " <span class="muted">{listing.counts[Int(tab)]}</span>
+      }
+    </tabs.Tabs>
+    <tabs.Panel id="filters">
+      if listing.summaries.is_empty() {
+        <p class="empty">{why_empty(filter, is_narrowed)}</p>
+      } else {
+        <QuestionList summaries={listing.summaries}/>
+      }
+    </tabs.Panel>
+  </div>
+  if listing.page_count > 1 {
+    <Pagination
+      page={listing.page}
+      page_count={listing.page_count}
+      on.change={
+        on.turn_page(value)
+        Window.scroll_to("board-top")
+      }
+    />
+  }
 }
 
 table why_empty(filter: Filter, is_narrowed: Bool) -> Str {

@@ -16,7 +16,7 @@ pub view ChallengePanel(challenge: ShownChallenge, version: Version, may_settle:
     </div>
     <Writing text={challenge.what_changed}/>
     if may_settle {
-      <p class="muted">"To settle this, accept a reply below in its place, or:"</p>
+      <p class="muted">"To settle this, accept another reply in its place, or:"</p>
       <RulingButtons version={version}/>
     } else {
       <p class="muted">"A moderator will settle this. If you know the answer now, reply below."</p>

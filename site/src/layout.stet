@@ -60,7 +60,7 @@ pub view Shell(children: view()) in Layout {
 }
 
 view CountBadge(count: Int) {
-  if count > 0 { <span class="badge warning count">{count}</span> }
+  if count > 0 { <span class="badge count">{count}</span> }
 }
 
 view AccountMenu(name: Str, is_moderator: Bool) {

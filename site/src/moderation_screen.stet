@@ -13,9 +13,9 @@ view ModerationScreen() at "/moderation" in Shell {
   <title>"Moderation · Shelf Life"</title>
   <h1>"Moderation"</h1>
   <dl class="stats">
-    <div><dt>"Challenged answers"</dt><dd>{@desk.challenges.size}</dd></div>
-    <div><dt>"Stale answers"</dt><dd>{@desk.stale.size}</dd></div>
-    <div><dt>"Fresh answers"</dt><dd>{@desk.fresh_count}</dd></div>
+    <div><dt>"Challenged"</dt><dd>{@desk.challenges.size}</dd></div>
+    <div><dt>"Stale"</dt><dd>{@desk.stale.size}</dd></div>
+    <div><dt>"Fresh"</dt><dd>{@desk.fresh_count}</dd></div>
   </dl>
   <section>
     <header>

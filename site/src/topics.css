@@ -1,4 +1,4 @@
-.topic { margin-inline-start: 0.6em; display: inline-block; text-decoration: none }
+.topic { white-space: nowrap; text-decoration: none }
 .topic:hover { text-decoration: underline }
 
 .topic-picker { display: flex; flex-wrap: wrap; gap: 0.4rem }

@@ -2,13 +2,18 @@
 import ../../src/board { TopicCount }
 
 pub view TopicLinks(topics: List<Text>) {
-  for topic in topics { <a class="topic" href="/?topic={topic}">"#{topic}"</a> }
+  for topic in topics {
+    " · "
+    <a class="topic" href="/?topic={topic}">"#{topic}"</a>
+  }
 }
 
-// Pressing the topic that's chosen clears it.
+const max_offered = 24
+
+// Offers the most used topics. Pressing the topic that's chosen clears it.
 pub view TopicPicker(topics: List<TopicCount>, chosen: Str, on.choose: Text) {
   <div class="topic-picker" role="group" aria-label="Topics">
-    for topic in topics {
+    for position, topic in topics if position < max_offered or topic.name == chosen {
       is_chosen = topic.name == chosen
       <button
         class="small"
