@@ -1,0 +1,105 @@
+#!/usr/bin/env python3
+"""Fills the built server with years of questions, and checks its lists before and after a crash.
+
+It also sends the longest question and reply that are allowed, and prints how long each list takes.
+"""
+import contextlib
+import http.client
+import json
+import os
+import subprocess
+import time
+from concurrent.futures import ThreadPoolExecutor
+
+QUESTION_COUNT = 3000
+ADMIN = {"email": "admin@example.com", "password": "a-long-test-password"}
+PARAGRAPH = "Ask at the café on the second floor, and bring your badge with you. " * 8
+
+
+def post(path, arguments, cookie=""):
+    connection = http.client.HTTPConnection("127.0.0.1", os.environ["PORT"], timeout=60)
+    with contextlib.closing(connection):
+        headers = {"content-type": "application/json", "origin": os.environ["URL"], "cookie": cookie}
+        body = json.dumps(arguments, ensure_ascii=False).encode()
+        connection.request("POST", f"/_calls/{path}", body, headers)
+        response = connection.getresponse()
+        text = response.read()
+    assert response.status == 200, (path, response.status, text)
+    return json.loads(text), response.headers
+
+
+def sign_in():
+    for _ in range(300):
+        try:
+            _, headers = post("account/sign_in", ADMIN)
+            return "; ".join(cookie.split(";")[0] for cookie in headers.get_all("set-cookie"))
+        except ConnectionRefusedError:
+            time.sleep(0.1)
+    raise SystemExit("The server didn't start.")
+
+
+@contextlib.contextmanager
+def running_server():
+    """Gives a function that calls the server as its admin, and kills the server afterward."""
+    settings = {"ADMIN_EMAIL": ADMIN["email"], "ADMIN_PASSWORD": ADMIN["password"]}
+    with open("server.log", "a") as log:
+        server = subprocess.Popen([os.environ["PROGRAM"]], env=os.environ | settings, stderr=log)
+    try:
+        cookie = sign_in()
+        yield lambda path, **arguments: post(path, arguments, cookie)[0]
+    finally:
+        server.kill()
+        server.wait()
+
+
+def add_answered(call, title, details, topics, text):
+    question_id = call("questions/ask", wording={"title": title, "details": details, "topics": topics})
+    call("replies/post", question_id=question_id, text=text)
+    reply = call("threads/get", id=question_id)["replies"][0]
+    call("answers/accept", seen={"post": reply["post"]})
+    return question_id
+
+
+def fill(call):
+    def add(number):
+        title = f"Where is cupboard c{number}x?"
+        add_answered(call, title, PARAGRAPH, [f"floor {number % 30}"], f"{PARAGRAPH} r{number}x")
+
+    with ThreadPoolExecutor(8) as pool:
+        list(pool.map(add, range(QUESTION_COUNT)))
+
+
+def check_lists(call):
+    def timed(path, **arguments):
+        start = time.monotonic()
+        result = call(path, **arguments)
+        print(f"{1000 * (time.monotonic() - start):5.1f} ms  {path} {arguments}")
+        return result
+
+    assert timed("board/list", request={})["counts"] == [QUESTION_COUNT, 0, QUESTION_COUNT, 0]
+    found = timed("board/list", request={"search": "cafe r7x"})["summaries"]
+    assert [summary["title"] for summary in found] == ["Where is cupboard c7x?"]
+    assert timed("board/similar", title="cupboard c7x")[0]["title"] == "Where is cupboard c7x?"
+    assert len(timed("board/topics")) == 30
+    assert timed("moderation/desk")["fresh_count"] == QUESTION_COUNT
+    assert timed("for_you/counts") == {"to_do": 0, "challenges": 0}
+
+
+def check_longest(call):
+    topics = [letter * 24 for letter in "🌱🌿🍂"]
+    question_id = add_answered(call, "🌱" * 150, "🌿" * 5000, topics, "🍂" * 5000)
+    thread = call("threads/get", id=question_id)
+    assert thread["answer"]["text"] == "🍂" * 5000
+
+    # An edit is the largest request, since it has the old wording too.
+    wording = thread["outline"]["wording"]
+    edited = wording | {"details": "🌱" * 5000}
+    assert call("questions/update", id=question_id, change={"was": wording, "now": edited}) == edited
+
+
+with running_server() as call:
+    fill(call)
+    check_lists(call)
+with running_server() as call:
+    check_lists(call)
+    check_longest(call)
