@@ -7,8 +7,10 @@ const max_typed_bytes = 600
 
 fn words_in(text: Str) -> List<Text> {
   folded = text_search.fold(text.first_bytes(max_typed_bytes))
-  words = unicode.split_where(folded, letter => not unicode.is_word_char(letter))
-  words.filter(word => not word.is_empty()).map(word => Text(word))
+
+  // The signs in C++ and C# are part of the word, but the one before a #topic isn't.
+  pieces = unicode.split_where(folded, it => not (unicode.is_word_char(it) or it is '+' | '#'))
+  pieces.map(piece => Text(piece.strip_prefix("#") else piece)).filter(word => not word.is_empty())
 }
 
 pub type Search { words: List<Text> }
@@ -24,6 +26,8 @@ pub fn Search.matches(self, text: Str) -> Bool {
 
 expect Search(each("", " ? ", "cafe", "OPEN, Café?", "ope")).matches("When is the café open")
 expect not Search("cafe shut").matches("When is the café open")
+expect not Search(each("C++", "C#")).matches("When is the café open")
+expect Search("#it c++").matches("Which C++ compiler? it")
 
 const filler = """
   a an and any are at be can do does for from get how i if in is it me my of on or our s should t
