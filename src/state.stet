@@ -4,6 +4,7 @@ part answer_rules
 part bookmark_table
 part rules
 
+import unicode
 import server/backend { User }
 import server/members
 import server/saved_state { Tx }
@@ -15,10 +16,12 @@ import ./roles { Role }
 
 // A form shows the message that follows each `where`.
 pub type UserName = Text
-  where not it.is_blank() and it.char_count() <= 100, "Enter a name of up to 100 characters."
+  where not unicode.trim(it).is_empty() and it.char_count() <= 100,
+    "Enter a name of up to 100 characters."
 
 pub type Title = Text
-  where not it.is_blank() and it.char_count() <= 150, "Ask your question in up to 150 characters."
+  where not unicode.trim(it).is_empty() and it.char_count() <= 150,
+    "Ask your question in up to 150 characters."
 
 pub type Details = Text where it.char_count() <= 5_000, "Keep the details to 5,000 characters."
 
@@ -27,10 +30,11 @@ pub type Topics = List<Text>
     "Choose up to three topics, of up to 24 characters each."
 
 pub type ReplyText = Text
-  where not it.is_blank() and it.char_count() <= 5_000, "Write a reply of up to 5,000 characters."
+  where not unicode.trim(it).is_empty() and it.char_count() <= 5_000,
+    "Write a reply of up to 5,000 characters."
 
 pub type WhatChanged = Text
-  where not it.is_blank() and it.char_count() <= 1_000,
+  where not unicode.trim(it).is_empty() and it.char_count() <= 1_000,
     "Say what has changed, in up to 1,000 characters."
 
 pub data Question {

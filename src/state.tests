@@ -61,6 +61,12 @@ fn verdict(before: State, user_id: Str, day: Int = 0, make_edit: fn(edit State))
   })
 }
 
+test "text that's only spaces is blank, whichever keyboard typed them" {
+  spaces: Text = each("", " \n", "\u{a0}", "\u{3000}")
+  expect Title.of(spaces) is none and ReplyText.of(spaces) is none
+  expect WhatChanged.of(spaces) is none and UserName.of(spaces) is none
+}
+
 test "only moderators can set someone else's name" {
   expect verdict(asked(), each("ann", "mo"), db => db.names.put("ann", "Ann")) == "allowed"
   expect verdict(asked(), "bo", db => db.names.put("ann", "Ann"))
