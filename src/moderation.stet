@@ -63,6 +63,9 @@ fn list_stale(db: State, question_id: Str, title: Str, answer: Answer) -> StaleA
 
 // In a tie, the one that has been stale for longer comes first.
 fn rank_by_bookmarks(edit answers: List<StaleAnswer>) {
+  claim answers.size == (old answers).size
+  claim every i in 1..answers.size { answers[i - 1].bookmark_count >= answers[i].bookmark_count }
+
   answers.sort_by(it => (-it.bookmark_count, it.stale_since))
   for position in 0..answers.size { answers[position].rank = position + 1 }
 }

@@ -17,6 +17,9 @@ pub fn with_rank(rank: Int) -> Role {
 
 pub fn is_moderator(rank: Int) -> Bool { rank >= Role.moderator.rank() }
 
+// The rules and the code both call is_moderator, so only this would notice a mistake in it.
+claim every role: Role { is_moderator(role.rank()) == (role is :moderator | :admin) }
+
 pub fn check_at_least(rank: Int, least: Role) {
   if rank < least.rank() { fail calls.forbidden("You aren't allowed to do that.") }
 }

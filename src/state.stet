@@ -102,6 +102,9 @@ pub type State {
 pub State is store.Tables
 
 pub fn State.status_of(self, question_id: Str, now: Moment) -> Status {
+  claim (result is :open) == not @answers.has(question_id)
+  claim if @answers.get(question_id) is some(answer) { result == answer.status(now) }
+
   @answers.get(question_id)?.status(now) else :open
 }
 
