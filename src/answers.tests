@@ -169,14 +169,15 @@ test "a confirmation counts once, even if the server crashes or its disk fails" 
   })
 }
 
-test "a screen that's behind can't confirm an answer that it hasn't shown" with scenarios {
+test "a screen that's behind can't confirm or challenge an answer that it hasn't shown"
+    with scenarios {
   play(() => {
     (ann, bo) = (joined("ann"), joined("bo"))
     id = answered(ann, bo)
     seen = Seen.of(answer_to(ann, id).version)
     accept_post(ann, reply_with(bo, id, "At reception."))
     skip_days(30)
-    expect signed_in("ann").send(Server.answers.confirm(seen)) fails e
-      and e.code == "changed_elsewhere"
+    late_call = each(Server.answers.confirm(seen), Server.answers.challenge(seen, "No mat."))
+    expect signed_in("ann").send(late_call) fails e and e.code == "changed_elsewhere"
   })
 }

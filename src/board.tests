@@ -77,6 +77,9 @@ test "the second page starts where the first one ends" {
     expect titles_on(tab).size == 20 and titles_on(tab)[19] == "Q3"
     tab.click("Next page")
     expect titles_on(tab) == ["Q2", "Q1"]
+    tab.type("Search", "q")
+    wait(1s)
+    expect titles_on(tab)[0] == "Q22"
 
     (asked_for, given) = each((Int.max_value(), 2), (-1, 1))
     expect ann.send(Server.board.list(Request { page: asked_for })).page == given
@@ -93,5 +96,20 @@ test "someone who is asking is shown the closest questions first" {
     wait(1s)
     expect tab.texts(css(".similar a, .similar p"))
       == ["Where can visitors park?", "Level B1.", "Can a visitor have lunch?"]
+  })
+}
+
+test "each row has its own asker and bookmark" {
+  play(() => {
+    (ann, bo) = (joined("ann"), joined("bo"))
+    _ = (ask_about(ann, "Keys"), ask_about(bo, "Lunch"))
+    tab = ann.open_tab("/")
+    tab.click("Bookmark Keys")
+    skip_days(3)
+    tab.reload()
+    expect tab.texts(css(".gist small"))
+      == ["bo asked 3 days ago · 0 replies", "ann asked 3 days ago · 0 replies"]
+    expect tab.texts(css(".bookmark")) == ["0", "1"]
+    expect tab.name_of(css(".bookmark[aria-pressed=true]")) == "Bookmark Keys"
   })
 }

@@ -73,12 +73,14 @@ test "an author edits their reply, and then deletes it" with scenarios, test_tab
   })
 }
 
-test "a reply that was edited after the asker read it isn't accepted" with scenarios {
+test "a reply that was edited after it was read isn't accepted or deleted" with scenarios {
   play(() => {
     (ann, bo) = (joined("ann"), joined("bo"))
     as_read = reply_with(bo, ask_about(ann, "Where's the key?"), "Under the mat.")
     rewrite(bo, as_read, "Break a window.")
     expect accept_post(ann, as_read) fails e and e.code == "changed_elsewhere"
+    deleting = Server.replies.delete(Seen.of(as_read))
+    expect signed_in("admin").send(deleting) fails e and e.code == "changed_elsewhere"
   })
 }
 

@@ -167,3 +167,20 @@ test "the history says who did what and when, with the newest first" {
     expect (dates[0], dates[3], dates[6]) == ("Apr 30, 2027", "Mar 31, 2027", "Mar 1, 2027")
   })
 }
+
+test "a confirmed answer counts down its longer life, and then offers the next" {
+  play(() => {
+    id = gone_stale()
+    confirm_answer(signed_in("ann"), id)
+    skip_days(45)
+    tab = open_question("mo", id)
+    expect tab.has_text(css("hgroup"), "ann asked 2 months ago")
+    expect tab.is_visible("15 of 60 days left. A confirmation after that earns it 4 months.")
+    expect tab.attribute(css(".time-left > div"), "style") is some(style) and style.contains("25%")
+
+    skip_days(15)
+    tab.reload()
+    expect tab.is_visible("Its 60 days have run out. The next confirmation earns it 4 months.")
+    expect tab.has_text(css(".callout"), "it will be fresh for 4 months.")
+  })
+}
