@@ -7,7 +7,7 @@ The brief leaves these open. Each says what the app does until you decide otherw
 2. **Can a fresh answer be challenged?** No, since the brief offers that "once it goes stale". If one goes wrong early, anyone can reply, and the asker or a moderator can accept that reply in its place.
 3. **Does an answer that survives a challenge become fresh?** No. It goes back to being stale, with the lifespan that it had earned, until someone confirms it. Otherwise a moderator could renew their own answer by settling a challenge to it.
 4. **May a moderator settle a challenge that they made, or one to their own answer?** Yes, or a workplace with one moderator would be stuck. The history shows who settled it.
-5. **May an asker or a moderator accept their own reply?** Yes, once for each reply. It gets one month, and only other people can give it more.
+5. **May an asker or a moderator accept their own reply?** Yes, once for each reply. It gets one month, and only other people can give it more. They could post the same words as a new reply each month and accept that, but it would never earn more than a month, and the history would show it.
 6. **Who counts as a coworker?** Anyone who can reach the server and confirm an email address, unless WORK_DOMAIN limits that. Someone with two accounts counts as two people.
 
 ## Rules that always hold
@@ -16,7 +16,7 @@ The brief leaves these open. Each says what the app does until you decide otherw
 - A **visitor** who isn't signed in sees nothing of the board.
 - A **member** reads every question, reply and history. They ask, reply, bookmark, and confirm or challenge a stale answer.
 - A question's **asker** accepts a reply to it, or replaces its answer, except while that's challenged.
-- A **moderator** can accept a reply to any question. Only moderators settle challenges, and see the stale answers ranked by bookmarks. They can also edit or delete any question, delete replies, and invite or disable members.
+- A **moderator** can accept a reply to any question. Only moderators settle challenges, and see the stale answers ranked by bookmarks. They can also edit or delete any question, delete any reply but the present answer, and invite or disable members.
 - An **admin** is a moderator who also gives out roles.
 - Nobody sees who has bookmarked what, but only how many have. Only moderators see email addresses.
 
@@ -32,7 +32,20 @@ The brief leaves these open. Each says what the app does until you decide otherw
 
 ### Honesty
 - Nobody asks, replies, confirms or challenges in someone else's name, or rewrites someone else's reply.
-- Every change to an answer goes in its question's history, which is never rewritten.
+- Every change to an answer goes in its question's history, which is never rewritten, and goes only when the question is deleted.
 - Each person counts once among a question's bookmarks, and only they can add or remove theirs.
 
 ## Other rules that a user would notice
+- A moderator settles a challenge by keeping the answer, accepting another reply in its place, or retiring it, which leaves the question open.
+- An answer has one challenge at a time, and its own author may make it. A reopened question is listed under Open, and still shows the challenged answer.
+- The same person may confirm an answer each time that it goes stale.
+- A replaced or retired answer stays among the replies, marked "Former answer".
+- An author can edit or delete their reply until it's accepted.
+- An asker can edit their question while it has no answer, and delete it while it has no replies. A moderator's edit doesn't change the answer's shelf life.
+- Deleting a question deletes its replies, history and bookmarks.
+- A bookmark is on a question, so it carries over to a replacement answer.
+- Of two stale answers with as many bookmarks, the one that has been stale for longer ranks higher.
+- A search needs every word, in the title, details, topics or accepted answer. It doesn't read other replies. Matches in the title come first, and otherwise the newest questions do.
+- "For you" lists your challenged answers, your open questions that have a reply to accept, and the stale answers that you bookmarked or asked for and may confirm. Nothing is mailed about those.
+- A title has up to 150 characters, details and replies up to 5,000, and a challenge up to 1,000. A question has up to three topics of up to 24 characters, which are saved in lower case.
+- People are shown by the name that they joined with, which needn't be unique. The first admin's is "Admin".
