@@ -51,12 +51,16 @@ export mutation delete(user: User, edit db: State, seen: Seen<Outline>) {
   db.remove_question(id)
 }
 
-// Gives each topic one spelling, so that "#IT" and "it" are the same.
+// This makes "#IT" and "it" the same topic.
+fn usual_spelling(topic: Str) -> Text {
+  lower_case = unicode.nfc(unicode.lower(topic.strip_prefix("#") else topic))
+  unicode.words(lower_case).join(" ")
+}
+
 fn tidy(typed: [Text]) -> Topics {
   var topics = List<Text>()
   for spelling in typed {
-    topic =
-      unicode.words(unicode.nfc(unicode.lower(spelling.strip_prefix("#") else spelling))).join(" ")
+    topic = usual_spelling(spelling)
     if not topic.is_empty() and not topics.has(topic) { topics.push(topic) }
   }
 

@@ -1,4 +1,4 @@
-import calls { CallError }
+import calls { ExportCall }
 import test_tabs { css, open_tab }
 import server/scenarios { TestClient, anonymous, kill, start }
 import ./account { join_by_form, joined, signed_in }
@@ -88,18 +88,18 @@ test "an asker rewords their question, and then deletes it" with scenarios, test
   })
 }
 
+fn is_allowed<T: Owned>(user: TestClient, call: ExportCall<T>) -> Bool {
+  status = user.post_call(call).status()
+  expect status is 200 | 403
+  status == 200
+}
+
 // Tries to edit and then delete a question, and checks that its screen offered just what worked.
 fn can_edit_and_delete(user: TestClient, id: Str) -> (Bool, Bool) {
   thread = user.send(Server.threads.get(id))
   wording = thread.outline.wording
-  was_edited = not (user.send(
-    Server.questions.update(id, Edit.of(wording, wording))
-  ) fails CallError { kind: :forbidden, .. })
-  was_deleted = not (user.send(Server.questions.delete(Seen.of(thread.outline))) fails CallError {
-    kind: :forbidden,
-    ..,
-  })
-
+  was_edited = is_allowed(user, Server.questions.update(id, Edit.of(wording, wording)))
+  was_deleted = is_allowed(user, Server.questions.delete(Seen.of(thread.outline)))
   expect (thread.may_edit, thread.may_delete) == (was_edited, was_deleted)
   (was_edited, was_deleted)
 }
