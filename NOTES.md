@@ -34,6 +34,7 @@ The brief leaves these open. Each says what the app does until you decide otherw
 - Nobody asks, replies, confirms or challenges in someone else's name, or rewrites someone else's reply.
 - Every change to an answer goes in its question's history, which is never rewritten, and goes only when the question is deleted.
 - Each person counts once among a question's bookmarks, and only they can add or remove theirs.
+- Every reply, answer, history entry and bookmark belongs to a question that exists.
 
 ## Other rules that a user would notice
 - A moderator settles a challenge by keeping the answer, accepting another reply in its place, or retiring it, which leaves the question open.

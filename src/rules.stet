@@ -128,13 +128,27 @@ pub State is saved_state.Stored {
   }
 
   fn invariants(before: State, after: State, edit checks: saved_state.Checks) {
-    State { questions, replies, .. } = after
+    State { questions, replies, history, bookmarks, .. } = after
 
     replies_belong = checks.keeps_rule(
       "a reply's question exists",
       replies.all_changes(before.replies, (key, _, reply) => reply is none or questions.has(key.0)),
     )
     proved require replies_belong
+
+    events_belong = checks.keeps_rule(
+      "a history entry's question exists",
+      history.all_changes(before.history, (key, _, event) => event is none or questions.has(key.0)),
+    )
+    proved require events_belong
+
+    bookmarks_belong = checks.keeps_rule(
+      "a bookmark's question exists",
+      bookmarks.all_changes(before.bookmarks, (key, _, added_at) => {
+        added_at is none or questions.has(key.0)
+      }),
+    )
+    proved require bookmarks_belong
 
     answers_belong = checks.keeps_rule(
       "an answer is one of its question's accepted replies",

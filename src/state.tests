@@ -122,6 +122,17 @@ test "a reply's question exists" {
     == "a reply's question exists"
 }
 
+test "a history entry's question exists" {
+  expect bare_verdict(asked(), "bo", db => db.history.put(("gone", "first"), event_by("bo")))
+    == "a history entry's question exists"
+}
+
+test "a bookmark's question exists" {
+  expect bare_verdict(asked(), "bo", db => db.bookmarks.put(("q", "bo"), on_day(0))) == "allowed"
+  expect bare_verdict(asked(), "bo", db => db.bookmarks.put(("gone", "bo"), on_day(0)))
+    == "a bookmark's question exists"
+}
+
 // ## Accepting
 
 fn accepting(
