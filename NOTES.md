@@ -22,12 +22,13 @@ The brief leaves these open. Each says what the app does until you decide otherw
 
 ### Shelf life
 - An answer is fresh only until its latest lifespan runs out.
-- Every newly accepted answer starts at one month, even one that replaces another.
+- Every newly accepted answer starts fresh, at one month, even one that replaces a challenged answer.
 - Each confirmation doubles the lifespan, up to a year, counted from that confirmation.
 - Nobody can confirm their own answer.
 - Only a moderator who didn't write it can bring back a former answer. So its author can't renew it that way, and an asker can't undo a ruling.
 - Only a stale answer can be confirmed, so two people confirming at once extend it only once.
 - Only a stale answer can be challenged. That reopens its question, and nobody can confirm it until a moderator has settled the challenge.
+- A challenge is dated by the server's clock, and the moderators' queue has the oldest first.
 - A reply's words never change once it has been accepted, since people have vouched for them.
 
 ### Honesty

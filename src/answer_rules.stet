@@ -18,6 +18,10 @@ fn starts_at_one_month(before: State, after: State, tx: Tx) -> Bool {
   })
 }
 
+fn starts_unchallenged(before: State, after: State) -> Bool {
+  all_acceptances(before, after, (_, answer) => answer.challenge is none)
+}
+
 fn asker_or_moderator_accepts(before: State, after: State, tx: Tx) -> Bool {
   all_acceptances(before, after, (id, _) => {
     before.questions.get(id)?.asker_id == tx.user_id or roles.is_moderator(tx.role)
@@ -98,6 +102,15 @@ fn only_stale_is_challenged(before: State, after: State, tx: Tx) -> Bool {
     earlier.challenge == challenge
       or (is_stale(earlier, tx.now) and challenge.challenger_id == tx.user_id)
   })
+}
+
+// The moderators' queue is in this order, so a false time would jump it.
+fn challenges_are_dated(before: State, after: State, tx: Tx) -> Bool {
+  after.answers.all_new_values(
+    before.answers,
+    answer => answer.challenge,
+    challenge => challenge is none or challenge?.made_at == tx.now,
+  )
 }
 
 fn moderators_settle(before: State, after: State, tx: Tx) -> Bool {

@@ -57,6 +57,10 @@ pub State is saved_state.Stored {
     )
     proved require answers_start_over
 
+    answers_start_fresh =
+      tx.keeps_rule("a newly accepted answer has no challenge", starts_unchallenged(before, after))
+    proved require answers_start_fresh
+
     askers_accept = tx.keeps_rule(
       "only the asker or a moderator accepts a reply",
       asker_or_moderator_accepts(before, after, tx),
@@ -99,6 +103,10 @@ pub State is saved_state.Stored {
       only_stale_is_challenged(before, after, tx),
     )
     proved require challenges_are_real
+
+    challenge_times_are_real =
+      tx.keeps_rule("a challenge is dated by the clock", challenges_are_dated(before, after, tx))
+    proved require challenge_times_are_real
 
     only_moderators_settle = tx.keeps_rule(
       "only a moderator settles a challenge or retires an answer",

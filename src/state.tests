@@ -244,6 +244,24 @@ test "a challenge is to a stale answer, and in the challenger's own name" {
   expect verdict(challenged(), "mo", 30, db => force_challenge(edit db, "mo")) == rule
 }
 
+test "a challenge is dated by the clock" {
+  // The answer has been stale since day 20, and the challenge says day 30.
+  var before = asked()
+  force_answer(edit before, "ann", "bo", -10)
+  expect verdict(before, "cy", 30, db => force_challenge(edit db, "cy")) == "allowed"
+  expect verdict(before, "cy", each(29, 31), db => force_challenge(edit db, "cy"))
+    == "a challenge is dated by the clock"
+}
+
+test "a newly accepted answer has no challenge, whether that's the old one's or a new one" {
+  replacing = verdict(each(challenged(), answered()), "mo", 30, db => {
+    force_answer(edit db, "mo", "cy", 30)
+    force_challenge(edit db, each("cy", "mo"))
+  })
+
+  expect replacing == "a newly accepted answer has no challenge"
+}
+
 test "not even a moderator confirms a challenged answer" {
   expect extending(challenged(), "mo", 30, :two_months) == "only a stale answer is extended"
 }
