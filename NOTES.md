@@ -29,11 +29,13 @@ The brief leaves these open. Each says what the app does until you decide otherw
 - Only a stale answer can be confirmed, so two people confirming at once extend it only once.
 - Only a stale answer can be challenged. That reopens its question, and nobody can confirm it until a moderator has settled the challenge.
 - A challenge is dated by the server's clock, and the moderators' queue has the oldest first.
+- An answer is only retired to settle a challenge.
 - A reply's words never change once it has been accepted, since people have vouched for them.
 
 ### Honesty
 - Nobody asks, replies, confirms or challenges in someone else's name, or rewrites someone else's reply.
-- Every change to an answer goes in its question's history, which is never rewritten, and goes only when the question is deleted.
+- Every change to an answer goes in its question's history once, with who did it, when, and to whose reply. Nothing else goes there.
+- A history is never rewritten, and goes only when its question is deleted.
 - Each person counts once among a question's bookmarks, and only they can add or remove theirs.
 - Every reply, answer, history entry and bookmark belongs to a question that exists.
 

@@ -120,18 +120,58 @@ fn moderators_settle(before: State, after: State, tx: Tx) -> Bool {
     })
 }
 
-// ## History
-// It lasts as long as its question does.
-
-fn changes_are_recorded(before: State, after: State) -> Bool {
-  after.answers.all_changes(before.answers, (id, _, _) => {
-    not after.questions.has(id) or after.history.count_under(id) > before.history.count_under(id)
+fn only_challenged_is_retired(before: State, after: State) -> Bool {
+  after.answers.all_changes(before.answers, (id, old_answer, new_answer) => {
+    new_answer is not none or old_answer?.challenge is not none or not after.questions.has(id)
   })
 }
 
-fn history_is_only_added_to(before: State, after: State, tx: Tx) -> Bool {
-  after.history.all_changes(before.history, (key, old_event, new_event) => {
-    event = new_event else return not after.questions.has(key.0)
-    old_event is none and event.person_id == tx.user_id
+// ## History
+// It lasts as long as its question does.
+
+fn changes_are_recorded_once(before: State, after: State) -> Bool {
+  after.answers.all_changes(before.answers, (id, _, _) => {
+    not after.questions.has(id)
+      or after.history.count_under(id) == before.history.count_under(id) + 1
   })
+}
+
+fn history_is_only_added_to(before: State, after: State) -> Bool {
+  after.history.all_changes(before.history, (key, old_event, new_event) => {
+    old_event is none or (new_event is none and not after.questions.has(key.0))
+  })
+}
+
+fn new_events_are_true(before: State, after: State, tx: Tx) -> Bool {
+  after.history.all_changes(before.history, (key, _, new_event) => {
+    new_event is none or new_event == true_event(before, after, tx, key.0)
+  })
+}
+
+// What was done to a question's answer, going by the rows and not by what the mutation says.
+fn true_event(before: State, after: State, tx: Tx, id: Str) -> Event? {
+  (old_answer, new_answer) = (before.answers.get(id), after.answers.get(id))
+  happening = try happening_between(old_answer, new_answer)
+  reply = match new_answer {
+    some(answer) => after.replies.get((id, answer.reply_id))
+    none => before.replies.get((id, try old_answer?.reply_id))
+  }
+
+  author_id = reply?.author_id else ""  // An answer with no reply is for an invariant to refuse.
+  Event { person_id: tx.user_id, author_id, happened_at: tx.now, happening }
+}
+
+// This is none if nothing has changed, or if one entry couldn't tell all that has.
+fn happening_between(old_answer: Answer?, new_answer: Answer?) -> Happening? {
+  if old_answer == new_answer { return none }
+  earlier = old_answer else return :accepted
+  later = new_answer else return :retired
+  if later.reply_id != earlier.reply_id { return :replaced }
+  if later.life != earlier.life and later.challenge == earlier.challenge {
+    return :confirmed(later.life.lifespan)
+  }
+
+  if later.life != earlier.life or later.checker_id != earlier.checker_id { return none }
+  challenge = later.challenge else return :kept
+  :challenged(challenge.what_changed)
 }

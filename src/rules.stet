@@ -114,15 +114,25 @@ pub State is saved_state.Stored {
     )
     proved require only_moderators_settle
 
+    retiring_settles = tx.keeps_rule(
+      "only a challenged answer is retired",
+      only_challenged_is_retired(before, after),
+    )
+    proved require retiring_settles
+
     history_is_whole = tx.keeps_rule(
-      "every change to an answer goes in its history",
-      changes_are_recorded(before, after),
+      "every change to an answer goes in its history once",
+      changes_are_recorded_once(before, after),
     )
     proved require history_is_whole
 
+    history_stays =
+      tx.keeps_rule("a history is never rewritten", history_is_only_added_to(before, after))
+    proved require history_stays
+
     history_is_true = tx.keeps_rule(
-      "a history is never forged or rewritten",
-      history_is_only_added_to(before, after, tx),
+      "a history entry says just what happened",
+      new_events_are_true(before, after, tx),
     )
     proved require history_is_true
 

@@ -40,10 +40,15 @@ fn answered(lifespan: Lifespan = :one_month) -> State {
   sample
 }
 
-// Returns the name of the first rule that the edit breaks, or "allowed". Mo is the moderator.
-fn bare_verdict(before: State, user_id: Str, day: Int = 0, make_edit: fn(edit State)) -> Text {
+// Mo is the moderator.
+fn tx_for(user_id: Str, day: Int) -> Tx {
   role: Role = if user_id == "mo" { :moderator } else { :member }
-  var after = copy before, tx = saved_state.fake_tx(user_id, on_day(day), role.rank())
+  saved_state.fake_tx(user_id, on_day(day), role.rank())
+}
+
+// Returns the name of the first rule that the edit breaks, or "allowed".
+fn bare_verdict(before: State, user_id: Str, day: Int = 0, make_edit: fn(edit State)) -> Text {
+  var after = copy before, tx = tx_for(user_id, day)
   make_edit(edit after)
   saved_state.run_rules(before, after, edit tx)
   if tx.broken_rule is some(rule) { "{rule.text()}" } else { "allowed" }
@@ -53,11 +58,14 @@ fn event_by(person_id: Str) -> Event {
   Event { person_id, author_id: "bo", happened_at: on_day(0), happening: :kept }
 }
 
-// The same, for an edit that's also put in the history.
+// The same, for an edit that also gets the history entry that the rules ask for. The tests under
+// History spell out what that is.
 fn verdict(before: State, user_id: Str, day: Int = 0, make_edit: fn(edit State)) -> Text {
   bare_verdict(before, user_id, day, db => {
-    db.history.put(("q", "latest"), event_by(user_id))
     make_edit(edit db)
+    if true_event(before, db, tx_for(user_id, day), "q") is some(event) {
+      db.history.put(("q", "latest"), event)
+    }
   })
 }
 
@@ -124,7 +132,12 @@ test "a reply's question exists" {
 
 test "a history entry's question exists" {
   expect bare_verdict(asked(), "bo", db => db.history.put(("gone", "first"), event_by("bo")))
-    == "a history entry's question exists"
+    == "a history entry says just what happened"
+
+  // Only rows that were already damaged let an entry get past that rule.
+  var damaged = challenged()
+  damaged.questions.remove("q")
+  expect verdict(damaged, "mo", db => db.answers.remove("q")) == "a history entry's question exists"
 }
 
 test "a bookmark's question exists" {
@@ -230,6 +243,10 @@ fn force_challenge(edit db: State, challenger_id: Str) {
   _ = db.answers.update("q", answer => { answer.challenge = challenge })
 }
 
+fn force_dismissal(edit db: State) {
+  _ = db.answers.update("q", answer => { answer.challenge = none })
+}
+
 fn challenged() -> State {
   var sample = answered()
   force_challenge(edit sample, "cy")
@@ -270,27 +287,105 @@ test "only a moderator settles a challenge or retires an answer" {
   rule = "only a moderator settles a challenge or retires an answer"
   (user_id, expected) = each(("mo", "allowed"), ("ann", rule))
   expect accepting(challenged(), user_id, "cy", 31) == expected
-  expect verdict(each(answered(), challenged()), user_id, db => db.answers.remove("q")) == expected
-  dismissing = verdict(challenged(), user_id, db => {
-    _ = db.answers.update("q", answer => { answer.challenge = none })
-  })
+  expect verdict(challenged(), user_id, db => db.answers.remove("q")) == expected
+  expect verdict(challenged(), user_id, db => force_dismissal(edit db)) == expected
+  expect verdict(answered(), "ann", db => db.answers.remove("q")) == rule
+}
 
-  expect dismissing == expected
+test "only a challenged answer is retired" {
+  expect verdict(answered(), "mo", each(0, 30), db => db.answers.remove("q"))
+    == "only a challenged answer is retired"
 }
 
 // ## History
 
-test "every change to an answer goes in its history" {
-  rule = "every change to an answer goes in its history"
-  expect bare_verdict(answered(), "cy", 30, db => force_challenge(edit db, "cy")) == rule
-  expect bare_verdict(answered(), "mo", db => db.answers.remove("q")) == rule
+// All that Mo can do to an answer on day 30, and what its history should then say.
+table Deed | happening: Happening             | author_id: Str {
+  accept   | :accepted                        | "bo"
+  replace  | :replaced                        | "cy"
+  confirm  | :confirmed(:two_months)          | "bo"
+  dispute  | :challenged("The mat has gone.") | "bo"
+  keep     | :kept                            | "bo"
+  retire   | :retired                         | "bo"
 }
 
-test "a history is never forged or rewritten" {
-  rule = "a history is never forged or rewritten"
+fn Deed.event(self) -> Event {
+  Event { person_id: "mo", author_id: @author_id, happened_at: on_day(30), happening: @happening }
+}
+
+fn Deed.state_before(self) -> State {
+  match self {
+    :accept => asked()
+    :replace | :confirm | :dispute => answered()
+    :keep | :retire => challenged()
+  }
+}
+
+fn Deed.force(self, edit db: State) {
+  match self {
+    :accept | :replace => force_answer(edit db, "mo", @author_id, 30)
+    :confirm => force_life(edit db, "mo", 30, :two_months)
+    :dispute => force_challenge(edit db, "mo")
+    :keep => force_dismissal(edit db)
+    :retire => db.answers.remove("q")
+  }
+}
+
+// The verdict on one change in which Mo does `deeds`, and adds `events` to the history.
+fn recording(before: State, deeds: [Deed], events: [Event]) -> Text {
+  bare_verdict(before, "mo", 30, db => {
+    for deed in deeds { deed.force(edit db) }
+    for number, event in events { db.history.put(("q", "{number}"), event) }
+  })
+}
+
+test "every change to an answer goes in its history once" (deed: Deed) {
+  rule = "every change to an answer goes in its history once"
+  expect recording(deed.state_before(), [deed], [deed.event()]) == "allowed"
+  expect recording(deed.state_before(), [deed], []) == rule
+  expect recording(deed.state_before(), [deed], [deed.event(), deed.event()]) == rule
+}
+
+const untrue_entry = "a history entry says just what happened"
+
+test "an entry can't tell of something that never happened" (deed: Deed) {
+  expect recording(deed.state_before(), [], [deed.event()]) == untrue_entry
+}
+
+test "an entry can't have the wrong kind" (done: Deed, told: Deed) {
+  event = Event { ..done.event(), happening: told.happening }
+  expect recording(done.state_before(), [done], [event])
+    == if told == done { "allowed" } else { untrue_entry }
+}
+
+test "an entry can't have the wrong person, author, time, lifespan or words" (deed: Deed) {
+  forged = each(
+    Event { ..deed.event(), person_id: "ann" },
+    Event { ..deed.event(), author_id: if deed is :replace { "bo" } else { "cy" } },
+    Event { ..deed.event(), happened_at: on_day(30) - 1ms },
+    Event { ..deed.event(), happened_at: on_day(30) + 1ms },
+    Event { ..deed.event(), happening: :confirmed(:one_year) },
+    Event { ..deed.event(), happening: :challenged("The cat has gone.") },
+  )
+  expect recording(deed.state_before(), [deed], [forged]) == untrue_entry
+}
+
+test "an entry can't leave out a part of what happened" (told: Deed) {
+  expect recording(answered(), [:confirm, :dispute], [told.event()]) == untrue_entry
+
+  // Mo takes the credit for Ann's check.
+  stealing = bare_verdict(each(answered(), challenged()), "mo", 30, db => {
+    force_answer(edit db, "mo", "bo", 0)
+    db.history.put(("q", "latest"), told.event())
+  })
+
+  expect stealing == untrue_entry
+}
+
+test "a history is never rewritten" {
+  rule = "a history is never rewritten"
   var before = answered()
   before.history.insert(("q", "first"), event_by("ann"))
-  expect verdict(before, "mo", db => db.history.put(("q", "second"), event_by("ann"))) == rule
   expect verdict(before, "mo", db => db.history.put(("q", "first"), event_by("mo"))) == rule
   expect verdict(before, "mo", db => db.history.remove(("q", "first"))) == rule
 }
