@@ -29,6 +29,7 @@ The brief leaves these open. Each says what the app does until you decide otherw
 - Only a stale answer can be confirmed, so two people confirming at once extend it only once.
 - Only a stale answer can be challenged. That reopens its question, and nobody can confirm it until a moderator has settled the challenge.
 - A challenge is dated by the server's clock, and the moderators' queue has the oldest first.
+- The ranking has every stale answer once, and no other, with the most bookmarked first.
 - An answer is only retired to settle a challenge.
 - A reply's words never change once it has been accepted, since people have vouched for them.
 

@@ -8,7 +8,11 @@ pub BookmarkIndexes is store.Indexes<(Text, Text), Moment> {
   fn add_keys(edit self, key: (Text, Text), _added_at: Moment) { @reader.add(key.1) }
 }
 
-pub fn State.bookmark_count(self, question_id: Str) -> Int { @bookmarks.count_under(question_id) }
+pub fn State.bookmark_count(self, question_id: Str) -> Int {
+  claim result == @bookmarks.count_in(:under(question_id))
+
+  @bookmarks.count_under(question_id)
+}
 
 pub fn State.has_bookmarked(self, user: User, question_id: Str) -> Bool {
   @bookmarks.has((question_id, user.id))

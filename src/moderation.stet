@@ -2,17 +2,15 @@
 import calls { Seen }
 import fields
 import server/backend { Now, Staff, Tx, User }
+import ../share/status { Status }
 import ./access
 import ./account { name_of }
 import ./answers { Version }
+import ./freshness_spec { answers_that_are, runs_out, status_at }
 import ./state { Answer, State }
 import ./threads { ShownChallenge, show_challenge }
 
-pub data Desk {
-  challenges: List<OpenChallenge> = [],
-  stale: List<StaleAnswer> = [],
-  fresh_count: Int = 0,
-}
+pub data Desk { challenges: List<OpenChallenge>, stale: List<StaleAnswer>, fresh_count: Int }
 
 pub data OpenChallenge { key question_id: Text, title: Text, challenge: ShownChallenge }
 
@@ -28,47 +26,124 @@ pub data StaleAnswer {
 pub StaleAnswer is fields.Fields
 
 export query desk(staff: Staff, db: State, now: Now) -> Desk {
-  user = User.of_staff(staff)
-  var found = Desk {}
-  for row in db.answers.all() {
-    (question_id, answer) = (row.key(), row.value())
-    title = access.question(db, user, question_id).title
-    if answer.challenge is some(challenge) {
-      found.challenges.push(OpenChallenge {
-        question_id,
-        title,
-        challenge: show_challenge(db, challenge),
-      })
-    } else if answer.status(now) is :stale {
-      found.stale.push(list_stale(db, question_id, title, answer))
-    } else {
-      found.fresh_count += 1
-    }
-  }
+  claim if succeeds { is_true_queue(result.challenges, db, now) }
+  claim if succeeds { is_true_ranking(result.stale, db, now) }
+  claim if succeeds { result.fresh_count == answers_that_are(:fresh, db, now).size }
+  claim if answers_have_questions(db) { succeeds }
 
-  found.challenges.sort_by(it => it.challenge.made_at)
-  rank_by_bookmarks(edit found.stale)
-  found
+  user = User.of_staff(staff)
+  Desk {
+    challenges: queue_challenges(db, user, now),
+    stale: rank_stale(db, user, now),
+    fresh_count: find_answers(:fresh, db, now).size,
+  }
 }
 
-fn list_stale(db: State, question_id: Str, title: Str, answer: Answer) -> StaleAnswer {
+// The store's invariants keep this true.
+spec fn answers_have_questions(db: State) -> Bool {
+  every (id, _) in db.answers.entries() { db.questions.has(id) }
+}
+
+fn find_answers(status: Status, db: State, now: Moment) -> List<(Text, Answer)> {
+  claim result.map(((id, _)) => id) == answers_that_are(status, db, now)
+  claim every (id, answer) in result {
+    db.answers.row(id) == answer and status_at(answer, now) == status
+  }
+
+  db.answers.all().to_list().filter(((_, answer)) => answer.status(now) == status)
+}
+
+// ## The queue of challenges
+
+// It has each challenged answer once and nothing else, with the oldest challenge first.
+spec fn is_true_queue(queue: [OpenChallenge], db: State, now: Moment) -> Bool {
+  is_permutation(queue.map(it => it.question_id), answers_that_are(:reopened, db, now))
+    and (every it in queue {
+      db.answers.row(it.question_id)?.challenge?.made_at == it.challenge.made_at
+    })
+    and every i in 1..queue.size { queue[i - 1].challenge.made_at <= queue[i].challenge.made_at }
+}
+
+fn queue_challenges(db: State, user: User, now: Moment) -> List<OpenChallenge> {
+  claim if succeeds { is_true_queue(result, db, now) }
+
+  challenged = find_answers(:reopened, db, now)
+  listed = challenged.map(((id, answer)) => list_challenge(db, user, id, answer))
+  prove every i in 0..listed.size { listed[i].question_id == challenged[i].0 }
+  prove listed.map(it => it.question_id) == challenged.map(((id, _)) => id)
+  spec unsorted = listed
+  sorted = listed.sorted_by(it => it.challenge.made_at)
+  proof permutation_map(sorted, unsorted, it => it.question_id)
+  sorted
+}
+
+fn list_challenge(db: State, user: User, question_id: Str, answer: Answer) -> OpenChallenge {
+  OpenChallenge {
+    question_id,
+    title: access.question(db, user, question_id).title,
+    challenge: show_challenge(
+      db,
+      answer.challenge else panic("only a challenge reopens a question"),
+    ),
+  }
+}
+
+// ## The ranking of stale answers
+
+// It has each stale answer once and nothing else, with its true figures, and is numbered from 1.
+spec fn is_true_ranking(ranking: [StaleAnswer], db: State, now: Moment) -> Bool {
+  is_permutation(ranking.map(it => it.question_id), answers_that_are(:stale, db, now))
+    and (every it in ranking { has_true_figures(it, db) })
+    and (every i in 1..ranking.size { may_rank_above(ranking[i - 1], ranking[i]) })
+    and every i in 0..ranking.size { ranking[i].rank == i + 1 }
+}
+
+spec fn has_true_figures(listed: StaleAnswer, db: State) -> Bool {
+  answer = db.answers.row(listed.question_id) else return false
+  listed.bookmark_count == db.bookmark_count(listed.question_id)
+    and listed.stale_since.micros() == runs_out(answer.life)
+}
+
+// In a tie, the one that has been stale for longer comes first.
+spec fn may_rank_above(higher: StaleAnswer, lower: StaleAnswer) -> Bool {
+  higher.bookmark_count > lower.bookmark_count
+    or (higher.bookmark_count == lower.bookmark_count and higher.stale_since <= lower.stale_since)
+}
+
+fn rank_stale(db: State, user: User, now: Moment) -> List<StaleAnswer> {
+  claim if succeeds { is_true_ranking(result, db, now) }
+
+  stale = find_answers(:stale, db, now)
+  listed = stale.map(((id, answer)) => list_stale(db, user, id, answer))
+  prove every i in 0..listed.size { listed[i].question_id == stale[i].0 }
+  prove listed.map(it => it.question_id) == stale.map(((id, _)) => id)
+  prove every it in listed { has_true_figures(it, db) }
+  spec unsorted = listed
+  sorted = listed.sorted_by(it => (-it.bookmark_count, it.stale_since))
+  proof permutation_map(sorted, unsorted, it => it.question_id)
+  numbered(sorted)
+}
+
+fn list_stale(db: State, user: User, question_id: Str, answer: Answer) -> StaleAnswer {
   StaleAnswer {
     question_id,
-    title,
+    title: access.question(db, user, question_id).title,
     author: name_of(db, db.reply_of(question_id, answer).author_id),
     bookmark_count: db.bookmark_count(question_id),
     stale_since: answer.life.ends_at(),
   }
 }
 
-// In a tie, the one that has been stale for longer comes first.
-fn rank_by_bookmarks(edit answers: List<StaleAnswer>) {
-  claim answers.size == (old answers).size
-  claim every i in 1..answers.size { answers[i - 1].bookmark_count >= answers[i].bookmark_count }
+fn numbered(take ranking: List<StaleAnswer>) -> List<StaleAnswer> {
+  claim result.size == (old ranking).size
+  claim every i in 0..result.size { result[i] == StaleAnswer { ..(old ranking)[i], rank: i + 1 } }
+  claim result.map(it => it.question_id) == (old ranking).map(it => it.question_id)
 
-  answers.sort_by(it => (-it.bookmark_count, it.stale_since))
-  for position in 0..answers.size { answers[position].rank = position + 1 }
+  for position in 0..ranking.size { ranking[position].rank = position + 1 }
+  ranking
 }
+
+// ## Settling
 
 // A moderator can also settle a challenge by accepting another reply.
 pub type Ruling =
