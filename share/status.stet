@@ -21,3 +21,6 @@ pub table Filter.includes(self, status: Status) -> Bool {
   :stale      | :stale             => true
   _           | _                  => false
 }
+
+claim every status: Status { Filter.fresh.includes(status) == (status is :fresh) }
+claim every status: Status { Filter.stale.includes(status) == (status is :stale) }

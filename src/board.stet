@@ -2,6 +2,7 @@
 import server/backend { Now, User }
 import ../share/status { Filter }
 import ./access
+import ./freshness_spec { true_status }
 import ./search { Search }
 import ./state { Question, State }
 import ./summaries { Summary, summarize }
@@ -25,6 +26,21 @@ const max_suggestions = 4
 
 // Gives the newest questions first, except that a search begins with those whose titles match.
 export query list(user: User, db: State, now: Now, request: Request) -> Listing {
+  claim if succeeds {
+    every it in result.summaries { it.is_true(db, now) }
+  }
+
+  claim if succeeds {
+    every it in result.summaries { request.filter.includes(it.status) }
+  }
+
+  claim if succeeds {
+    every filter: Filter {
+      result.counts.get(Int(filter))
+        == matching_ids(db, user, request).count(id => filter.includes(true_status(db, id, now)))
+    }
+  }
+
   found = matching_ids(db, user, request).map(id => (copy id, db.status_of(id, now)))
   shown = found.filter(((_, status)) => request.filter.includes(status))
   page_count = max(1, shown.size.ceil_div(page_size))
@@ -61,6 +77,10 @@ fn searched_text(db: State, id: Str, question: Question) -> Text {
 
 // Gives the few questions whose titles share the most keywords with this one.
 export query similar(user: User, db: State, now: Now, title: Text) -> List<Summary> {
+  claim if succeeds {
+    every it in result { it.is_true(db, now) }
+  }
+
   wanted = search.keywords(title)
   if wanted.is_empty() { return [] }
 

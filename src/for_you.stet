@@ -15,6 +15,12 @@ pub type Need =
 pub data ToDo { need: Need, summaries: List<Summary> }
 
 export query to_do(user: User, db: State, now: Now) -> List<ToDo> {
+  claim if succeeds {
+    every group in result {
+      every it in group.summaries { it.is_true(db, now) }
+    }
+  }
+
   groups = Need.all.map(need => ToDo {
     need,
     summaries: ids_with_need(db, user, now, need).map(id => summarize(db, user, now, id)),
@@ -24,6 +30,10 @@ export query to_do(user: User, db: State, now: Now) -> List<ToDo> {
 }
 
 export query shelf(user: User, db: State, now: Now, which: Shelf) -> List<Summary> {
+  claim if succeeds {
+    every it in result { it.is_true(db, now) }
+  }
+
   ids_on_shelf(db, user, which).map(id => summarize(db, user, now, id))
 }
 

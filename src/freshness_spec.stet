@@ -1,5 +1,6 @@
-// What the brief means by fresh and stale, for the claims on queries and mutations. This calls none
-// of the code that it judges, so keep its sums apart from those in shelf_life.stet.
+// What the brief means by fresh and stale, for the claims on queries and mutations. Keep these sums
+// apart from those in shelf_life.stet, which they judge.
+import server/backend { Now }
 import ../share/shelf_life { ShelfLife }
 import ../share/status { Status }
 import ./state { Answer, State }
@@ -14,9 +15,23 @@ pub spec fn status_at(answer: Answer, now: Moment) -> Status {
   if now.micros() < runs_out(answer.life) { :fresh } else { :stale }
 }
 
+pub spec fn true_status(db: State, question_id: Str, now: Moment) -> Status {
+  if db.answers.row(question_id) is some(answer) { status_at(answer, now) } else { :open }
+}
+
+// A part of a day counts as one. If the clock has been set back, it's still at most the lifespan.
+pub spec fn true_days_left(life: ShelfLife, now: Moment) -> Int {
+  min(max(0, (runs_out(life) - now.micros()).ceil_div(86_400_000_000)), life.lifespan.days)
+}
+
 // Returns their questions' ids.
 pub spec fn answers_that_are(status: Status, db: State, now: Moment) -> [Text] {
   db.answers.entries()
     .filter(((_, answer)) => status_at(answer, now) == status)
     .map(((id, _)) => id)
+}
+
+// The page works out the best-before date, and the server the badge beside it.
+pub proof fn goes_stale_on_its_date(life: ShelfLife, now: Now) {
+  claim (now < life.ends_at()) == (now.micros() < runs_out(life))
 }

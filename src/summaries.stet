@@ -6,6 +6,7 @@ import ../share/shelf_life { ShelfLife }
 import ../share/status { Status }
 import ./access
 import ./account { name_of }
+import ./freshness_spec { true_days_left, true_status }
 import ./state { Answer, State }
 
 pub data Summary {
@@ -23,7 +24,17 @@ pub data Summary {
 
 pub data AnswerSummary { excerpt: Text, life: ShelfLife, days_left: Int }
 
+pub spec fn Summary.is_true(self, db: State, now: Moment) -> Bool {
+  @status == true_status(db, @id, now)
+    and @answer?.life == db.answers.row(@id)?.life
+    and (if @answer is some(answer) { answer.days_left == true_days_left(answer.life, now) })
+    and @bookmark_count == db.bookmark_count(@id)
+}
+
 pub fn summarize(db: State, user: User, now: Moment, id: Str) -> Summary {
+  claim succeeds == db.questions.has(id)
+  claim if succeeds { result.id == id and result.is_true(db, now) }
+
   question = access.question(db, user, id)
   Summary {
     id,

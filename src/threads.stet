@@ -5,6 +5,7 @@ import ../share/status { Status }
 import ./access { ReplyInThread }
 import ./account { name_of }
 import ./answers { Version }
+import ./freshness_spec { status_at, true_days_left }
 import ./questions { Outline }
 import ./replies { Post }
 import ./state { Answer, Challenge, Event, State }
@@ -54,7 +55,23 @@ pub data ShownEvent {
   happening: Happening,
 }
 
+// The words that are called fresh have to be those that were vouched for.
+spec fn ShownAnswer.is_true(self, db: State, user: User, now: Moment, id: Str) -> Bool {
+  saved = db.answers.row(id) else return false
+  reply = db.replies.row((id, saved.reply_id)) else return false
+  @text == reply.text
+    and @status == status_at(saved, now)
+    and @version.life == saved.life
+    and @days_left == true_days_left(saved.life, now)
+    and @may_confirm == (@status is :stale and reply.author_id != user.id)
+}
+
 export query get(user: User, db: State, now: Now, id: Text) -> Thread {
+  claim succeeds == db.questions.has(id)
+  claim if succeeds { (result.answer is not none) == db.answers.has(id) }
+  claim if succeeds and result.answer is some(shown) { shown.is_true(db, user, now, id) }
+  claim if succeeds { result.bookmark_count == db.bookmark_count(id) }
+
   question = access.question(db, user, id)
   answer = db.answers.get(id)
   all_replies = db.replies.all().under(id).map(row => ReplyInThread {
