@@ -2,8 +2,11 @@
 import calls { Seen }
 import server/backend { Tx, User }
 import ../share/shelf_life { ShelfLife }
+import ../share/status { Status }
 import ./access
+import ./freshness_spec { true_status }
 import ./replies { Post }
+import ./roles
 import ./state { Answer, Challenge, Reply, State, WhatChanged }
 
 // An answer as someone saw it. Their screen may be out of date, so the page passes this back in
@@ -19,10 +22,41 @@ pub fn Version.new(question_id: Str, answer: Answer) -> Version {
   }
 }
 
+pub spec fn Version.is_current(self, db: State) -> Bool {
+  saved = db.answers.row(@question_id) else return false
+  @reply_id == saved.reply_id and @life == saved.life and @challenged_at == saved.challenge?.made_at
+}
+
 // A reply to accept, and the answer that it would replace.
 pub data Choice { post: Post, replaces: Version? }
 
+spec fn Choice.is_current(self, db: State) -> Bool {
+  db.replies.row((@post.question_id, @post.id))?.text == @post.text and match @replaces {
+    some(version) => version.question_id == @post.question_id and version.is_current(db)
+    none => not db.answers.has(@post.question_id)
+  }
+}
+
+spec fn may_accept(db: State, user: User, post: Post) -> Bool {
+  question = db.questions.row(post.question_id) else return false
+  reply = db.replies.row((post.question_id, post.id)) else return false
+  answer = db.answers.row(post.question_id)
+  if answer?.reply_id == post.id { return false }
+  if roles.is_moderator(user.role) {
+    return not (reply.was_accepted and reply.author_id == user.id)
+  }
+
+  question.asker_id == user.id and not reply.was_accepted and answer?.challenge is none
+}
+
+// A server that refused everything would keep the store's rules. So each mutation here claims
+// exactly when it works, and what it has then done.
 export mutation accept(user: User, edit db: State, edit tx: Tx, seen: Seen<Choice>) {
+  spec post = seen.value.post
+  claim succeeds == (may_accept(old db, user, post) and seen.value.is_current(old db))
+  claim if succeeds { db.answers.row(post.question_id)?.reply_id == post.id }
+  claim if succeeds { true_status(db, post.question_id, tx.now) is :fresh }
+
   Post { question_id, id, .. } = seen.value.post
   reply = access.reply(db, user, question_id, id, :accept)
   replaces = db.answers.get(question_id).map(answer => Version(question_id, answer))
@@ -34,15 +68,45 @@ export mutation accept(user: User, edit db: State, edit tx: Tx, seen: Seen<Choic
   db.record(edit tx, question_id, answer, if replaces is none { :accepted } else { :replaced })
 }
 
+// Whether the answer is still as it was seen, and has this status.
+pub spec fn Version.is_still(self, status: Status, db: State, now: Moment) -> Bool {
+  db.questions.has(@question_id)
+    and @is_current(db)
+    and true_status(db, @question_id, now) == status
+}
+
 // Changes are saved one at a time. So if two people confirm at once, the second finds the answer
 // fresh, and is refused.
 export mutation confirm(user: User, edit db: State, edit tx: Tx, seen: Seen<Version>) {
+  spec version = seen.value
+  spec is_author =
+    (old db).replies.row((version.question_id, version.reply_id))?.author_id == user.id
+  claim succeeds == (version.is_still(:stale, old db, tx.now) and not is_author)
+  claim if succeeds { true_status(db, version.question_id, tx.now) is :fresh }
+
   id = seen.value.question_id
   answer = access.answer(db, user, tx.now, id, :confirm)
   seen.check_unchanged(Version(id, answer))
   life = answer.life.confirmed(tx.now)
   db.answers.put(id, Answer { ..answer, life, checker_id: user.id })
   db.record(edit tx, id, answer, :confirmed(life.lifespan))
+}
+
+// Of two people who saw the same answer, only one can extend it, however late the other's request
+// comes. Nothing calls this, and `stet prove` proves it.
+pub fn is_extended_only_once(
+  edit db: State,
+  seen: Seen<Version>,
+  first: User,
+  edit first_tx: Tx,
+  second: User,
+  edit second_tx: Tx,
+) -> Bool fails nothing {
+  claim result
+
+  confirm(first, edit db, edit first_tx, seen) catch _ { return true }
+  confirm(second, edit db, edit second_tx, seen) catch _ { return true }
+  false
 }
 
 export mutation challenge(
@@ -52,6 +116,11 @@ export mutation challenge(
   seen: Seen<Version>,
   what_changed: WhatChanged,
 ) {
+  claim succeeds == seen.value.is_still(:stale, old db, tx.now)
+  claim if succeeds {
+    db.answers.row(seen.value.question_id)?.challenge?.what_changed == what_changed
+  }
+
   id = seen.value.question_id
   var answer = access.answer(db, user, tx.now, id, :challenge)
   seen.check_unchanged(Version(id, answer))

@@ -7,6 +7,7 @@ import ./access
 import ./account { name_of }
 import ./answers { Version }
 import ./freshness_spec { answers_that_are, runs_out, status_at }
+import ./roles
 import ./state { Answer, State }
 import ./threads { ShownChallenge, show_challenge }
 
@@ -157,6 +158,13 @@ export mutation settle(
   seen: Seen<Version>,
   ruling: Ruling,
 ) {
+  claim succeeds
+    == (seen.value.is_still(:reopened, old db, tx.now) and roles.is_moderator(staff.role))
+  claim if succeeds and ruling is :retire { not db.answers.has(seen.value.question_id) }
+  claim if succeeds and ruling is :keep {
+    Version { ..seen.value, challenged_at: none }.is_current(db)
+  }
+
   id = seen.value.question_id
   answer = access.answer(db, User.of_staff(staff), tx.now, id, :settle)
   seen.check_unchanged(Version(id, answer))
