@@ -41,13 +41,21 @@ export query list(user: User, db: State, now: Now, request: Request) -> Listing 
     }
   }
 
+  Selection { ids, page, page_count, counts } = select(db, user, now, request)
+  Listing { summaries: summarize(db, user, now, ids), page, page_count, counts }
+}
+
+// A Listing whose questions haven't been summarized yet.
+data Selection { ids: List<Text>, page: Size, page_count: Size, counts: List<Int> }
+
+fn select(db: State, user: User, now: Moment, request: Request) -> Selection {
   found = matching_ids(db, user, request).map(id => (copy id, db.status_of(id, now)))
   shown = found.filter(((_, status)) => request.filter.includes(status))
   page_count = max(1, shown.size.ceil_div(page_size))
   page = request.page.clamp(1, page_count)
   on_page = shown[(page - 1) * page_size..min(page * page_size, shown.size)]
-  Listing {
-    summaries: on_page.map(((id, _)) => summarize(db, user, now, id)),
+  Selection {
+    ids: on_page.map(((id, _)) => copy id),
     page,
     page_count,
     counts: Filter.all.map(filter => found.count(((_, status)) => filter.includes(status))),
@@ -81,6 +89,10 @@ export query similar(user: User, db: State, now: Now, title: Text) -> List<Summa
     every it in result { it.is_true(db, now) }
   }
 
+  summarize(db, user, now, similar_ids(db, user, title))
+}
+
+fn similar_ids(db: State, user: User, title: Str) -> List<Text> {
   wanted = search.keywords(title)
   if wanted.is_empty() { return [] }
 
@@ -92,7 +104,7 @@ export query similar(user: User, db: State, now: Now, title: Text) -> List<Summa
 
   found.sort_by(((_, shared)) => -shared)
   found.truncate(max_suggestions)
-  found.map(((id, _)) => summarize(db, user, now, id))
+  found.map(((id, _)) => copy id)
 }
 
 pub data TopicCount { key name: Text, question_count: Int }

@@ -8,8 +8,12 @@ pub BookmarkIndexes is store.Indexes<(Text, Text), Moment> {
   fn add_keys(edit self, key: (Text, Text), _added_at: Moment) { @reader.add(key.1) }
 }
 
+pub spec fn State.true_bookmark_count(self, question_id: Str) -> Int {
+  @bookmarks.count_in(:under(question_id))
+}
+
 pub fn State.bookmark_count(self, question_id: Str) -> Int {
-  claim result == @bookmarks.count_in(:under(question_id))
+  claim result == @true_bookmark_count(question_id)
 
   @bookmarks.count_under(question_id)
 }
@@ -18,9 +22,29 @@ pub fn State.has_bookmarked(self, user: User, question_id: Str) -> Bool {
   @bookmarks.has((question_id, user.id))
 }
 
+// All that a user may know about a question's bookmarks.
+pub data Tally { question_id: Text, count: Int, includes_user: Bool }
+
+pub fn State.tally_bookmarks(self, user: User, question_id: Str) -> Tally {
+  claim result.question_id == question_id and result.count == @true_bookmark_count(question_id)
+  claim result.includes_user == (@bookmarks.row((question_id, user.id)) is not none)
+
+  Tally {
+    question_id,
+    count: @bookmark_count(question_id),
+    includes_user: @has_bookmarked(user, question_id),
+  }
+}
+
 // Returns the questions' ids.
 pub fn State.bookmarked_by(self, user: User) -> List<Text> {
-  @bookmarks.all_with_key(it => it.reader, user.id).map(row => row.key().0)
+  claim every id: Text { result.has(id) == @bookmarks.has((id, user.id)) }
+  claim result.strictly_sorted((a, b) => a < b)
+
+  @bookmarks
+    .all_with_key(it => it.reader, user.id)
+    .keys()
+    .map(((question_id, _)) => copy question_id)
 }
 
 pub fn State.add_bookmark(edit self, user: User, question_id: Str, now: Moment) {
@@ -29,4 +53,14 @@ pub fn State.add_bookmark(edit self, user: User, question_id: Str, now: Moment) 
 
 pub fn State.remove_bookmark(edit self, user: User, question_id: Str) {
   @bookmarks.remove((question_id, user.id))
+}
+
+// The two differ only in which other people the bookmarks belong to, and when those were added.
+// This reads the table itself, so that a leak in a function above can't excuse itself.
+pub spec fn State.looks_like(self, other: State, viewer: User) -> Bool {
+  identical(self, State { ..other, bookmarks: @bookmarks })
+    and (every id: Text { @true_bookmark_count(id) == other.true_bookmark_count(id) })
+    and every id: Text {
+      @bookmarks.row((id, viewer.id)) == other.bookmarks.row((id, viewer.id))
+    }
 }

@@ -18,5 +18,5 @@ export mutation set(user: User, edit db: State, now: Now, question_id: Text, is_
 
 // Each person counts once, so their own calls never change this.
 spec fn others_count(db: State, user: User, question_id: Str) -> Int {
-  db.bookmark_count(question_id) - if db.has_bookmarked(user, question_id) { 1 } else { 0 }
+  db.true_bookmark_count(question_id) - if db.has_bookmarked(user, question_id) { 1 } else { 0 }
 }

@@ -21,12 +21,27 @@ export query to_do(user: User, db: State, now: Now) -> List<ToDo> {
     }
   }
 
-  groups = Need.all.map(need => ToDo {
-    need,
-    summaries: ids_with_need(db, user, now, need).map(id => summarize(db, user, now, id)),
-  })
+  needs = find_needs(db, user, now, db.bookmarked_by(user))
+  group_by_need(needs, summarize(db, user, now, needs.map(((id, _)) => copy id)))
+}
 
-  groups.filter(group => not group.summaries.is_empty())
+// Each of `summaries` is of the question at the same position in `needs`.
+fn group_by_need(needs: [(Text, Need)], summaries: [Summary]) -> List<ToDo> {
+  claim every group in result {
+    every it in group.summaries { summaries.has(it) }
+  }
+
+  var groups = List<ToDo>()
+  for need in Need.all {
+    var group = ToDo { need, summaries: [] }
+    for position, summary in summaries {
+      if needs[position].1 == need { group.summaries.push(summary) }
+    }
+
+    if not group.summaries.is_empty() { groups.push(group) }
+  }
+
+  groups
 }
 
 export query shelf(user: User, db: State, now: Now, which: Shelf) -> List<Summary> {
@@ -34,7 +49,7 @@ export query shelf(user: User, db: State, now: Now, which: Shelf) -> List<Summar
     every it in result { it.is_true(db, now) }
   }
 
-  ids_on_shelf(db, user, which).map(id => summarize(db, user, now, id))
+  summarize(db, user, now, ids_on_shelf(db, user, which))
 }
 
 // The numbers beside the links at the top of every screen.
@@ -42,7 +57,7 @@ pub data Counts { to_do: Int, challenges: Int }
 
 export query counts(user: User, db: State, now: Now) -> Counts {
   Counts {
-    to_do: Need.all.sum(need => ids_with_need(db, user, now, need).size),
+    to_do: find_needs(db, user, now, db.bookmarked_by(user)).size,
     challenges: access.challenges_to_settle(db, user),
   }
 }
@@ -51,11 +66,15 @@ export query counts(user: User, db: State, now: Now) -> Counts {
 fn ids_on_shelf(db: State, user: User, which: Shelf) -> List<Text> {
   ids = match which {
     :bookmarked => db.bookmarked_by(user)
-    :asked => db.questions.all_with_key(it => it.asker, user.id).keys()
+    :asked => asked_by(db, user)
     :answered => answered_by(db, user)
   }
 
   ids.reversed()
+}
+
+fn asked_by(db: State, user: User) -> List<Text> {
+  db.questions.all_with_key(it => it.asker, user.id).keys()
 }
 
 fn answered_by(db: State, user: User) -> List<Text> {
@@ -67,12 +86,20 @@ fn answered_by(db: State, user: User) -> List<Text> {
   ids
 }
 
-fn ids_with_need(db: State, user: User, now: Moment, need: Need) -> List<Text> {
+// Gives each question's id with what it needs.
+fn find_needs(db: State, user: User, now: Moment, bookmarked: [Text]) -> List<(Text, Need)> {
+  Need.all.flat_map(
+    need => ids_with_need(db, user, now, bookmarked, need).map(id => (copy id, need))
+  )
+}
+
+fn ids_with_need(db: State, user: User, now: Moment, bookmarked: [Text], need: Need) -> List<Text> {
   match need {
     :update_answer =>
-      ids_on_shelf(db, user, :answered).filter(id => db.status_of(id, now) is :reopened)
-    :choose_reply => ids_on_shelf(db, user, :asked).filter(id => awaits_choice(db, id))
-    :check_answer => relied_on(db, user).filter(id => access.may_confirm(db, user, now, id))
+      answered_by(db, user).reversed().filter(id => db.status_of(id, now) is :reopened)
+    :choose_reply => asked_by(db, user).reversed().filter(id => awaits_choice(db, id))
+    :check_answer =>
+      relied_on(db, user, bookmarked).filter(id => access.may_confirm(db, user, now, id))
   }
 }
 
@@ -81,7 +108,7 @@ fn awaits_choice(db: State, id: Str) -> Bool {
     and db.replies.all().under(id).values().any(reply => not reply.was_accepted)
 }
 
-fn relied_on(db: State, user: User) -> List<Text> {
-  only_asked = ids_on_shelf(db, user, :asked).filter(id => not db.has_bookmarked(user, id))
-  ids_on_shelf(db, user, :bookmarked) + only_asked
+fn relied_on(db: State, user: User, bookmarked: [Text]) -> List<Text> {
+  listed = Set.of(bookmarked)
+  bookmarked.reversed() + asked_by(db, user).reversed().filter(id => not listed.has(id))
 }

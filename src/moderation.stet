@@ -101,7 +101,7 @@ spec fn is_true_ranking(ranking: [StaleAnswer], db: State, now: Moment) -> Bool 
 
 spec fn has_true_figures(listed: StaleAnswer, db: State) -> Bool {
   answer = db.answers.row(listed.question_id) else return false
-  listed.bookmark_count == db.bookmark_count(listed.question_id)
+  listed.bookmark_count == db.true_bookmark_count(listed.question_id)
     and listed.stale_since.micros() == runs_out(answer.life)
 }
 
@@ -115,7 +115,8 @@ fn rank_stale(db: State, user: User, now: Moment) -> List<StaleAnswer> {
   claim if succeeds { is_true_ranking(result, db, now) }
 
   stale = find_answers(:stale, db, now)
-  listed = stale.map(((id, answer)) => list_stale(db, user, id, answer))
+  listed =
+    list_stale(db, user, stale.map(((id, answer)) => (copy id, copy answer, db.bookmark_count(id))))
   prove every i in 0..listed.size { listed[i].question_id == stale[i].0 }
   prove listed.map(it => it.question_id) == stale.map(((id, _)) => id)
   prove every it in listed { has_true_figures(it, db) }
@@ -125,14 +126,14 @@ fn rank_stale(db: State, user: User, now: Moment) -> List<StaleAnswer> {
   numbered(sorted)
 }
 
-fn list_stale(db: State, user: User, question_id: Str, answer: Answer) -> StaleAnswer {
-  StaleAnswer {
+fn list_stale(db: State, user: User, counted: [(Text, Answer, Int)]) -> List<StaleAnswer> {
+  counted.map(((question_id, answer, bookmark_count)) => StaleAnswer {
     question_id,
     title: access.question(db, user, question_id).title,
     author: name_of(db, db.reply_of(question_id, answer).author_id),
-    bookmark_count: db.bookmark_count(question_id),
+    bookmark_count,
     stale_since: answer.life.ends_at(),
-  }
+  })
 }
 
 fn numbered(take ranking: List<StaleAnswer>) -> List<StaleAnswer> {

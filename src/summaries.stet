@@ -7,7 +7,7 @@ import ../share/status { Status }
 import ./access
 import ./account { name_of }
 import ./freshness_spec { true_days_left, true_status }
-import ./state { Answer, State }
+import ./state { Answer, State, Tally }
 
 pub data Summary {
   key id: Text,
@@ -28,13 +28,29 @@ pub spec fn Summary.is_true(self, db: State, now: Moment) -> Bool {
   @status == true_status(db, @id, now)
     and @answer?.life == db.answers.row(@id)?.life
     and (if @answer is some(answer) { answer.days_left == true_days_left(answer.life, now) })
-    and @bookmark_count == db.bookmark_count(@id)
+    and @bookmark_count == db.true_bookmark_count(@id)
 }
 
-pub fn summarize(db: State, user: User, now: Moment, id: Str) -> Summary {
-  claim succeeds == db.questions.has(id)
-  claim if succeeds { result.id == id and result.is_true(db, now) }
+// This reads the bookmarks first, so that privacy.stet's proofs needn't look inside the rest.
+pub fn summarize(db: State, user: User, now: Moment, ids: [Text]) -> List<Summary> {
+  claim if succeeds {
+    every it in result { it.is_true(db, now) }
+  }
 
+  claim if succeeds {
+    result.size == ids.size and every i in 0..ids.size { result[i].id == ids[i] }
+  }
+
+  tallies = ids.map(id => db.tally_bookmarks(user, id))
+  summarize_all(db, user, now, tallies)
+}
+
+fn summarize_all(db: State, user: User, now: Moment, tallies: [Tally]) -> List<Summary> {
+  tallies.map(tally => summarize_one(db, user, now, tally))
+}
+
+fn summarize_one(db: State, user: User, now: Moment, tally: Tally) -> Summary {
+  id = tally.question_id
   question = access.question(db, user, id)
   Summary {
     id,
@@ -45,8 +61,8 @@ pub fn summarize(db: State, user: User, now: Moment, id: Str) -> Summary {
     status: db.status_of(id, now),
     answer: db.answers.get(id).map(answer => summarize_answer(db, now, id, answer)),
     reply_count: db.replies.count_under(id),
-    bookmark_count: db.bookmark_count(id),
-    is_bookmarked: db.has_bookmarked(user, id),
+    bookmark_count: tally.count,
+    is_bookmarked: tally.includes_user,
   }
 }
 

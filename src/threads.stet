@@ -8,7 +8,7 @@ import ./answers { Version }
 import ./freshness_spec { status_at, true_days_left }
 import ./questions { Outline }
 import ./replies { Post }
-import ./state { Answer, Challenge, Event, State }
+import ./state { Answer, Challenge, Event, State, Tally }
 
 pub data Thread {
   outline: Outline,
@@ -70,8 +70,14 @@ export query get(user: User, db: State, now: Now, id: Text) -> Thread {
   claim succeeds == db.questions.has(id)
   claim if succeeds { (result.answer is not none) == db.answers.has(id) }
   claim if succeeds and result.answer is some(shown) { shown.is_true(db, user, now, id) }
-  claim if succeeds { result.bookmark_count == db.bookmark_count(id) }
+  claim if succeeds { result.bookmark_count == db.true_bookmark_count(id) }
 
+  show_thread(db, user, now, db.tally_bookmarks(user, id))
+}
+
+// This doesn't read the bookmarks itself, so that privacy.stet's proof needn't look inside it.
+fn show_thread(db: State, user: User, now: Moment, tally: Tally) -> Thread {
+  id = tally.question_id
   question = access.question(db, user, id)
   answer = db.answers.get(id)
   all_replies = db.replies.all().under(id).map(row => ReplyInThread {
@@ -85,8 +91,8 @@ export query get(user: User, db: State, now: Now, id: Text) -> Thread {
     outline: Outline(db, id, question),
     asker: name_of(db, question.asker_id),
     asked_at: question.asked_at,
-    bookmark_count: db.bookmark_count(id),
-    is_bookmarked: db.has_bookmarked(user, id),
+    bookmark_count: tally.count,
+    is_bookmarked: tally.includes_user,
     may_edit: access.question_refusal(db, user, id, :update) is none,
     may_delete: access.question_refusal(db, user, id, :delete) is none,
     answer: answer.map(it => show_answer(db, user, now, id, it)),
