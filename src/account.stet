@@ -1,6 +1,8 @@
-// Joining, signing in, and a user's own account.
+// Joining, signing in, and a user's own account. Each export that a visitor can call claims that it
+// never fetches the State, and so can't read the board outside its own transaction.
 import calls
 import server/backend { Password, Session, User }
+import server/saved_state
 import ../share/joining { anyone_may_join }
 import ./account_mail
 import ./roles { Role }
@@ -28,6 +30,8 @@ export mutation join(
 ) by anyone {
   safe to repeat
 
+  claim never uses saved_state.Database.state
+
   if not anyone_may_join { fail calls.forbidden("You need an invitation to join.") }
   check_is_coworker(email)
   account_mail.check_can_send()
@@ -47,6 +51,8 @@ fn check_is_coworker(email: Str) {
 
 export mutation sign_in(edit session: Session, email: Text, password: Password) by anyone {
   safe to repeat
+
+  claim never uses saved_state.Database.state
 
   backend.sign_in(edit session, email, password, database)
 }
