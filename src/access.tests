@@ -1,16 +1,18 @@
 import calls { Seen }
 import server/access_test { Customer }
-import server/scenarios { anonymous }
+import server/scenarios { TestClient, anonymous, checkpoint }
 import server/two_worlds
-import ./account { joined, signed_in }
-import ./answers { answered }
-import ./bookmarks
+import ./account { joined, mailed_code, signed_in }
+import ./answers { answered, confirm_answer, skip_days }
+import ./bookmarks { bookmark }
 import ./main { play }
 import ./moderation { challenge_answer, gone_stale }
 import ./people { invited }
 import ./questions { ask_about }
 import ./replies { reply_with, rewrite }
 import ./threads
+import ./for_you
+import ./reset
 
 // This fails if a user can see or change what's another's, or use what's only for staff. It finds
 // each export by itself. The list has those that coworkers are meant to share.
@@ -48,13 +50,64 @@ test "not even an admin can tell whose a bookmark is" with scenarios {
   two_worlds.run(play, worlds => {
     (ann, bo, cy) = (joined("ann"), joined("bo"), joined("cy"))
     bookmarking = Server.bookmarks.set(ask_about(cy, "Where's the key?"), true)
+    outsiders = [cy, signed_in("admin"), anonymous()]
     _ = worlds.secretly_either(
       owner: ann,
-      outsiders: [cy, signed_in("admin"), anonymous()],
+      outsiders: outsiders,
       () => ann.post_call(bookmarking),
       () => bo.post_call(bookmarking),
     )
+    set_passwords(outsiders)
   })
+}
+
+// Here the bookmark lifts an answer in the ranking, and puts it on someone's "For you". In one
+// world it's a stranger's, and in the other it's that of Bo, who wrote the answer, or Di, who
+// asked.
+test "nor can they from the ranking or For you, once its answer is stale" with scenarios {
+  set_time_limit(10m)
+  other_owner = each("bo", "di")
+  two_worlds.run(play, worlds => {
+    (id, _) = (stale_among_others(), joined("ann"))
+    (ann, other) = (signed_in("ann"), signed_in(other_owner))
+    outsiders = [signed_in("cy"), signed_in("admin"), anonymous()]
+    bookmarking = Server.bookmarks.set(id, true)
+    _ = worlds.secretly_either(
+      owner: ann,
+      outsiders: outsiders,
+      () => ann.post_call(bookmarking),
+      () => other.post_call(bookmarking),
+    )
+
+    ranking = outsiders[1].send(Server.moderation.desk()).stale
+    expect ranking.map(it => "{it.title} {it.bookmark_count}") == ["Keys 2", "Lunch 1"]
+    to_do = outsiders[0].send(Server.for_you.to_do())
+    expect to_do.map(it => (it.need, it.summaries.size))
+      == [(:update_answer, 1), (:check_answer, 2)]
+    set_passwords(outsiders)
+  })
+}
+
+// Fills the board with a fresh answer, a challenged one and two stale ones, which Cy has all
+// bookmarked. Returns the id of the newer stale one's question.
+fn stale_among_others() -> Text {
+  (bo, cy, di) = (joined("bo"), joined("cy"), joined("di"))
+  (fresh, challenged) = (answered(cy, bo, "Post"), answered(di, cy, "Printer"))
+  (lunch, keys) = (answered(cy, bo, "Lunch"), answered(di, bo, "Keys"))
+  for id in [fresh, challenged, lunch, keys] { bookmark(cy, id) }
+  skip_days(30)
+  confirm_answer(signed_in("di"), fresh)
+  challenge_answer(signed_in("bo"), challenged)
+  keys
+}
+
+// two_worlds can't make up a reset code, so this has each outsider use a real one.
+fn set_passwords(outsiders: [TestClient]) {
+  for number, outsider in outsiders {
+    since = checkpoint()
+    signed_in("admin").send(Server.people.invite("New", "new{number}@example.com", :member))
+    outsider.send(Server.reset.set_password(mailed_code("new{number}", since), "a-password"))
+  }
 }
 
 test "a visitor can't tell that anything has been asked" with scenarios {
@@ -64,6 +117,8 @@ test "a visitor can't tell that anything has been asked" with scenarios {
     _ = worlds.secretly(owner: ann, outsiders: [anonymous()], () => {
       ann.post_call(Server.bookmarks.set(answered(ann, ann), true))
     })
+
+    set_passwords([anonymous()])
   })
 }
 
