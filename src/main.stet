@@ -15,6 +15,23 @@ import ./people
 import ./privacy  // so that it's proved
 import ./routes
 import ./state { database }
+import ./board
+import ./for_you
+import ./moderation
+import ./threads
+
+// Only these queries read bookmarks. Before you list another, give it a proof in privacy.stet.
+claim never uses state.State.bookmark_count except [
+  board.list,
+  board.similar,
+  for_you.shelf,
+  for_you.to_do,
+  moderation.desk,
+  threads.get,
+]
+
+claim never uses state.State.has_bookmarked except [state.State.tally_bookmarks]
+claim never uses state.State.bookmarked_by except [for_you.counts, for_you.shelf, for_you.to_do]
 
 fn main() {
   system.private_file_modes()  // so that this machine's other users can't read what it saves

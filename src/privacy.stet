@@ -1,10 +1,13 @@
 // Proves that nobody, whatever their role, can tell whose a bookmark is. Each proof makes the same
 // call on two boards that differ only in that, and compares the replies or the refusals. Nothing
-// calls this code, and `stet prove` proves it. Add a proof for each new query about the board.
+// calls this code, and `stet prove` proves it. main.stet says which exports may read a bookmark.
+import calls { Seen }
 import server/backend { Now, Staff, User }
 import ./board { Request }
+import ./bookmarks
 import ./for_you { Shelf }
 import ./moderation
+import ./questions { Outline }
 import ./state { State }
 import ./threads
 
@@ -93,4 +96,38 @@ pub fn same_counts(boards: Boards, user: User, now: Now) -> ProofOnly<Bool> {
 
   boards.compare_own_bookmarks(user)
   boards.agree(db => for_you.counts(user, db, now))
+}
+
+// ## The mutations that change bookmarks
+
+// The boards have to look alike afterward too, or the next query could tell them apart.
+fn Boards.stay_alike<E>(edit self, user: User, change: fn(edit State) fails E) -> ProofOnly<Bool>
+    fails nothing {
+  (first, second) = (refusal_of(edit @one, change), refusal_of(edit @other, change))
+  proof_only(identical(first, second) and @look_alike(user))
+}
+
+fn refusal_of<E>(edit db: State, change: fn(edit State) fails E) -> E? {
+  change(edit db) catch refusal { return refusal }
+  none
+}
+
+pub fn same_bookmarking(
+  edit boards: Boards,
+  user: User,
+  now: Now,
+  id: Text,
+  is_bookmarked: Bool,
+) -> ProofOnly<Bool> {
+  proved require boards.look_alike(user)
+  claim result
+
+  boards.stay_alike(user, db => bookmarks.set(user, edit db, now, id, is_bookmarked))
+}
+
+pub fn same_deletion(edit boards: Boards, user: User, seen: Seen<Outline>) -> ProofOnly<Bool> {
+  proved require boards.look_alike(user)
+  claim result
+
+  boards.stay_alike(user, db => questions.delete(user, edit db, seen))
 }
