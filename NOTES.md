@@ -31,7 +31,7 @@ The brief leaves these open. Each says what the app does until you decide otherw
 - A challenge is dated by the server's clock, and the moderators' queue has the oldest first.
 - The ranking has every stale answer once, and no other, with the most bookmarked first.
 - An answer is only retired to settle a challenge.
-- A reply's words never change once it has been accepted, since people have vouched for them.
+- A reply's words never change once it has been accepted, since people have vouched for them. Only a moderator can delete it, once it's no longer the answer.
 
 ### Honesty
 - Nobody asks, replies, confirms or challenges in someone else's name, or rewrites someone else's reply.

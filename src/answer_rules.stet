@@ -41,6 +41,21 @@ fn accepted_words_stay(before: State, after: State) -> Bool {
   })
 }
 
+// The mark freezes a reply, and shows it to everyone as a former answer.
+fn only_answers_are_marked(before: State, after: State) -> Bool {
+  after.replies.all_changes(before.replies, (key, old_reply, new_reply) => {
+    is_newly_marked = old_reply?.was_accepted != true and new_reply?.was_accepted == true
+    not is_newly_marked or after.answers.get(key.0)?.reply_id == key.1
+  })
+}
+
+fn moderators_delete_former_answers(before: State, after: State, tx: Tx) -> Bool {
+  roles.is_moderator(tx.role)
+    or after.replies.all_changes(before.replies, (_, old_reply, new_reply) => {
+      new_reply is not none or old_reply?.was_accepted != true
+    })
+}
+
 // This can be broken by accepting an answer, or by changing or removing its reply.
 fn answers_are_replies(before: State, after: State) -> Bool {
   all_acceptances(before, after, (id, answer) => {

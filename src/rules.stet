@@ -79,6 +79,18 @@ pub State is saved_state.Stored {
     )
     proved require words_stay
 
+    marks_are_real = tx.keeps_rule(
+      "a reply is only marked as accepted when it becomes the answer",
+      only_answers_are_marked(before, after),
+    )
+    proved require marks_are_real
+
+    former_answers_stay = tx.keeps_rule(
+      "only a moderator deletes a former answer",
+      moderators_delete_former_answers(before, after, tx),
+    )
+    proved require former_answers_stay
+
     never_own = tx.keeps_rule("nobody confirms their own answer", others_confirm(before, after, tx))
     proved require never_own
 

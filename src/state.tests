@@ -194,6 +194,21 @@ test "a reply never changes once it has been accepted" {
     == "a reply never changes once it has been accepted"
 }
 
+test "a reply is only marked as accepted when it becomes the answer" {
+  marked = Reply { ..reply_by("cy"), was_accepted: true }
+  before = each(asked(), answered())
+  expect verdict(before, each("ann", "cy", "mo"), db => db.replies.put(("q", "cy"), marked))
+    == "a reply is only marked as accepted when it becomes the answer"
+}
+
+test "only a moderator deletes a former answer" {
+  var before = answered()
+  force_answer(edit before, "ann", "cy", 0)
+  expect verdict(before, "mo", db => db.replies.remove(("q", "bo"))) == "allowed"
+  expect verdict(before, "bo", db => db.replies.remove(("q", "bo")))
+    == "only a moderator deletes a former answer"
+}
+
 test "an answer is one of its question's accepted replies" {
   rule = "an answer is one of its question's accepted replies"
   expect accepting(asked(), "ann", "nothing") == rule
