@@ -13,7 +13,9 @@ pub State is saved_state.Stored {
     is_moderator = roles.is_moderator(tx.role)
 
     only_own_name = names.all_changes(before.names, (member_id, _, _) => member_id == tx.user_id)
-    tx.guard_rule("only moderators can set someone else's name", only_own_name or is_moderator)
+    names_stay =
+      tx.keeps_rule("only moderators can set someone else's name", only_own_name or is_moderator)
+    proved require names_stay
 
     askers_are_real = tx.keeps_rule(
       "nobody asks in someone else's name",

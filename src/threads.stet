@@ -66,11 +66,28 @@ spec fn ShownAnswer.is_true(self, db: State, user: User, now: Moment, id: Str) -
     and @may_confirm == (@status is :stale and reply.author_id != user.id)
 }
 
+// It has each of the question's saved entries once and nothing else, with the latest id first.
+spec fn is_true_history(shown: [ShownEvent], db: State, id: Str) -> Bool {
+  shown.size == db.history.count_in(:under(id))
+    and (every i in 1..shown.size { shown[i - 1].id > shown[i].id })
+    and every it in shown {
+      db.history.row((id, it.id)) is some(saved) and it.tells_of(saved, db)
+    }
+}
+
+spec fn ShownEvent.tells_of(self, saved: Event, db: State) -> Bool {
+  @happening == saved.happening
+    and @happened_at == saved.happened_at
+    and @person == (db.names.row(saved.person_id) else "")
+    and @author == (db.names.row(saved.author_id) else "")
+}
+
 export query get(user: User, db: State, now: Now, id: Text) -> Thread {
   claim succeeds == db.questions.has(id)
   claim if succeeds { (result.answer is not none) == db.answers.has(id) }
   claim if succeeds and result.answer is some(shown) { shown.is_true(db, user, now, id) }
   claim if succeeds { result.bookmark_count == db.true_bookmark_count(id) }
+  claim if succeeds { is_true_history(result.history, db, id) }
 
   show_thread(db, user, now, db.tally_bookmarks(user, id))
 }
@@ -97,10 +114,7 @@ fn show_thread(db: State, user: User, now: Moment, tally: Tally) -> Thread {
     may_delete: access.question_refusal(db, user, id, :delete) is none,
     answer: answer.map(it => show_answer(db, user, now, id, it)),
     replies: all_replies.filter(it => not it.is_answer()).map(it => list_reply(db, user, id, it)),
-    history: db.history.all()
-      .under(id)
-      .reversed()
-      .map(row => show_event(db, row.key().1, row.value())),
+    history: show_history(db, id),
   }
 }
 
@@ -142,6 +156,17 @@ fn list_reply(db: State, user: User, question_id: Str, found: ReplyInThread) -> 
     may_edit: access.reply_refusal(user, found, :update) is none,
     may_delete: access.reply_refusal(user, found, :delete) is none,
   }
+}
+
+fn show_history(db: State, question_id: Str) -> List<ShownEvent> {
+  claim is_true_history(result, db, question_id)
+
+  saved = db.history.all().under(question_id).reversed().to_list()
+  prove every (key, event) in saved { key.0 == question_id and db.history.row(key) == event }
+  prove every (key, event) in saved { db.history.row((question_id, key.1)) == event }
+  prove every i in 1..saved.size { saved[i].0 < saved[i - 1].0 }
+  prove every i in 1..saved.size { saved[i].0.1 < saved[i - 1].0.1 }
+  saved.map(((key, event)) => show_event(db, key.1, event))
 }
 
 fn show_event(db: State, id: Str, event: Event) -> ShownEvent {
