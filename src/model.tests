@@ -1,0 +1,208 @@
+// Plays generated steps on the real server and on a plain model of NOTES.md, and compares what each
+// person is then sent. It reaches what the proofs leave out: sign-in, restarts, and which questions
+// each list has. Don't let the model call the server's helpers.
+import calls { CallError }
+import server/scenarios { TestClient, kill, start }
+import ../share/status { Status }
+import ./account { joined, signed_in }
+import ./answers { accept_post, answered, confirm_answer, skip_days }
+import ./board { Request }
+import ./bookmarks
+import ./for_you { Need }
+import ./main { play }
+import ./moderation { Ruling, challenge_answer, rule_on }
+import ./replies { reply_with }
+import ./summaries { Summary }
+
+type Person = ann | bo | admin
+
+table Subject | asker: Person | first_author: Person {
+  keys        | :ann          | :bo
+  lunch       | :ann          | :bo
+  printer     | :bo           | :admin
+}
+
+table Pause      | days: Int {
+  a_day          | 1
+  almost_a_month | 29
+  two_months     | 60
+}
+
+type Deed = reply | accept(author: Person) | confirm | challenge | settle(Ruling) | bookmark(Bool)
+type Step = act(Person, Subject, Deed) | pause(Pause) | crash
+
+// ## The model
+
+// `checked` is the day of the last check and then the step, which settles a tie within a day.
+data ModelAnswer {
+  author: Person,
+  checked: (Int, Int),
+  days: Int = 30,
+  is_challenged: Bool = false,
+}
+
+data ModelQuestion {
+  id: Text,
+  asker: Person,
+  answer: ModelAnswer?,
+  has_spare_reply: Bool = false,
+  readers: List<Person> = [],
+}
+
+fn ModelQuestion.status(self, today: Int) -> Status {
+  answer = @answer else return :open
+  if answer.is_challenged { return :reopened }
+  if today < answer.checked.0 + answer.days { :fresh } else { :stale }
+}
+
+fn ModelQuestion.allows(self, person: Person, deed: Deed, today: Int) -> Bool {
+  status = @status(today)
+  match deed {
+    :reply | :bookmark(_) => true
+    :accept(_) => person is :admin or (person == @asker and status is not :reopened)
+    :confirm => status is :stale and @answer?.author != person
+    :challenge => status is :stale
+    :settle(_) => status is :reopened and person is :admin
+  }
+}
+
+fn ModelQuestion.apply(edit self, person: Person, deed: Deed, now: (Int, Int)) {
+  match deed {
+    :reply => @has_spare_reply = true
+    :accept(author) => @answer = ModelAnswer { author, checked: now }
+    :confirm =>
+      @answer = @answer.map(it => ModelAnswer { ..it, checked: now, days: min(2 * it.days, 365) })
+    :challenge => @answer = @answer.map(it => ModelAnswer { ..it, is_challenged: true })
+    :settle(:keep) => @answer = @answer.map(it => ModelAnswer { ..it, is_challenged: false })
+    :settle(:retire) => @answer = none
+    :bookmark(is_added) => {
+      @readers.retain(reader => reader != person)
+      if is_added { @readers.push(person) }
+    }
+  }
+}
+
+fn ModelQuestion.needs(self, person: Person, need: Need, today: Int) -> Bool {
+  match need {
+    :update_answer => @status(today) is :reopened and @answer?.author == person
+    :choose_reply => @answer is none and @asker == person and @has_spare_reply
+    :check_answer => @allows(person, :confirm, today) and (@asker == person or @readers.has(person))
+  }
+}
+
+// ## The server
+
+fn attempt(clients: [TestClient], person: Person, id: Str, deed: Deed) {
+  client = clients[Int(person)]
+  match deed {
+    :reply => _ = reply_with(client, id, "Try this.")
+    :accept(author) => accept_post(client, reply_with(clients[Int(author)], id, "Or this."))
+    :confirm => confirm_answer(client, id)
+    :challenge => challenge_answer(client, id)
+    :settle(ruling) => rule_on(client, id, ruling)
+    :bookmark(is_added) => client.send(Server.bookmarks.set(id, is_added))
+  }
+}
+
+fn ids_in(summaries: [Summary]) -> List<Text> { summaries.map(it => copy it.id) }
+
+fn ids_of(questions: [ModelQuestion]) -> List<Text> { questions.map(it => copy it.id) }
+
+fn compare_list(client: TestClient, person: Person, newest: [ModelQuestion], today: Int) {
+  listed = client.send(Server.board.list(Request {})).summaries
+  expect listed.map(it => (copy it.id, it.status, it.bookmark_count, it.is_bookmarked))
+    == newest.map(
+      it => (copy it.id, it.status(today), Int(it.readers.size), it.readers.has(person))
+    )
+  expect ids_in(client.send(Server.board.list(Request { filter: :stale })).summaries)
+    == ids_of(newest.filter(it => it.status(today) is :stale))
+}
+
+fn compare_for_you(client: TestClient, person: Person, newest: [ModelQuestion], today: Int) {
+  to_do = client.send(Server.for_you.to_do())
+  for need in Need.all {
+    var needing = newest.filter(it => it.needs(person, need, today))
+    if need is :check_answer { needing.sort_by(it => not it.readers.has(person)) }
+    expect to_do.filter(it => it.need == need).flat_map(it => ids_in(it.summaries))
+      == ids_of(needing)
+  }
+
+  expect client.send(Server.for_you.counts()).to_do == to_do.sum(it => it.summaries.size)
+  expect ids_in(client.send(Server.for_you.shelf(:bookmarked)))
+    == ids_of(newest.filter(it => it.readers.has(person)))
+  expect ids_in(client.send(Server.for_you.shelf(:answered)))
+    == ids_of(newest.filter(it => it.answer?.author == person))
+}
+
+fn compare_ranking(admin: TestClient, questions: [ModelQuestion], today: Int) {
+  ranking = questions.filter(it => it.status(today) is :stale).sorted_by(it => {
+    answer = it.answer else panic("it's stale")
+    (-it.readers.size, answer.checked.0 + answer.days, answer.checked.1)
+  })
+
+  expect admin.send(Server.moderation.desk()).stale.map(it => copy it.question_id)
+    == ids_of(ranking)
+}
+
+// Each question starts with an answer that has just gone stale.
+fn play_steps(steps: [Step]) {
+  var clients: List<TestClient> = [joined("ann"), joined("bo"), signed_in("admin")], today = 0
+  var questions = Subject.all.map(it => ModelQuestion {
+    id: answered(clients[Int(it.asker)], clients[Int(it.first_author)]),
+    asker: it.asker,
+    answer: ModelAnswer { author: it.first_author, checked: (0, Int(it) - Subject.all.size) },
+  })
+
+  for number, step in [Step.pause(:almost_a_month), :pause(:a_day)] + steps {
+    match step {
+      :act(person, subject, deed) => {
+        edit question = questions[Int(subject)]
+
+        // With no answer, there's no version to send.
+        if question.answer is none and deed is :confirm | :challenge | :settle(_) { continue }
+        if question.allows(person, deed, today) {
+          attempt(clients, person, question.id, deed)
+          question.apply(person, deed, (today, number))
+        } else {
+          expect attempt(clients, person, question.id, deed) fails CallError {
+            kind: :forbidden,
+            ..,
+          }
+
+          if deed is :accept(_) { question.has_spare_reply = true }
+        }
+      }
+      :pause(pause) => {
+        skip_days(pause.days)
+        today += pause.days
+        clients = Person.all.map(person => signed_in(person.name))
+      }
+      :crash => {
+        kill()
+        start([])
+      }
+    }
+
+    compare_ranking(clients[Int(Person.admin)], questions, today)
+    for person in Person.all {
+      compare_list(clients[Int(person)], person, questions.reversed(), today)
+      compare_for_you(clients[Int(person)], person, questions.reversed(), today)
+    }
+  }
+}
+
+type Steps = List<Step> where it.size <= 30
+
+test "the server agrees with a plain model" (steps: Steps) with scenarios {
+  set_time_limit(5m)
+  play(() => play_steps(steps))
+}
+
+// Generated steps seldom get two questions this far.
+test "it agrees while two answers are challenged, retired and replaced" with scenarios {
+  deeds: [Deed] = [:challenge, :reply, :settle(:retire), :accept(:bo)]
+  play(() => play_steps(deeds.flat_map(deed => [
+    Step.act(:admin, :keys, deed),
+    :act(:admin, :lunch, deed),
+  ])))
+}
