@@ -70,12 +70,8 @@ fn queue_challenges(db: State, user: User, now: Moment) -> List<OpenChallenge> {
 
   challenged = find_answers(:reopened, db, now)
   listed = challenged.map(((id, answer)) => list_challenge(db, user, id, answer))
-  prove every i in 0..listed.size { listed[i].question_id == challenged[i].0 }
   prove listed.map(it => it.question_id) == challenged.map(((id, _)) => id)
-  spec unsorted = listed
-  sorted = listed.sorted_by(it => it.challenge.made_at)
-  proof permutation_map(sorted, unsorted, it => it.question_id)
-  sorted
+  listed.sorted_by(it => it.challenge.made_at)
 }
 
 fn list_challenge(db: State, user: User, question_id: Str, answer: Answer) -> OpenChallenge {

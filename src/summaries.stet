@@ -25,10 +25,13 @@ pub data Summary {
 pub data AnswerSummary { excerpt: Text, life: ShelfLife, days_left: Int }
 
 pub spec fn Summary.is_true(self, db: State, now: Moment) -> Bool {
+  @has_true_freshness(db, now) and @bookmark_count == db.true_bookmark_count(@id)
+}
+
+spec fn Summary.has_true_freshness(self, db: State, now: Moment) -> Bool {
   @status == true_status(db, @id, now)
     and @answer?.life == db.answers.row(@id)?.life
     and (if @answer is some(answer) { answer.days_left == true_days_left(answer.life, now) })
-    and @bookmark_count == db.true_bookmark_count(@id)
 }
 
 // This reads the bookmarks first, so that privacy.stet's proofs needn't look inside the rest.
@@ -50,6 +53,12 @@ fn summarize_all(db: State, user: User, now: Moment, tallies: [Tally]) -> List<S
 }
 
 fn summarize_one(db: State, user: User, now: Moment, tally: Tally) -> Summary {
+  claim if succeeds {
+    result.id == tally.question_id and result.bookmark_count == tally.count
+  }
+
+  claim if succeeds { result.has_true_freshness(db, now) }
+
   id = tally.question_id
   question = access.question(db, user, id)
   Summary {

@@ -164,7 +164,6 @@ fn show_history(db: State, question_id: Str) -> List<ShownEvent> {
   saved = db.history.all().under(question_id).reversed().to_list()
   prove every (key, event) in saved { key.0 == question_id and db.history.row(key) == event }
   prove every (key, event) in saved { db.history.row((question_id, key.1)) == event }
-  prove every i in 1..saved.size { saved[i].0 < saved[i - 1].0 }
   prove every i in 1..saved.size { saved[i].0.1 < saved[i - 1].0.1 }
   saved.map(((key, event)) => show_event(db, key.1, event))
 }
