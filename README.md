@@ -17,31 +17,51 @@ Open http://127.0.0.1:8081 and sign in. Others can create an account there, and 
 Running and testing need Node 22.15 or later, and the scripts need Python 3.9 and Chromium.
 
 ## What's proved
-No mutation can break these, including any that's added later (src/rules.stet). They're also checked as each change is saved.
+The proofs assume that Stet's store and accounts work as documented, which includes telling who the caller is. They go by the server's clock, and say nothing of a call that panics. They end at what the server sends, so how the page draws that is only tested.
+
+### What's saved
+No mutation can break these, including any that's added later (src/rules.stet). They're also checked as each change is saved. They're about changes, so only the last is checked of rows that an earlier release saved, when the server starts.
 - Nobody confirms their own answer.
 - Only a stale, unchallenged answer is extended, and each extension doubles its lifespan from that moment, up to a year. So two people confirming at once extend it only once.
-- Every newly accepted answer starts at one month, and only the asker or a moderator accepts one. Only a moderator who didn't write it brings back a former answer.
-- Only a stale answer is challenged, and only a moderator settles a challenge or retires an answer.
-- An accepted reply's words never change.
-- Nobody asks, replies, accepts, confirms, challenges or bookmarks as someone else. Only moderators change another's question, or delete another's reply.
-- Every change to an answer adds an entry to its question's history, and no entry is changed or removed while the question exists. What the entry says is only tested.
+- Every newly accepted answer starts fresh, at one month and with no challenge. Only the asker or a moderator accepts one, and only a moderator who didn't write it brings back a former answer.
+- Only a stale answer is challenged, and a challenge has the time when it was made. Only a moderator settles one, and only a challenged answer is retired.
+- A reply is only marked as accepted when it becomes the answer. Its words then never change, and only a moderator can delete it.
+- Nobody asks, replies, accepts, confirms, challenges or bookmarks as someone else. Only moderators change another's question or name, or delete another's reply.
+- Every change to an answer adds one entry to its question's history, and nothing else does. The entry has what was done, who did it, when, and whose reply it was. No entry is changed or removed while the question exists.
+- Every reply, history entry and bookmark belongs to a question that exists, and every answer is one of its question's replies.
 
-These are proved of the functions that decide them. That each query, mutation and screen uses those properly is only tested.
-- An answer is fresh exactly when it's unchallenged and its latest lifespan hasn't run out, by the server's clock.
-- Anyone but its author may confirm a stale answer, anyone may challenge it, and any moderator may settle a challenge.
-- The ranking never puts an answer above one that has more bookmarks. Finding the stale answers and counting their bookmarks is only tested.
+### What works
+Refusing everything would keep those rules, so each of these is proved of the mutation itself.
+- Anyone but its author can confirm a stale answer, anyone can challenge it, and any moderator can settle a challenge. Whoever NOTES.md allows can accept a reply. Each does what was asked, and is only refused otherwise if the answer or the reply has changed since the person saw it.
+- Of two people who saw the same answer, only one can confirm it, however late the other's request comes.
+- Anyone can reply to a question or bookmark it, and each person counts once among its bookmarks.
 
-The proofs assume that Stet's store and accounts work as documented.
+### What people are sent
+These are proved of the queries themselves.
+- Every list, and a question's screen, is sent each answer's true status, lifespan and days left, and the true count of bookmarks. An answer is fresh exactly when it's unchallenged and its latest lifespan hasn't run out, which it does on its best-before date.
+- The Fresh and Stale tabs list only such answers, and count just those among what the search found. Which questions a search, a page, the suggestions or "For you" has is only tested.
+- A question's screen gets the accepted reply's own words, and each history entry once, as it was saved. It offers to confirm just when the reader may.
+- The ranking has every stale answer once and no other, each with its true count and the time when it went stale. It's numbered from 1, with the most bookmarked first, and in a tie the one that has been stale for longer.
+- The moderators' queue has every challenged answer once and no other, with the oldest challenge first. The titles, names and words in these two lists are only tested.
+
+### Whose a bookmark is
+On two boards that differ only in which other people own the bookmarks, anyone, even an admin, gets the same reply or refusal from every query about questions, and from bookmarking or deleting one (src/privacy.stet). The compiler refuses any other export that calls the table's readers. A new reader in the state module would only be covered by tests, until it's added to the claims in src/main.stet.
+
+This says nothing of how long a reply takes, or of what someone can guess from when a count moves. The table isn't made of `Private` rows, since those don't hide a row's key, and a bookmark's key is the secret. Whoever runs the server can read it all on the disk.
+
+### What a visitor sees
+The compiler checks that only src/account.stet and src/reset.stet have exports that a visitor can call (package.stet). Those are for joining, signing in and resetting a password, and it checks that none of the four reads the board outside its own transaction. That nothing leaks from inside those transactions, or through the page and the live updates that Stet serves, isn't proved. Tests compare the replies that a visitor gets with and without a question on the board.
 
 ## What's only tested
-- Every screen, with its figures and lists, and search, topics, suggestions, formatting and "For you".
-- That visitors see nothing, members see no email addresses, and nobody can tell whose a bookmark is. The bookmarks' table is private to the state module. It isn't made of `Private` rows, since those don't hide a row's key, and a bookmark's key is the secret. Whoever runs the server can read it all on the disk.
+- Every screen, and search, topics, suggestions, formatting and "For you". src/model.tests compares the lists with a plain model's, over generated steps.
+- That asking, editing and deleting work for those who may, and all that's done to accounts.
+- That members see neither email addresses nor the moderators' lists.
 - Out-of-date screens, races, lost replies, crashes and failing disks.
 - A board of 3,000 questions, on which a search took about 15 ms. The list and its search read every question, so they slow as the board grows.
 
 ## Finding your way
 - share/shelf_life.stet has the sums, and is the place to start.
-- In src/, state.stet has the saved data, rules.stet and answer_rules.stet have its rules, and access.stet says who may do what. routes.stet lists the files that export what the page calls.
+- In src/, state.stet has the saved data, rules.stet and answer_rules.stet have its rules, and access.stet says who may do what. routes.stet lists the files that export what the page calls, whose claims use the definitions in freshness_spec.stet.
 - site/src/ has a file for each screen, and app.stet lists them.
 
 The page uses Stet's look, data_table, code_view, dialog, toasts, tabs, menus, tooltips and MultiSelect. It leaves out three parts that might have fitted:
