@@ -74,6 +74,17 @@ test "accepting a stale answer again doesn't renew it" with scenarios {
   })
 }
 
+test "its author can't renew a stale answer by posting it again" with scenarios {
+  play(() => {
+    id = answered(joined("ann"), signed_in("ann"))
+    skip_days(31)
+    ann = signed_in("ann")
+    expect accept_post(ann, reply_with(ann, id, "Under the mat.")) fails e and e.kind is :forbidden
+    expect not ann.send(Server.threads.get(id)).replies[0].may_accept
+    expect answer_to(ann, id).status is :stale
+  })
+}
+
 test "a screen that's behind can't replace an answer that it hasn't shown" with scenarios {
   play(() => {
     (ann, (mo, _)) = (joined("ann"), invited("mo", :moderator))

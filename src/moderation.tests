@@ -5,6 +5,7 @@ import server/scenarios { TestClient }
 import ./account { joined, signed_in }
 import ./answers { accept_post, answer_to, answered, confirm_answer, skip_days }
 import ./bookmarks { bookmark }
+import ./for_you
 import ./main { play }
 import ./people { invited }
 import ./replies { reply_with }
@@ -90,6 +91,18 @@ test "an asker can't bring back a retired answer, but can accept a new one" with
     expect thread.answer is none
     expect accept_post(ann, thread.replies[0].post) fails e and e.kind is :forbidden
     accept_post(ann, reply_with(ann, id, "At reception."))
+  })
+}
+
+test "nor can they bring it back as a reply of their own" with scenarios {
+  play(() => {
+    id = gone_stale()
+    ann = signed_in("ann")
+    challenge_answer(ann, id)
+    rule_on(signed_in("mo"), id, :retire)
+    expect accept_post(ann, reply_with(ann, id, "Under the mat.\n")) fails e
+      and e.kind is :forbidden
+    expect ann.send(Server.for_you.counts()).to_do == 0
   })
 }
 
