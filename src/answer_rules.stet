@@ -35,6 +35,14 @@ fn another_moderator_restores(before: State, after: State, tx: Tx) -> Bool {
   })
 }
 
+// The other rules know an answer by its reply's id, which a copy of its words doesn't have.
+fn others_accept_copies(before: State, after: State, tx: Tx) -> Bool {
+  all_acceptances(before, after, (id, answer) => {
+    reply = after.replies.get((id, answer.reply_id)) else return true
+    reply.author_id != tx.user_id or not reply.repeats(before.accepted_texts(id))
+  })
+}
+
 fn accepted_words_stay(before: State, after: State) -> Bool {
   after.replies.all_changes(before.replies, (_, old_reply, new_reply) => {
     old_reply?.was_accepted != true or new_reply is none or new_reply == old_reply

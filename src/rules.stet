@@ -75,6 +75,12 @@ pub State is saved_state.Stored {
     )
     proved require no_self_renewal
 
+    no_renewal_by_copy = tx.keeps_rule(
+      "nobody accepts their own copy of an answer",
+      others_accept_copies(before, after, tx),
+    )
+    proved require no_renewal_by_copy
+
     words_stay = tx.keeps_rule(
       "a reply never changes once it has been accepted",
       accepted_words_stay(before, after),

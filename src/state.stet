@@ -54,6 +54,11 @@ pub QuestionIndexes is store.Indexes<Text, Question> {
 // `was_accepted` stays true after another reply has replaced this one.
 pub data Reply { author_id: Text, posted_at: Moment, text: ReplyText, was_accepted: Bool = false }
 
+// Case and indentation count, since either may be all that a correction changes.
+pub fn Reply.repeats(self, texts: [Text]) -> Bool {
+  texts.any(text => unicode.trim(text) == unicode.trim(@text))
+}
+
 pub data ReplyIndexes { accepted_author: store.Index<Text> }
 
 pub ReplyIndexes is store.Indexes<(Text, Text), Reply> {
@@ -110,6 +115,11 @@ pub fn State.status_of(self, question_id: Str, now: Moment) -> Status {
 
 pub fn State.reply_of(self, question_id: Str, answer: Answer) -> Reply {
   @replies.get((question_id, answer.reply_id)) else panic("an invariant keeps an answer's reply")
+}
+
+// The words of a question's answer, and of its former answers.
+pub fn State.accepted_texts(self, question_id: Str) -> List<Text> {
+  @replies.all().under(question_id).values().filter(it => it.was_accepted).map(it => Text(it.text))
 }
 
 // Adds to a question's history what the caller has just done to `answer`.

@@ -9,7 +9,8 @@ fn question_by(asker_id: Str) -> Question {
 }
 
 fn reply_by(author_id: Str) -> Reply {
-  Reply { author_id, posted_at: on_day(0), text: "Under the mat." }
+  text = ReplyText.of("Under {author_id}'s mat.") else panic("it's short")
+  Reply { author_id, posted_at: on_day(0), text }
 }
 
 // Ann has asked a question. Bo and Cy have replied, and each reply's id is its author's.
@@ -186,6 +187,16 @@ test "only a moderator who didn't write it brings back a former answer" {
   expect accepting(before, "mo", "ann") == "allowed"
   expect accepting(before, "mo", "mo") == rule
   expect accepting(before, "ann", each("ann", "mo")) == rule
+}
+
+test "nobody accepts their own copy of an answer" {
+  var before = answered()
+  force_answer(edit before, "ann", "cy", 0)
+  (copier, other) = each(("ann", "mo"), ("mo", "ann"))
+  text: ReplyText = each("Under bo's mat.", "Under cy's mat.", " Under cy's mat.\n")
+  before.replies.insert(("q", "copy"), Reply { ..reply_by(copier), text })
+  expect accepting(before, copier, "copy") == "nobody accepts their own copy of an answer"
+  expect accepting(before, other, "copy") == "allowed"
 }
 
 test "a reply never changes once it has been accepted" {
