@@ -7,7 +7,7 @@ The brief leaves these open. Each says what the app does until you decide otherw
 2. **Can a fresh answer be challenged?** No, since the brief offers that "once it goes stale". If one goes wrong early, anyone can reply, and the asker or a moderator can accept that reply in its place.
 3. **Does an answer that survives a challenge become fresh?** No. It goes back to being stale, with the lifespan that it had earned, until someone confirms it. Otherwise a moderator could renew their own answer by settling a challenge to it.
 4. **May a moderator settle a challenge that they made, or one to their own answer?** Yes, or a workplace with one moderator would be stuck. The history shows who settled it.
-5. **May an asker or a moderator accept their own reply?** Yes, once for each reply. It gets one month, and only other people can give it more. They could post the same words as a new reply each month and accept that, but it would never earn more than a month, and the history would show it.
+5. **May an asker or a moderator accept their own reply?** Yes, unless it repeats the question's answer or a former answer word for word. **So they can still keep their own answer fresh, a month at a time, by changing a single character, and an asker can bring back a retired answer that way.** A moderator can also delete a former answer and then post it again. The history shows each of these. The alternative is that someone else has to accept any reply of theirs once the question has had an answer. That closes the gap, but nobody could then correct their own answer alone.
 6. **Who counts as a coworker?** Anyone who can reach the server and confirm an email address, unless WORK_DOMAIN limits that. Someone with two accounts counts as two people.
 
 ## Rules that always hold
@@ -25,7 +25,8 @@ The brief leaves these open. Each says what the app does until you decide otherw
 - Every newly accepted answer starts fresh, at one month, even one that replaces a challenged answer.
 - Each confirmation doubles the lifespan, up to a year, counted from that confirmation.
 - Nobody can confirm their own answer.
-- Only a moderator who didn't write it can bring back a former answer. So its author can't renew it that way, and an asker can't undo a ruling.
+- Only a moderator who didn't write it can bring back a former answer.
+- Nobody accepts a reply of their own that repeats the question's answer or one of its former answers.
 - Only a stale answer can be confirmed, so two people confirming at once extend it only once.
 - Only a stale answer can be challenged. That reopens its question, and nobody can confirm it until a moderator has settled the challenge.
 - A challenge is dated by the server's clock, and the moderators' queue has the oldest first.

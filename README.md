@@ -24,6 +24,7 @@ No mutation can break these, including any that's added later (src/rules.stet). 
 - Nobody confirms their own answer.
 - Only a stale, unchallenged answer is extended, and each extension doubles its lifespan from that moment, up to a year. So two people confirming at once extend it only once.
 - Every newly accepted answer starts fresh, at one month and with no challenge. Only the asker or a moderator accepts one, and only a moderator who didn't write it brings back a former answer.
+- Nobody accepts their own word-for-word copy of the answer, or of a former answer that's still there. A reworded copy counts as a replacement.
 - Only a stale answer is challenged, and a challenge has the time when it was made. Only a moderator settles one, and only a challenged answer is retired.
 - A reply is only marked as accepted when it becomes the answer. Its words then never change, and only a moderator can delete it.
 - Nobody asks, replies, accepts, confirms, challenges or bookmarks as someone else. Only moderators change another's question or name, or delete another's reply.

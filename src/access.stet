@@ -45,7 +45,13 @@ pub fn question_refusal(db: State, user: User, id: Str, action: QuestionAction) 
 // ## Replies
 
 // A reply, with all that decides what may be done to it.
-pub data ReplyInThread { id: Text, reply: Reply, asker_id: Text, answer: Answer? }
+pub data ReplyInThread {
+  id: Text,
+  reply: Reply,
+  asker_id: Text,
+  answer: Answer?,
+  repeats_an_answer: Bool,
+}
 
 pub fn ReplyInThread.is_answer(self) -> Bool { @answer?.reply_id == @id }
 
@@ -55,7 +61,14 @@ pub fn reply(db: State, user: User, question_id: Str, id: Str, action: ReplyActi
   asker_id = question(db, user, question_id).asker_id
   saved =
     db.replies.get((question_id, id)) else fail calls.not_found("That reply has been deleted.")
-  found = ReplyInThread { id, reply: saved, asker_id, answer: db.answers.get(question_id) }
+  found = ReplyInThread {
+    id,
+    reply: saved,
+    asker_id,
+    answer: db.answers.get(question_id),
+    repeats_an_answer: saved.repeats(db.accepted_texts(question_id)),
+  }
+
   refuse_if(reply_refusal(user, found, action))
   saved
 }
@@ -86,6 +99,10 @@ fn accept_refusal(user: User, found: ReplyInThread) -> Str? {
   // Otherwise an author could renew their own answer, or an asker undo a moderator's ruling.
   if found.reply.was_accepted and (found.reply.author_id == user.id or not is_moderator) {
     return "Only a moderator who didn't write it can bring back a former answer."
+  }
+
+  if found.repeats_an_answer and found.reply.author_id == user.id {
+    return "Your reply repeats an earlier answer, so someone else has to accept it."
   }
 
   none

@@ -42,6 +42,10 @@ spec fn may_accept(db: State, user: User, post: Post) -> Bool {
   reply = db.replies.row((post.question_id, post.id)) else return false
   answer = db.answers.row(post.question_id)
   if answer?.reply_id == post.id { return false }
+  if reply.author_id == user.id and reply.repeats(db.accepted_texts(post.question_id)) {
+    return false
+  }
+
   if roles.is_moderator(user.role) {
     return not (reply.was_accepted and reply.author_id == user.id)
   }

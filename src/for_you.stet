@@ -97,15 +97,19 @@ fn ids_with_need(db: State, user: User, now: Moment, bookmarked: [Text], need: N
   match need {
     :update_answer =>
       answered_by(db, user).reversed().filter(id => db.status_of(id, now) is :reopened)
-    :choose_reply => asked_by(db, user).reversed().filter(id => awaits_choice(db, id))
+    :choose_reply => asked_by(db, user).reversed().filter(id => awaits_choice(db, user, id))
     :check_answer =>
       relied_on(db, user, bookmarked).filter(id => access.may_confirm(db, user, now, id))
   }
 }
 
-fn awaits_choice(db: State, id: Str) -> Bool {
-  not db.answers.has(id)
-    and db.replies.all().under(id).values().any(reply => not reply.was_accepted)
+fn awaits_choice(db: State, asker: User, id: Str) -> Bool {
+  if db.answers.has(id) { return false }
+  accepted_texts = db.accepted_texts(id)
+  db.replies.all().under(id).values().any(reply => {
+    is_own_copy = reply.author_id == asker.id and reply.repeats(accepted_texts)
+    not reply.was_accepted and not is_own_copy
+  })
 }
 
 fn relied_on(db: State, user: User, bookmarked: [Text]) -> List<Text> {

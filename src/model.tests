@@ -12,6 +12,7 @@ import ./for_you { Need }
 import ./main { play }
 import ./moderation { Ruling, challenge_answer, rule_on }
 import ./replies { reply_with }
+import ./state { ReplyText }
 import ./summaries { Summary }
 
 type Person = ann | bo | admin
@@ -28,7 +29,15 @@ table Pause      | days: Int {
   two_months     | 60
 }
 
-type Deed = reply | accept(author: Person) | confirm | challenge | settle(Ruling) | bookmark(Bool)
+// A copy has the words of its question's first answer, and any other reply has words of its own.
+type Deed =
+  | reply
+  | accept(author: Person, is_copy: Bool)
+  | confirm
+  | challenge
+  | settle(Ruling)
+  | bookmark(Bool)
+
 type Step = act(Person, Subject, Deed) | pause(Pause) | crash
 
 // ## The model
@@ -59,7 +68,8 @@ fn ModelQuestion.allows(self, person: Person, deed: Deed, today: Int) -> Bool {
   status = @status(today)
   match deed {
     :reply | :bookmark(_) => true
-    :accept(_) => person is :admin or (person == @asker and status is not :reopened)
+    :accept(author, true) if author == person => false
+    :accept(_, _) => person is :admin or (person == @asker and status is not :reopened)
     :confirm => status is :stale and @answer?.author != person
     :challenge => status is :stale
     :settle(_) => status is :reopened and person is :admin
@@ -69,7 +79,7 @@ fn ModelQuestion.allows(self, person: Person, deed: Deed, today: Int) -> Bool {
 fn ModelQuestion.apply(edit self, person: Person, deed: Deed, now: (Int, Int)) {
   match deed {
     :reply => @has_spare_reply = true
-    :accept(author) => @answer = ModelAnswer { author, checked: now }
+    :accept(author, _) => @answer = ModelAnswer { author, checked: now }
     :confirm =>
       @answer = @answer.map(it => ModelAnswer { ..it, checked: now, days: min(2 * it.days, 365) })
     :challenge => @answer = @answer.map(it => ModelAnswer { ..it, is_challenged: true })
@@ -92,11 +102,15 @@ fn ModelQuestion.needs(self, person: Person, need: Need, today: Int) -> Bool {
 
 // ## The server
 
-fn attempt(clients: [TestClient], person: Person, id: Str, deed: Deed) {
+fn attempt(clients: [TestClient], person: Person, id: Str, deed: Deed, number: Int) {
   client = clients[Int(person)]
   match deed {
     :reply => _ = reply_with(client, id, "Try this.")
-    :accept(author) => accept_post(client, reply_with(clients[Int(author)], id, "Or this."))
+    :accept(author, is_copy) => {
+      words: Text = if is_copy { "Under the mat." } else { "In room {number}." }
+      text = ReplyText.of(words) else panic("it's short")
+      accept_post(client, reply_with(clients[Int(author)], id, text))
+    }
     :confirm => confirm_answer(client, id)
     :challenge => challenge_answer(client, id)
     :settle(ruling) => rule_on(client, id, ruling)
@@ -161,15 +175,17 @@ fn play_steps(steps: [Step]) {
         // With no answer, there's no version to send.
         if question.answer is none and deed is :confirm | :challenge | :settle(_) { continue }
         if question.allows(person, deed, today) {
-          attempt(clients, person, question.id, deed)
+          attempt(clients, person, question.id, deed, number)
           question.apply(person, deed, (today, number))
         } else {
-          expect attempt(clients, person, question.id, deed) fails CallError {
+          expect attempt(clients, person, question.id, deed, number) fails CallError {
             kind: :forbidden,
             ..,
           }
 
-          if deed is :accept(_) { question.has_spare_reply = true }
+          if deed is :accept(author, is_copy) and not (is_copy and author == question.asker) {
+            question.has_spare_reply = true
+          }
         }
       }
       :pause(pause) => {
@@ -200,7 +216,7 @@ test "the server agrees with a plain model" (steps: Steps) with scenarios {
 
 // Generated steps seldom get two questions this far.
 test "it agrees while two answers are challenged, retired and replaced" with scenarios {
-  deeds: [Deed] = [:challenge, :reply, :settle(:retire), :accept(:bo)]
+  deeds: [Deed] = [:challenge, :reply, :settle(:retire), :accept(:bo, false)]
   play(() => play_steps(deeds.flat_map(deed => [
     Step.act(:admin, :keys, deed),
     :act(:admin, :lunch, deed),

@@ -97,11 +97,13 @@ fn show_thread(db: State, user: User, now: Moment, tally: Tally) -> Thread {
   id = tally.question_id
   question = access.question(db, user, id)
   answer = db.answers.get(id)
+  accepted_texts = db.accepted_texts(id)
   all_replies = db.replies.all().under(id).map(row => ReplyInThread {
     id: row.key().1,
     reply: row.value(),
     asker_id: question.asker_id,
     answer,
+    repeats_an_answer: row.value().repeats(accepted_texts),
   })
 
   Thread {
