@@ -14,6 +14,11 @@ pub fn ask_about(asker: TestClient, title: Title) -> Text {
   asker.send(Server.questions.ask(Wording { title }))
 }
 
+pub fn reword(user: TestClient, id: Str, wording: Wording) {
+  as_read = user.send(Server.threads.get(id)).outline.wording
+  _ = user.send(Server.questions.update(id, Edit.of(as_read, wording)))
+}
+
 test "a newcomer asks a question, and signing out clears every tab" with scenarios, test_tabs {
   play(() => {
     tab = open_tab("/")
@@ -127,6 +132,18 @@ test "a question isn't deleted along with a reply that the moderator hasn't seen
     (ann, admin) = (joined("ann"), signed_in("admin"))
     id = ask_about(ann, "Where's the key?")
     seen = Seen.of(admin.send(Server.threads.get(id)).outline)
+    _ = reply_with(ann, id, "Under the mat.")
+    expect admin.send(Server.questions.delete(seen)) fails e and e.code == "changed_elsewhere"
+  })
+}
+
+test "nor if that reply has taken the place of one that they had seen" with scenarios {
+  play(() => {
+    (ann, admin) = (joined("ann"), signed_in("admin"))
+    id = ask_about(ann, "Where's the key?")
+    useless = reply_with(ann, id, "Anyone?")
+    seen = Seen.of(admin.send(Server.threads.get(id)).outline)
+    ann.send(Server.replies.delete(Seen.of(useless)))
     _ = reply_with(ann, id, "Under the mat.")
     expect admin.send(Server.questions.delete(seen)) fails e and e.code == "changed_elsewhere"
   })

@@ -1,11 +1,11 @@
 // An answer's life, as a question's screen shows it. Each scene starts on March 1, 2027.
 import test_tabs { BrowserTab, css }
-import server/scenarios { becomes_true }
+import server/scenarios { becomes_true, wait }
 import ./account { joined, signed_in }
 import ./answers { accept_post, answered, confirm_answer, skip_days }
 import ./main { play }
 import ./moderation { challenge_answer, gone_stale, rule_on }
-import ./questions { ask_about }
+import ./questions { Wording, ask_about, reword }
 import ./replies { reply_with }
 
 with scenarios, test_tabs
@@ -53,6 +53,20 @@ test "an asker replaces an answer, which stays among the replies" {
     expect label_on(tab) == ["Fresh", "Best before Apr 10, 2027", "1 mo"]
     expect tab.texts(css(".answer .writing")) == ["At reception."]
     expect tab.texts(css(".reply .badge, .reply .writing")) == ["Former answer", "Under the mat."]
+  })
+}
+
+test "a reply isn't accepted for a question that was reworded after it was read" {
+  play(() => {
+    ann = joined("ann")
+    id = ask_about(ann, "Can I expense a taxi?")
+    _ = reply_with(joined("bo"), id, "Yes.")
+    tab = open_question("admin", id)
+    tab.set_network(:late_request(2s))
+    tab.click("Accept as the answer: bo's reply")
+    reword(ann, id, Wording { title: "Can I expense a holiday?" })
+    wait(5s)
+    expect ann.send(Server.threads.get(id)).answer is none
   })
 }
 
