@@ -1,0 +1,83 @@
+// Tries each decision about a question after each change that its maker hasn't seen. It has to be
+// refused if the change bears on it, and to work otherwise.
+import calls { Seen }
+import server/scenarios { TestClient }
+import ./account { signed_in }
+import ./answers { Choice, accept_post }
+import ./bookmarks { bookmark }
+import ./main { play }
+import ./moderation { challenge_answer, gone_stale }
+import ./questions { Wording, reword }
+import ./replies { reply_with, rewrite }
+import ./threads { Thread }
+
+type Decision = accept | confirm | challenge | settle | delete_question
+
+// The decision to accept is about the first of two replies, and these are done to the second.
+type Change =
+  | bookmarked
+  | new_title
+  | new_details
+  | new_topics
+  | reply_added
+  | reply_edited
+  | reply_swapped
+  | reply_accepted
+
+table bears_on(change: Change, decision: Decision) -> Bool {
+  :bookmarked | _                                   => false
+  :new_title or :new_details or :reply_accepted | _ => true
+  _           | :delete_question                    => true
+  _           | _                                   => false
+}
+
+fn make(change: Change, thread: Thread) {
+  (ann, admin) = (signed_in("ann"), signed_in("admin"))
+  (id, wording, post) = (thread.outline.id, thread.outline.wording, thread.replies[1].post)
+  match change {
+    :bookmarked => bookmark(ann, id)
+    :new_title => reword(admin, id, Wording { ..wording, title: "Where's the cat?" })
+    :new_details => reword(admin, id, Wording { ..wording, details: "The one to the safe." })
+    :new_topics => reword(admin, id, Wording { ..wording, topics: ["office"] })
+    :reply_added => _ = reply_with(ann, id, "In the door.")
+    :reply_edited => rewrite(ann, post, "In the door.")
+    :reply_swapped => {
+      ann.send(Server.replies.delete(Seen.of(post)))
+      _ = reply_with(admin, id, post.text)
+    }
+    :reply_accepted => accept_post(admin, post)
+  }
+}
+
+fn decide(moderator: TestClient, decision: Decision, thread: Thread) {
+  version = thread.answer?.version else panic("it has an answer")
+  choice = Choice { post: thread.replies[0].post, replaces: version }
+  match decision {
+    :accept => moderator.send(Server.answers.accept(Seen.of(choice)))
+    :confirm => moderator.send(Server.answers.confirm(Seen.of(version)))
+    :challenge => moderator.send(Server.answers.challenge(Seen.of(version), "No mat."))
+    :settle => moderator.send(Server.moderation.settle(Seen.of(version), :keep))
+    :delete_question => moderator.send(Server.questions.delete(Seen.of(thread.outline)))
+  }
+}
+
+test "a late decision is refused just when what it rests on has changed" with scenarios {
+  set_time_limit(2m)
+  decision = Decision.all[each(0..Decision.all.size)]
+  change = Change.all[each(0..Change.all.size)]
+  play(() => {
+    id = gone_stale()
+    (ann, mo) = (signed_in("ann"), signed_in("mo"))
+    _ = (reply_with(ann, id, "At reception."), reply_with(ann, id, "On its hook."))
+    if decision is :settle { challenge_answer(ann, id) }
+
+    as_read = mo.send(Server.threads.get(id))
+    make(change, as_read)
+    if bears_on(change, decision) {
+      expect decide(mo, decision, as_read) fails e
+        and (e.code == "changed_elsewhere" or (change is :reply_accepted and e.kind is :forbidden))
+    } else {
+      expect decide(mo, decision, as_read) succeeds
+    }
+  })
+}
