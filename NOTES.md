@@ -48,7 +48,8 @@ The brief leaves these open. Each says what the app does until you decide otherw
 - A replaced or retired answer stays among the replies, marked "Former answer".
 - An author can edit or delete their reply until it's accepted.
 - An asker can edit their question while it has no answer, and delete it while it has no replies. A moderator's edit doesn't change the answer's shelf life.
-- Deleting a question deletes its replies, history and bookmarks.
+- Accepting, confirming, challenging and settling are refused if the question's title or details have changed since the person saw them. They can then read it and press again.
+- Deleting a question deletes its replies, history and bookmarks. It's refused in the same way if the question, a reply or the history has changed.
 - A bookmark is on a question, so it carries over to a replacement answer.
 - Of two stale answers with as many bookmarks, the one that has been stale for longer ranks higher.
 - A search needs every word, in the title, details, topics or accepted answer. It doesn't read other replies. Matches in the title come first, and otherwise the newest questions do.

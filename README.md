@@ -33,7 +33,7 @@ No mutation can break these, including any that's added later (src/rules.stet). 
 
 ### What works
 Refusing everything would keep those rules, so each of these is proved of the mutation itself, for people who are signed in.
-- Anyone but its author can confirm a stale answer, anyone can challenge it, and any moderator can settle a challenge. Whoever NOTES.md allows can accept a reply. Each does what was asked, and is only refused otherwise if the answer or the reply has changed since the person saw it.
+- Anyone but its author can confirm a stale answer, anyone can challenge it, and any moderator can settle a challenge. Whoever NOTES.md allows can accept a reply. Each does what was asked, and is only refused otherwise if the question's words, the answer or the reply have changed since the person saw it.
 - Of two people who saw the same answer, only one can confirm it, however late the other's request comes.
 - Anyone can reply to a question or bookmark it, and each person counts once among its bookmarks.
 

@@ -6,7 +6,7 @@ import ./account { joined, mailed_code, signed_in }
 import ./answers { answered, confirm_answer, skip_days }
 import ./bookmarks { bookmark }
 import ./main { play }
-import ./moderation { challenge_answer, gone_stale }
+import ./moderation { challenge_answer, rule_on }
 import ./people { invited }
 import ./questions { ask_about }
 import ./replies { reply_with, rewrite }
@@ -18,7 +18,7 @@ import ./reset
 // each export by itself. The list has those that coworkers are meant to share.
 test "each route keeps users apart" with scenarios {
   set_time_limit(5m)
-  access_test.run(play_with_a_challenge, set_up_users, [
+  access_test.run(play_with_challenges, set_up_users, [
     :shared("/_calls/account/join"),
     :shared("/_calls/reset/*"),
     :shared("/_calls/board/*"),
@@ -123,10 +123,12 @@ test "a visitor can't tell that anything has been asked" with scenarios {
 }
 
 // An answer takes as long to go stale as a session lasts, so this has to come before the set-up.
-fn play_with_a_challenge(scene: fn()) {
+fn play_with_challenges(scene: fn()) {
   play(() => {
-    id = gone_stale()
-    challenge_answer(signed_in("ann"), id)
+    (ann, bo) = (joined("ann"), joined("bo"))
+    ids = List.filled_by(3, _ => answered(ann, bo))
+    skip_days(30)
+    for id in ids { challenge_answer(signed_in("ann"), id) }
     scene()
   })
 }
@@ -148,6 +150,7 @@ fn set_up_users(name: Str) -> Customer {
   rewrite(user, reply_with(user, id, "Thanks from {name}."), "Many thanks from {name}.")
   mistake = user.send(Server.threads.get(ask_about(user, "Who is {name}?")))
   user.send(Server.questions.delete(Seen.of(mistake.outline)))
+  rule_on(admin, admin.send(Server.moderation.desk()).challenges[0].question_id, :keep)
   Customer {
     people: [user],
     staff: [copy admin, copy clerk],  // They may see every user's data.

@@ -7,15 +7,34 @@ import ./access
 import ./freshness_spec { true_status }
 import ./replies { Post }
 import ./roles
-import ./state { Answer, Challenge, Reply, State, WhatChanged }
+import ./state { Answer, Challenge, Question, Reply, State, WhatChanged }
+
+// What a question asks. A reply is only right or wrong as an answer to these words.
+pub data Asked { title: Text, details: Text }
+
+pub fn Asked.new(question: Question) -> Asked {
+  Asked { title: question.title, details: question.details }
+}
+
+spec fn Asked.is_current(self, db: State, question_id: Str) -> Bool {
+  saved = db.questions.row(question_id) else return false
+  @title == saved.title and @details == saved.details
+}
 
 // An answer as someone saw it. Their screen may be out of date, so the page passes this back in
 // place of an id, and a mutation refuses if any of it has changed since.
-pub data Version { question_id: Text, reply_id: Text, life: ShelfLife, challenged_at: Moment? }
+pub data Version {
+  question_id: Text,
+  asked: Asked,
+  reply_id: Text,
+  life: ShelfLife,
+  challenged_at: Moment?,
+}
 
-pub fn Version.new(question_id: Str, answer: Answer) -> Version {
+pub fn Version.new(question_id: Str, question: Question, answer: Answer) -> Version {
   Version {
     question_id,
+    asked: Asked(question),
     reply_id: answer.reply_id,
     life: answer.life,
     challenged_at: answer.challenge?.made_at,
@@ -24,13 +43,17 @@ pub fn Version.new(question_id: Str, answer: Answer) -> Version {
 
 pub spec fn Version.is_current(self, db: State) -> Bool {
   saved = db.answers.row(@question_id) else return false
-  @reply_id == saved.reply_id and @life == saved.life and @challenged_at == saved.challenge?.made_at
+  @asked.is_current(db, @question_id)
+    and @reply_id == saved.reply_id
+    and @life == saved.life
+    and @challenged_at == saved.challenge?.made_at
 }
 
 // A reply to accept, and the answer that it would replace.
-pub data Choice { post: Post, replaces: Version? }
+pub data Choice { asked: Asked, post: Post, replaces: Version? }
 
 spec fn Choice.is_current(self, db: State) -> Bool {
+  if not @asked.is_current(db, @post.question_id) { return false }
   db.replies.row((@post.question_id, @post.id))?.text == @post.text and match @replaces {
     some(version) => version.question_id == @post.question_id and version.is_current(db)
     none => not db.answers.has(@post.question_id)
@@ -62,9 +85,14 @@ export mutation accept(user: User, edit db: State, edit tx: Tx, seen: Seen<Choic
   claim if succeeds { true_status(db, post.question_id, tx.now) is :fresh }
 
   Post { question_id, id, .. } = seen.value.post
+  question = access.question(db, user, question_id)
   reply = access.reply(db, user, question_id, id, :accept)
-  replaces = db.answers.get(question_id).map(answer => Version(question_id, answer))
-  seen.check_unchanged(Choice { post: Post { question_id, id, text: reply.text }, replaces })
+  replaces = db.answers.get(question_id).map(answer => Version(question_id, question, answer))
+  seen.check_unchanged(Choice {
+    asked: Asked(question),
+    post: Post { question_id, id, text: reply.text },
+    replaces,
+  })
 
   db.replies.put((question_id, id), Reply { ..reply, was_accepted: true })
   answer = Answer { reply_id: id, life: ShelfLife.starting(tx.now), checker_id: user.id }
@@ -74,9 +102,7 @@ export mutation accept(user: User, edit db: State, edit tx: Tx, seen: Seen<Choic
 
 // Whether the answer is still as it was seen, and has this status.
 pub spec fn Version.is_still(self, status: Status, db: State, now: Moment) -> Bool {
-  db.questions.has(@question_id)
-    and @is_current(db)
-    and true_status(db, @question_id, now) == status
+  @is_current(db) and true_status(db, @question_id, now) == status
 }
 
 // Changes are saved one at a time. So if two people confirm at once, the second finds the answer
@@ -90,7 +116,7 @@ export mutation confirm(user: User, edit db: State, edit tx: Tx, seen: Seen<Vers
 
   id = seen.value.question_id
   answer = access.answer(db, user, tx.now, id, :confirm)
-  seen.check_unchanged(Version(id, answer))
+  seen.check_unchanged(Version(id, access.question(db, user, id), answer))
   life = answer.life.confirmed(tx.now)
   db.answers.put(id, Answer { ..answer, life, checker_id: user.id })
   db.record(edit tx, id, answer, :confirmed(life.lifespan))
@@ -127,7 +153,7 @@ export mutation challenge(
 
   id = seen.value.question_id
   var answer = access.answer(db, user, tx.now, id, :challenge)
-  seen.check_unchanged(Version(id, answer))
+  seen.check_unchanged(Version(id, access.question(db, user, id), answer))
   answer.challenge = Challenge { challenger_id: user.id, made_at: tx.now, what_changed }
   db.answers.put(id, answer)
   db.record(edit tx, id, answer, :challenged(what_changed))

@@ -14,9 +14,15 @@ pub fn answer_to(reader: TestClient, id: Str) -> ShownAnswer {
   reader.send(Server.threads.get(id)).answer else panic("the question has no answer")
 }
 
+fn choice_of(user: TestClient, post: Post) -> Choice {
+  thread = user.send(Server.threads.get(post.question_id))
+  wording = thread.outline.wording
+  asked = Asked { title: wording.title, details: wording.details }
+  Choice { asked, post, replaces: thread.answer?.version }
+}
+
 pub fn accept_post(user: TestClient, post: Post) {
-  replaces = user.send(Server.threads.get(post.question_id)).answer?.version
-  user.send(Server.answers.accept(Seen.of(Choice { post, replaces })))
+  user.send(Server.answers.accept(Seen.of(choice_of(user, post))))
 }
 
 // Has `asker` ask a question and accept `author`'s reply. Returns the question's id.
@@ -89,7 +95,7 @@ test "a screen that's behind can't replace an answer that it hasn't shown" with 
   play(() => {
     (ann, (mo, _)) = (joined("ann"), invited("mo", :moderator))
     id = ask_about(ann, "Where's the key?")
-    first_choice = Choice { post: reply_with(ann, id, "Under the mat."), replaces: none }
+    first_choice = choice_of(ann, reply_with(ann, id, "Under the mat."))
     accept_post(mo, reply_with(mo, id, "At reception."))
     expect ann.send(Server.answers.accept(Seen.of(first_choice))) fails e
       and e.code == "changed_elsewhere"

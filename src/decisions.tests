@@ -51,7 +51,7 @@ fn make(change: Change, thread: Thread) {
 
 fn decide(moderator: TestClient, decision: Decision, thread: Thread) {
   version = thread.answer?.version else panic("it has an answer")
-  choice = Choice { post: thread.replies[0].post, replaces: version }
+  choice = Choice { asked: version.asked, post: thread.replies[0].post, replaces: version }
   match decision {
     :accept => moderator.send(Server.answers.accept(Seen.of(choice)))
     :confirm => moderator.send(Server.answers.confirm(Seen.of(version)))

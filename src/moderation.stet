@@ -162,9 +162,9 @@ export mutation settle(
     Version { ..seen.value, challenged_at: none }.is_current(db)
   }
 
-  id = seen.value.question_id
-  answer = access.answer(db, User.of_staff(staff), tx.now, id, :settle)
-  seen.check_unchanged(Version(id, answer))
+  (user, id) = (User.of_staff(staff), seen.value.question_id)
+  answer = access.answer(db, user, tx.now, id, :settle)
+  seen.check_unchanged(Version(id, access.question(db, user, id), answer))
   match ruling {
     :keep => {
       db.answers.put(id, Answer { ..answer, challenge: none })

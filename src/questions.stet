@@ -1,6 +1,7 @@
 // Asking, editing and deleting a question.
 import calls { Edit, Seen }
 import unicode
+import xxh { Xxh32 }
 import server/backend { Tx, User }
 import ./access
 import ./state { Details, Question, State, Title }
@@ -15,10 +16,27 @@ pub fn Wording.new(question: Question) -> Wording {
 }
 
 // A question as someone saw it when they chose to delete it.
-pub data Outline { id: Text, wording: Wording, reply_count: Int }
+pub data Outline { id: Text, wording: Wording, replies_digest: u32, history_size: Int }
 
 pub fn Outline.new(db: State, id: Str, question: Question) -> Outline {
-  Outline { id, wording: Wording(question), reply_count: db.replies.count_under(id) }
+  Outline {
+    id,
+    wording: Wording(question),
+    replies_digest: digest_replies(db, id),
+    history_size: db.history.count_under(id),
+  }
+}
+
+// This stands in for the replies, which together may be more than a request can hold. Forging it
+// would only get the forger's own reply deleted.
+fn digest_replies(db: State, id: Str) -> u32 {
+  var hash = Xxh32()
+  for row in db.replies.all().under(id) {
+    text = row.value().text
+    hash.add("{row.key().1} {text.size} {text}")
+  }
+
+  hash.digest()
 }
 
 // Returns the new question's id.

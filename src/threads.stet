@@ -8,7 +8,7 @@ import ./answers { Version }
 import ./freshness_spec { status_at, true_days_left }
 import ./questions { Outline }
 import ./replies { Post }
-import ./state { Answer, Challenge, Event, State, Tally }
+import ./state { Answer, Challenge, Event, Question, State, Tally }
 
 pub data Thread {
   outline: Outline,
@@ -114,7 +114,7 @@ fn show_thread(db: State, user: User, now: Moment, tally: Tally) -> Thread {
     is_bookmarked: tally.includes_user,
     may_edit: access.question_refusal(db, user, id, :update) is none,
     may_delete: access.question_refusal(db, user, id, :delete) is none,
-    answer: answer.map(it => show_answer(db, user, now, id, it)),
+    answer: answer.map(it => show_answer(db, user, now, id, question, it)),
     replies: all_replies.filter(it => not it.is_answer()).map(it => list_reply(db, user, id, it)),
     history: show_history(db, id),
   }
@@ -125,12 +125,13 @@ fn show_answer(
   user: User,
   now: Moment,
   question_id: Str,
+  question: Question,
   answer: Answer,
 ) -> ShownAnswer {
   reply = db.reply_of(question_id, answer)
   status = answer.status(now)
   ShownAnswer {
-    version: Version(question_id, answer),
+    version: Version(question_id, question, answer),
     status,
     days_left: answer.life.days_left(now),
     text: reply.text,

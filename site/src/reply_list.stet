@@ -1,7 +1,7 @@
 // A question's replies, and the form for another.
 import avatar { Avatar }
 import widgets/relative_time { RelativeTime }
-import ../../src/answers { Choice, Version }
+import ../../src/answers { Asked, Choice }
 import ../../src/replies
 import ../../src/threads { ListedReply, Thread }
 import ./reply_actions { AcceptButton, DeleteButton, ReplyEditor }
@@ -9,6 +9,8 @@ import ./writing { Writing, formatting_hint }
 
 pub view ReplyList(thread: Thread) {
   live count = thread.replies.size
+  live wording = thread.outline.wording
+  live asked = Asked { title: @wording.title, details: @wording.details }
 
   if @count > 0 {
     <h2>
@@ -20,11 +22,12 @@ pub view ReplyList(thread: Thread) {
     </h2>
   }
   for reply in thread.replies key reply.post.id {
-    <ReplyRow reply={reply} answer={thread.answer?.version}/>
+    choice = Choice { asked: @asked, post: reply.post, replaces: thread.answer?.version }
+    <ReplyRow reply={reply} choice={choice}/>
   }
 }
 
-view ReplyRow(reply: ListedReply, answer: Version?) {
+view ReplyRow(reply: ListedReply, choice: Choice) {
   var is_editing = false
 
   <article class="reply" tabindex="-1">
@@ -39,17 +42,15 @@ view ReplyRow(reply: ListedReply, answer: Version?) {
         <ReplyEditor post={reply.post} on.close={@is_editing = false}/>
       } else {
         <Writing text={reply.post.text}/>
-        <ReplyButtons reply={reply} answer={answer} on.open_editor={@is_editing = true}/>
+        <ReplyButtons reply={reply} choice={choice} on.open_editor={@is_editing = true}/>
       }
     </div>
   </article>
 }
 
-view ReplyButtons(reply: ListedReply, answer: Version?, on.open_editor) {
-  live choice = Choice { post: reply.post, replaces: answer }
-
+view ReplyButtons(reply: ListedReply, choice: Choice, on.open_editor) {
   <div class="row">
-    if reply.may_accept { <AcceptButton author={reply.author} choice={@choice}/> }
+    if reply.may_accept { <AcceptButton author={reply.author} choice={choice}/> }
     if reply.may_edit {
       <button class="small ghost" aria-label="Edit your reply" on.click={on.open_editor()}>
         "Edit"
