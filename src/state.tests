@@ -2,6 +2,9 @@
 // would notice if a rule were weakened or removed.
 import ../share/shelf_life { Lifespan }
 
+// Other modules can't build a State.
+pub fn empty_board() -> State { State {} }
+
 fn on_day(number: Int) -> Moment { Moment.epoch() + 24h * number }
 
 fn question_by(asker_id: Str) -> Question {
