@@ -3,19 +3,53 @@
 import tasks
 import server/backend { Now, fake_user }
 import ./board { Request }
-import ./state { Details, Question, empty_board }
+import ./for_you
+import ./state { Details, Question, Reply, ReplyText, State, empty_board }
 
 const row_count = 300
 const now: Now = Moment.epoch()
 const longest_details: Details = "🌱".repeat(5_000)
+const longest_reply: ReplyText = "🌱".repeat(5_000)
 const limits = tasks.Limits { memory: 1 << 20 }
 
-test "the first screen opens, however much one member has asked" {
+type Flood = questions | replies_to_one | replies_to_each
+
+// Ann has asked and bookmarked every question, so they're all on her screens.
+fn flooded(flood: Flood) -> State {
   var db = empty_board()
-  question = Question { asker_id: "mal", asked_at: now, title: "Why?", details: longest_details }
-  for number in 0..row_count { db.questions.insert("{number}", question) }
-  expect tasks.isolated(
-    limits: limits,
-    () => board.list(fake_user("ann"), db, now, Request {}).counts[0],
-  ) == row_count
+  details: Details = if flood is :questions { longest_details } else { "" }
+  for number in 0..row_count {
+    id: Text = "{number}"
+    db.questions.insert(id, Question { asker_id: "ann", asked_at: now, title: "Keys", details })
+    db.add_bookmark(fake_user("ann"), id, now)
+    reply = Reply { author_id: id, posted_at: now, text: longest_reply }
+    if flood is :replies_to_one { db.replies.insert(("0", id), reply) }
+    if flood is :replies_to_each { db.replies.insert((id, id), reply) }
+  }
+
+  db
+}
+
+test "no list, nor the counts above every screen, holds all that's been written" (flood: Flood) {
+  db = flooded(flood)
+  sizes = tasks.isolated(limits: limits, () => {
+    ann = fake_user("ann")
+    (
+      board.list(ann, db, now, Request {}).counts[0],
+      board.list(ann, db, now, Request { search: "zebra" }).counts[0],
+      board.similar(ann, db, now, "Keys").size,
+      board.topics(ann, db).size,
+      for_you.shelf(ann, db, now, :bookmarked).size,
+      for_you.to_do(ann, db, now).sum(it => it.summaries.size),
+      for_you.counts(ann, db, now).to_do,
+    )
+  })
+
+  replied_to = match flood {
+    :questions => 0
+    :replies_to_one => 1
+    :replies_to_each => row_count
+  }
+
+  expect sizes == (row_count, 0, 4, 0, row_count, replied_to, replied_to)
 }
