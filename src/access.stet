@@ -3,6 +3,7 @@
 // may. The screens ask those too, so they offer only what the server would allow.
 import calls
 import server/backend { User }
+import server/store
 import ../share/status { Status }
 import ./roles
 import ./state { Answer, Question, Reply, State }
@@ -19,8 +20,9 @@ pub fn question(db: State, _user: User, id: Str) -> Question {
     else fail calls.not_found("That question isn't here. It may have been deleted.")
 }
 
-pub fn newest_questions(db: State, _user: User) -> List<(Text, Question)> {
-  db.questions.all().reversed().to_list()
+// This gives them one at a time, since together they may not fit in a request's memory.
+pub fn newest_questions(db: State, _user: User) -> store.Iter<Text, Question> {
+  db.questions.all().reversed()
 }
 
 pub type QuestionAction = update | delete

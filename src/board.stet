@@ -65,7 +65,8 @@ fn select(db: State, user: User, now: Moment, request: Request) -> Selection {
 fn matching_ids(db: State, user: User, request: Request) -> List<Text> {
   wanted = Search(request.search)
   var by_title = List<Text>(), by_text = List<Text>()
-  for (id, question) in access.newest_questions(db, user) {
+  for row in access.newest_questions(db, user) {
+    (id, question) = (row.key(), row.value())
     if request.topic != "" and not question.topics.has(request.topic) { continue }
     if wanted.matches(question.title) {
       by_title.push(id)
@@ -97,7 +98,8 @@ fn similar_ids(db: State, user: User, title: Str) -> List<Text> {
   if wanted.is_empty() { return [] }
 
   var found = List<(Text, Int)>()
-  for (id, question) in access.newest_questions(db, user) {
+  for row in access.newest_questions(db, user) {
+    (id, question) = (row.key(), row.value())
     shared = search.keywords(question.title).count(word => wanted.has(word))
     if shared > 0 { found.push((id, shared)) }
   }
@@ -112,8 +114,8 @@ pub data TopicCount { key name: Text, question_count: Int }
 // Gives the most used topics first.
 export query topics(user: User, db: State) -> List<TopicCount> {
   var counts = Map<Text, Int>()
-  for (_, question) in access.newest_questions(db, user) {
-    for topic in question.topics { counts.get_or_insert(topic, 0) += 1 }
+  for row in access.newest_questions(db, user) {
+    for topic in row.value().topics { counts.get_or_insert(topic, 0) += 1 }
   }
 
   counts

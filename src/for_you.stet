@@ -106,10 +106,13 @@ fn ids_with_need(db: State, user: User, now: Moment, bookmarked: [Text], need: N
 fn awaits_choice(db: State, asker: User, id: Str) -> Bool {
   if db.answers.has(id) { return false }
   accepted_texts = db.accepted_texts(id)
-  db.replies.all().under(id).values().any(reply => {
+  for row in db.replies.all().under(id) {
+    reply = row.value()
     is_own_copy = reply.author_id == asker.id and reply.repeats(accepted_texts)
-    not reply.was_accepted and not is_own_copy
-  })
+    if not reply.was_accepted and not is_own_copy { return true }
+  }
+
+  false
 }
 
 fn relied_on(db: State, user: User, bookmarked: [Text]) -> List<Text> {

@@ -119,7 +119,13 @@ pub fn State.reply_of(self, question_id: Str, answer: Answer) -> Reply {
 
 // The words of a question's answer, and of its former answers.
 pub fn State.accepted_texts(self, question_id: Str) -> List<Text> {
-  @replies.all().under(question_id).values().filter(it => it.was_accepted).map(it => Text(it.text))
+  var texts = List<Text>()
+  for row in @replies.all().under(question_id) {
+    reply = row.value()
+    if reply.was_accepted { texts.push(reply.text) }
+  }
+
+  texts
 }
 
 // Adds to a question's history what the caller has just done to `answer`.
