@@ -54,6 +54,17 @@ test "a question that doesn't exist can't be opened or replied to" with scenario
   })
 }
 
+test "one person can't bury a question in replies, nor stop others from replying" with scenarios {
+  play(() => {
+    (ann, mal) = (joined("ann"), joined("mal"))
+    id = ask_about(ann, "Where's the key?")
+    for _ in 0..100 { mal.send(Server.replies.post(id, "Me again.")) }
+    expect mal.send(Server.replies.post(id, "Me again.")) fails e and e.kind is :forbidden
+    expect reply_with(ann, id, "Please stop.") succeeds
+    expect reply_with(mal, ask_about(ann, "Which printer?"), "The big one.") succeeds
+  })
+}
+
 pub fn rewrite(user: TestClient, post: Post, text: ReplyText) {
   _ = user.send(Server.replies.update(post.question_id, post.id, Edit.of(post.text, text)))
 }
