@@ -53,6 +53,14 @@ pub State is saved_state.Stored {
     )
     proved require replies_stay
 
+    replies_are_limited = tx.keeps_rule(
+      "nobody replies to a question once they've had their share",
+      replies.all_changes(before.replies, (key, old_reply, _) => {
+        old_reply is not none or before.count_replies_by(tx.user_id, key.0) < max_replies_each
+      }),
+    )
+    proved require replies_are_limited
+
     answers_start_over = tx.keeps_rule(
       "a newly accepted answer starts at one month",
       starts_at_one_month(before, after, tx),

@@ -117,6 +117,13 @@ pub fn State.reply_of(self, question_id: Str, answer: Answer) -> Reply {
   @replies.get((question_id, answer.reply_id)) else panic("an invariant keeps an answer's reply")
 }
 
+// A question's screen is sent all its replies, so one person mustn't be able to make it too large.
+pub const max_replies_each = 100
+
+pub fn State.count_replies_by(self, author_id: Str, question_id: Str) -> Int {
+  @replies.all().under(question_id).map(row => row.value().author_id).count(it => it == author_id)
+}
+
 // The words of a question's answer, and of its former answers.
 pub fn State.accepted_texts(self, question_id: Str) -> List<Text> {
   var texts = List<Text>()

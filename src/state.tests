@@ -129,6 +129,15 @@ test "only its author or a moderator takes a reply away" {
   expect verdict(asked(), "ann", db => db.replies.put(("q", "bo"), reply_by("ann"))) == rule
 }
 
+test "nobody replies to a question once they've had their share" {
+  var before = asked()
+  for number in 1..100 { before.replies.insert(("q", "{number}"), reply_by("bo")) }
+  expect verdict(before, "cy", db => db.replies.put(("q", "new"), reply_by("cy"))) == "allowed"
+  expect verdict(before, "bo", db => db.replies.remove(("q", "bo"))) == "allowed"
+  expect verdict(before, "bo", db => db.replies.put(("q", "new"), reply_by("bo")))
+    == "nobody replies to a question once they've had their share"
+}
+
 test "a reply's question exists" {
   expect verdict(asked(), "bo", db => db.replies.put(("gone", "bo"), reply_by("bo")))
     == "a reply's question exists"
