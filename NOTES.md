@@ -46,7 +46,7 @@ The brief leaves these open. Each says what the app does until you decide otherw
 - An answer has one challenge at a time, and its own author may make it. A reopened question is listed under Open, and still shows the challenged answer.
 - The same person may confirm an answer each time that it goes stale.
 - A replaced or retired answer stays among the replies, marked "Former answer".
-- An author can edit or delete their reply until it's accepted.
+- An author can edit or delete their reply until it's accepted. Each person can have up to 100 replies to one question.
 - An asker can edit their question while it has no answer, and delete it while it has no replies. A moderator's edit doesn't change the answer's shelf life.
 - Accepting, confirming, challenging and settling are refused if the question's title or details have changed since the person saw them. They can then read it and press again.
 - Deleting a question deletes its replies, history and bookmarks. It's refused in the same way if the question, a reply or the history has changed.

@@ -35,7 +35,8 @@ No mutation can break these, including any that's added later (src/rules.stet). 
 Refusing everything would keep those rules, so each of these is proved of the mutation itself, for people who are signed in.
 - Anyone but its author can confirm a stale answer, anyone can challenge it, and any moderator can settle a challenge. Whoever NOTES.md allows can accept a reply. Each does what was asked, and is only refused otherwise if the question's words, the answer or the reply have changed since the person saw it.
 - Of two people who saw the same answer, only one can confirm it, however late the other's request comes.
-- Anyone can reply to a question or bookmark it, and each person counts once among its bookmarks.
+- Anyone can reply to a question until they have 100 replies there. Counting those is only tested.
+- Anyone can bookmark a question, and each person counts once among its bookmarks.
 
 ### What people are sent
 These are proved of the queries themselves.

@@ -6,7 +6,7 @@ import server/backend { User }
 import server/store
 import ../share/status { Status }
 import ./roles
-import ./state { Answer, Question, Reply, State }
+import ./state { Answer, Question, Reply, State, max_replies_each }
 
 fn refuse_if(refusal: Str?) {
   if refusal is some(reason) { fail calls.forbidden(reason) }
@@ -45,6 +45,13 @@ pub fn question_refusal(db: State, user: User, id: Str, action: QuestionAction) 
 }
 
 // ## Replies
+
+pub fn check_may_reply(db: State, user: User, question_id: Str) {
+  _ = question(db, user, question_id)
+  if db.count_replies_by(user.id, question_id) >= max_replies_each {
+    fail calls.forbidden("You can't have more than {max_replies_each} replies to one question.")
+  }
+}
 
 // A reply, with all that decides what may be done to it.
 pub data ReplyInThread {

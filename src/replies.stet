@@ -8,9 +8,10 @@ import ./state { Reply, ReplyText, State }
 pub data Post { question_id: Text, id: Text, text: ReplyText }
 
 export mutation post(user: User, edit db: State, edit tx: Tx, question_id: Text, text: ReplyText) {
-  claim succeeds == db.questions.has(question_id)
+  spec has_room = (old db).count_replies_by(user.id, question_id) < 100
+  claim succeeds == (db.questions.has(question_id) and has_room)
 
-  _ = access.question(db, user, question_id)
+  access.check_may_reply(db, user, question_id)
   reply = Reply { author_id: user.id, posted_at: tx.now, text }
   db.replies.insert((question_id, tx.new_id()), reply)
 }

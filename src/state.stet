@@ -121,7 +121,12 @@ pub fn State.reply_of(self, question_id: Str, answer: Answer) -> Reply {
 pub const max_replies_each = 100
 
 pub fn State.count_replies_by(self, author_id: Str, question_id: Str) -> Int {
-  @replies.all().under(question_id).map(row => row.value().author_id).count(it => it == author_id)
+  var count = 0
+  for row in @replies.all().under(question_id) {
+    if row.value().author_id == author_id { count += 1 }
+  }
+
+  count
 }
 
 // The words of a question's answer, and of its former answers.

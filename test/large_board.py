@@ -91,10 +91,16 @@ def check_longest(call):
     thread = call("threads/get", id=question_id)
     assert thread["answer"]["text"] == "🍂" * 5000
 
+    # One person's whole share of replies can still be read.
+    for _ in range(99):
+        call("replies/post", question_id=question_id, text="🍂" * 5000)
+    assert len(call("threads/get", id=question_id)["replies"]) == 99
+
     # An edit is the largest request, since it has the old wording too.
     wording = thread["outline"]["wording"]
     edited = wording | {"details": "🌱" * 5000}
     assert call("questions/update", id=question_id, change={"was": wording, "now": edited}) == edited
+    call("questions/delete", seen=call("threads/get", id=question_id)["outline"])
 
 
 with running_server() as call:
