@@ -35,7 +35,7 @@ The brief leaves these open. Each says what the app does until you decide otherw
 - A reply's words never change once it has been accepted, since people have vouched for them. Only a moderator can delete it, once it's no longer the answer.
 
 ### Honesty
-- Nobody asks, replies, confirms or challenges in someone else's name, or rewrites someone else's reply.
+- Nobody asks, replies, confirms or challenges in someone else's name, or rewrites someone else's reply. A question keeps its asker, and a reply its author.
 - Every change to an answer goes in its question's history once, with who did it, when, and to whose reply. Nothing else goes there.
 - A history is never rewritten, and goes only when its question is deleted.
 - Each person counts once among a question's bookmarks, and only they can add or remove theirs.

@@ -27,7 +27,7 @@ No mutation can break these, including any that's added later (src/rules.stet). 
 - Nobody accepts their own word-for-word copy of the answer, or of a former answer that's still there. A reworded copy counts as a replacement.
 - Only a stale answer is challenged, and a challenge has the time when it was made. Only a moderator settles one, and only a challenged answer is retired.
 - A reply is only marked as accepted when it becomes the answer. Its words then never change, and only a moderator can delete it.
-- Nobody asks, replies, accepts, confirms, challenges or bookmarks as someone else. Only moderators change another's question or name, or delete another's reply.
+- Nobody asks, replies, accepts, confirms, challenges or bookmarks as someone else. Only moderators change another's question or name, or delete another's reply. A question keeps its asker, and a reply its author.
 - Every change to an answer adds one entry to its question's history, and nothing else does. The entry has what was done, who did it, when, and whose reply it was. No entry is changed or removed while the question exists.
 - Every reply, history entry and bookmark belongs to a question that exists, and every answer is one of its question's replies.
 
@@ -35,7 +35,7 @@ No mutation can break these, including any that's added later (src/rules.stet). 
 Refusing everything would keep those rules, so each of these is proved of the mutation itself, for people who are signed in.
 - Anyone but its author can confirm a stale answer, anyone can challenge it, and any moderator can settle a challenge. Whoever NOTES.md allows can accept a reply. Each does what was asked, and is only refused otherwise if the question's words, the answer or the reply have changed since the person saw it.
 - Of two people who saw the same answer, only one can confirm it, however late the other's request comes.
-- Anyone can reply to a question until they have 100 replies there. Counting those is only tested.
+- Anyone can reply to a question until they have 100 replies there, and their words are saved as a new reply. Counting their replies is only tested.
 - Anyone can bookmark a question, and each person counts once among its bookmarks.
 
 ### What people are sent

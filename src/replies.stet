@@ -10,6 +10,11 @@ pub data Post { question_id: Text, id: Text, text: ReplyText }
 export mutation post(user: User, edit db: State, edit tx: Tx, question_id: Text, text: ReplyText) {
   spec has_room = (old db).count_replies_by(user.id, question_id) < 100
   claim succeeds == (db.questions.has(question_id) and has_room)
+  claim if succeeds {
+    any id: Text {
+      not (old db).replies.has((question_id, id)) and db.replies.row((question_id, id))?.text == text
+    }
+  }
 
   access.check_may_reply(db, user, question_id)
   reply = Reply { author_id: user.id, posted_at: tx.now, text }

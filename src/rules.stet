@@ -53,6 +53,18 @@ pub State is saved_state.Stored {
     )
     proved require replies_stay
 
+    // Otherwise a moderator could take over a reply, and its real author could then confirm it.
+    credit_stays = tx.keeps_rule(
+      "a question keeps its asker, and a reply its author",
+      questions.all_changes(before.questions, (_, earlier, later) => {
+        earlier is none or later is none or earlier?.asker_id == later?.asker_id
+      })
+        and replies.all_changes(before.replies, (_, earlier, later) => {
+          earlier is none or later is none or earlier?.author_id == later?.author_id
+        }),
+    )
+    proved require credit_stays
+
     replies_are_limited = tx.keeps_rule(
       "nobody replies to a question once they've had their share",
       replies.all_changes(before.replies, (key, old_reply, _) => {

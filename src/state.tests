@@ -129,6 +129,12 @@ test "only its author or a moderator takes a reply away" {
   expect verdict(asked(), "ann", db => db.replies.put(("q", "bo"), reply_by("ann"))) == rule
 }
 
+test "a question keeps its asker, and a reply its author" {
+  rule = "a question keeps its asker, and a reply its author"
+  expect verdict(asked(), "mo", db => db.questions.put("q", question_by("mo"))) == rule
+  expect verdict(asked(), "mo", db => db.replies.put(("q", "bo"), reply_by("mo"))) == rule
+}
+
 test "nobody replies to a question once they've had their share" {
   var before = asked()
   for number in 1..100 { before.replies.insert(("q", "{number}"), reply_by("bo")) }
