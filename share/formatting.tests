@@ -6,6 +6,11 @@ test "a fence sets code apart, and keeps its indentation" {
   expect blocks(" \n") == []
 }
 
+test "a word that touches a fence is still shown" {
+  expect blocks("```\nreset-db\n```Never!") == [:listing("", "reset-db"), :prose("Never!")]
+  expect blocks("```reset-db\n```") == [:listing("", "reset-db")]
+}
+
 test "a link leaves out the punctuation around it" {
   expect spans("Café (https://a.example/é?b=1).")
     == [:plain("Café ("), :link("https://a.example/é?b=1"), :plain(").")]
