@@ -11,6 +11,19 @@ test "a word that touches a fence is still shown" {
   expect blocks("```reset-db\n```") == [:listing("", "reset-db")]
 }
 
+test "splitting text into blocks loses nothing but backticks and spacing" (choices: List<u8>) {
+  pieces = ["```", "\n```", "\n", " ", "sh", "é!", "`"]
+  text = choices.map(choice => pieces[Int(choice) % pieces.size]).join("")
+  shown = blocks(text).map(block => match block {
+    :prose(words) => copy words
+    :listing(language, code) => language + code
+  })
+
+  expect ink_of(shown.join("")) == ink_of(text)
+}
+
+fn ink_of(text: Str) -> Text { text.replace("`", "").replace(" ", "").replace("\n", "") }
+
 test "a link leaves out the punctuation around it" {
   expect spans("Café (https://a.example/é?b=1).")
     == [:plain("Café ("), :link("https://a.example/é?b=1"), :plain(").")]
