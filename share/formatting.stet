@@ -12,8 +12,13 @@ pub fn blocks(text: Str) -> List<Block> {
   for line in text.lines() {
     if fence_label(line) is some(label) {
       add_block(edit found, language, lines.join("\n"))
-      language = if language is none { Text(label) } else { none }
       lines.clear()
+      if language is none {
+        language = Text(label)
+      } else {
+        language = none
+        lines.push(label)  // What follows a closing fence is prose.
+      }
     } else {
       lines.push(line)
     }
@@ -30,8 +35,11 @@ fn fence_label(line: Str) -> Str? {
 }
 
 fn add_block(edit found: List<Block>, language: Text?, text: Str) {
-  if text.is_blank() { return }
-  found.push(if language is some(name) { :listing(name, text) } else { :prose(text.trim()) })
+  if not text.is_blank() {
+    found.push(if language is some(name) { :listing(name, text) } else { :prose(text.trim()) })
+  } else if language is some(word) and not word.is_empty() {
+    found.push(:listing("", word))  // With no code under it, this is the code and not its language.
+  }
 }
 
 pub fn spans(prose: Str) -> List<Span> {
