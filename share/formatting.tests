@@ -28,6 +28,7 @@ test "a link leaves out the punctuation around it" {
   expect spans("Café (https://a.example/é?b=1).")
     == [:plain("Café ("), :link("https://a.example/é?b=1"), :plain(").")]
   expect spans("http://a.example/Key_(lock)") == [:link("http://a.example/Key_(lock)")]
+  expect spans("“https://a.example/b”") == [:plain("“"), :link("https://a.example/b"), :plain("”")]
   expect spans("javascript:alert(1)") == [:plain("javascript:alert(1)")]
 }
 
