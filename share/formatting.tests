@@ -32,6 +32,20 @@ test "a link leaves out the punctuation around it" {
   expect spans("javascript:alert(1)") == [:plain("javascript:alert(1)")]
 }
 
+test "a link is just its address, whatever sentence it's in" {
+  address = each(
+    "https://a.example",
+    "http://a.example/Key_(lock)",
+    "http://[::1]/?a[]",
+    "https://a.example/Ann’s_A–Z",
+  )
+  (opening, closing) =
+    each(("", ""), ("(", ")"), ("[", "]"), ("<", ">"), ("“", "”"), ("‘", "’"), ("«", "»"))
+  rest = each("", ".", "…", ", then", "\u{a0}now", "。次に")
+  expect spans("See {opening}{address}{closing}{rest}").filter(span => span is :link(_))
+    == [:link(address)]
+}
+
 test "code isn't linked, and a lone backtick is kept" {
   expect spans("`http://a.example` or ` alone")
     == [:code("http://a.example"), :plain(" or ` alone")]
