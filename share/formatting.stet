@@ -71,14 +71,21 @@ fn add_words(edit found: List<Span>, text: Str) {
   if done < text.size { found.push(:plain(text[done..])) }
 }
 
-const address_enders = ascii_set(" \t\r\n<>\"")
-const punctuation = ascii_set(".,;:!?'")
+const address_enders = " \t\r\n\u{a0}\u{202f}\u{3000}<>\"“”«»。、，"
+const punctuation = ".,;:!?'’…"
 
 // Leaves off the punctuation of the sentence that the address is in.
 fn leading_address(text: Str) -> Str {
-  var end = text.bytes.find_in(address_enders) else text.size
-  has_brackets = text[..end].has('(')
-  while punctuation.has(text[end - 1]) or (text[end - 1] == ')' and not has_brackets) { end -= 1 }
+  var size = 0, end = 0, open_brackets = 0
+  for char in text.chars {
+    character: Text = "{char}"
+    if char is '(' | '[' { open_brackets += 1 }
+    if char is ')' | ']' { open_brackets -= 1 }
+    if open_brackets < 0 or address_enders.contains(character) { break }
+    size += character.size
+    if not punctuation.contains(character) { end = size }
+  }
+
   text[..end]
 }
 
