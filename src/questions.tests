@@ -1,6 +1,6 @@
 import calls { ExportCall }
-import test_tabs { css, open_tab }
-import server/scenarios { TestClient, anonymous, kill, start }
+import test_tabs { BrowserTab, css, open_tab }
+import server/scenarios { TestClient, anonymous, kill, start, wait }
 import ./account { join_by_form, joined, signed_in }
 import ./answers { accept_post, answered }
 import ./board { Request }
@@ -91,6 +91,44 @@ test "an asker rewords their question, and then deletes it" with scenarios, test
     tab.click("Delete")
     expect tab.address() == "/" and tab.is_visible("All 0")
   })
+}
+
+test "a half-written question is still there after a look at a suggestion"
+    with scenarios, test_tabs {
+  play(() => {
+    ann = joined("ann")
+    _ = ask_about(ann, "Where can visitors park?")
+    tab = ann.open_tab("/ask")
+    tab.type("Question", "Can visitors have lunch?")
+    tab.paste("Topics", "food,")
+    wait(2s)
+    tab.click("Where can visitors park?")
+    tab.back()
+    tab.click("Post question")
+    expect tab.texts(css("h1, .topic")) == ["Can visitors have lunch?", "#food"]
+    tab.visit("/ask")
+    expect tab.value("Question") == ""
+  })
+}
+
+test "an edit outlasts its dialog, unless it's canceled" with scenarios, test_tabs {
+  play(() => {
+    ann = joined("ann")
+    tab = ann.open_tab("/questions/{ask_about(ann, "Where's the key?")}")
+    open_editor(tab)
+    tab.type("Details", "The one to the safe.")
+    tab.press("escape")
+    open_editor(tab)
+    expect tab.value("Details") == "The one to the safe."
+    tab.click("Cancel")
+    open_editor(tab)
+    expect tab.value("Details") == ""
+  })
+}
+
+fn open_editor(tab: BrowserTab) {
+  tab.click("Question menu")
+  tab.click("Edit question")
 }
 
 fn is_allowed<T: Owned>(user: TestClient, call: ExportCall<T>) -> Bool {
