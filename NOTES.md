@@ -55,4 +55,5 @@ The brief leaves these open. Each says what the app does until you decide otherw
 - A search needs every word, in the title, details, topics or accepted answer. It doesn't read other replies. Matches in the title come first, and otherwise the newest questions do.
 - "For you" lists your challenged answers, your open questions that have a reply to accept, and the stale answers that you bookmarked or asked for and may confirm. Nothing is mailed about those.
 - A title has up to 150 characters, details and replies up to 5,000, and a challenge up to 1,000. A question has up to three topics of up to 24 characters, which are saved in lower case.
+- A half-written question or edit of one stays on the device for that account, even after signing out, until it's sent or canceled.
 - People are shown by the name that they joined with, which needn't be unique. The first admin's is "Admin".

@@ -1,4 +1,5 @@
 // The form for a new question.
+import drafts
 import editing { Draft }
 import router
 import ../../src/board
@@ -23,6 +24,7 @@ view AskScreen() at "/ask" in Shell {
       }
     >
       <QuestionFields wording={edit @draft}/>
+      <drafts.Autosave name="new question"/>
       <footer><button class="primary">"Post question"</button></footer>
     </form>
     <aside class="stack"><SimilarQuestions title={@draft.title.text()}/></aside>

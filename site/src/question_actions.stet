@@ -1,5 +1,6 @@
 // Editing and deleting a question.
 import calls
+import drafts
 import editing { Draft }
 import icons { Icon }
 import router
@@ -56,9 +57,10 @@ view QuestionEditor(id: Str, wording: Wording, on.close) {
     >
       <h2>"Edit the question"</h2>
       <QuestionFields wording={edit @draft}/>
+      <drafts.Autosave name="edited question"/>
       <footer>
         <button class="primary">"Save"</button>
-        <button type="button" on.click={on.close()}>"Cancel"</button>
+        <button type="button" on.click={form.reset(); on.close()}>"Cancel"</button>
       </footer>
     </form>
   </dialog.Dialog>
