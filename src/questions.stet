@@ -89,3 +89,4 @@ fn tidy(typed: [Text]) -> Topics {
 expect tidy(["#IT", " it ", "Remote  Work"]) == ["it", "remote work"]
 expect tidy(["#", " ", "C#"]) == ["c#"]
 expect tidy(["İ".repeat(24)]) fails _
+expect tidy([" #it", "##it", "it"]) == ["it"]
