@@ -74,6 +74,12 @@ test "topics are counted however they're spelled, and narrow the list" with scen
   })
 }
 
+test "saving a topic again doesn't change it" (choices: List<u8>) {
+  pieces = ["#", " ", "\u{a0}", "IT", "İ", "\u{301}"]
+  topic = usual_spelling(choices.map(choice => pieces[Int(choice) % pieces.size]).join(""))
+  expect usual_spelling(topic) == topic
+}
+
 test "an asker rewords their question, and then deletes it" with scenarios, test_tabs {
   play(() => {
     ann = joined("ann")
