@@ -71,8 +71,8 @@ export mutation delete(user: User, edit db: State, seen: Seen<Outline>) {
 
 // This makes "#IT" and "it" the same topic.
 fn usual_spelling(topic: Str) -> Text {
-  lower_case = unicode.nfc(unicode.lower(topic.strip_prefix("#") else topic))
-  unicode.words(lower_case).join(" ")
+  spaced = unicode.words(unicode.nfc(unicode.lower(topic))).join(" ")
+  Text(unicode.split_prefix_where(spaced, it => it is '#' | ' ').1)
 }
 
 fn tidy(typed: [Text]) -> Topics {
