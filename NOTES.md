@@ -1,14 +1,17 @@
 # Notes
 
 ## Open questions for the owner
-The brief leaves these open. Each says what the app does until you decide otherwise.
+The brief leaves these open. Each says what the app does until you decide otherwise. Please decide 5 to 9 before a release, since each permits a harm.
 
 1. **How long is a month?** It's 30 days, so that doubling is exact, and a year is 365. The lifespans are 30, 60, 120, 240 and 365 days.
-2. **Can a fresh answer be challenged?** No, since the brief offers that "once it goes stale". If one goes wrong early, anyone can reply, and the asker or a moderator can accept that reply in its place.
+2. **Can a fresh answer be challenged?** No, since the brief offers that "once it goes stale". If one goes wrong early, anyone can reply, and the asker or a moderator can accept that reply in its place. Until they do, it's shown as fresh, for up to a year.
 3. **Does an answer that survives a challenge become fresh?** No. It goes back to being stale, with the lifespan that it had earned, until someone confirms it. Otherwise a moderator could renew their own answer by settling a challenge to it.
 4. **May a moderator settle a challenge that they made, or one to their own answer?** Yes, or a workplace with one moderator would be stuck. The history shows who settled it.
 5. **May an asker or a moderator accept their own reply?** Yes, unless it repeats the question's answer or a former answer word for word. **So they can still keep their own answer fresh, a month at a time, by changing a single character, and an asker can bring back a retired answer that way.** A moderator can also delete a former answer and then post it again. The history shows each of these. The alternative is that someone else has to accept any reply of theirs once the question has had an answer. That closes the gap, but nobody could then correct their own answer alone.
-6. **Who counts as a coworker?** Anyone who can reach the server and confirm an email address, unless WORK_DOMAIN limits that. Someone with two accounts counts as two people.
+6. **Who counts as a coworker?** Anyone who can reach the server and confirm an email address, unless WORK_DOMAIN limits that. Someone with two accounts counts as two people. **So Bo can join again as bo+2@, even with WORK_DOMAIN, and confirm their own answer, or come back after being disabled.** They can also take a coworker's name, or an invisible one. The alternative is to allow only invitations, which is one setting in share/joining.stet.
+7. **Should rewording a question affect its replies and its answer?** It doesn't. An asker can turn "Can I expense a taxi?" into "…a holiday?" after Bo has replied "Yes", and then accept that. A moderator can do so under a fresh answer, which stays fresh, and the history shows neither edit. The alternatives are to lock the words at the first reply, or to record each edit.
+8. **Do invitations end when their sender is disabled?** No. An admin who is leaving can invite another address of theirs as an admin, and use the link for a week, so check People for invitations whenever you disable staff. The alternative is to save who sent each, and withdraw theirs.
+9. **How much may one member write?** Up to 100 replies to each question, and any number of questions. A script could slow everyone's searches or fill the server, and its questions would have to be deleted one by one. With over 100 accounts it could make a question too large to open. The alternative is a daily limit.
 
 ## Rules that always hold
 
@@ -52,7 +55,7 @@ The brief leaves these open. Each says what the app does until you decide otherw
 - Deleting a question deletes its replies, history and bookmarks. It's refused in the same way if the question, a reply or the history has changed.
 - A bookmark is on a question, so it carries over to a replacement answer.
 - Of two stale answers with as many bookmarks, the one that has been stale for longer ranks higher.
-- A search needs every word, in the title, details, topics or accepted answer. It doesn't read other replies. Matches in the title come first, and otherwise the newest questions do.
+- A search needs every word, in the title, details, topics or accepted answer. It doesn't read other replies, and ignores symbols such as €, and all after the first 600 bytes typed. Matches in the title come first, and otherwise the newest questions do.
 - "For you" lists your challenged answers, your open questions that have a reply to accept, and the stale answers that you bookmarked or asked for and may confirm. Nothing is mailed about those.
 - A title has up to 150 characters, details and replies up to 5,000, and a challenge up to 1,000. A question has up to three topics of up to 24 characters, which are saved in lower case.
 - A half-written question or edit of one stays on the device for that account, even after signing out, until it's sent or canceled.

@@ -21,21 +21,22 @@ The proofs assume that Stet's store and accounts work as documented, which inclu
 
 ### What's saved
 No mutation can break these, including any that's added later (src/rules.stet). They're also checked as each change is saved. They're about changes, so only the last is checked of rows that an earlier release saved, when the server starts.
-- Nobody confirms their own answer.
+- Nobody confirms their own answer. Here and below, a person is an account, and one human may have two.
 - Only a stale, unchallenged answer is extended, and each extension doubles its lifespan from that moment, up to a year. So two people confirming at once extend it only once.
 - Every newly accepted answer starts fresh, at one month and with no challenge. Only the asker or a moderator accepts one, and only a moderator who didn't write it brings back a former answer.
-- Nobody accepts their own word-for-word copy of the answer, or of a former answer that's still there. A reworded copy counts as a replacement.
+- Nobody accepts their own word-for-word copy of the answer, or of a former answer that's still there. Finding and comparing those words is only tested, and a reworded copy counts as a replacement.
 - Only a stale answer is challenged, and a challenge has the time when it was made. Only a moderator settles one, and only a challenged answer is retired.
 - A reply is only marked as accepted when it becomes the answer. Its words then never change, and only a moderator can delete it.
 - Nobody asks, replies, accepts, confirms, challenges or bookmarks as someone else. Only moderators change another's question or name, or delete another's reply. A question keeps its asker, and a reply its author.
+- Nobody replies to a question at which they already have 100 replies. Counting those is only tested.
 - Every change to an answer adds one entry to its question's history, and nothing else does. The entry has what was done, who did it, when, and whose reply it was. No entry is changed or removed while the question exists.
 - Every reply, history entry and bookmark belongs to a question that exists, and every answer is one of its question's replies.
 
 ### What works
 Refusing everything would keep those rules, so each of these is proved of the mutation itself, for people who are signed in.
-- Anyone but its author can confirm a stale answer, anyone can challenge it, and any moderator can settle a challenge. Whoever NOTES.md allows can accept a reply. Each does what was asked, and is only refused otherwise if the question's words, the answer or the reply have changed since the person saw it.
+- Anyone but its author can confirm a stale answer, anyone can challenge it, and any moderator can settle a challenge. Whoever NOTES.md allows can accept a reply, though telling whether it's a copy is only tested. Each does what was asked, and is only refused otherwise if the question's words, the answer or the reply have changed since the person saw it.
 - Of two people who saw the same answer, only one can confirm it, however late the other's request comes.
-- Anyone can reply to a question until they have 100 replies there, and their words are saved as a new reply. Counting their replies is only tested.
+- Anyone can reply to a question until they have 100 replies there, and their words are saved as a new reply.
 - Anyone can bookmark a question, and each person counts once among its bookmarks.
 
 ### What people are sent
@@ -56,10 +57,12 @@ The compiler checks that only src/account.stet and src/reset.stet have exports t
 
 ## What's only tested
 - Every screen, and search, topics, suggestions, formatting and "For you". src/model.tests compares the lists with a plain model's, over generated steps.
+- That the lists of questions load at all, and the titles, excerpts and names in them.
+- That deleting a question is refused if it has changed since it was seen.
 - That asking, editing and deleting work for those who may, and all that's done to accounts.
 - That members see neither email addresses nor the moderators' lists.
 - Out-of-date screens, races, lost replies, crashes and failing disks.
-- A board of 3,000 questions, on which a search took about 15 ms. The list and its search read every question, so they slow as the board grows.
+- A board of 3,000 questions, on which a search took about 15 ms. The list and its search read every question, so they slow as the board grows. By hand, with 14,000 of the longest questions, a search took 1.3 s.
 
 ## Finding your way
 - share/shelf_life.stet has the sums, and is the place to start.
