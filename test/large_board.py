@@ -56,7 +56,7 @@ def add_answered(call, title, details, topics, text):
     question_id = call("questions/ask", wording={"title": title, "details": details, "topics": topics})
     call("replies/post", question_id=question_id, text=text)
     reply = call("threads/get", id=question_id)["replies"][0]
-    call("answers/accept", seen={"post": reply["post"]})
+    call("answers/accept", seen={"asked": {"title": title, "details": details}, "post": reply["post"]})
     return question_id
 
 
