@@ -12,7 +12,8 @@ export mutation post(user: User, edit db: State, edit tx: Tx, question_id: Text,
   claim succeeds == (db.questions.has(question_id) and has_room)
   claim if succeeds {
     any id: Text {
-      not (old db).replies.has((question_id, id)) and db.replies.row((question_id, id))?.text == text
+      not (old db).replies.has((question_id, id))
+        and db.replies.row((question_id, id))?.text == text
     }
   }
 

@@ -60,7 +60,15 @@ view QuestionEditor(id: Str, wording: Wording, on.close) {
       <drafts.Autosave name="edited question"/>
       <footer>
         <button class="primary">"Save"</button>
-        <button type="button" on.click={form.reset(); on.close()}>"Cancel"</button>
+        <button
+          type="button"
+          on.click={
+            form.reset()
+            on.close()
+          }
+        >
+          "Cancel"
+        </button>
       </footer>
     </form>
   </dialog.Dialog>
