@@ -1,17 +1,11 @@
 # Notes
 
 ## Open questions for the owner
-The brief leaves these open. Each says what the app does until you decide otherwise. Please decide 5 to 9 before a release, since each permits a harm.
+TICKET.md settles these as faults. Each goes when it's mended.
 
-1. **How long is a month?** It's 30 days, so that doubling is exact, and a year is 365. The lifespans are 30, 60, 120, 240 and 365 days.
-2. **Can a fresh answer be challenged?** No, since the brief offers that "once it goes stale". If one goes wrong early, anyone can reply, and the asker or a moderator can accept that reply in its place. Until they do, it's shown as fresh, for up to a year.
-3. **Does an answer that survives a challenge become fresh?** No. It goes back to being stale, with the lifespan that it had earned, until someone confirms it. Otherwise a moderator could renew their own answer by settling a challenge to it.
-4. **May a moderator settle a challenge that they made, or one to their own answer?** Yes, or a workplace with one moderator would be stuck. The history shows who settled it.
-5. **May an asker or a moderator accept their own reply?** Yes, unless it repeats the question's answer or a former answer word for word. **So they can still keep their own answer fresh, a month at a time, by changing a single character, and an asker can bring back a retired answer that way.** A moderator can also delete a former answer and then post it again. The history shows each of these. The alternative is that someone else has to accept any reply of theirs once the question has had an answer. That closes the gap, but nobody could then correct their own answer alone.
 6. **Who counts as a coworker?** Anyone who can reach the server and confirm an email address, unless WORK_DOMAIN limits that. Someone with two accounts counts as two people. **So Bo can join again as bo+2@, even with WORK_DOMAIN, and confirm their own answer, or come back after being disabled.** They can also take a coworker's name, or an invisible one. The alternative is to allow only invitations, which is one setting in share/joining.stet.
 7. **Should rewording a question affect its replies and its answer?** It doesn't. An asker can turn "Can I expense a taxi?" into "…a holiday?" after Bo has replied "Yes", and then accept that. A moderator can do so under a fresh answer, which stays fresh, and the history shows neither edit. The alternatives are to lock the words at the first reply, or to record each edit.
 8. **Do invitations end when their sender is disabled?** No. An admin who is leaving can invite another address of theirs as an admin, and use the link for a week, so check People for invitations whenever you disable staff. The alternative is to save who sent each, and withdraw theirs.
-9. **How much may one member write?** Up to 100 replies to each question, and any number of questions. A script could slow everyone's searches or fill the server, and its questions would have to be deleted one by one. With over 100 accounts it could make a question too large to open. The alternative is a daily limit.
 
 ## Rules that always hold
 
@@ -35,6 +29,7 @@ The brief leaves these open. Each says what the app does until you decide otherw
 - A challenge is dated by the server's clock, and the moderators' queue has the oldest first.
 - The ranking has every stale answer once, and no other, with the most bookmarked first.
 - An answer is only retired to settle a challenge.
+- An answer is marked "Not checked by a coworker" exactly when its author accepted it and nobody has confirmed it since.
 - A reply's words never change once it has been accepted, since people have vouched for them. Only a moderator can delete it, once it's no longer the answer.
 
 ### Honesty
@@ -45,7 +40,12 @@ The brief leaves these open. Each says what the app does until you decide otherw
 - Every reply, answer, history entry and bookmark belongs to a question that exists.
 
 ## Other rules that a user would notice
-- A moderator settles a challenge by keeping the answer, accepting another reply in its place, or retiring it, which leaves the question open.
+- A month is 30 days and a year is 365, so the lifespans are 30, 60, 120, 240 and 365 days.
+- If a fresh answer goes wrong, anyone can reply, and the asker or a moderator can accept that in its place. Until they do, it's shown as fresh.
+- An asker or a moderator may accept their own reply, so that whoever looks after a fact can correct it alone. That earns a month.
+- "Not checked by a coworker" shows on the question's screen, the list of questions, "For you" and "Asked before?", whether the answer is fresh, stale or challenged. The moderators' two lists don't have it, and it changes nothing else.
+- A moderator settles a challenge by keeping the answer, accepting another reply in its place, or retiring it, which leaves the question open. They may settle their own challenge, or one to their own answer.
+- An answer that's kept goes back to being stale, with the lifespan that it had earned, until someone confirms it.
 - An answer has one challenge at a time, and its own author may make it. A reopened question is listed under Open, and still shows the challenged answer.
 - The same person may confirm an answer each time that it goes stale.
 - A replaced or retired answer stays among the replies, marked "Former answer".
@@ -60,3 +60,7 @@ The brief leaves these open. Each says what the app does until you decide otherw
 - A title has up to 150 characters, details and replies up to 5,000, and a challenge up to 1,000. A question has up to three topics of up to 24 characters, which are saved in lower case.
 - A half-written question or edit of one stays on the device for that account, even after signing out, until it's sent or canceled.
 - People are shown by the name that they joined with, which needn't be unique. The first admin's is "Admin".
+
+### Limits that the owner has accepted
+- A copy with one character changed counts as a correction. So an asker or a moderator can renew their own answer each month, and an asker can bring back a retired one. A moderator can also delete a former answer and post it again. The history shows each acceptance, and the answer is marked.
+- Questions have no quota. A script could slow everyone's searches or fill the server, and its questions would have to be deleted one by one. With over 100 accounts it could make a question too large to open.
