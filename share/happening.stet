@@ -1,6 +1,6 @@
 import ./shelf_life { Lifespan }
 
-// What someone can do to an answer, as its question's history records it.
+// What someone can do to a question or its answer, as the question's history records it.
 pub type Happening =
   | accepted
   | replaced
@@ -8,3 +8,4 @@ pub type Happening =
   | challenged(what_changed: Text)
   | kept
   | retired
+  | reworded(earlier_title: Text, earlier_details: Text)

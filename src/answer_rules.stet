@@ -149,6 +149,43 @@ fn only_challenged_is_retired(before: State, after: State) -> Bool {
   })
 }
 
+// ## Rewording
+// A reply is only right or wrong as an answer to its question's title and details.
+
+// Gives the question as it was, if its title or details have changed.
+fn before_rewording(before: State, after: State, id: Str) -> Question? {
+  (earlier, later) = (try before.questions.get(id), try after.questions.get(id))
+  if earlier.title == later.title and earlier.details == later.details { none } else { earlier }
+}
+
+fn all_rewordings(before: State, after: State, rule: fn(Text) -> Bool) -> Bool {
+  after.questions.all_changes(before.questions, (id, _, _) => {
+    before_rewording(before, after, id) is none or rule(id)
+  })
+}
+
+fn moderators_reword_under_replies(before: State, after: State, tx: Tx) -> Bool {
+  roles.is_moderator(tx.role)
+    or all_rewordings(before, after, id => not before.has_reply_by_other_than(tx.user_id, id))
+}
+
+fn edits_leave_answers(before: State, after: State) -> Bool {
+  after.questions.all_changes(before.questions, (id, earlier, later) => {
+    earlier is none or later is none or after.answers.get(id) == before.answers.get(id)
+  })
+}
+
+fn rewording_needs_entry(before: State, tx: Tx, id: Str) -> Bool {
+  roles.is_moderator(tx.role) and before.replies.count_under(id) > 0
+}
+
+fn rewordings_are_recorded_once(before: State, after: State, tx: Tx) -> Bool {
+  all_rewordings(before, after, id => {
+    not rewording_needs_entry(before, tx, id)
+      or after.history.count_under(id) == before.history.count_under(id) + 1
+  })
+}
+
 // ## History
 // It lasts as long as its question does.
 
@@ -171,9 +208,15 @@ fn new_events_are_true(before: State, after: State, tx: Tx) -> Bool {
   })
 }
 
-// What was done to a question's answer, going by the rows and not by what the mutation says.
+// What was done to a question or its answer, going by the rows and not by what the mutation says.
 fn true_event(before: State, after: State, tx: Tx, id: Str) -> Event? {
   (old_answer, new_answer) = (before.answers.get(id), after.answers.get(id))
+  if before_rewording(before, after, id) is some(earlier) {
+    if not rewording_needs_entry(before, tx, id) { return none }
+    reworded = Happening.reworded(earlier.title, earlier.details)
+    return Event { person_id: tx.user_id, author_id: "", happened_at: tx.now, happening: reworded }
+  }
+
   happening = try happening_between(old_answer, new_answer)
   reply = match new_answer {
     some(answer) => after.replies.get((id, answer.reply_id))

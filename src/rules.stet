@@ -160,6 +160,24 @@ pub State is saved_state.Stored {
     )
     proved require retiring_settles
 
+    replies_keep_their_question = tx.keeps_rule(
+      "only a moderator rewords a question under someone else's reply",
+      moderators_reword_under_replies(before, after, tx),
+    )
+    proved require replies_keep_their_question
+
+    answers_outlast_edits = tx.keeps_rule(
+      "editing a question leaves its answer as it is",
+      edits_leave_answers(before, after),
+    )
+    proved require answers_outlast_edits
+
+    rewordings_are_told = tx.keeps_rule(
+      "a moderator's rewording under a reply goes in the history once",
+      rewordings_are_recorded_once(before, after, tx),
+    )
+    proved require rewordings_are_told
+
     history_is_whole = tx.keeps_rule(
       "every change to an answer goes in its history once",
       changes_are_recorded_once(before, after),

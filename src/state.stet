@@ -81,7 +81,7 @@ pub fn Answer.status(self, now: Moment) -> Status {
   if @life.is_fresh(now) { :fresh } else { :stale }
 }
 
-// The person did something to the author's answer.
+// The person did something to the author's answer. A rewording has no author, so there that's "".
 pub data Event { person_id: Text, author_id: Text, happened_at: Moment, happening: Happening }
 
 pub type State {
@@ -127,6 +127,18 @@ pub fn State.count_replies_by(self, author_id: Str, question_id: Str) -> Int {
   }
 
   count
+}
+
+pub fn State.has_reply_by_other_than(self, user_id: Str, question_id: Str) -> Bool {
+  claim result == any (key, reply) in @replies.entries() {
+    key.0 == question_id and reply.author_id != user_id
+  }
+
+  for row in @replies.all().under(question_id) {
+    if row.value().author_id != user_id { return true }
+  }
+
+  false
 }
 
 // The words of a question's answer, and of its former answers.

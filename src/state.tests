@@ -16,13 +16,15 @@ fn reply_by(author_id: Str) -> Reply {
   Reply { author_id, posted_at: on_day(0), text }
 }
 
-// Ann has asked a question. Bo and Cy have replied, and each reply's id is its author's.
-fn asked() -> State {
+// Ann has asked a question, and each reply's id is its author's.
+fn with_replies_by(author_ids: [Str]) -> State {
   var sample = State {}
   sample.questions.insert("q", question_by("ann"))
-  for id in ["bo", "cy"] { sample.replies.insert(("q", id), reply_by(id)) }
+  for id in author_ids { sample.replies.insert(("q", id), reply_by(id)) }
   sample
 }
+
+fn asked() -> State { with_replies_by(["bo", "cy"]) }
 
 // Makes a reply the answer, with none of a mutation's checks.
 fn force_answer(
@@ -93,10 +95,10 @@ test "nobody asks in someone else's name" {
 
 test "only a moderator changes a question that's another's, or that others rely on" {
   rule = "only a moderator changes a question that's another's, or that others rely on"
-  reworded = Question { ..question_by("ann"), title: "Where's the cat?" }
-  expect verdict(asked(), "ann", db => db.questions.put("q", reworded)) == "allowed"
-  expect verdict(asked(), "bo", db => db.questions.put("q", reworded)) == rule
-  expect verdict(answered(), "ann", db => db.questions.put("q", reworded)) == rule
+  expect verdict(asked(), "ann", db => db.questions.put("q", with_new_topics())) == "allowed"
+  edited = each(with_new_topics(), with_new_title())
+  expect verdict(asked(), "bo", db => db.questions.put("q", edited)) == rule
+  expect verdict(answered(), "ann", db => db.questions.put("q", edited)) == rule
   expect verdict(asked(), "ann", db => db.remove_question("q")) == rule
   expect bare_verdict(answered(), "mo", db => db.remove_question("q")) == "allowed"
 }
@@ -339,6 +341,68 @@ test "only a moderator settles a challenge or retires an answer" {
 test "only a challenged answer is retired" {
   expect verdict(answered(), "mo", each(0, 30), db => db.answers.remove("q"))
     == "only a challenged answer is retired"
+}
+
+// ## Rewording
+
+fn with_new_title() -> Question { Question { ..question_by("ann"), title: "Where's the cat?" } }
+fn with_new_details() -> Question { Question { ..question_by("ann"), details: "The safe's." } }
+fn with_new_topics() -> Question { Question { ..question_by("ann"), topics: ["office"] } }
+
+fn rewording_by(person_id: Str) -> Event {
+  happening = Happening.reworded("Where's the key?", "")
+  Event { person_id, author_id: "", happened_at: on_day(0), happening }
+}
+
+// The verdict on one change that edits the question, and adds `events` to the history.
+fn editing(before: State, user_id: Str, edited: Question, events: [Event]) -> Text {
+  bare_verdict(before, user_id, db => {
+    db.questions.put("q", edited)
+    for number, event in events { db.history.put(("q", "{number}"), event) }
+  })
+}
+
+test "only a moderator rewords a question under someone else's reply" {
+  edited = each(with_new_title(), with_new_details())
+  expect editing(with_replies_by(["ann"]), "ann", edited, []) == "allowed"
+  expect editing(with_replies_by(["ann", "bo"]), "ann", edited, [])
+    == "only a moderator rewords a question under someone else's reply"
+}
+
+test "editing a question leaves its answer as it is" {
+  dismissing = verdict(challenged(), "mo", db => {
+    db.questions.put("q", each(with_new_title(), with_new_topics()))
+    force_dismissal(edit db)
+  })
+
+  expect dismissing == "editing a question leaves its answer as it is"
+}
+
+test "a moderator's rewording under a reply goes in the history once" {
+  rule = "a moderator's rewording under a reply goes in the history once"
+  (before, event) = (with_replies_by([each("ann", "bo", "mo")]), rewording_by("mo"))
+  edited = each(with_new_title(), with_new_details())
+  expect editing(before, "mo", edited, [event]) == "allowed"
+  expect editing(before, "mo", edited, []) == rule
+  expect editing(before, "mo", edited, [event, event]) == rule
+}
+
+test "no other edit goes in the history" {
+  expect editing(asked(), "mo", with_new_topics(), [rewording_by("mo")]) == untrue_entry
+  expect editing(with_replies_by([]), "mo", with_new_title(), [rewording_by("mo")]) == untrue_entry
+  expect editing(with_replies_by(["ann"]), "ann", with_new_title(), [rewording_by("ann")])
+    == untrue_entry
+}
+
+test "a rewording's entry can't have the wrong person, time, kind or earlier words" {
+  forged = each(
+    rewording_by("ann"),
+    Event { ..rewording_by("mo"), happened_at: on_day(0) + 1ms },
+    Event { ..rewording_by("mo"), happening: :kept },
+    Event { ..rewording_by("mo"), happening: :reworded("Where's the cat?", "") },
+    Event { ..rewording_by("mo"), happening: :reworded("Where's the key?", "The safe's.") },
+  )
+  expect editing(asked(), "mo", with_new_title(), [forged]) == untrue_entry
 }
 
 // ## History

@@ -1,4 +1,4 @@
-// What has happened to a question's answers, with the newest first.
+// What has happened to a question and its answers, with the newest first.
 import locale
 import ../../share/happening { Happening }
 import ../../share/status { Status }
@@ -8,7 +8,7 @@ pub view HistoryList(events: List<ShownEvent>) {
   <h2>"History"</h2>
   <ol class="history">
     for entry in events {
-      <li class="is-{status_after(entry.happening).name}">
+      <li class="is-{color_of(entry.happening).name}">
         <p>"{entry.person} {describe(entry.happening, entry.author)}"</p>
         <small class="muted">{locale.moment_date(entry.happened_at)}</small>
       </li>
@@ -24,12 +24,14 @@ fn describe(happening: Happening, author: Str) -> Text {
     :challenged(what_changed) => "challenged it: “{what_changed}”"
     :kept => "settled the challenge, and kept {author}'s answer"
     :retired => "settled the challenge, and retired {author}'s answer"
+    :reworded(title, _) => "reworded the question, which was: “{title}”"
   }
 }
 
-table status_after(happening: Happening) -> Status {
+// Each entry's dot has the color of a status.
+table color_of(happening: Happening) -> Status {
   :accepted or :replaced or :confirmed(_) => :fresh
   :challenged(_)                          => :reopened
   :kept                                   => :stale
-  :retired                                => :open
+  :retired or :reworded(_, _)             => :open
 }
