@@ -4,7 +4,6 @@
 TICKET.md settles these as faults. Each goes when it's mended.
 
 6. **Who counts as a coworker?** Anyone who can reach the server and confirm an email address, unless WORK_DOMAIN limits that. Someone with two accounts counts as two people. **So Bo can join again as bo+2@, even with WORK_DOMAIN, and confirm their own answer, or come back after being disabled.** They can also take a coworker's name, or an invisible one. The alternative is to allow only invitations, which is one setting in share/joining.stet.
-7. **Should rewording a question affect its replies and its answer?** It doesn't. An asker can turn "Can I expense a taxi?" into "…a holiday?" after Bo has replied "Yes", and then accept that. A moderator can do so under a fresh answer, which stays fresh, and the history shows neither edit. The alternatives are to lock the words at the first reply, or to record each edit.
 8. **Do invitations end when their sender is disabled?** No. An admin who is leaving can invite another address of theirs as an admin, and use the link for a week, so check People for invitations whenever you disable staff. The alternative is to save who sent each, and withdraw theirs.
 
 ## Rules that always hold
@@ -34,7 +33,10 @@ TICKET.md settles these as faults. Each goes when it's mended.
 
 ### Honesty
 - Nobody asks, replies, confirms or challenges in someone else's name, or rewrites someone else's reply. A question keeps its asker, and a reply its author.
-- Every change to an answer goes in its question's history once, with who did it, when, and to whose reply. Nothing else goes there.
+- Every change to an answer goes in its question's history once, with who did it, when, and to whose reply.
+- A question's title and details never change under someone else's reply without its history saying so, truly. Only a moderator can change them then.
+- A moderator's rewording of a question that has any reply goes in its history once, with who did it, when, and the earlier title and details. Nothing else goes there.
+- No edit of a question changes its answer, its shelf life or a challenge.
 - A history is never rewritten, and goes only when its question is deleted.
 - Each person counts once among a question's bookmarks, and only they can add or remove theirs.
 - Every reply, answer, history entry and bookmark belongs to a question that exists.
@@ -50,7 +52,7 @@ TICKET.md settles these as faults. Each goes when it's mended.
 - The same person may confirm an answer each time that it goes stale.
 - A replaced or retired answer stays among the replies, marked "Former answer".
 - An author can edit or delete their reply until it's accepted. Each person can have up to 100 replies to one question.
-- An asker can edit their question while it has no answer, and delete it while it has no replies. A moderator's edit doesn't change the answer's shelf life.
+- An asker can edit their question while it has no answer, and delete it while it has no replies. While it has someone else's reply they can only change its topics, and are told to clarify in a reply.
 - Accepting, confirming, challenging and settling are refused if the question's title or details have changed since the person saw them. They can then read it and press again.
 - Deleting a question deletes its replies, history and bookmarks. It's refused in the same way if the question, a reply or the history has changed.
 - A bookmark is on a question, so it carries over to a replacement answer.

@@ -29,7 +29,8 @@ No mutation can break these, including any that's added later (src/rules.stet). 
 - A reply is only marked as accepted when it becomes the answer. Its words then never change, and only a moderator can delete it.
 - Nobody asks, replies, accepts, confirms, challenges or bookmarks as someone else. Only moderators change another's question or name, or delete another's reply. A question keeps its asker, and a reply its author.
 - Nobody replies to a question at which they already have 100 replies. Counting those is only tested.
-- Every change to an answer adds one entry to its question's history, and nothing else does. The entry has what was done, who did it, when, and whose reply it was. No entry is changed or removed while the question exists.
+- Only a moderator changes a question's title or details under someone else's reply. No edit of a question changes its answer, its shelf life or a challenge.
+- Every change to an answer adds one entry to its question's history, with what was done, who did it, when, and whose reply it was. A moderator's rewording of a question that has any reply adds one with who, when, and the earlier title and details. Nothing else adds an entry, and none is changed or removed while the question exists.
 - Every reply, history entry and bookmark belongs to a question that exists, and every answer is one of its question's replies.
 
 ### What works

@@ -25,7 +25,8 @@ pub fn newest_questions(db: State, _user: User) -> store.Iter<Text, Question> {
   db.questions.all().reversed()
 }
 
-pub type QuestionAction = update | delete
+// To reword is to make an update that changes the title or the details.
+pub type QuestionAction = update | reword | delete
 
 pub fn question_to_change(db: State, user: User, id: Str, action: QuestionAction) -> Question {
   saved = question(db, user, id)
@@ -37,11 +38,19 @@ pub fn question_refusal(db: State, user: User, id: Str, action: QuestionAction) 
   if roles.is_moderator(user.role) { return none }
   if db.questions.get(id)?.asker_id != user.id { return "That isn't your question." }
   match action {
-    :update if db.answers.has(id) => "This has an answer now, so only a moderator can reword it."
+    :update | :reword if db.answers.has(id) =>
+      "This has an answer now, so only a moderator can edit it. You can clarify it in a reply."
+    :reword if db.has_reply_by_other_than(user.id, id) =>
+      "Someone else has replied, so you can't change the title or details. Clarify in a reply."
     :delete if db.answers.has(id) or db.replies.count_under(id) > 0 =>
       "This has replies now, so only a moderator can delete it."
     else => none
   }
+}
+
+// Anyone else can only reword under their own replies, which puts no words in another's mouth.
+pub fn is_rewording_recorded(db: State, user: User, id: Str) -> Bool {
+  roles.is_moderator(user.role) and db.replies.count_under(id) > 0
 }
 
 // ## Replies

@@ -54,9 +54,20 @@ export mutation ask(user: User, edit db: State, edit tx: Tx, wording: Wording) -
   id
 }
 
-export mutation update(user: User, edit db: State, id: Text, change: Edit<Wording>) -> Wording {
+export mutation update(
+  user: User,
+  edit db: State,
+  edit tx: Tx,
+  id: Text,
+  change: Edit<Wording>,
+) -> Wording {
   saved = access.question_to_change(db, user, id, :update)
   Wording { title, details, topics } = change.over(Wording(saved))
+  if title != saved.title or details != saved.details {
+    _ = access.question_to_change(db, user, id, :reword)
+    if access.is_rewording_recorded(db, user, id) { db.record_rewording(edit tx, id, saved) }
+  }
+
   edited = Question { ..saved, title, details, topics: tidy(topics) }
   db.questions.put(id, edited)
   Wording(edited)

@@ -132,7 +132,7 @@ test "an edit outlasts its dialog, unless it's canceled" with scenarios, test_ta
   })
 }
 
-fn open_editor(tab: BrowserTab) {
+pub fn open_editor(tab: BrowserTab) {
   tab.click("Question menu")
   tab.click("Edit question")
 }

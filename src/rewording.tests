@@ -1,10 +1,14 @@
 // Changing a question's title or details once it has replies.
-import server/scenarios
-import ./account { joined }
-import ./answers { answered }
+import calls { Edit }
+import tasks
+import test_tabs { css }
+import server/scenarios { wait }
+import ./account { joined, signed_in }
+import ./answers { answer_to, answered, skip_days }
 import ./main { play }
+import ./moderation { challenge_answer, gone_stale }
 import ./people { invited }
-import ./questions { Wording, ask_about, reword }
+import ./questions { Wording, ask_about, open_editor, reword }
 import ./replies { reply_with }
 import ./threads
 
@@ -24,5 +28,98 @@ test "a moderator can't do that without the history showing it" with scenarios {
     id = answered(joined("ann"), bo, "Can I expense a taxi?", "Yes")
     reword(mo, id, Wording { title: "Can I expense a car?" })
     expect bo.send(Server.threads.get(id)).history.map(it => copy it.person) == ["mo", "ann"]
+  })
+}
+
+test "an asker can correct a question until someone else replies, and then only its topics"
+    with scenarios, test_tabs {
+  play(() => {
+    ann = joined("ann")
+    id = ask_about(ann, "Can I expense a taxy?")
+    _ = reply_with(ann, id, "Anyone?")
+    tab = ann.open_tab("/questions/{id}")
+    note = "Now that someone else has replied, you can only change the topics."
+    open_editor(tab)
+    expect not tab.is_visible(note)
+    tab.type("Question", "Can I expense a taxi?")
+    tab.click("Save")
+    expect tab.texts(css("h1, .history")) == ["Can I expense a taxi?"]
+
+    open_editor(tab)
+    _ = reply_with(joined("bo"), id, "Yes")
+    tab.type("Question", "Can I expense a holiday?")
+    tab.click("Save")
+    wait(3s)
+    expect tab.has_text(css("dialog"), "Clarify in a reply.") and tab.is_visible(note)
+    expect ann.send(Server.threads.get(id)).outline.wording.title == "Can I expense a taxi?"
+
+    tab.type("Question", "Can I expense a taxi?")
+    tab.paste("Topics", "travel,")
+    tab.click("Save")
+    expect tab.texts(css("h1, .topic, .history")) == ["Can I expense a taxi?", "#travel"]
+  })
+}
+
+test "any member can read what a moderator reworded, and the answer keeps its days"
+    with scenarios, test_tabs {
+  play(() => {
+    (bo, (mo, _)) = (joined("bo"), invited("mo", :moderator))
+    id = answered(joined("ann"), bo, "Can I expense a taxi?", "Yes")
+    skip_days(10)
+    home = Wording { title: "Can I expense a taxi home?" }
+    for wording in [copy home, copy home, Wording { ..home, topics: ["travel"] }] {
+      reword(mo, id, wording)
+      tab = bo.open_tab("/questions/{id}")
+      expect tab.is_visible("Fresh") and tab.name_of(css(".time-left")) == "20 of 30 days left"
+      expect tab.texts(css(".history p, .history small")) == [
+        "mo reworded the question, which was: “Can I expense a taxi?”",
+        "It had no details.",
+        "Mar 11, 2027",
+        "ann accepted bo's reply",
+        "Mar 1, 2027",
+      ]
+    }
+  })
+}
+
+test "a moderator's new details are recorded from the first reply, even if it's all their own"
+    with scenarios, test_tabs {
+  play(() => {
+    (mo, _) = invited("mo", :moderator)
+    id = ask_about(mo, "Taxi?")
+    reword(mo, id, Wording { title: "Taxi?", details: "To the station." })
+    _ = reply_with(mo, id, "Yes")
+    reword(mo, id, Wording { title: "Taxi?", details: "To Paris." })
+    tab = joined("bo").open_tab("/questions/{id}")
+    expect tab.count(css(".history li")) == 1
+    tab.click("Earlier details")
+    expect tab.texts(css(".history .writing")) == ["To the station."]
+  })
+}
+
+test "a rewording leaves a challenge open" with scenarios {
+  play(() => {
+    id = gone_stale()
+    mo = signed_in("mo")
+    challenge_answer(signed_in("ann"), id)
+    earlier = answer_to(mo, id)
+    reword(mo, id, Wording { title: "Where's the spare key?" })
+    later = answer_to(mo, id)
+    expect later.challenge == earlier.challenge and later.version.life == earlier.version.life
+  })
+}
+
+test "of two moderators who reword at once, one is saved and recorded" with scenarios {
+  play(() => {
+    (admin, (mo, _)) = (signed_in("admin"), invited("mo", :moderator))
+    (id, as_read) = (answered(admin, mo, "Taxi?"), Wording { title: "Taxi?" })
+    racing = [
+      admin.new_call(Server.questions.update(id, Edit.of(as_read, Wording { title: "Bus?" }))),
+      mo.new_call(Server.questions.update(id, Edit.of(as_read, Wording { title: "Car?" }))),
+    ]
+    _ = simulate(only: [], () => tasks.map_index(2, i => racing[i].send().status()))
+    thread = mo.send(Server.threads.get(id))
+    expect thread.history.map(it => copy it.happening) == [:reworded("Taxi?", ""), :accepted]
+    expect "{thread.history[0].person} {thread.outline.wording.title}" is "Admin Bus?" | "mo Car?"
   })
 }

@@ -165,6 +165,13 @@ pub fn State.record(
   @history.insert((question_id, tx.new_id()), event)
 }
 
+// Adds to a question's history that the caller has reworded it from `earlier`.
+pub fn State.record_rewording(edit self, edit tx: Tx, question_id: Str, earlier: Question) {
+  happening = Happening.reworded(earlier.title, earlier.details)
+  event = Event { person_id: tx.user_id, author_id: "", happened_at: tx.now, happening }
+  @history.insert((question_id, tx.new_id()), event)
+}
+
 pub fn State.remove_question(edit self, id: Str) {
   @questions.remove(id)
   @answers.remove(id)

@@ -17,6 +17,7 @@ pub data Thread {
   bookmark_count: Int,
   is_bookmarked: Bool,
   may_edit: Bool,
+  may_reword: Bool,
   may_delete: Bool,
   answer: ShownAnswer?,
   replies: List<ListedReply>,  // These leave out the answer.
@@ -113,6 +114,7 @@ fn show_thread(db: State, user: User, now: Moment, tally: Tally) -> Thread {
     bookmark_count: tally.count,
     is_bookmarked: tally.includes_user,
     may_edit: access.question_refusal(db, user, id, :update) is none,
+    may_reword: access.question_refusal(db, user, id, :reword) is none,
     may_delete: access.question_refusal(db, user, id, :delete) is none,
     answer: answer.map(it => show_answer(db, user, now, id, question, it)),
     replies: all_replies.filter(it => not it.is_answer()).map(it => list_reply(db, user, id, it)),

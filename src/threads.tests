@@ -5,6 +5,7 @@ import ./account { joined, signed_in }
 import ./answers { accept_post, answered, confirm_answer, skip_days }
 import ./main { play }
 import ./moderation { challenge_answer, gone_stale, rule_on }
+import ./people { invited }
 import ./questions { Wording, ask_about, reword }
 import ./replies { reply_with }
 
@@ -58,13 +59,13 @@ test "an asker replaces an answer, which stays among the replies" {
 
 test "a reply isn't accepted for a question that was reworded after it was read" {
   play(() => {
-    ann = joined("ann")
+    (ann, (mo, _)) = (joined("ann"), invited("mo", :moderator))
     id = ask_about(ann, "Can I expense a taxi?")
     _ = reply_with(joined("bo"), id, "Yes.")
     tab = open_question("admin", id)
     tab.set_network(:late_request(2s))
     tab.click("Accept as the answer: bo's reply")
-    reword(ann, id, Wording { title: "Can I expense a holiday?" })
+    reword(mo, id, Wording { title: "Can I expense a holiday?" })
     wait(5s)
     expect ann.send(Server.threads.get(id)).answer is none
   })

@@ -3,6 +3,7 @@ import locale
 import ../../share/happening { Happening }
 import ../../share/status { Status }
 import ../../src/threads { ShownEvent }
+import ./writing { Writing }
 
 pub view HistoryList(events: List<ShownEvent>) {
   <h2>"History"</h2>
@@ -10,10 +11,19 @@ pub view HistoryList(events: List<ShownEvent>) {
     for entry in events {
       <li class="is-{color_of(entry.happening).name}">
         <p>"{entry.person} {describe(entry.happening, entry.author)}"</p>
+        if entry.happening is :reworded(_, details) { <EarlierDetails text={details}/> }
         <small class="muted">{locale.moment_date(entry.happened_at)}</small>
       </li>
     }
   </ol>
+}
+
+view EarlierDetails(text: Str) {
+  if text.is_blank() {
+    <p class="muted">"It had no details."</p>
+  } else {
+    <details><summary>"Earlier details"</summary><Writing text={text}/></details>
+  }
 }
 
 fn describe(happening: Happening, author: Str) -> Text {

@@ -38,12 +38,13 @@ pub view QuestionMenu(thread: Thread) {
     <QuestionEditor
       id={thread.outline.id}
       wording={thread.outline.wording}
+      may_reword={thread.may_reword}
       on.close={@is_editing = false}
     />
   }
 }
 
-view QuestionEditor(id: Str, wording: Wording, on.close) {
+view QuestionEditor(id: Str, wording: Wording, may_reword: Bool, on.close) {
   var draft = Draft.of(wording)
 
   <dialog.Dialog aria-label="Edit the question" class="wide-dialog" on.close={on.close()}>
@@ -56,6 +57,9 @@ view QuestionEditor(id: Str, wording: Wording, on.close) {
       }
     >
       <h2>"Edit the question"</h2>
+      if not may_reword {
+        <p class="muted">"Now that someone else has replied, you can only change the topics."</p>
+      }
       <QuestionFields wording={edit @draft}/>
       <drafts.Autosave name="edited question"/>
       <footer>
