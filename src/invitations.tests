@@ -60,3 +60,88 @@ test "so does demoting them after a restart, which frees the address" with scena
     expect wu.send(Server.account.my_name()) == "wu"
   })
 }
+
+// ## A plain model of which links work
+
+table Sender | first_role: Role {
+  ada        | :admin
+  mo         | :moderator
+}
+
+type Guest = xi | yan
+
+type Step =
+  | invite(Sender, Guest)
+  | promote(Guest, Role)
+  | join(Guest)
+  | give_role(Sender, Role)
+  | disable_for_a_while(Sender)
+  | crash
+
+type Standing = unknown | invited_by(Sender) | joined
+
+fn withdraw_from(edit standings: List<Standing>, sender: Sender) {
+  for edit standing in standings {
+    if standing == :invited_by(sender) { standing = :unknown }
+  }
+}
+
+// Each guest starts with an invitation, and ends by trying their latest link.
+fn play_steps(steps: [Step]) {
+  for sender in Sender.all { _ = invited(sender.name, sender.first_role) }
+  var sender_roles = Sender.all.map(it => it.first_role)
+  var guest_roles = Guest.all.map(_ => Role.member)
+  var standings = Guest.all.map(_ => Standing.unknown), codes = Guest.all.map(_ => Text(""))
+  opening: [Step] = [:invite(:ada, :xi), :invite(:mo, :yan)]
+  for step in opening + steps + Guest.all.map(it => Step.join(it)) {
+    match step {
+      :invite(sender, guest) => {
+        standing = standings[Int(guest)]
+        guest_role: Role = if standing is :unknown { :member } else { guest_roles[Int(guest)] }
+        if standing is :joined or Int(sender_roles[Int(sender)]) <= Int(guest_role) {
+          expect send_invitation(sender.name, guest.name) fails _
+        } else {
+          codes[Int(guest)] = send_invitation(sender.name, guest.name)
+          standings[Int(guest)] = :invited_by(sender)
+          guest_roles[Int(guest)] = :member
+        }
+      }
+      :promote(guest, role) => {
+        if standings[Int(guest)] is :unknown { continue }
+        set_role(guest.name, role)
+        guest_roles[Int(guest)] = role
+      }
+      :join(guest) if standings[Int(guest)] is :invited_by(_) => {
+        use_link(codes[Int(guest)])
+        standings[Int(guest)] = :joined
+      }
+      :join(guest) => expect use_link(codes[Int(guest)]) fails e and e.code == "bad-link"
+      :give_role(sender, role) => {
+        set_role(sender.name, role)
+        if Int(role) < Int(sender_roles[Int(sender)]) { withdraw_from(edit standings, sender) }
+        sender_roles[Int(sender)] = role
+      }
+      :disable_for_a_while(sender) => {
+        for is_disabled in [true, false] { set_disabled(sender.name, is_disabled) }
+        withdraw_from(edit standings, sender)
+      }
+      :crash => {
+        kill()
+        start([])
+      }
+    }
+
+    listed = names_in_people()
+    for guest in Guest.all {
+      expect listed.has(guest.name) == (standings[Int(guest)] is not :unknown)
+    }
+  }
+}
+
+type Steps = List<Step> where it.size <= 10
+
+test "a link works just until its last sender is disabled or demoted" (steps: Steps)
+    with scenarios {
+  set_time_limit(5m)
+  play(() => play_steps(steps))
+}
