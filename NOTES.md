@@ -4,7 +4,6 @@
 TICKET.md settles these as faults. Each goes when it's mended.
 
 6. **Who counts as a coworker?** Anyone who can reach the server and confirm an email address, unless WORK_DOMAIN limits that. Someone with two accounts counts as two people. **So Bo can join again as bo+2@, even with WORK_DOMAIN, and confirm their own answer, or come back after being disabled.** They can also take a coworker's name, or an invisible one. The alternative is to allow only invitations, which is one setting in share/joining.stet.
-8. **Do invitations end when their sender is disabled?** No. An admin who is leaving can invite another address of theirs as an admin, and use the link for a week, so check People for invitations whenever you disable staff. The alternative is to save who sent each, and withdraw theirs.
 
 ## Rules that always hold
 
@@ -14,6 +13,7 @@ TICKET.md settles these as faults. Each goes when it's mended.
 - A question's **asker** accepts a reply to it, or replaces its answer, except while that's challenged.
 - A **moderator** can accept a reply to any question. Only moderators settle challenges, and see the stale answers ranked by bookmarks. They can also edit or delete any question, delete any reply but the present answer, and invite or disable members.
 - An **admin** is a moderator who also gives out roles.
+- No invitation works once its sender has been disabled or demoted. Its sender is whoever sent it last, and one from before senders were saved has none.
 - Nobody sees who has bookmarked what, but only how many have. Only moderators see email addresses.
 
 ### Shelf life
@@ -61,6 +61,7 @@ TICKET.md settles these as faults. Each goes when it's mended.
 - "For you" lists your challenged answers, your open questions that have a reply to accept, and the stale answers that you bookmarked or asked for and may confirm. Nothing is mailed about those.
 - A title has up to 150 characters, details and replies up to 5,000, and a challenge up to 1,000. A question has up to three topics of up to 24 characters, which are saved in lower case.
 - A half-written question or edit of one stays on the device for that account, even after signing out, until it's sent or canceled.
+- Disabling someone, or lowering their role, withdraws their unused invitations, which leave People and free their addresses. Enabling or promoting them revives none, and people who have joined stay.
 - People are shown by the name that they joined with, which needn't be unique. The first admin's is "Admin".
 
 ### Limits that the owner has accepted

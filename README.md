@@ -27,7 +27,7 @@ No mutation can break these, including any that's added later (src/rules.stet). 
 - Nobody accepts their own word-for-word copy of the answer, or of a former answer that's still there. Finding and comparing those words is only tested, and a reworded copy counts as a replacement.
 - Only a stale answer is challenged, and a challenge has the time when it was made. Only a moderator settles one, and only a challenged answer is retired.
 - A reply is only marked as accepted when it becomes the answer. Its words then never change, and only a moderator can delete it.
-- Nobody asks, replies, accepts, confirms, challenges or bookmarks as someone else. Only moderators change another's question or name, or delete another's reply. A question keeps its asker, and a reply its author.
+- Nobody asks, replies, accepts, confirms, challenges, bookmarks or invites as someone else. Only moderators change another's question or name, or delete another's reply. A question keeps its asker, and a reply its author.
 - Nobody replies to a question at which they already have 100 replies. Counting those is only tested.
 - Only a moderator changes a question's title or details under someone else's reply. No edit of a question changes its answer, its shelf life or a challenge.
 - Every change to an answer adds one entry to its question's history, with what was done, who did it, when, and whose reply it was. A moderator's rewording of a question that has any reply adds one with who, when, and the earlier title and details. Nothing else adds an entry, and none is changed or removed while the question exists.
@@ -61,6 +61,7 @@ The compiler checks that only src/account.stet and src/reset.stet have exports t
 - That the lists of questions load at all, and the titles, excerpts and names in them.
 - That deleting a question is refused if it has changed since it was seen.
 - That asking, editing and deleting work for those who may, and all that's done to accounts.
+- That an invitation ends when its sender is disabled or demoted. src/invitations.tests compares which links work with a plain model, over generated steps.
 - That members see neither email addresses nor the moderators' lists.
 - Out-of-date screens, races, lost replies, crashes and failing disks.
 - A board of 3,000 questions, on which a search took about 15 ms. The list and its search read every question, so they slow as the board grows. By hand, with 14,000 of the longest questions, a search took 1.3 s.

@@ -1,5 +1,6 @@
 // What becomes of an invitation when its sender is disabled or demoted.
-import server/scenarios { anonymous, checkpoint, kill, start }
+import tasks
+import server/scenarios { anonymous, checkpoint, kill, start, wait }
 import ./account { joined, mailed_code, signed_in }
 import ./main { play }
 import ./people { id_of, invited }
@@ -61,6 +62,46 @@ test "so does demoting them after a restart, which frees the address" with scena
   })
 }
 
+test "a lost link that's been replaced is withdrawn too, and no other is sent" with scenarios {
+  play(() => {
+    _ = (invited("ada", :admin), send_invitation("ada", "zed", :admin))
+    wait(11m)
+    asked = checkpoint()
+    anonymous().send(Server.reset.send_link("zed@example.com"))
+    replacement = mailed_code("zed", asked)
+    set_role("ada", :moderator)
+    expect use_link(replacement) fails e and e.code == "bad-link"
+
+    wait(11m)
+    asked_again = checkpoint()
+    anonymous().send(Server.reset.send_link("zed@example.com"))
+    wait(1m)
+    expect asked_again.outgoing_calls("MAIL zed@example.com").is_empty()
+  })
+}
+
+test "an invitation is withdrawn even while its own account is disabled" with scenarios {
+  play(() => {
+    _ = (invited("ada", :admin), send_invitation("ada", "zed", :admin))
+    for name in ["zed", "ada"] { set_disabled(name, true) }
+    expect names_in_people() == ["Admin", "ada"]
+  })
+}
+
+test "an invitation that's sent just as its sender is disabled or demoted doesn't last"
+    with scenarios {
+  play(() => {
+    ((ada, id), admin) = (invited("ada", :admin), signed_in("admin"))
+    ousting = each(Server.people.set_disabled(id, true), Server.people.set_role(id, :member))
+    racing = [
+      ada.new_call(Server.people.invite("zed", "zed@example.com", :admin)),
+      admin.new_call(ousting),
+    ]
+    statuses = simulate(only: [], () => tasks.map_index(2, i => racing[i].send().status()))
+    expect statuses[1] == 200 and names_in_people() == ["Admin", "ada"]
+  })
+}
+
 // ## A plain model of which links work
 
 table Sender | first_role: Role {
@@ -80,6 +121,13 @@ type Step =
 
 type Standing = unknown | invited_by(Sender) | joined
 
+table may_invite(sender_role: Role, standing: Standing, guest_role: Role) -> Bool {
+  :member    | _              | _                    => false
+  _          | :joined        | _                    => false
+  :moderator | :invited_by(_) | :moderator or :admin => false
+  _          | _              | _                    => true
+}
+
 fn withdraw_from(edit standings: List<Standing>, sender: Sender) {
   for edit standing in standings {
     if standing == :invited_by(sender) { standing = :unknown }
@@ -96,14 +144,12 @@ fn play_steps(steps: [Step]) {
   for step in opening + steps + Guest.all.map(it => Step.join(it)) {
     match step {
       :invite(sender, guest) => {
-        standing = standings[Int(guest)]
-        guest_role: Role = if standing is :unknown { :member } else { guest_roles[Int(guest)] }
-        if standing is :joined or Int(sender_roles[Int(sender)]) <= Int(guest_role) {
-          expect send_invitation(sender.name, guest.name) fails _
-        } else {
+        if may_invite(sender_roles[Int(sender)], standings[Int(guest)], guest_roles[Int(guest)]) {
           codes[Int(guest)] = send_invitation(sender.name, guest.name)
           standings[Int(guest)] = :invited_by(sender)
           guest_roles[Int(guest)] = :member
+        } else {
+          expect send_invitation(sender.name, guest.name) fails _
         }
       }
       :promote(guest, role) => {

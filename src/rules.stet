@@ -9,13 +9,19 @@ pub State is saved_state.Stored {
 
   fn rules(before: State, after: State, edit tx: Tx) {
     // A new table won't compile until it's listed here.
-    State { names, questions, replies, answers: _, history: _, bookmarks } = after
+    State { names, inviters, questions, replies, answers: _, history: _, bookmarks } = after
     is_moderator = roles.is_moderator(tx.role)
 
     only_own_name = names.all_changes(before.names, (member_id, _, _) => member_id == tx.user_id)
     names_stay =
       tx.keeps_rule("only moderators can set someone else's name", only_own_name or is_moderator)
     proved require names_stay
+
+    inviters_are_real = tx.keeps_rule(
+      "nobody invites in someone else's name",
+      inviters.all_changes(before.inviters, (_, _, id) => id is none or id == tx.user_id),
+    )
+    proved require inviters_are_real
 
     askers_are_real = tx.keeps_rule(
       "nobody asks in someone else's name",

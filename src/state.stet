@@ -88,6 +88,10 @@ pub type State {
   // By user id. Show these to others, and not email addresses.
   pub names: store.Table<Text, UserName> = store.Table(),
 
+  // The id of whoever last invited each person, by that person's id. A row outlasts their
+  // joining, and invitations from before this table was added have none.
+  pub inviters: store.Table<Text, Text> = store.Table(),
+
   // By id, which puts the oldest first.
   pub questions: store.Table<Text, Question, store.InMemory, QuestionIndexes> = store.Table(),
 

@@ -87,6 +87,12 @@ test "only moderators can set someone else's name" {
     == "only moderators can set someone else's name"
 }
 
+test "nobody invites in someone else's name" {
+  expect verdict(asked(), "mo", db => db.inviters.put("wu", "mo")) == "allowed"
+  expect verdict(asked(), "mo", db => db.inviters.put("wu", "ada"))
+    == "nobody invites in someone else's name"
+}
+
 test "nobody asks in someone else's name" {
   expect verdict(asked(), "ann", db => db.questions.put("q2", question_by("ann"))) == "allowed"
   expect verdict(asked(), each("bo", "mo"), db => db.questions.put("q2", question_by("ann")))
