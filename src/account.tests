@@ -1,7 +1,7 @@
 // Scenes get their users from `joined`, `signed_in` and `join_by_form`, and from people.tests.
 import test_tabs { BrowserTab, open_tab }
 import server/scenarios {
-  Checkpoint, Reply, TestClient, anonymous, as_user, becomes_true, checkpoint, last_as_reply,
+  Checkpoint, Reply, TestClient, anonymous, as_user, becomes_true, checkpoint, last_as_reply, wait,
 }
 import ./main { play }
 import ./people { invited }
@@ -89,5 +89,21 @@ test "only someone with a work address can join uninvited" with scenarios {
     }
 
     anonymous().send(Server.account.join("Ann", "Ann@Example.COM", "a-password", none))
+  })
+}
+
+const plus_refusal = "Use your plain address, with no + in it, or ask a moderator to invite you."
+
+test "Bo can't join again as bo+2, and the refusal doesn't tell that he has an account"
+    with scenarios {
+  play(() => {
+    (_, since) = (joined("bo"), checkpoint())
+    for email in ["bo+2@example.com", "nobody+2@example.com"] {
+      expect anonymous().send(Server.account.join("Cy", email, "a-password", none)) fails e
+        and e.message == plus_refusal
+    }
+
+    wait(1m)
+    expect since.outgoing_calls("MAIL").is_empty()
   })
 }
