@@ -33,6 +33,9 @@ claim never uses state.State.bookmark_count except [
 claim never uses state.State.has_bookmarked except [state.State.tally_bookmarks]
 claim never uses state.State.bookmarked_by except [for_you.counts, for_you.shelf, for_you.to_do]
 
+// Mail to bo+2@ reaches bo@, so no such address is mailed a code to join, or joins with one.
+claim before backend.sign_up_with_code(email: address) { not address.cut_last('@').0.has('+') }
+
 fn main() {
   system.private_file_modes()  // so that this machine's other users can't read what it saves
   host = settings.host("HOST") else "127.0.0.1"
