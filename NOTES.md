@@ -1,9 +1,7 @@
 # Notes
 
 ## Open questions for the owner
-TICKET.md settles these as faults. Each goes when it's mended.
-
-6. **Who counts as a coworker?** Anyone who can reach the server and confirm an email address, unless WORK_DOMAIN limits that. Someone with two accounts counts as two people. **So Bo can join again as bo+2@, even with WORK_DOMAIN, and confirm their own answer, or come back after being disabled.** They can also take a coworker's name, or an invisible one. The alternative is to allow only invitations, which is one setting in share/joining.stet.
+There are none.
 
 ## Rules that always hold
 
@@ -13,6 +11,7 @@ TICKET.md settles these as faults. Each goes when it's mended.
 - A question's **asker** accepts a reply to it, or replaces its answer, except while that's challenged.
 - A **moderator** can accept a reply to any question. Only moderators settle challenges, and see the stale answers ranked by bookmarks. They can also edit or delete any question, delete any reply but the present answer, and invite or disable members.
 - An **admin** is a moderator who also gives out roles.
+- Nobody joins uninvited from an address with a + before its @, or is mailed a code to. Such an address can be invited, and an account that has one works like any other.
 - No invitation works once its sender has been disabled or demoted. Its sender is whoever sent it last, and one from before senders were saved has none.
 - Nobody sees who has bookmarked what, but only how many have. Only moderators see email addresses.
 
@@ -66,4 +65,5 @@ TICKET.md settles these as faults. Each goes when it's mended.
 
 ### Limits that the owner has accepted
 - A copy with one character changed counts as a correction. So an asker or a moderator can renew their own answer each month, and an asker can bring back a retired one. A moderator can also delete a former answer and post it again. The history shows each acceptance, and the answer is marked.
+- A coworker is anyone who can reach the server and confirm an address, unless WORK_DOMAIN limits that. An alias with no + can't be told from a coworker, so its owner counts as two people.
 - Questions have no quota. A script could slow everyone's searches or fill the server, and its questions would have to be deleted one by one. With over 100 accounts it could make a question too large to open.

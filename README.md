@@ -53,6 +53,9 @@ On two boards that differ only in which other people own the bookmarks, anyone, 
 
 This says nothing of how long a reply takes, or of what someone can guess from when a count moves. The table isn't made of `Private` rows, since those don't hide a row's key, and a bookmark's key is the secret. Whoever runs the server can read it all on the disk.
 
+### Who gets in
+The call that mails a code to join, and then adds the account, is never given an address with a + before its @ (src/main.stet). **Other aliases can't be told from coworkers.** Someone who gets mail at both bo@ and robert@ can join twice, and confirm their own answer or come back after being disabled.
+
 ### What a visitor sees
 The compiler checks that only src/account.stet and src/reset.stet have exports that a visitor can call (package.stet). Those are for joining, signing in and resetting a password, and it checks that none of the four reads the board outside its own transaction. That nothing leaks from inside those transactions, or through the page and the live updates that Stet serves, isn't proved. Tests compare the replies that a visitor gets with and without a question on the board.
 

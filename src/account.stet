@@ -33,11 +33,20 @@ export mutation join(
   claim never uses saved_state.Database.state
 
   if not anyone_may_join { fail calls.forbidden("You need an invitation to join.") }
+  check_is_plain(email)
   check_is_coworker(email)
   account_mail.check_can_send()
   backend.sign_up_with_code(edit session, email, password, code, database, (draft, user) => {
     draft.state.names.insert(user.id, name)
   })
+}
+
+// Otherwise one mailbox could make any number of coworkers.
+fn check_is_plain(email: Str) {
+  if email.cut_last('@').0.has('+') {
+    message = "Use your plain address, with no + in it, or ask a moderator to invite you."
+    fail calls.invalid(message, field: "email")
+  }
 }
 
 // If WORK_DOMAIN is set, people from any other domain need an invitation.

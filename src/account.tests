@@ -3,8 +3,9 @@ import test_tabs { BrowserTab, open_tab }
 import server/scenarios {
   Checkpoint, Reply, TestClient, anonymous, as_user, becomes_true, checkpoint, last_as_reply, wait,
 }
-import ./main { play }
+import ./main { play, play_with }
 import ./people { invited }
+import ./reset
 
 // `Server.FILE.NAME(…)` makes the call that the page would. A client's `send` sends it and returns
 // the result, or fails as it would on the page. `post_call` returns the whole reply.
@@ -96,14 +97,26 @@ const plus_refusal = "Use your plain address, with no + in it, or ask a moderato
 
 test "Bo can't join again as bo+2, and the refusal doesn't tell that he has an account"
     with scenarios {
-  play(() => {
+  work_domain: List<Str> = if each(true, false) { ["WORK_DOMAIN=example.com"] } else { [] }
+  play_with(work_domain, () => {
     (_, since) = (joined("bo"), checkpoint())
-    for email in ["bo+2@example.com", "nobody+2@example.com"] {
+    for email in ["bo+2@example.com", "nobody+2@example.com", "+@example.com", "bo+@else.com"] {
       expect anonymous().send(Server.account.join("Cy", email, "a-password", none)) fails e
         and e.message == plus_refusal
     }
 
     wait(1m)
     expect since.outgoing_calls("MAIL").is_empty()
+  })
+}
+
+test "an address with a + can be invited, and can then sign in and reset its password"
+    with scenarios {
+  play(() => {
+    ((desk, _), since) = (invited("help+desk"), checkpoint())
+    expect desk.send(Server.account.my_name()) == "help+desk"
+    anonymous().send(Server.reset.send_link("help+desk@example.com"))
+    anonymous().send(Server.reset.set_password(mailed_code("help+desk", since), "another-password"))
+    anonymous().send(Server.account.sign_in("help+desk@example.com", "another-password"))
   })
 }
