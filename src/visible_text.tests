@@ -1,0 +1,63 @@
+// Text that leaves nothing to read is refused as empty text is.
+import test_tabs { BrowserTab, open_tab }
+import server/scenarios
+import ./account { joined, signed_in }
+import ./main { play }
+import ./moderation { gone_stale }
+import ./questions { ask_about, open_editor }
+import ./replies { reply_with }
+
+const invisible = "\u{200b} \u{2060}"
+
+// Sends a form with nothing to see in one field, and returns what the page then shows.
+fn send_invisible(tab: BrowserTab, field: Str, button: Str) -> Text {
+  tab.type(field, invisible)
+  tab.click(button)
+  expect tab.attribute(field, "aria-invalid") == "true"
+  tab.screen()
+}
+
+test "an invisible title is refused, whether it's new or an edit" with scenarios, test_tabs {
+  play(() => {
+    (ann, refusal) = (joined("ann"), "Ask your question in up to 150 characters.")
+    expect send_invisible(ann.open_tab("/ask"), "Question", "Post question").contains(refusal)
+    tab = ann.open_tab("/questions/{ask_about(ann, "Where's the key?")}")
+    open_editor(tab)
+    expect send_invisible(tab, "Question", "Save").contains(refusal)
+  })
+}
+
+test "so is a reply" with scenarios, test_tabs {
+  play(() => {
+    (ann, refusal) = (joined("ann"), "Write a reply of up to 5,000 characters.")
+    post = reply_with(ann, ask_about(ann, "Where's the key?"), "Anyone?")
+    tab = ann.open_tab("/questions/{post.question_id}")
+    tab.click("Edit your reply")
+    (field, button) = each(("Your reply", "Post reply"), ("Reply", "Save"))
+    expect send_invisible(tab, field, button).contains(refusal)
+  })
+}
+
+test "so is a challenge" with scenarios, test_tabs {
+  play(() => {
+    id = gone_stale()
+    tab = signed_in("ann").open_tab("/questions/{id}")
+    tab.click("Something has changed")
+    expect send_invisible(tab, "What has changed?", "Reopen the question")
+      .contains("Say what has changed, in up to 1,000 characters.")
+  })
+}
+
+test "so is a name, whether it's for joining or for an invitation" with scenarios, test_tabs {
+  play(() => {
+    (tab, refusal) = (open_tab("/", browser: "phone"), "Enter a name of up to 100 characters.")
+    tab.click("Create an account")
+    tab.type("Email", "ann@example.com")
+    tab.type("Password", "a-password")
+    expect send_invisible(tab, "Name", "Join").contains(refusal)
+
+    office = signed_in("admin").open_tab("/people")
+    office.type("Their email", "ann@example.com")
+    expect send_invisible(office, "Their name", "Invite").contains(refusal)
+  })
+}
