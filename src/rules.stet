@@ -9,7 +9,7 @@ pub State is saved_state.Stored {
 
   fn rules(before: State, after: State, edit tx: Tx) {
     // A new table won't compile until it's listed here.
-    State { names, inviters, questions, replies, answers: _, history: _, bookmarks } = after
+    State { names, inviters, questions, replies, answers, history: _, bookmarks } = after
     is_moderator = roles.is_moderator(tx.role)
 
     only_own_name = names.all_changes(before.names, (member_id, _, _) => member_id == tx.user_id)
@@ -70,6 +70,19 @@ pub State is saved_state.Stored {
         }),
     )
     proved require credit_stays
+
+    texts_are_visible = tx.keeps_rule(
+      "a new or changed name, title, reply or challenge can be seen",
+      names.all_new_values(before.names, name => name, name => is_visible(name))
+        and questions.all_new_values(before.questions, it => it.title, title => is_visible(title))
+        and replies.all_new_values(before.replies, it => it.text, text => is_visible(text))
+        and answers.all_new_values(
+          before.answers,
+          it => it.challenge,
+          challenge => { is_visible(challenge?.what_changed else return true) },
+        ),
+    )
+    proved require texts_are_visible
 
     replies_are_limited = tx.keeps_rule(
       "nobody replies to a question once they've had their share",

@@ -13,6 +13,7 @@ import ../share/happening { Happening }
 import ../share/shelf_life { ShelfLife }
 import ../share/status { Status }
 import ./roles { Role }
+import ./visible_text { is_visible }
 
 // A form shows the message that follows each `where`.
 pub type UserName = Text

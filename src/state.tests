@@ -81,6 +81,21 @@ test "text that's only spaces is blank, whichever keyboard typed them" {
   expect WhatChanged.of(spaces) is none and UserName.of(spaces) is none
 }
 
+test "a new or changed name, title, reply or challenge can be seen" {
+  rule = "a new or changed name, title, reply or challenge can be seen"
+  question = Question { ..question_by("ann"), title: "\u{200b}" }
+  reply = Reply { ..reply_by("bo"), text: "\u{200b}" }
+  challenge = Challenge { challenger_id: "cy", made_at: on_day(30), what_changed: "\u{200b}" }
+  expect verdict(asked(), "ann", db => db.names.put("ann", "\u{200b}")) == rule
+  expect verdict(asked(), "ann", db => db.questions.put(each("q", "new"), question)) == rule
+  expect verdict(asked(), "bo", db => db.replies.put(("q", each("bo", "new")), reply)) == rule
+  challenging = verdict(answered(), "cy", 30, db => {
+    _ = db.answers.update("q", answer => { answer.challenge = challenge })
+  })
+
+  expect challenging == rule
+}
+
 test "only moderators can set someone else's name" {
   expect verdict(asked(), each("ann", "mo"), db => db.names.put("ann", "Ann")) == "allowed"
   expect verdict(asked(), "bo", db => db.names.put("ann", "Ann"))

@@ -9,6 +9,15 @@ import ./replies { reply_with }
 
 const invisible = "\u{200b} \u{2060}"
 
+test "text is visible just if it has a character that shows" (choices: List<u8>) {
+  spaces_and_controls = [" ", "\n", "\u{a0}", "\u{2028}", "\u{3000}", "\u{0}", "\u{7f}", "\u{9f}"]
+  ignorables = ["\u{ad}", "\u{200b}", "\u{202e}", "\u{3164}", "\u{fe0f}", "\u{feff}", "\u{e0041}"]
+  pieces = spaces_and_controls[..] + ignorables
+  padding = choices.map(choice => pieces[Int(choice) % pieces.size]).join("")
+  expect not is_visible(padding)
+  expect is_visible("{padding}{each("a", ".", "€", "字", "👩\u{200d}💻")}{padding}")
+}
+
 // Sends a form with nothing to see in one field, and returns what the page then shows.
 fn send_invisible(tab: BrowserTab, field: Str, button: Str) -> Text {
   tab.type(field, invisible)
