@@ -36,6 +36,7 @@ There are none.
 - A question's title and details never change under someone else's reply without its history saying so, truly. Only a moderator can change them then.
 - A moderator's rewording of a question that has any reply goes in its history once, with who did it, when, and the earlier title and details. Nothing else goes there.
 - No edit of a question changes its answer, its shelf life or a challenge.
+- A new or changed title, reply, challenge or name has something besides white space, control characters and Unicode's default-ignorable characters. Otherwise it's refused as an empty one is. One that's already saved still opens, and an edit may leave it as it is.
 - A history is never rewritten, and goes only when its question is deleted.
 - Each person counts once among a question's bookmarks, and only they can add or remove theirs.
 - Every reply, answer, history entry and bookmark belongs to a question that exists.

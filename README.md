@@ -28,6 +28,7 @@ No mutation can break these, including any that's added later (src/rules.stet). 
 - Only a stale answer is challenged, and a challenge has the time when it was made. Only a moderator settles one, and only a challenged answer is retired.
 - A reply is only marked as accepted when it becomes the answer. Its words then never change, and only a moderator can delete it.
 - Nobody asks, replies, accepts, confirms, challenges, bookmarks or invites as someone else. Only moderators change another's question or name, or delete another's reply. A question keeps its asker, and a reply its author.
+- No new or changed title, reply, challenge or name is invisible. Here and below, telling which characters show is only tested.
 - Nobody replies to a question at which they already have 100 replies. Counting those is only tested.
 - Only a moderator changes a question's title or details under someone else's reply. No edit of a question changes its answer, its shelf life or a challenge.
 - Every change to an answer adds one entry to its question's history, with what was done, who did it, when, and whose reply it was. A moderator's rewording of a question that has any reply adds one with who, when, and the earlier title and details. Nothing else adds an entry, and none is changed or removed while the question exists.
@@ -35,9 +36,9 @@ No mutation can break these, including any that's added later (src/rules.stet). 
 
 ### What works
 Refusing everything would keep those rules, so each of these is proved of the mutation itself, for people who are signed in.
-- Anyone but its author can confirm a stale answer, anyone can challenge it, and any moderator can settle a challenge. Whoever NOTES.md allows can accept a reply, though telling whether it's a copy is only tested. Each does what was asked, and is only refused otherwise if the question's words, the answer or the reply have changed since the person saw it.
+- Anyone but its author can confirm a stale answer, anyone can challenge it in words that show, and any moderator can settle a challenge. Whoever NOTES.md allows can accept a reply, though telling whether it's a copy is only tested. Each does what was asked, and is only refused otherwise if the question's words, the answer or the reply have changed since the person saw it.
 - Of two people who saw the same answer, only one can confirm it, however late the other's request comes.
-- Anyone can reply to a question until they have 100 replies there, and their words are saved as a new reply.
+- Anyone can reply to a question, in words that show, until they have 100 replies there, and their words are saved as a new reply.
 - Anyone can bookmark a question, and each person counts once among its bookmarks.
 
 ### What people are sent

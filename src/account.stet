@@ -7,6 +7,7 @@ import ../share/joining { anyone_may_join }
 import ./account_mail
 import ./roles { Role }
 import ./state { database, State }
+import ./visible_text { check_visible }
 
 pub type UserName = state.UserName
 
@@ -33,6 +34,7 @@ export mutation join(
   claim never uses saved_state.Database.state
 
   if not anyone_may_join { fail calls.forbidden("You need an invitation to join.") }
+  check_visible(:user_name, name)
   check_is_plain(email)
   check_is_coworker(email)
   account_mail.check_can_send()

@@ -8,6 +8,7 @@ import ./freshness_spec { true_status }
 import ./replies { Post }
 import ./roles
 import ./state { Answer, Challenge, Question, Reply, State, WhatChanged }
+import ./visible_text { check_visible, is_visible }
 
 // What a question asks. A reply is only right or wrong as an answer to these words.
 pub data Asked { title: Text, details: Text }
@@ -146,11 +147,12 @@ export mutation challenge(
   seen: Seen<Version>,
   what_changed: WhatChanged,
 ) {
-  claim succeeds == seen.value.is_still(:stale, old db, tx.now)
+  claim succeeds == (seen.value.is_still(:stale, old db, tx.now) and is_visible(what_changed))
   claim if succeeds {
     db.answers.row(seen.value.question_id)?.challenge?.what_changed == what_changed
   }
 
+  check_visible(:challenge, what_changed)
   id = seen.value.question_id
   var answer = access.answer(db, user, tx.now, id, :challenge)
   seen.check_unchanged(Version(id, access.question(db, user, id), answer))

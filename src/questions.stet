@@ -5,6 +5,7 @@ import xxh { Xxh32 }
 import server/backend { Tx, User }
 import ./access
 import ./state { Details, Question, State, Title }
+import ./visible_text { check_visible }
 
 pub type Topics = state.Topics
 
@@ -42,6 +43,7 @@ fn digest_replies(db: State, id: Str) -> u32 {
 // Returns the new question's id.
 export mutation ask(user: User, edit db: State, edit tx: Tx, wording: Wording) -> Text {
   Wording { title, details, topics } = wording
+  check_visible(:title, title)
   id = tx.new_id()
   db.questions.insert(id, Question {
     asker_id: user.id,
@@ -63,6 +65,7 @@ export mutation update(
 ) -> Wording {
   saved = access.question_to_change(db, user, id, :update)
   Wording { title, details, topics } = change.over(Wording(saved))
+  if title != saved.title { check_visible(:title, title) }
   if title != saved.title or details != saved.details {
     _ = access.question_to_change(db, user, id, :reword)
     if access.is_rewording_recorded(db, user, id) { db.record_rewording(edit tx, id, saved) }

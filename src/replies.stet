@@ -3,13 +3,14 @@ import calls { Edit, Seen }
 import server/backend { Tx, User }
 import ./access
 import ./state { Reply, ReplyText, State }
+import ./visible_text { check_visible, is_visible }
 
 // A reply as someone saw it.
 pub data Post { question_id: Text, id: Text, text: ReplyText }
 
 export mutation post(user: User, edit db: State, edit tx: Tx, question_id: Text, text: ReplyText) {
   spec has_room = (old db).count_replies_by(user.id, question_id) < 100
-  claim succeeds == (db.questions.has(question_id) and has_room)
+  claim succeeds == (db.questions.has(question_id) and has_room and is_visible(text))
   claim if succeeds {
     any id: Text {
       not (old db).replies.has((question_id, id))
@@ -17,6 +18,7 @@ export mutation post(user: User, edit db: State, edit tx: Tx, question_id: Text,
     }
   }
 
+  check_visible(:new_reply, text)
   access.check_may_reply(db, user, question_id)
   reply = Reply { author_id: user.id, posted_at: tx.now, text }
   db.replies.insert((question_id, tx.new_id()), reply)
@@ -31,6 +33,7 @@ export mutation update(
 ) -> ReplyText {
   saved = access.reply(db, user, question_id, id, :update)
   text = change.over(saved.text)
+  if text != saved.text { check_visible(:edited_reply, text) }
   db.replies.put((question_id, id), Reply { ..saved, text })
   text
 }

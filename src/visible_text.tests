@@ -1,11 +1,16 @@
 // Text that leaves nothing to read is refused as empty text is.
+import calls { Edit }
 import test_tabs { BrowserTab, open_tab }
+import server/backend { Now, fake_user }
+import server/saved_state
 import server/scenarios
 import ./account { joined, signed_in }
 import ./main { play }
 import ./moderation { gone_stale }
-import ./questions { ask_about, open_editor }
+import ./questions { Wording, ask_about, open_editor }
 import ./replies { reply_with }
+import ./state { Question, Reply, ReplyText, empty_board }
+import ./threads
 
 const invisible = "\u{200b} \u{2060}"
 
@@ -19,10 +24,11 @@ test "text is visible just if it has a character that shows" (choices: List<u8>)
 }
 
 // Sends a form with nothing to see in one field, and returns what the page then shows.
+// Only a reply's editor can't have its field marked.
 fn send_invisible(tab: BrowserTab, field: Str, button: Str) -> Text {
   tab.type(field, invisible)
   tab.click(button)
-  expect tab.attribute(field, "aria-invalid") == "true"
+  if field != "Reply" { expect tab.attribute(field, "aria-invalid") == "true" }
   tab.screen()
 }
 
@@ -69,4 +75,35 @@ test "so is a name, whether it's for joining or for an invitation" with scenario
     office.type("Their email", "ann@example.com")
     expect send_invisible(office, "Their name", "Invite").contains(refusal)
   })
+}
+
+test "an emoji keeps the joiner that's inside it" with scenarios {
+  play(() => {
+    ann = joined("ann")
+    expect reply_with(ann, ask_about(ann, "Who?"), "👩\u{200d}💻").text == "👩\u{200d}💻"
+  })
+}
+
+test "invisible text that's already saved can be opened, left as it is, or mended" {
+  now: Now = Moment.epoch()
+  var saved = empty_board(), tx = saved_state.fake_tx("ann", now)
+  saved.names.put("ann", invisible)
+  saved.questions.put("q", Question {
+    asker_id: "ann",
+    asked_at: now,
+    title: invisible,
+    details: "",
+  })
+
+  saved.replies.put(("q", "r"), Reply { author_id: "ann", posted_at: now, text: invisible })
+  ann = fake_user("ann")
+  as_read = threads.get(ann, saved, now, "q").outline.wording
+
+  var db = copy saved
+  wording = Wording { title: each(invisible, "Keys?"), details: "The safe's.", topics: ["office"] }
+  text: ReplyText = each(invisible, "Anyone?")
+  expect questions.update(ann, edit db, edit tx, "q", Edit.of(as_read, wording)) == wording
+  expect replies.update(ann, edit db, "q", "r", Edit.of(invisible, text)) == text
+  saved_state.run_rules(saved, db, edit tx)
+  expect tx.broken_rule is none
 }
