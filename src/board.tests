@@ -68,6 +68,23 @@ test "a search finds titles and then answers, but not other replies" {
   })
 }
 
+test "a search for a symbol finds just the questions that have it" {
+  play(() => {
+    ann = joined("ann")
+    for title in ["Is lunch capped at €15?", "Where is the printer?"] { _ = ask_about(ann, title) }
+    tab = ann.open_tab("/")
+    expect search_on(tab, " € ") == ["Is lunch capped at €15?"]
+    expect search_on(tab, "£").is_empty()
+    expect search_on(tab, "   ") == ["Where is the printer?", "Is lunch capped at €15?"]
+  })
+}
+
+fn search_on(tab: BrowserTab, typed: Str) -> List<Text> {
+  tab.type("Search", typed)
+  wait(1s)
+  titles_on(tab)
+}
+
 test "the second page starts where the first one ends" {
   play(() => {
     ann = joined("ann")
