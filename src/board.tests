@@ -5,7 +5,7 @@ import ./answers { answered, confirm_answer, skip_days }
 import ./bookmarks { bookmark }
 import ./main { play }
 import ./moderation { challenge_answer }
-import ./questions { ask_about }
+import ./questions { Wording, ask_about }
 import ./replies { reply_with }
 
 with scenarios, test_tabs
@@ -83,6 +83,32 @@ fn search_on(tab: BrowserTab, typed: Str) -> List<Text> {
   tab.type("Search", typed)
   wait(1s)
   titles_on(tab)
+}
+
+test "a search with no word finds its text in each of the usual places, and nothing like it" {
+  (wanted, lookalike) = each(
+    ("€", "£"),
+    ("?!", "!?"),
+    ("#", "*"),
+    ("##", "C#"),
+    ("+/-", "C++"),
+    ("$ $", "$"),
+    ("❤\u{fe0f}", "⚠\u{fe0f}"),
+    ("\u{301}", "e"),
+  )
+  play(() => {
+    ann = joined("ann")
+    text: Text = "a{wanted}z"
+    in_title = ask_about(ann, text)
+    in_details = ann.send(Server.questions.ask(Wording { title: "Details", details: text }))
+    in_topics = ann.send(Server.questions.ask(Wording { title: "Topics", topics: [text] }))
+    in_answer = answered(ann, ann, "Answer", text)
+    _ = reply_with(ann, ask_about(ann, "Other reply"), text)
+    _ = ann.send(Server.questions.ask(Wording { title: lookalike, details: lookalike }))
+
+    found = ann.send(Server.board.list(Request { search: " {wanted}\u{a0}" })).summaries
+    expect found.map(it => copy it.id) == [in_title, in_answer, in_topics, in_details]
+  })
 }
 
 test "the second page starts where the first one ends" {
