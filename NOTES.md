@@ -57,7 +57,7 @@ There are none.
 - Deleting a question deletes its replies, history and bookmarks. It's refused in the same way if the question, a reply or the history has changed.
 - A bookmark is on a question, so it carries over to a replacement answer.
 - Of two stale answers with as many bookmarks, the one that has been stale for longer ranks higher.
-- A search needs every word, in the title, details, topics or accepted answer. It doesn't read other replies, and ignores symbols such as €, and all after the first 600 bytes typed. Matches in the title come first, and otherwise the newest questions do.
+- A search needs every word, in the title, details, topics or accepted answer. It doesn't read other replies, and ignores symbols beside words, and all after the first 600 bytes typed. One with no letter or digit, such as €, looks in the same places for exactly what was typed, trimmed, so an empty one lists everything. Matches in the title come first, and otherwise the newest questions do.
 - "For you" lists your challenged answers, your open questions that have a reply to accept, and the stale answers that you bookmarked or asked for and may confirm. Nothing is mailed about those.
 - A title has up to 150 characters, details and replies up to 5,000, and a challenge up to 1,000. A question has up to three topics of up to 24 characters, which are saved in lower case.
 - A half-written question or edit of one stays on the device for that account, even after signing out, until it's sent or canceled.

@@ -78,10 +78,11 @@ fn matching_ids(db: State, user: User, request: Request) -> List<Text> {
   by_title + by_text
 }
 
-// This leaves out the other replies, since nobody vouches for those.
+// This leaves out the other replies, since nobody vouches for those. Each part starts a line, so
+// that what's typed in the search box can't match across two.
 fn searched_text(db: State, id: Str, question: Question) -> Text {
   answer_text = db.answers.get(id).map(answer => db.reply_of(id, answer).text) else ""
-  "{question.title} {question.details} {question.topics.join(" ")} {answer_text}"
+  "{question.title}\n{question.details}\n{question.topics.join("\n")}\n{answer_text}"
 }
 
 // Gives the few questions whose titles share the most keywords with this one.

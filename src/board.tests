@@ -98,7 +98,7 @@ test "a search with no word finds its text in each of the usual places, and noth
   )
   play(() => {
     ann = joined("ann")
-    text: Text = "a{wanted}z"
+    text: Text = "q{wanted}z"
     in_title = ask_about(ann, text)
     in_details = ann.send(Server.questions.ask(Wording { title: "Details", details: text }))
     in_topics = ann.send(Server.questions.ask(Wording { title: "Topics", topics: [text] }))

@@ -1,4 +1,5 @@
-// Matching what someone has typed, whatever its case, accents and punctuation.
+// Matching what someone has typed, whatever its case, accents and punctuation. If it has no word in
+// it, it's matched exactly.
 import text_search
 import unicode
 
@@ -13,21 +14,43 @@ fn words_in(text: Str) -> List<Text> {
   pieces.map(piece => Text(piece.strip_prefix("#") else piece)).filter(word => not word.is_empty())
 }
 
-pub type Search { words: List<Text> }
-
-pub fn Search.new(typed: Str) -> Search { Search { words: words_in(typed) } }
-
-// Every word has to be there, in any order, though it may be part of a longer one.
-pub fn Search.matches(self, text: Str) -> Bool {
-  if @words.is_empty() { return true }
-  folded = text_search.fold(text)
-  @words.all(word => folded.contains(word))
+// This leaves out marks, since one of those ends many an emoji.
+fn is_letter_or_digit(char: Char) -> Bool {
+  unicode.is_word_char(char) and unicode.mark_category(char) is none
 }
 
-expect Search(each("", " ? ", "cafe", "OPEN, Café?", "ope")).matches("When is the café open")
+pub type Search =
+  | words(List<Text>)  // Each has to be there, in any order, though it may be part of a longer one.
+  | exact(Text)        // This is empty if nothing was typed, and then matches everything.
+
+pub fn Search.new(typed: Str) -> Search {
+  words = words_in(typed)
+  if words.any(word => word.chars.any(is_letter_or_digit)) { return :words(words) }
+  :exact(unicode.trim(typed.first_bytes(max_typed_bytes)))
+}
+
+pub fn Search.matches(self, text: Str) -> Bool {
+  match self {
+    :words(words) => {
+      folded = text_search.fold(text)
+      words.all(word => folded.contains(word))
+    }
+    :exact(wanted) => text.contains(wanted)
+  }
+}
+
+expect Search(each("", " ", "cafe", "OPEN, Café?", "ope")).matches("When is the café open")
+expect not Search(" ? ").matches("When is the café open")
 expect not Search("cafe shut").matches("When is the café open")
 expect not Search(each("C++", "C#")).matches("When is the café open")
 expect Search("#it c++").matches("Which C++ compiler? it")
+
+test "no character is lost from a search, which would then match everything" {
+  for code in 0..0x20000 {
+    typed: Text = "{Char.of(u32(code)) else continue}"
+    expect Search(typed).matches("") == unicode.trim(typed).is_empty()
+  }
+}
 
 const filler = """
   a an and any are at be can do does for from get how i if in is it me my of on or our s should t
