@@ -1,6 +1,6 @@
 # Answers With a Shelf Life
 
-A question board for a workplace, where every accepted answer has a best-before date. It's fresh for a month, and then stale until a coworker confirms it, which doubles its lifespan, up to a year. A reader who knows better can challenge a stale answer instead, and that reopens the question. Moderators settle challenges, and see the stale answers ranked by bookmarks.
+A question board for a workplace, where every accepted answer has a best-before date. It's fresh for a month, and then stale until a coworker confirms it, which doubles its lifespan, up to a year. A reader who knows better can challenge a stale answer instead, and that reopens the question. Moderators settle challenges, and see the stale answers ranked by bookmarks. An answer that its own author accepted is marked "Not checked by a coworker" until one confirms it.
 
 It also has search, topics, suggestions of what's been asked before, a history of each answer, and a "For you" screen with whatever needs you. NOTES.md has the rules, and the choices that the brief left open.
 
@@ -44,6 +44,7 @@ Refusing everything would keep those rules, so each of these is proved of the mu
 ### What people are sent
 These are proved of the queries themselves.
 - Every list, and a question's screen, is sent each answer's true status, lifespan and days left, and the true count of bookmarks. An answer is fresh exactly when it's unchallenged and its latest lifespan hasn't run out, which it does on its best-before date.
+- A question's screen, and each list that members see, is told to mark an answer "Not checked by a coworker" exactly when the last person to accept or confirm it was its author. Accepting marks it just if the reply is one's own, and confirming always clears the mark.
 - The Fresh and Stale tabs list only such answers, and count just those among what the search found. Which questions a search, a page, the suggestions or "For you" has is only tested.
 - A question's screen gets the accepted reply's own words, and each history entry once, as it was saved. It offers to confirm just when the reader may.
 - The ranking has every stale answer once and no other, each with its true count and the time when it went stale. It's numbered from 1, with the most bookmarked first, and in a tie the one that has been stale for longer.

@@ -4,7 +4,7 @@ import server/backend { Tx, User }
 import ../share/shelf_life { ShelfLife }
 import ../share/status { Status }
 import ./access
-import ./freshness_spec { true_status }
+import ./freshness_spec { is_truly_unchecked, true_status }
 import ./replies { Post }
 import ./roles
 import ./state { Answer, Challenge, Question, Reply, State, WhatChanged }
@@ -84,6 +84,8 @@ export mutation accept(user: User, edit db: State, edit tx: Tx, seen: Seen<Choic
   claim succeeds == (may_accept(old db, user, post) and seen.value.is_current(old db))
   claim if succeeds { db.answers.row(post.question_id)?.reply_id == post.id }
   claim if succeeds { true_status(db, post.question_id, tx.now) is :fresh }
+  spec is_own = (old db).replies.row((post.question_id, post.id))?.author_id == user.id
+  claim if succeeds { is_truly_unchecked(db, post.question_id) == is_own }
 
   Post { question_id, id, .. } = seen.value.post
   question = access.question(db, user, question_id)
@@ -114,6 +116,7 @@ export mutation confirm(user: User, edit db: State, edit tx: Tx, seen: Seen<Vers
     (old db).replies.row((version.question_id, version.reply_id))?.author_id == user.id
   claim succeeds == (version.is_still(:stale, old db, tx.now) and not is_author)
   claim if succeeds { true_status(db, version.question_id, tx.now) is :fresh }
+  claim if succeeds { not is_truly_unchecked(db, version.question_id) }
 
   id = seen.value.question_id
   answer = access.answer(db, user, tx.now, id, :confirm)

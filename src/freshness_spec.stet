@@ -24,6 +24,12 @@ pub spec fn true_days_left(life: ShelfLife, now: Moment) -> Int {
   min(max(0, (runs_out(life) - now.micros()).ceil_div(86_400_000_000)), life.lifespan.days)
 }
 
+// Whether the last person to accept or confirm the answer was the one who wrote it.
+pub spec fn is_truly_unchecked(db: State, question_id: Str) -> Bool {
+  answer = db.answers.row(question_id) else return false
+  db.replies.row((question_id, answer.reply_id))?.author_id == answer.checker_id
+}
+
 // Returns their questions' ids.
 pub spec fn answers_that_are(status: Status, db: State, now: Moment) -> [Text] {
   db.answers.entries()

@@ -48,6 +48,7 @@ data ModelAnswer {
   checked: (Int, Int),
   days: Int = 30,
   is_challenged: Bool = false,
+  is_marked: Bool = false,
 }
 
 data ModelQuestion {
@@ -79,9 +80,17 @@ fn ModelQuestion.allows(self, person: Person, deed: Deed, today: Int) -> Bool {
 fn ModelQuestion.apply(edit self, person: Person, deed: Deed, now: (Int, Int)) {
   match deed {
     :reply => @has_spare_reply = true
-    :accept(author, _) => @answer = ModelAnswer { author, checked: now }
-    :confirm =>
-      @answer = @answer.map(it => ModelAnswer { ..it, checked: now, days: min(2 * it.days, 365) })
+    :accept(author, _) => @answer = ModelAnswer {
+      author,
+      checked: now,
+      is_marked: author == person,
+    }
+    :confirm => @answer = @answer.map(it => ModelAnswer {
+      ..it,
+      checked: now,
+      days: min(2 * it.days, 365),
+      is_marked: false,
+    })
     :challenge => @answer = @answer.map(it => ModelAnswer { ..it, is_challenged: true })
     :settle(:keep) => @answer = @answer.map(it => ModelAnswer { ..it, is_challenged: false })
     :settle(:retire) => @answer = none
@@ -128,6 +137,7 @@ fn compare_list(client: TestClient, person: Person, newest: [ModelQuestion], tod
     == newest.map(
       it => (copy it.id, it.status(today), Int(it.readers.size), it.readers.has(person))
     )
+  expect listed.map(it => it.answer?.is_unchecked) == newest.map(it => it.answer?.is_marked)
   expect ids_in(client.send(Server.board.list(Request { filter: :stale })).summaries)
     == ids_of(newest.filter(it => it.status(today) is :stale))
 }

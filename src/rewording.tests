@@ -71,6 +71,7 @@ test "any member can read what a moderator reworded, and the answer keeps its da
       reword(mo, id, wording)
       tab = bo.open_tab("/questions/{id}")
       expect tab.is_visible("Fresh") and tab.name_of(css(".time-left")) == "20 of 30 days left"
+      expect not tab.is_visible("Not checked by a coworker")
       expect tab.texts(css(".history p, .history small")) == [
         "mo reworded the question, which was: “Can I expense a taxi?”",
         "It had no details.",

@@ -82,6 +82,10 @@ pub fn Answer.status(self, now: Moment) -> Status {
   if @life.is_fresh(now) { :fresh } else { :stale }
 }
 
+// Nobody can confirm their own answer, so its author is only its checker if they accepted it and
+// nobody has confirmed it since.
+pub fn Answer.is_unchecked(self, reply: Reply) -> Bool { @checker_id == reply.author_id }
+
 // The person did something to the author's answer. A rewording has no author, so there that's "".
 pub data Event { person_id: Text, author_id: Text, happened_at: Moment, happening: Happening }
 

@@ -6,7 +6,7 @@ import ../share/shelf_life { ShelfLife }
 import ../share/status { Status }
 import ./access
 import ./account { name_of }
-import ./freshness_spec { true_days_left, true_status }
+import ./freshness_spec { is_truly_unchecked, true_days_left, true_status }
 import ./state { Answer, State, Tally }
 
 pub data Summary {
@@ -22,7 +22,7 @@ pub data Summary {
   is_bookmarked: Bool,
 }
 
-pub data AnswerSummary { excerpt: Text, life: ShelfLife, days_left: Int }
+pub data AnswerSummary { excerpt: Text, life: ShelfLife, days_left: Int, is_unchecked: Bool }
 
 pub spec fn Summary.is_true(self, db: State, now: Moment) -> Bool {
   @has_true_freshness(db, now) and @bookmark_count == db.true_bookmark_count(@id)
@@ -31,6 +31,7 @@ pub spec fn Summary.is_true(self, db: State, now: Moment) -> Bool {
 spec fn Summary.has_true_freshness(self, db: State, now: Moment) -> Bool {
   @status == true_status(db, @id, now)
     and @answer?.life == db.answers.row(@id)?.life
+    and (@answer?.is_unchecked == true) == is_truly_unchecked(db, @id)
     and (if @answer is some(answer) { answer.days_left == true_days_left(answer.life, now) })
 }
 
@@ -76,10 +77,12 @@ fn summarize_one(db: State, user: User, now: Moment, tally: Tally) -> Summary {
 }
 
 fn summarize_answer(db: State, now: Moment, question_id: Str, answer: Answer) -> AnswerSummary {
+  reply = db.reply_of(question_id, answer)
   AnswerSummary {
-    excerpt: excerpt_of(db.reply_of(question_id, answer).text),
+    excerpt: excerpt_of(reply.text),
     life: answer.life,
     days_left: answer.life.days_left(now),
+    is_unchecked: answer.is_unchecked(reply),
   }
 }
 

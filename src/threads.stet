@@ -5,7 +5,7 @@ import ../share/status { Status }
 import ./access { ReplyInThread }
 import ./account { name_of }
 import ./answers { Version }
-import ./freshness_spec { status_at, true_days_left }
+import ./freshness_spec { is_truly_unchecked, status_at, true_days_left }
 import ./questions { Outline }
 import ./replies { Post }
 import ./state { Answer, Challenge, Event, Question, State, Tally }
@@ -31,6 +31,7 @@ pub data ShownAnswer {
   text: Text,
   author: Text,
   checker: Text,
+  is_unchecked: Bool,
   challenge: ShownChallenge?,
   may_confirm: Bool,
   may_settle: Bool,
@@ -64,6 +65,7 @@ spec fn ShownAnswer.is_true(self, db: State, user: User, now: Moment, id: Str) -
     and @status == status_at(saved, now)
     and @version.life == saved.life
     and @days_left == true_days_left(saved.life, now)
+    and @is_unchecked == is_truly_unchecked(db, id)
     and @may_confirm == (@status is :stale and reply.author_id != user.id)
 }
 
@@ -139,6 +141,7 @@ fn show_answer(
     text: reply.text,
     author: name_of(db, reply.author_id),
     checker: name_of(db, answer.checker_id),
+    is_unchecked: answer.is_unchecked(reply),
     challenge: answer.challenge.map(it => show_challenge(db, it)),
     may_confirm: access.answer_refusal(user, reply.author_id, status, :confirm) is none,
     may_settle: access.answer_refusal(user, reply.author_id, status, :settle) is none,

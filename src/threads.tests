@@ -199,3 +199,49 @@ test "a confirmed answer counts down its longer life, and then offers the next" 
     expect tab.has_text(css(".callout"), "it will be fresh for 4 months.")
   })
 }
+
+// Looks at the screen of Ann's only question and at each of her lists, which all have to agree.
+fn is_marked(id: Str) -> Bool {
+  (tab, mark) = (open_question("ann", id), "Not checked by a coworker")
+  is_on_its_screen = tab.is_visible(mark)
+  for address in ["/", "/for-you?shelf=asked", "/ask"] {
+    tab.visit(address)
+    if address == "/ask" { tab.type("Question", "door") }
+    wait(1s)
+    expect tab.is_visible("Door code?") and tab.is_visible(mark) == is_on_its_screen
+  }
+
+  tab.close()
+  is_on_its_screen
+}
+
+test "an answer that its author accepted is marked until a coworker confirms it" {
+  play(() => {
+    (ann, _) = (joined("ann"), joined("bo"))
+    id = answered(ann, ann, "Door code?", "1234")
+    expect is_marked(id) and label_on(open_question("bo", id))[0] == "Fresh"
+    skip_days(31)
+    expect is_marked(id) and label_on(open_question("bo", id))[0] == "Stale"
+
+    accept_post(signed_in("ann"), reply_with(signed_in("ann"), id, "5678"))
+    expect is_marked(id)
+    expect label_on(open_question("bo", id)) == ["Fresh", "Best before May 1, 2027", "1 mo"]
+    skip_days(30)
+    confirm_answer(signed_in("bo"), id)
+    expect not is_marked(id)
+    expect label_on(open_question("bo", id)) == ["Fresh", "Best before Jun 30, 2027", "2 mo"]
+  })
+}
+
+test "a challenge, a ruling or a rewording doesn't count as a coworker's check" {
+  play(() => {
+    (id, (mo, _)) = (ask_about(joined("ann"), "Door code?"), invited("mo", :moderator))
+    accept_post(mo, reply_with(mo, id, "1234"))
+    skip_days(30)
+    challenge_answer(signed_in("ann"), id)
+    expect is_marked(id)
+    rule_on(signed_in("admin"), id, :keep)
+    reword(signed_in("admin"), id, Wording { title: "Door code?", details: "At the back." })
+    expect is_marked(id)
+  })
+}

@@ -3,7 +3,7 @@ import avatar { Avatar }
 import locale
 import ../../src/threads { ShownAnswer }
 import ./challenge_panel { ChallengePanel }
-import ./freshness { LifespanLadder, StatusBadge, TimeLeft, best_before }
+import ./freshness { LifespanLadder, StatusBadge, TimeLeft, UncheckedBadge, best_before }
 import ./stale_check { StaleCheck }
 import ./writing { Writing }
 
@@ -15,6 +15,7 @@ pub view AnswerCard(answer: ShownAnswer) {
     <header class="row">
       <h2>"Answer"</h2>
       <StatusBadge status={answer.status}/>
+      if answer.is_unchecked { <UncheckedBadge/> }
       <span class="stamp end">{best_before(answer.status, @life)}</span>
     </header>
     <Writing text={answer.text}/>

@@ -5,7 +5,7 @@ import router
 import ../../src/board
 import ../../src/questions { Wording }
 import ../../src/summaries { Summary }
-import ./freshness { StatusBadge }
+import ./freshness { StatusBadge, UncheckedBadge }
 import ./layout { Shell }
 import ./question_fields { QuestionFields }
 
@@ -52,7 +52,10 @@ view SimilarQuestions(title: Str) {
     <div class="stack similar">
       <a href="/questions/{summary.id}">{summary.title}</a>
       if summary.answer is some(answer) { <p class="muted">{answer.excerpt}</p> }
-      <div><StatusBadge status={summary.status}/></div>
+      <div class="row">
+        <StatusBadge status={summary.status}/>
+        if summary.answer?.is_unchecked == true { <UncheckedBadge/> }
+      </div>
     </div>
   }
 }

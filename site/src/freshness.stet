@@ -16,6 +16,9 @@ pub view StatusBadge(status: Status) {
   </span>
 }
 
+// For an answer that only its own author has vouched for.
+pub view UncheckedBadge() { <span class="badge">"Not checked by a coworker"</span> }
+
 pub fn best_before(status: Status, life: ShelfLife) -> Text {
   date = locale.moment_date(life.ends_at())
   if status is :fresh { "Best before {date}" } else { "Stale since {date}" }

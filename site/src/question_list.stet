@@ -2,7 +2,7 @@
 import widgets/relative_time { RelativeTime }
 import ../../src/summaries { Summary }
 import ./bookmark_button { BookmarkButton }
-import ./freshness { StatusBadge, TimeLeft, best_before }
+import ./freshness { StatusBadge, TimeLeft, UncheckedBadge, best_before }
 import ./topics { TopicLinks }
 
 pub view QuestionList(summaries: List<Summary>) {
@@ -16,6 +16,7 @@ view QuestionRow(summary: Summary) {
     <div class="gist">
       <h3><a href="/questions/{summary.id}">{summary.title}</a></h3>
       if summary.answer is some(answer) { <p class="excerpt">{answer.excerpt}</p> }
+      if summary.answer?.is_unchecked == true { <div><UncheckedBadge/></div> }
       <small class="muted">
         "{summary.asker} asked " <RelativeTime at={summary.asked_at} is_past={true}/>
         " · {summary.reply_count.with_noun("reply", "replies")}"
