@@ -79,6 +79,7 @@ def check_lists(call):
     assert timed("board/list", request={})["counts"] == [QUESTION_COUNT, 0, QUESTION_COUNT, 0]
     found = timed("board/list", request={"search": "cafe r7x"})["summaries"]
     assert [summary["title"] for summary in found] == ["Where is cupboard c7x?"]
+    assert timed("board/list", request={"search": "€"})["counts"] == [0, 0, 0, 0]
     assert timed("board/similar", title="cupboard c7x")[0]["title"] == "Where is cupboard c7x?"
     assert len(timed("board/topics")) == 30
     assert timed("moderation/desk")["fresh_count"] == QUESTION_COUNT
@@ -100,6 +101,11 @@ def check_longest(call):
     wording = thread["outline"]["wording"]
     edited = wording | {"details": "🌱" * 5000}
     assert call("questions/update", id=question_id, change={"was": wording, "now": edited}) == edited
+
+    # Each rewording keeps the earlier words, and a long run of them can still be read.
+    for was, now in [(edited, wording), (wording, edited)] * 100:
+        call("questions/update", id=question_id, change={"was": was, "now": now})
+    assert len(call("threads/get", id=question_id)["history"]) == 202
     call("questions/delete", seen=call("threads/get", id=question_id)["outline"])
 
 
