@@ -1,7 +1,11 @@
 # Notes
 
 ## Open questions for the owner
-There are none.
+Each says what the app does until you decide otherwise.
+
+1. **Should a reply be refused if its question was reworded while it was being typed?** It isn't. If Ann changes "taxi" to "holiday" just before Bo posts the first reply, his screen follows, but the history has no entry. The alternative is to refuse it as a late acceptance is refused, so that he reads the question again.
+2. **Does raising an invitee's role count as sending the invitation?** No. If Ada makes Mo's invitee an admin and is then disabled, the link still makes an admin. The alternative is that Ada becomes its sender too.
+3. **Should moderators and admins have quotas?** They have none, so a script of theirs can do harm. With 400,000 unused invitations, People won't load and their sender can't be disabled or demoted, though 60,000 are withdrawn in 2 seconds. After 10,000 of the longest rewordings a question won't open, though it does after 6,000. The alternative is a limit on each.
 
 ## Rules that always hold
 

@@ -65,10 +65,11 @@ The compiler checks that only src/account.stet and src/reset.stet have exports t
 - Every screen, and search, topics, suggestions, formatting and "For you". src/model.tests compares the lists with a plain model's, over generated steps.
 - That the lists of questions load at all, and the titles, excerpts and names in them.
 - That deleting a question is refused if it has changed since it was seen.
-- That asking, editing and deleting work for those who may, and all that's done to accounts.
+- That asking, editing and deleting work for those who may, and all else that's done to accounts.
 - That an invitation ends when its sender is disabled or demoted. src/invitations.tests compares which links work with a plain model, over generated steps.
 - That members see neither email addresses nor the moderators' lists.
 - Out-of-date screens, races, lost replies, crashes and failing disks.
+- That data from the release before invitations had senders still opens, with its invitations working and its answers marked. That was tried by hand.
 - A board of 3,000 questions, on which a search took about 15 ms. The list and its search read every question, so they slow as the board grows. By hand, with 14,000 of the longest questions, a search took 1.3 s.
 
 ## Finding your way
