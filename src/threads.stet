@@ -53,6 +53,7 @@ pub data ShownEvent {
   key id: Text,
   person: Text,
   author: Text,
+  is_by_author: Bool,  // Two people may have the same name.
   happened_at: Moment,
   happening: Happening,
 }
@@ -83,6 +84,7 @@ spec fn ShownEvent.tells_of(self, saved: Event, db: State) -> Bool {
     and @happened_at == saved.happened_at
     and @person == (db.names.row(saved.person_id) else "")
     and @author == (db.names.row(saved.author_id) else "")
+    and @is_by_author == (saved.person_id == saved.author_id)
 }
 
 export query get(user: User, db: State, now: Now, id: Text) -> Thread {
@@ -181,6 +183,7 @@ fn show_event(db: State, id: Str, event: Event) -> ShownEvent {
     id,
     person: name_of(db, event.person_id),
     author: name_of(db, event.author_id),
+    is_by_author: event.person_id == event.author_id,
     happened_at: event.happened_at,
     happening: event.happening,
   }

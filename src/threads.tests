@@ -1,13 +1,14 @@
 // An answer's life, as a question's screen shows it. Each scene starts on March 1, 2027.
 import test_tabs { BrowserTab, css }
-import server/scenarios { becomes_true, wait }
-import ./account { joined, signed_in }
+import server/scenarios { anonymous, becomes_true, checkpoint, wait }
+import ./account { joined, mailed_code, signed_in }
 import ./answers { accept_post, answered, confirm_answer, skip_days }
 import ./main { play }
 import ./moderation { challenge_answer, gone_stale, rule_on }
 import ./people { invited }
 import ./questions { Wording, ask_about, reword }
 import ./replies { reply_with }
+import ./reset
 
 with scenarios, test_tabs
 
@@ -180,6 +181,23 @@ test "the history says who did what and when, with the newest first" {
     ]
     dates = tab.texts(css(".history small"))
     expect (dates[0], dates[3], dates[6]) == ("Apr 30, 2027", "Mar 31, 2027", "Mar 1, 2027")
+  })
+}
+
+test "the history says when people accept their own reply, and isn't fooled by a namesake" {
+  play(() => {
+    (admin, since) = (signed_in("admin"), checkpoint())
+    admin.send(Server.people.invite("ann", "other@example.com", :member))
+    anonymous().send(Server.reset.set_password(mailed_code("other", since), "a-password"))
+    ann = joined("ann")
+    id = answered(ann, ann)
+    accept_post(ann, reply_with(signed_in("other"), id, "At reception."))
+    accept_post(ann, reply_with(ann, id, "On its hook."))
+    expect open_question("ann", id).texts(css(".history p")) == [
+      "ann replaced the answer with their own reply",
+      "ann replaced the answer with ann's reply",
+      "ann accepted their own reply",
+    ]
   })
 }
 

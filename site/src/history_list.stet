@@ -10,7 +10,7 @@ pub view HistoryList(events: List<ShownEvent>) {
   <ol class="history">
     for entry in events {
       <li class="is-{color_of(entry.happening).name}">
-        <p>"{entry.person} {describe(entry.happening, entry.author)}"</p>
+        <p>"{entry.person} {describe(entry)}"</p>
         if entry.happening is :reworded(_, details) { <EarlierDetails text={details}/> }
         <small class="muted">{locale.moment_date(entry.happened_at)}</small>
       </li>
@@ -26,10 +26,12 @@ view EarlierDetails(text: Str) {
   }
 }
 
-fn describe(happening: Happening, author: Str) -> Text {
+fn describe(entry: ShownEvent) -> Text {
+  ShownEvent { happening, author, .. } = entry
+  whose: Text = if entry.is_by_author { "their own" } else { "{author}'s" }
   match happening {
-    :accepted => "accepted {author}'s reply"
-    :replaced => "replaced the answer with {author}'s reply"
+    :accepted => "accepted {whose} reply"
+    :replaced => "replaced the answer with {whose} reply"
     :confirmed(lifespan) => "confirmed it for {lifespan.label}"
     :challenged(what_changed) => "challenged it: “{what_changed}”"
     :kept => "settled the challenge, and kept {author}'s answer"
