@@ -8,4 +8,6 @@ pub type Happening =
   | challenged(what_changed: Text)
   | kept
   | retired
-  | reworded(earlier_title: Text, earlier_details: Text)
+  | reworded(earlier_title: Text, earlier_details: Text)  // Older releases saved this for the next two.
+  | retitled(earlier_title: Text, earlier_details: Text)
+  | details_reworded(earlier_details: Text)

@@ -213,7 +213,12 @@ fn true_event(before: State, after: State, tx: Tx, id: Str) -> Event? {
   (old_answer, new_answer) = (before.answers.get(id), after.answers.get(id))
   if before_rewording(before, after, id) is some(earlier) {
     if not rewording_needs_entry(before, tx, id) { return none }
-    reworded = Happening.reworded(earlier.title, earlier.details)
+    reworded: Happening = if after.questions.get(id)?.title == earlier.title {
+      :details_reworded(earlier.details)
+    } else {
+      :retitled(earlier.title, earlier.details)
+    }
+
     return Event { person_id: tx.user_id, author_id: "", happened_at: tx.now, happening: reworded }
   }
 

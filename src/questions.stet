@@ -68,7 +68,7 @@ export mutation update(
   if title != saved.title { check_visible(:title, title) }
   if title != saved.title or details != saved.details {
     _ = access.question_to_change(db, user, id, :reword)
-    if access.is_rewording_recorded(db, user, id) { db.record_rewording(edit tx, id, saved) }
+    if access.is_rewording_recorded(db, user, id) { db.record_rewording(edit tx, id, saved, title) }
   }
 
   edited = Question { ..saved, title, details, topics: tidy(topics) }

@@ -98,6 +98,21 @@ test "a moderator's new details are recorded from the first reply, even if it's 
   })
 }
 
+test "an entry says that only the details were reworded, whatever becomes of the title later"
+    with scenarios, test_tabs {
+  play(() => {
+    (ann, admin) = (joined("ann"), signed_in("admin"))
+    id = ask_about(ann, "Taxi?")
+    _ = reply_with(ann, id, "Anyone?")
+    reword(admin, id, Wording { title: "Taxi?", details: "To the station." })
+
+    // Only she has replied, so this adds no entry.
+    reword(ann, id, Wording { title: "Bus?" })
+    expect ann.open_tab("/questions/{id}").texts(css(".history p"))
+      == ["Admin reworded the question's details", "It had no details."]
+  })
+}
+
 test "a rewording leaves a challenge open" with scenarios {
   play(() => {
     id = gone_stale()
@@ -120,7 +135,7 @@ test "of two moderators who reword at once, one is saved and recorded" with scen
     ]
     _ = simulate(only: [], () => tasks.map_index(2, i => racing[i].send().status()))
     thread = mo.send(Server.threads.get(id))
-    expect thread.history.map(it => copy it.happening) == [:reworded("Taxi?", ""), :accepted]
+    expect thread.history.map(it => copy it.happening) == [:retitled("Taxi?", ""), :accepted]
     expect "{thread.history[0].person} {thread.outline.wording.title}" is "Admin Bus?" | "mo Car?"
   })
 }

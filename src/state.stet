@@ -175,8 +175,19 @@ pub fn State.record(
 }
 
 // Adds to a question's history that the caller has reworded it from `earlier`.
-pub fn State.record_rewording(edit self, edit tx: Tx, question_id: Str, earlier: Question) {
-  happening = Happening.reworded(earlier.title, earlier.details)
+pub fn State.record_rewording(
+  edit self,
+  edit tx: Tx,
+  question_id: Str,
+  earlier: Question,
+  new_title: Str,
+) {
+  happening: Happening = if new_title == earlier.title {
+    :details_reworded(earlier.details)
+  } else {
+    :retitled(earlier.title, earlier.details)
+  }
+
   event = Event { person_id: tx.user_id, author_id: "", happened_at: tx.now, happening }
   @history.insert((question_id, tx.new_id()), event)
 }

@@ -370,8 +370,13 @@ fn with_new_title() -> Question { Question { ..question_by("ann"), title: "Where
 fn with_new_details() -> Question { Question { ..question_by("ann"), details: "The safe's." } }
 fn with_new_topics() -> Question { Question { ..question_by("ann"), topics: ["office"] } }
 
-fn rewording_by(person_id: Str) -> Event {
-  happening = Happening.reworded("Where's the key?", "")
+fn rewording_by(person_id: Str, kept_title: Bool = false) -> Event {
+  happening: Happening = if kept_title {
+    :details_reworded("")
+  } else {
+    :retitled("Where's the key?", "")
+  }
+
   Event { person_id, author_id: "", happened_at: on_day(0), happening }
 }
 
@@ -401,8 +406,8 @@ test "editing a question leaves its answer as it is" {
 
 test "a moderator's rewording under a reply goes in the history once" {
   rule = "a moderator's rewording under a reply goes in the history once"
-  (before, event) = (with_replies_by([each("ann", "bo", "mo")]), rewording_by("mo"))
-  edited = each(with_new_title(), with_new_details())
+  (edited, kept_title) = each((with_new_title(), false), (with_new_details(), true))
+  (before, event) = (with_replies_by([each("ann", "bo", "mo")]), rewording_by("mo", kept_title))
   expect editing(before, "mo", edited, [event]) == "allowed"
   expect editing(before, "mo", edited, []) == rule
   expect editing(before, "mo", edited, [event, event]) == rule
@@ -420,8 +425,9 @@ test "a rewording's entry can't have the wrong person, time, kind or earlier wor
     rewording_by("ann"),
     Event { ..rewording_by("mo"), happened_at: on_day(0) + 1ms },
     Event { ..rewording_by("mo"), happening: :kept },
-    Event { ..rewording_by("mo"), happening: :reworded("Where's the cat?", "") },
-    Event { ..rewording_by("mo"), happening: :reworded("Where's the key?", "The safe's.") },
+    Event { ..rewording_by("mo"), happening: :retitled("Where's the cat?", "") },
+    Event { ..rewording_by("mo"), happening: :retitled("Where's the key?", "The safe's.") },
+    rewording_by("mo", kept_title: true),
   )
   expect editing(asked(), "mo", with_new_title(), [forged]) == untrue_entry
 }

@@ -5,13 +5,17 @@ import ../../share/status { Status }
 import ../../src/threads { ShownEvent }
 import ./writing { Writing }
 
-pub view HistoryList(events: List<ShownEvent>) {
+pub view HistoryList(events: List<ShownEvent>, title: Str) {
   <h2>"History"</h2>
   <ol class="history">
-    for entry in events {
+    for position, entry in events {
       <li class="is-{color_of(entry.happening).name}">
-        <p>"{entry.person} {describe(entry)}"</p>
-        if entry.happening is :reworded(_, details) { <EarlierDetails text={details}/> }
+        <p>"{entry.person} {describe(entry, events[..position], title)}"</p>
+        if entry.happening is :reworded(_, details)
+            | :retitled(_, details)
+            | :details_reworded(details) {
+          <EarlierDetails text={details}/>
+        }
         <small class="muted">{locale.moment_date(entry.happened_at)}</small>
       </li>
     }
@@ -26,7 +30,8 @@ view EarlierDetails(text: Str) {
   }
 }
 
-fn describe(entry: ShownEvent) -> Text {
+// A `:reworded` entry doesn't say whether the title changed, so that goes by what came after it.
+fn describe(entry: ShownEvent, newer: [ShownEvent], title_now: Str) -> Text {
   ShownEvent { happening, author, .. } = entry
   whose: Text = if entry.is_by_author { "their own" } else { "{author}'s" }
   match happening {
@@ -36,8 +41,21 @@ fn describe(entry: ShownEvent) -> Text {
     :challenged(what_changed) => "challenged it: “{what_changed}”"
     :kept => "settled the challenge, and kept {author}'s answer"
     :retired => "settled the challenge, and retired {author}'s answer"
-    :reworded(title, _) => "reworded the question, which was: “{title}”"
+    :details_reworded(_) => only_details
+    :reworded(title, _) if title == title_before(newer, title_now) => only_details
+    :reworded(title, _) | :retitled(title, _) => "reworded the question, which was: “{title}”"
   }
+}
+
+const only_details = "reworded the question's details"
+
+// What the title was before all of `events`, as far as they tell.
+fn title_before(events: [ShownEvent], title_now: Str) -> Text {
+  for entry in reverse events {
+    if entry.happening is :reworded(title, _) | :retitled(title, _) { return title }
+  }
+
+  title_now
 }
 
 // Each entry's dot has the color of a status.
@@ -45,5 +63,5 @@ table color_of(happening: Happening) -> Status {
   :accepted or :replaced or :confirmed(_) => :fresh
   :challenged(_)                          => :reopened
   :kept                                   => :stale
-  :retired or :reworded(_, _)             => :open
+  else                                    => :open
 }
