@@ -134,7 +134,7 @@ pub fn answer_refusal(user: User, author_id: Str, status: Status, action: Answer
   // The rules would all hold if everything were refused, so this says exactly what's allowed.
   claim (result is none) == match action {
     :confirm => status is :stale and user.id != author_id
-    :challenge => status is :stale
+    :challenge => status is :fresh | :stale
     :settle => status is :reopened and user.role >= roles.Role.moderator.rank()
   }
 
@@ -160,7 +160,7 @@ table answer_rules(
   :confirm   | _         | true | _     => "You can't confirm your own answer. A coworker has to."
   :confirm   | :fresh    | _    | _     => "It's already fresh. Someone may have just confirmed it."
   :confirm   | :reopened | _    | _     => "It's been challenged, and a moderator has to settle that."
-  :challenge | :fresh    | _    | _     => "A fresh answer can't be challenged. Post a reply instead."
+  :challenge | :fresh    | _    | _     => none
   :challenge | :reopened | _    | _     => "It's already been challenged. Post a reply instead."
   _          | :stale    | _    | _     => none
 }

@@ -118,12 +118,12 @@ fn checks_are_signed(before: State, after: State, tx: Tx) -> Bool {
 
 // ## Challenging
 
-fn only_stale_is_challenged(before: State, after: State, tx: Tx) -> Bool {
+fn only_fresh_or_stale_is_challenged(before: State, after: State, tx: Tx) -> Bool {
   after.answers.all_changes(before.answers, (_, old_answer, new_answer) => {
     challenge = new_answer?.challenge else return true
     earlier = old_answer else return false
     earlier.challenge == challenge
-      or (is_stale(earlier, tx.now) and challenge.challenger_id == tx.user_id)
+      or (earlier.challenge is none and challenge.challenger_id == tx.user_id)
   })
 }
 

@@ -150,7 +150,8 @@ export mutation challenge(
   seen: Seen<Version>,
   what_changed: WhatChanged,
 ) {
-  claim succeeds == (seen.value.is_still(:stale, old db, tx.now) and is_visible(what_changed))
+  spec stands = true_status(old db, seen.value.question_id, (old tx).now) is :fresh | :stale
+  claim succeeds == (stands and seen.value.is_current(old db) and is_visible(what_changed))
   claim if succeeds {
     db.answers.row(seen.value.question_id)?.challenge?.what_changed == what_changed
   }

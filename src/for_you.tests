@@ -10,6 +10,14 @@ import ./replies { reply_with }
 
 with scenarios, test_tabs
 
+// The headings and titles at the top of someone's screen.
+pub fn to_do_for(name: Str) -> List<Text> {
+  tab = signed_in(name).open_tab("/for-you")
+  lines = tab.texts(css(".to-do h2, .to-do h3"))
+  tab.close()
+  lines
+}
+
 test "a person is shown just what needs them, once each, until someone deals with it" {
   play(() => {
     (ann, bo) = (joined("ann"), joined("bo"))

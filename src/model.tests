@@ -72,7 +72,7 @@ fn ModelQuestion.allows(self, person: Person, deed: Deed, today: Int) -> Bool {
     :accept(author, true) if author == person => false
     :accept(_, _) => person is :admin or (person == @asker and status is not :reopened)
     :confirm => status is :stale and @answer?.author != person
-    :challenge => status is :stale
+    :challenge => status is :fresh | :stale
     :settle(_) => status is :reopened and person is :admin
   }
 }

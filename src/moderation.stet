@@ -145,7 +145,7 @@ fn numbered(take ranking: List<StaleAnswer>) -> List<StaleAnswer> {
 
 // A moderator can also settle a challenge by accepting another reply.
 pub type Ruling =
-  | keep    // The answer stays, and is stale until someone confirms it.
+  | keep    // The answer stays, and is whatever its dates make it.
   | retire  // The question is left with no answer.
 
 export mutation settle(

@@ -31,12 +31,10 @@ pub fn gone_stale() -> Text {
   id
 }
 
-test "a fresh answer can't be challenged" with scenarios {
-  play(() => {
-    ann = joined("ann")
-    expect challenge_answer(ann, answered(ann, joined("bo"))) fails e
-      and e.message.starts_with("A fresh answer can't be challenged.")
-  })
+// Ann has just accepted Bo's "45p". Cy is a member too, and Mo is a moderator.
+pub fn mileage_rate() -> Text {
+  _ = (joined("cy"), invited("mo", :moderator))
+  answered(joined("ann"), joined("bo"), "Mileage rate?", "45p")
 }
 
 test "a challenge reopens the question, and only a moderator can close it again" with scenarios {
@@ -129,7 +127,7 @@ test "of a confirmation and a challenge at once, just one counts" with scenarios
       mo.new_call(Server.answers.challenge(seen, "It's gone.")),
     ]
     statuses = simulate(only: [], () => tasks.map_index(2, i => racing[i].send().status()))
-    expect (statuses, answer_to(ann, id).status) is ([200, 403], :fresh) | ([403, 200], :reopened)
+    expect (statuses, answer_to(ann, id).status) is ([200, 400], :fresh) | ([403, 200], :reopened)
   })
 }
 

@@ -158,8 +158,8 @@ pub State is saved_state.Stored {
     proved require checkers_are_real
 
     challenges_are_real = tx.keeps_rule(
-      "a challenge is to a stale answer, and in the challenger's own name",
-      only_stale_is_challenged(before, after, tx),
+      "a challenge is to a fresh or stale answer, and in the challenger's own name",
+      only_fresh_or_stale_is_challenged(before, after, tx),
     )
     proved require challenges_are_real
 

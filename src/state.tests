@@ -320,10 +320,10 @@ fn challenged() -> State {
   sample
 }
 
-test "a challenge is to a stale answer, and in the challenger's own name" {
-  rule = "a challenge is to a stale answer, and in the challenger's own name"
-  expect verdict(answered(), "cy", 30, db => force_challenge(edit db, "cy")) == "allowed"
-  expect verdict(answered(), "cy", 29, db => force_challenge(edit db, "cy")) == rule
+test "a challenge is to a fresh or stale answer, and in the challenger's own name" {
+  rule = "a challenge is to a fresh or stale answer, and in the challenger's own name"
+  before = answered(each(:one_month, :two_months))
+  expect verdict(before, "cy", 30, db => force_challenge(edit db, "cy")) == "allowed"
   expect verdict(answered(), "cy", 30, db => force_challenge(edit db, "ann")) == rule
   expect verdict(challenged(), "mo", 30, db => force_challenge(edit db, "mo")) == rule
 }

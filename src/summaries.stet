@@ -22,7 +22,7 @@ pub data Summary {
   is_bookmarked: Bool,
 }
 
-pub data AnswerSummary { excerpt: Text, life: ShelfLife, days_left: Int, is_unchecked: Bool }
+pub data AnswerSummary { excerpt: Text, life: ShelfLife, days_left: Int, challenged_at: Moment?, is_unchecked: Bool }
 
 pub spec fn Summary.is_true(self, db: State, now: Moment) -> Bool {
   @has_true_freshness(db, now) and @bookmark_count == db.true_bookmark_count(@id)
@@ -31,6 +31,7 @@ pub spec fn Summary.is_true(self, db: State, now: Moment) -> Bool {
 spec fn Summary.has_true_freshness(self, db: State, now: Moment) -> Bool {
   @status == true_status(db, @id, now)
     and @answer?.life == db.answers.row(@id)?.life
+    and @answer?.challenged_at == db.answers.row(@id)?.challenge?.made_at
     and (@answer?.is_unchecked == true) == is_truly_unchecked(db, @id)
     and (if @answer is some(answer) { answer.days_left == true_days_left(answer.life, now) })
 }
@@ -82,6 +83,7 @@ fn summarize_answer(db: State, now: Moment, question_id: Str, answer: Answer) ->
     excerpt: excerpt_of(reply.text),
     life: answer.life,
     days_left: answer.life.days_left(now),
+    challenged_at: answer.challenge?.made_at,
     is_unchecked: answer.is_unchecked(reply),
   }
 }

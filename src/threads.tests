@@ -17,7 +17,7 @@ pub fn open_question(name: Str, id: Str) -> BrowserTab {
 }
 
 // The answer's badge, its date and its step on the ladder.
-fn label_on(tab: BrowserTab) -> List<Text> {
+pub fn label_on(tab: BrowserTab) -> List<Text> {
   tab.texts(css(".answer .status-badge, .stamp, .ladder [aria-current]"))
 }
 
@@ -113,7 +113,7 @@ test "a reader says what has changed, and a moderator accepts their reply instea
     expect ann.is_visible("Say what has changed, in up to 1,000 characters.")
     ann.type("What has changed?", "The mat has gone.")
     ann.click("Reopen the question")
-    expect label_on(ann) == ["Reopened", "Stale since Mar 31, 2027", "1 mo"]
+    expect label_on(ann) == ["Reopened", "Challenged Mar 31, 2027", "1 mo"]
     ann.type("Your reply", "At reception.")
     ann.click("Post reply")
     expect not ann.is_visible("Keep the answer")

@@ -2,8 +2,9 @@
 import avatar { Avatar }
 import locale
 import ../../src/threads { ShownAnswer }
+import ./challenge_form { EarlyChallenge }
 import ./challenge_panel { ChallengePanel }
-import ./freshness { LifespanLadder, StatusBadge, TimeLeft, UncheckedBadge, best_before }
+import ./freshness { LifespanLadder, StatusBadge, TimeLeft, UncheckedBadge, stamp }
 import ./stale_check { StaleCheck }
 import ./writing { Writing }
 
@@ -16,7 +17,7 @@ pub view AnswerCard(answer: ShownAnswer) {
       <h2>"Answer"</h2>
       <StatusBadge status={answer.status}/>
       if answer.is_unchecked { <UncheckedBadge/> }
-      <span class="stamp end">{best_before(answer.status, @life)}</span>
+      <span class="stamp end">{stamp(answer.status, @life, answer.version.challenged_at)}</span>
     </header>
     <Writing text={answer.text}/>
     <footer class="row">
@@ -26,6 +27,7 @@ pub view AnswerCard(answer: ShownAnswer) {
         "{@last_check} by {answer.checker} on {locale.moment_date(@life.since)}"
       </span>
     </footer>
+    if answer.status is :fresh { <EarlyChallenge version={answer.version}/> }
     if answer.status is :stale { <StaleCheck answer={answer}/> }
     if answer.challenge is some(challenge) {
       <ChallengePanel

@@ -29,7 +29,7 @@ view RulingButtons(version: Version) {
 
   fn keep() {
     await Server.moderation.settle(@decision.seen, :keep)
-    toasts.show("Kept. It's stale until someone confirms it.")
+    toasts.show("Kept. Its dates haven't changed.")
   }
 
   fn retire() {

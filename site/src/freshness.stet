@@ -19,7 +19,8 @@ pub view StatusBadge(status: Status) {
 // For an answer that only its own author has vouched for.
 pub view UncheckedBadge() { <span class="badge">"Not checked by a coworker"</span> }
 
-pub fn best_before(status: Status, life: ShelfLife) -> Text {
+pub fn stamp(status: Status, life: ShelfLife, challenged_at: Moment?) -> Text {
+  if challenged_at is some(moment) { return "Challenged {locale.moment_date(moment)}" }
   date = locale.moment_date(life.ends_at())
   if status is :fresh { "Best before {date}" } else { "Stale since {date}" }
 }

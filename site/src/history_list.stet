@@ -62,6 +62,5 @@ fn title_before(events: [ShownEvent], title_now: Str) -> Text {
 table color_of(happening: Happening) -> Status {
   :accepted or :replaced or :confirmed(_) => :fresh
   :challenged(_)                          => :reopened
-  :kept                                   => :stale
   else                                    => :open
 }

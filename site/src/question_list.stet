@@ -2,7 +2,7 @@
 import widgets/relative_time { RelativeTime }
 import ../../src/summaries { Summary }
 import ./bookmark_button { BookmarkButton }
-import ./freshness { StatusBadge, TimeLeft, UncheckedBadge, best_before }
+import ./freshness { StatusBadge, TimeLeft, UncheckedBadge, stamp }
 import ./topics { TopicLinks }
 
 pub view QuestionList(summaries: List<Summary>) {
@@ -29,7 +29,7 @@ view QuestionRow(summary: Summary) {
         if summary.status is :fresh {
           <TimeLeft days_left={answer.days_left} lifespan={answer.life.lifespan}/>
         }
-        <small class="muted">{best_before(summary.status, answer.life)}</small>
+        <small class="muted">{stamp(summary.status, answer.life, answer.challenged_at)}</small>
       }
     </div>
     <div class="keep">

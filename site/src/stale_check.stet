@@ -2,8 +2,9 @@
 import calls
 import icons { Icon }
 import widgets/toasts
-import ../../src/answers { Version }
+import ../../src/answers
 import ../../src/threads { ShownAnswer }
+import ./challenge_form { ChallengeForm }
 
 pub view StaleCheck(answer: ShownAnswer) {
   live decision = calls.deciding_on(answer.version)
@@ -40,21 +41,4 @@ pub view StaleCheck(answer: ShownAnswer) {
       </div>
     }
   </div>
-}
-
-view ChallengeForm(version: Version, on.cancel) {
-  live decision = calls.deciding_on(version)
-
-  <form on.submit={await Server.answers.challenge(@decision.seen, form)}>
-    <div>
-      <label>
-        "What has changed?"
-        <textarea name="what_changed" required autofocus></textarea>
-      </label>
-    </div>
-    <footer>
-      <button class="primary">"Reopen the question"</button>
-      <button type="button" on.click={on.cancel()}>"Cancel"</button>
-    </footer>
-  </form>
 }

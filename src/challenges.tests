@@ -1,0 +1,50 @@
+// Challenging an answer while it's fresh. Each scene starts on March 1, 2027.
+import test_tabs { css }
+import server/scenarios
+import ./account { signed_in }
+import ./answers { accept_post, answer_to, confirm_answer, skip_days }
+import ./board { tabs_with }
+import ./for_you { to_do_for }
+import ./main { play }
+import ./moderation { challenge_answer, mileage_rate, rule_on }
+import ./replies { reply_with }
+import ./threads { label_on, open_question }
+
+with scenarios, test_tabs
+
+test "a challenge reopens a fresh answer, whose lifespan keeps running until it's kept" {
+  play(() => {
+    id = mileage_rate()
+    skip_days(10)
+    cy = open_question("cy", id)
+    cy.click("Something has changed")
+    cy.type("What has changed?", "It's 50p now.")
+    cy.click("Reopen the question")
+    expect label_on(cy) == ["Reopened", "Challenged Mar 11, 2027", "1 mo"]
+    cy.visit("/")
+    expect cy.texts(css(".freshness small")) == ["Challenged Mar 11, 2027"]
+    expect tabs_with(id) == [:everything, :open]
+    expect to_do_for("bo") == ["Your answer was challenged", "Mileage rate?"]
+    expect accept_post(signed_in("ann"), reply_with(signed_in("cy"), id, "50p")) fails e
+      and e.message.contains("a moderator has to decide")
+
+    skip_days(5)
+    mo = signed_in("mo").open_tab("/moderation")
+    mo.click("Settle Mileage rate?")
+    mo.click("Keep the answer")
+    expect label_on(mo) == ["Fresh", "Best before Mar 31, 2027", "1 mo"]
+    expect answer_to(signed_in("cy"), id).days_left == 15
+    expect confirm_answer(signed_in("cy"), id) fails e and e.message.contains("already fresh")
+  })
+}
+
+test "an answer that's kept after its lifespan has run out has been stale since then" {
+  play(() => {
+    id = mileage_rate()
+    skip_days(10)
+    challenge_answer(signed_in("cy"), id)
+    skip_days(25)
+    rule_on(signed_in("mo"), id, :keep)
+    expect label_on(open_question("cy", id)) == ["Stale", "Stale since Mar 31, 2027", "1 mo"]
+  })
+}
