@@ -11,3 +11,7 @@ pub type Happening =
   | reworded(earlier_title: Text, earlier_details: Text)  // Older releases saved this for the next two.
   | retitled(earlier_title: Text, earlier_details: Text)
   | details_reworded(earlier_details: Text)
+  | withdrew
+
+// These could be done over and over with nobody else's help, so each member has a limit on them.
+pub fn Happening.is_amendment(self) -> Bool { self is :withdrew }

@@ -6,7 +6,7 @@ import server/backend { User }
 import server/store
 import ../share/status { Status }
 import ./roles
-import ./state { Answer, Question, Reply, State, max_replies_each }
+import ./state { Answer, Question, Reply, State, max_amendments_each, max_replies_each }
 
 fn refuse_if(refusal: Str?) {
   if refusal is some(reason) { fail calls.forbidden(reason) }
@@ -167,6 +167,11 @@ table answer_rules(
 
 const no_answer = "This question has no accepted answer now."
 
+fn present_answer(db: State, user: User, question_id: Str) -> Answer {
+  _ = question(db, user, question_id)
+  db.answers.get(question_id) else fail calls.forbidden(no_answer)
+}
+
 pub fn answer(
   db: State,
   user: User,
@@ -174,8 +179,7 @@ pub fn answer(
   question_id: Str,
   action: AnswerAction,
 ) -> Answer {
-  _ = question(db, user, question_id)
-  saved = db.answers.get(question_id) else fail calls.forbidden(no_answer)
+  saved = present_answer(db, user, question_id)
   author_id = db.reply_of(question_id, saved).author_id
   refuse_if(answer_refusal(user, author_id, saved.status(now), action))
   saved
@@ -191,3 +195,29 @@ pub fn challenges_to_settle(db: State, user: User) -> Int {
   if not roles.is_moderator(user.role) { return 0 }
   db.answers.all().values().count(saved => saved.challenge is not none)
 }
+
+// ## Amendments
+
+pub fn answer_with_own_challenge(db: State, user: User, question_id: Str) -> Answer {
+  saved = present_answer(db, user, question_id)
+  refuse_if(withdrawal_refusal(user, saved))
+  saved
+}
+
+pub fn withdrawal_refusal(user: User, saved: Answer) -> Str? {
+  challenge = saved.challenge else return "That challenge is already over."
+  if challenge.challenger_id != user.id { return "Only whoever made a challenge can withdraw it." }
+  none
+}
+
+pub fn check_may_amend(db: State, user: User, question_id: Str) {
+  refuse_if(amendment_refusal(db, user, question_id))
+}
+
+pub fn amendment_refusal(db: State, user: User, question_id: Str) -> Str? {
+  if roles.is_moderator(user.role) { return none }
+  if db.count_amendments_by(user.id, question_id) < max_amendments_each { none } else { too_many_amendments }
+}
+
+const too_many_amendments: Text =
+  "You've used all {max_amendments_each} of your withdrawals and end date changes on this question."

@@ -136,16 +136,30 @@ fn challenges_are_dated(before: State, after: State, tx: Tx) -> Bool {
   )
 }
 
+// A challenger may take their challenge away, so long as that's all that they do.
 fn moderators_settle(before: State, after: State, tx: Tx) -> Bool {
   roles.is_moderator(tx.role)
     or after.answers.all_changes(before.answers, (_, old_answer, new_answer) => {
-      old_answer?.challenge is none and new_answer is not none
+      earlier = old_answer else return true
+      challenge = earlier.challenge else return new_answer is not none
+      challenge.challenger_id == tx.user_id and new_answer == Answer { ..earlier, challenge: none }
     })
 }
 
 fn only_challenged_is_retired(before: State, after: State) -> Bool {
   after.answers.all_changes(before.answers, (id, old_answer, new_answer) => {
     new_answer is not none or old_answer?.challenge is not none or not after.questions.has(id)
+  })
+}
+
+// Otherwise someone could challenge an answer and withdraw, to renew it or to double it sooner.
+fn doubts_leave_lifespans(before: State, after: State) -> Bool {
+  after.answers.all_changes(before.answers, (_, old_answer, new_answer) => {
+    earlier = old_answer else return true
+    later = new_answer else return true
+    earlier.reply_id != later.reply_id
+      or earlier.challenge == later.challenge
+      or (earlier.life == later.life and earlier.checker_id == later.checker_id)
   })
 }
 
@@ -204,7 +218,19 @@ fn history_is_only_added_to(before: State, after: State) -> Bool {
 
 fn new_events_are_true(before: State, after: State, tx: Tx) -> Bool {
   after.history.all_changes(before.history, (key, _, new_event) => {
-    new_event is none or new_event == true_event(before, after, tx, key.0)
+    told = new_event else return true
+    truth = true_event(before, after, tx, key.0) else return false
+
+    // The rows can't tell whether a moderator withdrew their own challenge, or ruled on it.
+    may_be_ruling = truth.happening is :withdrew and roles.is_moderator(tx.role)
+    told == truth or (may_be_ruling and told == Event { ..truth, happening: :kept })
+  })
+}
+
+fn amendments_are_limited(before: State, after: State, tx: Tx) -> Bool {
+  roles.is_moderator(tx.role) or after.history.all_changes(before.history, (key, _, new_event) => {
+    new_event?.happening.is_amendment() != true
+      or before.count_amendments_by(tx.user_id, key.0) < max_amendments_each
   })
 }
 
@@ -222,7 +248,7 @@ fn true_event(before: State, after: State, tx: Tx, id: Str) -> Event? {
     return Event { person_id: tx.user_id, author_id: "", happened_at: tx.now, happening: reworded }
   }
 
-  happening = try happening_between(old_answer, new_answer)
+  happening = try happening_between(old_answer, new_answer, tx)
   reply = match new_answer {
     some(answer) => after.replies.get((id, answer.reply_id))
     none => before.replies.get((id, try old_answer?.reply_id))
@@ -233,7 +259,7 @@ fn true_event(before: State, after: State, tx: Tx, id: Str) -> Event? {
 }
 
 // This is none if nothing has changed, or if one entry couldn't tell all that has.
-fn happening_between(old_answer: Answer?, new_answer: Answer?) -> Happening? {
+fn happening_between(old_answer: Answer?, new_answer: Answer?, tx: Tx) -> Happening? {
   if old_answer == new_answer { return none }
   earlier = old_answer else return :accepted
   later = new_answer else return :retired
@@ -243,6 +269,6 @@ fn happening_between(old_answer: Answer?, new_answer: Answer?) -> Happening? {
   }
 
   if later.life != earlier.life or later.checker_id != earlier.checker_id { return none }
-  challenge = later.challenge else return :kept
-  :challenged(challenge.what_changed)
+  if later.challenge is some(challenge) { return :challenged(challenge.what_changed) }
+  if earlier.challenge?.challenger_id == tx.user_id { :withdrew } else { :kept }
 }

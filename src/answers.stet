@@ -164,3 +164,21 @@ export mutation challenge(
   db.answers.put(id, answer)
   db.record(edit tx, id, answer, :challenged(what_changed))
 }
+
+pub spec fn may_amend(db: State, user: User, question_id: Str) -> Bool {
+  roles.is_moderator(user.role) or db.count_amendments_by(user.id, question_id) < 20
+}
+
+export mutation withdraw(user: User, edit db: State, edit tx: Tx, seen: Seen<Version>) {
+  spec version = seen.value
+  spec is_challenger = (old db).answers.row(version.question_id)?.challenge?.challenger_id == user.id
+  claim succeeds == (is_challenger and version.is_current(old db) and may_amend(old db, user, version.question_id))
+  claim if succeeds { Version { ..version, challenged_at: none }.is_current(db) }
+
+  id = seen.value.question_id
+  answer = access.answer_with_own_challenge(db, user, id)
+  seen.check_unchanged(Version(id, access.question(db, user, id), answer))
+  access.check_may_amend(db, user, id)
+  db.answers.put(id, Answer { ..answer, challenge: none })
+  db.record(edit tx, id, answer, :withdrew)
+}

@@ -1,6 +1,9 @@
-// Challenging an answer while it's fresh. Each scene starts on March 1, 2027.
+// Challenging an answer while it's fresh, and withdrawing a challenge. Each scene starts on March
+// 1, 2027.
+import calls { Seen }
+import tasks
 import test_tabs { css }
-import server/scenarios
+import server/scenarios { TestClient }
 import ./account { signed_in }
 import ./answers { accept_post, answer_to, confirm_answer, skip_days }
 import ./board { tabs_with }
@@ -46,5 +49,49 @@ test "an answer that's kept after its lifespan has run out has been stale since 
     skip_days(25)
     rule_on(signed_in("mo"), id, :keep)
     expect label_on(open_question("cy", id)) == ["Stale", "Stale since Mar 31, 2027", "1 mo"]
+  })
+}
+
+pub fn withdraw_challenge(user: TestClient, id: Str) {
+  user.send(Server.answers.withdraw(Seen.of(answer_to(user, id).version)))
+}
+
+test "only its challenger can withdraw a challenge" {
+  play(() => {
+    id = mileage_rate()
+    skip_days(10)
+    challenge_answer(signed_in("cy"), id, "It's 50p now.")
+    for name in ["ann", "bo", "mo"] {
+      expect not open_question(name, id).is_visible("Withdraw my challenge")
+      expect withdraw_challenge(signed_in(name), id) fails e and e.kind is :forbidden
+    }
+
+    skip_days(2)
+    cy = open_question("cy", id)
+    cy.click("Withdraw my challenge")
+    expect label_on(cy) == ["Fresh", "Best before Mar 31, 2027", "1 mo"]
+    expect cy.name_of(css(".time-left")) == "18 of 30 days left"
+    expect cy.texts(css(".history p, .history small")) == [
+      "cy withdrew their challenge", "Mar 13, 2027",
+      "cy challenged it: “It's 50p now.”", "Mar 11, 2027",
+      "ann accepted bo's reply", "Mar 1, 2027",
+    ]
+  })
+}
+
+test "of a withdrawal and a retirement at once, just one is saved" {
+  play(() => {
+    id = mileage_rate()
+    (cy, mo) = (signed_in("cy"), signed_in("mo"))
+    challenge_answer(cy, id)
+    seen = Seen.of(answer_to(cy, id).version)
+    racing = [
+      cy.new_call(Server.answers.withdraw(seen)),
+      mo.new_call(Server.moderation.settle(seen, :retire)),
+    ]
+    statuses = simulate(only: [], () => tasks.map_index(2, i => racing[i].send().status()))
+    thread = cy.send(Server.threads.get(id))
+    expect thread.history.size == 3
+    expect (statuses, thread.answer?.status) is ([200, 403], some(:fresh)) | ([403, 200], none)
   })
 }

@@ -11,7 +11,7 @@ import ./questions { Wording, reword }
 import ./replies { reply_with, rewrite }
 import ./threads { Thread }
 
-type Decision = accept | confirm | challenge | settle | delete_question
+type Decision = accept | confirm | challenge | withdraw | settle | delete_question
 
 // The decision to accept is about the first of two replies, and these are done to the second.
 type Change =
@@ -56,6 +56,7 @@ fn decide(moderator: TestClient, decision: Decision, thread: Thread) {
     :accept => moderator.send(Server.answers.accept(Seen.of(choice)))
     :confirm => moderator.send(Server.answers.confirm(Seen.of(version)))
     :challenge => moderator.send(Server.answers.challenge(Seen.of(version), "No mat."))
+    :withdraw => moderator.send(Server.answers.withdraw(Seen.of(version)))
     :settle => moderator.send(Server.moderation.settle(Seen.of(version), :keep))
     :delete_question => moderator.send(Server.questions.delete(Seen.of(thread.outline)))
   }
@@ -70,6 +71,7 @@ test "a late decision is refused just when what it rests on has changed" with sc
     (ann, mo) = (signed_in("ann"), signed_in("mo"))
     _ = (reply_with(ann, id, "At reception."), reply_with(ann, id, "On its hook."))
     if decision is :settle { challenge_answer(ann, id) }
+    if decision is :withdraw { challenge_answer(mo, id) }
 
     as_read = mo.send(Server.threads.get(id))
     make(change, as_read)

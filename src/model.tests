@@ -8,6 +8,7 @@ import ./account { joined, signed_in }
 import ./answers { accept_post, answered, confirm_answer, skip_days }
 import ./board { Request }
 import ./bookmarks
+import ./challenges { withdraw_challenge }
 import ./for_you { Need }
 import ./main { play }
 import ./moderation { Ruling, challenge_answer, rule_on }
@@ -35,6 +36,7 @@ type Deed =
   | accept(author: Person, is_copy: Bool)
   | confirm
   | challenge
+  | withdraw
   | settle(Ruling)
   | bookmark(Bool)
 
@@ -47,7 +49,7 @@ data ModelAnswer {
   author: Person,
   checked: (Int, Int),
   days: Int = 30,
-  is_challenged: Bool = false,
+  challenger: Person? = none,
   is_marked: Bool = false,
 }
 
@@ -61,7 +63,7 @@ data ModelQuestion {
 
 fn ModelQuestion.status(self, today: Int) -> Status {
   answer = @answer else return :open
-  if answer.is_challenged { return :reopened }
+  if answer.challenger is not none { return :reopened }
   if today < answer.checked.0 + answer.days { :fresh } else { :stale }
 }
 
@@ -73,6 +75,7 @@ fn ModelQuestion.allows(self, person: Person, deed: Deed, today: Int) -> Bool {
     :accept(_, _) => person is :admin or (person == @asker and status is not :reopened)
     :confirm => status is :stale and @answer?.author != person
     :challenge => status is :fresh | :stale
+    :withdraw => @answer?.challenger == person
     :settle(_) => status is :reopened and person is :admin
   }
 }
@@ -91,8 +94,9 @@ fn ModelQuestion.apply(edit self, person: Person, deed: Deed, now: (Int, Int)) {
       days: min(2 * it.days, 365),
       is_marked: false,
     })
-    :challenge => @answer = @answer.map(it => ModelAnswer { ..it, is_challenged: true })
-    :settle(:keep) => @answer = @answer.map(it => ModelAnswer { ..it, is_challenged: false })
+    :challenge => @answer = @answer.map(it => ModelAnswer { ..it, challenger: person })
+    :withdraw | :settle(:keep) =>
+      @answer = @answer.map(it => ModelAnswer { ..it, challenger: none })
     :settle(:retire) => @answer = none
     :bookmark(is_added) => {
       @readers.retain(reader => reader != person)
@@ -122,6 +126,7 @@ fn attempt(clients: [TestClient], person: Person, id: Str, deed: Deed, number: I
     }
     :confirm => confirm_answer(client, id)
     :challenge => challenge_answer(client, id)
+    :withdraw => withdraw_challenge(client, id)
     :settle(ruling) => rule_on(client, id, ruling)
     :bookmark(is_added) => client.send(Server.bookmarks.set(id, is_added))
   }
@@ -183,7 +188,10 @@ fn play_steps(steps: [Step]) {
         edit question = questions[Int(subject)]
 
         // With no answer, there's no version to send.
-        if question.answer is none and deed is :confirm | :challenge | :settle(_) { continue }
+        if question.answer is none and deed is not (:reply | :accept(_, _) | :bookmark(_)) {
+          continue
+        }
+
         if question.allows(person, deed, today) {
           attempt(clients, person, question.id, deed, number)
           question.apply(person, deed, (today, number))

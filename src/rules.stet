@@ -168,7 +168,7 @@ pub State is saved_state.Stored {
     proved require challenge_times_are_real
 
     only_moderators_settle = tx.keeps_rule(
-      "only a moderator settles a challenge or retires an answer",
+      "only a moderator retires an answer, or ends a challenge that isn't withdrawn",
       moderators_settle(before, after, tx),
     )
     proved require only_moderators_settle
@@ -178,6 +178,12 @@ pub State is saved_state.Stored {
       only_challenged_is_retired(before, after),
     )
     proved require retiring_settles
+
+    lifespans_run_on = tx.keeps_rule(
+      "a challenge leaves an answer's lifespan and checker as they are",
+      doubts_leave_lifespans(before, after),
+    )
+    proved require lifespans_run_on
 
     replies_keep_their_question = tx.keeps_rule(
       "only a moderator rewords a question under someone else's reply",
@@ -212,6 +218,12 @@ pub State is saved_state.Stored {
       new_events_are_true(before, after, tx),
     )
     proved require history_is_true
+
+    history_is_limited = tx.keeps_rule(
+      "no member amends an answer once they've had their share",
+      amendments_are_limited(before, after, tx),
+    )
+    proved require history_is_limited
 
     only_own_bookmarks = tx.keeps_rule(
       "only its owner adds or removes a bookmark",

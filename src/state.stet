@@ -138,6 +138,19 @@ pub fn State.count_replies_by(self, author_id: Str, question_id: Str) -> Int {
   count
 }
 
+// The same goes for its history.
+pub const max_amendments_each = 20
+
+pub fn State.count_amendments_by(self, person_id: Str, question_id: Str) -> Int {
+  var count = 0
+  for row in @history.all().under(question_id) {
+    event = row.value()
+    if event.person_id == person_id and event.happening.is_amendment() { count += 1 }
+  }
+
+  count
+}
+
 pub fn State.has_reply_by_other_than(self, user_id: Str, question_id: Str) -> Bool {
   claim result == any (key, reply) in @replies.entries() {
     key.0 == question_id and reply.author_id != user_id

@@ -350,13 +350,42 @@ test "not even a moderator confirms a challenged answer" {
   expect extending(challenged(), "mo", 30, :two_months) == "only a stale answer is extended"
 }
 
-test "only a moderator settles a challenge or retires an answer" {
-  rule = "only a moderator settles a challenge or retires an answer"
+test "only a moderator retires an answer, or ends a challenge that isn't withdrawn" {
+  rule = "only a moderator retires an answer, or ends a challenge that isn't withdrawn"
   (user_id, expected) = each(("mo", "allowed"), ("ann", rule))
   expect accepting(challenged(), user_id, "cy", 31) == expected
   expect verdict(challenged(), user_id, db => db.answers.remove("q")) == expected
   expect verdict(challenged(), user_id, db => force_dismissal(edit db)) == expected
   expect verdict(answered(), "ann", db => db.answers.remove("q")) == rule
+}
+
+test "a challenger can withdraw, but can't retire, replace or vouch for the answer" {
+  rule = "only a moderator retires an answer, or ends a challenge that isn't withdrawn"
+  var before = answered()
+  force_challenge(edit before, "ann")
+  expect verdict(before, "ann", db => force_dismissal(edit db)) == "allowed"
+  expect verdict(before, "ann", db => db.answers.remove("q")) == rule
+  expect accepting(before, "ann", "cy", 31) == rule
+  expect verdict(challenged(), "cy", db => force_answer(edit db, "cy", "bo", 0)) == rule
+}
+
+const lifespan_changed = "a challenge leaves an answer's lifespan and checker as they are"
+
+test "not even a moderator vouches for an answer by ending a challenge" {
+  expect verdict(challenged(), "mo", db => force_answer(edit db, "mo", "bo", 0)) == lifespan_changed
+}
+
+test "no member amends an answer once they've had their share" {
+  rule = "no member amends an answer once they've had their share"
+  (user_id, made, expected) = each(("cy", 19, "allowed"), ("cy", 20, rule), ("mo", 20, "allowed"))
+  var before = answered()
+  force_challenge(edit before, user_id)
+  withdrawal = Event { ..event_by(user_id), happening: :withdrew }
+  for number in 0..made { before.history.insert(("q", "{number}"), withdrawal) }
+  before.history.insert(("q", "another's"), Event { ..withdrawal, person_id: "bo" })
+  before.history.insert(("q", "another kind"), event_by(user_id))
+  before.history.insert(("another question", "0"), withdrawal)
+  expect verdict(before, user_id, db => force_dismissal(edit db)) == expected
 }
 
 test "only a challenged answer is retired" {
@@ -506,15 +535,30 @@ test "an entry can't have the wrong person, author, time, lifespan or words" (de
 }
 
 test "an entry can't leave out a part of what happened" (told: Deed) {
-  expect recording(answered(), [:confirm, :dispute], [told.event()]) == untrue_entry
+  expect recording(answered(), [:confirm, :dispute], [told.event()]) == lifespan_changed
 
   // Mo takes the credit for Ann's check.
-  stealing = bare_verdict(each(answered(), challenged()), "mo", 30, db => {
+  (before, expected) = each((answered(), untrue_entry), (challenged(), lifespan_changed))
+  stealing = bare_verdict(before, "mo", 30, db => {
     force_answer(edit db, "mo", "bo", 0)
     db.history.put(("q", "latest"), told.event())
   })
 
-  expect stealing == untrue_entry
+  expect stealing == expected
+}
+
+test "only a challenger is said to withdraw, and only a moderator to keep" {
+  (challenger_id, user_id) = each(("cy", "cy"), ("cy", "mo"), ("mo", "mo"))
+  (happening, is_true) =
+    each((Happening.withdrew, user_id == challenger_id), (Happening.kept, user_id == "mo"))
+  var before = answered()
+  force_challenge(edit before, challenger_id)
+  ending = bare_verdict(before, user_id, db => {
+    force_dismissal(edit db)
+    db.history.put(("q", "latest"), Event { ..event_by(user_id), happening })
+  })
+
+  expect ending == if is_true { "allowed" } else { untrue_entry }
 }
 
 test "a history is never rewritten" {

@@ -35,6 +35,15 @@ pub data ShownAnswer {
   challenge: ShownChallenge?,
   may_confirm: Bool,
   may_settle: Bool,
+  withdrawal: Offer,
+}
+
+// Someone who could make an amendment but for their limit is told why they can't.
+pub type Offer = hidden | offered | used_up(reason: Text)
+
+fn offer(db: State, user: User, question_id: Str, refusal: Str?) -> Offer {
+  if refusal is not none { return :hidden }
+  :used_up(access.amendment_refusal(db, user, question_id) else return :offered)
 }
 
 pub data ShownChallenge { challenger: Text, made_at: Moment, what_changed: Text }
@@ -147,6 +156,7 @@ fn show_answer(
     challenge: answer.challenge.map(it => show_challenge(db, it)),
     may_confirm: access.answer_refusal(user, reply.author_id, status, :confirm) is none,
     may_settle: access.answer_refusal(user, reply.author_id, status, :settle) is none,
+    withdrawal: offer(db, user, question_id, access.withdrawal_refusal(user, answer)),
   }
 }
 

@@ -34,6 +34,7 @@ pub view AnswerCard(answer: ShownAnswer) {
         challenge={challenge}
         version={answer.version}
         may_settle={answer.may_settle}
+        withdrawal={answer.withdrawal}
       />
     }
   </article>

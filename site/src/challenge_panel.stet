@@ -1,14 +1,14 @@
-// An open challenge, with the buttons by which a moderator settles it.
+// An open challenge, with the buttons by which a moderator settles it or its maker withdraws it.
 import calls
 import widgets/dialog
 import widgets/relative_time { RelativeTime }
 import widgets/toasts
 import ../../src/answers { Version }
 import ../../src/moderation
-import ../../src/threads { ShownChallenge }
+import ../../src/threads { Offer, ShownChallenge }
 import ./writing { Writing }
 
-pub view ChallengePanel(challenge: ShownChallenge, version: Version, may_settle: Bool) {
+pub view ChallengePanel(challenge: ShownChallenge, version: Version, may_settle: Bool, withdrawal: Offer) {
   <div class="callout stack challenge">
     <div class="row">
       <h3>"{challenge.challenger} says that this has changed"</h3>
@@ -21,7 +21,15 @@ pub view ChallengePanel(challenge: ShownChallenge, version: Version, may_settle:
     } else {
       <p class="muted">"A moderator will settle this. If you know the answer now, reply below."</p>
     }
+    if withdrawal is :offered { <WithdrawButton version={version}/> }
+    if withdrawal is :used_up(reason) { <p class="muted">"You can't withdraw this. {reason}"</p> }
   </div>
+}
+
+view WithdrawButton(version: Version) {
+  live decision = calls.deciding_on(version)
+
+  <div><button on.click={await Server.answers.withdraw(@decision.seen)}>"Withdraw my challenge"</button></div>
 }
 
 view RulingButtons(version: Version) {

@@ -39,6 +39,7 @@ fn describe(entry: ShownEvent, newer: [ShownEvent], title_now: Str) -> Text {
     :replaced => "replaced the answer with {whose} reply"
     :confirmed(lifespan) => "confirmed it for {lifespan.label}"
     :challenged(what_changed) => "challenged it: “{what_changed}”"
+    :withdrew => "withdrew their challenge"
     :kept => "settled the challenge, and kept {author}'s answer"
     :retired => "settled the challenge, and retired {author}'s answer"
     :details_reworded(_) => only_details
