@@ -1,3 +1,4 @@
+import time
 import ./shelf_life { Lifespan }
 
 // What someone can do to a question or its answer, as the question's history records it.
@@ -12,6 +13,9 @@ pub type Happening =
   | retitled(earlier_title: Text, earlier_details: Text)
   | details_reworded(earlier_details: Text)
   | withdrew
+  | end_date_set(day: time.Date)
+  | end_date_moved(day: time.Date)
+  | end_date_removed
 
 // These could be done over and over with nobody else's help, so each member has a limit on them.
-pub fn Happening.is_amendment(self) -> Bool { self is :withdrew }
+pub fn Happening.is_amendment(self) -> Bool { self is :withdrew | :end_date_set(_) | :end_date_moved(_) | :end_date_removed }

@@ -1,4 +1,5 @@
 // How long an answer counts as fresh. A month is 30 days, so that doubling is exact.
+import time
 
 pub table Lifespan | days: Int | label: Str | short_label: Str {
   one_month        | 30        | "1 month"  | "1 mo"
@@ -50,4 +51,17 @@ pub fn ShelfLife.days_left(self, now: Moment) -> Int {
 
   days_used = (now - @since) / 24h
   (@lifespan.days - days_used).clamp(0, @lifespan.days)
+}
+
+// The first day on which an answer no longer holds. It comes when that day begins for whoever set
+// it, and everyone is shown the same `day`, whatever their own time zone.
+pub data EndDate { day: time.Date, comes_at: Moment, set_at: Moment }
+
+pub fn EndDate.has_come(self, now: Moment) -> Bool { now >= @comes_at }
+
+// A part of a day counts as one here too.
+pub fn EndDate.days_left(self, now: Moment) -> Int {
+  claim (result > 0) != @has_come(now)
+
+  if @has_come(now) { 0 } else { (@comes_at - now - 1us) / 24h + 1 }
 }

@@ -33,3 +33,9 @@ test "the days that are left count down to 0, even if the clock has been set bac
   ]
   expect moments.map(now => life.days_left(now)) == [30, 30, 30, 29, 1, 0, 0]
 }
+
+test "the days to an end date count down to 0, at the very moment that it comes" {
+  date = EndDate { day: time.date(on_day(10)), comes_at: on_day(10), set_at: on_day(0) }
+  moments = [on_day(0), on_day(9) - 1us, on_day(9), on_day(10) - 1us, on_day(10), on_day(99)]
+  expect moments.map(now => date.days_left(now)) == [10, 2, 1, 1, 0, 0]
+}

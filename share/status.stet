@@ -1,9 +1,11 @@
 // Where a question stands. It's open until it has an answer, and reopened while that's challenged.
+// An unchallenged answer is ended once its end date has come.
 pub table Status | label: Str {
   open           | "Open"
   fresh          | "Fresh"
   stale          | "Stale"
   reopened       | "Reopened"
+  ended          | "Ended"
 }
 
 // The tabs above the list of questions.
@@ -16,7 +18,7 @@ pub table Filter | label: Str {
 
 pub table Filter.includes(self, status: Status) -> Bool {
   :everything | _                  => true
-  :open       | :open or :reopened => true
+  :open       | :open or :reopened or :ended => true
   :fresh      | :fresh             => true
   :stale      | :stale             => true
   _           | _                  => false

@@ -17,7 +17,8 @@ form > footer { border: 0; padding-top: 0; margin-top: 0 }
 .is-fresh { --status-color: #3c9a5f; --status-text: light-dark(#1f6b3d, #82d4a0) }
 .is-stale { --status-color: #d9992b; --status-text: light-dark(#82540a, #eec273) }
 .is-reopened { --status-color: #d65745; --status-text: light-dark(#a53222, #f5a295) }
-.is-open, .is-fresh, .is-stale, .is-reopened { --status-tint: color-mix(in srgb, var(--status-color) 15%, transparent) }
+.is-ended { --status-color: #8a68b8; --status-text: light-dark(#603d91, #c6adea) }
+.is-open, .is-fresh, .is-stale, .is-reopened, .is-ended { --status-tint: color-mix(in srgb, var(--status-color) 15%, transparent) }
 
 /* A screen with a main column and a narrow one beside it. */
 .with-aside { display: grid; grid-template-columns: minmax(0, 1fr) 18rem; gap: 3rem; align-items: start }

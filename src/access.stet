@@ -157,6 +157,7 @@ table answer_rules(
   :settle    | _         | _    | false => "Only a moderator can settle a challenge."
   :settle    | :reopened | _    | _     => none
   :settle    | _         | _    | _     => "That challenge has already been settled."
+  _ | :ended | _ | _ => "This answer has ended. Post a reply instead."
   :confirm   | _         | true | _     => "You can't confirm your own answer. A coworker has to."
   :confirm   | :fresh    | _    | _     => "It's already fresh. Someone may have just confirmed it."
   :confirm   | :reopened | _    | _     => "It's been challenged, and a moderator has to settle that."

@@ -18,8 +18,8 @@ fn starts_at_one_month(before: State, after: State, tx: Tx) -> Bool {
   })
 }
 
-fn starts_unchallenged(before: State, after: State) -> Bool {
-  all_acceptances(before, after, (_, answer) => answer.challenge is none)
+fn starts_afresh(before: State, after: State) -> Bool {
+  all_acceptances(before, after, (_, answer) => answer.challenge is none and answer.ending is none)
 }
 
 fn asker_or_moderator_accepts(before: State, after: State, tx: Tx) -> Bool {
@@ -77,18 +77,31 @@ fn answers_are_replies(before: State, after: State) -> Bool {
 
 // ## Confirming
 
-// Tests each answer that's still the same reply, but whose shelf life has changed in any way.
-// `rule` is given its question's id, and the answer as it was and as it is.
-fn all_extensions(before: State, after: State, rule: fn(Text, Answer, Answer) -> Bool) -> Bool {
+// Tests each answer that has changed, but is still the same reply. `rule` is given its question's
+// id, and the answer as it was and as it is.
+fn all_edits(before: State, after: State, rule: fn(Text, Answer, Answer) -> Bool) -> Bool {
   after.answers.all_changes(before.answers, (id, old_answer, new_answer) => {
     earlier = old_answer else return true
     later = new_answer else return true
-    earlier.reply_id != later.reply_id or earlier.life == later.life or rule(id, earlier, later)
+    earlier.reply_id != later.reply_id or rule(id, earlier, later)
   })
 }
 
+// The same, for those whose shelf life has changed in any way.
+fn all_extensions(before: State, after: State, rule: fn(Text, Answer, Answer) -> Bool) -> Bool {
+  all_edits(
+    before,
+    after,
+    (id, earlier, later) => earlier.life == later.life or rule(id, earlier, later),
+  )
+}
+
+fn is_fresh_or_stale(answer: Answer, now: Moment) -> Bool {
+  answer.challenge is none and not (answer.ending is some(ending) and ending.date.comes_at <= now)
+}
+
 fn is_stale(answer: Answer, now: Moment) -> Bool {
-  answer.challenge is none and now - answer.life.since >= 24h * answer.life.lifespan.days
+  is_fresh_or_stale(answer, now) and now - answer.life.since >= 24h * answer.life.lifespan.days
 }
 
 fn others_confirm(before: State, after: State, tx: Tx) -> Bool {
@@ -123,7 +136,7 @@ fn only_fresh_or_stale_is_challenged(before: State, after: State, tx: Tx) -> Boo
     challenge = new_answer?.challenge else return true
     earlier = old_answer else return false
     earlier.challenge == challenge
-      or (earlier.challenge is none and challenge.challenger_id == tx.user_id)
+      or (is_fresh_or_stale(earlier, tx.now) and challenge.challenger_id == tx.user_id)
   })
 }
 
@@ -152,13 +165,44 @@ fn only_challenged_is_retired(before: State, after: State) -> Bool {
   })
 }
 
-// Otherwise someone could challenge an answer and withdraw, to renew it or to double it sooner.
-fn doubts_leave_lifespans(before: State, after: State) -> Bool {
-  after.answers.all_changes(before.answers, (_, old_answer, new_answer) => {
-    earlier = old_answer else return true
-    later = new_answer else return true
-    earlier.reply_id != later.reply_id
-      or earlier.challenge == later.challenge
+// ## End dates
+
+// Tests each answer that's still the same reply, but whose end date was set, moved or removed.
+fn all_end_date_changes(
+  before: State,
+  after: State,
+  rule: fn(Text, Answer, Answer) -> Bool,
+) -> Bool {
+  all_edits(
+    before,
+    after,
+    (id, earlier, later) => earlier.ending == later.ending or rule(id, earlier, later),
+  )
+}
+
+fn end_dates_are_changed_by_right(before: State, after: State, tx: Tx) -> Bool {
+  roles.is_moderator(tx.role) or all_end_date_changes(before, after, (id, earlier, _) => {
+    if not is_fresh_or_stale(earlier, tx.now) { return false }
+    if earlier.ending is some(ending) { return ending.setter_id == tx.user_id }
+    before.questions.get(id)?.asker_id == tx.user_id
+      or before.replies.get((id, earlier.reply_id))?.author_id == tx.user_id
+  })
+}
+
+fn end_dates_are_signed_and_ahead(before: State, after: State, tx: Tx) -> Bool {
+  all_end_date_changes(before, after, (_, _, later) => {
+    ending = later.ending else return true
+    ending.setter_id == tx.user_id
+      and ending.date.set_at == tx.now
+      and tx.now < ending.date.comes_at
+      and ending.date.comes_at - tx.now <= 24h * 3_650
+  })
+}
+
+// Otherwise someone could use one of these to renew an answer, or to double it sooner.
+fn lifespans_keep_running(before: State, after: State) -> Bool {
+  all_edits(before, after, (_, earlier, later) => {
+    (earlier.challenge == later.challenge and earlier.ending == later.ending)
       or (earlier.life == later.life and earlier.checker_id == later.checker_id)
   })
 }
@@ -264,11 +308,20 @@ fn happening_between(old_answer: Answer?, new_answer: Answer?, tx: Tx) -> Happen
   earlier = old_answer else return :accepted
   later = new_answer else return :retired
   if later.reply_id != earlier.reply_id { return :replaced }
-  if later.life != earlier.life and later.challenge == earlier.challenge {
+  if later.life != earlier.life
+      and later.challenge == earlier.challenge
+      and later.ending == earlier.ending {
     return :confirmed(later.life.lifespan)
   }
 
   if later.life != earlier.life or later.checker_id != earlier.checker_id { return none }
+  if later.ending != earlier.ending {
+    if later.challenge != earlier.challenge { return none }
+    day = later.ending?.date.day else return :end_date_removed
+    earlier_day = earlier.ending?.date.day else return :end_date_set(day)
+    return if day == earlier_day { none } else { :end_date_moved(day) }
+  }
+
   if later.challenge is some(challenge) { return :challenged(challenge.what_changed) }
   if earlier.challenge?.challenger_id == tx.user_id { :withdrew } else { :kept }
 }

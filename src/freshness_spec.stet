@@ -10,8 +10,13 @@ pub spec fn runs_out(life: ShelfLife) -> Int {
   life.since.micros() + life.lifespan.days * 86_400_000_000
 }
 
+pub spec fn has_end_date_come(answer: Answer, now: Moment) -> Bool {
+  answer.ending is some(ending) and ending.date.comes_at.micros() <= now.micros()
+}
+
 pub spec fn status_at(answer: Answer, now: Moment) -> Status {
   if answer.challenge is not none { return :reopened }
+  if has_end_date_come(answer, now) { return :ended }
   if now.micros() < runs_out(answer.life) { :fresh } else { :stale }
 }
 
@@ -19,9 +24,14 @@ pub spec fn true_status(db: State, question_id: Str, now: Moment) -> Status {
   if db.answers.row(question_id) is some(answer) { status_at(answer, now) } else { :open }
 }
 
+pub spec fn true_best_before(answer: Answer) -> Int {
+  ending = answer.ending else return runs_out(answer.life)
+  min(runs_out(answer.life), ending.date.comes_at.micros())
+}
+
 // A part of a day counts as one. If the clock has been set back, it's still at most the lifespan.
-pub spec fn true_days_left(life: ShelfLife, now: Moment) -> Int {
-  min(max(0, (runs_out(life) - now.micros()).ceil_div(86_400_000_000)), life.lifespan.days)
+pub spec fn true_days_left(answer: Answer, now: Moment) -> Int {
+  min(max(0, (true_best_before(answer) - now.micros()).ceil_div(86_400_000_000)), answer.life.lifespan.days)
 }
 
 // Whether the last person to accept or confirm the answer was the one who wrote it.

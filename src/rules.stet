@@ -98,8 +98,10 @@ pub State is saved_state.Stored {
     )
     proved require answers_start_over
 
-    answers_start_fresh =
-      tx.keeps_rule("a newly accepted answer has no challenge", starts_unchallenged(before, after))
+    answers_start_fresh = tx.keeps_rule(
+      "a newly accepted answer has no challenge or end date",
+      starts_afresh(before, after),
+    )
     proved require answers_start_fresh
 
     askers_accept = tx.keeps_rule(
@@ -157,6 +159,18 @@ pub State is saved_state.Stored {
     )
     proved require checkers_are_real
 
+    end_dates_stay = tx.keeps_rule(
+      "only those who may change an end date do",
+      end_dates_are_changed_by_right(before, after, tx),
+    )
+    proved require end_dates_stay
+
+    end_dates_are_real = tx.keeps_rule(
+      "a new end date is in its setter's name, and up to 3,650 days ahead",
+      end_dates_are_signed_and_ahead(before, after, tx),
+    )
+    proved require end_dates_are_real
+
     challenges_are_real = tx.keeps_rule(
       "a challenge is to a fresh or stale answer, and in the challenger's own name",
       only_fresh_or_stale_is_challenged(before, after, tx),
@@ -180,8 +194,8 @@ pub State is saved_state.Stored {
     proved require retiring_settles
 
     lifespans_run_on = tx.keeps_rule(
-      "a challenge leaves an answer's lifespan and checker as they are",
-      doubts_leave_lifespans(before, after),
+      "a challenge or an end date leaves an answer's lifespan and checker as they are",
+      lifespans_keep_running(before, after),
     )
     proved require lifespans_run_on
 

@@ -10,7 +10,7 @@ import server/members
 import server/saved_state { Tx }
 import server/store
 import ../share/happening { Happening }
-import ../share/shelf_life { ShelfLife }
+import ../share/shelf_life { EndDate, ShelfLife }
 import ../share/status { Status }
 import ./roles { Role }
 import ./visible_text { is_visible }
@@ -70,16 +70,35 @@ pub ReplyIndexes is store.Indexes<(Text, Text), Reply> {
 
 pub data Challenge { challenger_id: Text, made_at: Moment, what_changed: WhatChanged }
 
+// The setter is whoever set or moved the date last.
+pub data Ending { date: EndDate, setter_id: Text }
+
 // A question's accepted reply. The checker is whoever accepted it, or last confirmed it.
-pub data Answer { reply_id: Text, life: ShelfLife, checker_id: Text, challenge: Challenge? = none }
+pub data Answer {
+  reply_id: Text,
+  life: ShelfLife,
+  checker_id: Text,
+  challenge: Challenge? = none,
+  ending: Ending? = none,
+}
 
 pub fn Answer.status(self, now: Moment) -> Status {
-  claim (result is :fresh) == (@challenge is none and now - @life.since < 24h * @life.lifespan.days)
+  spec holds = if @ending is some(ending) { now < ending.date.comes_at } else { true }
+  claim (result is :fresh)
+    == (@challenge is none and holds and now - @life.since < 24h * @life.lifespan.days)
+  claim (result is :ended) == (@challenge is none and not holds)
   claim (result is :reopened) == (@challenge is not none)
   claim result is not :open
 
   if @challenge is not none { return :reopened }
+  if @ending?.date.has_come(now) == true { return :ended }
   if @life.is_fresh(now) { :fresh } else { :stale }
+}
+
+// This goes by the lifespan's end or the end date, whichever comes first.
+pub fn Answer.days_left(self, now: Moment) -> Int {
+  ending = @ending else return @life.days_left(now)
+  min(@life.days_left(now), ending.date.days_left(now))
 }
 
 // Nobody can confirm their own answer, so its author is only its checker if they accepted it and

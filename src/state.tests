@@ -1,5 +1,6 @@
 // These tests break each rule in rules.stet on purpose. The mutations never do, so nothing else
 // would notice if a rule were weakened or removed.
+import time
 import ../share/shelf_life { Lifespan }
 
 // Other modules can't build a State.
@@ -343,7 +344,7 @@ test "a newly accepted answer has no challenge, whether that's the old one's or 
     force_challenge(edit db, each("cy", "mo"))
   })
 
-  expect replacing == "a newly accepted answer has no challenge"
+  expect replacing == "a newly accepted answer has no challenge or end date"
 }
 
 test "not even a moderator confirms a challenged answer" {
@@ -369,7 +370,8 @@ test "a challenger can withdraw, but can't retire, replace or vouch for the answ
   expect verdict(challenged(), "cy", db => force_answer(edit db, "cy", "bo", 0)) == rule
 }
 
-const lifespan_changed = "a challenge leaves an answer's lifespan and checker as they are"
+const lifespan_changed =
+  "a challenge or an end date leaves an answer's lifespan and checker as they are"
 
 test "not even a moderator vouches for an answer by ending a challenge" {
   expect verdict(challenged(), "mo", db => force_answer(edit db, "mo", "bo", 0)) == lifespan_changed
@@ -391,6 +393,83 @@ test "no member amends an answer once they've had their share" {
 test "only a challenged answer is retired" {
   expect verdict(answered(), "mo", each(0, 30), db => db.answers.remove("q"))
     == "only a challenged answer is retired"
+}
+
+// ## End dates
+
+fn force_end_date(edit db: State, setter_id: Str, day: Int, today: Int = 0) {
+  date = EndDate { day: time.date(on_day(day)), comes_at: on_day(day), set_at: on_day(today) }
+  _ = db.answers.update("q", answer => { answer.ending = Ending { date, setter_id } })
+}
+
+fn force_no_end_date(edit db: State) {
+  _ = db.answers.update("q", answer => { answer.ending = none })
+}
+
+// Bo has said that his answer ends on day 40.
+fn dated() -> State {
+  var sample = answered()
+  force_end_date(edit sample, "bo", 40)
+  sample
+}
+
+fn dating(before: State, user_id: Str, day: Int, today: Int = 0) -> Text {
+  verdict(before, user_id, today, db => force_end_date(edit db, user_id, day, today))
+}
+
+test "only those who may change an end date do" {
+  rule = "only those who may change an end date do"
+  expect dating(answered(), each("ann", "bo", "mo"), 50) == "allowed"
+  expect dating(answered(), "cy", 50) == rule and dating(challenged(), "bo", 50) == rule
+
+  (user_id, today, is_challenged, expected) = each(
+    ("bo", 39, false, "allowed"),
+    ("ann", 39, false, rule),
+    ("bo", 40, false, rule),
+    ("bo", 39, true, rule),
+    ("mo", 40, true, "allowed"),
+  )
+  var before = dated()
+  if is_challenged { force_challenge(edit before, "cy") }
+  expect dating(before, user_id, 50, today) == expected
+  expect verdict(before, user_id, today, db => force_no_end_date(edit db)) == expected
+}
+
+test "a new end date is in its setter's name, and up to 3,650 days ahead" {
+  rule = "a new end date is in its setter's name, and up to 3,650 days ahead"
+  before = each(answered(), dated())
+  expect dating(before, "mo", each(1, 3_650)) == "allowed"
+  expect dating(before, "mo", each(-1, 0, 3_651)) == rule
+  expect verdict(before, "mo", db => force_end_date(edit db, "bo", 50)) == rule
+  expect verdict(before, "mo", db => force_end_date(edit db, "mo", 50, today: 1)) == rule
+}
+
+test "an ended answer is never confirmed or challenged" {
+  expect extending(dated(), "mo", 39, :two_months) == "allowed"
+  expect extending(dated(), "mo", 40, :two_months) == "only a stale answer is extended"
+
+  var before = answered()
+  force_end_date(edit before, "bo", 30)
+  expect verdict(before, "mo", 30, db => force_challenge(edit db, "mo"))
+    == "a challenge is to a fresh or stale answer, and in the challenger's own name"
+}
+
+test "a replacement doesn't get the old answer's end date" {
+  replacing = verdict(dated(), "mo", db => {
+    force_answer(edit db, "mo", "cy", 0)
+    force_end_date(edit db, "bo", 40)
+  })
+
+  expect replacing == "a newly accepted answer has no challenge or end date"
+}
+
+test "a lifespan and an end date never change together" {
+  confirming = verdict(dated(), "mo", 30, db => {
+    force_life(edit db, "mo", 30, :two_months)
+    force_no_end_date(edit db)
+  })
+
+  expect confirming == lifespan_changed
 }
 
 // ## Rewording
@@ -464,13 +543,16 @@ test "a rewording's entry can't have the wrong person, time, kind or earlier wor
 // ## History
 
 // All that Mo can do to an answer on day 30, and what its history should then say.
-table Deed | happening: Happening             | author_id: Str {
-  accept   | :accepted                        | "bo"
-  replace  | :replaced                        | "cy"
-  confirm  | :confirmed(:two_months)          | "bo"
-  dispute  | :challenged("The mat has gone.") | "bo"
-  keep     | :kept                            | "bo"
-  retire   | :retired                         | "bo"
+table Deed  | happening: Happening                   | author_id: Str {
+  accept    | :accepted                              | "bo"
+  replace   | :replaced                              | "cy"
+  confirm   | :confirmed(:two_months)                | "bo"
+  dispute   | :challenged("The mat has gone.")       | "bo"
+  keep      | :kept                                  | "bo"
+  retire    | :retired                               | "bo"
+  set_date  | :end_date_set(time.date(on_day(50)))   | "bo"
+  move_date | :end_date_moved(time.date(on_day(50))) | "bo"
+  drop_date | :end_date_removed                      | "bo"
 }
 
 fn Deed.event(self) -> Event {
@@ -480,7 +562,8 @@ fn Deed.event(self) -> Event {
 fn Deed.state_before(self) -> State {
   match self {
     :accept => asked()
-    :replace | :confirm | :dispute => answered()
+    :replace | :confirm | :dispute | :set_date => answered()
+    :move_date | :drop_date => dated()
     :keep | :retire => challenged()
   }
 }
@@ -492,6 +575,8 @@ fn Deed.force(self, edit db: State) {
     :dispute => force_challenge(edit db, "mo")
     :keep => force_dismissal(edit db)
     :retire => db.answers.remove("q")
+    :set_date | :move_date => force_end_date(edit db, "mo", 50, today: 30)
+    :drop_date => force_no_end_date(edit db)
   }
 }
 
@@ -522,7 +607,7 @@ test "an entry can't have the wrong kind" (done: Deed, told: Deed) {
     == if told == done { "allowed" } else { untrue_entry }
 }
 
-test "an entry can't have the wrong person, author, time, lifespan or words" (deed: Deed) {
+test "an entry can't have the wrong person, author, time, lifespan, date or words" (deed: Deed) {
   forged = each(
     Event { ..deed.event(), person_id: "ann" },
     Event { ..deed.event(), author_id: if deed is :replace { "bo" } else { "cy" } },
@@ -530,12 +615,15 @@ test "an entry can't have the wrong person, author, time, lifespan or words" (de
     Event { ..deed.event(), happened_at: on_day(30) + 1ms },
     Event { ..deed.event(), happening: :confirmed(:one_year) },
     Event { ..deed.event(), happening: :challenged("The cat has gone.") },
+    Event { ..deed.event(), happening: :end_date_set(time.date(on_day(40))) },
+    Event { ..deed.event(), happening: :end_date_moved(time.date(on_day(40))) },
   )
   expect recording(deed.state_before(), [deed], [forged]) == untrue_entry
 }
 
 test "an entry can't leave out a part of what happened" (told: Deed) {
   expect recording(answered(), [:confirm, :dispute], [told.event()]) == lifespan_changed
+  expect recording(answered(), [:set_date, :dispute], [told.event()]) == untrue_entry
 
   // Mo takes the credit for Ann's check.
   (before, expected) = each((answered(), untrue_entry), (challenged(), lifespan_changed))

@@ -33,7 +33,7 @@ spec fn Summary.has_true_freshness(self, db: State, now: Moment) -> Bool {
     and @answer?.life == db.answers.row(@id)?.life
     and @answer?.challenged_at == db.answers.row(@id)?.challenge?.made_at
     and (@answer?.is_unchecked == true) == is_truly_unchecked(db, @id)
-    and (if @answer is some(answer) { answer.days_left == true_days_left(answer.life, now) })
+    and (if db.answers.row(@id) is some(saved) { @answer is some(answer) and answer.days_left == true_days_left(saved, now) })
 }
 
 // This reads the bookmarks first, so that privacy.stet's proofs needn't look inside the rest.
@@ -82,7 +82,7 @@ fn summarize_answer(db: State, now: Moment, question_id: Str, answer: Answer) ->
   AnswerSummary {
     excerpt: excerpt_of(reply.text),
     life: answer.life,
-    days_left: answer.life.days_left(now),
+    days_left: answer.days_left(now),
     challenged_at: answer.challenge?.made_at,
     is_unchecked: answer.is_unchecked(reply),
   }

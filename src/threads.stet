@@ -74,7 +74,7 @@ spec fn ShownAnswer.is_true(self, db: State, user: User, now: Moment, id: Str) -
   @text == reply.text
     and @status == status_at(saved, now)
     and @version.life == saved.life
-    and @days_left == true_days_left(saved.life, now)
+    and @days_left == true_days_left(saved, now)
     and @is_unchecked == is_truly_unchecked(db, id)
     and @may_confirm == (@status is :stale and reply.author_id != user.id)
 }
@@ -148,7 +148,7 @@ fn show_answer(
   ShownAnswer {
     version: Version(question_id, question, answer),
     status,
-    days_left: answer.life.days_left(now),
+    days_left: answer.days_left(now),
     text: reply.text,
     author: name_of(db, reply.author_id),
     checker: name_of(db, answer.checker_id),

@@ -10,6 +10,7 @@ pub view StatusBadge(status: Status) {
       :open => <Icon name={icons.circle_dashed}/>
       :fresh => <Icon name={icons.leaf}/>
       :stale => <Icon name={icons.hourglass}/>
+      :ended => <Icon name={icons.calendar_x}/>
       :reopened => <Icon name={icons.flag}/>
     }
     {status.label}

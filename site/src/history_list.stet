@@ -42,6 +42,9 @@ fn describe(entry: ShownEvent, newer: [ShownEvent], title_now: Str) -> Text {
     :withdrew => "withdrew their challenge"
     :kept => "settled the challenge, and kept {author}'s answer"
     :retired => "settled the challenge, and retired {author}'s answer"
+    :end_date_set(day) => "set the end date to {locale.date(day)}"
+    :end_date_moved(day) => "moved the end date to {locale.date(day)}"
+    :end_date_removed => "removed the end date"
     :details_reworded(_) => only_details
     :reworded(title, _) if title == title_before(newer, title_now) => only_details
     :reworded(title, _) | :retitled(title, _) => "reworded the question, which was: “{title}”"
