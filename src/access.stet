@@ -211,6 +211,27 @@ pub fn withdrawal_refusal(user: User, saved: Answer) -> Str? {
   none
 }
 
+pub fn answer_to_date(db: State, user: User, now: Moment, question_id: Str) -> Answer {
+  saved = present_answer(db, user, question_id)
+  asker_id = question(db, user, question_id).asker_id
+  refuse_if(end_date_refusal(user, asker_id, db.reply_of(question_id, saved).author_id, saved, now))
+  saved
+}
+
+// This is for setting a date if the answer has none, and otherwise for moving or removing it.
+pub fn end_date_refusal(user: User, asker_id: Str, author_id: Str, saved: Answer, now: Moment) -> Str? {
+  if roles.is_moderator(user.role) { return none }
+  match (saved.status(now), saved.ending) {
+    (:reopened, _) => "It's been challenged, so only a moderator can change its end date."
+    (:ended, _) => "It has ended, so only a moderator can change its end date."
+    (_, some(ending)) if ending.setter_id != user.id =>
+      "Only whoever set the end date, or a moderator, can change it."
+    (_, none) if user.id != asker_id and user.id != author_id =>
+      "Only its author, the person who asked or a moderator can give it an end date."
+    else => none
+  }
+}
+
 pub fn check_may_amend(db: State, user: User, question_id: Str) {
   refuse_if(amendment_refusal(db, user, question_id))
 }

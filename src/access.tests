@@ -5,6 +5,8 @@ import server/two_worlds
 import ./account { joined, mailed_code, signed_in }
 import ./answers { answered, confirm_answer, skip_days }
 import ./bookmarks { bookmark }
+import ./challenges { withdraw_challenge }
+import ./end_dates { remove_end_date, set_end_date }
 import ./main { play }
 import ./moderation { challenge_answer, rule_on }
 import ./people { invited }
@@ -148,6 +150,10 @@ fn set_up_users(name: Str) -> Customer {
     (invited("clerk-{name}", :moderator), invited("left-{name}", :moderator))
   id = answered(user, leaver, "Where is {name}'s key?", "Under {name}'s mat.")
   rewrite(user, reply_with(user, id, "Thanks from {name}."), "Many thanks from {name}.")
+  challenge_answer(user, id)
+  withdraw_challenge(user, id)
+  set_end_date(user, id, "2027-06-01")
+  remove_end_date(user, id)
   mistake = user.send(Server.threads.get(ask_about(user, "Who is {name}?")))
   user.send(Server.questions.delete(Seen.of(mistake.outline)))
   rule_on(admin, admin.send(Server.moderation.desk()).challenges[0].question_id, :keep)

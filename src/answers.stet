@@ -1,7 +1,7 @@
 // An answer's life, from the moment that a reply is accepted.
 import calls { Seen }
 import server/backend { Tx, User }
-import ../share/shelf_life { ShelfLife }
+import ../share/shelf_life { EndDate, ShelfLife }
 import ../share/status { Status }
 import ./access
 import ./freshness_spec { is_truly_unchecked, true_status }
@@ -30,6 +30,7 @@ pub data Version {
   reply_id: Text,
   life: ShelfLife,
   challenged_at: Moment?,
+  end_date: EndDate?,
 }
 
 pub fn Version.new(question_id: Str, question: Question, answer: Answer) -> Version {
@@ -39,6 +40,7 @@ pub fn Version.new(question_id: Str, question: Question, answer: Answer) -> Vers
     reply_id: answer.reply_id,
     life: answer.life,
     challenged_at: answer.challenge?.made_at,
+    end_date: answer.ending?.date,
   }
 }
 
@@ -48,6 +50,7 @@ pub spec fn Version.is_current(self, db: State) -> Bool {
     and @reply_id == saved.reply_id
     and @life == saved.life
     and @challenged_at == saved.challenge?.made_at
+    and @end_date == saved.ending?.date
 }
 
 // A reply to accept, and the answer that it would replace.

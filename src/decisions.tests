@@ -5,13 +5,22 @@ import server/scenarios { TestClient }
 import ./account { signed_in }
 import ./answers { Choice, accept_post }
 import ./bookmarks { bookmark }
+import ./end_dates { day_of, set_end_date }
 import ./main { play }
 import ./moderation { challenge_answer, gone_stale }
 import ./questions { Wording, reword }
 import ./replies { reply_with, rewrite }
 import ./threads { Thread }
 
-type Decision = accept | confirm | challenge | withdraw | settle | delete_question
+type Decision =
+  | accept
+  | confirm
+  | challenge
+  | withdraw
+  | settle
+  | set_date
+  | remove_date
+  | delete_question
 
 // The decision to accept is about the first of two replies, and these are done to the second.
 type Change =
@@ -19,16 +28,17 @@ type Change =
   | new_title
   | new_details
   | new_topics
+  | new_end_date
   | reply_added
   | reply_edited
   | reply_swapped
   | reply_accepted
 
 table bears_on(change: Change, decision: Decision) -> Bool {
-  :bookmarked | _                                   => false
-  :new_title or :new_details or :reply_accepted | _ => true
-  _           | :delete_question                    => true
-  _           | _                                   => false
+  :bookmarked | _                => false
+  :new_title or :new_details or :new_end_date or :reply_accepted | _ => true
+  _           | :delete_question => true
+  _           | _                => false
 }
 
 fn make(change: Change, thread: Thread) {
@@ -39,6 +49,7 @@ fn make(change: Change, thread: Thread) {
     :new_title => reword(admin, id, Wording { ..wording, title: "Where's the cat?" })
     :new_details => reword(admin, id, Wording { ..wording, details: "The one to the safe." })
     :new_topics => reword(admin, id, Wording { ..wording, topics: ["office"] })
+    :new_end_date => set_end_date(admin, id, "2027-06-01")
     :reply_added => _ = reply_with(ann, id, "In the door.")
     :reply_edited => rewrite(ann, post, "In the door.")
     :reply_swapped => {
@@ -58,6 +69,8 @@ fn decide(moderator: TestClient, decision: Decision, thread: Thread) {
     :challenge => moderator.send(Server.answers.challenge(Seen.of(version), "No mat."))
     :withdraw => moderator.send(Server.answers.withdraw(Seen.of(version)))
     :settle => moderator.send(Server.moderation.settle(Seen.of(version), :keep))
+    :set_date => moderator.send(Server.end_dates.set(Seen.of(version), day_of("2027-07-01"), "UTC"))
+    :remove_date => moderator.send(Server.end_dates.remove(Seen.of(version)))
     :delete_question => moderator.send(Server.questions.delete(Seen.of(thread.outline)))
   }
 }
@@ -72,6 +85,7 @@ test "a late decision is refused just when what it rests on has changed" with sc
     _ = (reply_with(ann, id, "At reception."), reply_with(ann, id, "On its hook."))
     if decision is :settle { challenge_answer(ann, id) }
     if decision is :withdraw { challenge_answer(mo, id) }
+    if decision is :remove_date { set_end_date(ann, id, "2027-05-01") }
 
     as_read = mo.send(Server.threads.get(id))
     make(change, as_read)

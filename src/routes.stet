@@ -6,6 +6,7 @@ import ./account_mail
 import ./answers
 import ./board
 import ./bookmarks
+import ./end_dates
 import ./for_you
 import ./moderation
 import ./people
@@ -28,6 +29,7 @@ pub fn add(edit router: backend.Router) {
   answers.add_routes(edit router)
   board.add_routes(edit router)
   bookmarks.add_routes(edit router)
+  end_dates.add_routes(edit router)
   for_you.add_routes(edit router)
   moderation.add_routes(edit router)
   people.add_routes(edit router)
