@@ -9,7 +9,8 @@ pub type Happening =
   | challenged(what_changed: Text)
   | kept
   | retired
-  | reworded(earlier_title: Text, earlier_details: Text)  // Older releases saved this for the next two.
+  // Older releases saved this for the next two.
+  | reworded(earlier_title: Text, earlier_details: Text)
   | retitled(earlier_title: Text, earlier_details: Text)
   | details_reworded(earlier_details: Text)
   | withdrew
@@ -18,4 +19,6 @@ pub type Happening =
   | end_date_removed
 
 // These could be done over and over with nobody else's help, so each member has a limit on them.
-pub fn Happening.is_amendment(self) -> Bool { self is :withdrew | :end_date_set(_) | :end_date_moved(_) | :end_date_removed }
+pub fn Happening.is_amendment(self) -> Bool {
+  self is :withdrew | :end_date_set(_) | :end_date_moved(_) | :end_date_removed
+}

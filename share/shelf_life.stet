@@ -59,6 +59,8 @@ pub data EndDate { day: time.Date, comes_at: Moment, set_at: Moment }
 
 pub fn EndDate.has_come(self, now: Moment) -> Bool { now >= @comes_at }
 
+pub fn EndDate.cuts_short(self, life: ShelfLife) -> Bool { @comes_at <= life.ends_at() }
+
 // A part of a day counts as one here too.
 pub fn EndDate.days_left(self, now: Moment) -> Int {
   claim (result > 0) != @has_come(now)

@@ -17,11 +17,11 @@ pub table Filter | label: Str {
 }
 
 pub table Filter.includes(self, status: Status) -> Bool {
-  :everything | _                  => true
+  :everything | _                            => true
   :open       | :open or :reopened or :ended => true
-  :fresh      | :fresh             => true
-  :stale      | :stale             => true
-  _           | _                  => false
+  :fresh      | :fresh                       => true
+  :stale      | :stale                       => true
+  _           | _                            => false
 }
 
 claim every status: Status { Filter.fresh.includes(status) == (status is :fresh) }

@@ -37,7 +37,7 @@ form > footer { border: 0; padding-top: 0; margin-top: 0 }
 
 .reply { display: grid; grid-template-columns: auto minmax(0, 1fr); gap: 0.75rem; align-items: start }
 .reply + .reply { border-top: 1px solid var(--border); padding-top: 1.25rem }
-.reply .row:empty { display: none }
+.reply .row:empty, .end-date:empty { display: none }
 .reply .stack, .reply .row { --gap: 0.5rem }
 
 [role=tabpanel] > .empty { margin-top: 1rem }

@@ -157,7 +157,7 @@ table answer_rules(
   :settle    | _         | _    | false => "Only a moderator can settle a challenge."
   :settle    | :reopened | _    | _     => none
   :settle    | _         | _    | _     => "That challenge has already been settled."
-  _ | :ended | _ | _ => "This answer has ended. Post a reply instead."
+  _          | :ended    | _    | _     => "This answer has ended. Post a reply instead."
   :confirm   | _         | true | _     => "You can't confirm your own answer. A coworker has to."
   :confirm   | :fresh    | _    | _     => "It's already fresh. Someone may have just confirmed it."
   :confirm   | :reopened | _    | _     => "It's been challenged, and a moderator has to settle that."
@@ -219,7 +219,13 @@ pub fn answer_to_date(db: State, user: User, now: Moment, question_id: Str) -> A
 }
 
 // This is for setting a date if the answer has none, and otherwise for moving or removing it.
-pub fn end_date_refusal(user: User, asker_id: Str, author_id: Str, saved: Answer, now: Moment) -> Str? {
+pub fn end_date_refusal(
+  user: User,
+  asker_id: Str,
+  author_id: Str,
+  saved: Answer,
+  now: Moment,
+) -> Str? {
   if roles.is_moderator(user.role) { return none }
   match (saved.status(now), saved.ending) {
     (:reopened, _) => "It's been challenged, so only a moderator can change its end date."
@@ -238,7 +244,11 @@ pub fn check_may_amend(db: State, user: User, question_id: Str) {
 
 pub fn amendment_refusal(db: State, user: User, question_id: Str) -> Str? {
   if roles.is_moderator(user.role) { return none }
-  if db.count_amendments_by(user.id, question_id) < max_amendments_each { none } else { too_many_amendments }
+  if db.count_amendments_by(user.id, question_id) < max_amendments_each {
+    none
+  } else {
+    too_many_amendments
+  }
 }
 
 const too_many_amendments: Text =

@@ -174,8 +174,12 @@ pub spec fn may_amend(db: State, user: User, question_id: Str) -> Bool {
 
 export mutation withdraw(user: User, edit db: State, edit tx: Tx, seen: Seen<Version>) {
   spec version = seen.value
-  spec is_challenger = (old db).answers.row(version.question_id)?.challenge?.challenger_id == user.id
-  claim succeeds == (is_challenger and version.is_current(old db) and may_amend(old db, user, version.question_id))
+  spec is_challenger =
+    (old db).answers.row(version.question_id)?.challenge?.challenger_id == user.id
+  claim succeeds
+    == (is_challenger
+      and version.is_current(old db)
+      and may_amend(old db, user, version.question_id))
   claim if succeeds { Version { ..version, challenged_at: none }.is_current(db) }
 
   id = seen.value.question_id

@@ -15,7 +15,9 @@ fn titles_on(tab: BrowserTab) -> List<Text> { tab.texts(css(".questions h3")) }
 // The tabs that list a question.
 pub fn tabs_with(id: Str) -> List<Filter> {
   admin = signed_in("admin")
-  Filter.all.filter(filter => admin.send(Server.board.list(Request { filter })).summaries.any(it => it.id == id))
+  Filter.all.filter(
+    filter => admin.send(Server.board.list(Request { filter })).summaries.any(it => it.id == id)
+  )
 }
 
 test "each tab has its questions, and a challenged one counts as open" {

@@ -1,6 +1,6 @@
 // An answer's end date. Each scene starts on March 1, 2027.
 import tasks
-import test_tabs { css }
+import test_tabs { BrowserTab, css, open_blank_tab }
 import server/scenarios { TestClient, checkpoint, kill, move_clock, start }
 import ./account { signed_in }
 import ./answers { accept_post, answer_to, confirm_answer, skip_days }
@@ -9,7 +9,7 @@ import ./challenges { withdraw_challenge }
 import ./main { play }
 import ./moderation { challenge_answer, mileage_rate, rule_on }
 import ./replies { reply_with }
-import ./threads { open_question }
+import ./threads { label_on, open_question }
 
 with scenarios, test_tabs
 
@@ -157,6 +157,7 @@ test "a member's withdrawals and date changes on one question stop at 20 togethe
 
     reason = "You've used all 20 of your withdrawals and end date changes on this question."
     expect set_end_date(bo, id, "2027-03-21") fails e and e.message == reason
+    expect open_question("bo", id).texts(css(".end-date")) == [reason]
     challenge_answer(bo, id)
     expect withdraw_challenge(bo, id) fails e and e.message == reason
     tab = open_question("bo", id)
@@ -180,5 +181,113 @@ test "of an author and an asker who set a date at once, just one is saved" {
     ]
     statuses = simulate(only: [], () => tasks.map_index(2, i => racing[i].send().status()))
     expect (statuses, answer_to(ann, id).days_left) is ([200, 403], 10) | ([403, 200], 20)
+  })
+}
+
+// ## On the screen
+
+// The simulated browser has one time zone for all of a test's tabs.
+fn open_in_zone(name: Str, id: Str, zone: Str) -> BrowserTab {
+  signed_in(name).open_tab("/", browser: name).close()
+  tab = open_blank_tab(browser: name)
+  tab.set_time_zone(zone)
+  tab.visit("/questions/{id}")
+  tab
+}
+
+fn enter_date(tab: BrowserTab, button: Str, day: Str) {
+  tab.click(button)
+  tab.type("End date", day)
+  tab.click("Save")
+}
+
+// What a question's screen stamps on it, which the list of questions has to agree with.
+fn stamp_for(name: Str, id: Str, zone: Str = "UTC") -> List<Text> {
+  tab = open_in_zone(name, id, zone)
+  label = label_on(tab)
+  tab.visit("/")
+  expect tab.texts(css(".freshness .badge, .freshness small")) == label[..2]
+  tab.close()
+  label
+}
+
+test "the best-before date goes by the end date or the lifespan, whichever ends first" {
+  play(() => {
+    id = mileage_rate()
+    bo = open_question("bo", id)
+    enter_date(bo, "Set an end date", "2027-04-06")
+    expect stamp_for("cy", id) == ["Fresh", "Best before Mar 31, 2027", "1 mo"]
+    expect bo.is_visible("30 of 30 days left. A confirmation after that earns it 2 months.")
+
+    skip_days(31)
+    expect stamp_for("cy", id) == ["Stale", "Stale since Mar 31, 2027", "1 mo"]
+    cy = open_question("cy", id)
+    expect cy.has_text(css(".callout"), "it will be fresh until it ends on Apr 6, 2027.")
+    cy.click("Yes, it's still right")
+    expect cy.is_visible("Thanks! It's now fresh until it ends on Apr 6, 2027.")
+    expect stamp_for("cy", id) == ["Fresh", "Best before Apr 6, 2027", "2 mo"]
+    expect cy.is_visible("5 of 60 days left. After that it ends, and can't be confirmed.")
+    expect cy.texts(css(".end-date")) == ["End date: Apr 6, 2027, set by bo"]
+
+    skip_days(5)
+    expect stamp_for("cy", id) == ["Ended", "Ended Apr 6, 2027", "2 mo"]
+    cy.reload()
+    expect cy.texts(css(".answer .writing, .answer button")) == ["45p"]
+  })
+}
+
+test "an asker sets, moves and removes a date, and the history tells of each" {
+  play(() => {
+    id = mileage_rate()
+    expect not open_question("cy", id).is_visible("Set an end date")
+    tab = open_question("ann", id)
+    enter_date(tab, "Set an end date", "2027-03-01")
+    expect tab.is_visible("Choose a day after today, and at most 3,650 days away.")
+    tab.type("End date", "2027-03-11")
+    tab.click("Save")
+    expect not open_question("bo", id).is_visible("Change the end date")
+    enter_date(tab, "Change the end date", "2027-03-21")
+    tab.click("Change the end date")
+    expect tab.value("End date") == "2027-03-21"
+    tab.click("Remove the date")
+    expect tab.is_visible("Set an end date")
+    remove_end_date(signed_in("ann"), id)
+    tab.reload()
+    expect tab.texts(css(".history p")) == [
+      "ann removed the end date",
+      "ann moved the end date to Mar 21, 2027",
+      "ann set the end date to Mar 11, 2027",
+      "ann accepted bo's reply",
+    ]
+  })
+}
+
+test "a date comes at midnight in its setter's time zone" {
+  play(() => {
+    id = mileage_rate()
+    bo = open_in_zone("bo", id, "America/New_York")
+    enter_date(bo, "Set an end date", "2027-04-06")
+    expect bo.is_visible("End date: Apr 6, 2027, set by bo")
+    bo.close()
+
+    skip_days(35)
+    (cy, mo) = (open_in_zone("cy", id, "America/New_York"), signed_in("mo"))
+    skip_to("2027-04-06T03:59:59Z")
+    expect answer_to(mo, id).status is :stale and mo.send(Server.moderation.desk()).stale.size == 1
+    move_clock(1s)
+    expect answer_to(mo, id).status is :ended and mo.send(Server.moderation.desk()).stale.size == 0
+    expect label_on(cy)[0] == "Stale"
+    cy.click("Yes, it's still right")
+    expect cy.has_text(css("body"), "This answer has ended. Post a reply instead.")
+  })
+}
+
+test "a date reads the same in any other time zone" {
+  play(() => {
+    id = mileage_rate()
+    set_end_date(signed_in("bo"), id, "2027-03-11", "America/New_York")
+    expect stamp_for("cy", id, "America/Los_Angeles")[1] == "Best before Mar 11, 2027"
+    skip_days(10)
+    expect stamp_for("cy", id, "America/Los_Angeles")[1] == "Ended Mar 11, 2027"
   })
 }

@@ -31,7 +31,10 @@ pub spec fn true_best_before(answer: Answer) -> Int {
 
 // A part of a day counts as one. If the clock has been set back, it's still at most the lifespan.
 pub spec fn true_days_left(answer: Answer, now: Moment) -> Int {
-  min(max(0, (true_best_before(answer) - now.micros()).ceil_div(86_400_000_000)), answer.life.lifespan.days)
+  min(
+    max(0, (true_best_before(answer) - now.micros()).ceil_div(86_400_000_000)),
+    answer.life.lifespan.days,
+  )
 }
 
 // Whether the last person to accept or confirm the answer was the one who wrote it.

@@ -2,7 +2,7 @@
 import unicode
 import server/backend { User }
 import ../share/formatting { without_formatting }
-import ../share/shelf_life { ShelfLife }
+import ../share/shelf_life { EndDate, ShelfLife }
 import ../share/status { Status }
 import ./access
 import ./account { name_of }
@@ -22,7 +22,14 @@ pub data Summary {
   is_bookmarked: Bool,
 }
 
-pub data AnswerSummary { excerpt: Text, life: ShelfLife, days_left: Int, challenged_at: Moment?, is_unchecked: Bool }
+pub data AnswerSummary {
+  excerpt: Text,
+  life: ShelfLife,
+  end_date: EndDate?,
+  days_left: Int,
+  challenged_at: Moment?,
+  is_unchecked: Bool,
+}
 
 pub spec fn Summary.is_true(self, db: State, now: Moment) -> Bool {
   @has_true_freshness(db, now) and @bookmark_count == db.true_bookmark_count(@id)
@@ -31,9 +38,12 @@ pub spec fn Summary.is_true(self, db: State, now: Moment) -> Bool {
 spec fn Summary.has_true_freshness(self, db: State, now: Moment) -> Bool {
   @status == true_status(db, @id, now)
     and @answer?.life == db.answers.row(@id)?.life
+    and @answer?.end_date == db.answers.row(@id)?.ending?.date
     and @answer?.challenged_at == db.answers.row(@id)?.challenge?.made_at
     and (@answer?.is_unchecked == true) == is_truly_unchecked(db, @id)
-    and (if db.answers.row(@id) is some(saved) { @answer is some(answer) and answer.days_left == true_days_left(saved, now) })
+    and (if db.answers.row(@id) is some(saved) {
+      @answer is some(answer) and answer.days_left == true_days_left(saved, now)
+    })
 }
 
 // This reads the bookmarks first, so that privacy.stet's proofs needn't look inside the rest.
@@ -82,6 +92,7 @@ fn summarize_answer(db: State, now: Moment, question_id: Str, answer: Answer) ->
   AnswerSummary {
     excerpt: excerpt_of(reply.text),
     life: answer.life,
+    end_date: answer.ending?.date,
     days_left: answer.days_left(now),
     challenged_at: answer.challenge?.made_at,
     is_unchecked: answer.is_unchecked(reply),

@@ -33,9 +33,12 @@ pub data ShownAnswer {
   checker: Text,
   is_unchecked: Bool,
   challenge: ShownChallenge?,
+  end_date_setter: Text?,
+  is_next_lifespan_cut: Bool,  // Its end date would cut short a lifespan that it earned now.
   may_confirm: Bool,
   may_settle: Bool,
   withdrawal: Offer,
+  end_date_change: Offer,
 }
 
 // Someone who could make an amendment but for their limit is told why they can't.
@@ -74,6 +77,11 @@ spec fn ShownAnswer.is_true(self, db: State, user: User, now: Moment, id: Str) -
   @text == reply.text
     and @status == status_at(saved, now)
     and @version.life == saved.life
+    and @version.end_date == saved.ending?.date
+    and @version.challenged_at == saved.challenge?.made_at
+    and (if saved.ending is some(ending) {
+      @end_date_setter == (db.names.row(ending.setter_id) else "")
+    })
     and @days_left == true_days_left(saved, now)
     and @is_unchecked == is_truly_unchecked(db, id)
     and @may_confirm == (@status is :stale and reply.author_id != user.id)
@@ -145,6 +153,7 @@ fn show_answer(
 ) -> ShownAnswer {
   reply = db.reply_of(question_id, answer)
   status = answer.status(now)
+  date_refusal = access.end_date_refusal(user, question.asker_id, reply.author_id, answer, now)
   ShownAnswer {
     version: Version(question_id, question, answer),
     status,
@@ -154,9 +163,12 @@ fn show_answer(
     checker: name_of(db, answer.checker_id),
     is_unchecked: answer.is_unchecked(reply),
     challenge: answer.challenge.map(it => show_challenge(db, it)),
+    end_date_setter: answer.ending.map(it => name_of(db, it.setter_id)),
+    is_next_lifespan_cut: answer.ending?.date.cuts_short(answer.life.confirmed(now)) == true,
     may_confirm: access.answer_refusal(user, reply.author_id, status, :confirm) is none,
     may_settle: access.answer_refusal(user, reply.author_id, status, :settle) is none,
     withdrawal: offer(db, user, question_id, access.withdrawal_refusal(user, answer)),
+    end_date_change: offer(db, user, question_id, date_refusal),
   }
 }
 

@@ -4,6 +4,7 @@ import locale
 import ../../src/threads { ShownAnswer }
 import ./challenge_form { EarlyChallenge }
 import ./challenge_panel { ChallengePanel }
+import ./end_date_row { EndDateRow }
 import ./freshness { LifespanLadder, StatusBadge, TimeLeft, UncheckedBadge, stamp }
 import ./stale_check { StaleCheck }
 import ./writing { Writing }
@@ -17,7 +18,9 @@ pub view AnswerCard(answer: ShownAnswer) {
       <h2>"Answer"</h2>
       <StatusBadge status={answer.status}/>
       if answer.is_unchecked { <UncheckedBadge/> }
-      <span class="stamp end">{stamp(answer.status, @life, answer.version.challenged_at)}</span>
+      <span class="stamp end">
+        {stamp(answer.status, @life, answer.version.end_date, answer.version.challenged_at)}
+      </span>
     </header>
     <Writing text={answer.text}/>
     <footer class="row">
@@ -27,6 +30,7 @@ pub view AnswerCard(answer: ShownAnswer) {
         "{@last_check} by {answer.checker} on {locale.moment_date(@life.since)}"
       </span>
     </footer>
+    <EndDateRow answer={answer}/>
     if answer.status is :fresh { <EarlyChallenge version={answer.version}/> }
     if answer.status is :stale { <StaleCheck answer={answer}/> }
     if answer.challenge is some(challenge) {
@@ -48,9 +52,14 @@ pub view ShelfLifePanel(answer: ShownAnswer) {
     <LifespanLadder current={@lifespan}/>
     if answer.status is :fresh {
       <TimeLeft days_left={answer.days_left} lifespan={@lifespan}/>
-      <p>
-        "{answer.days_left} of {@lifespan.days} days left. A confirmation after that earns it {@lifespan.doubled().label}."
-      </p>
+      sequel: Text = if answer.version.end_date?.cuts_short(answer.version.life) == true {
+        "After that it ends, and can't be confirmed."
+      } else {
+        "A confirmation after that earns it {@lifespan.doubled().label}."
+      }
+      <p>"{answer.days_left} of {@lifespan.days} days left. {sequel}"</p>
+    } else if answer.status is :ended {
+      <p>"It has ended, so it can't be confirmed. A replacement would start again at 1 month."</p>
     } else if answer.status is :reopened {
       <p>
         "It can't be confirmed while it's challenged. A replacement would start again at 1 month."

@@ -8,7 +8,12 @@ import ../../src/moderation
 import ../../src/threads { Offer, ShownChallenge }
 import ./writing { Writing }
 
-pub view ChallengePanel(challenge: ShownChallenge, version: Version, may_settle: Bool, withdrawal: Offer) {
+pub view ChallengePanel(
+  challenge: ShownChallenge,
+  version: Version,
+  may_settle: Bool,
+  withdrawal: Offer,
+) {
   <div class="callout stack challenge">
     <div class="row">
       <h3>"{challenge.challenger} says that this has changed"</h3>
@@ -29,7 +34,11 @@ pub view ChallengePanel(challenge: ShownChallenge, version: Version, may_settle:
 view WithdrawButton(version: Version) {
   live decision = calls.deciding_on(version)
 
-  <div><button on.click={await Server.answers.withdraw(@decision.seen)}>"Withdraw my challenge"</button></div>
+  <div>
+    <button on.click={await Server.answers.withdraw(@decision.seen)}>
+      "Withdraw my challenge"
+    </button>
+  </div>
 }
 
 view RulingButtons(version: Version) {

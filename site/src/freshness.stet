@@ -1,7 +1,7 @@
 // The badge and the drawings that show how fresh an answer is.
 import icons { Icon }
 import locale
-import ../../share/shelf_life { Lifespan, ShelfLife }
+import ../../share/shelf_life { EndDate, Lifespan, ShelfLife }
 import ../../share/status { Status }
 
 pub view StatusBadge(status: Status) {
@@ -20,8 +20,13 @@ pub view StatusBadge(status: Status) {
 // For an answer that only its own author has vouched for.
 pub view UncheckedBadge() { <span class="badge">"Not checked by a coworker"</span> }
 
-pub fn stamp(status: Status, life: ShelfLife, challenged_at: Moment?) -> Text {
+pub fn stamp(status: Status, life: ShelfLife, end_date: EndDate?, challenged_at: Moment?) -> Text {
   if challenged_at is some(moment) { return "Challenged {locale.moment_date(moment)}" }
+  if end_date is some(end) {
+    if status is :ended { return "Ended {locale.date(end.day)}" }
+    if end.cuts_short(life) { return "Best before {locale.date(end.day)}" }
+  }
+
   date = locale.moment_date(life.ends_at())
   if status is :fresh { "Best before {date}" } else { "Stale since {date}" }
 }

@@ -29,7 +29,9 @@ view QuestionRow(summary: Summary) {
         if summary.status is :fresh {
           <TimeLeft days_left={answer.days_left} lifespan={answer.life.lifespan}/>
         }
-        <small class="muted">{stamp(summary.status, answer.life, answer.challenged_at)}</small>
+        <small class="muted">
+          {stamp(summary.status, answer.life, answer.end_date, answer.challenged_at)}
+        </small>
       }
     </div>
     <div class="keep">

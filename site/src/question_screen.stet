@@ -32,7 +32,9 @@ view QuestionScreen(id: Text) at "/questions/{id}" in Shell {
           "Once {@thread.asker} accepts the reply that worked, it's fresh for a month."
         </p>
       }
-      if not @thread.history.is_empty() { <HistoryList events={@thread.history} title={@wording.title}/> }
+      if not @thread.history.is_empty() {
+        <HistoryList events={@thread.history} title={@wording.title}/>
+      }
     </aside>
   </div>
 }

@@ -1,6 +1,7 @@
 // Asks the reader of a stale answer whether it's still right.
 import calls
 import icons { Icon }
+import locale
 import widgets/toasts
 import ../../src/answers
 import ../../src/threads { ShownAnswer }
@@ -8,20 +9,20 @@ import ./challenge_form { ChallengeForm }
 
 pub view StaleCheck(answer: ShownAnswer) {
   live decision = calls.deciding_on(answer.version)
-  live next = answer.version.life.lifespan.doubled()
+  live next = how_long_if_confirmed(answer)
   var is_challenging = false
 
   fn confirm() {
     earned = @next
     await Server.answers.confirm(@decision.seen)
-    toasts.show("Thanks! It's now fresh for {earned.label}.", kind: :success)
+    toasts.show("Thanks! It's now fresh {earned}.", kind: :success)
   }
 
   <div class="callout stack">
     <div>
       <h3>"Is this still right?"</h3>
       if answer.may_confirm {
-        <p>"If you know that it is, confirm it, and it will be fresh for {@next.label}."</p>
+        <p>"If you know that it is, confirm it, and it will be fresh {@next}."</p>
       } else {
         <p>"You wrote it, so a coworker has to confirm it."</p>
       }
@@ -41,4 +42,12 @@ pub view StaleCheck(answer: ShownAnswer) {
       </div>
     }
   </div>
+}
+
+fn how_long_if_confirmed(answer: ShownAnswer) -> Text {
+  if answer.is_next_lifespan_cut and answer.version.end_date is some(end) {
+    return "until it ends on {locale.date(end.day)}"
+  }
+
+  "for {answer.version.life.lifespan.doubled().label}"
 }
