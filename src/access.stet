@@ -192,9 +192,14 @@ pub fn may_confirm(db: State, user: User, now: Moment, question_id: Str) -> Bool
   answer_refusal(user, author_id, saved.status(now), :confirm) is none
 }
 
-pub fn challenges_to_settle(db: State, user: User) -> Int {
+pub fn count_to_moderate(db: State, user: User, now: Moment) -> Int {
   if not roles.is_moderator(user.role) { return 0 }
-  db.answers.all().values().count(saved => saved.challenge is not none)
+  var count = 0
+  for row in db.answers.all() {
+    if row.value().status(now) is :reopened | :ended { count += 1 }
+  }
+
+  count
 }
 
 // ## Amendments

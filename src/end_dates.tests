@@ -137,7 +137,7 @@ test "a challenged answer stays reopened past its date, and ends when the challe
     skip_days(10)
     expect answer_to(cy, id).status is :reopened
     desk = mo.send(Server.moderation.desk())
-    expect desk.challenges.size == 1
+    expect desk.challenges.size == 1 and desk.ended.is_empty()
     if each(true, false) { rule_on(mo, id, :keep) } else { withdraw_challenge(cy, id) }
     answer = answer_to(cy, id)
     expect answer.status is :ended and answer.version.end_date?.day == day_of("2027-03-11")

@@ -8,9 +8,10 @@ import ./summaries { Summary, summarize }
 pub type Shelf = bookmarked | asked | answered
 
 pub type Need =
-  | update_answer  // Their answer has been challenged.
-  | choose_reply   // Their question has a reply that they could accept, and no answer.
-  | check_answer   // An answer that they rely on is stale.
+  | update_answer   // Their answer has been challenged.
+  | replace_answer  // An answer that they wrote or asked for has ended.
+  | choose_reply    // Their question has a reply that they could accept, and no answer.
+  | check_answer    // An answer that they rely on is stale.
 
 pub data ToDo { need: Need, summaries: List<Summary> }
 
@@ -53,12 +54,12 @@ export query shelf(user: User, db: State, now: Now, which: Shelf) -> List<Summar
 }
 
 // The numbers beside the links at the top of every screen.
-pub data Counts { to_do: Int, challenges: Int }
+pub data Counts { to_do: Int, to_moderate: Int }
 
 export query counts(user: User, db: State, now: Now) -> Counts {
   Counts {
     to_do: find_needs(db, user, now, db.bookmarked_by(user)).size,
-    challenges: access.challenges_to_settle(db, user),
+    to_moderate: access.count_to_moderate(db, user, now),
   }
 }
 
@@ -97,9 +98,11 @@ fn ids_with_need(db: State, user: User, now: Moment, bookmarked: [Text], need: N
   match need {
     :update_answer =>
       answered_by(db, user).reversed().filter(id => db.status_of(id, now) is :reopened)
+    :replace_answer => with_own_questions(db, user, answered_by(db, user))
+      .filter(id => db.status_of(id, now) is :ended)
     :choose_reply => asked_by(db, user).reversed().filter(id => awaits_choice(db, user, id))
     :check_answer =>
-      relied_on(db, user, bookmarked).filter(id => access.may_confirm(db, user, now, id))
+      with_own_questions(db, user, bookmarked).filter(id => access.may_confirm(db, user, now, id))
   }
 }
 
@@ -115,7 +118,8 @@ fn awaits_choice(db: State, asker: User, id: Str) -> Bool {
   false
 }
 
-fn relied_on(db: State, user: User, bookmarked: [Text]) -> List<Text> {
-  listed = Set.of(bookmarked)
-  bookmarked.reversed() + asked_by(db, user).reversed().filter(id => not listed.has(id))
+// Gives `ids` and then the user's other questions, each with the newest first.
+fn with_own_questions(db: State, user: User, ids: [Text]) -> List<Text> {
+  listed = Set.of(ids)
+  ids.reversed() + asked_by(db, user).reversed().filter(id => not listed.has(id))
 }

@@ -3,6 +3,7 @@ import server/scenarios { becomes_true }
 import ./account { joined, signed_in }
 import ./answers { accept_post, answered, confirm_answer, skip_days }
 import ./bookmarks { bookmark }
+import ./end_dates { ended_rate, set_end_date }
 import ./main { play }
 import ./moderation { challenge_answer, gone_stale, rule_on }
 import ./questions { ask_about }
@@ -49,9 +50,23 @@ test "an asker isn't asked to choose a reply that's been retired" {
     id = gone_stale()
     ann = signed_in("ann")
     challenge_answer(ann, id)
-    expect ann.send(Server.for_you.counts()) == Counts { to_do: 0, challenges: 0 }
+    expect ann.send(Server.for_you.counts()) == Counts { to_do: 0, to_moderate: 0 }
     rule_on(signed_in("mo"), id, :retire)
     expect ann.open_tab("/for-you").is_visible("Nothing needs you right now.")
+  })
+}
+
+test "an ended answer is there for its asker and its author, once each" {
+  play(() => {
+    id = ended_rate()
+    (ann, heading) = (signed_in("ann"), "This has ended. What's the answer now?")
+    for name in ["ann", "cy"] { bookmark(signed_in(name), id) }
+    set_end_date(ann, answered(ann, ann, "Door code?"), "2027-04-12")
+    skip_days(1)
+    expect to_do_for("ann") == [heading, "Door code?", "Mileage rate?"]
+    expect to_do_for("bo") == [heading, "Mileage rate?"]
+    expect to_do_for("cy").is_empty() and to_do_for("mo").is_empty()
+    expect ann.send(Server.for_you.counts()) == Counts { to_do: 2, to_moderate: 0 }
   })
 }
 

@@ -1,10 +1,13 @@
 // A request has a limit on its memory, so one that held all that people had written would fail once
 // they had written enough. These tests scale that down to 6 MB of writing and a limit of 1 MB.
 import tasks
+import time
 import server/backend { Now, fake_user }
+import ../share/shelf_life { EndDate, ShelfLife }
 import ./board { Request }
 import ./for_you
-import ./state { Details, Question, Reply, ReplyText, State, empty_board }
+import ./moderation
+import ./state { Answer, Details, Ending, Question, Reply, ReplyText, State, empty_board }
 
 const row_count = 300
 const now: Now = Moment.epoch()
@@ -52,4 +55,31 @@ test "no list, nor the counts above every screen, holds all that's been written"
   }
 
   expect sizes == (row_count, 0, 4, 0, row_count, replied_to, replied_to)
+}
+
+test "nor do the lists of ended answers" {
+  var db = flooded(:replies_to_each)
+  ending = Ending {
+    date: EndDate { day: time.date(now), comes_at: now, set_at: now },
+    setter_id: "ann",
+  }
+
+  for id in db.questions.all().keys() {
+    db.answers.put(id, Answer {
+      reply_id: id,
+      life: ShelfLife.starting(now),
+      checker_id: "ann",
+      ending,
+    })
+  }
+
+  sizes = tasks.isolated(
+    limits: limits,
+    () => (
+      for_you.to_do(fake_user("ann"), db, now).sum(it => it.summaries.size),
+      moderation.ended_list(db, fake_user("mo"), now).size,
+    ),
+  )
+
+  expect sizes == (row_count, row_count)
 }

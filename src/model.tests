@@ -9,6 +9,7 @@ import ./answers { accept_post, answered, confirm_answer, skip_days }
 import ./board { Request }
 import ./bookmarks
 import ./challenges { withdraw_challenge }
+import ./end_dates { day_of, remove_end_date, set_end_date }
 import ./for_you { Need }
 import ./main { play }
 import ./moderation { Ruling, challenge_answer, rule_on }
@@ -38,11 +39,15 @@ type Deed =
   | challenge
   | withdraw
   | settle(Ruling)
+  | end_after(Pause)
+  | remove_date
   | bookmark(Bool)
 
 type Step = act(Person, Subject, Deed) | pause(Pause) | crash
 
 // ## The model
+
+data ModelEnd { day: Int, setter: Person }
 
 // `checked` is the day of the last check and then the step, which settles a tie within a day.
 data ModelAnswer {
@@ -51,6 +56,7 @@ data ModelAnswer {
   days: Int = 30,
   challenger: Person? = none,
   is_marked: Bool = false,
+  end: ModelEnd? = none,
 }
 
 data ModelQuestion {
@@ -59,16 +65,20 @@ data ModelQuestion {
   answer: ModelAnswer?,
   has_spare_reply: Bool = false,
   readers: List<Person> = [],
+  amenders: List<Person> = [],  // Once for each withdrawal or change of date.
 }
 
 fn ModelQuestion.status(self, today: Int) -> Status {
   answer = @answer else return :open
   if answer.challenger is not none { return :reopened }
+  if answer.end is some(end) and end.day <= today { return :ended }
   if today < answer.checked.0 + answer.days { :fresh } else { :stale }
 }
 
 fn ModelQuestion.allows(self, person: Person, deed: Deed, today: Int) -> Bool {
   status = @status(today)
+  is_at_limit = person is not :admin and @amenders.count(it => it == person) == 20
+  if is_at_limit and @is_amended_by(deed, today) { return false }
   match deed {
     :reply | :bookmark(_) => true
     :accept(author, true) if author == person => false
@@ -77,10 +87,31 @@ fn ModelQuestion.allows(self, person: Person, deed: Deed, today: Int) -> Bool {
     :challenge => status is :fresh | :stale
     :withdraw => @answer?.challenger == person
     :settle(_) => status is :reopened and person is :admin
+    :end_after(_) | :remove_date => person is :admin
+      or (status is :fresh | :stale and match @answer?.end {
+        some(end) => end.setter == person
+        none => @asker == person or @answer?.author == person
+      })
   }
 }
 
+fn ModelQuestion.is_amended_by(self, deed: Deed, today: Int) -> Bool {
+  match deed {
+    :withdraw => true
+    :end_after(pause) => @answer?.end?.day != today + pause.days
+    :remove_date => @answer?.end is not none
+    else => false
+  }
+}
+
+fn ModelAnswer.days_left(self, today: Int) -> Int {
+  runs_out = @checked.0 + @days
+  max(0, min(runs_out, @end?.day else runs_out) - today)
+}
+
 fn ModelQuestion.apply(edit self, person: Person, deed: Deed, now: (Int, Int)) {
+  is_amended = @is_amended_by(deed, now.0)
+  if is_amended { @amenders.push(person) }
   match deed {
     :reply => @has_spare_reply = true
     :accept(author, _) => @answer = ModelAnswer {
@@ -98,6 +129,11 @@ fn ModelQuestion.apply(edit self, person: Person, deed: Deed, now: (Int, Int)) {
     :withdraw | :settle(:keep) =>
       @answer = @answer.map(it => ModelAnswer { ..it, challenger: none })
     :settle(:retire) => @answer = none
+    :end_after(pause) => if is_amended {
+      end = ModelEnd { day: now.0 + pause.days, setter: person }
+      @answer = @answer.map(it => ModelAnswer { ..it, end })
+    }
+    :remove_date => @answer = @answer.map(it => ModelAnswer { ..it, end: none })
     :bookmark(is_added) => {
       @readers.retain(reader => reader != person)
       if is_added { @readers.push(person) }
@@ -108,6 +144,7 @@ fn ModelQuestion.apply(edit self, person: Person, deed: Deed, now: (Int, Int)) {
 fn ModelQuestion.needs(self, person: Person, need: Need, today: Int) -> Bool {
   match need {
     :update_answer => @status(today) is :reopened and @answer?.author == person
+    :replace_answer => @status(today) is :ended and (@asker == person or @answer?.author == person)
     :choose_reply => @answer is none and @asker == person and @has_spare_reply
     :check_answer => @allows(person, :confirm, today) and (@asker == person or @readers.has(person))
   }
@@ -115,8 +152,8 @@ fn ModelQuestion.needs(self, person: Person, need: Need, today: Int) -> Bool {
 
 // ## The server
 
-fn attempt(clients: [TestClient], person: Person, id: Str, deed: Deed, number: Int) {
-  client = clients[Int(person)]
+fn attempt(clients: [TestClient], person: Person, id: Str, deed: Deed, now: (Int, Int)) {
+  (client, (today, number)) = (clients[Int(person)], now)
   match deed {
     :reply => _ = reply_with(client, id, "Try this.")
     :accept(author, is_copy) => {
@@ -128,6 +165,11 @@ fn attempt(clients: [TestClient], person: Person, id: Str, deed: Deed, number: I
     :challenge => challenge_answer(client, id)
     :withdraw => withdraw_challenge(client, id)
     :settle(ruling) => rule_on(client, id, ruling)
+    :end_after(pause) => {
+      day = day_of("2027-03-01").plus_days(today + pause.days) else panic("it's near")
+      set_end_date(client, id, "{day}")
+    }
+    :remove_date => remove_end_date(client, id)
     :bookmark(is_added) => client.send(Server.bookmarks.set(id, is_added))
   }
 }
@@ -143,6 +185,7 @@ fn compare_list(client: TestClient, person: Person, newest: [ModelQuestion], tod
       it => (copy it.id, it.status(today), Int(it.readers.size), it.readers.has(person))
     )
   expect listed.map(it => it.answer?.is_unchecked) == newest.map(it => it.answer?.is_marked)
+  expect listed.map(it => it.answer?.days_left) == newest.map(it => it.answer?.days_left(today))
   expect ids_in(client.send(Server.board.list(Request { filter: :stale })).summaries)
     == ids_of(newest.filter(it => it.status(today) is :stale))
 }
@@ -151,6 +194,7 @@ fn compare_for_you(client: TestClient, person: Person, newest: [ModelQuestion], 
   to_do = client.send(Server.for_you.to_do())
   for need in Need.all {
     var needing = newest.filter(it => it.needs(person, need, today))
+    if need is :replace_answer { needing.sort_by(it => it.answer?.author != person) }
     if need is :check_answer { needing.sort_by(it => not it.readers.has(person)) }
     expect to_do.filter(it => it.need == need).flat_map(it => ids_in(it.summaries))
       == ids_of(needing)
@@ -163,14 +207,20 @@ fn compare_for_you(client: TestClient, person: Person, newest: [ModelQuestion], 
     == ids_of(newest.filter(it => it.answer?.author == person))
 }
 
-fn compare_ranking(admin: TestClient, questions: [ModelQuestion], today: Int) {
+fn compare_desk(admin: TestClient, questions: [ModelQuestion], today: Int) {
   ranking = questions.filter(it => it.status(today) is :stale).sorted_by(it => {
     answer = it.answer else panic("it's stale")
     (-it.readers.size, answer.checked.0 + answer.days, answer.checked.1)
   })
 
-  expect admin.send(Server.moderation.desk()).stale.map(it => copy it.question_id)
-    == ids_of(ranking)
+  ended = questions
+    .filter(it => it.status(today) is :ended)
+    .sorted_by(it => it.answer?.end?.day else panic("it has ended"))
+  desk = admin.send(Server.moderation.desk())
+  expect desk.stale.map(it => copy it.question_id) == ids_of(ranking)
+  expect desk.ended.map(it => copy it.question_id) == ids_of(ended)
+  expect admin.send(Server.for_you.counts()).to_moderate
+    == questions.count(it => it.status(today) is :reopened | :ended)
 }
 
 // Each question starts with an answer that has just gone stale.
@@ -193,10 +243,10 @@ fn play_steps(steps: [Step]) {
         }
 
         if question.allows(person, deed, today) {
-          attempt(clients, person, question.id, deed, number)
+          attempt(clients, person, question.id, deed, (today, number))
           question.apply(person, deed, (today, number))
         } else {
-          expect attempt(clients, person, question.id, deed, number) fails CallError {
+          expect attempt(clients, person, question.id, deed, (today, number)) fails CallError {
             kind: :forbidden,
             ..,
           }
@@ -217,7 +267,7 @@ fn play_steps(steps: [Step]) {
       }
     }
 
-    compare_ranking(clients[Int(Person.admin)], questions, today)
+    compare_desk(clients[Int(Person.admin)], questions, today)
     for person in Person.all {
       compare_list(clients[Int(person)], person, questions.reversed(), today)
       compare_for_you(clients[Int(person)], person, questions.reversed(), today)
@@ -239,4 +289,18 @@ test "it agrees while two answers are challenged, retired and replaced" with sce
     Step.act(:admin, :keys, deed),
     :act(:admin, :lunch, deed),
   ])))
+}
+
+test "it agrees while two answers end, one of them under a challenge" with scenarios {
+  play(() => play_steps([
+    :act(:ann, :keys, :end_after(:almost_a_month)),
+    :act(:bo, :lunch, :end_after(:a_day)),
+    :act(:ann, :keys, :confirm),
+    :act(:bo, :keys, :challenge),
+    :pause(:almost_a_month),
+    :act(:bo, :keys, :withdraw),
+    :crash,
+    :act(:admin, :keys, :end_after(:a_day)),
+    :act(:admin, :lunch, :remove_date),
+  ]))
 }

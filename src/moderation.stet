@@ -1,6 +1,7 @@
 // What only moderators see and do.
 import calls { Seen }
 import fields
+import time
 import server/backend { Now, Staff, Tx, User }
 import ../share/status { Status }
 import ./access
@@ -11,9 +12,18 @@ import ./roles
 import ./state { Answer, State }
 import ./threads { ShownChallenge, show_challenge }
 
-pub data Desk { challenges: List<OpenChallenge>, stale: List<StaleAnswer>, fresh_count: Int }
+pub data Desk {
+  challenges: List<OpenChallenge>,
+  ended: List<EndedAnswer>,
+  stale: List<StaleAnswer>,
+  fresh_count: Int,
+}
 
 pub data OpenChallenge { key question_id: Text, title: Text, challenge: ShownChallenge }
+
+pub data EndedAnswer { question_id: Text, title: Text, author: Text, end_date: time.Date }
+
+pub EndedAnswer is fields.Fields
 
 pub data StaleAnswer {
   rank: Int = 0,
@@ -28,6 +38,7 @@ pub StaleAnswer is fields.Fields
 
 export query desk(staff: Staff, db: State, now: Now) -> Desk {
   claim if succeeds { is_true_queue(result.challenges, db, now) }
+  claim if succeeds { is_true_ended_list(result.ended, db, now) }
   claim if succeeds { is_true_ranking(result.stale, db, now) }
   claim if succeeds { result.fresh_count == answers_that_are(:fresh, db, now).size }
   claim if answers_have_questions(db) { succeeds }
@@ -35,6 +46,7 @@ export query desk(staff: Staff, db: State, now: Now) -> Desk {
   user = User.of_staff(staff)
   Desk {
     challenges: queue_challenges(db, user, now),
+    ended: order_ended(db, user, now),
     stale: rank_stale(db, user, now),
     fresh_count: find_answers(:fresh, db, now).size,
   }
@@ -82,6 +94,35 @@ fn list_challenge(db: State, user: User, question_id: Str, answer: Answer) -> Op
       db,
       answer.challenge else panic("only a challenge reopens a question"),
     ),
+  }
+}
+
+// ## The list of ended answers
+
+// It has each ended answer once and nothing else, with the earliest end date first.
+spec fn is_true_ended_list(ended: [EndedAnswer], db: State, now: Moment) -> Bool {
+  is_permutation(ended.map(it => it.question_id), answers_that_are(:ended, db, now))
+    and (every it in ended {
+      db.answers.row(it.question_id)?.ending?.date.day == it.end_date
+    })
+    and every i in 1..ended.size { ended[i - 1].end_date <= ended[i].end_date }
+}
+
+fn order_ended(db: State, user: User, now: Moment) -> List<EndedAnswer> {
+  claim if succeeds { is_true_ended_list(result, db, now) }
+
+  ended = find_answers(:ended, db, now)
+  listed = ended.map(((id, answer)) => list_ended(db, user, id, answer))
+  prove listed.map(it => it.question_id) == ended.map(((id, _)) => id)
+  listed.sorted_by(it => it.end_date)
+}
+
+fn list_ended(db: State, user: User, question_id: Str, answer: Answer) -> EndedAnswer {
+  EndedAnswer {
+    question_id,
+    title: access.question(db, user, question_id).title,
+    author: name_of(db, db.reply_of(question_id, answer).author_id),
+    end_date: answer.ending?.date.day else panic("only an end date ends an answer"),
   }
 }
 

@@ -5,6 +5,7 @@ import server/scenarios { TestClient }
 import ./account { joined, signed_in }
 import ./answers { accept_post, answer_to, answered, confirm_answer, skip_days }
 import ./bookmarks { bookmark }
+import ./end_dates { ended_rate, set_end_date }
 import ./for_you
 import ./main { play }
 import ./people { invited }
@@ -133,6 +134,11 @@ test "of a confirmation and a challenge at once, just one counts" with scenarios
 
 // ## The moderators' screen
 
+// A test can't call `desk` directly, since only a server makes its Staff.
+pub fn ended_list(db: State, user: User, now: Moment) -> List<EndedAnswer> {
+  order_ended(db, user, now)
+}
+
 test "only stale answers are ranked, by bookmarks and then by how long they've been stale"
     with scenarios, test_tabs {
   play(() => {
@@ -150,7 +156,7 @@ test "only stale answers are ranked, by bookmarks and then by how long they've b
 
     tab = signed_in("admin").open_tab("/")
     tab.click("Moderation 1")
-    expect tab.texts(css(".stats dd")) == ["1", "4", "1"]
+    expect tab.texts(css(".stats dd")) == ["1", "0", "4", "1"]
     expect tab.texts(css("tbody td")).chunks(5).map(row => row.join(" | ")) == [
       "1 | Most | 2 | Mar 31, 2027 | bo",
       "2 | Earlier | 1 | Mar 31, 2027 | bo",
@@ -174,11 +180,34 @@ test "the challenge that has waited longest is first" with scenarios, test_tabs 
   })
 }
 
+test "ended answers leave the ranking for a list of their own, with the earliest date first"
+    with scenarios, test_tabs {
+  play(() => {
+    _ = ended_rate()
+    (ann, tab) = (signed_in("ann"), signed_in("mo").open_tab("/"))
+    tab.click("Moderation 1")
+    set_end_date(ann, answered(ann, ann, "Latest"), "2027-05-01")
+    set_end_date(ann, answered(ann, ann, "Later"), "2027-04-30")
+    skip_days(60)
+    tab.close()
+
+    later = signed_in("mo").open_tab("/")
+    later.click("Moderation 3")
+    expect later.texts(css(".stats dd")) == ["0", "3", "0", "0"]
+    expect later.texts(css(".ended-answers tbody td")).chunks(3).map(row => row.join(" | ")) == [
+      "Mileage rate? | Apr 6, 2027 | bo",
+      "Later | Apr 30, 2027 | ann",
+      "Latest | May 1, 2027 | ann",
+    ]
+  })
+}
+
 test "the screen says when there's nothing to do, and is closed to members"
     with scenarios, test_tabs {
   play(() => {
     tab = invited("mo", :moderator).0.open_tab("/moderation")
-    expect tab.texts(css(".empty")) == ["No challenges are waiting.", "Nothing has gone stale."]
+    expect tab.texts(css(".empty"))
+      == ["No challenges are waiting.", "No ended answers are waiting.", "Nothing has gone stale."]
 
     ann = joined("ann")
     expect not ann.open_tab("/").is_visible("Moderation")

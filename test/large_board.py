@@ -83,7 +83,7 @@ def check_lists(call):
     assert timed("board/similar", title="cupboard c7x")[0]["title"] == "Where is cupboard c7x?"
     assert len(timed("board/topics")) == 30
     assert timed("moderation/desk")["fresh_count"] == QUESTION_COUNT
-    assert timed("for_you/counts") == {"to_do": 0, "challenges": 0}
+    assert timed("for_you/counts") == {"to_do": 0, "to_moderate": 0}
 
 
 def check_longest(call):

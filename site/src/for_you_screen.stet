@@ -45,9 +45,10 @@ view ForYouScreen(edit shelf: Shelf = :bookmarked) at "/for-you" in Shell {
 }
 
 table heading(need: Need) -> Str {
-  :update_answer => "Your answer was challenged"
-  :choose_reply  => "Did one of the replies work?"
-  :check_answer  => "Is this still right?"
+  :update_answer  => "Your answer was challenged"
+  :replace_answer => "This has ended. What's the answer now?"
+  :choose_reply   => "Did one of the replies work?"
+  :check_answer   => "Is this still right?"
 }
 
 table shelf_label(shelf: Shelf) -> Str {

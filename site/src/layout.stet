@@ -47,7 +47,7 @@ pub view Shell(children: view()) in Layout {
         </a>
         if @is_moderator {
           <a href="/moderation" aria-current={if @section == "moderation" { "page" }}>
-            <Icon name={icons.scale}/>"Moderation"<CountBadge count={@counts.challenges}/>
+            <Icon name={icons.scale}/>"Moderation"<CountBadge count={@counts.to_moderate}/>
           </a>
         }
       </nav>

@@ -1,9 +1,10 @@
-// The challenges that wait for a moderator, and the stale answers that most people rely on.
+// The challenges and the ended answers that wait for a moderator, and the stale answers that most
+// people rely on.
 import icons { Icon }
 import locale
 import extra/data_table
 import widgets/relative_time { RelativeTime }
-import ../../src/moderation { OpenChallenge, StaleAnswer }
+import ../../src/moderation { EndedAnswer, OpenChallenge, StaleAnswer }
 import ./layout { Shell }
 import ./writing { Writing }
 
@@ -14,6 +15,7 @@ view ModerationScreen() at "/moderation" in Shell {
   <h1>"Moderation"</h1>
   <dl class="stats">
     <div><dt>"Challenged"</dt><dd>{@desk.challenges.size}</dd></div>
+    <div><dt>"Ended"</dt><dd>{@desk.ended.size}</dd></div>
     <div><dt>"Stale"</dt><dd>{@desk.stale.size}</dd></div>
     <div><dt>"Fresh"</dt><dd>{@desk.fresh_count}</dd></div>
   </dl>
@@ -25,6 +27,19 @@ view ModerationScreen() at "/moderation" in Shell {
     </header>
     if @desk.challenges.is_empty() { <p class="empty">"No challenges are waiting."</p> }
     for waiting in @desk.challenges { <ChallengeRow waiting={waiting}/> }
+  </section>
+  <section class="ended-answers">
+    <header>
+      <hgroup>
+        <h2>"Ended answers"</h2>
+        <p>"Replace or retire each, or change its date. The earliest is first."</p>
+      </hgroup>
+    </header>
+    if @desk.ended.is_empty() {
+      <p class="empty">"No ended answers are waiting."</p>
+    } else {
+      <EndedTable answers={@desk.ended}/>
+    }
   </section>
   <section>
     <header>
@@ -55,6 +70,27 @@ view ChallengeRow(waiting: OpenChallenge) {
       "Settle"<Icon name={icons.arrow_right}/>
     </a>
   </article>
+}
+
+view EndedTable(answers: List<EndedAnswer>) {
+  live columns = [
+    data_table.column("title", "Question", cell_class: "wrap card-top"),
+    data_table.column("end_date", "End date"),
+    data_table.column("author", "Answered by"),
+  ]
+  live table =
+    data_table.table(answers, answer => answer.question_id, @columns, default_sort: "end_date")
+
+  <data_table.Table table={@table} label="Ended answers">
+    view cell(answer, field) {
+      match field {
+        "title" => <a class="row-link" href="/questions/{answer.question_id}">{answer.title}</a>
+        "end_date" => "{locale.date(answer.end_date)}"
+        else => "{@table.cell_text(answer, field)}"
+      }
+    }
+  </data_table.Table>
+  if answers.size > 10 { <data_table.Footer table={@table}/> }
 }
 
 view StaleTable(answers: List<StaleAnswer>) {
