@@ -17,6 +17,7 @@ pub type Happening =
   | end_date_set(day: time.Date)
   | end_date_moved(day: time.Date)
   | end_date_removed
+  | retired_ended  // `retired` settles a challenge, and here there was none.
 
 // These could be done over and over with nobody else's help, so each member has a limit on them.
 pub fn Happening.is_amendment(self) -> Bool {

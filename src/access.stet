@@ -128,14 +128,15 @@ fn accept_refusal(user: User, found: ReplyInThread) -> Str? {
 
 // ## Answers
 
-pub type AnswerAction = confirm | challenge | settle
+pub type AnswerAction = confirm | challenge | keep | retire
 
 pub fn answer_refusal(user: User, author_id: Str, status: Status, action: AnswerAction) -> Str? {
   // The rules would all hold if everything were refused, so this says exactly what's allowed.
   claim (result is none) == match action {
     :confirm => status is :stale and user.id != author_id
     :challenge => status is :fresh | :stale
-    :settle => status is :reopened and user.role >= roles.Role.moderator.rank()
+    :keep => status is :reopened and user.role >= roles.Role.moderator.rank()
+    :retire => status is :reopened | :ended and user.role >= roles.Role.moderator.rank()
   }
 
   answer_rules(
@@ -154,9 +155,13 @@ table answer_rules(
   is_moderator: Bool,
 ) -> Str? {
   _          | :open     | _    | _     => no_answer
-  :settle    | _         | _    | false => "Only a moderator can settle a challenge."
-  :settle    | :reopened | _    | _     => none
-  :settle    | _         | _    | _     => "That challenge has already been settled."
+  :keep      | _         | _    | false => "Only a moderator can settle a challenge."
+  :retire    | _         | _    | false => "Only a moderator can retire an answer."
+  :keep      | :reopened | _    | _     => none
+  :retire    | :reopened | _    | _     => none
+  :retire    | :ended    | _    | _     => none
+  :keep      | _         | _    | _     => "That challenge has already been settled."
+  :retire    | _         | _    | _     => "It isn't challenged or ended now, so it can't be retired."
   _          | :ended    | _    | _     => "This answer has ended. Post a reply instead."
   :confirm   | _         | true | _     => "You can't confirm your own answer. A coworker has to."
   :confirm   | :fresh    | _    | _     => "It's already fresh. Someone may have just confirmed it."

@@ -159,9 +159,10 @@ fn moderators_settle(before: State, after: State, tx: Tx) -> Bool {
     })
 }
 
-fn only_challenged_is_retired(before: State, after: State) -> Bool {
+fn only_challenged_or_ended_is_retired(before: State, after: State, tx: Tx) -> Bool {
   after.answers.all_changes(before.answers, (id, old_answer, new_answer) => {
-    new_answer is not none or old_answer?.challenge is not none or not after.questions.has(id)
+    earlier = old_answer else return true
+    new_answer is not none or not is_fresh_or_stale(earlier, tx.now) or not after.questions.has(id)
   })
 }
 
@@ -306,7 +307,7 @@ fn true_event(before: State, after: State, tx: Tx, id: Str) -> Event? {
 fn happening_between(old_answer: Answer?, new_answer: Answer?, tx: Tx) -> Happening? {
   if old_answer == new_answer { return none }
   earlier = old_answer else return :accepted
-  later = new_answer else return :retired
+  later = new_answer else return if earlier.challenge is none { :retired_ended } else { :retired }
   if later.reply_id != earlier.reply_id { return :replaced }
   if later.life != earlier.life
       and later.challenge == earlier.challenge

@@ -291,3 +291,20 @@ test "a date reads the same in any other time zone" {
     expect stamp_for("cy", id, "America/Los_Angeles")[1] == "Ended Mar 11, 2027"
   })
 }
+
+test "only a moderator retires an ended answer, which leaves it a former answer" {
+  play(() => {
+    id = ended_rate()
+    expect not open_question("ann", id).is_visible("Retire the answer")
+    expect rule_on(signed_in("ann"), id, :retire) fails e and e.kind is :forbidden
+    expect rule_on(signed_in("mo"), id, :keep) fails e and e.kind is :forbidden
+
+    mo = signed_in("mo").open_tab("/moderation")
+    mo.click("Mileage rate?")
+    mo.click("Retire the answer")
+    mo.click("Retire")
+    expect mo.is_visible("No answer yet")
+    expect mo.texts(css(".reply .badge, .reply .writing")) == ["Former answer", "45p"]
+    expect mo.texts(css(".history p"))[0] == "mo retired bo's answer, which had ended"
+  })
+}

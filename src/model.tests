@@ -86,7 +86,8 @@ fn ModelQuestion.allows(self, person: Person, deed: Deed, today: Int) -> Bool {
     :confirm => status is :stale and @answer?.author != person
     :challenge => status is :fresh | :stale
     :withdraw => @answer?.challenger == person
-    :settle(_) => status is :reopened and person is :admin
+    :settle(:keep) => status is :reopened and person is :admin
+    :settle(:retire) => status is :reopened | :ended and person is :admin
     :end_after(_) | :remove_date => person is :admin
       or (status is :fresh | :stale and match @answer?.end {
         some(end) => end.setter == person
@@ -302,5 +303,7 @@ test "it agrees while two answers end, one of them under a challenge" with scena
     :crash,
     :act(:admin, :keys, :end_after(:a_day)),
     :act(:admin, :lunch, :remove_date),
+    :pause(:a_day),
+    :act(:admin, :keys, :settle(:retire)),
   ]))
 }

@@ -187,7 +187,7 @@ fn numbered(take ranking: List<StaleAnswer>) -> List<StaleAnswer> {
 // A moderator can also settle a challenge by accepting another reply.
 pub type Ruling =
   | keep    // The answer stays, and is whatever its dates make it.
-  | retire  // The question is left with no answer.
+  | retire  // The question is left with no answer. This is for an ended answer too.
 
 export mutation settle(
   staff: Staff,
@@ -197,14 +197,16 @@ export mutation settle(
   ruling: Ruling,
 ) {
   claim succeeds
-    == (seen.value.is_still(:reopened, old db, tx.now) and roles.is_moderator(staff.role))
+    == (roles.is_moderator(staff.role)
+      and (seen.value.is_still(:reopened, old db, tx.now)
+        or (ruling is :retire and seen.value.is_still(:ended, old db, tx.now))))
   claim if succeeds and ruling is :retire { not db.answers.has(seen.value.question_id) }
   claim if succeeds and ruling is :keep {
     Version { ..seen.value, challenged_at: none }.is_current(db)
   }
 
   (user, id) = (User.of_staff(staff), seen.value.question_id)
-  answer = access.answer(db, user, tx.now, id, :settle)
+  answer = access.answer(db, user, tx.now, id, if ruling is :keep { :keep } else { :retire })
   seen.check_unchanged(Version(id, access.question(db, user, id), answer))
   match ruling {
     :keep => {
@@ -213,7 +215,12 @@ export mutation settle(
     }
     :retire => {
       db.answers.remove(id)
-      db.record(edit tx, id, answer, :retired)
+      db.record(
+        edit tx,
+        id,
+        answer,
+        if answer.challenge is none { :retired_ended } else { :retired },
+      )
     }
   }
 }

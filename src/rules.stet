@@ -188,8 +188,8 @@ pub State is saved_state.Stored {
     proved require only_moderators_settle
 
     retiring_settles = tx.keeps_rule(
-      "only a challenged answer is retired",
-      only_challenged_is_retired(before, after),
+      "only a challenged or ended answer is retired",
+      only_challenged_or_ended_is_retired(before, after, tx),
     )
     proved require retiring_settles
 

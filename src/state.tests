@@ -390,9 +390,11 @@ test "no member amends an answer once they've had their share" {
   expect verdict(before, user_id, db => force_dismissal(edit db)) == expected
 }
 
-test "only a challenged answer is retired" {
-  expect verdict(answered(), "mo", each(0, 30), db => db.answers.remove("q"))
-    == "only a challenged answer is retired"
+test "only a challenged or ended answer is retired" {
+  rule = "only a challenged or ended answer is retired"
+  expect verdict(answered(), "mo", each(0, 30), db => db.answers.remove("q")) == rule
+  expect verdict(dated(), "mo", 39, db => db.answers.remove("q")) == rule
+  expect verdict(dated(), "mo", 40, db => db.answers.remove("q")) == "allowed"
 }
 
 // ## End dates
@@ -406,10 +408,10 @@ fn force_no_end_date(edit db: State) {
   _ = db.answers.update("q", answer => { answer.ending = none })
 }
 
-// Bo has said that his answer ends on day 40.
-fn dated() -> State {
+// Bo has said that his answer ends on that day.
+fn dated(day: Int = 40) -> State {
   var sample = answered()
-  force_end_date(edit sample, "bo", 40)
+  force_end_date(edit sample, "bo", day)
   sample
 }
 
@@ -447,10 +449,7 @@ test "a new end date is in its setter's name, and up to 3,650 days ahead" {
 test "an ended answer is never confirmed or challenged" {
   expect extending(dated(), "mo", 39, :two_months) == "allowed"
   expect extending(dated(), "mo", 40, :two_months) == "only a stale answer is extended"
-
-  var before = answered()
-  force_end_date(edit before, "bo", 30)
-  expect verdict(before, "mo", 30, db => force_challenge(edit db, "mo"))
+  expect verdict(dated(30), "mo", 30, db => force_challenge(edit db, "mo"))
     == "a challenge is to a fresh or stale answer, and in the challenger's own name"
 }
 
@@ -543,16 +542,17 @@ test "a rewording's entry can't have the wrong person, time, kind or earlier wor
 // ## History
 
 // All that Mo can do to an answer on day 30, and what its history should then say.
-table Deed  | happening: Happening                   | author_id: Str {
-  accept    | :accepted                              | "bo"
-  replace   | :replaced                              | "cy"
-  confirm   | :confirmed(:two_months)                | "bo"
-  dispute   | :challenged("The mat has gone.")       | "bo"
-  keep      | :kept                                  | "bo"
-  retire    | :retired                               | "bo"
-  set_date  | :end_date_set(time.date(on_day(50)))   | "bo"
-  move_date | :end_date_moved(time.date(on_day(50))) | "bo"
-  drop_date | :end_date_removed                      | "bo"
+table Deed   | happening: Happening                   | author_id: Str {
+  accept     | :accepted                              | "bo"
+  replace    | :replaced                              | "cy"
+  confirm    | :confirmed(:two_months)                | "bo"
+  dispute    | :challenged("The mat has gone.")       | "bo"
+  keep       | :kept                                  | "bo"
+  retire     | :retired                               | "bo"
+  clear_away | :retired_ended                         | "bo"
+  set_date   | :end_date_set(time.date(on_day(50)))   | "bo"
+  move_date  | :end_date_moved(time.date(on_day(50))) | "bo"
+  drop_date  | :end_date_removed                      | "bo"
 }
 
 fn Deed.event(self) -> Event {
@@ -565,6 +565,7 @@ fn Deed.state_before(self) -> State {
     :replace | :confirm | :dispute | :set_date => answered()
     :move_date | :drop_date => dated()
     :keep | :retire => challenged()
+    :clear_away => dated(30)
   }
 }
 
@@ -574,7 +575,7 @@ fn Deed.force(self, edit db: State) {
     :confirm => force_life(edit db, "mo", 30, :two_months)
     :dispute => force_challenge(edit db, "mo")
     :keep => force_dismissal(edit db)
-    :retire => db.answers.remove("q")
+    :retire | :clear_away => db.answers.remove("q")
     :set_date | :move_date => force_end_date(edit db, "mo", 50, today: 30)
     :drop_date => force_no_end_date(edit db)
   }

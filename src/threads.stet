@@ -37,6 +37,7 @@ pub data ShownAnswer {
   is_next_lifespan_cut: Bool,  // Its end date would cut short a lifespan that it earned now.
   may_confirm: Bool,
   may_settle: Bool,
+  may_retire: Bool,
   withdrawal: Offer,
   end_date_change: Offer,
 }
@@ -166,7 +167,8 @@ fn show_answer(
     end_date_setter: answer.ending.map(it => name_of(db, it.setter_id)),
     is_next_lifespan_cut: answer.ending?.date.cuts_short(answer.life.confirmed(now)) == true,
     may_confirm: access.answer_refusal(user, reply.author_id, status, :confirm) is none,
-    may_settle: access.answer_refusal(user, reply.author_id, status, :settle) is none,
+    may_settle: access.answer_refusal(user, reply.author_id, status, :keep) is none,
+    may_retire: access.answer_refusal(user, reply.author_id, status, :retire) is none,
     withdrawal: offer(db, user, question_id, access.withdrawal_refusal(user, answer)),
     end_date_change: offer(db, user, question_id, date_refusal),
   }

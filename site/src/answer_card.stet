@@ -3,7 +3,7 @@ import avatar { Avatar }
 import locale
 import ../../src/threads { ShownAnswer }
 import ./challenge_form { EarlyChallenge }
-import ./challenge_panel { ChallengePanel }
+import ./challenge_panel { ChallengePanel, RetireButton }
 import ./end_date_row { EndDateRow }
 import ./freshness { LifespanLadder, StatusBadge, TimeLeft, UncheckedBadge, stamp }
 import ./stale_check { StaleCheck }
@@ -33,6 +33,7 @@ pub view AnswerCard(answer: ShownAnswer) {
     <EndDateRow answer={answer}/>
     if answer.status is :fresh { <EarlyChallenge version={answer.version}/> }
     if answer.status is :stale { <StaleCheck answer={answer}/> }
+    if answer.status is :ended { <EndedNotice answer={answer}/> }
     if answer.challenge is some(challenge) {
       <ChallengePanel
         challenge={challenge}
@@ -42,6 +43,18 @@ pub view AnswerCard(answer: ShownAnswer) {
       />
     }
   </article>
+}
+
+view EndedNotice(answer: ShownAnswer) {
+  <div class="callout stack">
+    <div>
+      <h3>"This no longer holds"</h3>
+      <p>
+        "If you know the answer now, reply below. The asker or a moderator can accept it instead."
+      </p>
+    </div>
+    if answer.may_retire { <div><RetireButton version={answer.version}/></div> }
+  </div>
 }
 
 pub view ShelfLifePanel(answer: ShownAnswer) {

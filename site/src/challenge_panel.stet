@@ -49,6 +49,15 @@ view RulingButtons(version: Version) {
     toasts.show("Kept. Its dates haven't changed.")
   }
 
+  <div class="row">
+    <button on.click={await keep()}>"Keep the answer"</button>
+    <RetireButton version={version}/>
+  </div>
+}
+
+pub view RetireButton(version: Version) {
+  live decision = calls.deciding_on(version)
+
   fn retire() {
     detail = "The question will be open until another reply is accepted."
     if await dialog.confirm(
@@ -61,8 +70,5 @@ view RulingButtons(version: Version) {
     }
   }
 
-  <div class="row">
-    <button on.click={await keep()}>"Keep the answer"</button>
-    <button on.click={await retire()}>"Retire the answer"</button>
-  </div>
+  <button on.click={await retire()}>"Retire the answer"</button>
 }

@@ -42,6 +42,7 @@ fn describe(entry: ShownEvent, newer: [ShownEvent], title_now: Str) -> Text {
     :withdrew => "withdrew their challenge"
     :kept => "settled the challenge, and kept {author}'s answer"
     :retired => "settled the challenge, and retired {author}'s answer"
+    :retired_ended => "retired {author}'s answer, which had ended"
     :end_date_set(day) => "set the end date to {locale.date(day)}"
     :end_date_moved(day) => "moved the end date to {locale.date(day)}"
     :end_date_removed => "removed the end date"
