@@ -24,7 +24,11 @@ pub view HowItWorks() {
     <div class="is-fresh" aria-hidden="true"><LifespanLadder current={:one_year}/></div>
     <p>
       <StatusBadge status={:reopened}/>
-      " If something has changed, say so, and a moderator will settle it."
+      " If something has changed, say so, even while it's fresh. A moderator will settle it, unless you withdraw."
+    </p>
+    <p>
+      <StatusBadge status={:ended}/>
+      " Its author, its asker or a moderator can give it an end date. From that day, it needs replacing."
     </p>
   </div>
 }
