@@ -97,6 +97,11 @@ pub fn Answer.status(self, now: Moment) -> Status {
 
 // This goes by the lifespan's end or the end date, whichever comes first.
 pub fn Answer.days_left(self, now: Moment) -> Int {
+  // Nobody is told to count on an answer for a day that begins after it has ended.
+  claim if result > 0 and @ending is some(end) {
+    now.micros() + (result - 1) * 86_400_000_000 < end.date.comes_at.micros()
+  }
+
   ending = @ending else return @life.days_left(now)
   min(@life.days_left(now), ending.date.days_left(now))
 }
