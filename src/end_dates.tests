@@ -1,7 +1,7 @@
 // An answer's end date. Each scene starts on March 1, 2027.
 import tasks
 import test_tabs { BrowserTab, css, open_blank_tab }
-import server/scenarios { TestClient, checkpoint, kill, move_clock, start }
+import server/scenarios { TestClient, checkpoint, kill, move_clock, start, wait }
 import ./account { signed_in }
 import ./answers { accept_post, answer_to, confirm_answer, skip_days }
 import ./board { tabs_with }
@@ -306,5 +306,46 @@ test "only a moderator retires an ended answer, which leaves it a former answer"
     expect mo.is_visible("No answer yet")
     expect mo.texts(css(".reply .badge, .reply .writing")) == ["Former answer", "45p"]
     expect mo.texts(css(".history p"))[0] == "mo retired bo's answer, which had ended"
+  })
+}
+
+test "a form that was opened before someone else moved the date doesn't undo that" {
+  play(() => {
+    id = mileage_rate()
+    set_end_date(signed_in("bo"), id, "2027-03-11")
+    (admin, mo) = (open_question("admin", id), signed_in("mo"))
+    admin.click("Change the end date")
+    admin.type("End date", "2027-03-12")
+    set_end_date(mo, id, "2027-03-21")
+    wait(3s)
+    admin.click(each("Save", "Remove the date"))
+    expect admin.has_text(css("body"), "has changed since you opened it")
+    expect answer_to(mo, id).days_left == 20
+  })
+}
+
+test "a moderator who was about to retire an answer doesn't, if its challenge is withdrawn" {
+  play(() => {
+    (id, cy) = (mileage_rate(), signed_in("cy"))
+    set_end_date(signed_in("bo"), id, "2027-03-11")
+    challenge_answer(cy, id)
+    skip_days(15)
+    mo = open_question("mo", id)
+    mo.click("Retire the answer")
+    withdraw_challenge(cy, id)
+    wait(3s)
+    expect mo.is_visible("This page changed before you could answer “Retire this answer?”")
+    expect answer_to(cy, id).status is :ended
+  })
+}
+
+test "a date is set and recorded once, even if the server crashes or its disk fails" {
+  play(() => {
+    (id, bo) = (mileage_rate(), signed_in("bo"))
+    setting = Server.end_dates.set(Seen.of(answer_to(bo, id).version), day_of("2027-03-11"), "UTC")
+    same_call = bo.with_header("idempotency-key", "k1")
+    _ = simulate(() => same_call.post_call(setting))
+    same_call.send(setting)
+    expect answer_to(bo, id).days_left == 10 and bo.send(Server.threads.get(id)).history.size == 2
   })
 }
