@@ -4,6 +4,7 @@
 It also sends the longest question and reply that are allowed, and prints how long each list takes.
 """
 import contextlib
+import datetime
 import http.client
 import json
 import os
@@ -106,6 +107,18 @@ def check_longest(call):
     for was, now in [(edited, wording), (wording, edited)] * 100:
         call("questions/update", id=question_id, change={"was": was, "now": now})
     assert len(call("threads/get", id=question_id)["history"]) == 202
+
+    def decide(path, **arguments):
+        call(path, seen=call("threads/get", id=question_id)["answer"]["version"], **arguments)
+
+    # So can twice a member's share of the longest challenges, and of far-off end dates.
+    day = str(datetime.date.today() + datetime.timedelta(days=3648))
+    for _ in range(40):
+        decide("answers/challenge", what_changed="🍂" * 1000)
+        decide("end_dates/set", day=day, zone="America/New_York")
+        decide("answers/withdraw")
+        decide("end_dates/remove")
+    assert len(call("threads/get", id=question_id)["history"]) == 362
     call("questions/delete", seen=call("threads/get", id=question_id)["outline"])
 
 
