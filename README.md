@@ -1,6 +1,6 @@
 # Answers With a Shelf Life
 
-A question board for a workplace, where every accepted answer has a best-before date. It's fresh for a month, and then stale until a coworker confirms it, which doubles its lifespan, up to a year. A reader who knows better can challenge a stale answer instead, and that reopens the question. Moderators settle challenges, and see the stale answers ranked by bookmarks. An answer that its own author accepted is marked "Not checked by a coworker" until one confirms it.
+A question board for a workplace, where every accepted answer has a best-before date. It's fresh for a month, and then stale until a coworker confirms it, which doubles its lifespan, up to a year. A reader who knows better can challenge it, fresh or stale, and that reopens the question. If the day on which it stops holding is known, it can be given that end date. Moderators settle challenges, deal with ended answers, and see the stale answers ranked by bookmarks. An answer that its own author accepted is marked "Not checked by a coworker" until one confirms it.
 
 It also has search, topics, suggestions of what's been asked before, a history of each answer, and a "For you" screen with whatever needs you. NOTES.md has the rules, and the choices that the brief left open.
 
@@ -22,33 +22,37 @@ The proofs assume that Stet's store and accounts work as documented, which inclu
 ### What's saved
 No mutation can break these, including any that's added later (src/rules.stet). They're also checked as each change is saved. They're about changes, so only the last is checked of rows that an earlier release saved, when the server starts.
 - Nobody confirms their own answer. Here and below, a person is an account, and one human may have two.
-- Only a stale, unchallenged answer is extended, and each extension doubles its lifespan from that moment, up to a year. So two people confirming at once extend it only once.
-- Every newly accepted answer starts fresh, at one month and with no challenge. Only the asker or a moderator accepts one, and only a moderator who didn't write it brings back a former answer.
+- Only a stale answer is extended, and never a challenged or ended one. Each extension doubles its lifespan from that moment, up to a year. So two people confirming at once extend it only once.
+- Every newly accepted answer starts fresh, at one month and with no challenge or end date. Only the asker or a moderator accepts one, and only a moderator who didn't write it brings back a former answer.
 - Nobody accepts their own word-for-word copy of the answer, or of a former answer that's still there. Finding and comparing those words is only tested, and a reworded copy counts as a replacement.
-- Only a stale answer is challenged, and a challenge has the time when it was made. Only a moderator settles one, and only a challenged answer is retired.
+- Only a fresh or stale answer is challenged, and a challenge has the time when it was made. Only a moderator ends one, except that its challenger can withdraw it. Only a moderator retires an answer, and only a challenged or ended one.
+- Apart from moderators, only an answer's author or asker sets its end date, and only whoever set it last moves or removes it. They can't while it's challenged or once the date has come. A new date has its true setter, and comes in the future, within 3,650 days.
+- No challenge, withdrawal, keeping or end date changes an answer's lifespan, when that began, or who last vouched for it.
+- No member withdraws a challenge or changes an end date on a question where they've done so 20 times. Counting those, and telling which entries count, is only tested.
 - A reply is only marked as accepted when it becomes the answer. Its words then never change, and only a moderator can delete it.
 - Nobody asks, replies, accepts, confirms, challenges, bookmarks or invites as someone else. Only moderators change another's question or name, or delete another's reply. A question keeps its asker, and a reply its author.
 - No new or changed title, reply, challenge or name is invisible. Here and below, telling which characters show is only tested.
 - Nobody replies to a question at which they already have 100 replies. Counting those is only tested.
 - Only a moderator changes a question's title or details under someone else's reply. No edit of a question changes its answer, its shelf life or a challenge.
-- Every change to an answer adds one entry to its question's history, with what was done, who did it, when, and whose reply it was. A moderator's rewording of a question that has any reply adds one with who, when, and the earlier title and details. Nothing else adds an entry, and none is changed or removed while the question exists.
+- Every change to an answer adds one entry to its question's history, with what was done, who did it, when, whose reply it was, and any new end date. A moderator's rewording of a question that has any reply adds one with who, when, the earlier details, and the earlier title if that changed. Nothing else adds an entry, and none is changed or removed while the question exists.
 - Every reply, history entry and bookmark belongs to a question that exists, and every answer is one of its question's replies.
 
 ### What works
 Refusing everything would keep those rules, so each of these is proved of the mutation itself, for people who are signed in.
-- Anyone but its author can confirm a stale answer, anyone can challenge it in words that show, and any moderator can settle a challenge. Whoever NOTES.md allows can accept a reply, though telling whether it's a copy is only tested. Each does what was asked, and is only refused otherwise if the question's words, the answer or the reply have changed since the person saw it.
+- Anyone but its author can confirm a stale answer, anyone can challenge a fresh or stale one in words that show, and any moderator can settle a challenge or retire an ended answer. Within their 20 entries, a challenger can withdraw, and whoever is allowed above can set, move or remove an end date. Whoever NOTES.md allows can accept a reply, though telling whether it's a copy is only tested. Each does what was asked, and is only refused otherwise if the question's words, the answer, its end date or the reply have changed since the person saw it.
+- Saving the end date that an answer already has changes nothing. Another day is refused if it's out of range or its time zone is unknown. Finding when a day begins in a zone is only tested, and the zone is whichever the caller names.
 - Of two people who saw the same answer, only one can confirm it, however late the other's request comes.
 - Anyone can reply to a question, in words that show, until they have 100 replies there, and their words are saved as a new reply.
 - Anyone can bookmark a question, and each person counts once among its bookmarks.
 
 ### What people are sent
 These are proved of the queries themselves.
-- Every list, and a question's screen, is sent each answer's true status, lifespan and days left, and the true count of bookmarks. An answer is fresh exactly when it's unchallenged and its latest lifespan hasn't run out, which it does on its best-before date.
+- Every list, and a question's screen, is sent each answer's true status, lifespan, end date and days left, and the true count of bookmarks. An answer is fresh exactly when it's unchallenged, its latest lifespan hasn't run out, and it has no end date that has come. The days left go by whichever end is first. The page picks the best-before date from the two, which is only tested.
 - A question's screen, and each list that members see, is told to mark an answer "Not checked by a coworker" exactly when the last person to accept or confirm it was its author. Accepting marks it just if the reply is one's own, and confirming always clears the mark.
 - The Fresh and Stale tabs list only such answers, and count just those among what the search found. Which questions a search, a page, the suggestions or "For you" has is only tested.
 - A question's screen gets the accepted reply's own words, and each history entry once, as it was saved. It offers to confirm just when the reader may.
 - The ranking has every stale answer once and no other, each with its true count and the time when it went stale. It's numbered from 1, with the most bookmarked first, and in a tie the one that has been stale for longer.
-- The moderators' queue has every challenged answer once and no other, with the oldest challenge first. The titles, names and words in these two lists are only tested.
+- The moderators' queue has every challenged answer once and no other, with the oldest challenge first. Their list of ended answers has each of those once and no other, with the earliest end date first. The titles, names and words in these three lists are only tested.
 
 ### Whose a bookmark is
 On two boards that differ only in which other people own the bookmarks, anyone, even an admin, gets the same reply or refusal from every query about questions, and from bookmarking or deleting one (src/privacy.stet). The compiler refuses any other export that calls the table's readers. A new reader in the state module would only be covered by tests, until it's added to the claims in src/main.stet.
@@ -63,13 +67,14 @@ The compiler checks that only src/account.stet and src/reset.stet have exports t
 
 ## What's only tested
 - Every screen, and search, topics, suggestions, formatting and "For you". src/model.tests compares the lists with a plain model's, over generated steps.
+- The numbers beside "For you" and Moderation, and who is offered the buttons to withdraw, retire and change an end date.
 - That the lists of questions load at all, and the titles, excerpts and names in them.
 - That deleting a question is refused if it has changed since it was seen.
 - That asking, editing and deleting work for those who may, and all else that's done to accounts.
 - That an invitation ends when its sender is disabled or demoted. src/invitations.tests compares which links work with a plain model, over generated steps.
 - That members see neither email addresses nor the moderators' lists.
 - Out-of-date screens, races, lost replies, crashes and failing disks.
-- That data from the release before invitations had senders still opens, with its invitations working and its answers marked. That was tried by hand.
+- That data from the release before invitations had senders still opens, with its invitations working and its answers marked. That was tried by hand, and so was opening 20,000 answers from the release before end dates.
 - A board of 3,000 questions, on which a search took about 15 ms. The list and its search read every question, so they slow as the board grows. By hand, with 14,000 of the longest questions, a search took 1.3 s.
 
 ## Finding your way
