@@ -3,8 +3,7 @@
 ## Open questions for the owner
 Each says what the app does until you decide otherwise.
 
-1. **Should a reader in another time zone see an end date as it was typed?** They do. If Bo in New York sets 6 April, Los Angeles reads "6 April" too, though the answer ends there at 9 pm on the 5th. Saving 6 April again from there changes nothing. The alternative is to show each reader their own date, as for a lifespan's end.
-2. **Should people who bookmarked an answer hear that it has ended?** They don't, since only its asker and author get it in "For you". So a stale answer leaves a bookmarker's list on the day that it ends. The alternative is to list it for them too, until it's replaced.
+1. **Should "Keep and confirm" work on an answer that couldn't be confirmed once it's kept?** It doesn't, since the rules on confirming outrank the ticket. That's a moderator's own answer, one whose lifespan hasn't run out, and one whose end date has come. The moderator is told so in place of the button, and can still keep the answer. The alternative for one that's still fresh is to double it early, but then a moderator could challenge and confirm a new answer up to a year in a few presses.
 
 ## Rules that always hold
 
@@ -28,6 +27,7 @@ Each says what the app does until you decide otherwise.
 - Only a stale answer can be confirmed, so two people confirming at once extend it only once.
 - Only a fresh or stale answer can be challenged. That reopens its question, and nobody can confirm it until the challenge is over.
 - Only its challenger or a moderator ends a challenge. The challenger alone can withdraw it, which has the same effect as keeping the answer.
+- Only a moderator can keep and confirm in one press. That's a keeping and then a confirmation, each under its own rules, and it's saved whole or not at all, and at most once.
 - No challenge, withdrawal, keeping or end date changes an answer's lifespan, when that began, or who last vouched for it.
 - A challenge is dated by the server's clock, and the moderators' queue has the oldest first.
 - The ranking has every stale answer once, and no other, with the most bookmarked first.
@@ -44,7 +44,7 @@ Each says what the app does until you decide otherwise.
 
 ### Honesty
 - Nobody asks, replies, confirms, challenges or sets an end date in someone else's name, or rewrites someone else's reply. A question keeps its asker, and a reply its author.
-- Every change to an answer goes in its question's history once, with who did it, when, to whose reply, and any new end date.
+- Every change to an answer goes in its question's history once, with who did it, when, to whose reply, and any new end date. Keeping and confirming in one press makes two entries, with the keeping first.
 - Someone who isn't a moderator makes at most 20 entries in one question's history by withdrawing challenges and by setting, moving or removing end dates.
 - A question's title and details never change under someone else's reply without its history saying so, truly. Only a moderator can change them then.
 - A moderator's rewording of a question that has any reply goes in its history once, with who did it, when, and the earlier title and details. Nothing else goes there.
@@ -63,8 +63,9 @@ Each says what the app does until you decide otherwise.
 - The number beside Moderation counts the challenged answers and the ended ones.
 - An asker or a moderator may accept their own reply, so that whoever looks after a fact can correct it alone. That earns a month.
 - "Not checked by a coworker" shows on the question's screen, the list of questions, "For you" and "Asked before?", whatever the answer's status. The moderators' lists don't have it, and it changes nothing else.
-- A moderator settles a challenge by keeping the answer, accepting another reply in its place, or retiring it, which leaves the question open. They may settle their own challenge, or one to their own answer.
+- A moderator settles a challenge by keeping the answer, keeping and confirming it, accepting another reply in its place, or retiring it, which leaves the question open. They may settle their own challenge, or one to their own answer.
 - A lifespan keeps running during a challenge, so an answer that's kept is whatever its dates then make it.
+- "Keep and confirm" is offered to a moderator who didn't write the answer, if keeping it would leave it stale. They're then told how long it's fresh for, as after any confirmation.
 - An answer has one challenge at a time, and its own author may make it. A reopened question is listed under Open, and still shows the challenged answer.
 - The same person may confirm an answer each time that it goes stale.
 - A replaced or retired answer stays among the replies, marked "Former answer".
@@ -89,3 +90,6 @@ Each says what the app does until you decide otherwise.
 - A first reply is posted even if its question was reworded while it was being typed. The writer's screen follows, but the history has no entry.
 - Raising an invitee's role doesn't count as sending the invitation. If Ada makes Mo's invitee an admin and is then disabled, the link still makes an admin.
 - Moderators and admins have no quotas, so a script of theirs can do harm. With 400,000 unused invitations, People won't load and their sender can't be disabled or demoted, though 60,000 are withdrawn in 2 seconds. After 10,000 of the longest rewordings a question won't open, though it does after 6,000.
+- Everyone sees an end date as it was typed. If Bo in New York sets 6 April, Los Angeles reads "6 April" too, though the answer ends there at 9 pm on the 5th. Saving 6 April again from there changes nothing.
+- An ended answer isn't in "For you" for someone who only bookmarked it, so a stale one leaves their list on the day that it ends.
+- There's no limit on how many answers a member may challenge. One could reopen them all, and a moderator would have to settle them one by one.
