@@ -110,8 +110,19 @@ fn others_confirm(before: State, after: State, tx: Tx) -> Bool {
   })
 }
 
+// A moderator can take these two steps in one change. Each has its usual rules and its own entry.
+fn is_kept_and_confirmed(earlier: Answer, later: Answer, tx: Tx) -> Bool {
+  roles.is_moderator(tx.role)
+    and earlier.challenge is not none
+    and later.life != earlier.life
+    and later == Answer { ..earlier, challenge: none, life: later.life, checker_id: tx.user_id }
+}
+
 fn only_stale_is_extended(before: State, after: State, tx: Tx) -> Bool {
-  all_extensions(before, after, (_, earlier, _) => is_stale(earlier, tx.now))
+  all_extensions(before, after, (_, earlier, later) => {
+    kept = Answer { ..earlier, challenge: none }
+    is_stale(if is_kept_and_confirmed(earlier, later, tx) { kept } else { earlier }, tx.now)
+  })
 }
 
 fn extensions_double(before: State, after: State, tx: Tx) -> Bool {
@@ -201,10 +212,11 @@ fn end_dates_are_signed_and_ahead(before: State, after: State, tx: Tx) -> Bool {
 }
 
 // Otherwise someone could use one of these to renew an answer, or to double it sooner.
-fn lifespans_keep_running(before: State, after: State) -> Bool {
+fn lifespans_keep_running(before: State, after: State, tx: Tx) -> Bool {
   all_edits(before, after, (_, earlier, later) => {
     (earlier.challenge == later.challenge and earlier.ending == later.ending)
       or (earlier.life == later.life and earlier.checker_id == later.checker_id)
+      or is_kept_and_confirmed(earlier, later, tx)
   })
 }
 
@@ -248,10 +260,11 @@ fn rewordings_are_recorded_once(before: State, after: State, tx: Tx) -> Bool {
 // ## History
 // It lasts as long as its question does.
 
-fn changes_are_recorded_once(before: State, after: State) -> Bool {
+fn changes_are_recorded_once(before: State, after: State, tx: Tx) -> Bool {
   after.answers.all_changes(before.answers, (id, _, _) => {
+    step_count = if true_event_pair(before, after, tx, id) is none { 1 } else { 2 }
     not after.questions.has(id)
-      or after.history.count_under(id) == before.history.count_under(id) + 1
+      or after.history.count_under(id) == before.history.count_under(id) + step_count
   })
 }
 
@@ -264,12 +277,21 @@ fn history_is_only_added_to(before: State, after: State) -> Bool {
 fn new_events_are_true(before: State, after: State, tx: Tx) -> Bool {
   after.history.all_changes(before.history, (key, _, new_event) => {
     told = new_event else return true
+    if true_event_pair(before, after, tx, key.0) is some((keeping, confirmation)) {
+      return told == if is_first_new_event(before, after, key) { keeping } else { confirmation }
+    }
+
     truth = true_event(before, after, tx, key.0) else return false
 
     // The rows can't tell whether a moderator withdrew their own challenge, or ruled on it.
     may_be_ruling = truth.happening is :withdrew and roles.is_moderator(tx.role)
     told == truth or (may_be_ruling and told == Event { ..truth, happening: :kept })
   })
+}
+
+// A history is shown in the order of its keys.
+fn is_first_new_event(before: State, after: State, key: (Text, Text)) -> Bool {
+  after.history.all_changes(before.history, (other, _, _) => other.0 != key.0 or key.1 <= other.1)
 }
 
 fn amendments_are_limited(before: State, after: State, tx: Tx) -> Bool {
@@ -301,6 +323,15 @@ fn true_event(before: State, after: State, tx: Tx, id: Str) -> Event? {
 
   author_id = reply?.author_id else ""  // An answer with no reply is for an invariant to refuse.
   Event { person_id: tx.user_id, author_id, happened_at: tx.now, happening }
+}
+
+// The same for an answer that was kept and confirmed in one change, and none for any other.
+fn true_event_pair(before: State, after: State, tx: Tx, id: Str) -> (Event, Event)? {
+  (earlier, later) = (try before.answers.get(id), try after.answers.get(id))
+  if not is_kept_and_confirmed(earlier, later, tx) { return none }
+  author_id = after.replies.get((id, later.reply_id))?.author_id else ""
+  keeping = Event { person_id: tx.user_id, author_id, happened_at: tx.now, happening: :kept }
+  (keeping, Event { ..keeping, happening: :confirmed(later.life.lifespan) })
 }
 
 // This is none if nothing has changed, or if one entry couldn't tell all that has.

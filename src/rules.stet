@@ -195,7 +195,7 @@ pub State is saved_state.Stored {
 
     lifespans_run_on = tx.keeps_rule(
       "a challenge or an end date leaves an answer's lifespan and checker as they are",
-      lifespans_keep_running(before, after),
+      lifespans_keep_running(before, after, tx),
     )
     proved require lifespans_run_on
 
@@ -219,7 +219,7 @@ pub State is saved_state.Stored {
 
     history_is_whole = tx.keeps_rule(
       "every change to an answer goes in its history once",
-      changes_are_recorded_once(before, after),
+      changes_are_recorded_once(before, after, tx),
     )
     proved require history_is_whole
 

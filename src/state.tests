@@ -658,6 +658,80 @@ test "a history is never rewritten" {
   expect verdict(before, "mo", db => db.history.remove(("q", "first"))) == rule
 }
 
+// ## Keeping and confirming in one change
+
+// The verdict on ending the challenge and starting a new lifespan on day 30, with these entries.
+fn keeping_and_confirming(
+  before: State,
+  user_id: Str = "mo",
+  lifespan: Lifespan = :two_months,
+  deeds: [Deed] = [:keep, :confirm],
+) -> Text {
+  bare_verdict(before, user_id, 30, db => {
+    force_dismissal(edit db)
+    force_life(edit db, user_id, 30, lifespan)
+    for number, deed in deeds {
+      db.history.put(("q", "{number}"), Event { ..deed.event(), person_id: user_id })
+    }
+  })
+}
+
+test "only a moderator keeps and confirms, and a challenger can't do it by withdrawing" {
+  var before = answered()
+  force_challenge(edit before, each("cy", "mo"))
+  expect keeping_and_confirming(before) == "allowed"
+  expect keeping_and_confirming(before, each("ann", "cy")) == "only a stale answer is extended"
+}
+
+test "a kept answer is confirmed under the usual rules" {
+  var own = with_replies_by(["mo"]), fresh = answered(:two_months), ended = dated(30)
+  force_answer(edit own, "ann", "mo", 0)
+  force_challenge(edit own, "cy")
+  force_challenge(edit fresh, "cy")
+  force_challenge(edit ended, "cy")
+  expect keeping_and_confirming(own) == "nobody confirms their own answer"
+  expect keeping_and_confirming(fresh, lifespan: :four_months) == "only a stale answer is extended"
+  expect keeping_and_confirming(ended) == "only a stale answer is extended"
+  expect keeping_and_confirming(challenged(), lifespan: each(:one_month, :four_months))
+    == "a confirmation doubles the lifespan, up to a year"
+}
+
+test "keeping and confirming leaves the end date as it is" {
+  var before = dated()
+  force_challenge(edit before, "cy")
+  events = [Deed.keep.event(), Deed.confirm.event()]
+  expect recording(before, [:keep, :confirm], events) == "allowed"
+  expect recording(before, [:keep, :confirm, each(:move_date, :drop_date)], events)
+    == "only a stale answer is extended"
+}
+
+test "it makes two entries, and no other change does" {
+  rule = "every change to an answer goes in its history once"
+  deeds: List<Deed> = each([], [:keep], [:confirm], [:keep, :confirm, :confirm])
+  expect keeping_and_confirming(challenged(), deeds: deeds) == rule
+  expect keeping_and_confirming(answered()) == rule
+  expect recording(challenged(), [:keep], [Deed.keep.event(), Deed.confirm.event()]) == rule
+}
+
+test "they're the keeping and then the confirmation" {
+  (first, second) = (Deed.all[each(0..Deed.all.size)], Deed.all[each(0..Deed.all.size)])
+  expect keeping_and_confirming(challenged(), deeds: [first, second])
+    == if (first, second) is (:keep, :confirm) { "allowed" } else { untrue_entry }
+}
+
+test "neither can have the wrong person, author, time, kind or lifespan" {
+  var events = [Deed.keep.event(), Deed.confirm.event()]
+  edit event = events[each(0, 1)]
+  event = each(
+    Event { ..event, person_id: "ann" },
+    Event { ..event, author_id: "cy" },
+    Event { ..event, happened_at: on_day(30) + 1ms },
+    Event { ..event, happening: :withdrew },
+    Event { ..event, happening: :confirmed(:one_year) },
+  )
+  expect recording(challenged(), [:keep, :confirm], events) == untrue_entry
+}
+
 // ## Bookmarks
 
 test "only its owner adds or removes a bookmark" {
