@@ -124,6 +124,11 @@ export mutation confirm(user: User, edit db: State, edit tx: Tx, seen: Seen<Vers
   id = seen.value.question_id
   answer = access.answer(db, user, tx.now, id, :confirm)
   seen.check_unchanged(Version(id, access.question(db, user, id), answer))
+  save_confirmation(user, edit db, edit tx, id, answer)
+}
+
+// The caller gets `answer` from access.stet, which checks that the user may confirm it.
+pub fn save_confirmation(user: User, edit db: State, edit tx: Tx, id: Str, answer: Answer) {
   life = answer.life.confirmed(tx.now)
   db.answers.put(id, Answer { ..answer, life, checker_id: user.id })
   db.record(edit tx, id, answer, :confirmed(life.lifespan))

@@ -18,6 +18,7 @@ type Decision =
   | challenge
   | withdraw
   | settle
+  | keep_and_confirm
   | set_date
   | remove_date
   | delete_question
@@ -69,6 +70,8 @@ fn decide(moderator: TestClient, decision: Decision, thread: Thread) {
     :challenge => moderator.send(Server.answers.challenge(Seen.of(version), "No mat."))
     :withdraw => moderator.send(Server.answers.withdraw(Seen.of(version)))
     :settle => moderator.send(Server.moderation.settle(Seen.of(version), :keep))
+    :keep_and_confirm =>
+      moderator.send(Server.moderation.settle(Seen.of(version), :keep_and_confirm))
     :set_date => moderator.send(Server.end_dates.set(Seen.of(version), day_of("2027-07-01"), "UTC"))
     :remove_date => moderator.send(Server.end_dates.remove(Seen.of(version)))
     :delete_question => moderator.send(Server.questions.delete(Seen.of(thread.outline)))
@@ -83,7 +86,7 @@ test "a late decision is refused just when what it rests on has changed" with sc
     id = gone_stale()
     (ann, mo) = (signed_in("ann"), signed_in("mo"))
     _ = (reply_with(ann, id, "At reception."), reply_with(ann, id, "On its hook."))
-    if decision is :settle { challenge_answer(ann, id) }
+    if decision is :settle | :keep_and_confirm { challenge_answer(ann, id) }
     if decision is :withdraw { challenge_answer(mo, id) }
     if decision is :remove_date { set_end_date(ann, id, "2027-05-01") }
 

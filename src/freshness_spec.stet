@@ -43,6 +43,14 @@ pub spec fn is_truly_unchecked(db: State, question_id: Str) -> Bool {
   db.replies.row((question_id, answer.reply_id))?.author_id == answer.checker_id
 }
 
+// Whether it's someone else's answer, and would be stale if it weren't challenged.
+pub spec fn is_confirmable_once_kept(db: State, question_id: Str, user_id: Str, now: Moment) -> Bool {
+  answer = db.answers.row(question_id) else return false
+  db.replies.row((question_id, answer.reply_id))?.author_id != user_id
+    and runs_out(answer.life) <= now.micros()
+    and not has_end_date_come(answer, now)
+}
+
 // Returns their questions' ids.
 pub spec fn answers_that_are(status: Status, db: State, now: Moment) -> [Text] {
   db.answers.entries()

@@ -87,6 +87,14 @@ fn ModelQuestion.allows(self, person: Person, deed: Deed, today: Int) -> Bool {
     :challenge => status is :fresh | :stale
     :withdraw => @answer?.challenger == person
     :settle(:keep) => status is :reopened and person is :admin
+    :settle(:keep_and_confirm) => {
+      kept = ModelQuestion {
+        ..self,
+        answer: @answer.map(it => ModelAnswer { ..it, challenger: none }),
+      }
+
+      @allows(person, :settle(:keep), today) and kept.allows(person, :confirm, today)
+    }
     :settle(:retire) => status is :reopened | :ended and person is :admin
     :end_after(_) | :remove_date => person is :admin
       or (status is :fresh | :stale and match @answer?.end {
@@ -129,6 +137,10 @@ fn ModelQuestion.apply(edit self, person: Person, deed: Deed, now: (Int, Int)) {
     :challenge => @answer = @answer.map(it => ModelAnswer { ..it, challenger: person })
     :withdraw | :settle(:keep) =>
       @answer = @answer.map(it => ModelAnswer { ..it, challenger: none })
+    :settle(:keep_and_confirm) => {
+      @apply(person, :settle(:keep), now)
+      @apply(person, :confirm, now)
+    }
     :settle(:retire) => @answer = none
     :end_after(pause) => if is_amended {
       end = ModelEnd { day: now.0 + pause.days, setter: person }
@@ -306,4 +318,15 @@ test "it agrees while two answers end, one of them under a challenge" with scena
     :pause(:a_day),
     :act(:admin, :keys, :settle(:retire)),
   ]))
+}
+
+// The admin wrote the printer's answer, and the others are still fresh in the second round.
+test "it agrees on which answers can be kept and confirmed" with scenarios {
+  round = Subject.all.flat_map(subject => [
+    Step.act(:ann, subject, :challenge),
+    :act(:ann, subject, :settle(:keep_and_confirm)),
+    :act(:admin, subject, :settle(:keep_and_confirm)),
+  ])
+
+  play(() => play_steps(round + [Step.crash] + round + [Step.pause(:two_months)] + round))
 }

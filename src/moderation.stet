@@ -6,8 +6,10 @@ import server/backend { Now, Staff, Tx, User }
 import ../share/status { Status }
 import ./access
 import ./account { name_of }
-import ./answers { Version }
-import ./freshness_spec { answers_that_are, runs_out, status_at }
+import ./answers { Version, save_confirmation }
+import ./freshness_spec {
+  answers_that_are, is_confirmable_once_kept, is_truly_unchecked, runs_out, status_at, true_status,
+}
 import ./roles
 import ./state { Answer, State }
 import ./threads { ShownChallenge, show_challenge }
@@ -186,8 +188,9 @@ fn numbered(take ranking: List<StaleAnswer>) -> List<StaleAnswer> {
 
 // A moderator can also settle a challenge by accepting another reply.
 pub type Ruling =
-  | keep    // The answer stays, and is whatever its dates make it.
-  | retire  // The question is left with no answer. This is for an ended answer too.
+  | keep              // The answer stays, and is whatever its dates make it.
+  | keep_and_confirm  // If it then can't be confirmed, it isn't kept either.
+  | retire            // The question is left with no answer. This is for an ended answer too.
 
 export mutation settle(
   staff: Staff,
@@ -196,22 +199,45 @@ export mutation settle(
   seen: Seen<Version>,
   ruling: Ruling,
 ) {
+  spec version = seen.value
+  spec is_confirmable =
+    is_confirmable_once_kept(old db, version.question_id, staff.id, (old tx).now)
   claim succeeds
     == (roles.is_moderator(staff.role)
       and (seen.value.is_still(:reopened, old db, tx.now)
-        or (ruling is :retire and seen.value.is_still(:ended, old db, tx.now))))
+        or (ruling is :retire and seen.value.is_still(:ended, old db, tx.now)))
+      and (ruling is not :keep_and_confirm or is_confirmable))
   claim if succeeds and ruling is :retire { not db.answers.has(seen.value.question_id) }
   claim if succeeds and ruling is :keep {
     Version { ..seen.value, challenged_at: none }.is_current(db)
   }
 
+  claim if succeeds and ruling is :keep_and_confirm {
+    db.answers.row(version.question_id) is some(saved)
+      and Version { ..version, challenged_at: none, life: saved.life }.is_current(db)
+      and saved.life.since == tx.now
+      and saved.life.lifespan.days == min(2 * version.life.lifespan.days, 365)
+      and saved.checker_id == staff.id
+      and saved.ending == (old db).answers.row(version.question_id)?.ending
+  }
+
+  // The moderator is told that it's fresh, so its readers mustn't be asked to check it again.
+  claim if succeeds and ruling is :keep_and_confirm {
+    true_status(db, version.question_id, tx.now) is :fresh
+      and not is_truly_unchecked(db, version.question_id)
+  }
+
   (user, id) = (User.of_staff(staff), seen.value.question_id)
-  answer = access.answer(db, user, tx.now, id, if ruling is :keep { :keep } else { :retire })
+  answer = access.answer(db, user, tx.now, id, if ruling is :retire { :retire } else { :keep })
   seen.check_unchanged(Version(id, access.question(db, user, id), answer))
   match ruling {
-    :keep => {
+    :keep | :keep_and_confirm => {
       db.answers.put(id, Answer { ..answer, challenge: none })
       db.record(edit tx, id, answer, :kept)
+      if ruling is :keep_and_confirm {
+        kept = access.answer(db, user, tx.now, id, :confirm)
+        save_confirmation(user, edit db, edit tx, id, kept)
+      }
     }
     :retire => {
       db.answers.remove(id)

@@ -47,7 +47,8 @@ test "a challenge reopens the question, and only a moderator can close it again"
     expect confirm_answer(ann, id) fails e and e.message.contains("a moderator has to settle")
     expect challenge_answer(ann, id) fails e and e.message.contains("already been challenged")
     expect accept_post(ann, post) fails e and e.message.contains("a moderator has to decide")
-    expect rule_on(ann, id, each(:keep, :retire)) fails e and e.kind is :forbidden
+    expect rule_on(ann, id, each(:keep, :keep_and_confirm, :retire)) fails e
+      and e.kind is :forbidden
     expect answer_to(ann, id).status is :reopened
   })
 }
