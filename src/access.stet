@@ -197,6 +197,12 @@ pub fn may_confirm(db: State, user: User, now: Moment, question_id: Str) -> Bool
   answer_refusal(user, author_id, saved.status(now), :confirm) is none
 }
 
+pub fn may_keep_and_confirm(user: User, author_id: Str, saved: Answer, now: Moment) -> Bool {
+  kept = Answer { ..saved, challenge: none }
+  answer_refusal(user, author_id, saved.status(now), :keep) is none
+    and answer_refusal(user, author_id, kept.status(now), :confirm) is none
+}
+
 pub fn count_to_moderate(db: State, user: User, now: Moment) -> Int {
   if not roles.is_moderator(user.role) { return 0 }
   var count = 0

@@ -1,16 +1,19 @@
 // A moderator keeps an answer and confirms it in one press. Each scene starts on March 1, 2027.
 import calls { Seen }
 import tasks
-import server/scenarios { TestClient, kill, start }
+import test_tabs { css }
+import server/scenarios { TestClient, becomes_true, kill, start }
 import ../share/happening { Happening }
 import ./account { signed_in }
-import ./answers { answer_to, answered, skip_days }
+import ./answers { answer_to, answered, confirm_answer, skip_days }
+import ./challenges { withdraw_challenge }
 import ./end_dates { set_end_date }
+import ./for_you { to_do_for }
 import ./main { play }
 import ./moderation { challenge_answer, mileage_rate, rule_on }
-import ./threads
+import ./threads { label_on, open_question }
 
-with scenarios
+with scenarios, test_tabs
 
 // Has Cy challenge the answer on April 5, and goes on to April 10.
 fn challenge_in_april(id: Str) {
@@ -33,9 +36,129 @@ fn happenings(reader: TestClient, id: Str) -> List<Happening> {
 const before_press: List<Happening> = [:challenged("It's 50p now."), :accepted]
 const after_press: List<Happening> = [Happening.confirmed(:two_months), :kept] + before_press
 
-test "a member's request is refused, even the asker's or the challenger's" {
+test "one press ends the challenge and doubles the lifespan, and a restart changes nothing" {
   play(() => {
-    (id, member) = (challenged_rate(), signed_in(each("ann", "cy")))
+    id = challenged_rate()
+    tab = open_question("mo", id)
+    tab.click("Keep and confirm")
+    expect tab.is_visible("Kept and confirmed. It's now fresh for 2 months.")
+    if each(false, true) {
+      kill()
+      start([])
+      tab.reload()
+    }
+
+    expect label_on(tab) == ["Fresh", "Best before Jun 9, 2027", "2 mo"]
+    expect tab.name_of(css(".time-left")) == "60 of 60 days left"
+    expect tab.is_visible("Confirmed by mo on Apr 10, 2027")
+    expect tab.texts(css(".history p, .history small")) == [
+      "mo confirmed it for 2 months",
+      "Apr 10, 2027",
+      "mo settled the challenge, and kept bo's answer",
+      "Apr 10, 2027",
+      "cy challenged it: “It's 50p now.”",
+      "Apr 5, 2027",
+      "ann accepted bo's reply",
+      "Mar 1, 2027",
+    ]
+
+    desk = signed_in("mo").send(Server.moderation.desk())
+    expect desk.challenges.is_empty() and desk.stale.is_empty()
+    expect to_do_for("ann").is_empty() and to_do_for("bo").is_empty()
+  })
+}
+
+test "an answer that's only kept goes back among the stale ones" {
+  play(() => {
+    id = challenged_rate()
+    tab = open_question("mo", id)
+    expect tab.texts(css(".challenge button"))
+      == ["Keep the answer", "Keep and confirm", "Retire the answer"]
+    expect not tab.has_text(css(".challenge"), "You can't confirm it too.")
+    tab.click("Keep the answer")
+    expect label_on(tab) == ["Stale", "Stale since Mar 31, 2027", "1 mo"]
+
+    mo = signed_in("mo")
+    expect mo.send(Server.moderation.desk()).stale.map(it => copy it.question_id) == [id]
+    expect happenings(mo, id) == [Happening.kept] + before_press
+  })
+}
+
+test "an end date stays, and the moderator is told that it comes first" {
+  play(() => {
+    id = mileage_rate()
+    set_end_date(signed_in("bo"), id, "2027-05-01")
+    challenge_in_april(id)
+    tab = open_question("mo", id)
+    tab.click("Keep and confirm")
+    expect tab.is_visible("Kept and confirmed. It's now fresh until it ends on May 1, 2027.")
+    expect label_on(tab) == ["Fresh", "Best before May 1, 2027", "2 mo"]
+    expect tab.name_of(css(".time-left")) == "21 of 60 days left"
+    expect tab.is_visible("End date: May 1, 2027, set by bo")
+  })
+}
+
+test "an answer that its own author accepted loses its mark" {
+  play(() => {
+    _ = mileage_rate()
+    id = answered(signed_in("ann"), signed_in("ann"), "Mileage rate for vans?", "45p")
+    challenge_in_april(id)
+    tab = open_question("mo", id)
+    expect tab.is_visible("Not checked by a coworker")
+    tab.click("Keep and confirm")
+    expect label_on(tab)[0] == "Fresh" and not tab.is_visible("Not checked by a coworker")
+  })
+}
+
+test "eight months become a year" {
+  play(() => {
+    id = mileage_rate()
+    for days in [30, 60, 120] {
+      skip_days(days)
+      confirm_answer(signed_in("ann"), id)
+    }
+
+    skip_days(240)
+    challenge_answer(signed_in("cy"), id)
+    tab = open_question("mo", id)
+    tab.click("Keep and confirm")
+    expect tab.is_visible("Kept and confirmed. It's now fresh for 1 year.")
+    expect tab.name_of(css(".time-left")) == "365 of 365 days left"
+  })
+}
+
+test "a press is refused from a screen that still shows a withdrawn challenge" {
+  play(() => {
+    (id, cy) = (challenged_rate(), signed_in("cy"))
+    tab = open_question("mo", id)
+    withdraw_challenge(cy, id)
+    tab.click("Keep and confirm")
+    expect tab.has_text(css("body"), "That challenge has already been settled.")
+    expect not tab.has_text(css("body"), "Kept and confirmed.")
+    expect answer_to(cy, id).status is :stale
+    expect happenings(cy, id) == [Happening.withdrew] + before_press
+  })
+}
+
+test "a press whose reply is lost is saved once, and the moderator is still told" {
+  play(() => {
+    id = challenged_rate()
+    tab = open_question("mo", id)
+    tab.set_network(:lost_reply(1))
+    tab.click("Keep and confirm")
+    expect becomes_true(
+      10s,
+      () => tab.is_visible("Kept and confirmed. It's now fresh for 2 months."),
+    )
+    expect happenings(signed_in("mo"), id) == after_press
+  })
+}
+
+test "a member has no button and is refused, even the asker or the challenger" {
+  play(() => {
+    (id, name) = (challenged_rate(), each("ann", "cy"))
+    expect not open_question(name, id).has_text(css(".challenge"), "confirm")
+    member = signed_in(name)
     expect rule_on(member, id, :keep_and_confirm) fails e and e.kind is :forbidden
     expect answer_to(member, id).status is :reopened and happenings(member, id) == before_press
   })
@@ -53,6 +176,10 @@ test "an answer that couldn't then be confirmed isn't kept either" {
     )
     challenge_answer(ann, id)
     skip_days(days)
+
+    tab = open_question("mo", id)
+    expect tab.texts(css(".challenge button")) == ["Keep the answer", "Retire the answer"]
+    expect tab.has_text(css(".challenge"), "You can't confirm it too.")
 
     later = signed_in("mo")
     thread = later.send(Server.threads.get(id))

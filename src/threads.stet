@@ -5,9 +5,10 @@ import ../share/status { Status }
 import ./access { ReplyInThread }
 import ./account { name_of }
 import ./answers { Version }
-import ./freshness_spec { is_truly_unchecked, status_at, true_days_left }
+import ./freshness_spec { is_confirmable_once_kept, is_truly_unchecked, status_at, true_days_left }
 import ./questions { Outline }
 import ./replies { Post }
+import ./roles
 import ./state { Answer, Challenge, Event, Question, State, Tally }
 
 pub data Thread {
@@ -37,6 +38,7 @@ pub data ShownAnswer {
   is_next_lifespan_cut: Bool,  // Its end date would cut short a lifespan that it earned now.
   may_confirm: Bool,
   may_settle: Bool,
+  may_keep_and_confirm: Bool,
   may_retire: Bool,
   withdrawal: Offer,
   end_date_change: Offer,
@@ -86,6 +88,10 @@ spec fn ShownAnswer.is_true(self, db: State, user: User, now: Moment, id: Str) -
     and @days_left == true_days_left(saved, now)
     and @is_unchecked == is_truly_unchecked(db, id)
     and @may_confirm == (@status is :stale and reply.author_id != user.id)
+    and @may_keep_and_confirm
+      == (roles.is_moderator(user.role)
+        and @status is :reopened
+        and is_confirmable_once_kept(db, id, user.id, now))
 }
 
 // It has each of the question's saved entries once and nothing else, with the latest id first.
@@ -168,6 +174,7 @@ fn show_answer(
     is_next_lifespan_cut: answer.ending?.date.cuts_short(answer.life.confirmed(now)) == true,
     may_confirm: access.answer_refusal(user, reply.author_id, status, :confirm) is none,
     may_settle: access.answer_refusal(user, reply.author_id, status, :keep) is none,
+    may_keep_and_confirm: access.may_keep_and_confirm(user, reply.author_id, answer, now),
     may_retire: access.answer_refusal(user, reply.author_id, status, :retire) is none,
     withdrawal: offer(db, user, question_id, access.withdrawal_refusal(user, answer)),
     end_date_change: offer(db, user, question_id, date_refusal),

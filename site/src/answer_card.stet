@@ -35,12 +35,7 @@ pub view AnswerCard(answer: ShownAnswer) {
     if answer.status is :stale { <StaleCheck answer={answer}/> }
     if answer.status is :ended { <EndedNotice answer={answer}/> }
     if answer.challenge is some(challenge) {
-      <ChallengePanel
-        challenge={challenge}
-        version={answer.version}
-        may_settle={answer.may_settle}
-        withdrawal={answer.withdrawal}
-      />
+      <ChallengePanel challenge={challenge} answer={answer}/>
     }
   </article>
 }

@@ -44,7 +44,7 @@ pub view StaleCheck(answer: ShownAnswer) {
   </div>
 }
 
-fn how_long_if_confirmed(answer: ShownAnswer) -> Text {
+pub fn how_long_if_confirmed(answer: ShownAnswer) -> Text {
   if answer.is_next_lifespan_cut and answer.version.end_date is some(end) {
     return "until it ends on {locale.date(end.day)}"
   }
