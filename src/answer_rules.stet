@@ -278,7 +278,8 @@ fn new_events_are_true(before: State, after: State, tx: Tx) -> Bool {
   after.history.all_changes(before.history, (key, _, new_event) => {
     told = new_event else return true
     if true_event_pair(before, after, tx, key.0) is some((keeping, confirmation)) {
-      return told == if is_first_new_event(before, after, key) { keeping } else { confirmation }
+      return (told == keeping or told == confirmation)
+        and all_other_new_events(before, after, key, (_, other) => other != told)
     }
 
     truth = true_event(before, after, tx, key.0) else return false
@@ -289,9 +290,25 @@ fn new_events_are_true(before: State, after: State, tx: Tx) -> Bool {
   })
 }
 
-// A history is shown in the order of its keys.
-fn is_first_new_event(before: State, after: State, key: (Text, Text)) -> Bool {
-  after.history.all_changes(before.history, (other, _, _) => other.0 != key.0 or key.1 <= other.1)
+// A history is shown in the order of its entries' ids.
+fn keepings_come_first(before: State, after: State) -> Bool {
+  after.history.all_changes(before.history, (key, _, new_event) => {
+    new_event?.happening is not some(:kept)
+      or all_other_new_events(before, after, key, (other_id, _) => key.1 < other_id)
+  })
+}
+
+// Tests each entry that was added to the same history as the one at `key`, given its id too.
+fn all_other_new_events(
+  before: State,
+  after: State,
+  key: (Text, Text),
+  rule: fn(Text, Event) -> Bool,
+) -> Bool {
+  after.history.all_changes(before.history, (other_key, _, new_event) => {
+    other = new_event else return true
+    other_key.0 != key.0 or other_key.1 == key.1 or rule(other_key.1, other)
+  })
 }
 
 fn amendments_are_limited(before: State, after: State, tx: Tx) -> Bool {

@@ -44,7 +44,12 @@ pub spec fn is_truly_unchecked(db: State, question_id: Str) -> Bool {
 }
 
 // Whether it's someone else's answer, and would be stale if it weren't challenged.
-pub spec fn is_confirmable_once_kept(db: State, question_id: Str, user_id: Str, now: Moment) -> Bool {
+pub spec fn is_confirmable_once_kept(
+  db: State,
+  question_id: Str,
+  user_id: Str,
+  now: Moment,
+) -> Bool {
   answer = db.answers.row(question_id) else return false
   db.replies.row((question_id, answer.reply_id))?.author_id != user_id
     and runs_out(answer.life) <= now.micros()

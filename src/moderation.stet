@@ -201,7 +201,7 @@ export mutation settle(
 ) {
   spec version = seen.value
   spec is_confirmable =
-    is_confirmable_once_kept(old db, version.question_id, staff.id, (old tx).now)
+    is_confirmable_once_kept(old db, version.question_id, (old tx).user_id, (old tx).now)
   claim succeeds
     == (roles.is_moderator(staff.role)
       and (seen.value.is_still(:reopened, old db, tx.now)
@@ -217,7 +217,7 @@ export mutation settle(
       and Version { ..version, challenged_at: none, life: saved.life }.is_current(db)
       and saved.life.since == tx.now
       and saved.life.lifespan.days == min(2 * version.life.lifespan.days, 365)
-      and saved.checker_id == staff.id
+      and saved.checker_id == tx.user_id
       and saved.ending == (old db).answers.row(version.question_id)?.ending
   }
 
@@ -235,6 +235,8 @@ export mutation settle(
       db.answers.put(id, Answer { ..answer, challenge: none })
       db.record(edit tx, id, answer, :kept)
       if ruling is :keep_and_confirm {
+        // The prover only knows this of an export that takes a User.
+        if user.id != tx.user_id { panic("a change is made in its caller's name") }
         kept = access.answer(db, user, tx.now, id, :confirm)
         save_confirmation(user, edit db, edit tx, id, kept)
       }
@@ -249,4 +251,22 @@ export mutation settle(
       )
     }
   }
+}
+
+// Once a press has been saved, no ruling from a screen that showed the same challenge can be.
+// Nothing calls this, and `stet prove` proves it.
+pub fn is_press_saved_only_once(
+  edit db: State,
+  seen: Seen<Version>,
+  first: Staff,
+  edit first_tx: Tx,
+  second: Staff,
+  edit second_tx: Tx,
+  ruling: Ruling,
+) -> Bool fails nothing {
+  claim result
+
+  settle(first, edit db, edit first_tx, seen, :keep_and_confirm) catch _ { return true }
+  settle(second, edit db, edit second_tx, seen, ruling) catch _ { return true }
+  false
 }

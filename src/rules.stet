@@ -233,6 +233,10 @@ pub State is saved_state.Stored {
     )
     proved require history_is_true
 
+    // This is only checked, since the prover doesn't know that a later id sorts after an earlier
+    // one.
+    tx.guard_rule("a keeping is told before its confirmation", keepings_come_first(before, after))
+
     history_is_limited = tx.keeps_rule(
       "no member amends an answer once they've had their share",
       amendments_are_limited(before, after, tx),

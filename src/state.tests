@@ -715,8 +715,11 @@ test "it makes two entries, and no other change does" {
 
 test "they're the keeping and then the confirmation" {
   (first, second) = (Deed.all[each(0..Deed.all.size)], Deed.all[each(0..Deed.all.size)])
-  expect keeping_and_confirming(challenged(), deeds: [first, second])
-    == if (first, second) is (:keep, :confirm) { "allowed" } else { untrue_entry }
+  expect keeping_and_confirming(challenged(), deeds: [first, second]) == match (first, second) {
+    (:keep, :confirm) => "allowed"
+    (:confirm, :keep) => "a keeping is told before its confirmation"
+    else => untrue_entry
+  }
 }
 
 test "neither can have the wrong person, author, time, kind or lifespan" {

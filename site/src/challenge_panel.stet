@@ -23,7 +23,9 @@ pub view ChallengePanel(challenge: ShownChallenge, answer: ShownAnswer) {
       <p class="muted">"A moderator will settle this. If you know the answer now, reply below."</p>
     }
     if answer.withdrawal is :offered { <WithdrawButton version={answer.version}/> }
-    if answer.withdrawal is :used_up(reason) { <p class="muted">"You can't withdraw this. {reason}"</p> }
+    if answer.withdrawal is :used_up(reason) {
+      <p class="muted">"You can't withdraw this. {reason}"</p>
+    }
   </div>
 }
 
