@@ -11,6 +11,9 @@ import ./end_dates { set_end_date }
 import ./for_you { to_do_for }
 import ./main { play }
 import ./moderation { challenge_answer, mileage_rate, rule_on }
+import ./questions { Wording, reword }
+import ./replies { reply_with }
+import ./state { Details, ReplyText, Title, WhatChanged }
 import ./threads { label_on, open_question }
 
 with scenarios, test_tabs
@@ -244,5 +247,25 @@ test "a press that's sent again doesn't settle a later challenge" {
     challenge_answer(signed_in("cy"), id)
     expect signed_in("mo").send(press) fails e and e.code == "changed_elsewhere"
     expect answer_to(signed_in("mo"), id).status is :reopened
+  })
+}
+
+// test/large_board.py can't move the clock, so none of its answers goes stale.
+test "a press works year after year on the longest question, replies and challenge" {
+  play(() => {
+    (id, bo, text) = (mileage_rate(), signed_in("bo"), "🍂".repeat(5_000))
+    title = Title.of("🌱".repeat(150)) else panic("it fits")
+    reword(signed_in("mo"), id, Wording { title, details: Details.of(text) else panic("it fits") })
+    for _ in 0..99 {
+      _ = reply_with(bo, id, ReplyText.of(text) else panic("it fits"))
+    }
+
+    for earned in [60, 120, 240, 365, 365] {
+      skip_days(365)
+      mo = signed_in("mo")
+      challenge_answer(mo, id, WhatChanged.of("🌿".repeat(1_000)) else panic("it fits"))
+      rule_on(mo, id, :keep_and_confirm)
+      expect answer_to(mo, id).days_left == earned
+    }
   })
 }

@@ -17,7 +17,7 @@ ADMIN = {"email": "admin@example.com", "password": "a-long-test-password"}
 PARAGRAPH = "Ask at the café on the second floor, and bring your badge with you. " * 8
 
 
-def post(path, arguments, cookie=""):
+def post(path, arguments, cookie="", status=200):
     connection = http.client.HTTPConnection("127.0.0.1", os.environ["PORT"], timeout=60)
     with contextlib.closing(connection):
         headers = {"content-type": "application/json", "origin": os.environ["URL"], "cookie": cookie}
@@ -25,7 +25,7 @@ def post(path, arguments, cookie=""):
         connection.request("POST", f"/_calls/{path}", body, headers)
         response = connection.getresponse()
         text = response.read()
-    assert response.status == 200, (path, response.status, text)
+    assert response.status == status, (path, response.status, text)
     return json.loads(text), response.headers
 
 
@@ -47,7 +47,7 @@ def running_server():
         server = subprocess.Popen([os.environ["PROGRAM"]], env=os.environ | settings, stderr=log)
     try:
         cookie = sign_in()
-        yield lambda path, **arguments: post(path, arguments, cookie)[0]
+        yield lambda path, status=200, **arguments: post(path, arguments, cookie, status)[0]
     finally:
         server.kill()
         server.wait()
@@ -119,6 +119,12 @@ def check_longest(call):
         decide("answers/withdraw")
         decide("end_dates/remove")
     assert len(call("threads/get", id=question_id)["history"]) == 362
+
+    # The admin wrote this answer, so it can only be kept, and the refused press saves nothing.
+    decide("answers/challenge", what_changed="🍂" * 1000)
+    decide("moderation/settle", ruling="keep_and_confirm", status=403)
+    decide("moderation/settle", ruling="keep")
+    assert len(call("threads/get", id=question_id)["history"]) == 364
     call("questions/delete", seen=call("threads/get", id=question_id)["outline"])
 
 
