@@ -1,6 +1,6 @@
 # Answers With a Shelf Life
 
-A question board for a workplace, where every accepted answer has a best-before date. It's fresh for a month, and then stale until a coworker confirms it, which doubles its lifespan, up to a year. A reader who knows better can challenge it, fresh or stale, and that reopens the question. If the day on which it stops holding is known, it can be given that end date. Moderators settle challenges, deal with ended answers, and see the stale answers ranked by bookmarks. An answer that its own author accepted is marked "Not checked by a coworker" until one confirms it.
+A question board for a workplace, where every accepted answer has a best-before date. It's fresh for a month, and then stale until a coworker confirms it, which doubles its lifespan, up to a year. A reader who knows better can challenge it, fresh or stale, and that reopens the question. If the day on which it stops holding is known, it can be given that end date. Moderators settle challenges, and can keep an answer and confirm it in one press. They also deal with ended answers and see the stale answers ranked by bookmarks. An answer that its own author accepted is marked "Not checked by a coworker" until one confirms it.
 
 It also has search, topics, suggestions of what's been asked before, a history of each answer, and a "For you" screen with whatever needs you. NOTES.md has the rules, and the choices that the brief left open.
 
@@ -22,7 +22,7 @@ The proofs assume that Stet's store and accounts work as documented, which inclu
 ### What's saved
 No mutation can break these, including any that's added later (src/rules.stet). They're also checked as each change is saved. They're about changes, so only the last is checked of rows that an earlier release saved, when the server starts.
 - Nobody confirms their own answer. Here and below, a person is an account, and one human may have two.
-- Only a stale answer is extended, and never a challenged or ended one. Each extension doubles its lifespan from that moment, up to a year. So two people confirming at once extend it only once.
+- Only a stale answer is extended, and never a challenged or ended one. A moderator, and nobody else, can keep an answer and confirm it in one change. That counts here and below as a keeping and then a confirmation, so the answer has to be stale once it's kept. Each extension doubles its lifespan from that moment, up to a year. So two people confirming at once extend it only once.
 - Every newly accepted answer starts fresh, at one month and with no challenge or end date. Only the asker or a moderator accepts one, and only a moderator who didn't write it brings back a former answer.
 - Nobody accepts their own word-for-word copy of the answer, or of a former answer that's still there. Finding and comparing those words is only tested, and a reworded copy counts as a replacement.
 - Only a fresh or stale answer is challenged, and a challenge has the time when it was made. Only a moderator ends one, except that its challenger can withdraw it. Only a moderator retires an answer, and only a challenged or ended one.
@@ -34,12 +34,13 @@ No mutation can break these, including any that's added later (src/rules.stet). 
 - No new or changed title, reply, challenge or name is invisible. Here and below, telling which characters show is only tested.
 - Nobody replies to a question at which they already have 100 replies. Counting those is only tested.
 - Only a moderator changes a question's title or details under someone else's reply. No edit of a question changes its answer, its shelf life or a challenge.
-- Every change to an answer adds one entry to its question's history, with what was done, who did it, when, whose reply it was, and any new end date. A moderator's rewording of a question that has any reply adds one with who, when, the earlier details, and the earlier title if that changed. Nothing else adds an entry, and none is changed or removed while the question exists.
+- Every change to an answer adds one entry to its question's history, with what was done, who did it, when, whose reply it was, and any new end date. A moderator's rewording of a question that has any reply adds one with who, when, the earlier details, and the earlier title if that changed. Nothing else adds an entry, and none is changed or removed while the question exists. Keeping and confirming adds one entry for each. That the keeping comes first isn't proved, but is checked on every save.
 - Every reply, history entry and bookmark belongs to a question that exists, and every answer is one of its question's replies.
 
 ### What works
 Refusing everything would keep those rules, so each of these is proved of the mutation itself, for people who are signed in.
 - Anyone but its author can confirm a stale answer, anyone can challenge a fresh or stale one in words that show, and any moderator can settle a challenge or retire an ended answer. Within their 20 entries, a challenger can withdraw, and whoever is allowed above can set, move or remove an end date. Whoever NOTES.md allows can accept a reply, though telling whether it's a copy is only tested. Each does what was asked, and is only refused otherwise if the question's words, the answer, its end date or the reply have changed since the person saw it.
+- A moderator can keep and confirm a challenged answer exactly when it's someone else's, would be stale once kept, and is as they saw it. It's then unchallenged, fresh for twice as long from that moment, up to a year, and vouched for by them, with the same end date. Once that's saved, no ruling from a screen that showed the same challenge can follow it.
 - Saving the end date that an answer already has changes nothing. Another day is refused if it's out of range or its time zone is unknown. Finding when a day begins in a zone is only tested, and the zone is whichever the caller names.
 - Of two people who saw the same answer, only one can confirm it, however late the other's request comes.
 - Anyone can reply to a question, in words that show, until they have 100 replies there, and their words are saved as a new reply.
@@ -50,7 +51,7 @@ These are proved of the queries themselves.
 - Every list, and a question's screen, is sent each answer's true status, lifespan, end date and days left, and the true count of bookmarks. An answer is fresh exactly when it's unchallenged, its latest lifespan hasn't run out, and it has no end date that has come. The days left go by whichever end is first. The page picks the best-before date from the two, which is only tested.
 - A question's screen, and each list that members see, is told to mark an answer "Not checked by a coworker" exactly when the last person to accept or confirm it was its author. Accepting marks it just if the reply is one's own, and confirming always clears the mark.
 - The Fresh and Stale tabs list only such answers, and count just those among what the search found. Which questions a search, a page, the suggestions or "For you" has is only tested.
-- A question's screen gets the accepted reply's own words, and each history entry once, as it was saved. It offers to confirm just when the reader may.
+- A question's screen gets the accepted reply's own words, and each history entry once, as it was saved. It offers to confirm, or to keep and confirm, just when the reader may.
 - The ranking has every stale answer once and no other, each with its true count and the time when it went stale. It's numbered from 1, with the most bookmarked first, and in a tie the one that has been stale for longer.
 - The moderators' queue has every challenged answer once and no other, with the oldest challenge first. Their list of ended answers has each of those once and no other, with the earliest end date first. The titles, names and words in these three lists are only tested.
 
@@ -73,7 +74,7 @@ The compiler checks that only src/account.stet and src/reset.stet have exports t
 - That asking, editing and deleting work for those who may, and all else that's done to accounts.
 - That an invitation ends when its sender is disabled or demoted. src/invitations.tests compares which links work with a plain model, over generated steps.
 - That members see neither email addresses nor the moderators' lists.
-- Out-of-date screens, races, lost replies, crashes and failing disks.
+- Out-of-date screens, races, lost replies, crashes and failing disks. That includes a "Keep and confirm" being saved whole or not at all, which rests on its being one change to the store.
 - That data from the release before invitations had senders still opens, with its invitations working and its answers marked. That was tried by hand, and so was opening 20,000 answers from the release before end dates.
 - A board of 3,000 questions, on which a search took about 15 ms. The list and its search read every question, so they slow as the board grows. By hand, with 14,000 of the longest questions, a search took 1.3 s.
 
