@@ -17,14 +17,15 @@ Open http://127.0.0.1:8081 and sign in. Others can create an account there, and 
 Running and testing need Node 22.15 or later, and the scripts need Python 3.9 and Chromium.
 
 ## What's proved
-The proofs assume that Stet's store and accounts work as documented, which includes telling who the caller is. They go by the server's clock, and say nothing of a call that panics. They end at what the server sends, so how the page draws that is only tested.
+The proofs assume that Stet's store and accounts work as documented, which includes telling who the caller is. They go by the server's clock, and say nothing of a call that panics. They end at the server, so what the page draws and what it sends back are only tested. A person here is an account, and one human may have two.
 
 ### What's saved
-No mutation can break these, including any that's added later (src/rules.stet). They're also checked as each change is saved. They're about changes, so only the last is checked of rows that an earlier release saved, when the server starts.
-- Nobody confirms their own answer. Here and below, a person is an account, and one human may have two.
-- Only a stale answer is extended, and never a challenged or ended one. A moderator, and nobody else, can keep an answer and confirm it in one change. That counts here and below as a keeping and then a confirmation, so the answer has to be stale once it's kept. Each extension doubles its lifespan from that moment, up to a year. So two people confirming at once extend it only once.
+No mutation can break these, including any that's added later (src/rules.stet). They're also checked as each change is saved. Data from an earlier release is only checked against the last rule in this list, when the server starts.
+- Nobody confirms their own answer.
+- Only a stale answer is extended, and never a challenged or ended one. Each extension doubles its lifespan from that moment, up to a year. So two people confirming at once extend it only once.
+- Only a moderator keeps an answer and confirms it in one press. Both steps follow their usual rules, so the answer has to be stale once it's kept.
 - Every newly accepted answer starts fresh, at one month and with no challenge or end date. Only the asker or a moderator accepts one, and only a moderator who didn't write it brings back a former answer.
-- Nobody accepts their own word-for-word copy of the answer, or of a former answer that's still there. Finding and comparing those words is only tested, and a reworded copy counts as a replacement.
+- Nobody accepts their own word-for-word copy of the answer, or of a former answer that's still there. Finding and comparing those words is only tested, and a copy with one character changed, even an invisible one, counts as a new answer.
 - Only a fresh or stale answer is challenged, and a challenge has the time when it was made. Only a moderator ends one, except that its challenger can withdraw it. Only a moderator retires an answer, and only a challenged or ended one.
 - Apart from moderators, only an answer's author or asker sets its end date, and only whoever set it last moves or removes it. They can't while it's challenged or once the date has come. A new date has its true setter, and comes in the future, within 3,650 days.
 - No challenge, withdrawal, keeping or end date changes an answer's lifespan, when that began, or who last vouched for it.
@@ -34,26 +35,31 @@ No mutation can break these, including any that's added later (src/rules.stet). 
 - No new or changed title, reply, challenge or name is invisible. Here and below, telling which characters show is only tested.
 - Nobody replies to a question at which they already have 100 replies. Counting those is only tested.
 - Only a moderator changes a question's title or details under someone else's reply. No edit of a question changes its answer, its shelf life or a challenge.
-- Every change to an answer adds one entry to its question's history, with what was done, who did it, when, whose reply it was, and any new end date. A moderator's rewording of a question that has any reply adds one with who, when, the earlier details, and the earlier title if that changed. Nothing else adds an entry, and none is changed or removed while the question exists. Keeping and confirming adds one entry for each. That the keeping comes first isn't proved, but is checked on every save.
+- Every change to an answer adds one entry to its question's history, with what was done, who did it, when, whose reply it was, and any new end date. A moderator's rewording of a question that has any reply adds one with who, when, the earlier details, and the earlier title if that changed. Nothing else adds an entry, and none is changed or removed while the question exists.
+- "Keep and confirm" adds one entry for each of its two steps. Their order isn't proved, but is checked on every save, which is refused unless the keeping comes first.
 - Every reply, history entry and bookmark belongs to a question that exists, and every answer is one of its question's replies.
 
 ### What works
-Refusing everything would keep those rules, so each of these is proved of the mutation itself, for people who are signed in.
-- Anyone but its author can confirm a stale answer, anyone can challenge a fresh or stale one in words that show, and any moderator can settle a challenge or retire an ended answer. Within their 20 entries, a challenger can withdraw, and whoever is allowed above can set, move or remove an end date. Whoever NOTES.md allows can accept a reply, though telling whether it's a copy is only tested. Each does what was asked, and is only refused otherwise if the question's words, the answer, its end date or the reply have changed since the person saw it.
-- A moderator can keep and confirm a challenged answer exactly when it's someone else's, would be stale once kept, and is as they saw it. It's then unchallenged, fresh for twice as long from that moment, up to a year, and vouched for by them, with the same end date. Once that's saved, no ruling from a screen that showed the same challenge can follow it.
+Refusing everything would keep those rules, so these are proved to work for people who are signed in, and to do what was asked. That they do nothing else is only proved as far as the rules above go. For example, no proof says that retiring an answer leaves its question and replies in place.
+- Anyone but its author can confirm a stale answer, and anyone can challenge a fresh or stale one in words that show.
+- Any moderator can settle a challenge or retire an ended answer.
+- A moderator can keep and confirm a challenged answer exactly when it's someone else's and would be stale once kept. It's then unchallenged, fresh for twice as long from that moment, up to a year, and vouched for by them, with the same end date. Once that's saved, the same challenge can't be ruled on again.
+- A challenger can withdraw, and whoever is allowed above can set, move or remove an end date. A member can do those 20 times in all on one question.
+- Whoever NOTES.md allows can accept a reply, though telling whether it's a copy is only tested.
+- Each of those is refused if it's out of date: that is, if the question's words, the answer, its challenge, its end date or the reply to accept differ from what the page sent. The page updates itself, so this doesn't prove that the person has read the latest.
 - Saving the end date that an answer already has changes nothing. Another day is refused if it's out of range or its time zone is unknown. Finding when a day begins in a zone is only tested, and the zone is whichever the caller names.
 - Of two people who saw the same answer, only one can confirm it, however late the other's request comes.
 - Anyone can reply to a question, in words that show, until they have 100 replies there, and their words are saved as a new reply.
 - Anyone can bookmark a question, and each person counts once among its bookmarks.
 
 ### What people are sent
-These are proved of the queries themselves.
-- Every list, and a question's screen, is sent each answer's true status, lifespan, end date and days left, and the true count of bookmarks. An answer is fresh exactly when it's unchallenged, its latest lifespan hasn't run out, and it has no end date that has come. The days left go by whichever end is first. The page picks the best-before date from the two, which is only tested.
-- A question's screen, and each list that members see, is told to mark an answer "Not checked by a coworker" exactly when the last person to accept or confirm it was its author. Accepting marks it just if the reply is one's own, and confirming always clears the mark.
+These are proved of the queries themselves. Any words and names that aren't mentioned here are only tested. That includes the start of an answer that a list shows, a challenge's words, the other replies, and the names in "Accepted by" and "Confirmed by".
+- A question's screen, and each list that members see, is sent each answer's true status, lifespan, end date and days left, and the true count of bookmarks. An answer is fresh exactly when it's unchallenged, its latest lifespan hasn't run out, and it has no end date that has come. The days left go by whichever end is first. The page picks the best-before date from the two, which is only tested.
+- They're also told to mark an answer "Not checked by a coworker" exactly when the last person to accept or confirm it was its author. Accepting marks it just if the reply is one's own, and confirming always clears the mark.
 - The Fresh and Stale tabs list only such answers, and count just those among what the search found. Which questions a search, a page, the suggestions or "For you" has is only tested.
 - A question's screen gets the accepted reply's own words, and each history entry once, as it was saved. It offers to confirm, or to keep and confirm, just when the reader may.
 - The ranking has every stale answer once and no other, each with its true count and the time when it went stale. It's numbered from 1, with the most bookmarked first, and in a tie the one that has been stale for longer.
-- The moderators' queue has every challenged answer once and no other, with the oldest challenge first. Their list of ended answers has each of those once and no other, with the earliest end date first. The titles, names and words in these three lists are only tested.
+- The moderators' queue has every challenged answer once and no other, with the oldest challenge first. Their list of ended answers has each of those once and no other, with the earliest end date first.
 
 ### Whose a bookmark is
 On two boards that differ only in which other people own the bookmarks, anyone, even an admin, gets the same reply or refusal from every query about questions, and from bookmarking or deleting one (src/privacy.stet). The compiler refuses any other export that calls the table's readers. A new reader in the state module would only be covered by tests, until it's added to the claims in src/main.stet.
@@ -64,17 +70,17 @@ This says nothing of how long a reply takes, or of what someone can guess from w
 The call that mails a code to join, and then adds the account, is never given an address with a + before its @ (src/main.stet). **Other aliases can't be told from coworkers.** Someone who gets mail at both bo@ and robert@ can join twice, and confirm their own answer or come back after being disabled.
 
 ### What a visitor sees
-The compiler checks that only src/account.stet and src/reset.stet have exports that a visitor can call (package.stet). Those are for joining, signing in and resetting a password, and it checks that none of the four reads the board outside its own transaction. That nothing leaks from inside those transactions, or through the page and the live updates that Stet serves, isn't proved. Tests compare the replies that a visitor gets with and without a question on the board.
+The compiler checks that only src/account.stet and src/reset.stet have exports that a visitor can call (package.stet). Those four calls are for joining, signing in and resetting a password, and it checks that none of them reads the board outside its own transaction. src/main.stet may serve visitors too, and gives them the page and a health check. That nothing leaks from there, from inside those transactions, or through Stet's live updates isn't proved. Tests compare the replies that a visitor gets with and without a question on the board.
 
 ## What's only tested
 - Every screen, and search, topics, suggestions, formatting and "For you". src/model.tests compares the lists with a plain model's, over generated steps.
-- The numbers beside "For you" and Moderation, and who is offered the buttons to withdraw, retire and change an end date.
-- That the lists of questions load at all, and the titles, excerpts and names in them.
+- The numbers beside "For you" and Moderation, and who is offered each button, apart from the two that confirm.
+- That the lists of questions load at all.
 - That deleting a question is refused if it has changed since it was seen.
 - That asking, editing and deleting work for those who may, and all else that's done to accounts.
 - That an invitation ends when its sender is disabled or demoted. src/invitations.tests compares which links work with a plain model, over generated steps.
 - That members see neither email addresses nor the moderators' lists.
-- Out-of-date screens, races, lost replies, crashes and failing disks. That includes a "Keep and confirm" being saved whole or not at all, which rests on its being one change to the store.
+- What an out-of-date screen does, and races, lost replies, crashes and failing disks. That includes a "Keep and confirm" being saved whole or not at all, which rests on its being one change to the store.
 - That data from the release before invitations had senders still opens, with its invitations working and its answers marked. That was tried by hand, and so was opening 20,000 answers from the release before end dates.
 - A board of 3,000 questions, on which a search took about 15 ms. The list and its search read every question, so they slow as the board grows. By hand, with 14,000 of the longest questions, a search took 1.3 s.
 
