@@ -1,0 +1,53 @@
+// What people have written, as each screen and list shows it.
+import test_tabs { css }
+import server/scenarios { wait }
+import ./account { joined, signed_in }
+import ./answers { answered, skip_days }
+import ./main { play }
+
+with scenarios, test_tabs
+
+test "a backtick that marks no code is on the answer's screen, and in every list" {
+  (text, shown) = each(
+    ("The wifi password is k7`Qp2", "The wifi password is k7`Qp2"),
+    ("The password is k7``Qp2", "The password is k7``Qp2"),
+    (
+      "Press Ctrl+` to open it.\n\nPress Ctrl+` again to close it.",
+      "Press Ctrl+` to open it. Press Ctrl+` again to close it.",
+    ),
+    ("A code block begins with\n```", "A code block begins with ```"),
+  )
+  play(() => {
+    ann = joined("ann")
+    id = answered(ann, joined("bo"), "Keys", text)
+    tab = ann.open_tab("/questions/{id}")
+    expect tab.texts(css(".answer .writing")) == [shown]
+    expect tab.count(css(".answer code")) == 0
+    tab.visit("/")
+    expect tab.texts(css(".excerpt")) == [shown]
+    tab.visit("/ask")
+    tab.type("Question", "Keys")
+    wait(1s)
+    expect tab.texts(css(".similar p")) == [shown]
+
+    tab.close()
+    skip_days(31)
+    expect signed_in("ann").open_tab("/for-you").texts(css(".to-do .excerpt")) == [shown]
+  })
+}
+
+test "backticks that close on their line mark code, and a list leaves them out" {
+  (text, code, listed) = each(
+    ("Run `ls` now", "ls", "Run ls now"),
+    ("```ls -l```", "ls -l", "ls -l"),
+    ("It's ``k7`Qp2``", "k7`Qp2", "It's k7`Qp2"),
+  )
+  play(() => {
+    ann = joined("ann")
+    tab = ann.open_tab("/questions/{answered(ann, joined("bo"), "Keys", text)}")
+    expect tab.texts(css(".answer .writing")) == [listed]
+    expect tab.texts(css(".answer code")) == [code]
+    tab.visit("/")
+    expect tab.texts(css(".excerpt")) == [listed]
+  })
+}
