@@ -62,3 +62,87 @@ test "formatting a paragraph loses nothing but backticks" (choices: List<u8>) {
 }
 
 expect without_formatting("Run `ls`:\n```sh\nls -l\n```") == "Run ls:\nls -l"
+
+// ## Text that's written from its parts, so that which backticks are marks is known beforehand
+
+type RunSize = Int where 1 <= it <= 4
+type Part = word | link | stray(RunSize) | marked(RunSize, inner: RunSize)
+type Section = line(List<Part>) | blank_line | block(has_language: Bool) | empty_block
+
+// What someone types, what a reader should be left with, and which parts of that are code.
+data Sample { typed: Text = "", shown: Text = "", code: List<Text> = [] }
+
+fn Sample.add(edit self, other: Sample) {
+  @typed += other.typed
+  @shown += other.shown
+  @code += other.code
+}
+
+fn unmarked(text: Str) -> Sample { Sample { typed: text, shown: text } }
+
+// This goes from the line's end, and leaves out a stray run that a later one would close.
+fn sample_line(parts: [Part]) -> Sample {
+  var line = unmarked("\n"), later_runs = Set<Int>()
+  for part in parts {
+    var start = unmarked("é")
+    match part {
+      :word => start.add(unmarked(" word "))
+      :link => start.add(unmarked("https://a.example "))
+      :stray(size) => {
+        if not later_runs.has(size) { start.add(unmarked("`".repeat(size))) }
+        later_runs.add(size)
+      }
+      :marked(size, inner) => {
+        marks = "`".repeat(size)
+        code: Text = if inner == size { "ls -l" } else { "k7{"`".repeat(inner)}Qp2" }
+        start.add(Sample { typed: "{marks}{code}{marks}", shown: code, code: [code] })
+        later_runs.add(size)
+        later_runs.add(inner)
+      }
+    }
+
+    start.add(line)
+    line = start
+  }
+
+  line
+}
+
+fn sample_of(sections: [Section]) -> Sample {
+  var sample = Sample {}
+  for section in sections {
+    sample.add(match section {
+      :line(parts) => sample_line(parts)
+      :blank_line => unmarked("\n")
+      :empty_block => unmarked("```\n \n```\n")
+      :block(has_language) => {
+        (language, code) = (if has_language { "sh" } else { "" }, "  echo `date`\n````")
+        Sample { typed: "```{language}\n{code}\n```\n", shown: code, code: [code] }
+      }
+    })
+  }
+
+  sample
+}
+
+fn without_spacing(text: Str) -> Text { text.replace(" ", "").replace("\n", "") }
+
+test "a screen and a list lose only the marks that set off code" (sections: List<Section>) {
+  sample = sample_of(sections)
+  var on_screen = "", code = List<Text>()
+  for block in blocks(sample.typed) {
+    pieces = match block {
+      :prose(words) => spans(words)
+      :listing(_, text) => [Span.code(text)]
+    }
+
+    for piece in pieces {
+      if piece is :code(text) { code.push(text) }
+      if piece is :plain(text) | :code(text) | :link(text) { on_screen += text }
+    }
+  }
+
+  expect code == sample.code
+  expect without_spacing(on_screen) == without_spacing(sample.shown)
+  expect without_spacing(without_formatting(sample.typed)) == without_spacing(sample.shown)
+}
