@@ -54,6 +54,9 @@ Each says what the app does until you decide otherwise.
 - Each person counts once among a question's bookmarks, and only they can add or remove theirs.
 - Every reply, answer, history entry and bookmark belongs to a question that exists.
 
+### Showing, filing and finding
+- No screen or list drops a character of an answer, apart from spacing, marks that really do set off code, and the end of a long answer that a list visibly cuts short.
+
 ## Other rules that a user would notice
 - A month is 30 days and a year is 365, so the lifespans are 30, 60, 120, 240 and 365 days.
 - The best-before date and the days left go by the end date or the lifespan's end, whichever comes first. A reopened answer's stamp says when it was challenged, and an ended one's has its end date, even if it went stale before that.

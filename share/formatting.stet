@@ -3,28 +3,42 @@
 pub type Block = prose(Text) | listing(language: Text, code: Text)
 pub type Span = plain(Text) | code(Text) | link(Text)
 
+fn Span.text(self) -> Str {
+  match self {
+    :plain(text) | :code(text) | :link(text) => text
+  }
+}
+
 const fence = "```"
 
-// A fence that's never closed runs to the end of the text.
+// A fence that's never closed runs to the end of the text. One with nothing in it marks no code,
+// and so stays in the prose.
 pub fn blocks(text: Str) -> List<Block> {
-  var found = List<Block>(), lines = List<Text>()
-  var language: Text? = none  // This is none outside a fence.
-  for line in text.lines() {
-    if fence_label(line) is some(label) {
-      add_block(edit found, language, lines.join("\n"))
-      lines.clear()
-      if language is none {
-        language = Text(label)
-      } else {
-        language = none
-        lines.push(label)  // What follows a closing fence is prose.
-      }
+  lines = text.lines()
+  var found = List<Block>(), prose = "", next = 0
+  for at, line in lines {
+    if at < next { continue }
+    language = fence_label(line) else {
+      prose += "{line}\n"
+      continue
+    }
+
+    rest = lines[at + 1..]
+    size = rest.find_where(it => fence_label(it) is not none) else rest.size
+    (code, closing) = (rest[..size].join("\n"), rest.get(size) else "")
+    next = at + size + 2
+    if code.is_blank() and language.is_empty() {
+      prose += "{line}\n{closing}\n"
     } else {
-      lines.push(line)
+      add_prose(edit found, prose)
+
+      // With no code under it, a word is the code and not its language.
+      found.push(if code.is_blank() { :listing("", language) } else { :listing(language, code) })
+      prose = "{fence_label(closing) else ""}\n"  // What follows a closing fence is prose.
     }
   }
 
-  add_block(edit found, language, lines.join("\n"))
+  add_prose(edit found, prose)
   found
 }
 
@@ -34,24 +48,40 @@ fn fence_label(line: Str) -> Str? {
   if label.has('`') or label.has(' ') { none } else { label }
 }
 
-fn add_block(edit found: List<Block>, language: Text?, text: Str) {
-  if not text.is_blank() {
-    found.push(if language is some(name) { :listing(name, text) } else { :prose(text.trim()) })
-  } else if language is some(word) and not word.is_empty() {
-    found.push(:listing("", word))  // With no code under it, this is the code and not its language.
-  }
+fn add_prose(edit found: List<Block>, text: Str) {
+  if not text.is_blank() { found.push(:prose(text.trim())) }
 }
 
+// A run of backticks marks code only if a run of the same length closes it on the same line.
 pub fn spans(prose: Str) -> List<Span> {
-  var found = List<Span>(), rest = prose
-  while rest.cut('`') is (before, some(opened)) and opened.cut('`') is (code, some(after)) {
-    add_words(edit found, before)
-    if not code.is_empty() { found.push(:code(code)) }
-    rest = after
+  runs = backtick_runs(prose)
+  var found = List<Span>(), done = 0
+  for i, opening in runs {
+    if opening.start < done { continue }
+    closing = runs[i + 1..].first_where(it => it.line != opening.line or it.size == opening.size)
+      else continue
+    if closing.line != opening.line { continue }
+    add_words(edit found, prose[done..opening.start])
+    found.push(:code(prose[opening.start + opening.size..closing.start]))
+    done = closing.start + closing.size
   }
 
-  add_words(edit found, rest)
+  add_words(edit found, prose[done..])
   found
+}
+
+data Run { line: Int, start: Int, size: Int }
+
+fn backtick_runs(text: Str) -> List<Run> {
+  var runs = List<Run>(), line = 0
+  for at, byte in text.bytes {
+    if byte == '\n' { line += 1 }
+    if byte != '`' { continue }
+    if at == 0 or text[at - 1] != '`' { runs.push(Run { line, start: at, size: 0 }) }
+    runs[runs.size - 1].size += 1
+  }
+
+  runs
 }
 
 fn add_words(edit found: List<Span>, text: Str) {
@@ -92,7 +122,7 @@ fn leading_address(text: Str) -> Str {
 pub fn without_formatting(text: Str) -> Text {
   blocks(text)
     .map(block => match block {
-      :prose(words) => words.replace("`", "")
+      :prose(words) => spans(words).map(span => span.text()).join("")
       :listing(_, code) => code
     })
     .join("\n")
