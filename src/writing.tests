@@ -51,3 +51,19 @@ test "backticks that close on their line mark code, and a list leaves them out" 
     expect tab.texts(css(".excerpt")) == [listed]
   })
 }
+
+test "a code block looks the same with a space before its language" {
+  gap = each("", " ")
+  play(() => {
+    ann = joined("ann")
+    text = "Run:\n```{gap}sh\nmake clean\n```\nThen see https://example.com/help"
+    tab = ann.open_tab("/questions/{answered(ann, joined("bo"), "Keys", text)}")
+    expect tab.texts(css(".answer .writing p")) == ["Run:", "Then see https://example.com/help"]
+    expect tab.attribute(css(".answer .writing a"), "href") == "https://example.com/help"
+    expect tab.texts(css(".answer .viewer-title, .answer pre")) == ["sh", "make clean"]
+    tab.click("Copy code")
+    expect tab.copied() == "make clean"
+    tab.visit("/")
+    expect tab.texts(css(".excerpt")) == ["Run: make clean Then see https://example.com/help"]
+  })
+}
