@@ -11,6 +11,20 @@ test "a word that touches a fence is still shown" {
   expect blocks("```reset-db\n```") == [:listing("", "reset-db")]
 }
 
+test "no spacing on its fences' lines changes a code block" {
+  (language, line_end) = (each("", "sh", "c++"), each("\n", "\r\n"))
+  (indent, trail) = (each("", "  ", "\t"), each("", " ", "\t"))
+  gap = each("", " ", "   ", "\t", "\u{a0}", " \u{3000}")
+  lines = ["Run:", "{indent}```{gap}{language}{trail}", "make", "{indent}```{trail}", "Done."]
+  expect blocks(lines.join(line_end))
+    == [:prose("Run:"), :listing(language, "make"), :prose("Done.")]
+}
+
+test "backticks, a space and more don't end a block, and a sentence after them doesn't begin one" {
+  expect blocks("```md\n``` sh\n```") == [:listing("md", "``` sh")]
+  expect blocks("``` begins a block\nSee?") == [:prose("``` begins a block\nSee?")]
+}
+
 test "splitting text into blocks loses nothing but backticks and spacing" (choices: List<u8>) {
   pieces = ["```", "\n```", "\n", " ", "sh", "é!", "`"]
   text = choices.map(choice => pieces[Int(choice) % pieces.size]).join("")
