@@ -1,4 +1,5 @@
 // The little formatting that people's writing gets: links, `code`, and fenced blocks of code.
+import unicode
 
 pub type Block = prose(Text) | listing(language: Text, code: Text)
 pub type Span = plain(Text) | code(Text) | link(Text)
@@ -18,13 +19,13 @@ pub fn blocks(text: Str) -> List<Block> {
   var found = List<Block>(), prose = "", next = 0
   for at, line in lines {
     if at < next { continue }
-    language = fence_label(line) else {
+    language = language_opened_by(line) else {
       prose += "{line}\n"
       continue
     }
 
     rest = lines[at + 1..]
-    size = rest.find_where(it => fence_label(it) is not none) else rest.size
+    size = rest.find_where(it => word_after_closing(it) is not none) else rest.size
     (code, closing) = (rest[..size].join("\n"), rest.get(size) else "")
     next = at + size + 2
     if code.is_blank() and language.is_empty() {
@@ -34,7 +35,7 @@ pub fn blocks(text: Str) -> List<Block> {
 
       // With no code under it, a word is the code and not its language.
       found.push(if code.is_blank() { :listing("", language) } else { :listing(language, code) })
-      prose = "{fence_label(closing) else ""}\n"  // What follows a closing fence is prose.
+      prose = "{word_after_closing(closing) else ""}\n"  // What follows a closing fence is prose.
     }
   }
 
@@ -42,10 +43,16 @@ pub fn blocks(text: Str) -> List<Block> {
   found
 }
 
-// A fence has a line to itself, apart from the name of a language.
-fn fence_label(line: Str) -> Str? {
-  label = try line.trim().strip_prefix(fence)
-  if label.has('`') or label.has(' ') { none } else { label }
+// A fence has a line to itself, apart from one word. If it opens a block, that names a language.
+fn language_opened_by(line: Str) -> Str? {
+  one_word(unicode.trim(try line.trim().strip_prefix(fence)))
+}
+
+// If it closes one, the word has to touch it, since otherwise the line may be part of the code.
+fn word_after_closing(line: Str) -> Str? { one_word(try line.trim().strip_prefix(fence)) }
+
+fn one_word(text: Str) -> Str? {
+  if text.has('`') or text.has(' ') { none } else { text }
 }
 
 fn add_prose(edit found: List<Block>, text: Str) {
