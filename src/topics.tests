@@ -60,3 +60,56 @@ test "a suggested topic is chosen by a click, or by the arrows and Enter" {
     expect send_form(tab, form) == ["#facilities"]
   })
 }
+
+type Ending =
+  | enter
+  | comma
+  | tab
+  | click
+  | arrow_and_enter
+  | arrow_and_more_typing
+  | escape_and_enter
+
+// Returns the topic that the person meant.
+fn enter_topic(tab: BrowserTab, typed: Str, ending: Ending) -> Text {
+  tab.type("Topics", typed)
+  first_offered = tab.texts(role(:option))[0]
+  if ending is :click { tab.click(role(:option, first_offered)) }
+  keys: List<Text> = match ending {
+    :enter => ["enter"]
+    :comma => [","]
+    :tab => ["tab"]
+    :click => []
+    :arrow_and_enter => ["down", "enter"]
+    :arrow_and_more_typing => ["down", "i", "enter"]
+    :escape_and_enter => ["down", "escape", "enter"]
+  }
+
+  for key in keys { tab.press(key) }
+  match ending {
+    :click | :arrow_and_enter => first_offered
+    :arrow_and_more_typing => "{typed.lower_ascii()}i"
+    else => typed.lower_ascii()
+  }
+}
+
+test "a question gets just the topics that were typed or chosen" {
+  (first, second) = (each(Ending.all), each(Ending.all))
+  play(() => {
+    tab = open_form(:asking, ["facilities", "it", "security", "travel"])
+    meant = [enter_topic(tab, "IT", first), enter_topic(tab, "e", second)]
+    expect send_form(tab, :asking) == meant.map(topic => Text("#{topic}"))
+  })
+}
+
+test "Enter in an empty field adds no topic" {
+  form = each(Form.asking, :editing)
+  play(() => {
+    tab = open_form(form, ["facilities"])
+    tab.type("Topics", "f")
+    tab.press("backspace")
+    expect tab.is_visible(role(:option, "facilities"))
+    tab.press("enter")
+    expect tab.count(css(".chip, .topic")) == 0
+  })
+}
