@@ -56,6 +56,7 @@ Each says what the app does until you decide otherwise.
 
 ### Showing, filing and finding
 - No screen or list drops a character of an answer, apart from spacing, marks that really do set off code, and the end of a long answer that a list visibly cuts short.
+- A question only gets topics that someone typed or chose.
 
 ## Other rules that a user would notice
 - A month is 30 days and a year is 365, so the lifespans are 30, 60, 120, 240 and 365 days.
@@ -82,6 +83,7 @@ Each says what the app does until you decide otherwise.
 - "For you" lists your challenged answers, the ended answers that you wrote or asked for, your open questions that have a reply to accept, and the stale answers that you bookmarked or asked for and may confirm. Nothing is mailed about those.
 - The history says "their own reply" of someone who accepted theirs, and doesn't quote the title if only the details were reworded. Older entries didn't save which it was, so those go by the next title that's known.
 - A title has up to 150 characters, details and replies up to 5,000, and a challenge up to 1,000. A question has up to three topics of up to 24 characters, which are saved in lower case.
+- In Topics, Enter takes what was typed, unless the arrows have moved to a suggestion. What was typed heads the suggestions, as Add “it”.
 - A half-written question or edit of one stays on the device for that account, even after signing out, until it's sent or canceled.
 - Disabling someone, or lowering their role, withdraws their unused invitations, which leave People and free their addresses. Enabling or promoting them revives none, and people who have joined stay.
 - People are shown by the name that they joined with, which needn't be unique. The first admin's is "Admin".

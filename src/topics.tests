@@ -29,7 +29,7 @@ fn open_form(form: Form, in_use: [Text]) -> BrowserTab {
 
 // Sends the form, and returns the topics that the question was given.
 fn send_form(tab: BrowserTab, form: Form) -> List<Text> {
-  tab.click(if form is :asking { "Post question" } else { "Save" })
+  tab.press_in(if form is :asking { "Post question" } else { "Save" }, "enter")
   expect tab.texts(css("h1")) == ["Which laptop?"]
   tab.texts(css(".topic"))
 }
@@ -73,7 +73,7 @@ type Ending =
 // Returns the topic that the person meant.
 fn enter_topic(tab: BrowserTab, typed: Str, ending: Ending) -> Text {
   tab.type("Topics", typed)
-  first_offered = tab.texts(role(:option))[0]
+  first_offered = tab.texts(role(:option))[1]  // The first is what was typed.
   if ending is :click { tab.click(role(:option, first_offered)) }
   keys: List<Text> = match ending {
     :enter => ["enter"]
@@ -111,5 +111,27 @@ test "Enter in an empty field adds no topic" {
     expect tab.is_visible(role(:option, "facilities"))
     tab.press("enter")
     expect tab.count(css(".chip, .topic")) == 0
+  })
+}
+
+test "Enter takes no suggestion after a topic that's typed again, pasted or corrected" {
+  play(() => {
+    tab = open_form(:asking, ["facilities", "it", "security"])
+    for _ in 0..2 {
+      tab.type("Topics", "it")
+      tab.press("enter")
+    }
+
+    expect tab.texts(css(".chip")) == ["it ×"]
+    tab.paste("Topics", "ties")
+    tab.press("enter")
+    tab.click("ties")
+    tab.press("enter")
+    expect tab.texts(css(".chip")) == ["it ×", "ties ×"]
+    tab.click("ties")
+    tab.press("backspace")
+    tab.type("Topics", "tie")
+    tab.press("enter")
+    expect send_form(tab, :asking) == ["#it", "#tie"]
   })
 }

@@ -24,7 +24,14 @@ pub view QuestionFields(edit wording: Draft<Wording>) {
 view TopicsField(edit topics: Draft<questions.Topics>) {
   var typed = ""
   live in_use = Server.board.topics()
-  live offered = (@in_use else []).filter(topic => text_search.contains(topic.name, @typed))
+  live chosen = @topics.map(topic => as_option(topic.text()))
+  live offered = (@in_use else [])
+    .map(topic => as_option(topic.name))
+    .filter(option => text_search.contains(option.label, @typed) and not @chosen.has(option))
+
+  // MultiSelect's Enter takes its first option until an arrow is pressed, so that's what was typed.
+  // It has no value, since the list would leave it out if it matched a topic that's been chosen.
+  live as_typed = Option { value: "", label: @typed.trim() }
 
   <div class="stack topics-field">
     <label for="topics">"Topics"</label>
@@ -33,14 +40,26 @@ view TopicsField(edit topics: Draft<questions.Topics>) {
       form-part={edit @topics}
       placeholder="Up to three, such as expenses"
       allows_custom={true}
-      chosen={@topics.map(topic => as_option(topic.text()))}
-      options={@offered.map(topic => as_option(topic.name))}
+      chosen={@chosen}
+      options={if @offered.is_empty() { [] } else { [@as_typed] + @offered }}
       on.search={@typed = value}
       on.change={
         @topics.clear()
-        for option in value { @topics.add().set(option.value) }
+        for topic in Set.of(value.map(option => copy option.label)) {
+          if not topic.is_empty() { @topics.add().set(topic) }
+        }
       }
-    />
+    >
+      view row(option) {
+        if option.label.is_empty() {
+          <span class="muted">"Type a topic, or choose one below"</span>
+        } else if option.value.is_empty() {
+          "Add “{option.label}”"
+        } else {
+          {option.label}
+        }
+      }
+    </MultiSelect>
   </div>
 }
 
