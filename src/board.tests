@@ -87,6 +87,40 @@ test "a search for a symbol finds just the questions that have it" {
   })
 }
 
+test "a search ignores a +, a # or an emoji beside its words" {
+  play(() => {
+    (ann, title) = (joined("ann"), "How do I get the printer on the wifi?")
+    _ = answered(ann, joined("bo"), title, "Dial 1234 for IT.")
+    tab = ann.open_tab("/")
+    for typed in [
+      "printer + wifi",
+      "+printer +wifi",
+      "printer+wifi",
+      "1234#",
+      "printer \u{1f5a8}\u{fe0f}",
+      "printer \u{2764}\u{fe0f}",
+    ] {
+      expect search_on(tab, typed) == [title]
+    }
+
+    expect search_on(tab, "printer + scanner").is_empty()
+  })
+}
+
+test "a search tells C++ and C# from C" {
+  play(() => {
+    ann = joined("ann")
+    for title in ["Which C++ compiler?", "Which C# editor?", "Which C compiler?"] {
+      _ = ask_about(ann, title)
+    }
+
+    tab = ann.open_tab("/")
+    expect search_on(tab, "c++") == ["Which C++ compiler?"]
+    expect search_on(tab, "c#") == ["Which C# editor?"]
+    expect search_on(tab, "+") == ["Which C++ compiler?"]
+  })
+}
+
 fn search_on(tab: BrowserTab, typed: Str) -> List<Text> {
   tab.type("Search", typed)
   wait(1s)
