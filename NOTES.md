@@ -57,6 +57,7 @@ Each says what the app does until you decide otherwise.
 ### Showing, filing and finding
 - No screen or list drops a character of an answer, apart from spacing, marks that really do set off code, and the end of a long answer that a list visibly cuts short.
 - A question only gets topics that someone typed or chose.
+- A symbol standing alone doesn't change what a search for words finds.
 
 ## Other rules that a user would notice
 - A month is 30 days and a year is 365, so the lifespans are 30, 60, 120, 240 and 365 days.
@@ -79,7 +80,7 @@ Each says what the app does until you decide otherwise.
 - Deleting a question deletes its replies, history and bookmarks. It's refused in the same way if the question, a reply or the history has changed.
 - A bookmark is on a question, so it carries over to a replacement answer.
 - Of two stale answers with as many bookmarks, the one that has been stale for longer ranks higher.
-- A search needs every word, in the title, details, topics or accepted answer. It doesn't read other replies, and ignores symbols beside words, and all after the first 600 bytes typed. One with no letter or digit, such as €, looks in the same places for exactly what was typed, trimmed, so an empty one lists everything. Matches in the title come first, and otherwise the newest questions do.
+- A search needs every word, in the title, details, topics or accepted answer. It doesn't read other replies, and ignores all after the first 600 bytes typed, which counts any symbols. One with no letter or digit, such as €, looks in the same places for exactly what was typed, trimmed, so an empty one lists everything. Matches in the title come first, and otherwise the newest questions do.
 - "For you" lists your challenged answers, the ended answers that you wrote or asked for, your open questions that have a reply to accept, and the stale answers that you bookmarked or asked for and may confirm. Nothing is mailed about those.
 - The history says "their own reply" of someone who accepted theirs, and doesn't quote the title if only the details were reworded. Older entries didn't save which it was, so those go by the next title that's known.
 - A title has up to 150 characters, details and replies up to 5,000, and a challenge up to 1,000. A question has up to three topics of up to 24 characters, which are saved in lower case.

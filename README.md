@@ -9,6 +9,8 @@ Details, replies and challenges can have links and code.
 - **Code in a line.** Outside a code block, a run of backticks marks code only if a run of the same length closes it on the same line. Every other backtick is shown as typed, on the question's screen and in the lists. Two that are meant literally on one line still pair up, so put them on separate lines, or inside a longer run, as in ``` ``a`b`c`` ```.
 - **A code block** goes between two lines of three backticks, and runs to the end if it isn't closed. One word after the opening three, with or without a space, names its language, which the lists leave out. A block with nothing in it is shown as typed.
 
+A search for words ignores the symbols and emoji beside them. A + or # counts only at the end of a word, straight after a letter, as in C++ and C#. So `printer+wifi` looks for both words and `1234#` for 1234, while `C++17` looks for c and 17, and `printer+` needs its +.
+
 ## Starting it
 
     ADMIN_EMAIL=you@example.com ADMIN_PASSWORD=choose-a-long-one stet run --watch

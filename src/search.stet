@@ -6,17 +6,46 @@ import unicode
 // This keeps a pasted page of text from tying up the server.
 const max_typed_bytes = 600
 
+// A + or # counts only at the end of a word, straight after a letter, as in C++ and C#.
 fn words_in(text: Str) -> List<Text> {
-  folded = text_search.fold(text.first_bytes(max_typed_bytes))
-
-  // The signs in C++ and C# are part of the word, but the one before a #topic isn't.
-  pieces = unicode.split_where(folded, it => not (unicode.is_word_char(it) or it is '+' | '#'))
-  pieces.map(piece => Text(piece.strip_prefix("#") else piece)).filter(word => not word.is_empty())
+  folded = without_wordlike_emoji(text_search.fold(text.first_bytes(max_typed_bytes)))
+  var words = List<Text>(), rest = folded[..]
+  loop {
+    start = unicode.split_prefix_where(rest, it => not is_letter_or_digit(it)).1
+    if start.is_empty() { return words }
+    (word, after_word) = unicode.split_prefix_where(start, unicode.is_word_char)
+    (signs, after_signs) = unicode.split_prefix_where(after_word, it => it is '+' | '#')
+    has_signs = not signs.is_empty() and ends_in_letter(word) and not starts_word(after_signs)
+    words.push(if has_signs { word + signs } else { word })
+    rest = after_signs
+  }
 }
 
-// This leaves out marks, since one of those ends many an emoji.
+// A keycap such as 1️⃣ is built on a digit or a sign, and ℹ️ on a letter. The marks that choose an
+// emoji's style would pass for accents.
+fn without_wordlike_emoji(take folded: Text) -> Text {
+  if folded.is_ascii() { return folded }
+  var text = folded.replace("\u{fe0e}", "").replace("\u{fe0f}", "").replace("ℹ", " ")
+  for key in "0123456789#".chars { text = text.replace("{key}\u{20e3}", " ") }
+  text
+}
+
+// This leaves out marks, which belong to whatever they follow.
 fn is_letter_or_digit(char: Char) -> Bool {
   unicode.is_word_char(char) and unicode.mark_category(char) is none
+}
+
+fn starts_word(text: Str) -> Bool {
+  not unicode.split_prefix_where(text, is_letter_or_digit).0.is_empty()
+}
+
+fn ends_in_letter(word: Str) -> Bool {
+  var is_letter = false
+  for char in word.chars {
+    if is_letter_or_digit(char) { is_letter = unicode.is_letter(char) }
+  }
+
+  is_letter
 }
 
 pub type Search =
@@ -25,7 +54,7 @@ pub type Search =
 
 pub fn Search.new(typed: Str) -> Search {
   words = words_in(typed)
-  if words.any(word => word.chars.any(is_letter_or_digit)) { return :words(words) }
+  if not words.is_empty() { return :words(words) }
   :exact(unicode.trim(typed.first_bytes(max_typed_bytes)))
 }
 

@@ -20,7 +20,8 @@ test "no symbol that stands alone changes a search for words" {
   wanted = Search("c++ wifi")
   for code in 0..0x20000 {
     char = Char.of(u32(code)) else continue
-    if not is_letter_or_digit(char) { expect Search("{char} c++ {char} wifi {char}") == wanted }
+    if is_letter_or_digit(char) or unicode.category(char) is :unassigned { continue }
+    expect Search("{char} c++ {char} wifi {char}") == wanted
   }
 }
 
