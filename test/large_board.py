@@ -3,54 +3,14 @@
 
 It also sends the longest question and reply that are allowed, and prints how long each list takes.
 """
-import contextlib
 import datetime
-import http.client
-import json
-import os
-import subprocess
 import time
 from concurrent.futures import ThreadPoolExecutor
 
+from built_server import running_server
+
 QUESTION_COUNT = 3000
-ADMIN = {"email": "admin@example.com", "password": "a-long-test-password"}
 PARAGRAPH = "Ask at the café on the second floor, and bring your badge with you. " * 8
-
-
-def post(path, arguments, cookie="", status=200):
-    connection = http.client.HTTPConnection("127.0.0.1", os.environ["PORT"], timeout=60)
-    with contextlib.closing(connection):
-        headers = {"content-type": "application/json", "origin": os.environ["URL"], "cookie": cookie}
-        body = json.dumps(arguments, ensure_ascii=False).encode()
-        connection.request("POST", f"/_calls/{path}", body, headers)
-        response = connection.getresponse()
-        text = response.read()
-    assert response.status == status, (path, response.status, text)
-    return json.loads(text), response.headers
-
-
-def sign_in():
-    for _ in range(300):
-        try:
-            _, headers = post("account/sign_in", ADMIN)
-            return "; ".join(cookie.split(";")[0] for cookie in headers.get_all("set-cookie"))
-        except ConnectionRefusedError:
-            time.sleep(0.1)
-    raise SystemExit("The server didn't start.")
-
-
-@contextlib.contextmanager
-def running_server():
-    """Gives a function that calls the server as its admin, and kills the server afterward."""
-    settings = {"ADMIN_EMAIL": ADMIN["email"], "ADMIN_PASSWORD": ADMIN["password"]}
-    with open("server.log", "a") as log:
-        server = subprocess.Popen([os.environ["PROGRAM"]], env=os.environ | settings, stderr=log)
-    try:
-        cookie = sign_in()
-        yield lambda path, status=200, **arguments: post(path, arguments, cookie, status)[0]
-    finally:
-        server.kill()
-        server.wait()
 
 
 def add_answered(call, title, details, topics, text):
