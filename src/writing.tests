@@ -4,6 +4,8 @@ import server/scenarios { wait }
 import ./account { joined, signed_in }
 import ./answers { answered, skip_days }
 import ./main { play }
+import ./questions { ask_about }
+import ./replies
 
 with scenarios, test_tabs
 
@@ -67,3 +69,32 @@ test "a code block looks the same with a space before its language" {
     expect tab.texts(css(".excerpt")) == ["Run: make clean Then see https://example.com/help"]
   })
 }
+
+// ## One person's floods. test/crowded_question.py times some of these in a real browser.
+
+// Chromium draws this many elements in a few seconds.
+const most_elements = 25_000
+
+test "whatever one person's replies hold, they have all their words, in few enough elements" {
+  set_time_limit(120s)
+  (start, unit) = each(
+    ("", "```\nQ\n```\nZ\n"),
+    ("", "`Q` "),
+    ("", "http://Q Z "),
+    ("```\n", "Q\n"),
+    ("```js\n", "Q+1+1+1+1+1+1\n"),
+  )
+  (count, size) = each((100, 4_990), (100, 190), (4, 4_990))
+  text: Text = start + unit.repeat(size / unit.size)
+  play(() => {
+    bo = joined("bo")
+    id = ask_about(bo, "Keys")
+    for _ in 0..count { bo.send(Server.replies.post(id, text)) }
+    tab = bo.open_tab("/questions/{id}")
+    expect tab.count(css(".writing *")) <= most_elements
+    expect tab.texts(css(".writing")).map(it => capitals_in(it))
+      == List.filled(count, capitals_in(text))
+  })
+}
+
+fn capitals_in(text: Str) -> List<u8> { text.bytes.filter(byte => byte is 'Q' | 'Z') }

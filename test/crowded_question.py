@@ -11,6 +11,10 @@ FLOODS = {
     "code blocks": ("```\na\n```\nb\n" * 416, "ab"),
     "inline code": ("`a` " * 1250, "a"),
     "links": ("http://a " * 555, "a"),
+    "colors": (("```js\n" + "1+" * 240 + "\n```\n") * 10, "1"),
+    "lines of code": (("```\n" + "a\n" * 240 + "```\n") * 10, "a"),
+    "accents": ("a" + "\u0301" * 4999, "a\u0301"),
+    "both directions": ("aא" * 2500, "aא"),
 }
 
 
