@@ -77,15 +77,15 @@ const most_elements = 25_000
 
 test "whatever one person's replies hold, they have all their words, in few enough elements" {
   set_time_limit(120s)
-  (start, unit) = each(
-    ("", "```\nQ\n```\nZ\n"),
-    ("", "`Q` "),
-    ("", "http://Q Z "),
-    ("```\n", "Q\n"),
-    ("```js\n", "Q+1+1+1+1+1+1\n"),
+  unit: Text = each(
+    "```\nQ\n```\nZ\n",
+    "`Q` ",
+    "http://Q Z ",
+    "```\n{"Q\n".repeat(90)}```\n",
+    "```js\n{"Q+1+1+1+1+1+1\n".repeat(12)}```\n",
   )
-  (count, size) = each((100, 4_990), (100, 190), (4, 4_990))
-  text: Text = start + unit.repeat(size / unit.size)
+  (count, size) = each((100, 5_000), (100, 2_500), (100, 190), (3, 5_000))
+  text: Text = unit.repeat(size / unit.size)
   play(() => {
     bo = joined("bo")
     id = ask_about(bo, "Keys")
@@ -98,3 +98,23 @@ test "whatever one person's replies hold, they have all their words, in few enou
 }
 
 fn capitals_in(text: Str) -> List<u8> { text.bytes.filter(byte => byte is 'Q' | 'Z') }
+
+test "a reply with ten code blocks, ten links and twenty bits of code keeps them amid a flood" {
+  set_time_limit(120s)
+  code: Text = "echo '{"long ".repeat(60)}'\n  done"
+  how_to: Text = "Run `a` or `b`, as http://a says.\n```sh\n{code}\n```\n".repeat(10)
+  (flood, has_colors) = each(("```\na\n```\nb\n".repeat(416), true), (copy how_to, false))
+  play(() => {
+    bo = joined("bo")
+    id = ask_about(bo, "Keys")
+    bo.send(Server.replies.post(id, how_to))
+    for _ in 0..9 { bo.send(Server.replies.post(id, flood)) }
+    tab = bo.open_tab("/questions/{id}")
+    first = ".reply:first-of-type"
+    expect tab.count(css("{first} pre")) == 10 and tab.count(css("{first} p a")) == 10
+    expect tab.count(css("{first} p code")) == 20
+    expect tab.count(css("{first} .color-string")) == if has_colors { 10 } else { 0 }
+    tab.click(css("{first} .writing > :last-child button"))
+    expect tab.copied() == code
+  })
+}

@@ -4,6 +4,7 @@ import widgets/relative_time { RelativeTime }
 import ../../src/answers { Asked, Choice }
 import ../../src/replies
 import ../../src/threads { ListedReply, Thread }
+import ./looks { Look, Written, looks_of }
 import ./reply_actions { AcceptButton, DeleteButton, ReplyEditor }
 import ./writing { Writing, formatting_hint }
 
@@ -11,6 +12,7 @@ pub view ReplyList(thread: Thread) {
   live count = thread.replies.size
   live wording = thread.outline.wording
   live asked = Asked { title: @wording.title, details: @wording.details }
+  live looks = looks_of(thread.replies.map(it => Written { writer: it.author, text: it.post.text }))
 
   if @count > 0 {
     <h2>
@@ -21,13 +23,13 @@ pub view ReplyList(thread: Thread) {
       }
     </h2>
   }
-  for reply in thread.replies key reply.post.id {
+  for i, reply in thread.replies key reply.post.id {
     choice = Choice { asked: @asked, post: reply.post, replaces: thread.answer?.version }
-    <ReplyRow reply={reply} choice={choice}/>
+    <ReplyRow reply={reply} look={@looks[i]} choice={choice}/>
   }
 }
 
-view ReplyRow(reply: ListedReply, choice: Choice) {
+view ReplyRow(reply: ListedReply, look: Look, choice: Choice) {
   var is_editing = false
 
   <article class="reply" tabindex="-1">
@@ -41,7 +43,7 @@ view ReplyRow(reply: ListedReply, choice: Choice) {
       if @is_editing {
         <ReplyEditor post={reply.post} on.close={@is_editing = false}/>
       } else {
-        <Writing text={reply.post.text}/>
+        <Writing text={reply.post.text} look={look}/>
         <ReplyButtons reply={reply} choice={choice} on.open_editor={@is_editing = true}/>
       }
     </div>
