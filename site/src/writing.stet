@@ -8,15 +8,17 @@ pub const formatting_hint = "Links work. Put `code` in backticks, or between two
 
 // A screen that has many texts gets their looks from `looks_of`.
 pub view Writing(text: Str, look: Look = Look {}) {
-  <div class="writing" class.is-deferred={look.is_deferred}>
+  <div class="writing" class.is-deferred={look.is_deferred} style.--length={text.char_count()}>
     if look.style is :as_typed {
       <p>{text.trim()}</p>
     } else {
       for i, block in formatting.blocks(text) key i {
         match block {
           :prose(words) => <Paragraph text={words}/>
-          :listing(language, code) if look.style is :uncolored =>
-            <UncoloredCode code={code} language={language}/>
+          :listing(language, code) if look.style is :uncolored => <UncoloredCode
+            code={code}
+            language={language}
+          />
           :listing(language, code) => <code_view.Code
             text={code}
             language={language}
