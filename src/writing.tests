@@ -4,7 +4,9 @@ import server/scenarios { wait }
 import ./account { joined, signed_in }
 import ./answers { answered, skip_days }
 import ./main { play }
-import ./questions { ask_about }
+import ./moderation { challenge_answer }
+import ./questions { Wording, ask_about, reword }
+import ./replies { reply_with }
 import ./replies
 
 with scenarios, test_tabs
@@ -116,5 +118,26 @@ test "a reply with ten code blocks, ten links and twenty bits of code keeps them
     expect tab.count(css("{first} .color-string")) == if has_colors { 10 } else { 0 }
     tab.click(css("{first} .writing > :last-child button"))
     expect tab.copied() == code
+  })
+}
+
+test "a flood of challenges or of earlier details is shown as typed too" {
+  set_time_limit(120s)
+  text: Text = "```\nQ\n```\nZ\n".repeat(83)
+  play(() => {
+    (bo, admin) = (joined("bo"), signed_in("admin"))
+    id = bo.send(Server.questions.ask(Wording { title: "Keys", details: text }))
+    _ = reply_with(bo, id, "Anyone?")
+    for number in 0..20 {
+      challenge_answer(bo, answered(bo, bo), text)
+      reword(admin, id, Wording { title: "Keys {number}", details: text })
+    }
+
+    tab = admin.open_tab("/moderation")
+    expect tab.texts(css(".writing > p")) == List.filled(20, text.trim().replace("\n", " "))
+    tab.visit("/questions/{id}")
+    for number in 1..=20 { tab.click(css(".history li:nth-child({number}) summary")) }
+    expect tab.texts(css(".history .writing > p"))
+      == List.filled(20, text.trim().replace("\n", " "))
   })
 }

@@ -3,18 +3,20 @@ import locale
 import ../../share/happening { Happening }
 import ../../share/status { Status }
 import ../../src/threads { ShownEvent }
+import ./looks { Look, Written, looks_of }
 import ./writing { Writing }
 
 pub view HistoryList(events: List<ShownEvent>, title: Str) {
+  // Every rewording keeps a copy of the details, so they share one allowance.
+  live looks = looks_of(events.map(it => Written { writer: "", text: earlier_details(it) else "" }))
+
   <h2>"History"</h2>
   <ol class="history">
     for position, entry in events {
       <li class="is-{color_of(entry.happening).name}">
         <p>"{entry.person} {describe(entry, events[..position], title)}"</p>
-        if entry.happening is :reworded(_, details)
-            | :retitled(_, details)
-            | :details_reworded(details) {
-          <EarlierDetails text={details}/>
+        if earlier_details(entry) is some(details) {
+          <EarlierDetails text={details} look={@looks[position]}/>
         }
         <small class="muted">{locale.moment_date(entry.happened_at)}</small>
       </li>
@@ -22,11 +24,18 @@ pub view HistoryList(events: List<ShownEvent>, title: Str) {
   </ol>
 }
 
-view EarlierDetails(text: Str) {
+fn earlier_details(entry: ShownEvent) -> Str? {
+  match entry.happening {
+    :reworded(_, details) | :retitled(_, details) | :details_reworded(details) => details
+    else => none
+  }
+}
+
+view EarlierDetails(text: Str, look: Look) {
   if text.is_blank() {
     <p class="muted">"It had no details."</p>
   } else {
-    <details><summary>"Earlier details"</summary><Writing text={text}/></details>
+    <details><summary>"Earlier details"</summary><Writing text={text} look={look}/></details>
   }
 }
 

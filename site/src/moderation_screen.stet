@@ -6,10 +6,14 @@ import extra/data_table
 import widgets/relative_time { RelativeTime }
 import ../../src/moderation { EndedAnswer, OpenChallenge, StaleAnswer }
 import ./layout { Shell }
+import ./looks { Look, Written, looks_of }
 import ./writing { Writing }
 
 view ModerationScreen() at "/moderation" in Shell {
   live desk = await Server.moderation.desk()
+  live looks = looks_of(
+    @desk.challenges.map(it => Written { writer: it.challenge.challenger, text: it.challenge.what_changed })
+  )
 
   <title>"Moderation · Shelf Life"</title>
   <h1>"Moderation"</h1>
@@ -26,7 +30,7 @@ view ModerationScreen() at "/moderation" in Shell {
       </hgroup>
     </header>
     if @desk.challenges.is_empty() { <p class="empty">"No challenges are waiting."</p> }
-    for waiting in @desk.challenges { <ChallengeRow waiting={waiting}/> }
+    for i, waiting in @desk.challenges { <ChallengeRow waiting={waiting} look={@looks[i]}/> }
   </section>
   <section class="ended-answers">
     <header>
@@ -55,13 +59,13 @@ view ModerationScreen() at "/moderation" in Shell {
   </section>
 }
 
-view ChallengeRow(waiting: OpenChallenge) {
+view ChallengeRow(waiting: OpenChallenge, look: Look) {
   live challenge = waiting.challenge
 
   <article class="callout is-reopened open-challenge">
     <div class="stack">
       <h3>{waiting.title}</h3>
-      <Writing text={@challenge.what_changed}/>
+      <Writing text={@challenge.what_changed} look={look}/>
       <small class="muted">
         "{@challenge.challenger}, " <RelativeTime at={@challenge.made_at} is_past={true}/>
       </small>
