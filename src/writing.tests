@@ -1,8 +1,9 @@
 // What people have written, as each screen and list shows it.
+import calls { Seen }
 import test_tabs { css }
 import server/scenarios { wait }
 import ./account { joined, signed_in }
-import ./answers { answered, skip_days }
+import ./answers { answer_to, answered, skip_days }
 import ./main { play }
 import ./moderation { challenge_answer }
 import ./questions { Wording, ask_about, reword }
@@ -139,5 +140,21 @@ test "a flood of challenges or of earlier details is shown as typed too" {
     for number in 1..=20 { tab.click(css(".history li:nth-child({number}) summary")) }
     expect tab.texts(css(".history .writing > p"))
       == List.filled(20, text.trim().replace("\n", " "))
+  })
+}
+
+test "a flood of challenges outside ASCII is all in the history, to be laid out as it's reached" {
+  (count, deferred) = each((5, 0), (6, 6))
+  play(() => {
+    bo = joined("bo")
+    id = answered(bo, bo)
+    for _ in 0..count {
+      challenge_answer(bo, id, "א".repeat(1_000))
+      bo.send(Server.answers.withdraw(Seen.of(answer_to(bo, id).version)))
+    }
+
+    tab = bo.open_tab("/questions/{id}")
+    expect tab.count(css(".history p", text: "bo challenged it: “{"א".repeat(1_000)}”")) == count
+    expect tab.count(css(".history .is-deferred")) == deferred
   })
 }

@@ -1,6 +1,7 @@
 .history { margin: 0; padding: 0; list-style: none }
 .history li { position: relative; margin: 0; padding-block-end: 0.9rem; padding-inline-start: 1.25rem; overflow-wrap: anywhere }
 .history p { margin: 0 }
+.history p.is-deferred { content-visibility: auto; contain-intrinsic-height: auto 60em }
 .history details { border: 0 }
 
 /* Each event has a dot, and a line that runs down to the next. */

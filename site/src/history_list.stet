@@ -7,21 +7,29 @@ import ./looks { Look, Written, looks_of }
 import ./writing { Writing }
 
 pub view HistoryList(events: List<ShownEvent>, title: Str) {
-  // Every rewording keeps a copy of the details, so they share one allowance.
-  live looks = looks_of(events.map(it => Written { writer: "", text: earlier_details(it) else "" }))
+  live looks = looks_of(events.map(quoted_in))
 
   <h2>"History"</h2>
   <ol class="history">
     for position, entry in events {
+      look = @looks[position]
       <li class="is-{color_of(entry.happening).name}">
-        <p>"{entry.person} {describe(entry, events[..position], title)}"</p>
+        <p class.is-deferred={look.is_deferred and entry.happening is :challenged(_)}>
+          "{entry.person} {describe(entry, events[..position], title)}"
+        </p>
         if earlier_details(entry) is some(details) {
-          <EarlierDetails text={details} look={@looks[position]}/>
+          <EarlierDetails text={details} look={look}/>
         }
         <small class="muted">{locale.moment_date(entry.happened_at)}</small>
       </li>
     }
   </ol>
+}
+
+// Every rewording keeps a copy of the details, so those share one allowance.
+fn quoted_in(entry: ShownEvent) -> Written {
+  if entry.happening is :challenged(text) { return Written { writer: entry.person, text } }
+  Written { writer: "", text: earlier_details(entry) else "" }
 }
 
 fn earlier_details(entry: ShownEvent) -> Str? {
