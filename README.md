@@ -8,6 +8,7 @@ It also has search, topics, suggestions of what's been asked before, a history o
 Details, replies and challenges can have links and code.
 - **Code in a line.** Outside a code block, a run of backticks marks code only if a run of the same length closes it on the same line. Every other backtick is shown as typed, on the question's screen and in the lists. Two that are meant literally on one line still pair up, so put them on separate lines, or inside a longer run, as in ``` ``a`b`c`` ```.
 - **A code block** goes between two lines of three backticks, and runs to the end if it isn't closed. One word after the opening three, with or without a space, names its language, which the lists leave out. A block with nothing in it is shown as typed.
+- **Too much formatting is shown more plainly,** with all of its words. Each link or bit of inline code weighs 1, and each code block 12, plus 1 for each of its characters. If one person's replies to a question weigh over 20,000 in all, those of them that weigh over 200 without counting characters are shown as typed, marks and all. If the rest still weigh over 20,000, their code loses its colors. So a reply with ten code blocks, ten links and twenty bits of code always keeps them. The same limit applies to one person's challenges in Moderation, and to a history's earlier details. People with the same name share it.
 
 A search for words ignores the symbols and emoji beside them. A + or # counts only at the end of a word, straight after a letter, as in C++ and C#. So `printer+wifi` looks for both words and `1234#` for 1234, while `C++17` looks for c and 17, and `printer+` needs its +.
 
@@ -81,6 +82,8 @@ The compiler checks that only src/account.stet and src/reset.stet have exports t
 
 ## What's only tested
 - Every screen, and search, topics, suggestions, formatting and "For you". src/model.tests compares the lists with a plain model's, over generated steps.
+- That no answer loses a character that isn't a mark, that a question gets only the topics that were typed or chosen, and that no symbol or emoji changes a search. Those are tried on generated text, on each way of ending a topic, and on every symbol and emoji.
+- That one member can't freeze a question. test/crowded_question.py times seven kinds of flood in Chromium, which open in 1 to 4 s where 100 plain replies take 0.7. By hand, the slowest mix that we found took 7 s.
 - The numbers beside "For you" and Moderation, and who is offered each button, apart from the two that confirm.
 - That the lists of questions load at all.
 - That deleting a question is refused if it has changed since it was seen.
@@ -96,7 +99,7 @@ The compiler checks that only src/account.stet and src/reset.stet have exports t
 - In src/, state.stet has the saved data, rules.stet and answer_rules.stet have its rules, and access.stet says who may do what. routes.stet lists the files that export what the page calls, whose claims use the definitions in freshness_spec.stet.
 - site/src/ has a file for each screen, and app.stet lists them.
 
-The page uses Stet's look, data_table, code_view, dialog, toasts, tabs, menus, tooltips and MultiSelect. It leaves out three parts that might have fitted:
+The page uses Stet's look, data_table, code_view, viewer_parts, dialog, toasts, tabs, menus, tooltips and MultiSelect. It leaves out three parts that might have fitted:
 - data_table, for the list of questions alone. Its rows are short articles, with no columns to sort.
 - diff_view, since a replacement is a separate reply and not a revision.
 - shortcuts, since the three main screens are each one click away.
