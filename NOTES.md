@@ -3,7 +3,8 @@
 ## Open questions for the owner
 Each says what the app does until you decide otherwise.
 
-1. **Should "Keep and confirm" work on an answer that couldn't be confirmed once it's kept?** It doesn't, since the rules on confirming outrank the ticket. That's a moderator's own answer, one whose lifespan hasn't run out, and one whose end date has come. The moderator is told so in place of the button, and can still keep the answer. The alternative for one that's still fresh is to double it early, but then a moderator could challenge and confirm a new answer up to a year in a few presses.
+1. **May a reply with ten code blocks lose its colors when its author floods a question?** It does once their replies there have about 20,000 characters of code in all, or less with many blocks (README.md has the sum). It keeps its boxes, Copy buttons, links and inline code. Coloring 100 long ones took 12 to 20 s, so opening quickly came first.
+2. **Should the lists show a word after an opening fence if it names no language?** They leave out any such word, as they do `sh`, so a block that opens with three backticks and `sudo` is listed without it. Its own screen has the word above the code.
 
 ## Rules that always hold
 
@@ -27,7 +28,7 @@ Each says what the app does until you decide otherwise.
 - Only a stale answer can be confirmed, so two people confirming at once extend it only once.
 - Only a fresh or stale answer can be challenged. That reopens its question, and nobody can confirm it until the challenge is over.
 - Only its challenger or a moderator ends a challenge. The challenger alone can withdraw it, which has the same effect as keeping the answer.
-- Only a moderator can keep and confirm in one press. That's a keeping and then a confirmation, each under its own rules, and it's saved whole or not at all, and at most once.
+- Only a moderator can keep and confirm in one press. That's a keeping and then a confirmation, each under its own rules, and it's saved whole or not at all, and at most once. So it's refused for their own answer, a lifespan that's still running and an end date that has come.
 - No challenge, withdrawal, keeping or end date changes an answer's lifespan, when that began, or who last vouched for it.
 - A challenge is dated by the server's clock, and the moderators' queue has the oldest first.
 - The ranking has every stale answer once, and no other, with the most bookmarked first.
@@ -56,6 +57,7 @@ Each says what the app does until you decide otherwise.
 
 ### Showing, filing and finding
 - No screen or list drops a character of an answer, apart from spacing, marks that really do set off code, and the end of a long answer that a list visibly cuts short.
+- Whatever one member posts within the limits, a question opens within a few seconds, and deleting a reply from it is as quick.
 - A question only gets topics that someone typed or chose.
 - A symbol standing alone doesn't change what a search for words finds.
 
@@ -70,7 +72,7 @@ Each says what the app does until you decide otherwise.
 - "Not checked by a coworker" shows on the question's screen, the list of questions, "For you" and "Asked before?", whatever the answer's status. The moderators' lists don't have it, and it changes nothing else.
 - A moderator settles a challenge by keeping the answer, keeping and confirming it, accepting another reply in its place, or retiring it, which leaves the question open. They may settle their own challenge, or one to their own answer.
 - A lifespan keeps running during a challenge, so an answer that's kept is whatever its dates then make it.
-- "Keep and confirm" is offered to a moderator who didn't write the answer, if keeping it would leave it stale. They're then told how long it's fresh for, as after any confirmation.
+- "Keep and confirm" is offered to a moderator who didn't write the answer, if keeping it would leave it stale. They're then told how long it's fresh for, as after any confirmation. Otherwise they're told why it isn't offered.
 - An answer has one challenge at a time, and its own author may make it. A reopened question is listed under Open, and still shows the challenged answer.
 - The same person may confirm an answer each time that it goes stale.
 - A replaced or retired answer stays among the replies, marked "Former answer".
@@ -90,12 +92,24 @@ Each says what the app does until you decide otherwise.
 - People are shown by the name that they joined with, which needn't be unique. The first admin's is "Admin".
 
 ### Limits that the owner has accepted
-- A copy with one character changed counts as a correction. So an asker or a moderator can renew their own answer each month, and an asker can bring back a retired one. A moderator can also delete a former answer and post it again. The history shows each acceptance, and the answer is marked.
+- A copy with one character changed, even an invisible one, counts as a correction. So an asker or a moderator can renew their own answer each month, and an asker can bring back a retired one. A moderator can also delete a former answer and post it again. The history shows each acceptance, and the answer is marked.
 - A coworker is anyone who can reach the server and confirm an address, unless WORK_DOMAIN limits that. An alias with no + can't be told from a coworker, so its owner counts as two people.
-- Questions have no quota. A script could slow everyone's searches or fill the server, and its questions would have to be deleted one by one. With over 100 accounts it could make a question too large to open.
+- Questions have no quota. A script could slow everyone's searches or fill the server, and its questions would have to be deleted one by one. With a few accounts it could make a question slow to open, and with over 100 too large.
 - A first reply is posted even if its question was reworded while it was being typed. The writer's screen follows, but the history has no entry.
 - Raising an invitee's role doesn't count as sending the invitation. If Ada makes Mo's invitee an admin and is then disabled, the link still makes an admin.
 - Moderators and admins have no quotas, so a script of theirs can do harm. With 400,000 unused invitations, People won't load and their sender can't be disabled or demoted, though 60,000 are withdrawn in 2 seconds. After 10,000 of the longest rewordings a question won't open, though it does after 6,000.
 - Everyone sees an end date as it was typed. If Bo in New York sets 6 April, Los Angeles reads "6 April" too, though the answer ends there at 9 pm on the 5th. Saving 6 April again from there changes nothing.
 - An ended answer isn't in "For you" for someone who only bookmarked it, so a stale one leaves their list on the day that it ends.
 - There's no limit on how many answers a member may challenge. One could reopen them all, and a moderator would have to settle them one by one.
+- A ruling can land on a challenge that has just replaced the one that the moderator read, if their screen has already followed the change.
+- An answer that a moderator ended can be fresh again with no moderator, if its author posts it again and the asker accepts it.
+- Once her own answer is retired, an asker who wrote every reply can reword the question with no entry, which leaves a coworker's confirmation under other words.
+- A link takes in a dash, a full-width bracket or `**` that touches its end, and any words that touch those, so it leads to the wrong address.
+- Indenting doesn't make a code block, and a text's first line loses its indent. Nor do four backticks, or three with several words after them, which are shown as typed.
+- "Asked before?" can miss an identical title, if four newer ones share its keywords. It doesn't match part of a title that has no spaces, as in Chinese.
+- A search for `wifi` doesn't find "Wi-Fi", nor `1000` "£1,000".
+- A disabled person's bookmarks still count, in the ranking too.
+- Nobody can change a name after joining. One that ends in U+202E turns its owner's history entries backward, and a very long one makes a phone's screen scroll sideways.
+- Moderation and "For you" draw all of their challenges and bookmarks, so thousands take several seconds.
+- For up to 2 minutes after the server's clock jumps, the message after a confirmation can overlook an end date. What's saved is right.
+- The server starts with a WORK_DOMAIN that's empty, has an @ or lists two domains, and coworkers then can't join uninvited.
