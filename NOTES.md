@@ -3,7 +3,7 @@
 ## Open questions for the owner
 Each says what the app does until you decide otherwise.
 
-1. **May a reply with ten code blocks lose its colors when its author floods a question?** It does once their replies there have about 20,000 characters of code in all, or less with many blocks (README.md has the sum). It keeps its boxes, Copy buttons, links and inline code. Coloring 100 long ones took 12 to 20 s, so opening quickly came first.
+1. **May a reply with ten code blocks lose its colors when its author floods a question?** It does once their replies there have about 20,000 characters of code in all, or less with many blocks (README.md has the sum). It keeps its boxes, Copy buttons, links and inline code. Coloring 100 long ones took 12 s or more, so opening quickly came first.
 2. **Should the lists show a word after an opening fence if it names no language?** They leave out any such word, as they do `sh`, so a block that opens with three backticks and `sudo` is listed without it. Its own screen has the word above the code.
 
 ## Rules that always hold

@@ -11,9 +11,10 @@ import ./writing { Writing }
 
 view ModerationScreen() at "/moderation" in Shell {
   live desk = await Server.moderation.desk()
-  live looks = looks_of(
-    @desk.challenges.map(it => Written { writer: it.challenge.challenger, text: it.challenge.what_changed })
-  )
+  live looks = looks_of(@desk.challenges.map(it => Written {
+    writer: it.challenge.challenger,
+    text: it.challenge.what_changed,
+  }))
 
   <title>"Moderation · Shelf Life"</title>
   <h1>"Moderation"</h1>
