@@ -1,16 +1,8 @@
 # Answers With a Shelf Life
 
-A question board for a workplace, where every accepted answer has a best-before date. It's fresh for a month, and then stale until a coworker confirms it, which doubles its lifespan, up to a year. A reader who knows better can challenge it, fresh or stale, and that reopens the question. If the day on which it stops holding is known, it can be given that end date. Moderators settle challenges, and can keep an answer and confirm it in one press. They also deal with ended answers and see the stale answers ranked by bookmarks. An answer that its own author accepted is marked "Not checked by a coworker" until one confirms it.
+A question board for a workplace, where every accepted answer has a best-before date. It's fresh for a month, and then stale until a coworker confirms it, which doubles its lifespan, up to a year. A month is 30 days and a year is 365, so the lifespans are 30, 60, 120, 240 and 365 days. A reader who knows better can challenge it, fresh or stale, and that reopens the question. If the day on which it stops holding is known, it can be given that end date. Moderators settle challenges, and can keep an answer and confirm it in one press. They also deal with ended answers and see the stale answers ranked by bookmarks. An answer that its own author accepted is marked "Not checked by a coworker" until one confirms it.
 
-It also has search, topics, suggestions of what's been asked before, a history of each answer, and a "For you" screen with whatever needs you. NOTES.md has the rules, and the choices that the brief left open.
-
-## Writing and searching
-Details, replies and challenges can have links and code.
-- **Code in a line.** Outside a code block, a run of backticks marks code only if a run of the same length closes it on the same line. Every other backtick is shown as typed, on the question's screen and in the lists. Two that are meant literally on one line still pair up, so put them on separate lines, or inside a longer run, as in ``` ``a`b`c`` ```.
-- **A code block** goes between two lines of three backticks, and runs to the end if it isn't closed. One word after the opening three, with or without a space, names its language, which the lists leave out. A block with nothing in it is shown as typed.
-- **Too much formatting is shown more plainly,** with all of its words. Each link or bit of inline code weighs 1, and each code block 12, plus 1 for each of its characters. If one person's replies to a question weigh over 20,000 in all, those of them that weigh over 200 without counting characters are shown as typed, marks and all. If the rest still weigh over 20,000, their code loses its colors. So a reply with ten code blocks, ten links and twenty bits of code always keeps them. The same limit applies to one person's challenges in Moderation, and to a history's earlier details. People with the same name share it.
-
-A search for words ignores the symbols and emoji beside them. A + or # counts only at the end of a word, straight after a letter, as in C++ and C#. So `printer+wifi` looks for both words and `1234#` for 1234, while `C++17` looks for c and 17, and `printer+` needs its +.
+It also has search, topics, suggestions of what's been asked before, a history of each answer, and a "For you" screen with whatever needs you. Details, replies and challenges can have links, `code` between backticks, and code blocks between two lines of three backticks. NOTES.md has the rules, and the choices that the brief left open.
 
 ## Starting it
 
