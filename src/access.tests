@@ -2,16 +2,16 @@ import calls { Seen }
 import server/access_test { Customer }
 import server/scenarios { TestClient, anonymous, checkpoint }
 import server/two_worlds
-import ./account { joined, mailed_code, signed_in }
-import ./answers { answered, confirm_answer, skip_days }
-import ./bookmarks { bookmark }
-import ./challenges { withdraw_challenge }
-import ./end_dates { remove_end_date, set_end_date }
+import ./bookmarks
+import ./helpers {
+  answered, ask_about, bookmark, challenge_answer, confirm_answer, invited, joined, mailed_code,
+  remove_end_date, reply_with, rewrite, rule_on, set_end_date, signed_in, skip_days,
+  withdraw_challenge,
+}
 import ./main { play }
-import ./moderation { challenge_answer, rule_on }
-import ./people { invited }
-import ./questions { ask_about }
-import ./replies { reply_with, rewrite }
+import ./moderation
+import ./people
+import ./questions
 import ./threads
 import ./for_you
 import ./reset

@@ -2,43 +2,12 @@
 import calls { ExportCall }
 import tasks
 import server/scenarios { TestClient, day, kill, move_clock, start }
-import ./account { joined, signed_in }
+import ./helpers {
+  accept_post, answer_to, answered, ask_about, choice_of, confirm_answer, invited, joined,
+  reply_with, signed_in, skip_days,
+}
 import ./main { play }
-import ./people { invited }
-import ./questions { ask_about }
-import ./replies { reply_with }
-import ./state { ReplyText, Title }
 import ./threads { ShownAnswer }
-
-pub fn answer_to(reader: TestClient, id: Str) -> ShownAnswer {
-  reader.send(Server.threads.get(id)).answer else panic("the question has no answer")
-}
-
-fn choice_of(user: TestClient, post: Post) -> Choice {
-  thread = user.send(Server.threads.get(post.question_id))
-  wording = thread.outline.wording
-  asked = Asked { title: wording.title, details: wording.details }
-  Choice { asked, post, replaces: thread.answer?.version }
-}
-
-pub fn accept_post(user: TestClient, post: Post) {
-  user.send(Server.answers.accept(Seen.of(choice_of(user, post))))
-}
-
-// Has `asker` ask a question and accept `author`'s reply. Returns the question's id.
-pub fn answered(
-  asker: TestClient,
-  author: TestClient,
-  title: Title = "Where's the key?",
-  text: ReplyText = "Under the mat.",
-) -> Text {
-  id = ask_about(asker, title)
-  accept_post(asker, reply_with(author, id, text))
-  id
-}
-
-// A session lasts 30 days, so after a longer skip everyone has to be `signed_in` again.
-pub fn skip_days(count: Int) { move_clock(day * count) }
 
 // ## Accepting
 
@@ -113,10 +82,6 @@ test "a reply can't be accepted for another question" with scenarios {
 }
 
 // ## Confirming
-
-pub fn confirm_answer(reader: TestClient, id: Str) {
-  reader.send(Server.answers.confirm(Seen.of(answer_to(reader, id).version)))
-}
 
 fn lifespan_of(reader: TestClient, id: Str) -> Int {
   answer_to(reader, id).version.life.lifespan.days

@@ -1,24 +1,15 @@
 import test_tabs { BrowserTab, css }
 import server/scenarios { becomes_true, day, move_clock, wait }
-import ./account { joined, signed_in }
-import ./answers { answered, confirm_answer, skip_days }
-import ./bookmarks { bookmark }
+import ./helpers {
+  answered, ask_about, bookmark, challenge_answer, confirm_answer, joined, reply_with, signed_in,
+  skip_days,
+}
 import ./main { play }
-import ./moderation { challenge_answer }
-import ./questions { Wording, ask_about }
-import ./replies { reply_with }
+import ./questions { Wording }
 
 with scenarios, test_tabs
 
 fn titles_on(tab: BrowserTab) -> List<Text> { tab.texts(css(".questions h3")) }
-
-// The tabs that list a question.
-pub fn tabs_with(id: Str) -> List<Filter> {
-  admin = signed_in("admin")
-  Filter.all.filter(
-    filter => admin.send(Server.board.list(Request { filter })).summaries.any(it => it.id == id)
-  )
-}
 
 test "each tab has its questions, and a challenged one counts as open" {
   play(() => {

@@ -1,12 +1,9 @@
 import tasks
 import test_tabs { css }
 import server/scenarios { TestClient, wait }
-import ./account { joined }
+import ./helpers { ask_about, bookmark, joined }
 import ./main { play }
-import ./questions { ask_about }
 import ./threads
-
-pub fn bookmark(reader: TestClient, id: Str) { reader.send(Server.bookmarks.set(id, true)) }
 
 test "each person counts once, however many of their calls arrive at once" with scenarios {
   play(() => {

@@ -4,14 +4,14 @@ import calls { Seen }
 import tasks
 import test_tabs { css }
 import server/scenarios { TestClient }
-import ./account { signed_in }
-import ./answers { accept_post, answer_to, confirm_answer, skip_days }
-import ./board { tabs_with }
-import ./for_you { to_do_for }
+import ./answers
+import ./helpers {
+  accept_post, answer_to, challenge_answer, confirm_answer, label_on, mileage_rate, open_question,
+  reply_with, rule_on, signed_in, skip_days, tabs_with, to_do_for, withdraw_challenge,
+}
 import ./main { play }
-import ./moderation { challenge_answer, mileage_rate, rule_on }
-import ./replies { reply_with }
-import ./threads { label_on, open_question }
+import ./moderation
+import ./threads
 
 with scenarios, test_tabs
 
@@ -50,10 +50,6 @@ test "an answer that's kept after its lifespan has run out has been stale since 
     rule_on(signed_in("mo"), id, :keep)
     expect label_on(open_question("cy", id)) == ["Stale", "Stale since Mar 31, 2027", "1 mo"]
   })
-}
-
-pub fn withdraw_challenge(user: TestClient, id: Str) {
-  user.send(Server.answers.withdraw(Seen.of(answer_to(user, id).version)))
 }
 
 test "only its challenger can withdraw a challenge" {

@@ -2,14 +2,16 @@
 // refused if the change bears on it, and to work otherwise.
 import calls { Seen }
 import server/scenarios { TestClient }
-import ./account { signed_in }
-import ./answers { Choice, accept_post }
-import ./bookmarks { bookmark }
-import ./end_dates { day_of, set_end_date }
+import ./answers { Choice }
+import ./end_dates
+import ./helpers {
+  accept_post, bookmark, challenge_answer, day_of, gone_stale, reply_with, reword, rewrite,
+  set_end_date, signed_in,
+}
 import ./main { play }
-import ./moderation { challenge_answer, gone_stale }
-import ./questions { Wording, reword }
-import ./replies { reply_with, rewrite }
+import ./moderation
+import ./questions { Wording }
+import ./replies
 import ./threads { Thread }
 
 type Decision =

@@ -2,46 +2,20 @@
 import tasks
 import test_tabs { BrowserTab, css, open_blank_tab }
 import server/scenarios { TestClient, checkpoint, kill, move_clock, start, wait }
-import ./account { signed_in }
-import ./answers { accept_post, answer_to, confirm_answer, skip_days }
-import ./board { tabs_with }
-import ./challenges { withdraw_challenge }
+import ./helpers {
+  accept_post, answer_to, challenge_answer, confirm_answer, confirmed_near_its_end, day_of,
+  ended_rate, label_on, mileage_rate, open_question, remove_end_date, reply_with, rule_on,
+  set_end_date, signed_in, skip_days, tabs_with, withdraw_challenge,
+}
 import ./main { play }
-import ./moderation { challenge_answer, mileage_rate, rule_on }
-import ./replies { reply_with }
-import ./threads { label_on, open_question }
+import ./moderation
+import ./threads
 
 with scenarios, test_tabs
-
-pub fn day_of(text: Str) -> time.Date { time.Date.parse(text) else panic("it's a date") }
-
-pub fn set_end_date(user: TestClient, id: Str, day: Str, zone: Str = "UTC") {
-  user.send(Server.end_dates.set(Seen.of(answer_to(user, id).version), day_of(day), zone))
-}
-
-pub fn remove_end_date(user: TestClient, id: Str) {
-  user.send(Server.end_dates.remove(Seen.of(answer_to(user, id).version)))
-}
 
 fn skip_to(text: Str) {
   moment = time.parse(text) else panic("it's a time")
   move_clock(Duration.from_ms(moment.ms() - checkpoint().at))
-}
-
-// Bo set April 6, and Cy confirmed the answer on April 1, which is today.
-fn confirmed_near_its_end() -> Text {
-  id = mileage_rate()
-  set_end_date(signed_in("bo"), id, "2027-04-06")
-  skip_days(31)
-  confirm_answer(signed_in("cy"), id)
-  id
-}
-
-// The same, on April 11.
-pub fn ended_rate() -> Text {
-  id = confirmed_near_its_end()
-  skip_days(10)
-  id
 }
 
 test "an answer ends at the very start of its date, even after a confirmation and a restart" {

@@ -1,23 +1,12 @@
 import test_tabs { css }
 import server/scenarios { becomes_true }
-import ./account { joined, signed_in }
-import ./answers { accept_post, answered, confirm_answer, skip_days }
-import ./bookmarks { bookmark }
-import ./end_dates { ended_rate, set_end_date }
+import ./helpers {
+  accept_post, answered, ask_about, bookmark, challenge_answer, confirm_answer, ended_rate,
+  gone_stale, joined, reply_with, rule_on, set_end_date, signed_in, skip_days, to_do_for,
+}
 import ./main { play }
-import ./moderation { challenge_answer, gone_stale, rule_on }
-import ./questions { ask_about }
-import ./replies { reply_with }
 
 with scenarios, test_tabs
-
-// The headings and titles at the top of someone's screen.
-pub fn to_do_for(name: Str) -> List<Text> {
-  tab = signed_in(name).open_tab("/for-you")
-  lines = tab.texts(css(".to-do h2, .to-do h3"))
-  tab.close()
-  lines
-}
 
 test "a person is shown just what needs them, once each, until someone deals with it" {
   play(() => {

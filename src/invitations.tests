@@ -1,9 +1,10 @@
 // What becomes of an invitation when its sender is disabled or demoted.
 import tasks
 import server/scenarios { anonymous, checkpoint, kill, start, wait }
-import ./account { joined, mailed_code, signed_in }
+import ./account
+import ./helpers { id_of, invited, joined, mailed_code, signed_in }
 import ./main { play }
-import ./people { id_of, invited }
+import ./people
 import ./reset
 import ./roles { Role }
 

@@ -4,17 +4,15 @@ import tasks
 import test_tabs { css }
 import server/scenarios { TestClient, becomes_true, kill, start }
 import ../share/happening { Happening }
-import ./account { signed_in }
-import ./answers { answer_to, answered, confirm_answer, skip_days }
-import ./challenges { withdraw_challenge }
-import ./end_dates { set_end_date }
-import ./for_you { to_do_for }
+import ./helpers {
+  answer_to, answered, challenge_answer, confirm_answer, label_on, mileage_rate, open_question,
+  reply_with, reword, rule_on, set_end_date, signed_in, skip_days, to_do_for, withdraw_challenge,
+}
 import ./main { play }
-import ./moderation { challenge_answer, mileage_rate, rule_on }
-import ./questions { Wording, reword }
-import ./replies { reply_with }
+import ./moderation
+import ./questions { Wording }
 import ./state { Details, ReplyText, Title, WhatChanged }
-import ./threads { label_on, open_question }
+import ./threads
 
 with scenarios, test_tabs
 

@@ -4,16 +4,15 @@
 import calls { CallError }
 import server/scenarios { TestClient, kill, start }
 import ../share/status { Status }
-import ./account { joined, signed_in }
-import ./answers { accept_post, answered, confirm_answer, skip_days }
 import ./board { Request }
 import ./bookmarks
-import ./challenges { withdraw_challenge }
-import ./end_dates { day_of, remove_end_date, set_end_date }
 import ./for_you { Need }
+import ./helpers {
+  accept_post, answered, bookmark, challenge_answer, confirm_answer, day_of, joined,
+  remove_end_date, reply_with, rule_on, set_end_date, signed_in, skip_days, withdraw_challenge,
+}
 import ./main { play }
-import ./moderation { Ruling, challenge_answer, rule_on }
-import ./replies { reply_with }
+import ./moderation { Ruling }
 import ./state { ReplyText }
 import ./summaries { Summary }
 

@@ -2,41 +2,15 @@
 import tasks
 import test_tabs { css }
 import server/scenarios { TestClient }
-import ./account { joined, signed_in }
-import ./answers { accept_post, answer_to, answered, confirm_answer, skip_days }
-import ./bookmarks { bookmark }
-import ./end_dates { ended_rate, set_end_date }
+import ./answers
 import ./for_you
+import ./helpers {
+  accept_post, answer_to, answered, bookmark, challenge_answer, confirm_answer, ended_rate,
+  gone_stale, invited, joined, reply_with, rule_on, set_end_date, signed_in, skip_days,
+}
 import ./main { play }
-import ./people { invited }
-import ./replies { reply_with }
 import ./state { Title, WhatChanged }
 import ./threads
-
-pub fn challenge_answer(
-  reader: TestClient,
-  id: Str,
-  what_changed: WhatChanged = "The mat has gone.",
-) {
-  reader.send(Server.answers.challenge(Seen.of(answer_to(reader, id).version), what_changed))
-}
-
-pub fn rule_on(moderator: TestClient, id: Str, ruling: Ruling) {
-  moderator.send(Server.moderation.settle(Seen.of(answer_to(moderator, id).version), ruling))
-}
-
-// Ann accepted Bo's reply 30 days ago, and Mo is a moderator. Returns the question's id.
-pub fn gone_stale() -> Text {
-  (id, _) = (answered(joined("ann"), joined("bo")), invited("mo", :moderator))
-  skip_days(30)
-  id
-}
-
-// Ann has just accepted Bo's "45p". Cy is a member too, and Mo is a moderator.
-pub fn mileage_rate() -> Text {
-  _ = (joined("cy"), invited("mo", :moderator))
-  answered(joined("ann"), joined("bo"), "Mileage rate?", "45p")
-}
 
 test "a challenge reopens the question, and only a moderator can close it again" with scenarios {
   play(() => {

@@ -1,23 +1,14 @@
 import calls { ExportCall }
 import test_tabs { BrowserTab, css, open_tab }
 import server/scenarios { TestClient, anonymous, kill, start, wait }
-import ./account { join_by_form, joined, signed_in }
-import ./answers { accept_post, answered }
 import ./board { Request }
-import ./bookmarks { bookmark }
+import ./helpers {
+  accept_post, answered, ask_about, bookmark, join_by_form, joined, open_editor, reply_with,
+  signed_in,
+}
 import ./main { play }
-import ./replies { reply_with }
+import ./replies
 import ./threads
-
-// Returns the question's id.
-pub fn ask_about(asker: TestClient, title: Title) -> Text {
-  asker.send(Server.questions.ask(Wording { title }))
-}
-
-pub fn reword(user: TestClient, id: Str, wording: Wording) {
-  as_read = user.send(Server.threads.get(id)).outline.wording
-  _ = user.send(Server.questions.update(id, Edit.of(as_read, wording)))
-}
 
 test "a newcomer asks a question, and signing out clears every tab" with scenarios, test_tabs {
   play(() => {
@@ -130,11 +121,6 @@ test "an edit outlasts its dialog, unless it's canceled" with scenarios, test_ta
     open_editor(tab)
     expect tab.value("Details") == ""
   })
-}
-
-pub fn open_editor(tab: BrowserTab) {
-  tab.click("Question menu")
-  tab.click("Edit question")
 }
 
 fn is_allowed<T: Owned>(user: TestClient, call: ExportCall<T>) -> Bool {

@@ -1,18 +1,9 @@
 import calls { CallError }
 import test_tabs { css }
 import server/scenarios { TestClient, becomes_true, wait }
-import ./account { joined, signed_in }
-import ./answers { accept_post }
+import ./helpers { accept_post, ask_about, joined, reply_with, rewrite, signed_in }
 import ./main { play }
-import ./questions { ask_about }
 import ./threads
-
-// Posts a reply, and returns it as the question's screen has it.
-pub fn reply_with(author: TestClient, question_id: Str, text: ReplyText) -> Post {
-  author.send(Server.replies.post(question_id, text))
-  thread = author.send(Server.threads.get(question_id))
-  copy (thread.replies.last() else panic("it has just been posted")).post
-}
 
 test "replies reach the asker's screen in order, under the right question"
     with scenarios, test_tabs {
@@ -63,10 +54,6 @@ test "one person can't bury a question in replies, nor stop others from replying
     expect reply_with(ann, id, "Please stop.") succeeds
     expect reply_with(mal, ask_about(ann, "Which printer?"), "The big one.") succeeds
   })
-}
-
-pub fn rewrite(user: TestClient, post: Post, text: ReplyText) {
-  _ = user.send(Server.replies.update(post.question_id, post.id, Edit.of(post.text, text)))
 }
 
 test "an author edits their reply, and then deletes it" with scenarios, test_tabs {

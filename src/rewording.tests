@@ -3,13 +3,12 @@ import calls { Edit }
 import tasks
 import test_tabs { css }
 import server/scenarios { wait }
-import ./account { joined, signed_in }
-import ./answers { answer_to, answered, skip_days }
+import ./helpers {
+  answer_to, answered, ask_about, challenge_answer, gone_stale, invited, joined, open_editor,
+  reply_with, reword, signed_in, skip_days,
+}
 import ./main { play }
-import ./moderation { challenge_answer, gone_stale }
-import ./people { invited }
-import ./questions { Wording, ask_about, open_editor, reword }
-import ./replies { reply_with }
+import ./questions { Wording }
 import ./threads
 
 test "an asker can't turn a reply into the answer to another question" with scenarios {

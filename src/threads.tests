@@ -1,25 +1,16 @@
 // An answer's life, as a question's screen shows it. Each scene starts on March 1, 2027.
 import test_tabs { BrowserTab, css }
 import server/scenarios { anonymous, becomes_true, checkpoint, wait }
-import ./account { joined, mailed_code, signed_in }
-import ./answers { accept_post, answered, confirm_answer, skip_days }
+import ./helpers {
+  accept_post, answered, ask_about, challenge_answer, confirm_answer, gone_stale, invited, joined,
+  label_on, mailed_code, open_question, reply_with, reword, rule_on, signed_in, skip_days,
+}
 import ./main { play }
-import ./moderation { challenge_answer, gone_stale, rule_on }
-import ./people { invited }
-import ./questions { Wording, ask_about, reword }
-import ./replies { reply_with }
+import ./people
+import ./questions { Wording }
 import ./reset
 
 with scenarios, test_tabs
-
-pub fn open_question(name: Str, id: Str) -> BrowserTab {
-  signed_in(name).open_tab("/questions/{id}")
-}
-
-// The answer's badge, its date and its step on the ladder.
-pub fn label_on(tab: BrowserTab) -> List<Text> {
-  tab.texts(css(".answer .status-badge, .stamp, .ladder [aria-current]"))
-}
 
 test "an accepted reply counts down its month, and then goes stale" {
   play(() => {

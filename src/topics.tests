@@ -1,9 +1,9 @@
 // Choosing a question's topics.
 import test_tabs { BrowserTab, css, role }
 import server/scenarios
-import ./account { joined }
+import ./helpers { ask_about, joined, open_editor }
 import ./main { play }
-import ./questions { Wording, ask_about, open_editor }
+import ./questions { Wording }
 
 with scenarios, test_tabs
 

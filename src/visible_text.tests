@@ -4,11 +4,10 @@ import test_tabs { BrowserTab, open_tab }
 import server/backend { Now, fake_user }
 import server/saved_state
 import server/scenarios
-import ./account { joined, signed_in }
+import ./helpers { ask_about, gone_stale, joined, open_editor, reply_with, signed_in }
 import ./main { play }
-import ./moderation { gone_stale }
-import ./questions { Wording, ask_about, open_editor }
-import ./replies { reply_with }
+import ./questions { Wording }
+import ./replies
 import ./state { Question, Reply, ReplyText, empty_board }
 import ./threads
 

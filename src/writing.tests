@@ -2,12 +2,13 @@
 import calls { Seen }
 import test_tabs { css }
 import server/scenarios { wait }
-import ./account { joined, signed_in }
-import ./answers { answer_to, answered, skip_days }
+import ./answers
+import ./helpers {
+  answer_to, answered, ask_about, challenge_answer, joined, reply_with, reword, signed_in,
+  skip_days,
+}
 import ./main { play }
-import ./moderation { challenge_answer }
-import ./questions { Wording, ask_about, reword }
-import ./replies { reply_with }
+import ./questions { Wording }
 import ./replies
 
 with scenarios, test_tabs
