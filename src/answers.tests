@@ -1,13 +1,11 @@
 // An answer's life, through calls that anyone could make without the page.
-import calls { ExportCall }
-import tasks
 import server/scenarios { TestClient, day, kill, move_clock, start }
 import ./helpers {
-  accept_post, answer_to, answered, ask_about, choice_of, confirm_answer, invited, joined,
+  accept_post, answer_to, answered, ask_about, choice_of, confirm_answer, invited, joined, race,
   reply_with, signed_in, skip_days,
 }
 import ./main { play }
-import ./threads { ShownAnswer }
+import ./threads
 
 // ## Accepting
 
@@ -129,10 +127,7 @@ test "four people who confirm at once extend an answer only once" with scenarios
     skip_days(400)
     readers = names.map(name => signed_in(name))
     confirming = Server.answers.confirm(Seen.of(answer_to(readers[0], id).version))
-    statuses = simulate(
-      only: [],
-      () => tasks.map_index(readers.size, i => readers[i].post_call(confirming).status()),
-    )
+    statuses = race(readers.map(reader => reader.new_call(confirming)))
     expect statuses.sorted() == [200, 403, 403, 403]
     expect lifespan_of(readers[0], id) == 60
   })

@@ -1,7 +1,6 @@
-import tasks
 import test_tabs { css }
-import server/scenarios { TestClient, wait }
-import ./helpers { ask_about, bookmark, joined }
+import server/scenarios { wait }
+import ./helpers { ask_about, bookmark, joined, race }
 import ./main { play }
 import ./threads
 
@@ -9,13 +8,7 @@ test "each person counts once, however many of their calls arrive at once" with 
   play(() => {
     readers = [joined("ann"), joined("bo")]
     id = ask_about(readers[0], "Where's the key?")
-    statuses = simulate(
-      only: [],
-      () => tasks.map_index(
-        4,
-        i => readers[i % 2].post_call(Server.bookmarks.set(id, true)).status(),
-      ),
-    )
+    statuses = race(List.filled_by(4, i => readers[i % 2].new_call(Server.bookmarks.set(id, true))))
     expect statuses == [200, 200, 200, 200]
 
     cy = joined("cy")

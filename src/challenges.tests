@@ -1,13 +1,12 @@
 // Challenging an answer while it's fresh, and withdrawing a challenge. Each scene starts on March
 // 1, 2027.
 import calls { Seen }
-import tasks
 import test_tabs { css }
-import server/scenarios { TestClient }
+import server/scenarios
 import ./answers
 import ./helpers {
   accept_post, answer_to, challenge_answer, confirm_answer, label_on, mileage_rate, open_question,
-  reply_with, rule_on, signed_in, skip_days, tabs_with, to_do_for, withdraw_challenge,
+  race, reply_with, rule_on, signed_in, skip_days, tabs_with, to_do_for, withdraw_challenge,
 }
 import ./main { play }
 import ./moderation
@@ -81,11 +80,10 @@ test "of a withdrawal and a retirement at once, just one is saved" {
     (cy, mo) = (signed_in("cy"), signed_in("mo"))
     challenge_answer(cy, id)
     seen = Seen.of(answer_to(cy, id).version)
-    racing = [
+    statuses = race([
       cy.new_call(Server.answers.withdraw(seen)),
       mo.new_call(Server.moderation.settle(seen, :retire)),
-    ]
-    statuses = simulate(only: [], () => tasks.map_index(2, i => racing[i].send().status()))
+    ])
     thread = cy.send(Server.threads.get(id))
     expect thread.history.size == 3
     expect (statuses, thread.answer?.status) is ([200, 403], some(:fresh)) | ([403, 200], none)

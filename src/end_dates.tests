@@ -1,10 +1,9 @@
 // An answer's end date. Each scene starts on March 1, 2027.
-import tasks
 import test_tabs { BrowserTab, css, open_blank_tab }
-import server/scenarios { TestClient, checkpoint, kill, move_clock, start, wait }
+import server/scenarios { checkpoint, kill, move_clock, start, wait }
 import ./helpers {
   accept_post, answer_to, challenge_answer, confirm_answer, confirmed_near_its_end, day_of,
-  ended_rate, label_on, mileage_rate, open_question, remove_end_date, reply_with, rule_on,
+  ended_rate, label_on, mileage_rate, open_question, race, remove_end_date, reply_with, rule_on,
   set_end_date, signed_in, skip_days, tabs_with, withdraw_challenge,
 }
 import ./main { play }
@@ -149,11 +148,10 @@ test "of an author and an asker who set a date at once, just one is saved" {
   play(() => {
     (id, ann, bo) = (mileage_rate(), signed_in("ann"), signed_in("bo"))
     seen = Seen.of(answer_to(ann, id).version)
-    racing = [
+    statuses = race([
       ann.new_call(Server.end_dates.set(seen, day_of("2027-03-11"), "UTC")),
       bo.new_call(Server.end_dates.set(seen, day_of("2027-03-21"), "UTC")),
-    ]
-    statuses = simulate(only: [], () => tasks.map_index(2, i => racing[i].send().status()))
+    ])
     expect (statuses, answer_to(ann, id).days_left) is ([200, 403], 10) | ([403, 200], 20)
   })
 }

@@ -3,11 +3,12 @@
 // `Server.FILE.NAME(…)` makes the call that the page would. A client's `send` sends it and returns
 // the result, or fails as it would on the page. `post_call` returns the whole reply.
 import calls { Edit, Seen }
+import tasks
 import test_tabs { BrowserTab, css }
 import time
 import server/scenarios {
-  Checkpoint, Reply, TestClient, anonymous, as_user, becomes_true, checkpoint, day, last_as_reply,
-  move_clock,
+  Call, Checkpoint, Reply, TestClient, anonymous, as_user, becomes_true, checkpoint, day,
+  last_as_reply, move_clock,
 }
 import ../share/joining { anyone_may_join }
 import ../share/status { Filter }
@@ -170,12 +171,17 @@ pub fn remove_end_date(user: TestClient, id: Str) {
   user.send(Server.end_dates.remove(Seen.of(answer_to(user, id).version)))
 }
 
-// ## Time
+// ## Time and races
 
 // A session lasts 30 days, so after a longer skip everyone has to be `signed_in` again.
 pub fn skip_days(count: Int) { move_clock(day * count) }
 
 pub fn day_of(text: Str) -> time.Date { time.Date.parse(text) else panic("it's a date") }
+
+// Sends the calls at once, and the simulation varies their order. Returns each one's status.
+pub fn race(calls: [Call]) -> List<Int> {
+  simulate(only: [], () => tasks.map_index(calls.size, i => calls[i].send().status()))
+}
 
 // ## Starting boards
 

@@ -1,8 +1,7 @@
 // What becomes of an invitation when its sender is disabled or demoted.
-import tasks
 import server/scenarios { anonymous, checkpoint, kill, start, wait }
 import ./account
-import ./helpers { id_of, invited, joined, mailed_code, signed_in }
+import ./helpers { id_of, invited, joined, mailed_code, race, signed_in }
 import ./main { play }
 import ./people
 import ./reset
@@ -94,11 +93,10 @@ test "an invitation that's sent just as its sender is disabled or demoted doesn'
   play(() => {
     ((ada, id), admin) = (invited("ada", :admin), signed_in("admin"))
     ousting = each(Server.people.set_disabled(id, true), Server.people.set_role(id, :member))
-    racing = [
+    statuses = race([
       ada.new_call(Server.people.invite("zed", "zed@example.com", :admin)),
       admin.new_call(ousting),
-    ]
-    statuses = simulate(only: [], () => tasks.map_index(2, i => racing[i].send().status()))
+    ])
     expect statuses[1] == 200 and names_in_people() == ["Admin", "ada"]
   })
 }

@@ -1,12 +1,12 @@
 // A moderator keeps an answer and confirms it in one press. Each scene starts on March 1, 2027.
 import calls { Seen }
-import tasks
 import test_tabs { css }
 import server/scenarios { TestClient, becomes_true, kill, start }
 import ../share/happening { Happening }
 import ./helpers {
   answer_to, answered, challenge_answer, confirm_answer, label_on, mileage_rate, open_question,
-  reply_with, reword, rule_on, set_end_date, signed_in, skip_days, to_do_for, withdraw_challenge,
+  race, reply_with, reword, rule_on, set_end_date, signed_in, skip_days, to_do_for,
+  withdraw_challenge,
 }
 import ./main { play }
 import ./moderation
@@ -207,8 +207,7 @@ test "of two moderators' presses at once, just one is saved" {
     moderators = [signed_in("mo"), signed_in("admin")]
     seen = Seen.of(answer_to(moderators[0], id).version)
     press = Server.moderation.settle(seen, :keep_and_confirm)
-    statuses =
-      simulate(only: [], () => tasks.map_index(2, i => moderators[i].post_call(press).status()))
+    statuses = race(moderators.map(moderator => moderator.new_call(press)))
     answer = answer_to(moderators[0], id)
     expect (statuses, answer.checker) is ([200, 403], "mo") | ([403, 200], "Admin")
     expect answer.version.life.lifespan is :two_months

@@ -1,15 +1,14 @@
 // Challenges, and the moderators' screen.
-import tasks
 import test_tabs { css }
-import server/scenarios { TestClient }
+import server/scenarios
 import ./answers
 import ./for_you
 import ./helpers {
   accept_post, answer_to, answered, bookmark, challenge_answer, confirm_answer, ended_rate,
-  gone_stale, invited, joined, reply_with, rule_on, set_end_date, signed_in, skip_days,
+  gone_stale, invited, joined, race, reply_with, rule_on, set_end_date, signed_in, skip_days,
 }
 import ./main { play }
-import ./state { Title, WhatChanged }
+import ./state { Title }
 import ./threads
 
 test "a challenge reopens the question, and only a moderator can close it again" with scenarios {
@@ -98,11 +97,10 @@ test "of a confirmation and a challenge at once, just one counts" with scenarios
     id = gone_stale()
     (ann, mo) = (signed_in("ann"), signed_in("mo"))
     seen = Seen.of(answer_to(ann, id).version)
-    racing = [
+    statuses = race([
       ann.new_call(Server.answers.confirm(seen)),
       mo.new_call(Server.answers.challenge(seen, "It's gone.")),
-    ]
-    statuses = simulate(only: [], () => tasks.map_index(2, i => racing[i].send().status()))
+    ])
     expect (statuses, answer_to(ann, id).status) is ([200, 400], :fresh) | ([403, 200], :reopened)
   })
 }

@@ -1,5 +1,5 @@
 import calls { ExportCall }
-import test_tabs { BrowserTab, css, open_tab }
+import test_tabs { css, open_tab }
 import server/scenarios { TestClient, anonymous, kill, start, wait }
 import ./board { Request }
 import ./helpers {

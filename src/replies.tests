@@ -1,6 +1,6 @@
 import calls { CallError }
 import test_tabs { css }
-import server/scenarios { TestClient, becomes_true, wait }
+import server/scenarios { becomes_true, wait }
 import ./helpers { accept_post, ask_about, joined, reply_with, rewrite, signed_in }
 import ./main { play }
 import ./threads

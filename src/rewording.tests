@@ -1,10 +1,9 @@
 // Changing a question's title or details once it has replies.
 import calls { Edit }
-import tasks
 import test_tabs { css }
 import server/scenarios { wait }
 import ./helpers {
-  answer_to, answered, ask_about, challenge_answer, gone_stale, invited, joined, open_editor,
+  answer_to, answered, ask_about, challenge_answer, gone_stale, invited, joined, open_editor, race,
   reply_with, reword, signed_in, skip_days,
 }
 import ./main { play }
@@ -128,11 +127,10 @@ test "of two moderators who reword at once, one is saved and recorded" with scen
   play(() => {
     (admin, (mo, _)) = (signed_in("admin"), invited("mo", :moderator))
     (id, as_read) = (answered(admin, mo, "Taxi?"), Wording { title: "Taxi?" })
-    racing = [
+    _ = race([
       admin.new_call(Server.questions.update(id, Edit.of(as_read, Wording { title: "Bus?" }))),
       mo.new_call(Server.questions.update(id, Edit.of(as_read, Wording { title: "Car?" }))),
-    ]
-    _ = simulate(only: [], () => tasks.map_index(2, i => racing[i].send().status()))
+    ])
     thread = mo.send(Server.threads.get(id))
     expect thread.history.map(it => copy it.happening) == [:retitled("Taxi?", ""), :accepted]
     expect "{thread.history[0].person} {thread.outline.wording.title}" is "Admin Bus?" | "mo Car?"

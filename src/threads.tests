@@ -1,5 +1,5 @@
 // An answer's life, as a question's screen shows it. Each scene starts on March 1, 2027.
-import test_tabs { BrowserTab, css }
+import test_tabs { css }
 import server/scenarios { anonymous, becomes_true, checkpoint, wait }
 import ./helpers {
   accept_post, answered, ask_about, challenge_answer, confirm_answer, gone_stale, invited, joined,
