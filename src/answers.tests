@@ -1,9 +1,6 @@
 // An answer's life, through calls that anyone could make without the page.
 import server/scenarios { TestClient, day, kill, move_clock, start }
-import ./helpers {
-  accept_post, answer_to, answered, ask_about, choice_of, confirm_answer, invited, joined, race,
-  reply_with, signed_in, skip_days,
-}
+import ./helpers { accept_post, answer_to, answered, ask_about, choice_of, confirm_answer, invited, joined, race, reply_with, signed_in, skip_days }
 import ./main { play }
 import ./threads
 

@@ -5,7 +5,7 @@ import test_tabs { css }
 import server/scenarios
 import ./answers
 import ./helpers {
-  accept_post, answer_to, challenge_answer, confirm_answer, label_on, mileage_rate, open_question,
+  accept_post, answer_to, challenge_answer, confirm_answer, fresh_rate, label_on, open_question,
   race, reply_with, rule_on, signed_in, skip_days, tabs_with, to_do_for, withdraw_challenge,
 }
 import ./main { play }
@@ -16,7 +16,7 @@ with scenarios, test_tabs
 
 test "a challenge reopens a fresh answer, whose lifespan keeps running until it's kept" {
   play(() => {
-    id = mileage_rate()
+    id = fresh_rate()
     skip_days(10)
     cy = open_question("cy", id)
     cy.click("Something has changed")
@@ -42,7 +42,7 @@ test "a challenge reopens a fresh answer, whose lifespan keeps running until it'
 
 test "an answer that's kept after its lifespan has run out has been stale since then" {
   play(() => {
-    id = mileage_rate()
+    id = fresh_rate()
     skip_days(10)
     challenge_answer(signed_in("cy"), id)
     skip_days(25)
@@ -53,7 +53,7 @@ test "an answer that's kept after its lifespan has run out has been stale since 
 
 test "only its challenger can withdraw a challenge" {
   play(() => {
-    id = mileage_rate()
+    id = fresh_rate()
     skip_days(10)
     challenge_answer(signed_in("cy"), id, "It's 50p now.")
     for name in ["ann", "bo", "mo"] {
@@ -76,7 +76,7 @@ test "only its challenger can withdraw a challenge" {
 
 test "of a withdrawal and a retirement at once, just one is saved" {
   play(() => {
-    id = mileage_rate()
+    id = fresh_rate()
     (cy, mo) = (signed_in("cy"), signed_in("mo"))
     challenge_answer(cy, id)
     seen = Seen.of(answer_to(cy, id).version)

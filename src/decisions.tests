@@ -5,8 +5,8 @@ import server/scenarios { TestClient }
 import ./answers { Choice }
 import ./end_dates
 import ./helpers {
-  accept_post, bookmark, challenge_answer, day_of, gone_stale, reply_with, reword, rewrite,
-  set_end_date, signed_in,
+  accept_post, bookmark, challenge_answer, day_of, reply_with, reword, rewrite, set_end_date,
+  signed_in, stale_rate,
 }
 import ./main { play }
 import ./moderation
@@ -49,12 +49,12 @@ fn make(change: Change, thread: Thread) {
   (id, wording, post) = (thread.outline.id, thread.outline.wording, thread.replies[1].post)
   match change {
     :bookmarked => bookmark(ann, id)
-    :new_title => reword(admin, id, Wording { ..wording, title: "Where's the cat?" })
-    :new_details => reword(admin, id, Wording { ..wording, details: "The one to the safe." })
-    :new_topics => reword(admin, id, Wording { ..wording, topics: ["office"] })
+    :new_title => reword(admin, id, Wording { ..wording, title: "Hotel rate?" })
+    :new_details => reword(admin, id, Wording { ..wording, details: "For bicycles." })
+    :new_topics => reword(admin, id, Wording { ..wording, topics: ["travel"] })
     :new_end_date => set_end_date(admin, id, "2027-06-01")
-    :reply_added => _ = reply_with(ann, id, "In the door.")
-    :reply_edited => rewrite(ann, post, "In the door.")
+    :reply_added => _ = reply_with(ann, id, "60p")
+    :reply_edited => rewrite(ann, post, "60p")
     :reply_swapped => {
       ann.send(Server.replies.delete(Seen.of(post)))
       _ = reply_with(admin, id, post.text)
@@ -69,7 +69,7 @@ fn decide(moderator: TestClient, decision: Decision, thread: Thread) {
   match decision {
     :accept => moderator.send(Server.answers.accept(Seen.of(choice)))
     :confirm => moderator.send(Server.answers.confirm(Seen.of(version)))
-    :challenge => moderator.send(Server.answers.challenge(Seen.of(version), "No mat."))
+    :challenge => moderator.send(Server.answers.challenge(Seen.of(version), "It's 50p now."))
     :withdraw => moderator.send(Server.answers.withdraw(Seen.of(version)))
     :settle => moderator.send(Server.moderation.settle(Seen.of(version), :keep))
     :keep_and_confirm =>
@@ -85,9 +85,9 @@ test "a late decision is refused just when what it rests on has changed" with sc
   decision = Decision.all[each(0..Decision.all.size)]
   change = Change.all[each(0..Change.all.size)]
   play(() => {
-    id = gone_stale()
+    id = stale_rate()
     (ann, mo) = (signed_in("ann"), signed_in("mo"))
-    _ = (reply_with(ann, id, "At reception."), reply_with(ann, id, "On its hook."))
+    _ = (reply_with(ann, id, "50p"), reply_with(ann, id, "55p"))
     if decision is :settle | :keep_and_confirm { challenge_answer(ann, id) }
     if decision is :withdraw { challenge_answer(mo, id) }
     if decision is :remove_date { set_end_date(ann, id, "2027-05-01") }

@@ -2,9 +2,9 @@
 import test_tabs { BrowserTab, css, open_blank_tab }
 import server/scenarios { checkpoint, kill, move_clock, start, wait }
 import ./helpers {
-  accept_post, answer_to, challenge_answer, confirm_answer, confirmed_near_its_end, day_of,
-  ended_rate, label_on, mileage_rate, open_question, race, remove_end_date, reply_with, rule_on,
-  set_end_date, signed_in, skip_days, tabs_with, withdraw_challenge,
+  accept_post, answer_to, challenge_answer, confirm_answer, day_of, ended_rate, ending_rate,
+  fresh_rate, label_on, open_question, race, remove_end_date, reply_with, rule_on, set_end_date,
+  signed_in, skip_days, tabs_with, withdraw_challenge,
 }
 import ./main { play }
 import ./moderation
@@ -19,7 +19,7 @@ fn skip_to(text: Str) {
 
 test "an answer ends at the very start of its date, even after a confirmation and a restart" {
   play(() => {
-    id = confirmed_near_its_end()
+    id = ending_rate()
     kill()
     start([])
     cy = signed_in("cy")
@@ -58,7 +58,7 @@ test "only a moderator changes a date that has come, and the answer then goes by
 
 test "a date has to begin in the setter's future, and at most 3,650 days away" {
   play(() => {
-    (id, bo) = (mileage_rate(), signed_in("bo"))
+    (id, bo) = (fresh_rate(), signed_in("bo"))
     for day in ["0000-01-01", "2027-03-01", "2037-02-27", "2037-03-01", "9999-12-31"] {
       for zone in ["UTC", "Asia/Tokyo", "America/New_York"] {
         expect set_end_date(bo, id, day, zone) fails e and e.message.starts_with("Choose a day")
@@ -79,7 +79,7 @@ test "a date has to begin in the setter's future, and at most 3,650 days away" {
 
 test "a date is changed only by whoever set it last or a moderator, from a screen that shows it" {
   play(() => {
-    id = mileage_rate()
+    id = fresh_rate()
     (ann, bo, mo) = (signed_in("ann"), signed_in("bo"), signed_in("mo"))
     expect set_end_date(signed_in("cy"), id, "2027-03-11") fails e and e.kind is :forbidden
     set_end_date(bo, id, "2027-03-11")
@@ -100,7 +100,7 @@ test "a date is changed only by whoever set it last or a moderator, from a scree
 
 test "a challenged answer stays reopened past its date, and ends when the challenge does" {
   play(() => {
-    id = mileage_rate()
+    id = fresh_rate()
     (bo, cy, mo) = (signed_in("bo"), signed_in("cy"), signed_in("mo"))
     set_end_date(bo, id, "2027-03-11")
     skip_days(5)
@@ -119,7 +119,7 @@ test "a challenged answer stays reopened past its date, and ends when the challe
 
 test "a member's withdrawals and date changes on one question stop at 20 together" {
   play(() => {
-    id = mileage_rate()
+    id = fresh_rate()
     (bo, cy, mo) = (signed_in("bo"), signed_in("cy"), signed_in("mo"))
     set_end_date(bo, id, "2027-03-11")
     remove_end_date(bo, id)
@@ -146,7 +146,7 @@ test "a member's withdrawals and date changes on one question stop at 20 togethe
 
 test "of an author and an asker who set a date at once, just one is saved" {
   play(() => {
-    (id, ann, bo) = (mileage_rate(), signed_in("ann"), signed_in("bo"))
+    (id, ann, bo) = (fresh_rate(), signed_in("ann"), signed_in("bo"))
     seen = Seen.of(answer_to(ann, id).version)
     statuses = race([
       ann.new_call(Server.end_dates.set(seen, day_of("2027-03-11"), "UTC")),
@@ -185,7 +185,7 @@ fn stamp_for(name: Str, id: Str, zone: Str = "UTC") -> List<Text> {
 
 test "the best-before date goes by the end date or the lifespan, whichever ends first" {
   play(() => {
-    id = mileage_rate()
+    id = fresh_rate()
     bo = open_question("bo", id)
     enter_date(bo, "Set an end date", "2027-04-06")
     expect stamp_for("cy", id) == ["Fresh", "Best before Mar 31, 2027", "1 mo"]
@@ -210,7 +210,7 @@ test "the best-before date goes by the end date or the lifespan, whichever ends 
 
 test "an asker sets, moves and removes a date, and the history tells of each" {
   play(() => {
-    id = mileage_rate()
+    id = fresh_rate()
     expect not open_question("cy", id).is_visible("Set an end date")
     tab = open_question("ann", id)
     enter_date(tab, "Set an end date", "2027-03-01")
@@ -236,7 +236,7 @@ test "an asker sets, moves and removes a date, and the history tells of each" {
 
 test "a date comes at midnight in its setter's time zone" {
   play(() => {
-    id = mileage_rate()
+    id = fresh_rate()
     bo = open_in_zone("bo", id, "America/New_York")
     enter_date(bo, "Set an end date", "2027-04-06")
     expect bo.is_visible("End date: Apr 6, 2027, set by bo")
@@ -256,7 +256,7 @@ test "a date comes at midnight in its setter's time zone" {
 
 test "a date reads the same in any other time zone" {
   play(() => {
-    id = mileage_rate()
+    id = fresh_rate()
     set_end_date(signed_in("bo"), id, "2027-03-11", "America/New_York")
     expect stamp_for("cy", id, "America/Los_Angeles")[1] == "Best before Mar 11, 2027"
     skip_days(10)
@@ -283,7 +283,7 @@ test "only a moderator retires an ended answer, which leaves it a former answer"
 
 test "a form that was opened before someone else moved the date doesn't undo that" {
   play(() => {
-    id = mileage_rate()
+    id = fresh_rate()
     set_end_date(signed_in("bo"), id, "2027-03-11")
     (admin, mo) = (open_question("admin", id), signed_in("mo"))
     admin.click("Change the end date")
@@ -298,7 +298,7 @@ test "a form that was opened before someone else moved the date doesn't undo tha
 
 test "a moderator who was about to retire an answer doesn't, if its challenge is withdrawn" {
   play(() => {
-    (id, cy) = (mileage_rate(), signed_in("cy"))
+    (id, cy) = (fresh_rate(), signed_in("cy"))
     set_end_date(signed_in("bo"), id, "2027-03-11")
     challenge_answer(cy, id)
     skip_days(15)
@@ -313,7 +313,7 @@ test "a moderator who was about to retire an answer doesn't, if its challenge is
 
 test "a date is set and recorded once, even if the server crashes or its disk fails" {
   play(() => {
-    (id, bo) = (mileage_rate(), signed_in("bo"))
+    (id, bo) = (fresh_rate(), signed_in("bo"))
     setting = Server.end_dates.set(Seen.of(answer_to(bo, id).version), day_of("2027-03-11"), "UTC")
     same_call = bo.with_header("idempotency-key", "k1")
     _ = simulate(() => same_call.post_call(setting))

@@ -1,8 +1,8 @@
 import test_tabs { css }
 import server/scenarios { becomes_true }
 import ./helpers {
-  accept_post, answered, ask_about, bookmark, challenge_answer, confirm_answer, ended_rate,
-  gone_stale, joined, reply_with, rule_on, set_end_date, signed_in, skip_days, to_do_for,
+  accept_post, answered, ask_about, bookmark, challenge_answer, confirm_answer, ended_rate, joined,
+  reply_with, rule_on, set_end_date, signed_in, skip_days, stale_rate, to_do_for,
 }
 import ./main { play }
 
@@ -36,7 +36,7 @@ test "a person is shown just what needs them, once each, until someone deals wit
 
 test "an asker isn't asked to choose a reply that's been retired" {
   play(() => {
-    id = gone_stale()
+    id = stale_rate()
     ann = signed_in("ann")
     challenge_answer(ann, id)
     expect ann.send(Server.for_you.counts()) == Counts { to_do: 0, to_moderate: 0 }

@@ -150,7 +150,7 @@ pub fn confirm_answer(reader: TestClient, id: Str) {
 pub fn challenge_answer(
   reader: TestClient,
   id: Str,
-  what_changed: WhatChanged = "The mat has gone.",
+  what_changed: WhatChanged = "It has changed.",
 ) {
   reader.send(Server.answers.challenge(Seen.of(answer_to(reader, id).version), what_changed))
 }
@@ -184,32 +184,48 @@ pub fn race(calls: [Call]) -> List<Int> {
 }
 
 // ## Starting boards
+// Each has the one question "Mileage rate?", and returns its id. Ann, Bo and Cy are members, and Mo
+// is a moderator.
 
-// Ann has just accepted Bo's "45p". Cy is a member too, and Mo is a moderator.
-pub fn mileage_rate() -> Text {
+// Ann has just accepted Bo's "45p". The other boards all start from this one.
+pub fn fresh_rate() -> Text {
   _ = (joined("cy"), invited("mo", :moderator))
   answered(joined("ann"), joined("bo"), "Mileage rate?", "45p")
 }
 
-// Ann accepted Bo's reply 30 days ago, and Mo is a moderator. Returns the question's id.
-pub fn gone_stale() -> Text {
-  (id, _) = (answered(joined("ann"), joined("bo")), invited("mo", :moderator))
+// It's March 31, and the answer has just gone stale.
+pub fn stale_rate() -> Text {
+  id = fresh_rate()
   skip_days(30)
   id
 }
 
-// Bo set April 6, and Cy confirmed the answer on April 1, which is today.
-pub fn confirmed_near_its_end() -> Text {
-  id = mileage_rate()
+// It's April 10, and Cy challenged the stale answer on April 5.
+pub fn challenged_rate() -> Text {
+  id = fresh_rate()
+  challenge_in_april(id)
+  id
+}
+
+// Goes from March 1 to April 10, and has Cy challenge the answer on April 5.
+pub fn challenge_in_april(id: Str) {
+  skip_days(35)
+  challenge_answer(signed_in("cy"), id, "It's 50p now.")
+  skip_days(5)
+}
+
+// It's April 1. Cy has just confirmed the answer, whose end date Bo set to April 6.
+pub fn ending_rate() -> Text {
+  id = fresh_rate()
   set_end_date(signed_in("bo"), id, "2027-04-06")
   skip_days(31)
   confirm_answer(signed_in("cy"), id)
   id
 }
 
-// The same, on April 11.
+// It's April 11, so that date has come.
 pub fn ended_rate() -> Text {
-  id = confirmed_near_its_end()
+  id = ending_rate()
   skip_days(10)
   id
 }

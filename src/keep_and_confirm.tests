@@ -4,9 +4,9 @@ import test_tabs { css }
 import server/scenarios { TestClient, becomes_true, kill, start }
 import ../share/happening { Happening }
 import ./helpers {
-  answer_to, answered, challenge_answer, confirm_answer, label_on, mileage_rate, open_question,
-  race, reply_with, reword, rule_on, set_end_date, signed_in, skip_days, to_do_for,
-  withdraw_challenge,
+  answer_to, answered, challenge_answer, challenge_in_april, challenged_rate, confirm_answer,
+  fresh_rate, label_on, open_question, race, reply_with, reword, rule_on, set_end_date, signed_in,
+  skip_days, to_do_for, withdraw_challenge,
 }
 import ./main { play }
 import ./moderation
@@ -15,19 +15,6 @@ import ./state { Details, ReplyText, Title, WhatChanged }
 import ./threads
 
 with scenarios, test_tabs
-
-// Has Cy challenge the answer on April 5, and goes on to April 10.
-fn challenge_in_april(id: Str) {
-  skip_days(35)
-  challenge_answer(signed_in("cy"), id, "It's 50p now.")
-  skip_days(5)
-}
-
-fn challenged_rate() -> Text {
-  id = mileage_rate()
-  challenge_in_april(id)
-  id
-}
 
 // The newest is first.
 fn happenings(reader: TestClient, id: Str) -> List<Happening> {
@@ -87,7 +74,7 @@ test "an answer that's only kept goes back among the stale ones" {
 
 test "an end date stays, and the moderator is told that it comes first" {
   play(() => {
-    id = mileage_rate()
+    id = fresh_rate()
     set_end_date(signed_in("bo"), id, "2027-05-01")
     challenge_in_april(id)
     tab = open_question("mo", id)
@@ -101,7 +88,7 @@ test "an end date stays, and the moderator is told that it comes first" {
 
 test "an answer that its own author accepted loses its mark" {
   play(() => {
-    _ = mileage_rate()
+    _ = fresh_rate()
     id = answered(signed_in("ann"), signed_in("ann"), "Mileage rate for vans?", "45p")
     challenge_in_april(id)
     tab = open_question("mo", id)
@@ -113,7 +100,7 @@ test "an answer that its own author accepted loses its mark" {
 
 test "eight months become a year" {
   play(() => {
-    id = mileage_rate()
+    id = fresh_rate()
     for days in [30, 60, 120] {
       skip_days(days)
       confirm_answer(signed_in("ann"), id)
@@ -167,7 +154,7 @@ test "a member has no button and is refused, even the asker or the challenger" {
 
 test "an answer that couldn't then be confirmed isn't kept either" {
   play(() => {
-    (bos, ann, mo) = (mileage_rate(), signed_in("ann"), signed_in("mo"))
+    (bos, ann, mo) = (fresh_rate(), signed_in("ann"), signed_in("mo"))
     (own, ending) = (answered(ann, mo), answered(ann, signed_in("bo")))
     set_end_date(ann, ending, "2027-04-01")
     (id, days, reason) = each(
@@ -192,7 +179,7 @@ test "an answer that couldn't then be confirmed isn't kept either" {
 
 test "a moderator who made the challenge is said to have kept the answer" {
   play(() => {
-    id = mileage_rate()
+    id = fresh_rate()
     skip_days(30)
     mo = signed_in("mo")
     challenge_answer(mo, id, "It's 50p now.")
@@ -250,7 +237,7 @@ test "a press that's sent again doesn't settle a later challenge" {
 // test/large_board.py can't move the clock, so none of its answers goes stale.
 test "a press works year after year on the longest question, replies and challenge" {
   play(() => {
-    (id, bo, text) = (mileage_rate(), signed_in("bo"), "🍂".repeat(5_000))
+    (id, bo, text) = (fresh_rate(), signed_in("bo"), "🍂".repeat(5_000))
     title = Title.of("🌱".repeat(150)) else panic("it fits")
     reword(signed_in("mo"), id, Wording { title, details: Details.of(text) else panic("it fits") })
     for _ in 0..99 {

@@ -3,8 +3,8 @@ import calls { Edit }
 import test_tabs { css }
 import server/scenarios { wait }
 import ./helpers {
-  answer_to, answered, ask_about, challenge_answer, gone_stale, invited, joined, open_editor, race,
-  reply_with, reword, signed_in, skip_days,
+  answer_to, answered, ask_about, challenge_answer, invited, joined, open_editor, race, reply_with,
+  reword, signed_in, skip_days, stale_rate,
 }
 import ./main { play }
 import ./questions { Wording }
@@ -113,11 +113,11 @@ test "an entry says that only the details were reworded, whatever becomes of the
 
 test "a rewording leaves a challenge open" with scenarios {
   play(() => {
-    id = gone_stale()
+    id = stale_rate()
     mo = signed_in("mo")
     challenge_answer(signed_in("ann"), id)
     earlier = answer_to(mo, id)
-    reword(mo, id, Wording { title: "Where's the spare key?" })
+    reword(mo, id, Wording { title: "Mileage rate for cars?" })
     later = answer_to(mo, id)
     expect later.challenge == earlier.challenge and later.version.life == earlier.version.life
   })

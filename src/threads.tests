@@ -2,8 +2,8 @@
 import test_tabs { css }
 import server/scenarios { anonymous, becomes_true, checkpoint, wait }
 import ./helpers {
-  accept_post, answered, ask_about, challenge_answer, confirm_answer, gone_stale, invited, joined,
-  label_on, mailed_code, open_question, reply_with, reword, rule_on, signed_in, skip_days,
+  accept_post, answered, ask_about, challenge_answer, confirm_answer, invited, joined, label_on,
+  mailed_code, open_question, reply_with, reword, rule_on, signed_in, skip_days, stale_rate,
 }
 import ./main { play }
 import ./people
@@ -96,23 +96,23 @@ test "of two readers who both confirm, the second is told that it's already fres
 
 test "a reader says what has changed, and a moderator accepts their reply instead" {
   play(() => {
-    id = gone_stale()
+    id = stale_rate()
     ann = open_question("ann", id)
     ann.click("Something has changed")
     ann.type("What has changed?", " ")
     ann.click("Reopen the question")
     expect ann.is_visible("Say what has changed, in up to 1,000 characters.")
-    ann.type("What has changed?", "The mat has gone.")
+    ann.type("What has changed?", "It's 50p now.")
     ann.click("Reopen the question")
     expect label_on(ann) == ["Reopened", "Challenged Mar 31, 2027", "1 mo"]
-    ann.type("Your reply", "At reception.")
+    ann.type("Your reply", "50p")
     ann.click("Post reply")
     expect not ann.is_visible("Keep the answer")
       and not ann.is_visible("Accept instead: ann's reply")
 
     mo = open_question("mo", id)
     expect mo.texts(css(".challenge h3, .challenge .writing"))
-      == ["ann says that this has changed", "The mat has gone."]
+      == ["ann says that this has changed", "It's 50p now."]
     mo.click("Accept instead: ann's reply")
     mo.click("Replace")
     expect becomes_true(3s, () => label_on(ann) == ["Fresh", "Best before Apr 30, 2027", "1 mo"])
@@ -121,7 +121,7 @@ test "a reader says what has changed, and a moderator accepts their reply instea
 
 test "a moderator keeps an answer after one challenge, and retires it after another" {
   play(() => {
-    id = gone_stale()
+    id = stale_rate()
     challenge_answer(signed_in("ann"), id)
     mo = open_question("mo", id)
     mo.click("Keep the answer")
@@ -137,37 +137,37 @@ test "a moderator keeps an answer after one challenge, and retires it after anot
 
 test "a half-written challenge isn't lost when someone else confirms the answer" {
   play(() => {
-    id = gone_stale()
+    id = stale_rate()
     ann = open_question("ann", id)
     ann.click("Something has changed")
-    ann.type("What has changed?", "The mat has gone.")
+    ann.type("What has changed?", "It's 50p now.")
     confirm_answer(signed_in("mo"), id)
     expect becomes_true(3s, () => ann.is_visible("Fresh"))
-    expect ann.has_text(css("body"), "The mat has gone.")
+    expect ann.has_text(css("body"), "It's 50p now.")
   })
 }
 
 test "the history says who did what and when, with the newest first" {
   play(() => {
-    id = gone_stale()
+    id = stale_rate()
     (ann, bo, mo) = (signed_in("ann"), signed_in("bo"), signed_in("mo"))
-    challenge_answer(ann, id, "No mat.")
+    challenge_answer(ann, id, "It's 50p now.")
     rule_on(mo, id, :keep)
     confirm_answer(mo, id)
-    accept_post(ann, reply_with(mo, id, "At reception."))
+    accept_post(ann, reply_with(mo, id, "50p"))
     _ = answered(ann, bo, "Which printer?")
     skip_days(30)
-    challenge_answer(signed_in("bo"), id, "No reception.")
+    challenge_answer(signed_in("bo"), id, "It's 55p now.")
     rule_on(signed_in("admin"), id, :retire)
 
     tab = open_question("ann", id)
     expect tab.texts(css(".history p")) == [
       "Admin settled the challenge, and retired mo's answer",
-      "bo challenged it: “No reception.”",
+      "bo challenged it: “It's 55p now.”",
       "ann replaced the answer with mo's reply",
       "mo confirmed it for 2 months",
       "mo settled the challenge, and kept bo's answer",
-      "ann challenged it: “No mat.”",
+      "ann challenged it: “It's 50p now.”",
       "ann accepted bo's reply",
     ]
     dates = tab.texts(css(".history small"))
@@ -194,7 +194,7 @@ test "the history says when people accept their own reply, and isn't fooled by a
 
 test "a confirmed answer counts down its longer life, and then offers the next" {
   play(() => {
-    id = gone_stale()
+    id = stale_rate()
     confirm_answer(signed_in("ann"), id)
     skip_days(45)
     tab = open_question("mo", id)

@@ -4,7 +4,7 @@ import test_tabs { BrowserTab, open_tab }
 import server/backend { Now, fake_user }
 import server/saved_state
 import server/scenarios
-import ./helpers { ask_about, gone_stale, joined, open_editor, reply_with, signed_in }
+import ./helpers { ask_about, joined, open_editor, reply_with, signed_in, stale_rate }
 import ./main { play }
 import ./questions { Wording }
 import ./replies
@@ -54,7 +54,7 @@ test "so is a reply" with scenarios, test_tabs {
 
 test "so is a challenge" with scenarios, test_tabs {
   play(() => {
-    id = gone_stale()
+    id = stale_rate()
     tab = signed_in("ann").open_tab("/questions/{id}")
     tab.click("Something has changed")
     expect send_invisible(tab, "What has changed?", "Reopen the question")

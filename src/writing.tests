@@ -3,10 +3,7 @@ import calls { Seen }
 import test_tabs { css }
 import server/scenarios { wait }
 import ./answers
-import ./helpers {
-  answer_to, answered, ask_about, challenge_answer, joined, reply_with, reword, signed_in,
-  skip_days,
-}
+import ./helpers { answer_to, answered, ask_about, challenge_answer, joined, reply_with, reword, signed_in, skip_days }
 import ./main { play }
 import ./questions { Wording }
 import ./replies
