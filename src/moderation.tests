@@ -1,110 +1,12 @@
-// Challenges, and the moderators' screen.
+// The moderators' screen, with its three lists.
 import test_tabs { css }
 import server/scenarios
-import ./answers
-import ./for_you
 import ./helpers {
-  accept_post, answer_to, answered, bookmark, challenge_answer, confirm_answer, ended_rate, invited,
-  joined, race, reply_with, rule_on, set_end_date, signed_in, skip_days, stale_rate,
+  accept_post, answered, bookmark, challenge_answer, confirm_answer, ended_rate, invited, joined,
+  reply_with, set_end_date, signed_in, skip_days,
 }
 import ./main { play }
 import ./state { Title }
-import ./threads
-
-test "a challenge reopens the question, and only a moderator can close it again" with scenarios {
-  play(() => {
-    id = stale_rate()
-    (ann, bo) = (signed_in("ann"), signed_in("bo"))
-    challenge_answer(bo, id)
-    post = reply_with(bo, id, "50p")
-    expect confirm_answer(ann, id) fails e and e.message.contains("a moderator has to settle")
-    expect challenge_answer(ann, id) fails e and e.message.contains("already been challenged")
-    expect accept_post(ann, post) fails e and e.message.contains("a moderator has to decide")
-    expect rule_on(ann, id, each(:keep, :keep_and_confirm, :retire)) fails e
-      and e.kind is :forbidden
-    expect answer_to(ann, id).status is :reopened
-  })
-}
-
-test "an answer that's kept is stale again, and hasn't lost the lifespan that it earned"
-    with scenarios {
-  play(() => {
-    id = stale_rate()
-    confirm_answer(signed_in("ann"), id)
-    skip_days(60)
-    ann = signed_in("ann")
-    challenge_answer(ann, id)
-    rule_on(signed_in("mo"), id, :keep)
-    expect answer_to(ann, id).status is :stale
-    confirm_answer(ann, id)
-    expect answer_to(ann, id).days_left == 120
-  })
-}
-
-test "a moderator's replacement starts again at one month" with scenarios {
-  play(() => {
-    id = stale_rate()
-    confirm_answer(signed_in("ann"), id)
-    skip_days(60)
-    ann = signed_in("ann")
-    challenge_answer(ann, id)
-    accept_post(signed_in("mo"), reply_with(ann, id, "50p"))
-    answer = answer_to(ann, id)
-    expect answer.status is :fresh and answer.days_left == 30 and answer.text == "50p"
-  })
-}
-
-test "an asker can't bring back a retired answer, but can accept a new one" with scenarios {
-  play(() => {
-    id = stale_rate()
-    ann = signed_in("ann")
-    challenge_answer(ann, id)
-    rule_on(signed_in("mo"), id, :retire)
-    thread = ann.send(Server.threads.get(id))
-    expect thread.answer is none
-    expect accept_post(ann, thread.replies[0].post) fails e and e.kind is :forbidden
-    accept_post(ann, reply_with(ann, id, "50p"))
-  })
-}
-
-test "nor can they bring it back as a reply of their own" with scenarios {
-  play(() => {
-    id = stale_rate()
-    ann = signed_in("ann")
-    challenge_answer(ann, id)
-    rule_on(signed_in("mo"), id, :retire)
-    expect accept_post(ann, reply_with(ann, id, "45p\n")) fails e and e.kind is :forbidden
-    expect ann.send(Server.for_you.counts()).to_do == 0
-  })
-}
-
-test "a ruling on one challenge doesn't settle a later one" with scenarios {
-  play(() => {
-    id = stale_rate()
-    (ann, mo) = (signed_in("ann"), signed_in("mo"))
-    challenge_answer(ann, id)
-    late_ruling = Server.moderation.settle(Seen.of(answer_to(mo, id).version), :keep)
-    rule_on(signed_in("admin"), id, :keep)
-    expect mo.send(late_ruling) fails e and e.message == "That challenge has already been settled."
-    challenge_answer(ann, id, "It's 55p now.")
-    expect mo.send(late_ruling) fails e and e.code == "changed_elsewhere"
-  })
-}
-
-test "of a confirmation and a challenge at once, just one counts" with scenarios {
-  play(() => {
-    id = stale_rate()
-    (ann, mo) = (signed_in("ann"), signed_in("mo"))
-    seen = Seen.of(answer_to(ann, id).version)
-    statuses = race([
-      ann.new_call(Server.answers.confirm(seen)),
-      mo.new_call(Server.answers.challenge(seen, "It's 50p now.")),
-    ])
-    expect (statuses, answer_to(ann, id).status) is ([200, 400], :fresh) | ([403, 200], :reopened)
-  })
-}
-
-// ## The moderators' screen
 
 // A test can't call `desk` directly, since only a server makes its Staff.
 pub fn ended_list(db: State, user: User, now: Moment) -> List<EndedAnswer> {

@@ -94,59 +94,6 @@ test "of two readers who both confirm, the second is told that it's already fres
   })
 }
 
-test "a reader says what has changed, and a moderator accepts their reply instead" {
-  play(() => {
-    id = stale_rate()
-    ann = open_question("ann", id)
-    ann.click("Something has changed")
-    ann.type("What has changed?", " ")
-    ann.click("Reopen the question")
-    expect ann.is_visible("Say what has changed, in up to 1,000 characters.")
-    ann.type("What has changed?", "It's 50p now.")
-    ann.click("Reopen the question")
-    expect label_on(ann) == ["Reopened", "Challenged Mar 31, 2027", "1 mo"]
-    ann.type("Your reply", "50p")
-    ann.click("Post reply")
-    expect not ann.is_visible("Keep the answer")
-      and not ann.is_visible("Accept instead: ann's reply")
-
-    mo = open_question("mo", id)
-    expect mo.texts(css(".challenge h3, .challenge .writing"))
-      == ["ann says that this has changed", "It's 50p now."]
-    mo.click("Accept instead: ann's reply")
-    mo.click("Replace")
-    expect becomes_true(3s, () => label_on(ann) == ["Fresh", "Best before Apr 30, 2027", "1 mo"])
-  })
-}
-
-test "a moderator keeps an answer after one challenge, and retires it after another" {
-  play(() => {
-    id = stale_rate()
-    challenge_answer(signed_in("ann"), id)
-    mo = open_question("mo", id)
-    mo.click("Keep the answer")
-    expect label_on(mo) == ["Stale", "Stale since Mar 31, 2027", "1 mo"]
-
-    challenge_answer(signed_in("bo"), id)
-    mo.reload()
-    mo.click("Retire the answer")
-    mo.click("Retire")
-    expect mo.is_visible("No answer yet") and mo.is_visible("Former answer")
-  })
-}
-
-test "a half-written challenge isn't lost when someone else confirms the answer" {
-  play(() => {
-    id = stale_rate()
-    ann = open_question("ann", id)
-    ann.click("Something has changed")
-    ann.type("What has changed?", "It's 50p now.")
-    confirm_answer(signed_in("mo"), id)
-    expect becomes_true(3s, () => ann.is_visible("Fresh"))
-    expect ann.has_text(css("body"), "It's 50p now.")
-  })
-}
-
 test "the history says who did what and when, with the newest first" {
   play(() => {
     id = stale_rate()

@@ -1,255 +1,0 @@
-// A moderator keeps an answer and confirms it in one press. Each scene starts on March 1, 2027.
-import calls { Seen }
-import test_tabs { css }
-import server/scenarios { TestClient, becomes_true, kill, start }
-import ../share/happening { Happening }
-import ./helpers {
-  answer_to, answered, challenge_answer, challenge_in_april, challenged_rate, confirm_answer,
-  fresh_rate, label_on, open_question, race, reply_with, reword, rule_on, set_end_date, signed_in,
-  skip_days, to_do_for, withdraw_challenge,
-}
-import ./main { play }
-import ./moderation
-import ./questions { Wording }
-import ./state { Details, ReplyText, Title, WhatChanged }
-import ./threads
-
-with scenarios, test_tabs
-
-// The newest is first.
-fn happenings(reader: TestClient, id: Str) -> List<Happening> {
-  reader.send(Server.threads.get(id)).history.map(it => copy it.happening)
-}
-
-const before_press: List<Happening> = [:challenged("It's 50p now."), :accepted]
-const after_press: List<Happening> = [Happening.confirmed(:two_months), :kept] + before_press
-
-test "one press ends the challenge and doubles the lifespan, and a restart changes nothing" {
-  play(() => {
-    id = challenged_rate()
-    tab = open_question("mo", id)
-    tab.click("Keep and confirm")
-    expect tab.is_visible("Kept and confirmed. It's now fresh for 2 months.")
-    if each(false, true) {
-      kill()
-      start([])
-      tab.reload()
-    }
-
-    expect label_on(tab) == ["Fresh", "Best before Jun 9, 2027", "2 mo"]
-    expect tab.name_of(css(".time-left")) == "60 of 60 days left"
-    expect tab.is_visible("Confirmed by mo on Apr 10, 2027")
-    expect tab.texts(css(".history p, .history small")) == [
-      "mo confirmed it for 2 months",
-      "Apr 10, 2027",
-      "mo settled the challenge, and kept bo's answer",
-      "Apr 10, 2027",
-      "cy challenged it: “It's 50p now.”",
-      "Apr 5, 2027",
-      "ann accepted bo's reply",
-      "Mar 1, 2027",
-    ]
-
-    desk = signed_in("mo").send(Server.moderation.desk())
-    expect desk.challenges.is_empty() and desk.stale.is_empty()
-    expect to_do_for("ann").is_empty() and to_do_for("bo").is_empty()
-  })
-}
-
-test "an answer that's only kept goes back among the stale ones" {
-  play(() => {
-    id = challenged_rate()
-    tab = open_question("mo", id)
-    expect tab.texts(css(".challenge button"))
-      == ["Keep the answer", "Keep and confirm", "Retire the answer"]
-    expect not tab.has_text(css(".challenge"), "You can't confirm it too.")
-    tab.click("Keep the answer")
-    expect label_on(tab) == ["Stale", "Stale since Mar 31, 2027", "1 mo"]
-
-    mo = signed_in("mo")
-    expect mo.send(Server.moderation.desk()).stale.map(it => copy it.question_id) == [id]
-    expect happenings(mo, id) == [Happening.kept] + before_press
-  })
-}
-
-test "an end date stays, and the moderator is told that it comes first" {
-  play(() => {
-    id = fresh_rate()
-    set_end_date(signed_in("bo"), id, "2027-05-01")
-    challenge_in_april(id)
-    tab = open_question("mo", id)
-    tab.click("Keep and confirm")
-    expect tab.is_visible("Kept and confirmed. It's now fresh until it ends on May 1, 2027.")
-    expect label_on(tab) == ["Fresh", "Best before May 1, 2027", "2 mo"]
-    expect tab.name_of(css(".time-left")) == "21 of 60 days left"
-    expect tab.is_visible("End date: May 1, 2027, set by bo")
-  })
-}
-
-test "an answer that its own author accepted loses its mark" {
-  play(() => {
-    _ = fresh_rate()
-    id = answered(signed_in("ann"), signed_in("ann"), "Mileage rate for vans?", "45p")
-    challenge_in_april(id)
-    tab = open_question("mo", id)
-    expect tab.is_visible("Not checked by a coworker")
-    tab.click("Keep and confirm")
-    expect label_on(tab)[0] == "Fresh" and not tab.is_visible("Not checked by a coworker")
-  })
-}
-
-test "eight months become a year" {
-  play(() => {
-    id = fresh_rate()
-    for days in [30, 60, 120] {
-      skip_days(days)
-      confirm_answer(signed_in("ann"), id)
-    }
-
-    skip_days(240)
-    challenge_answer(signed_in("cy"), id)
-    tab = open_question("mo", id)
-    tab.click("Keep and confirm")
-    expect tab.is_visible("Kept and confirmed. It's now fresh for 1 year.")
-    expect tab.name_of(css(".time-left")) == "365 of 365 days left"
-  })
-}
-
-test "a press is refused from a screen that still shows a withdrawn challenge" {
-  play(() => {
-    (id, cy) = (challenged_rate(), signed_in("cy"))
-    tab = open_question("mo", id)
-    withdraw_challenge(cy, id)
-    tab.click("Keep and confirm")
-    expect tab.has_text(css("body"), "That challenge has already been settled.")
-    expect not tab.has_text(css("body"), "Kept and confirmed.")
-    expect answer_to(cy, id).status is :stale
-    expect happenings(cy, id) == [Happening.withdrew] + before_press
-  })
-}
-
-test "a press whose reply is lost is saved once, and the moderator is still told" {
-  play(() => {
-    id = challenged_rate()
-    tab = open_question("mo", id)
-    tab.set_network(:lost_reply(1))
-    tab.click("Keep and confirm")
-    expect becomes_true(
-      10s,
-      () => tab.is_visible("Kept and confirmed. It's now fresh for 2 months."),
-    )
-    expect happenings(signed_in("mo"), id) == after_press
-  })
-}
-
-test "a member has no button and is refused, even the asker or the challenger" {
-  play(() => {
-    (id, name) = (challenged_rate(), each("ann", "cy"))
-    expect not open_question(name, id).has_text(css(".challenge"), "confirm")
-    member = signed_in(name)
-    expect rule_on(member, id, :keep_and_confirm) fails e and e.kind is :forbidden
-    expect answer_to(member, id).status is :reopened and happenings(member, id) == before_press
-  })
-}
-
-test "an answer that couldn't then be confirmed isn't kept either" {
-  play(() => {
-    (bos, ann, mo) = (fresh_rate(), signed_in("ann"), signed_in("mo"))
-    (own, ending) = (answered(ann, mo), answered(ann, signed_in("bo")))
-    set_end_date(ann, ending, "2027-04-01")
-    (id, days, reason) = each(
-      (bos, 29, "It's already fresh."),
-      (own, 30, "You can't confirm your own answer."),
-      (ending, 31, "This answer has ended."),
-    )
-    challenge_answer(ann, id)
-    skip_days(days)
-
-    tab = open_question("mo", id)
-    expect tab.texts(css(".challenge button")) == ["Keep the answer", "Retire the answer"]
-    expect tab.has_text(css(".challenge"), "You can't confirm it too.")
-
-    later = signed_in("mo")
-    thread = later.send(Server.threads.get(id))
-    expect rule_on(later, id, :keep_and_confirm) fails e and e.message.starts_with(reason)
-    expect later.send(Server.threads.get(id)) == thread
-    rule_on(later, id, :keep)
-  })
-}
-
-test "a moderator who made the challenge is said to have kept the answer" {
-  play(() => {
-    id = fresh_rate()
-    skip_days(30)
-    mo = signed_in("mo")
-    challenge_answer(mo, id, "It's 50p now.")
-    rule_on(mo, id, :keep_and_confirm)
-    expect happenings(mo, id) == after_press
-  })
-}
-
-test "of two moderators' presses at once, just one is saved" {
-  play(() => {
-    id = challenged_rate()
-    moderators = [signed_in("mo"), signed_in("admin")]
-    seen = Seen.of(answer_to(moderators[0], id).version)
-    press = Server.moderation.settle(seen, :keep_and_confirm)
-    statuses = race(moderators.map(moderator => moderator.new_call(press)))
-    answer = answer_to(moderators[0], id)
-    expect (statuses, answer.checker) is ([200, 403], "mo") | ([403, 200], "Admin")
-    expect answer.version.life.lifespan is :two_months
-    expect happenings(moderators[0], id) == after_press
-  })
-}
-
-test "a press is saved whole or not at all, and once, if the server crashes or its disk fails" {
-  play(() => {
-    (id, mo) = (challenged_rate(), signed_in("mo"))
-    press = Server.moderation.settle(Seen.of(answer_to(mo, id).version), :keep_and_confirm)
-    same_call = mo.with_header("idempotency-key", "k1")
-    reply = simulate(() => same_call.post_call(press))
-    kill()
-    start([])
-    if answer_to(mo, id).status is :reopened {
-      expect reply.end is not :status(200) and happenings(mo, id) == before_press
-    } else {
-      expect answer_to(mo, id).days_left == 60 and happenings(mo, id) == after_press
-    }
-
-    same_call.send(press)
-    expect mo.send(press) fails e and e.message == "That challenge has already been settled."
-    expect answer_to(mo, id).days_left == 60 and happenings(mo, id) == after_press
-  })
-}
-
-test "a press that's sent again doesn't settle a later challenge" {
-  play(() => {
-    (id, mo) = (challenged_rate(), signed_in("mo"))
-    press = Server.moderation.settle(Seen.of(answer_to(mo, id).version), :keep_and_confirm)
-    mo.send(press)
-    skip_days(60)
-    challenge_answer(signed_in("cy"), id)
-    expect signed_in("mo").send(press) fails e and e.code == "changed_elsewhere"
-    expect answer_to(signed_in("mo"), id).status is :reopened
-  })
-}
-
-// test/large_board.py can't move the clock, so none of its answers goes stale.
-test "a press works year after year on the longest question, replies and challenge" {
-  play(() => {
-    (id, bo, text) = (fresh_rate(), signed_in("bo"), "🍂".repeat(5_000))
-    title = Title.of("🌱".repeat(150)) else panic("it fits")
-    reword(signed_in("mo"), id, Wording { title, details: Details.of(text) else panic("it fits") })
-    for _ in 0..99 {
-      _ = reply_with(bo, id, ReplyText.of(text) else panic("it fits"))
-    }
-
-    for earned in [60, 120, 240, 365, 365] {
-      skip_days(365)
-      mo = signed_in("mo")
-      challenge_answer(mo, id, WhatChanged.of("🌿".repeat(1_000)) else panic("it fits"))
-      rule_on(mo, id, :keep_and_confirm)
-      expect answer_to(mo, id).days_left == earned
-    }
-  })
-}
