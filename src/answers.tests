@@ -1,12 +1,19 @@
-// An answer's life, through calls that anyone could make without the page.
-import server/scenarios { TestClient, day, kill, move_clock, start }
-import ./helpers { accept_post, answer_to, answered, ask_about, choice_of, confirm_answer, invited, joined, race, reply_with, signed_in, skip_days }
+// Accepting a reply, and confirming an answer.
+import test_tabs { css }
+import server/scenarios { TestClient, becomes_true, day, kill, move_clock, start, wait }
+import ./helpers {
+  accept_post, answer_to, answered, ask_about, choice_of, confirm_answer, invited, joined, label_on,
+  open_question, race, reply_with, reword, signed_in, skip_days,
+}
 import ./main { play }
+import ./questions { Wording }
 import ./threads
+
+with scenarios, test_tabs
 
 // ## Accepting
 
-test "an answer is fresh for 30 days, even if the server is down when they end" with scenarios {
+test "an answer is fresh for 30 days, even if the server is down when they end" {
   play(() => {
     id = answered(joined("ann"), joined("bo"))
     move_clock(day * 30 - 1m)
@@ -19,7 +26,7 @@ test "an answer is fresh for 30 days, even if the server is down when they end" 
   })
 }
 
-test "only the asker or a moderator can accept a reply" with scenarios {
+test "only the asker or a moderator can accept a reply" {
   play(() => {
     (ann, bo, (mo, _)) = (joined("ann"), joined("bo"), invited("mo", :moderator))
     id = ask_about(ann, "Where's the key?")
@@ -31,7 +38,7 @@ test "only the asker or a moderator can accept a reply" with scenarios {
   })
 }
 
-test "accepting a stale answer again doesn't renew it" with scenarios {
+test "accepting a stale answer again doesn't renew it" {
   play(() => {
     id = answered(joined("ann"), signed_in("ann"))
     skip_days(31)
@@ -44,7 +51,7 @@ test "accepting a stale answer again doesn't renew it" with scenarios {
   })
 }
 
-test "its author can't renew a stale answer by posting it again" with scenarios {
+test "its author can't renew a stale answer by posting it again" {
   play(() => {
     id = answered(joined("ann"), signed_in("ann"))
     skip_days(31)
@@ -55,7 +62,7 @@ test "its author can't renew a stale answer by posting it again" with scenarios 
   })
 }
 
-test "a screen that's behind can't replace an answer that it hasn't shown" with scenarios {
+test "a screen that's behind can't replace an answer that it hasn't shown" {
   play(() => {
     (ann, (mo, _)) = (joined("ann"), invited("mo", :moderator))
     id = ask_about(ann, "Where's the key?")
@@ -67,12 +74,42 @@ test "a screen that's behind can't replace an answer that it hasn't shown" with 
   })
 }
 
-test "a reply can't be accepted for another question" with scenarios {
+test "a reply can't be accepted for another question" {
   play(() => {
     (ann, bo) = (joined("ann"), joined("bo"))
     post = reply_with(bo, ask_about(ann, "Where's the key?"), "Under the mat.")
     moved = Post { ..post, question_id: ask_about(bo, "Where's my lunch?") }
     expect accept_post(bo, moved) fails e and e.kind is :not_found
+  })
+}
+
+test "an asker replaces an answer, which stays among the replies" {
+  play(() => {
+    id = answered(joined("ann"), joined("bo"))
+    skip_days(10)
+    _ = reply_with(joined("cy"), id, "At reception.")
+    expect not open_question("cy", id).is_visible("Accept instead: cy's reply")
+
+    tab = open_question("ann", id)
+    tab.click("Accept instead: cy's reply")
+    tab.click("Replace")
+    expect label_on(tab) == ["Fresh", "Best before Apr 10, 2027", "1 mo"]
+    expect tab.texts(css(".answer .writing")) == ["At reception."]
+    expect tab.texts(css(".reply .badge, .reply .writing")) == ["Former answer", "Under the mat."]
+  })
+}
+
+test "a reply isn't accepted for a question that was reworded after it was read" {
+  play(() => {
+    (ann, (mo, _)) = (joined("ann"), invited("mo", :moderator))
+    id = ask_about(ann, "Can I expense a taxi?")
+    _ = reply_with(joined("bo"), id, "Yes.")
+    tab = open_question("admin", id)
+    tab.set_network(:late_request(2s))
+    tab.click("Accept as the answer: bo's reply")
+    reword(mo, id, Wording { title: "Can I expense a holiday?" })
+    wait(5s)
+    expect ann.send(Server.threads.get(id)).answer is none
   })
 }
 
@@ -82,8 +119,7 @@ fn lifespan_of(reader: TestClient, id: Str) -> Int {
   answer_to(reader, id).version.life.lifespan.days
 }
 
-test "each confirmation doubles a lifespan up to a year, and a replacement starts again"
-    with scenarios {
+test "each confirmation doubles a lifespan up to a year, and a replacement starts again" {
   play(() => {
     id = answered(joined("ann"), joined("bo"))
     for (lasted, earned) in [(30, 60), (60, 120), (120, 240), (240, 365), (365, 365)] {
@@ -105,7 +141,7 @@ test "each confirmation doubles a lifespan up to a year, and a replacement start
   })
 }
 
-test "nobody can confirm their own answer, whatever their role" with scenarios {
+test "nobody can confirm their own answer, whatever their role" {
   play(() => {
     (bo, _) = invited("bo", each(:member, :moderator, :admin))
     id = answered(joined("ann"), bo)
@@ -116,7 +152,38 @@ test "nobody can confirm their own answer, whatever their role" with scenarios {
   })
 }
 
-test "four people who confirm at once extend an answer only once" with scenarios {
+test "a stale answer's author is told that someone else has to confirm it" {
+  play(() => {
+    id = answered(joined("ann"), joined("bo"))
+    expect not open_question("ann", id).is_visible("Yes, it's still right")
+    skip_days(30)
+    tab = open_question("bo", id)
+    expect not tab.is_visible("Yes, it's still right")
+    expect tab.is_visible("You wrote it, so a coworker has to confirm it.")
+  })
+}
+
+test "of two readers who both confirm, the second is told that it's already fresh" {
+  play(() => {
+    (id, _) = (answered(joined("ann"), joined("bo")), joined("cy"))
+    skip_days(40)
+    (ann, cy) = (open_question("ann", id), open_question("cy", id))
+
+    // Cy clicks first, on a slow connection, and Ann's request overtakes theirs.
+    cy.set_network(:late_request(2s))
+    cy.click("Yes, it's still right")
+    ann.click("Yes, it's still right")
+    expect ann.is_visible("Thanks! It's now fresh for 2 months.")
+    expect becomes_true(5s, () => cy.has_text(css("body"), "Someone may have just confirmed it."))
+    for tab in [ann, cy] {
+      expect label_on(tab) == ["Fresh", "Best before Jun 9, 2027", "2 mo"]
+      expect tab.texts(css(".ladder .reached")) == ["1 mo", "2 mo"]
+      expect tab.is_visible("Confirmed by ann on Apr 10, 2027")
+    }
+  })
+}
+
+test "four people who confirm at once extend an answer only once" {
   play(() => {
     id = answered(joined("ann"), joined("bo"))
     names = ["cy", "di", "ed", "flo"]
@@ -130,7 +197,7 @@ test "four people who confirm at once extend an answer only once" with scenarios
   })
 }
 
-test "a confirmation counts once, even if the server crashes or its disk fails" with scenarios {
+test "a confirmation counts once, even if the server crashes or its disk fails" {
   play(() => {
     id = answered(joined("ann"), joined("bo"))
     skip_days(30)
@@ -143,8 +210,7 @@ test "a confirmation counts once, even if the server crashes or its disk fails" 
   })
 }
 
-test "a screen that's behind can't confirm or challenge an answer that it hasn't shown"
-    with scenarios {
+test "a screen that's behind can't confirm or challenge an answer that it hasn't shown" {
   play(() => {
     (ann, bo) = (joined("ann"), joined("bo"))
     id = answered(ann, bo)

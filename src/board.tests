@@ -1,6 +1,9 @@
 import test_tabs { BrowserTab, css }
 import server/scenarios { becomes_true, day, move_clock, wait }
-import ./helpers { answered, ask_about, bookmark, challenge_answer, confirm_answer, joined, reply_with, signed_in, skip_days }
+import ./helpers {
+  answered, ask_about, bookmark, challenge_answer, confirm_answer, joined, reply_with, signed_in,
+  skip_days,
+}
 import ./main { play }
 import ./questions { Wording }
 

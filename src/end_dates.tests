@@ -1,7 +1,11 @@
-// An answer's end date. Each scene starts on March 1, 2027.
+// An answer's end date.
 import test_tabs { BrowserTab, css, open_blank_tab }
 import server/scenarios { checkpoint, kill, move_clock, start, wait }
-import ./helpers { accept_post, answer_to, challenge_answer, confirm_answer, day_of, ended_rate, ending_rate, fresh_rate, label_on, open_question, race, remove_end_date, reply_with, rule_on, set_end_date, signed_in, skip_days, tabs_with, withdraw_challenge }
+import ./helpers {
+  accept_post, answer_to, challenge_answer, confirm_answer, day_of, ended_rate, ending_rate,
+  fresh_rate, label_on, open_question, race, remove_end_date, reply_with, rule_on, set_end_date,
+  signed_in, skip_days, tabs_with, withdraw_challenge,
+}
 import ./main { play }
 import ./moderation
 import ./threads

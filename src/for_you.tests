@@ -1,6 +1,9 @@
 import test_tabs { css }
 import server/scenarios { becomes_true }
-import ./helpers { accept_post, answered, ask_about, bookmark, challenge_answer, confirm_answer, ended_rate, joined, reply_with, rule_on, set_end_date, signed_in, skip_days, stale_rate, to_do_for }
+import ./helpers {
+  accept_post, answered, ask_about, bookmark, challenge_answer, confirm_answer, ended_rate, joined,
+  reply_with, rule_on, set_end_date, signed_in, skip_days, stale_rate, to_do_for,
+}
 import ./main { play }
 
 with scenarios, test_tabs

@@ -2,7 +2,10 @@ import calls { ExportCall }
 import test_tabs { css, open_tab }
 import server/scenarios { TestClient, anonymous, kill, start, wait }
 import ./board { Request }
-import ./helpers { accept_post, answered, ask_about, bookmark, join_by_form, joined, open_editor, reply_with, signed_in }
+import ./helpers {
+  accept_post, answered, ask_about, bookmark, join_by_form, joined, open_editor, reply_with,
+  signed_in,
+}
 import ./main { play }
 import ./replies
 import ./threads
@@ -36,29 +39,6 @@ test "a question is saved once, even if it's sent again after a crash" with scen
     expect ask_about(same_call, "Where's the key?") == id
     expect ann.send(Server.board.list(Request {})).summaries.size == 1
     expect anonymous().send(Server.board.list(Request {})) fails e and e.kind is :signed_out
-  })
-}
-
-test "topics are counted however they're spelled, and narrow the list" with scenarios, test_tabs {
-  play(() => {
-    ann = joined("ann")
-    _ = ann.send(Server.questions.ask(Wording { title: "Which printer?", topics: ["Office"] }))
-    _ = ann.send(Server.questions.ask(Wording { title: "Which laptop?", topics: ["it"] }))
-    tab = ann.open_tab("/ask")
-    tab.type("Question", "Where's the key?")
-    tab.paste("Topics", "#OFFICE, R&D, keys, doors,")
-    tab.click("Post question")
-    expect tab.is_visible("Choose up to three topics, of up to 24 characters each.")
-    tab.click(css(".chip:nth-child(4) .chip-remove"))
-    tab.click("Post question")
-
-    tab.click("#r&d")
-    expect tab.texts(css(".questions h3")) == ["Where's the key?"]
-    expect tab.texts(css(".topic-picker button")) == ["office 2", "it 1", "keys 1", "r&d 1"]
-    tab.click("office 2")
-    expect tab.texts(css(".questions h3")) == ["Where's the key?", "Which printer?"]
-    tab.click("office 2")
-    expect tab.count(css(".questions h3")) == 3
   })
 }
 

@@ -105,17 +105,3 @@ test "the server allows just the edits and deletions that a reply offers" with s
       != (user.send(Server.replies.delete(Seen.of(post))) fails CallError { kind: :forbidden, .. })
   })
 }
-
-test "a reply's links work and its code can be copied, but its HTML is just text"
-    with scenarios, test_tabs {
-  play(() => {
-    ann = joined("ann")
-    id = ask_about(ann, "How do I connect?")
-    _ = reply_with(ann, id, "<b>See</b> https://wiki.example/vpn?os=mac.\n```sh\nvpn up\n```")
-    tab = ann.open_tab("/questions/{id}")
-    expect tab.texts(css(".reply p")) == ["<b>See</b> https://wiki.example/vpn?os=mac."]
-    expect tab.attribute(css(".reply p a"), "href") == "https://wiki.example/vpn?os=mac"
-    tab.click(css(".writing button"))
-    expect tab.copied() == "vpn up"
-  })
-}

@@ -1,6 +1,6 @@
-// An answer's life, as a question's screen shows it. Each scene starts on March 1, 2027.
+// What a question's screen tells of its answer.
 import test_tabs { css }
-import server/scenarios { anonymous, becomes_true, checkpoint, wait }
+import server/scenarios { anonymous, checkpoint, wait }
 import ./helpers {
   accept_post, answered, ask_about, challenge_answer, confirm_answer, invited, joined, label_on,
   mailed_code, open_question, reply_with, reword, rule_on, signed_in, skip_days, stale_rate,
@@ -11,6 +11,8 @@ import ./questions { Wording }
 import ./reset
 
 with scenarios, test_tabs
+
+// ## The days that are left
 
 test "an accepted reply counts down its month, and then goes stale" {
   play(() => {
@@ -33,66 +35,24 @@ test "an accepted reply counts down its month, and then goes stale" {
   })
 }
 
-test "an asker replaces an answer, which stays among the replies" {
+test "a confirmed answer counts down its longer life, and then offers the next" {
   play(() => {
-    id = answered(joined("ann"), joined("bo"))
-    skip_days(10)
-    _ = reply_with(joined("cy"), id, "At reception.")
-    expect not open_question("cy", id).is_visible("Accept instead: cy's reply")
+    id = stale_rate()
+    confirm_answer(signed_in("ann"), id)
+    skip_days(45)
+    tab = open_question("mo", id)
+    expect tab.has_text(css("hgroup"), "ann asked 2 months ago")
+    expect tab.is_visible("15 of 60 days left. A confirmation after that earns it 4 months.")
+    expect tab.attribute(css(".time-left > div"), "style") is some(style) and style.contains("25%")
 
-    tab = open_question("ann", id)
-    tab.click("Accept instead: cy's reply")
-    tab.click("Replace")
-    expect label_on(tab) == ["Fresh", "Best before Apr 10, 2027", "1 mo"]
-    expect tab.texts(css(".answer .writing")) == ["At reception."]
-    expect tab.texts(css(".reply .badge, .reply .writing")) == ["Former answer", "Under the mat."]
+    skip_days(15)
+    tab.reload()
+    expect tab.is_visible("Its 60 days have run out. The next confirmation earns it 4 months.")
+    expect tab.has_text(css(".callout"), "it will be fresh for 4 months.")
   })
 }
 
-test "a reply isn't accepted for a question that was reworded after it was read" {
-  play(() => {
-    (ann, (mo, _)) = (joined("ann"), invited("mo", :moderator))
-    id = ask_about(ann, "Can I expense a taxi?")
-    _ = reply_with(joined("bo"), id, "Yes.")
-    tab = open_question("admin", id)
-    tab.set_network(:late_request(2s))
-    tab.click("Accept as the answer: bo's reply")
-    reword(mo, id, Wording { title: "Can I expense a holiday?" })
-    wait(5s)
-    expect ann.send(Server.threads.get(id)).answer is none
-  })
-}
-
-test "a stale answer's author is told that someone else has to confirm it" {
-  play(() => {
-    id = answered(joined("ann"), joined("bo"))
-    expect not open_question("ann", id).is_visible("Yes, it's still right")
-    skip_days(30)
-    tab = open_question("bo", id)
-    expect not tab.is_visible("Yes, it's still right")
-    expect tab.is_visible("You wrote it, so a coworker has to confirm it.")
-  })
-}
-
-test "of two readers who both confirm, the second is told that it's already fresh" {
-  play(() => {
-    (id, _) = (answered(joined("ann"), joined("bo")), joined("cy"))
-    skip_days(40)
-    (ann, cy) = (open_question("ann", id), open_question("cy", id))
-
-    // Cy clicks first, on a slow connection, and Ann's request overtakes theirs.
-    cy.set_network(:late_request(2s))
-    cy.click("Yes, it's still right")
-    ann.click("Yes, it's still right")
-    expect ann.is_visible("Thanks! It's now fresh for 2 months.")
-    expect becomes_true(5s, () => cy.has_text(css("body"), "Someone may have just confirmed it."))
-    for tab in [ann, cy] {
-      expect label_on(tab) == ["Fresh", "Best before Jun 9, 2027", "2 mo"]
-      expect tab.texts(css(".ladder .reached")) == ["1 mo", "2 mo"]
-      expect tab.is_visible("Confirmed by ann on Apr 10, 2027")
-    }
-  })
-}
+// ## History
 
 test "the history says who did what and when, with the newest first" {
   play(() => {
@@ -139,22 +99,7 @@ test "the history says when people accept their own reply, and isn't fooled by a
   })
 }
 
-test "a confirmed answer counts down its longer life, and then offers the next" {
-  play(() => {
-    id = stale_rate()
-    confirm_answer(signed_in("ann"), id)
-    skip_days(45)
-    tab = open_question("mo", id)
-    expect tab.has_text(css("hgroup"), "ann asked 2 months ago")
-    expect tab.is_visible("15 of 60 days left. A confirmation after that earns it 4 months.")
-    expect tab.attribute(css(".time-left > div"), "style") is some(style) and style.contains("25%")
-
-    skip_days(15)
-    tab.reload()
-    expect tab.is_visible("Its 60 days have run out. The next confirmation earns it 4 months.")
-    expect tab.has_text(css(".callout"), "it will be fresh for 4 months.")
-  })
-}
+// ## "Not checked by a coworker"
 
 // Looks at the screen of Ann's only question and at each of her lists, which all have to agree.
 fn is_marked(id: Str) -> Bool {

@@ -34,6 +34,29 @@ fn send_form(tab: BrowserTab, form: Form) -> List<Text> {
   tab.texts(css(".topic"))
 }
 
+test "topics are counted however they're spelled, and narrow the list" {
+  play(() => {
+    ann = joined("ann")
+    _ = ann.send(Server.questions.ask(Wording { title: "Which printer?", topics: ["Office"] }))
+    _ = ann.send(Server.questions.ask(Wording { title: "Which laptop?", topics: ["it"] }))
+    tab = ann.open_tab("/ask")
+    tab.type("Question", "Where's the key?")
+    tab.paste("Topics", "#OFFICE, R&D, keys, doors,")
+    tab.click("Post question")
+    expect tab.is_visible("Choose up to three topics, of up to 24 characters each.")
+    tab.click(css(".chip:nth-child(4) .chip-remove"))
+    tab.click("Post question")
+
+    tab.click("#r&d")
+    expect tab.texts(css(".questions h3")) == ["Where's the key?"]
+    expect tab.texts(css(".topic-picker button")) == ["office 2", "it 1", "keys 1", "r&d 1"]
+    tab.click("office 2")
+    expect tab.texts(css(".questions h3")) == ["Where's the key?", "Which printer?"]
+    tab.click("office 2")
+    expect tab.count(css(".questions h3")) == 3
+  })
+}
+
 test "Enter takes the topic that was typed, whether or not it's in use" {
   (form, typed, other) = (each(Form.asking, :editing), each("it", "IT"), each("it", "travel"))
   play(() => {

@@ -3,12 +3,28 @@ import calls { Seen }
 import test_tabs { css }
 import server/scenarios { wait }
 import ./answers
-import ./helpers { answer_to, answered, ask_about, challenge_answer, joined, reply_with, reword, signed_in, skip_days }
+import ./helpers {
+  answer_to, answered, ask_about, challenge_answer, joined, reply_with, reword, signed_in,
+  skip_days,
+}
 import ./main { play }
 import ./questions { Wording }
 import ./replies
 
 with scenarios, test_tabs
+
+test "a reply's links work and its code can be copied, but its HTML is just text" {
+  play(() => {
+    ann = joined("ann")
+    id = ask_about(ann, "How do I connect?")
+    _ = reply_with(ann, id, "<b>See</b> https://wiki.example/vpn?os=mac.\n```sh\nvpn up\n```")
+    tab = ann.open_tab("/questions/{id}")
+    expect tab.texts(css(".reply p")) == ["<b>See</b> https://wiki.example/vpn?os=mac."]
+    expect tab.attribute(css(".reply p a"), "href") == "https://wiki.example/vpn?os=mac"
+    tab.click(css(".writing button"))
+    expect tab.copied() == "vpn up"
+  })
+}
 
 test "a backtick that marks no code is on the answer's screen, and in every list" {
   (text, shown) = each(
