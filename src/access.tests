@@ -66,7 +66,7 @@ test "not even an admin can tell whose a bookmark is" with scenarios {
 // Here the bookmark lifts an answer in the ranking, and puts it on someone's "For you". In one
 // world it's a stranger's, and in the other it's that of Bo, who wrote the answer, or Di, who
 // asked.
-test "nor can they from the ranking or For you, once its answer is stale" with scenarios {
+test "neither the ranking nor For you tells whose a stale answer's bookmark is" with scenarios {
   set_time_limit(10m)
   other_owner = each("bo", "di")
   two_worlds.run(play, worlds => {

@@ -51,7 +51,7 @@ test "accepting a stale answer again doesn't renew it" {
   })
 }
 
-test "its author can't renew a stale answer by posting it again" {
+test "an author can't renew their stale answer by posting it again" {
   play(() => {
     id = answered(joined("ann"), signed_in("ann"))
     skip_days(31)

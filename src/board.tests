@@ -144,7 +144,7 @@ test "a search with no word finds its text in each of the usual places, and noth
   })
 }
 
-test "the second page starts where the first one ends" {
+test "the second page of questions starts where the first one ends" {
   play(() => {
     ann = joined("ann")
     expect ann.open_tab("/").has_text(css(".empty"), "Nobody has asked anything yet.")
@@ -175,7 +175,7 @@ test "someone who is asking is shown the closest questions first" {
   })
 }
 
-test "each row has its own asker and bookmark" {
+test "each question in the list has its own asker and bookmark" {
   play(() => {
     (ann, bo) = (joined("ann"), joined("bo"))
     _ = (ask_about(ann, "Keys"), ask_about(bo, "Lunch"))

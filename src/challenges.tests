@@ -221,7 +221,7 @@ test "an asker can't bring back a retired answer, but can accept a new one" {
   })
 }
 
-test "nor can they bring it back as a reply of their own" {
+test "an asker can't bring back a retired answer as a reply of their own" {
   play(() => {
     id = stale_rate()
     ann = signed_in("ann")
@@ -255,7 +255,7 @@ fn happenings(reader: TestClient, id: Str) -> List<Happening> {
 const before_press: List<Happening> = [:challenged("It's 50p now."), :accepted]
 const after_press: List<Happening> = [Happening.confirmed(:two_months), :kept] + before_press
 
-test "one press ends the challenge and doubles the lifespan, and a restart changes nothing" {
+test "Keep and confirm ends the challenge and doubles the lifespan, which outlasts a restart" {
   play(() => {
     id = challenged_rate()
     tab = open_question("mo", id)
@@ -287,7 +287,7 @@ test "one press ends the challenge and doubles the lifespan, and a restart chang
   })
 }
 
-test "an answer that's only kept goes back among the stale ones" {
+test "an answer that's kept but not confirmed goes back among the stale ones" {
   play(() => {
     id = challenged_rate()
     tab = open_question("mo", id)
@@ -303,7 +303,7 @@ test "an answer that's only kept goes back among the stale ones" {
   })
 }
 
-test "an end date stays, and the moderator is told that it comes first" {
+test "Keep and confirm leaves an end date, and tells the moderator that it comes first" {
   play(() => {
     id = fresh_rate()
     set_end_date(signed_in("bo"), id, "2027-05-01")
@@ -317,7 +317,7 @@ test "an end date stays, and the moderator is told that it comes first" {
   })
 }
 
-test "an answer that its own author accepted loses its mark" {
+test "Keep and confirm clears the mark from an answer that its own author accepted" {
   play(() => {
     _ = fresh_rate()
     id = answered(signed_in("ann"), signed_in("ann"), "Mileage rate for vans?", "45p")
@@ -329,7 +329,7 @@ test "an answer that its own author accepted loses its mark" {
   })
 }
 
-test "eight months become a year" {
+test "Keep and confirm turns eight months into a year" {
   play(() => {
     id = fresh_rate()
     for days in [30, 60, 120] {
@@ -346,7 +346,7 @@ test "eight months become a year" {
   })
 }
 
-test "a press is refused from a screen that still shows a withdrawn challenge" {
+test "Keep and confirm is refused from a screen that still shows a withdrawn challenge" {
   play(() => {
     (id, cy) = (challenged_rate(), signed_in("cy"))
     tab = open_question("mo", id)
@@ -359,7 +359,7 @@ test "a press is refused from a screen that still shows a withdrawn challenge" {
   })
 }
 
-test "a press whose reply is lost is saved once, and the moderator is still told" {
+test "Keep and confirm is saved once if its reply is lost, and the moderator is still told" {
   play(() => {
     id = challenged_rate()
     tab = open_question("mo", id)
@@ -373,7 +373,7 @@ test "a press whose reply is lost is saved once, and the moderator is still told
   })
 }
 
-test "a member has no button and is refused, even the asker or the challenger" {
+test "no member is offered or allowed Keep and confirm, even the asker or the challenger" {
   play(() => {
     (id, name) = (challenged_rate(), each("ann", "cy"))
     expect not open_question(name, id).has_text(css(".challenge"), "confirm")
@@ -383,7 +383,7 @@ test "a member has no button and is refused, even the asker or the challenger" {
   })
 }
 
-test "an answer that couldn't then be confirmed isn't kept either" {
+test "Keep and confirm doesn't keep an answer that couldn't then be confirmed" {
   play(() => {
     (bos, ann, mo) = (fresh_rate(), signed_in("ann"), signed_in("mo"))
     (own, ending) = (answered(ann, mo), answered(ann, signed_in("bo")))
@@ -408,7 +408,7 @@ test "an answer that couldn't then be confirmed isn't kept either" {
   })
 }
 
-test "a moderator who made the challenge is said to have kept the answer" {
+test "Keep and confirm on a moderator's own challenge is recorded as a keeping" {
   play(() => {
     id = fresh_rate()
     skip_days(30)
@@ -419,7 +419,7 @@ test "a moderator who made the challenge is said to have kept the answer" {
   })
 }
 
-test "of two moderators' presses at once, just one is saved" {
+test "of two moderators who press Keep and confirm at once, just one is saved" {
   play(() => {
     id = challenged_rate()
     moderators = [signed_in("mo"), signed_in("admin")]
@@ -433,7 +433,7 @@ test "of two moderators' presses at once, just one is saved" {
   })
 }
 
-test "a press is saved whole or not at all, and once, if the server crashes or its disk fails" {
+test "Keep and confirm is saved whole or not at all, and once, through a crash or a failing disk" {
   play(() => {
     (id, mo) = (challenged_rate(), signed_in("mo"))
     press = Server.moderation.settle(Seen.of(answer_to(mo, id).version), :keep_and_confirm)
@@ -453,7 +453,7 @@ test "a press is saved whole or not at all, and once, if the server crashes or i
   })
 }
 
-test "a press that's sent again doesn't settle a later challenge" {
+test "a Keep and confirm that's sent again doesn't settle a later challenge" {
   play(() => {
     (id, mo) = (challenged_rate(), signed_in("mo"))
     press = Server.moderation.settle(Seen.of(answer_to(mo, id).version), :keep_and_confirm)
@@ -466,7 +466,7 @@ test "a press that's sent again doesn't settle a later challenge" {
 }
 
 // test/large_board.py can't move the clock, so none of its answers goes stale.
-test "a press works year after year on the longest question, replies and challenge" {
+test "Keep and confirm works year after year on the longest question, replies and challenge" {
   play(() => {
     (id, bo, text) = (fresh_rate(), signed_in("bo"), "🍂".repeat(5_000))
     title = Title.of("🌱".repeat(150)) else panic("it fits")

@@ -56,7 +56,7 @@ test "only a moderator changes a date that has come, and the answer then goes by
   })
 }
 
-test "a date has to begin in the setter's future, and at most 3,650 days away" {
+test "an end date has to begin in the setter's future, and at most 3,650 days away" {
   play(() => {
     (id, bo) = (fresh_rate(), signed_in("bo"))
     for day in ["0000-01-01", "2027-03-01", "2037-02-27", "2037-03-01", "9999-12-31"] {
@@ -77,7 +77,7 @@ test "a date has to begin in the setter's future, and at most 3,650 days away" {
   })
 }
 
-test "a date is changed only by whoever set it last or a moderator, from a screen that shows it" {
+test "only its last setter or a moderator changes an end date, from a screen that shows it" {
   play(() => {
     id = fresh_rate()
     (ann, bo, mo) = (signed_in("ann"), signed_in("bo"), signed_in("mo"))
@@ -234,7 +234,7 @@ test "an asker sets, moves and removes a date, and the history tells of each" {
   })
 }
 
-test "a date comes at midnight in its setter's time zone" {
+test "an end date comes at midnight in its setter's time zone" {
   play(() => {
     id = fresh_rate()
     bo = open_in_zone("bo", id, "America/New_York")
@@ -254,7 +254,7 @@ test "a date comes at midnight in its setter's time zone" {
   })
 }
 
-test "a date reads the same in any other time zone" {
+test "an end date reads the same in every time zone" {
   play(() => {
     id = fresh_rate()
     set_end_date(signed_in("bo"), id, "2027-03-11", "America/New_York")
@@ -311,7 +311,7 @@ test "a moderator who was about to retire an answer doesn't, if its challenge is
   })
 }
 
-test "a date is set and recorded once, even if the server crashes or its disk fails" {
+test "an end date is set and recorded once, even if the server crashes or its disk fails" {
   play(() => {
     (id, bo) = (fresh_rate(), signed_in("bo"))
     setting = Server.end_dates.set(Seen.of(answer_to(bo, id).version), day_of("2027-03-11"), "UTC")

@@ -8,7 +8,7 @@ import ./main { play }
 
 with scenarios, test_tabs
 
-test "a person is shown just what needs them, once each, until someone deals with it" {
+test "For you has just what needs a person, once each, until someone deals with it" {
   play(() => {
     (ann, bo) = (joined("ann"), joined("bo"))
     (challenged, kept) = (answered(bo, ann, "Challenged"), answered(bo, bo, "Bookmarked"))
@@ -45,7 +45,7 @@ test "an asker isn't asked to choose a reply that's been retired" {
   })
 }
 
-test "an ended answer is there for its asker and its author, once each" {
+test "For you has an ended answer for its asker and its author, once each" {
   play(() => {
     id = ended_rate()
     (ann, heading) = (signed_in("ann"), "This has ended. What's the answer now?")
@@ -59,7 +59,7 @@ test "an ended answer is there for its asker and its author, once each" {
   })
 }
 
-test "each shelf has only that person's questions" {
+test "each of a person's shelves has only their questions" {
   play(() => {
     (ann, bo) = (joined("ann"), joined("bo"))
     (keys, lunch) = (answered(ann, bo, "Keys"), answered(bo, ann, "Lunch"))

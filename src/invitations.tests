@@ -48,7 +48,7 @@ test "disabling someone withdraws the unused invitations that they sent last" wi
   })
 }
 
-test "so does demoting them after a restart, which frees the address" with scenarios {
+test "demoting someone after a restart withdraws their invitation, and frees its address" with scenarios {
   play(() => {
     _ = invited("mo", :moderator)
     wus = send_invitation("mo", "wu")
@@ -185,7 +185,7 @@ fn play_steps(steps: [Step]) {
 
 type Steps = List<Step> where it.size <= 10
 
-test "a link works just until its last sender is disabled or demoted" (steps: Steps)
+test "an invitation works just until its last sender is disabled or demoted" (steps: Steps)
     with scenarios {
   set_time_limit(5m)
   play(() => play_steps(steps))

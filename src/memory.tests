@@ -57,7 +57,7 @@ test "no list, nor the counts above every screen, holds all that's been written"
   expect sizes == (row_count, 0, 4, 0, row_count, replied_to, replied_to)
 }
 
-test "nor do the lists of ended answers" {
+test "no list of ended answers holds all that's been written" {
   var db = flooded(:replies_to_each)
   ending = Ending {
     date: EndDate { day: time.date(now), comes_at: now, set_at: now },

@@ -295,7 +295,7 @@ test "the server agrees with a plain model" (steps: Steps) with scenarios {
 }
 
 // Generated steps seldom get two questions this far.
-test "it agrees while two answers are challenged, retired and replaced" with scenarios {
+test "the model agrees while two answers are challenged, retired and replaced" with scenarios {
   deeds: [Deed] = [:challenge, :reply, :settle(:retire), :accept(:bo, false)]
   play(() => play_steps(deeds.flat_map(deed => [
     Step.act(:admin, :keys, deed),
@@ -303,7 +303,7 @@ test "it agrees while two answers are challenged, retired and replaced" with sce
   ])))
 }
 
-test "it agrees while two answers end, one of them under a challenge" with scenarios {
+test "the model agrees while two answers end, one of them under a challenge" with scenarios {
   play(() => play_steps([
     :act(:ann, :keys, :end_after(:almost_a_month)),
     :act(:bo, :lunch, :end_after(:a_day)),
@@ -320,7 +320,7 @@ test "it agrees while two answers end, one of them under a challenge" with scena
 }
 
 // The admin wrote the printer's answer, and the others are still fresh in the second round.
-test "it agrees on which answers can be kept and confirmed" with scenarios {
+test "the model agrees on which answers can be kept and confirmed" with scenarios {
   round = Subject.all.flat_map(subject => [
     Step.act(:ann, subject, :challenge),
     :act(:ann, subject, :settle(:keep_and_confirm)),

@@ -76,7 +76,7 @@ test "ended answers leave the ranking for a list of their own, with the earliest
   })
 }
 
-test "the screen says when there's nothing to do, and is closed to members"
+test "Moderation says when there's nothing to do, and is closed to members"
     with scenarios, test_tabs {
   play(() => {
     tab = invited("mo", :moderator).0.open_tab("/moderation")

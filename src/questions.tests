@@ -144,7 +144,7 @@ test "a question isn't deleted along with a reply that the moderator hasn't seen
   })
 }
 
-test "nor if that reply has taken the place of one that they had seen" with scenarios {
+test "a question isn't deleted if a reply that the moderator saw has been swapped for another" with scenarios {
   play(() => {
     (ann, admin) = (joined("ann"), signed_in("admin"))
     id = ask_about(ann, "Where's the key?")

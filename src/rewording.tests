@@ -20,7 +20,7 @@ test "an asker can't turn a reply into the answer to another question" with scen
   })
 }
 
-test "a moderator can't do that without the history showing it" with scenarios {
+test "a moderator can't reword an answered question without the history showing it" with scenarios {
   play(() => {
     (bo, (mo, _)) = (joined("bo"), invited("mo", :moderator))
     id = answered(joined("ann"), bo, "Can I expense a taxi?", "Yes")

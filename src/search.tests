@@ -32,7 +32,7 @@ test "no emoji changes a search for words, even if it touches them" {
   }
 }
 
-test "signs count only at the end of a word, straight after a letter" {
+test "a search counts a + or a # only at the end of a word, straight after a letter" {
   signs = each("+", "#", "++", "+#")
   (before, is_letter) = each(("c", true), ("é", true), ("हिंदी", true), ("c4", false), ("4", false))
   (after, is_end) =

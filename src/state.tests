@@ -520,7 +520,7 @@ test "a moderator's rewording under a reply goes in the history once" {
   expect editing(before, "mo", edited, [event, event]) == rule
 }
 
-test "no other edit goes in the history" {
+test "no edit of a question goes in the history but a moderator's rewording under a reply" {
   expect editing(asked(), "mo", with_new_topics(), [rewording_by("mo")]) == untrue_entry
   expect editing(with_replies_by([]), "mo", with_new_title(), [rewording_by("mo")]) == untrue_entry
   expect editing(with_replies_by(["ann"]), "ann", with_new_title(), [rewording_by("ann")])
@@ -598,17 +598,19 @@ test "every change to an answer goes in its history once" (deed: Deed) {
 
 const untrue_entry = "a history entry says just what happened"
 
-test "an entry can't tell of something that never happened" (deed: Deed) {
+test "a history entry can't tell of something that never happened" (deed: Deed) {
   expect recording(deed.state_before(), [], [deed.event()]) == untrue_entry
 }
 
-test "an entry can't have the wrong kind" (done: Deed, told: Deed) {
+test "a history entry can't have the wrong kind" (done: Deed, told: Deed) {
   event = Event { ..done.event(), happening: told.happening }
   expect recording(done.state_before(), [done], [event])
     == if told == done { "allowed" } else { untrue_entry }
 }
 
-test "an entry can't have the wrong person, author, time, lifespan, date or words" (deed: Deed) {
+test "a history entry can't have the wrong person, author, time, lifespan, date or words" (
+  deed: Deed,
+) {
   forged = each(
     Event { ..deed.event(), person_id: "ann" },
     Event { ..deed.event(), author_id: if deed is :replace { "bo" } else { "cy" } },
@@ -622,7 +624,7 @@ test "an entry can't have the wrong person, author, time, lifespan, date or word
   expect recording(deed.state_before(), [deed], [forged]) == untrue_entry
 }
 
-test "an entry can't leave out a part of what happened" (told: Deed) {
+test "a history entry can't leave out a part of what happened" (told: Deed) {
   expect recording(answered(), [:confirm, :dispute], [told.event()]) == lifespan_changed
   expect recording(answered(), [:set_date, :dispute], [told.event()]) == untrue_entry
 
@@ -705,7 +707,7 @@ test "keeping and confirming leaves the end date as it is" {
     == "only a stale answer is extended"
 }
 
-test "it makes two entries, and no other change does" {
+test "keeping and confirming makes two history entries, and no other change does" {
   rule = "every change to an answer goes in its history once"
   deeds: List<Deed> = each([], [:keep], [:confirm], [:keep, :confirm, :confirm])
   expect keeping_and_confirming(challenged(), deeds: deeds) == rule
@@ -713,7 +715,7 @@ test "it makes two entries, and no other change does" {
   expect recording(challenged(), [:keep], [Deed.keep.event(), Deed.confirm.event()]) == rule
 }
 
-test "they're the keeping and then the confirmation" {
+test "keeping and confirming is recorded as the keeping and then the confirmation" {
   (first, second) = (Deed.all[each(0..Deed.all.size)], Deed.all[each(0..Deed.all.size)])
   expect keeping_and_confirming(challenged(), deeds: [first, second]) == match (first, second) {
     (:keep, :confirm) => "allowed"
@@ -722,7 +724,7 @@ test "they're the keeping and then the confirmation" {
   }
 }
 
-test "neither can have the wrong person, author, time, kind or lifespan" {
+test "no entry for keeping and confirming has a wrong person, author, time, kind or lifespan" {
   var events = [Deed.keep.event(), Deed.confirm.event()]
   edit event = events[each(0, 1)]
   event = each(

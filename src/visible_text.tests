@@ -41,7 +41,7 @@ test "an invisible title is refused, whether it's new or an edit" with scenarios
   })
 }
 
-test "so is a reply" with scenarios, test_tabs {
+test "an invisible reply is refused, whether it's new or an edit" with scenarios, test_tabs {
   play(() => {
     (ann, refusal) = (joined("ann"), "Write a reply of up to 5,000 characters.")
     post = reply_with(ann, ask_about(ann, "Where's the key?"), "Anyone?")
@@ -52,7 +52,7 @@ test "so is a reply" with scenarios, test_tabs {
   })
 }
 
-test "so is a challenge" with scenarios, test_tabs {
+test "an invisible challenge is refused" with scenarios, test_tabs {
   play(() => {
     id = stale_rate()
     tab = signed_in("ann").open_tab("/questions/{id}")
@@ -62,7 +62,8 @@ test "so is a challenge" with scenarios, test_tabs {
   })
 }
 
-test "so is a name, whether it's for joining or for an invitation" with scenarios, test_tabs {
+test "an invisible name is refused, whether it's for joining or for an invitation"
+    with scenarios, test_tabs {
   play(() => {
     (tab, refusal) = (open_tab("/", browser: "phone"), "Enter a name of up to 100 characters.")
     tab.click("Create an account")

@@ -136,7 +136,7 @@ test "a reply with ten code blocks, ten links and twenty bits of code keeps them
   })
 }
 
-test "a flood of challenges or of earlier details is shown as typed too" {
+test "a flood of challenges or of earlier details is shown as typed" {
   set_time_limit(120s)
   text: Text = "```\nQ\n```\nZ\n".repeat(83)
   play(() => {

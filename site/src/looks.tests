@@ -13,7 +13,7 @@ test "a person's texts are drawn in full until they weigh over 20,000" {
   expect styles_of(copies(20, bits) + ["http://a"]) == copies(20, Style.as_typed) + [:full]
 }
 
-test "the lighter ones then keep their formatting, and lose colors only if they still weigh more" {
+test "in a flood, light texts keep their formatting, and their colors unless they weigh too much" {
   expect styles_of(copies(100, how_to("make"))) == copies(100, Style.full)
   expect styles_of(copies(100, how_to("make clean"))) == copies(100, Style.uncolored)
 
