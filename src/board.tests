@@ -112,6 +112,18 @@ test "a search tells C++ and C# from C" {
   })
 }
 
+test "a search reads only its first 600 bytes" {
+  play(() => {
+    ann = joined("ann")
+    _ = ask_about(ann, "Where is the printer?")
+    tab = ann.open_tab("/")
+    (spaces, is_found) = each((593, true), (592, false))
+    tab.paste("Search", "printer{" ".repeat(spaces)}zebra")
+    wait(1s)
+    expect titles_on(tab).has("Where is the printer?") == is_found
+  })
+}
+
 fn search_on(tab: BrowserTab, typed: Str) -> List<Text> {
   tab.type("Search", typed)
   wait(1s)

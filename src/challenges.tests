@@ -136,6 +136,27 @@ test "only its challenger can withdraw a challenge" {
   })
 }
 
+test "a moderator who withdraws their challenge after the end date leaves the answer ended" {
+  play(() => {
+    id = fresh_rate()
+    set_end_date(signed_in("bo"), id, "2027-03-11")
+    challenge_answer(signed_in("mo"), id)
+    skip_days(15)
+    tab = open_question("mo", id)
+    expect tab.texts(css(".challenge button"))
+      == ["Keep the answer", "Retire the answer", "Withdraw my challenge"]
+    expect tab.texts(css(".shelf-life p")) == [
+      "It can't be confirmed while it's challenged. A replacement would start again at 1 month.",
+    ]
+
+    tab.click("Withdraw my challenge")
+    expect tab.texts(css(".history p"))[0] == "mo withdrew their challenge"
+    expect tab.texts(css(".stamp")) == ["Ended Mar 11, 2027"]
+    expect tab.texts(css(".shelf-life p"))
+      == ["It has ended, so it can't be confirmed. A replacement would start again at 1 month."]
+  })
+}
+
 test "of a withdrawal and a retirement at once, just one is saved" {
   play(() => {
     id = fresh_rate()

@@ -3,10 +3,11 @@ import test_tabs { BrowserTab, css, open_blank_tab }
 import server/scenarios { checkpoint, kill, move_clock, start, wait }
 import ./helpers {
   accept_post, answer_to, challenge_answer, confirm_answer, day_of, ended_rate, ending_rate,
-  fresh_rate, label_on, open_question, race, remove_end_date, reply_with, rule_on, set_end_date,
-  signed_in, skip_days, tabs_with, withdraw_challenge,
+  fresh_rate, id_of, label_on, open_question, race, remove_end_date, reply_with, rule_on,
+  set_end_date, signed_in, skip_days, tabs_with, withdraw_challenge,
 }
 import ./main { play }
+import ./people
 import ./moderation
 import ./threads
 
@@ -141,6 +142,22 @@ test "a member's withdrawals and date changes on one question stop at 20 togethe
     set_end_date(mo, id, "2027-03-21")
     challenge_answer(cy, id)
     withdraw_challenge(cy, id)
+  })
+}
+
+test "a member's 20 changes include those made as a moderator, to an earlier answer" {
+  play(() => {
+    (id, mo, admin) = (fresh_rate(), signed_in("mo"), signed_in("admin"))
+    for _ in 0..10 {
+      set_end_date(mo, id, "2027-03-11")
+      remove_end_date(mo, id)
+    }
+
+    accept_post(signed_in("ann"), reply_with(mo, id, "50p"))
+    admin.send(Server.people.set_role(id_of(admin, "mo"), :member))
+    expect open_question("mo", id).texts(css(".end-date"))
+      == ["You've used all 20 of your withdrawals and end date changes on this question."]
+    expect open_question("ann", id).texts(css(".end-date button")) == ["Set an end date"]
   })
 }
 

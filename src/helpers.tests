@@ -23,7 +23,7 @@ import ./questions { Wording }
 import ./replies { Post }
 import ./reset
 import ./roles { Role }
-import ./state { ReplyText, Title, WhatChanged }
+import ./state { ReplyText, Title, UserName, WhatChanged }
 import ./threads { ShownAnswer }
 
 // ## People
@@ -60,6 +60,14 @@ pub fn invited(name: Str, role: Role = :member) -> (TestClient, Text) {
   admin.send(Server.people.invite(name, "{name}@example.com", role))
   anonymous().send(Server.reset.set_password(mailed_code(name, since), "a-password"))
   (signed_in(name), id_of(admin, name))
+}
+
+// Returns a second account that goes by this name.
+pub fn namesake_of(name: UserName) -> TestClient {
+  (admin, since) = (signed_in("admin"), checkpoint())
+  admin.send(Server.people.invite(name, "other@example.com", :member))
+  anonymous().send(Server.reset.set_password(mailed_code("other", since), "a-password"))
+  signed_in("other")
 }
 
 pub fn id_of(staff: TestClient, name: Str) -> Text {

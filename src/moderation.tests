@@ -1,5 +1,5 @@
 // The moderators' screen, with its three lists.
-import test_tabs { css }
+import test_tabs { BrowserTab, css }
 import server/scenarios
 import ./helpers {
   accept_post, answered, bookmark, challenge_answer, confirm_answer, ended_rate, invited, joined,
@@ -73,6 +73,48 @@ test "ended answers leave the ranking for a list of their own, with the earliest
       "Later | Apr 30, 2027 | ann",
       "Latest | May 1, 2027 | ann",
     ]
+  })
+}
+
+const ended_table = ".ended-answers"
+const stale_table = ".ended-answers + section"
+
+// Opens Moderation on a board that has that many ended answers, and as many stale ones.
+fn open_with_each(count: Int) -> BrowserTab {
+  ann = joined("ann")
+  for number in 1..=count {
+    set_end_date(ann, answered(ann, ann, "Ended {number}"), "2027-03-11")
+    _ = answered(ann, ann, "Stale {number}")
+  }
+
+  skip_days(30)
+  signed_in("admin").open_tab("/moderation")
+}
+
+test "ten ended answers and ten stale ones are all shown, with no buttons for pages"
+    with scenarios, test_tabs {
+  play(() => {
+    tab = open_with_each(10)
+    for section in [ended_table, stale_table] {
+      expect tab.count(css("{section} tbody tr")) == 10
+      expect tab.count(css("{section} button")) == tab.count(css("{section} table button"))
+    }
+  })
+}
+
+test "the ended answers and the stale ones each have their own pages of 25"
+    with scenarios, test_tabs {
+  play(() => {
+    tab = open_with_each(26)
+    for section in [ended_table, stale_table] {
+      expect tab.count(css("{section} tbody tr")) == 25
+      expect tab.count(css("{section} [aria-label='Next page']")) == 1
+    }
+
+    tab.click(css("{stale_table} [aria-label='Next page']"))
+    expect tab.texts(css("{stale_table} tbody td"))
+      == ["26", "Stale 26", "0", "Mar 31, 2027", "ann"]
+    expect tab.texts(css("{ended_table} tbody a")) == List.filled_by(25, i => Text("Ended {i + 1}"))
   })
 }
 

@@ -2,10 +2,7 @@ import calls { ExportCall }
 import test_tabs { css, open_tab }
 import server/scenarios { TestClient, anonymous, kill, start, wait }
 import ./board { Request }
-import ./helpers {
-  accept_post, answered, ask_about, bookmark, join_by_form, joined, open_editor, reply_with,
-  signed_in,
-}
+import ./helpers { accept_post, answered, ask_about, bookmark, join_by_form, joined, open_editor, reply_with, signed_in }
 import ./main { play }
 import ./replies
 import ./threads

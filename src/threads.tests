@@ -1,14 +1,12 @@
 // What a question's screen tells of its answer.
 import test_tabs { css }
-import server/scenarios { anonymous, checkpoint, wait }
+import server/scenarios { wait }
 import ./helpers {
   accept_post, answered, ask_about, challenge_answer, confirm_answer, invited, joined, label_on,
-  mailed_code, open_question, reply_with, reword, rule_on, signed_in, skip_days, stale_rate,
+  namesake_of, open_question, reply_with, reword, rule_on, signed_in, skip_days, stale_rate,
 }
 import ./main { play }
-import ./people
 import ./questions { Wording }
-import ./reset
 
 with scenarios, test_tabs
 
@@ -84,12 +82,9 @@ test "the history says who did what and when, with the newest first" {
 
 test "the history says when people accept their own reply, and isn't fooled by a namesake" {
   play(() => {
-    (admin, since) = (signed_in("admin"), checkpoint())
-    admin.send(Server.people.invite("ann", "other@example.com", :member))
-    anonymous().send(Server.reset.set_password(mailed_code("other", since), "a-password"))
-    ann = joined("ann")
+    (namesake, ann) = (namesake_of("ann"), joined("ann"))
     id = answered(ann, ann)
-    accept_post(ann, reply_with(signed_in("other"), id, "At reception."))
+    accept_post(ann, reply_with(namesake, id, "At reception."))
     accept_post(ann, reply_with(ann, id, "On its hook."))
     expect open_question("ann", id).texts(css(".history p")) == [
       "ann replaced the answer with their own reply",

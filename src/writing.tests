@@ -4,8 +4,8 @@ import test_tabs { css }
 import server/scenarios { wait }
 import ./answers
 import ./helpers {
-  answer_to, answered, ask_about, challenge_answer, joined, reply_with, reword, signed_in,
-  skip_days,
+  answer_to, answered, ask_about, challenge_answer, joined, namesake_of, open_question, reply_with,
+  reword, signed_in, skip_days,
 }
 import ./main { play }
 import ./questions { Wording }
@@ -87,6 +87,16 @@ test "a code block looks the same with a space before its language" {
   })
 }
 
+test "any one word after an opening fence is shown above the code, and left out of a list" {
+  play(() => {
+    ann = joined("ann")
+    tab = ann.open_tab("/questions/{answered(ann, joined("bo"), "Keys", "```sudo\nreboot\n```")}")
+    expect tab.texts(css(".answer .viewer-title, .answer pre")) == ["sudo", "reboot"]
+    tab.visit("/")
+    expect tab.texts(css(".excerpt")) == ["reboot"]
+  })
+}
+
 // ## One person's floods. test/crowded_question.py times some of these in a real browser.
 
 // Chromium draws this many elements in a few seconds.
@@ -133,6 +143,24 @@ test "a reply with ten code blocks, ten links and twenty bits of code keeps them
     expect tab.count(css("{first} .color-string")) == if has_colors { 10 } else { 0 }
     tab.click(css("{first} .writing > :last-child button"))
     expect tab.copied() == code
+  })
+}
+
+test "two people with the same name share one allowance, which can be used to the full" {
+  set_time_limit(120s)
+  bits: Text = "`a` ".repeat(1_000)
+  play(() => {
+    (ann, bo) = (joined("ann"), joined("bo"))
+    id = ask_about(ann, "Keys")
+    for _ in 0..20 { bo.send(Server.replies.post(id, bits)) }
+    _ = reply_with(ann, id, "http://a")
+    tab = open_question("ann", id)
+    expect tab.count(css(".reply code")) == 20_000 and tab.count(css(".reply p a")) == 1
+
+    _ = reply_with(namesake_of("bo"), id, "http://a")
+    tab.reload()
+    expect tab.texts(css(".reply .writing"))[..20] == List.filled(20, Text(bits.trim()))
+    expect tab.texts(css(".reply p a")) == ["http://a", "http://a"]
   })
 }
 
