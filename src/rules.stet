@@ -9,88 +9,18 @@ pub State is saved_state.Stored {
 
   fn rules(before: State, after: State, edit tx: Tx) {
     // A new table won't compile until it's listed here.
-    State { names, inviters, questions, replies, answers, history: _, bookmarks } = after
-    is_moderator = roles.is_moderator(tx.role)
+    State {
+      names: _,
+      inviters: _,
+      questions: _,
+      replies: _,
+      answers: _,
+      history: _,
+      bookmarks: _,
+    } = after
 
-    only_own_name = names.all_changes(before.names, (member_id, _, _) => member_id == tx.user_id)
-    names_stay =
-      tx.keeps_rule("only moderators can set someone else's name", only_own_name or is_moderator)
-    proved require names_stay
-
-    inviters_are_real = tx.keeps_rule(
-      "nobody invites in someone else's name",
-      inviters.all_changes(before.inviters, (_, _, id) => id is none or id == tx.user_id),
-    )
-    proved require inviters_are_real
-
-    askers_are_real = tx.keeps_rule(
-      "nobody asks in someone else's name",
-      questions.all_new_values(before.questions, it => it.asker_id, id => id == tx.user_id),
-    )
-    proved require askers_are_real
-
-    questions_stay = tx.keeps_rule(
-      "only a moderator changes a question that's another's, or that others rely on",
-      questions.all_changes(before.questions, (id, old_question, new_question) => {
-        asker_id = old_question?.asker_id else return true
-        is_relied_on =
-          before.answers.has(id) or (new_question is none and before.replies.count_under(id) > 0)
-        is_moderator or (asker_id == tx.user_id and not is_relied_on)
-      }),
-    )
-    proved require questions_stay
-
-    authors_are_real = tx.keeps_rule(
-      "nobody writes or rewrites a reply in someone else's name",
-      replies.all_new_values(
-        before.replies,
-        it => (it.author_id, it.text),
-        it => it.0 == tx.user_id,
-      ),
-    )
-    proved require authors_are_real
-
-    replies_stay = tx.keeps_rule(
-      "only its author or a moderator takes a reply away",
-      replies.all_changes(before.replies, (_, old_reply, new_reply) => {
-        author_id = old_reply?.author_id else return true
-        new_reply?.author_id == author_id or author_id == tx.user_id or is_moderator
-      }),
-    )
-    proved require replies_stay
-
-    // Otherwise a moderator could take over a reply, and its real author could then confirm it.
-    credit_stays = tx.keeps_rule(
-      "a question keeps its asker, and a reply its author",
-      questions.all_changes(before.questions, (_, earlier, later) => {
-        earlier is none or later is none or earlier?.asker_id == later?.asker_id
-      })
-        and replies.all_changes(before.replies, (_, earlier, later) => {
-          earlier is none or later is none or earlier?.author_id == later?.author_id
-        }),
-    )
-    proved require credit_stays
-
-    texts_are_visible = tx.keeps_rule(
-      "a new or changed name, title, reply or challenge can be seen",
-      names.all_new_values(before.names, name => name, name => is_visible(name))
-        and questions.all_new_values(before.questions, it => it.title, title => is_visible(title))
-        and replies.all_new_values(before.replies, it => it.text, text => is_visible(text))
-        and answers.all_new_values(
-          before.answers,
-          it => it.challenge,
-          challenge => { is_visible(challenge?.what_changed else return true) },
-        ),
-    )
-    proved require texts_are_visible
-
-    replies_are_limited = tx.keeps_rule(
-      "nobody replies to a question once they've had their share",
-      replies.all_changes(before.replies, (key, old_reply, _) => {
-        old_reply is not none or before.count_replies_by(tx.user_id, key.0) < max_replies_each
-      }),
-    )
-    proved require replies_are_limited
+    check_people(before, after, edit tx)
+    check_posting(before, after, edit tx)
 
     answers_start_over = tx.keeps_rule(
       "a newly accepted answer starts at one month",
@@ -242,14 +172,6 @@ pub State is saved_state.Stored {
       amendments_are_limited(before, after, tx),
     )
     proved require history_is_limited
-
-    only_own_bookmarks = tx.keeps_rule(
-      "only its owner adds or removes a bookmark",
-      bookmarks.all_changes(before.bookmarks, (key, _, added_at) => {
-        key.1 == tx.user_id or (added_at is none and not questions.has(key.0))
-      }),
-    )
-    proved require only_own_bookmarks
   }
 
   fn invariants(before: State, after: State, edit checks: saved_state.Checks) {

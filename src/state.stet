@@ -3,6 +3,8 @@
 part answer_rules
 part bookmark_table
 part rules
+part rules/people
+part rules/posting
 
 import unicode
 import server/backend { User }
