@@ -4,66 +4,6 @@ part of state
 
 // ## Accepting
 
-// Tests each answer that's new, or is now another reply. `rule` is given its question's id.
-fn all_acceptances(before: State, after: State, rule: fn(Text, Answer) -> Bool) -> Bool {
-  after.answers.all_changes(before.answers, (id, old_answer, new_answer) => {
-    answer = new_answer else return true
-    old_answer?.reply_id == answer.reply_id or rule(id, answer)
-  })
-}
-
-fn starts_at_one_month(before: State, after: State, tx: Tx) -> Bool {
-  all_acceptances(before, after, (_, answer) => {
-    answer.life.since == tx.now and answer.life.lifespan.days == 30
-  })
-}
-
-fn starts_afresh(before: State, after: State) -> Bool {
-  all_acceptances(before, after, (_, answer) => answer.challenge is none and answer.ending is none)
-}
-
-fn asker_or_moderator_accepts(before: State, after: State, tx: Tx) -> Bool {
-  all_acceptances(before, after, (id, _) => {
-    before.questions.get(id)?.asker_id == tx.user_id or roles.is_moderator(tx.role)
-  })
-}
-
-fn another_moderator_restores(before: State, after: State, tx: Tx) -> Bool {
-  all_acceptances(before, after, (id, answer) => {
-    reply = before.replies.get((id, answer.reply_id)) else return true
-    not reply.was_accepted or (roles.is_moderator(tx.role) and reply.author_id != tx.user_id)
-  })
-}
-
-// The other rules know an answer by its reply's id, which a copy of its words doesn't have.
-fn others_accept_copies(before: State, after: State, tx: Tx) -> Bool {
-  all_acceptances(before, after, (id, answer) => {
-    reply = after.replies.get((id, answer.reply_id)) else return true
-    reply.author_id != tx.user_id or not reply.repeats(before.accepted_texts(id))
-  })
-}
-
-fn accepted_words_stay(before: State, after: State) -> Bool {
-  after.replies.all_changes(before.replies, (_, old_reply, new_reply) => {
-    old_reply?.was_accepted != true or new_reply is none or new_reply == old_reply
-  })
-}
-
-// The mark freezes a reply, and shows it to everyone as a former answer.
-fn only_answers_are_marked(before: State, after: State) -> Bool {
-  after.replies.all_changes(before.replies, (key, old_reply, new_reply) => {
-    is_newly_marked = old_reply?.was_accepted != true and new_reply?.was_accepted == true
-    not is_newly_marked or after.answers.get(key.0)?.reply_id == key.1
-  })
-}
-
-fn moderators_delete_former_answers(before: State, after: State, tx: Tx) -> Bool {
-  roles.is_moderator(tx.role)
-    or after.replies.all_changes(before.replies, (_, old_reply, new_reply) => {
-      new_reply is not none or old_reply?.was_accepted != true
-    })
-}
-
 // This can be broken by accepting an answer, or by changing or removing its reply.
 fn answers_are_replies(before: State, after: State) -> Bool {
   all_acceptances(before, after, (id, answer) => {
@@ -73,71 +13,6 @@ fn answers_are_replies(before: State, after: State) -> Bool {
       is_lost = old_reply?.was_accepted == true and new_reply?.was_accepted != true
       not is_lost or after.answers.get(key.0)?.reply_id != key.1
     })
-}
-
-// ## Confirming
-
-// Tests each answer that has changed, but is still the same reply. `rule` is given its question's
-// id, and the answer as it was and as it is.
-fn all_edits(before: State, after: State, rule: fn(Text, Answer, Answer) -> Bool) -> Bool {
-  after.answers.all_changes(before.answers, (id, old_answer, new_answer) => {
-    earlier = old_answer else return true
-    later = new_answer else return true
-    earlier.reply_id != later.reply_id or rule(id, earlier, later)
-  })
-}
-
-// The same, for those whose shelf life has changed in any way.
-fn all_extensions(before: State, after: State, rule: fn(Text, Answer, Answer) -> Bool) -> Bool {
-  all_edits(
-    before,
-    after,
-    (id, earlier, later) => earlier.life == later.life or rule(id, earlier, later),
-  )
-}
-
-fn is_fresh_or_stale(answer: Answer, now: Moment) -> Bool {
-  answer.challenge is none and not (answer.ending is some(ending) and ending.date.comes_at <= now)
-}
-
-fn is_stale(answer: Answer, now: Moment) -> Bool {
-  is_fresh_or_stale(answer, now) and now - answer.life.since >= 24h * answer.life.lifespan.days
-}
-
-fn others_confirm(before: State, after: State, tx: Tx) -> Bool {
-  all_extensions(before, after, (id, earlier, _) => {
-    before.replies.get((id, earlier.reply_id)) is some(reply) and reply.author_id != tx.user_id
-  })
-}
-
-// A moderator can take these two steps in one change. Each has its usual rules and its own entry.
-fn is_kept_and_confirmed(earlier: Answer, later: Answer, tx: Tx) -> Bool {
-  roles.is_moderator(tx.role)
-    and earlier.challenge is not none
-    and later.life != earlier.life
-    and later == Answer { ..earlier, challenge: none, life: later.life, checker_id: tx.user_id }
-}
-
-fn only_stale_is_extended(before: State, after: State, tx: Tx) -> Bool {
-  all_extensions(before, after, (_, earlier, later) => {
-    kept = Answer { ..earlier, challenge: none }
-    is_stale(if is_kept_and_confirmed(earlier, later, tx) { kept } else { earlier }, tx.now)
-  })
-}
-
-fn extensions_double(before: State, after: State, tx: Tx) -> Bool {
-  all_extensions(before, after, (_, earlier, later) => {
-    later.life.since == tx.now
-      and later.life.lifespan.days == min(2 * earlier.life.lifespan.days, 365)
-  })
-}
-
-fn checks_are_signed(before: State, after: State, tx: Tx) -> Bool {
-  after.answers.all_new_values(
-    before.answers,
-    it => (it.checker_id, it.reply_id, it.life),
-    it => it.0 == tx.user_id,
-  )
 }
 
 // ## Challenging

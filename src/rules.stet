@@ -21,73 +21,8 @@ pub State is saved_state.Stored {
 
     check_people(before, after, edit tx)
     check_posting(before, after, edit tx)
-
-    answers_start_over = tx.keeps_rule(
-      "a newly accepted answer starts at one month",
-      starts_at_one_month(before, after, tx),
-    )
-    proved require answers_start_over
-
-    answers_start_fresh = tx.keeps_rule(
-      "a newly accepted answer has no challenge or end date",
-      starts_afresh(before, after),
-    )
-    proved require answers_start_fresh
-
-    askers_accept = tx.keeps_rule(
-      "only the asker or a moderator accepts a reply",
-      asker_or_moderator_accepts(before, after, tx),
-    )
-    proved require askers_accept
-
-    no_self_renewal = tx.keeps_rule(
-      "only a moderator who didn't write it brings back a former answer",
-      another_moderator_restores(before, after, tx),
-    )
-    proved require no_self_renewal
-
-    no_renewal_by_copy = tx.keeps_rule(
-      "nobody accepts their own copy of an answer",
-      others_accept_copies(before, after, tx),
-    )
-    proved require no_renewal_by_copy
-
-    words_stay = tx.keeps_rule(
-      "a reply never changes once it has been accepted",
-      accepted_words_stay(before, after),
-    )
-    proved require words_stay
-
-    marks_are_real = tx.keeps_rule(
-      "a reply is only marked as accepted when it becomes the answer",
-      only_answers_are_marked(before, after),
-    )
-    proved require marks_are_real
-
-    former_answers_stay = tx.keeps_rule(
-      "only a moderator deletes a former answer",
-      moderators_delete_former_answers(before, after, tx),
-    )
-    proved require former_answers_stay
-
-    never_own = tx.keeps_rule("nobody confirms their own answer", others_confirm(before, after, tx))
-    proved require never_own
-
-    extended_once =
-      tx.keeps_rule("only a stale answer is extended", only_stale_is_extended(before, after, tx))
-    proved require extended_once
-
-    lifespans_double = tx.keeps_rule(
-      "a confirmation doubles the lifespan, up to a year",
-      extensions_double(before, after, tx),
-    )
-    proved require lifespans_double
-
-    checkers_are_real = tx.keeps_rule(
-      "nobody accepts or confirms in someone else's name",
-      checks_are_signed(before, after, tx),
-    )
-    proved require checkers_are_real
+    check_accepting(before, after, edit tx)
+    check_confirming(before, after, edit tx)
 
     end_dates_stay = tx.keeps_rule(
       "only those who may change an end date do",

@@ -3,6 +3,9 @@
 part answer_rules
 part bookmark_table
 part rules
+part rules/accepting
+part rules/answer_changes
+part rules/confirming
 part rules/people
 part rules/posting
 
