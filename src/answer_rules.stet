@@ -15,123 +15,6 @@ fn answers_are_replies(before: State, after: State) -> Bool {
     })
 }
 
-// ## Challenging
-
-fn only_fresh_or_stale_is_challenged(before: State, after: State, tx: Tx) -> Bool {
-  after.answers.all_changes(before.answers, (_, old_answer, new_answer) => {
-    challenge = new_answer?.challenge else return true
-    earlier = old_answer else return false
-    earlier.challenge == challenge
-      or (is_fresh_or_stale(earlier, tx.now) and challenge.challenger_id == tx.user_id)
-  })
-}
-
-// The moderators' queue is in this order, so a false time would jump it.
-fn challenges_are_dated(before: State, after: State, tx: Tx) -> Bool {
-  after.answers.all_new_values(
-    before.answers,
-    answer => answer.challenge,
-    challenge => challenge is none or challenge?.made_at == tx.now,
-  )
-}
-
-// A challenger may take their challenge away, so long as that's all that they do.
-fn moderators_settle(before: State, after: State, tx: Tx) -> Bool {
-  roles.is_moderator(tx.role)
-    or after.answers.all_changes(before.answers, (_, old_answer, new_answer) => {
-      earlier = old_answer else return true
-      challenge = earlier.challenge else return new_answer is not none
-      challenge.challenger_id == tx.user_id and new_answer == Answer { ..earlier, challenge: none }
-    })
-}
-
-fn only_challenged_or_ended_is_retired(before: State, after: State, tx: Tx) -> Bool {
-  after.answers.all_changes(before.answers, (id, old_answer, new_answer) => {
-    earlier = old_answer else return true
-    new_answer is not none or not is_fresh_or_stale(earlier, tx.now) or not after.questions.has(id)
-  })
-}
-
-// ## End dates
-
-// Tests each answer that's still the same reply, but whose end date was set, moved or removed.
-fn all_end_date_changes(
-  before: State,
-  after: State,
-  rule: fn(Text, Answer, Answer) -> Bool,
-) -> Bool {
-  all_edits(
-    before,
-    after,
-    (id, earlier, later) => earlier.ending == later.ending or rule(id, earlier, later),
-  )
-}
-
-fn end_dates_are_changed_by_right(before: State, after: State, tx: Tx) -> Bool {
-  roles.is_moderator(tx.role) or all_end_date_changes(before, after, (id, earlier, _) => {
-    if not is_fresh_or_stale(earlier, tx.now) { return false }
-    if earlier.ending is some(ending) { return ending.setter_id == tx.user_id }
-    before.questions.get(id)?.asker_id == tx.user_id
-      or before.replies.get((id, earlier.reply_id))?.author_id == tx.user_id
-  })
-}
-
-fn end_dates_are_signed_and_ahead(before: State, after: State, tx: Tx) -> Bool {
-  all_end_date_changes(before, after, (_, _, later) => {
-    ending = later.ending else return true
-    ending.setter_id == tx.user_id
-      and ending.date.set_at == tx.now
-      and tx.now < ending.date.comes_at
-      and ending.date.comes_at - tx.now <= 24h * 3_650
-  })
-}
-
-// Otherwise someone could use one of these to renew an answer, or to double it sooner.
-fn lifespans_keep_running(before: State, after: State, tx: Tx) -> Bool {
-  all_edits(before, after, (_, earlier, later) => {
-    (earlier.challenge == later.challenge and earlier.ending == later.ending)
-      or (earlier.life == later.life and earlier.checker_id == later.checker_id)
-      or is_kept_and_confirmed(earlier, later, tx)
-  })
-}
-
-// ## Rewording
-// A reply is only right or wrong as an answer to its question's title and details.
-
-// Gives the question as it was, if its title or details have changed.
-fn before_rewording(before: State, after: State, id: Str) -> Question? {
-  (earlier, later) = (try before.questions.get(id), try after.questions.get(id))
-  if earlier.title == later.title and earlier.details == later.details { none } else { earlier }
-}
-
-fn all_rewordings(before: State, after: State, rule: fn(Text) -> Bool) -> Bool {
-  after.questions.all_changes(before.questions, (id, _, _) => {
-    before_rewording(before, after, id) is none or rule(id)
-  })
-}
-
-fn moderators_reword_under_replies(before: State, after: State, tx: Tx) -> Bool {
-  roles.is_moderator(tx.role)
-    or all_rewordings(before, after, id => not before.has_reply_by_other_than(tx.user_id, id))
-}
-
-fn edits_leave_answers(before: State, after: State) -> Bool {
-  after.questions.all_changes(before.questions, (id, earlier, later) => {
-    earlier is none or later is none or after.answers.get(id) == before.answers.get(id)
-  })
-}
-
-fn rewording_needs_entry(before: State, tx: Tx, id: Str) -> Bool {
-  roles.is_moderator(tx.role) and before.replies.count_under(id) > 0
-}
-
-fn rewordings_are_recorded_once(before: State, after: State, tx: Tx) -> Bool {
-  all_rewordings(before, after, id => {
-    not rewording_needs_entry(before, tx, id)
-      or after.history.count_under(id) == before.history.count_under(id) + 1
-  })
-}
-
 // ## History
 // It lasts as long as its question does.
 

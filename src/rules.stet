@@ -23,64 +23,9 @@ pub State is saved_state.Stored {
     check_posting(before, after, edit tx)
     check_accepting(before, after, edit tx)
     check_confirming(before, after, edit tx)
-
-    end_dates_stay = tx.keeps_rule(
-      "only those who may change an end date do",
-      end_dates_are_changed_by_right(before, after, tx),
-    )
-    proved require end_dates_stay
-
-    end_dates_are_real = tx.keeps_rule(
-      "a new end date is in its setter's name, and up to 3,650 days ahead",
-      end_dates_are_signed_and_ahead(before, after, tx),
-    )
-    proved require end_dates_are_real
-
-    challenges_are_real = tx.keeps_rule(
-      "a challenge is to a fresh or stale answer, and in the challenger's own name",
-      only_fresh_or_stale_is_challenged(before, after, tx),
-    )
-    proved require challenges_are_real
-
-    challenge_times_are_real =
-      tx.keeps_rule("a challenge is dated by the clock", challenges_are_dated(before, after, tx))
-    proved require challenge_times_are_real
-
-    only_moderators_settle = tx.keeps_rule(
-      "only a moderator retires an answer, or ends a challenge that isn't withdrawn",
-      moderators_settle(before, after, tx),
-    )
-    proved require only_moderators_settle
-
-    retiring_settles = tx.keeps_rule(
-      "only a challenged or ended answer is retired",
-      only_challenged_or_ended_is_retired(before, after, tx),
-    )
-    proved require retiring_settles
-
-    lifespans_run_on = tx.keeps_rule(
-      "a challenge or an end date leaves an answer's lifespan and checker as they are",
-      lifespans_keep_running(before, after, tx),
-    )
-    proved require lifespans_run_on
-
-    replies_keep_their_question = tx.keeps_rule(
-      "only a moderator rewords a question under someone else's reply",
-      moderators_reword_under_replies(before, after, tx),
-    )
-    proved require replies_keep_their_question
-
-    answers_outlast_edits = tx.keeps_rule(
-      "editing a question leaves its answer as it is",
-      edits_leave_answers(before, after),
-    )
-    proved require answers_outlast_edits
-
-    rewordings_are_told = tx.keeps_rule(
-      "a moderator's rewording under a reply goes in the history once",
-      rewordings_are_recorded_once(before, after, tx),
-    )
-    proved require rewordings_are_told
+    check_end_dates(before, after, edit tx)
+    check_challenges(before, after, edit tx)
+    check_rewording(before, after, edit tx)
 
     history_is_whole = tx.keeps_rule(
       "every change to an answer goes in its history once",

@@ -5,9 +5,12 @@ part bookmark_table
 part rules
 part rules/accepting
 part rules/answer_changes
+part rules/challenges
 part rules/confirming
+part rules/end_dates
 part rules/people
 part rules/posting
+part rules/rewording
 
 import unicode
 import server/backend { User }
