@@ -3,7 +3,11 @@ import server/access_test { Customer }
 import server/scenarios { TestClient, anonymous, checkpoint }
 import server/two_worlds
 import ./bookmarks
-import ./helpers { answered, ask_about, bookmark, challenge_answer, confirm_answer, invited, joined, mailed_code, remove_end_date, reply_with, rewrite, rule_on, set_end_date, signed_in, skip_days, withdraw_challenge }
+import ./helpers {
+  answered, ask_about, bookmark, challenge_answer, confirm_answer, invited, joined, mailed_code,
+  remove_end_date, reply_with, rewrite, rule_on, set_end_date, signed_in, skip_days,
+  withdraw_challenge,
+}
 import ./main { play }
 import ./moderation
 import ./people

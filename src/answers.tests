@@ -1,7 +1,10 @@
 // Accepting a reply, and confirming an answer.
 import test_tabs { css }
 import server/scenarios { TestClient, becomes_true, day, kill, move_clock, start, wait }
-import ./helpers { accept_post, answer_to, answered, ask_about, choice_of, confirm_answer, invited, joined, label_on, open_question, race, reply_with, reword, signed_in, skip_days }
+import ./helpers {
+  accept_post, answer_to, answered, ask_about, choice_of, confirm_answer, invited, joined, label_on,
+  open_question, race, reply_with, reword, signed_in, skip_days,
+}
 import ./main { play }
 import ./questions { Wording }
 import ./threads

@@ -4,7 +4,8 @@ import ./helpers { ask_about, bookmark, joined, race }
 import ./main { play }
 import ./threads
 
-test "each person's bookmark counts once, however many of their calls arrive at once" with scenarios {
+test "each person's bookmark counts once, however many of their calls arrive at once"
+    with scenarios {
   play(() => {
     readers = [joined("ann"), joined("bo")]
     id = ask_about(readers[0], "Where's the key?")

@@ -4,7 +4,10 @@ import calls { Seen }
 import server/scenarios { TestClient }
 import ./answers { Choice }
 import ./end_dates
-import ./helpers { accept_post, bookmark, challenge_answer, day_of, reply_with, reword, rewrite, set_end_date, signed_in, stale_rate }
+import ./helpers {
+  accept_post, bookmark, challenge_answer, day_of, reply_with, reword, rewrite, set_end_date,
+  signed_in, stale_rate,
+}
 import ./main { play }
 import ./moderation
 import ./questions { Wording }

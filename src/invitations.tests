@@ -48,7 +48,8 @@ test "disabling someone withdraws the unused invitations that they sent last" wi
   })
 }
 
-test "demoting someone after a restart withdraws their invitation, and frees its address" with scenarios {
+test "demoting someone after a restart withdraws their invitation, and frees its address"
+    with scenarios {
   play(() => {
     _ = invited("mo", :moderator)
     wus = send_invitation("mo", "wu")

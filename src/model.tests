@@ -7,7 +7,10 @@ import ../share/status { Status }
 import ./board { Request }
 import ./bookmarks
 import ./for_you { Need }
-import ./helpers { accept_post, answered, bookmark, challenge_answer, confirm_answer, day_of, joined, remove_end_date, reply_with, rule_on, set_end_date, signed_in, skip_days, withdraw_challenge }
+import ./helpers {
+  accept_post, answered, bookmark, challenge_answer, confirm_answer, day_of, joined,
+  remove_end_date, reply_with, rule_on, set_end_date, signed_in, skip_days, withdraw_challenge,
+}
 import ./main { play }
 import ./moderation { Ruling }
 import ./state { ReplyText }

@@ -2,7 +2,10 @@ import calls { ExportCall }
 import test_tabs { css, open_tab }
 import server/scenarios { TestClient, anonymous, kill, start, wait }
 import ./board { Request }
-import ./helpers { accept_post, answered, ask_about, bookmark, join_by_form, joined, open_editor, reply_with, signed_in }
+import ./helpers {
+  accept_post, answered, ask_about, bookmark, join_by_form, joined, open_editor, reply_with,
+  signed_in,
+}
 import ./main { play }
 import ./replies
 import ./threads
@@ -141,7 +144,8 @@ test "a question isn't deleted along with a reply that the moderator hasn't seen
   })
 }
 
-test "a question isn't deleted if a reply that the moderator saw has been swapped for another" with scenarios {
+test "a question isn't deleted if a reply that the moderator saw has been swapped for another"
+    with scenarios {
   play(() => {
     (ann, admin) = (joined("ann"), signed_in("admin"))
     id = ask_about(ann, "Where's the key?")

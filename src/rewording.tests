@@ -2,7 +2,10 @@
 import calls { Edit }
 import test_tabs { css }
 import server/scenarios { wait }
-import ./helpers { answer_to, answered, ask_about, challenge_answer, invited, joined, open_editor, race, reply_with, reword, signed_in, skip_days, stale_rate }
+import ./helpers {
+  answer_to, answered, ask_about, challenge_answer, invited, joined, open_editor, race, reply_with,
+  reword, signed_in, skip_days, stale_rate,
+}
 import ./main { play }
 import ./questions { Wording }
 import ./threads
