@@ -88,7 +88,7 @@ The compiler checks that only src/account.stet and src/reset.stet have exports t
 
 ## Finding your way
 - share/shelf_life.stet has the sums, and is the place to start.
-- In src/, state.stet has the saved data, rules.stet and answer_rules.stet have its rules, and access.stet says who may do what. routes.stet lists the files that export what the page calls, whose claims use the definitions in freshness_spec.stet.
+- In src/, state.stet has the saved data, rules.stet and rules/ have its rules, and access.stet says who may do what. routes.stet lists the files that export what the page calls, whose claims use the definitions in freshness_spec.stet.
 - site/src/ has a file for each screen, and app.stet lists them.
 
 The page uses Stet's look, data_table, code_view, viewer_parts, dialog, toasts, tabs, menus, tooltips and MultiSelect. It leaves out three parts that might have fitted:

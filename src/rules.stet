@@ -1,5 +1,9 @@
 // The rules that run after every change, whichever mutation or sign-up made it. If one is broken,
-// nothing is saved. Each `proved require` also has `stet prove` show that no mutation breaks it.
+// nothing is saved, and the log gives its sentence. They're filed by subject, so `check_accepting`
+// is in rules/accepting.stet, and so on.
+//
+// Each rule's `proved require` has `stet prove` show that no mutation breaks it. That line never
+// runs, which is why the rule is given a name on the line before.
 part of state
 
 pub State is saved_state.Stored {
@@ -9,15 +13,22 @@ pub State is saved_state.Stored {
 
   fn rules(before: State, after: State, edit tx: Tx) {
     // A new table won't compile until it's listed here.
-    State {
-      names: _,
-      inviters: _,
-      questions: _,
-      replies: _,
-      answers: _,
-      history: _,
-      bookmarks: _,
-    } = after
+    State { names, inviters: _, questions, replies, answers, history: _, bookmarks: _ } = after
+
+    // This one has to stay here. The prover only passes the other functions' rules on to each
+    // mutation if their caller has a `proved require` of its own.
+    texts_are_visible = tx.keeps_rule(
+      "a new or changed name, title, reply or challenge can be seen",
+      names.all_new_values(before.names, name => name, name => is_visible(name))
+        and questions.all_new_values(before.questions, it => it.title, title => is_visible(title))
+        and replies.all_new_values(before.replies, it => it.text, text => is_visible(text))
+        and answers.all_new_values(
+          before.answers,
+          it => it.challenge,
+          challenge => { is_visible(challenge?.what_changed else return true) },
+        ),
+    )
+    proved require texts_are_visible
 
     check_people(before, after, edit tx)
     check_posting(before, after, edit tx)
@@ -26,34 +37,10 @@ pub State is saved_state.Stored {
     check_end_dates(before, after, edit tx)
     check_challenges(before, after, edit tx)
     check_rewording(before, after, edit tx)
-
-    history_is_whole = tx.keeps_rule(
-      "every change to an answer goes in its history once",
-      changes_are_recorded_once(before, after, tx),
-    )
-    proved require history_is_whole
-
-    history_stays =
-      tx.keeps_rule("a history is never rewritten", history_is_only_added_to(before, after))
-    proved require history_stays
-
-    history_is_true = tx.keeps_rule(
-      "a history entry says just what happened",
-      new_events_are_true(before, after, tx),
-    )
-    proved require history_is_true
-
-    // This is only checked, since the prover doesn't know that a later id sorts after an earlier
-    // one.
-    tx.guard_rule("a keeping is told before its confirmation", keepings_come_first(before, after))
-
-    history_is_limited = tx.keeps_rule(
-      "no member amends an answer once they've had their share",
-      amendments_are_limited(before, after, tx),
-    )
-    proved require history_is_limited
+    check_history(before, after, edit tx)
   }
 
+  // These say which rows need which others. A new release also tests them on all the saved rows.
   fn invariants(before: State, after: State, edit checks: saved_state.Checks) {
     State { questions, replies, history, bookmarks, .. } = after
 
@@ -77,11 +64,18 @@ pub State is saved_state.Stored {
     )
     proved require bookmarks_belong
 
-    answers_belong = checks.keeps_rule(
+    // This can be broken by accepting an answer, or by changing or removing its reply.
+    answers_are_replies = checks.keeps_rule(
       "an answer is one of its question's accepted replies",
-      answers_are_replies(before, after),
+      all_acceptances(before, after, (id, answer) => {
+        after.replies.get((id, answer.reply_id))?.was_accepted == true
+      })
+        and after.replies.all_changes(before.replies, (key, old_reply, new_reply) => {
+          is_lost = old_reply?.was_accepted == true and new_reply?.was_accepted != true
+          not is_lost or after.answers.get(key.0)?.reply_id != key.1
+        }),
     )
-    proved require answers_belong
+    proved require answers_are_replies
 
     nothing_is_left = checks.keeps_rule(
       "a deleted question leaves nothing behind",

@@ -1,6 +1,5 @@
 // What the server saves. Rows are held in memory, and each change is synced to a log on disk before
 // the reply is sent. rules.stet has the rules that every change has to follow.
-part answer_rules
 part bookmark_table
 part rules
 part rules/accepting
@@ -8,6 +7,7 @@ part rules/answer_changes
 part rules/challenges
 part rules/confirming
 part rules/end_dates
+part rules/history
 part rules/people
 part rules/posting
 part rules/rewording

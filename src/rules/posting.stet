@@ -1,8 +1,8 @@
-// The rules about who writes, changes and deletes questions and replies, and what they may write.
+// The rules about who writes, changes and deletes questions and replies.
 part of state
 
 fn check_posting(before: State, after: State, edit tx: Tx) {
-  State { names, questions, replies, answers, .. } = after
+  State { questions, replies, .. } = after
   is_moderator = roles.is_moderator(tx.role)
 
   questions_are_signed = tx.keeps_rule(
@@ -28,14 +28,14 @@ fn check_posting(before: State, after: State, edit tx: Tx) {
   )
   proved require replies_are_signed
 
-  moderators_take_others_replies = tx.keeps_rule(
+  author_or_moderator_removes = tx.keeps_rule(
     "only its author or a moderator takes a reply away",
     replies.all_changes(before.replies, (_, old_reply, new_reply) => {
       author_id = old_reply?.author_id else return true
       new_reply?.author_id == author_id or author_id == tx.user_id or is_moderator
     }),
   )
-  proved require moderators_take_others_replies
+  proved require author_or_moderator_removes
 
   // Otherwise a moderator could take over a reply, and its real author could then confirm it.
   askers_and_authors_stay = tx.keeps_rule(
@@ -48,19 +48,6 @@ fn check_posting(before: State, after: State, edit tx: Tx) {
       }),
   )
   proved require askers_and_authors_stay
-
-  texts_are_visible = tx.keeps_rule(
-    "a new or changed name, title, reply or challenge can be seen",
-    names.all_new_values(before.names, name => name, name => is_visible(name))
-      and questions.all_new_values(before.questions, it => it.title, title => is_visible(title))
-      and replies.all_new_values(before.replies, it => it.text, text => is_visible(text))
-      and answers.all_new_values(
-        before.answers,
-        it => it.challenge,
-        challenge => { is_visible(challenge?.what_changed else return true) },
-      ),
-  )
-  proved require texts_are_visible
 
   replies_are_limited = tx.keeps_rule(
     "nobody replies to a question once they've had their share",

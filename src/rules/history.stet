@@ -1,59 +1,62 @@
-// The rules about an answer's shelf life, which rules.stet applies to every change. They do their
-// own sums on days, so that a slip in shelf_life.stet can't excuse itself.
+// The rules about a question's history, which lasts as long as the question does.
 part of state
 
-// ## Accepting
+fn check_history(before: State, after: State, edit tx: Tx) {
+  changes_are_recorded_once = tx.keeps_rule(
+    "every change to an answer goes in its history once",
+    after.answers.all_changes(before.answers, (id, _, _) => {
+      step_count = if true_event_pair(before, after, tx, id) is none { 1 } else { 2 }
+      not after.questions.has(id)
+        or after.history.count_under(id) == before.history.count_under(id) + step_count
+    }),
+  )
+  proved require changes_are_recorded_once
 
-// This can be broken by accepting an answer, or by changing or removing its reply.
-fn answers_are_replies(before: State, after: State) -> Bool {
-  all_acceptances(before, after, (id, answer) => {
-    after.replies.get((id, answer.reply_id))?.was_accepted == true
-  })
-    and after.replies.all_changes(before.replies, (key, old_reply, new_reply) => {
-      is_lost = old_reply?.was_accepted == true and new_reply?.was_accepted != true
-      not is_lost or after.answers.get(key.0)?.reply_id != key.1
-    })
-}
+  history_is_only_added_to = tx.keeps_rule(
+    "a history is never rewritten",
+    after.history.all_changes(before.history, (key, old_event, new_event) => {
+      old_event is none or (new_event is none and not after.questions.has(key.0))
+    }),
+  )
+  proved require history_is_only_added_to
 
-// ## History
-// It lasts as long as its question does.
+  new_events_are_true = tx.keeps_rule(
+    "a history entry says just what happened",
+    after.history.all_changes(before.history, (key, _, new_event) => {
+      told = new_event else return true
+      if true_event_pair(before, after, tx, key.0) is some((keeping, confirmation)) {
+        return (told == keeping or told == confirmation)
+          and all_other_new_events(before, after, key, (_, other) => other != told)
+      }
 
-fn changes_are_recorded_once(before: State, after: State, tx: Tx) -> Bool {
-  after.answers.all_changes(before.answers, (id, _, _) => {
-    step_count = if true_event_pair(before, after, tx, id) is none { 1 } else { 2 }
-    not after.questions.has(id)
-      or after.history.count_under(id) == before.history.count_under(id) + step_count
-  })
-}
+      truth = true_event(before, after, tx, key.0) else return false
 
-fn history_is_only_added_to(before: State, after: State) -> Bool {
-  after.history.all_changes(before.history, (key, old_event, new_event) => {
-    old_event is none or (new_event is none and not after.questions.has(key.0))
-  })
-}
+      // The rows can't tell whether a moderator withdrew their own challenge, or ruled on it.
+      may_be_ruling = truth.happening is :withdrew and roles.is_moderator(tx.role)
+      told == truth or (may_be_ruling and told == Event { ..truth, happening: :kept })
+    }),
+  )
+  proved require new_events_are_true
 
-fn new_events_are_true(before: State, after: State, tx: Tx) -> Bool {
-  after.history.all_changes(before.history, (key, _, new_event) => {
-    told = new_event else return true
-    if true_event_pair(before, after, tx, key.0) is some((keeping, confirmation)) {
-      return (told == keeping or told == confirmation)
-        and all_other_new_events(before, after, key, (_, other) => other != told)
-    }
+  // A history is shown in the order of its entries' ids. This is only checked, since the prover
+  // doesn't know that a later id sorts after an earlier one.
+  tx.guard_rule(
+    "a keeping is told before its confirmation",
+    after.history.all_changes(before.history, (key, _, new_event) => {
+      new_event?.happening is not some(:kept)
+        or all_other_new_events(before, after, key, (other_id, _) => key.1 < other_id)
+    }),
+  )
 
-    truth = true_event(before, after, tx, key.0) else return false
-
-    // The rows can't tell whether a moderator withdrew their own challenge, or ruled on it.
-    may_be_ruling = truth.happening is :withdrew and roles.is_moderator(tx.role)
-    told == truth or (may_be_ruling and told == Event { ..truth, happening: :kept })
-  })
-}
-
-// A history is shown in the order of its entries' ids.
-fn keepings_come_first(before: State, after: State) -> Bool {
-  after.history.all_changes(before.history, (key, _, new_event) => {
-    new_event?.happening is not some(:kept)
-      or all_other_new_events(before, after, key, (other_id, _) => key.1 < other_id)
-  })
+  amendments_are_limited = tx.keeps_rule(
+    "no member amends an answer once they've had their share",
+    roles.is_moderator(tx.role)
+      or after.history.all_changes(before.history, (key, _, new_event) => {
+        new_event?.happening.is_amendment() != true
+          or before.count_amendments_by(tx.user_id, key.0) < max_amendments_each
+      }),
+  )
+  proved require amendments_are_limited
 }
 
 // Tests each entry that was added to the same history as the one at `key`, given its id too.
@@ -66,13 +69,6 @@ fn all_other_new_events(
   after.history.all_changes(before.history, (other_key, _, new_event) => {
     other = new_event else return true
     other_key.0 != key.0 or other_key.1 == key.1 or rule(other_key.1, other)
-  })
-}
-
-fn amendments_are_limited(before: State, after: State, tx: Tx) -> Bool {
-  roles.is_moderator(tx.role) or after.history.all_changes(before.history, (key, _, new_event) => {
-    new_event?.happening.is_amendment() != true
-      or before.count_amendments_by(tx.user_id, key.0) < max_amendments_each
   })
 }
 
