@@ -227,35 +227,43 @@ export mutation settle(
       and not is_truly_unchecked(db, version.question_id)
   }
 
-  (user, id) = (User.of_staff(staff), seen.value.question_id)
-  answer = access.answer(db, user, tx.now, id, if ruling is :retire { :retire } else { :keep })
-  seen.check_unchanged(Version(id, access.question(db, user, id), answer))
+  user = User.of_staff(staff)
   match ruling {
-    :keep | :keep_and_confirm => {
-      db.answers.put(id, Answer { ..answer, challenge: none })
-      db.record(edit tx, id, answer, :kept)
-      if ruling is :keep_and_confirm {
-        // The prover only knows this of an export that takes a User.
-        if user.id != tx.user_id { panic("a change is made in its caller's name") }
-        kept = access.answer(db, user, tx.now, id, :confirm)
-        save_confirmation(user, edit db, edit tx, id, kept)
-      }
-    }
-    :retire => {
-      db.answers.remove(id)
-      db.record(
-        edit tx,
-        id,
-        answer,
-        if answer.challenge is none { :retired_ended } else { :retired },
-      )
-    }
+    :keep => keep(user, edit db, edit tx, seen)
+    :keep_and_confirm => keep_and_confirm(user, edit db, edit tx, seen)
+    :retire => retire(user, edit db, edit tx, seen)
   }
 }
 
-// Once a press has been saved, no ruling from a screen that showed the same challenge can be.
-// Nothing calls this, and `stet prove` proves it.
-pub fn is_press_saved_only_once(
+fn keep(user: User, edit db: State, edit tx: Tx, seen: Seen<Version>) {
+  id = seen.value.question_id
+  answer = access.answer(db, user, tx.now, id, :keep)
+  seen.check_unchanged(Version(id, access.question(db, user, id), answer))
+  db.answers.put(id, Answer { ..answer, challenge: none })
+  db.record(edit tx, id, answer, :kept)
+}
+
+fn keep_and_confirm(user: User, edit db: State, edit tx: Tx, seen: Seen<Version>) {
+  // The prover only knows this of an export that takes a User.
+  if user.id != tx.user_id { panic("a change is made in its caller's name") }
+
+  keep(user, edit db, edit tx, seen)
+  id = seen.value.question_id
+  kept = access.answer(db, user, tx.now, id, :confirm)
+  save_confirmation(user, edit db, edit tx, id, kept)
+}
+
+fn retire(user: User, edit db: State, edit tx: Tx, seen: Seen<Version>) {
+  id = seen.value.question_id
+  answer = access.answer(db, user, tx.now, id, :retire)
+  seen.check_unchanged(Version(id, access.question(db, user, id), answer))
+  db.answers.remove(id)
+  db.record(edit tx, id, answer, if answer.challenge is none { :retired_ended } else { :retired })
+}
+
+// Once "Keep and confirm" has been saved, no ruling from a screen that showed the same challenge
+// can be. Nothing calls this, and `stet prove` proves it.
+pub fn is_keep_and_confirm_saved_only_once(
   edit db: State,
   seen: Seen<Version>,
   first: Staff,

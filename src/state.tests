@@ -65,13 +65,15 @@ fn event_by(person_id: Str) -> Event {
   Event { person_id, author_id: "bo", happened_at: on_day(0), happening: :kept }
 }
 
-// The same, for an edit that also gets the history entry that the rules ask for. The tests under
-// History spell out what that is.
+// The same, for an edit that also gets the history entries that the rules ask for. The tests under
+// History spell out what those are.
 fn verdict(before: State, user_id: Str, day: Int = 0, make_edit: fn(edit State)) -> Text {
   bare_verdict(before, user_id, day, db => {
     make_edit(edit db)
-    if true_event(before, db, tx_for(user_id, day), "q") is some(event) {
-      db.history.put(("q", "latest"), event)
+    TrueChange { author_id, happenings } = true_change(before, db, tx_for(user_id, day), "q")
+    for number, happening in happenings {
+      event = Event { person_id: user_id, author_id, happened_at: on_day(day), happening }
+      db.history.put(("q", "latest {number}"), event)
     }
   })
 }
@@ -594,6 +596,11 @@ test "every change to an answer goes in its history once" (deed: Deed) {
   expect recording(deed.state_before(), [deed], [deed.event()]) == "allowed"
   expect recording(deed.state_before(), [deed], []) == rule
   expect recording(deed.state_before(), [deed], [deed.event(), deed.event()]) == rule
+}
+
+test "a change to an answer that no entry could tell of isn't saved without one" {
+  expect recording(answered(), [:set_date, :dispute], [])
+    == "every change to an answer goes in its history once"
 }
 
 const untrue_entry = "a history entry says just what happened"

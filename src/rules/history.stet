@@ -4,10 +4,11 @@ part of state
 fn check_history(before: State, after: State, edit tx: Tx) {
   changes_are_recorded_once = tx.keeps_rule(
     "every change to an answer goes in its history once",
-    after.answers.all_changes(before.answers, (id, _, _) => {
-      step_count = if true_event_pair(before, after, tx, id) is none { 1 } else { 2 }
+    after.answers.all_changes(before.answers, (id, old_answer, new_answer) => {
+      // A change that no entry could tell of still needs one, which `new_events_are_true` refuses.
+      needed = max(1, happenings_between(old_answer, new_answer, tx).size)
       not after.questions.has(id)
-        or after.history.count_under(id) == before.history.count_under(id) + step_count
+        or after.history.count_under(id) == before.history.count_under(id) + needed
     }),
   )
   proved require changes_are_recorded_once
@@ -24,16 +25,8 @@ fn check_history(before: State, after: State, edit tx: Tx) {
     "a history entry says just what happened",
     after.history.all_changes(before.history, (key, _, new_event) => {
       told = new_event else return true
-      if true_event_pair(before, after, tx, key.0) is some((keeping, confirmation)) {
-        return (told == keeping or told == confirmation)
-          and all_other_new_events(before, after, key, (_, other) => other != told)
-      }
-
-      truth = true_event(before, after, tx, key.0) else return false
-
-      // The rows can't tell whether a moderator withdrew their own challenge, or ruled on it.
-      may_be_ruling = truth.happening is :withdrew and roles.is_moderator(tx.role)
-      told == truth or (may_be_ruling and told == Event { ..truth, happening: :kept })
+      true_change(before, after, tx, key.0).is_told_by(told, tx)
+        and all_other_new_events(before, after, key, (_, other) => other != told)
     }),
   )
   proved require new_events_are_true
@@ -72,59 +65,63 @@ fn all_other_new_events(
   })
 }
 
-// What was done to a question or its answer, going by the rows and not by what the mutation says.
-fn true_event(before: State, after: State, tx: Tx, id: Str) -> Event? {
-  (old_answer, new_answer) = (before.answers.get(id), after.answers.get(id))
+// What a change should add to a question's history, which is an entry for each happening. It isn't
+// a list of Events, since the prover loses track of one that has two.
+data TrueChange { author_id: Text = "", happenings: List<Happening> = [] }
+
+fn TrueChange.is_told_by(self, told: Event, tx: Tx) -> Bool {
+  // The rows can't tell whether a moderator withdrew their own challenge, or ruled on it.
+  may_be_ruling = roles.is_moderator(tx.role) and @happenings.has(:withdrew)
+  told.person_id == tx.user_id
+    and told.happened_at == tx.now
+    and told.author_id == @author_id
+    and (@happenings.has(told.happening) or (may_be_ruling and told.happening is :kept))
+}
+
+// This goes by the rows, and not by what the mutation says.
+fn true_change(before: State, after: State, tx: Tx, id: Str) -> TrueChange {
   if before_rewording(before, after, id) is some(earlier) {
-    if not rewording_needs_entry(before, tx, id) { return none }
-    reworded: Happening = if after.questions.get(id)?.title == earlier.title {
+    if not rewording_needs_entry(before, tx, id) { return TrueChange {} }
+    happening: Happening = if after.questions.get(id)?.title == earlier.title {
       :details_reworded(earlier.details)
     } else {
       :retitled(earlier.title, earlier.details)
     }
 
-    return Event { person_id: tx.user_id, author_id: "", happened_at: tx.now, happening: reworded }
+    return TrueChange { happenings: [happening] }
   }
 
-  happening = try happening_between(old_answer, new_answer, tx)
+  (old_answer, new_answer) = (before.answers.get(id), after.answers.get(id))
   reply = match new_answer {
     some(answer) => after.replies.get((id, answer.reply_id))
-    none => before.replies.get((id, try old_answer?.reply_id))
+    none => before.replies.get((id, old_answer?.reply_id else return TrueChange {}))
   }
 
   author_id = reply?.author_id else ""  // An answer with no reply is for an invariant to refuse.
-  Event { person_id: tx.user_id, author_id, happened_at: tx.now, happening }
+  TrueChange { author_id, happenings: happenings_between(old_answer, new_answer, tx) }
 }
 
-// The same for an answer that was kept and confirmed in one change, and none for any other.
-fn true_event_pair(before: State, after: State, tx: Tx, id: Str) -> (Event, Event)? {
-  (earlier, later) = (try before.answers.get(id), try after.answers.get(id))
-  if not is_kept_and_confirmed(earlier, later, tx) { return none }
-  author_id = after.replies.get((id, later.reply_id))?.author_id else ""
-  keeping = Event { person_id: tx.user_id, author_id, happened_at: tx.now, happening: :kept }
-  (keeping, Event { ..keeping, happening: :confirmed(later.life.lifespan) })
-}
-
-// This is none if nothing has changed, or if one entry couldn't tell all that has.
-fn happening_between(old_answer: Answer?, new_answer: Answer?, tx: Tx) -> Happening? {
-  if old_answer == new_answer { return none }
-  earlier = old_answer else return :accepted
-  later = new_answer else return if earlier.challenge is none { :retired_ended } else { :retired }
-  if later.reply_id != earlier.reply_id { return :replaced }
+// This is empty if nothing has changed, or if it's a mix of changes that a history can't tell.
+fn happenings_between(old_answer: Answer?, new_answer: Answer?, tx: Tx) -> List<Happening> {
+  if old_answer == new_answer { return [] }
+  earlier = old_answer else return [:accepted]
+  later = new_answer else return [if earlier.challenge is none { :retired_ended } else { :retired }]
+  if later.reply_id != earlier.reply_id { return [:replaced] }
+  if is_kept_and_confirmed(earlier, later, tx) { return [:kept, :confirmed(later.life.lifespan)] }
   if later.life != earlier.life
       and later.challenge == earlier.challenge
       and later.ending == earlier.ending {
-    return :confirmed(later.life.lifespan)
+    return [:confirmed(later.life.lifespan)]
   }
 
-  if later.life != earlier.life or later.checker_id != earlier.checker_id { return none }
+  if later.life != earlier.life or later.checker_id != earlier.checker_id { return [] }
   if later.ending != earlier.ending {
-    if later.challenge != earlier.challenge { return none }
-    day = later.ending?.date.day else return :end_date_removed
-    earlier_day = earlier.ending?.date.day else return :end_date_set(day)
-    return if day == earlier_day { none } else { :end_date_moved(day) }
+    if later.challenge != earlier.challenge { return [] }
+    day = later.ending?.date.day else return [:end_date_removed]
+    earlier_day = earlier.ending?.date.day else return [:end_date_set(day)]
+    return if day == earlier_day { [] } else { [:end_date_moved(day)] }
   }
 
-  if later.challenge is some(challenge) { return :challenged(challenge.what_changed) }
-  if earlier.challenge?.challenger_id == tx.user_id { :withdrew } else { :kept }
+  if later.challenge is some(challenge) { return [:challenged(challenge.what_changed)] }
+  [if earlier.challenge?.challenger_id == tx.user_id { :withdrew } else { :kept }]
 }
