@@ -12,6 +12,8 @@ fn refuse_if(refusal: Str?) {
   if refusal is some(reason) { fail calls.forbidden(reason) }
 }
 
+pub fn may_moderate(user: User) -> Bool { roles.is_moderator(user.role) }
+
 // ## Questions
 
 // Every member may read every question, with all that belongs to it.
@@ -201,16 +203,6 @@ pub fn may_keep_and_confirm(user: User, author_id: Str, saved: Answer, now: Mome
   kept = Answer { ..saved, challenge: none }
   answer_refusal(user, author_id, saved.status(now), :keep) is none
     and answer_refusal(user, author_id, kept.status(now), :confirm) is none
-}
-
-pub fn count_to_moderate(db: State, user: User, now: Moment) -> Int {
-  if not roles.is_moderator(user.role) { return 0 }
-  var count = 0
-  for row in db.answers.all() {
-    if row.value().status(now) is :reopened | :ended { count += 1 }
-  }
-
-  count
 }
 
 // ## Amendments

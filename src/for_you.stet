@@ -1,7 +1,7 @@
 // The questions that a person has a stake in, and which of those need them. It's all worked out
 // from the board as it is now, so an item goes as soon as anyone has dealt with it.
 import server/backend { Now, User }
-import ./access
+import ./access { ReplyInThread }
 import ./state { State }
 import ./summaries { Summary, summarize }
 
@@ -59,8 +59,18 @@ pub data Counts { to_do: Int, to_moderate: Int }
 export query counts(user: User, db: State, now: Now) -> Counts {
   Counts {
     to_do: find_needs(db, user, now, db.bookmarked_by(user)).size,
-    to_moderate: access.count_to_moderate(db, user, now),
+    to_moderate: count_to_moderate(db, user, now),
   }
+}
+
+fn count_to_moderate(db: State, user: User, now: Moment) -> Int {
+  if not access.may_moderate(user) { return 0 }
+  var count = 0
+  for row in db.answers.all() {
+    if row.value().status(now) is :reopened | :ended { count += 1 }
+  }
+
+  count
 }
 
 // Gives the newest questions first.
@@ -106,13 +116,22 @@ fn ids_with_need(db: State, user: User, now: Moment, bookmarked: [Text], need: N
   }
 }
 
+// A former answer doesn't count, even for a moderator who may bring it back.
 fn awaits_choice(db: State, asker: User, id: Str) -> Bool {
   if db.answers.has(id) { return false }
   accepted_texts = db.accepted_texts(id)
   for row in db.replies.all().under(id) {
     reply = row.value()
-    is_own_copy = reply.author_id == asker.id and reply.repeats(accepted_texts)
-    if not reply.was_accepted and not is_own_copy { return true }
+    if reply.was_accepted { continue }
+    found = ReplyInThread {
+      id: row.key().1,
+      repeats_an_answer: reply.repeats(accepted_texts),
+      reply,
+      asker_id: asker.id,
+      answer: none,
+    }
+
+    if access.reply_refusal(asker, found, :accept) is none { return true }
   }
 
   false
