@@ -130,19 +130,41 @@ fn accept_refusal(user: User, found: ReplyInThread) -> Str? {
 
 // ## Answers
 
-pub type AnswerAction = confirm | challenge | keep | retire
+pub type AnswerAction = judge(Judgment) | withdraw_challenge | change_end_date
 
-pub fn answer_refusal(user: User, author_id: Str, status: Status, action: AnswerAction) -> Str? {
+// Each of these says whether the answer is still right.
+pub type Judgment = confirm | challenge | keep | retire
+
+pub fn answer_to_change(
+  db: State,
+  user: User,
+  now: Moment,
+  id: Str,
+  action: AnswerAction,
+) -> Answer {
+  asker_id = question(db, user, id).asker_id
+  saved = db.answers.get(id) else fail calls.forbidden(no_answer)
+  author_id = db.reply_of(id, saved).author_id
+  refuse_if(match action {
+    :judge(judgment) => judgment_refusal(user, author_id, saved.status(now), judgment)
+    :withdraw_challenge => withdrawal_refusal(user, saved)
+    :change_end_date => end_date_refusal(user, asker_id, author_id, saved, now)
+  })
+
+  saved
+}
+
+pub fn judgment_refusal(user: User, author_id: Str, status: Status, judgment: Judgment) -> Str? {
   // The rules would all hold if everything were refused, so this says exactly what's allowed.
-  claim (result is none) == match action {
+  claim (result is none) == match judgment {
     :confirm => status is :stale and user.id != author_id
     :challenge => status is :fresh | :stale
     :keep => status is :reopened and user.role >= roles.Role.moderator.rank()
     :retire => status is :reopened | :ended and user.role >= roles.Role.moderator.rank()
   }
 
-  answer_rules(
-    action,
+  judgment_table(
+    judgment,
     status,
     is_author: user.id == author_id,
     is_moderator: roles.is_moderator(user.role),
@@ -150,8 +172,8 @@ pub fn answer_refusal(user: User, author_id: Str, status: Status, action: Answer
 }
 
 // The first row that matches wins.
-table answer_rules(
-  action: AnswerAction,
+table judgment_table(
+  judgment: Judgment,
   status: Status,
   is_author: Bool,
   is_moderator: Bool,
@@ -175,55 +197,24 @@ table answer_rules(
 
 const no_answer = "This question has no accepted answer now."
 
-fn present_answer(db: State, user: User, question_id: Str) -> Answer {
-  _ = question(db, user, question_id)
-  db.answers.get(question_id) else fail calls.forbidden(no_answer)
-}
-
-pub fn answer(
-  db: State,
-  user: User,
-  now: Moment,
-  question_id: Str,
-  action: AnswerAction,
-) -> Answer {
-  saved = present_answer(db, user, question_id)
-  author_id = db.reply_of(question_id, saved).author_id
-  refuse_if(answer_refusal(user, author_id, saved.status(now), action))
-  saved
-}
-
 pub fn may_confirm(db: State, user: User, now: Moment, question_id: Str) -> Bool {
   saved = db.answers.get(question_id) else return false
   author_id = db.reply_of(question_id, saved).author_id
-  answer_refusal(user, author_id, saved.status(now), :confirm) is none
+  judgment_refusal(user, author_id, saved.status(now), :confirm) is none
 }
 
 pub fn may_keep_and_confirm(user: User, author_id: Str, saved: Answer, now: Moment) -> Bool {
   kept = Answer { ..saved, challenge: none }
-  answer_refusal(user, author_id, saved.status(now), :keep) is none
-    and answer_refusal(user, author_id, kept.status(now), :confirm) is none
+  judgment_refusal(user, author_id, saved.status(now), :keep) is none
+    and judgment_refusal(user, author_id, kept.status(now), :confirm) is none
 }
 
 // ## Amendments
-
-pub fn answer_with_own_challenge(db: State, user: User, question_id: Str) -> Answer {
-  saved = present_answer(db, user, question_id)
-  refuse_if(withdrawal_refusal(user, saved))
-  saved
-}
 
 pub fn withdrawal_refusal(user: User, saved: Answer) -> Str? {
   challenge = saved.challenge else return "That challenge is already over."
   if challenge.challenger_id != user.id { return "Only whoever made a challenge can withdraw it." }
   none
-}
-
-pub fn answer_to_date(db: State, user: User, now: Moment, question_id: Str) -> Answer {
-  saved = present_answer(db, user, question_id)
-  asker_id = question(db, user, question_id).asker_id
-  refuse_if(end_date_refusal(user, asker_id, db.reply_of(question_id, saved).author_id, saved, now))
-  saved
 }
 
 // This is for setting a date if the answer has none, and otherwise for moving or removing it.

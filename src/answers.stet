@@ -3,7 +3,7 @@ import calls { Seen }
 import server/backend { Tx, User }
 import ../share/shelf_life { EndDate, ShelfLife }
 import ../share/status { Status }
-import ./access
+import ./access { AnswerAction }
 import ./freshness_spec { is_truly_unchecked, true_status }
 import ./replies { Post }
 import ./roles
@@ -51,6 +51,21 @@ pub spec fn Version.is_current(self, db: State) -> Bool {
     and @life == saved.life
     and @challenged_at == saved.challenge?.made_at
     and @end_date == saved.ending?.date
+}
+
+// Gives the saved answer. It fails if the user may not do this to it, and otherwise if it has
+// changed since they saw it.
+pub fn answer_as_seen(
+  db: State,
+  user: User,
+  now: Moment,
+  seen: Seen<Version>,
+  action: AnswerAction,
+) -> Answer {
+  id = seen.value.question_id
+  answer = access.answer_to_change(db, user, now, id, action)
+  seen.check_unchanged(Version(id, access.question(db, user, id), answer))
+  answer
 }
 
 // A reply to accept, and the answer that it would replace.
@@ -122,8 +137,7 @@ export mutation confirm(user: User, edit db: State, edit tx: Tx, seen: Seen<Vers
   claim if succeeds { not is_truly_unchecked(db, version.question_id) }
 
   id = seen.value.question_id
-  answer = access.answer(db, user, tx.now, id, :confirm)
-  seen.check_unchanged(Version(id, access.question(db, user, id), answer))
+  answer = answer_as_seen(db, user, tx.now, seen, :judge(:confirm))
   save_confirmation(user, edit db, edit tx, id, answer)
 }
 
@@ -166,8 +180,7 @@ export mutation challenge(
 
   check_visible(:challenge, what_changed)
   id = seen.value.question_id
-  var answer = access.answer(db, user, tx.now, id, :challenge)
-  seen.check_unchanged(Version(id, access.question(db, user, id), answer))
+  var answer = answer_as_seen(db, user, tx.now, seen, :judge(:challenge))
   answer.challenge = Challenge { challenger_id: user.id, made_at: tx.now, what_changed }
   db.answers.put(id, answer)
   db.record(edit tx, id, answer, :challenged(what_changed))
@@ -188,8 +201,7 @@ export mutation withdraw(user: User, edit db: State, edit tx: Tx, seen: Seen<Ver
   claim if succeeds { Version { ..version, challenged_at: none }.is_current(db) }
 
   id = seen.value.question_id
-  answer = access.answer_with_own_challenge(db, user, id)
-  seen.check_unchanged(Version(id, access.question(db, user, id), answer))
+  answer = answer_as_seen(db, user, tx.now, seen, :withdraw_challenge)
   access.check_may_amend(db, user, id)
   db.answers.put(id, Answer { ..answer, challenge: none })
   db.record(edit tx, id, answer, :withdrew)

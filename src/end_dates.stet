@@ -5,7 +5,7 @@ import tzdata
 import server/backend { Tx, User }
 import ../share/shelf_life { EndDate }
 import ./access
-import ./answers { Version, may_amend }
+import ./answers { Version, answer_as_seen, may_amend }
 import ./freshness_spec { has_end_date_come }
 import ./roles
 import ./state { Answer, Ending, State }
@@ -49,8 +49,7 @@ export mutation set(
   }
 
   id = seen.value.question_id
-  answer = access.answer_to_date(db, user, tx.now, id)
-  seen.check_unchanged(Version(id, access.question(db, user, id), answer))
+  answer = answer_as_seen(db, user, tx.now, seen, :change_end_date)
   if answer.ending?.date.day == day { return }
 
   access.check_may_amend(db, user, id)
@@ -80,8 +79,7 @@ export mutation remove(user: User, edit db: State, edit tx: Tx, seen: Seen<Versi
   claim if succeeds { Version { ..version, end_date: none }.is_current(db) }
 
   id = seen.value.question_id
-  answer = access.answer_to_date(db, user, tx.now, id)
-  seen.check_unchanged(Version(id, access.question(db, user, id), answer))
+  answer = answer_as_seen(db, user, tx.now, seen, :change_end_date)
   if answer.ending is none { return }
 
   access.check_may_amend(db, user, id)

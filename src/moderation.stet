@@ -6,7 +6,7 @@ import server/backend { Now, Staff, Tx, User }
 import ../share/status { Status }
 import ./access
 import ./account { name_of }
-import ./answers { Version, save_confirmation }
+import ./answers { Version, answer_as_seen, save_confirmation }
 import ./freshness_spec {
   answers_that_are, is_confirmable_once_kept, is_truly_unchecked, runs_out, status_at, true_status,
 }
@@ -237,8 +237,7 @@ export mutation settle(
 
 fn keep(user: User, edit db: State, edit tx: Tx, seen: Seen<Version>) {
   id = seen.value.question_id
-  answer = access.answer(db, user, tx.now, id, :keep)
-  seen.check_unchanged(Version(id, access.question(db, user, id), answer))
+  answer = answer_as_seen(db, user, tx.now, seen, :judge(:keep))
   db.answers.put(id, Answer { ..answer, challenge: none })
   db.record(edit tx, id, answer, :kept)
 }
@@ -249,14 +248,13 @@ fn keep_and_confirm(user: User, edit db: State, edit tx: Tx, seen: Seen<Version>
 
   keep(user, edit db, edit tx, seen)
   id = seen.value.question_id
-  kept = access.answer(db, user, tx.now, id, :confirm)
+  kept = access.answer_to_change(db, user, tx.now, id, :judge(:confirm))
   save_confirmation(user, edit db, edit tx, id, kept)
 }
 
 fn retire(user: User, edit db: State, edit tx: Tx, seen: Seen<Version>) {
   id = seen.value.question_id
-  answer = access.answer(db, user, tx.now, id, :retire)
-  seen.check_unchanged(Version(id, access.question(db, user, id), answer))
+  answer = answer_as_seen(db, user, tx.now, seen, :judge(:retire))
   db.answers.remove(id)
   db.record(edit tx, id, answer, if answer.challenge is none { :retired_ended } else { :retired })
 }

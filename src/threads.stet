@@ -172,10 +172,10 @@ fn show_answer(
     challenge: answer.challenge.map(it => show_challenge(db, it)),
     end_date_setter: answer.ending.map(it => name_of(db, it.setter_id)),
     is_next_lifespan_cut: answer.ending?.date.cuts_short(answer.life.confirmed(now)) == true,
-    may_confirm: access.answer_refusal(user, reply.author_id, status, :confirm) is none,
-    may_settle: access.answer_refusal(user, reply.author_id, status, :keep) is none,
+    may_confirm: access.judgment_refusal(user, reply.author_id, status, :confirm) is none,
+    may_settle: access.judgment_refusal(user, reply.author_id, status, :keep) is none,
     may_keep_and_confirm: access.may_keep_and_confirm(user, reply.author_id, answer, now),
-    may_retire: access.answer_refusal(user, reply.author_id, status, :retire) is none,
+    may_retire: access.judgment_refusal(user, reply.author_id, status, :retire) is none,
     withdrawal: offer(db, user, question_id, access.withdrawal_refusal(user, answer)),
     end_date_change: offer(db, user, question_id, date_refusal),
   }
