@@ -5,16 +5,19 @@ import unicode
 
 // Each has the name of its field in a form, and the message that its type gives for empty text.
 // A form that edits a single text has no name for it, and shows the message at its end.
-pub table Writing | field: Str?    | message: Str {
-  user_name       | "name"         | "Enter a name of up to 100 characters."
-  title           | "title"        | "Ask your question in up to 150 characters."
-  new_reply       | "text"         | "Write a reply of up to 5,000 characters."
-  edited_reply    | none           | "Write a reply of up to 5,000 characters."
-  challenge       | "what_changed" | "Say what has changed, in up to 1,000 characters."
+//
+// The messages repeat those in state.stet, because a `where` can't take its message from a
+// constant. A test keeps them the same.
+pub table RequiredText | field: Str?    | message: Str {
+  user_name            | "name"         | "Enter a name of up to 100 characters."
+  title                | "title"        | "Ask your question in up to 150 characters."
+  new_reply            | "text"         | "Write a reply of up to 5,000 characters."
+  edited_reply         | none           | "Write a reply of up to 5,000 characters."
+  challenge            | "what_changed" | "Say what has changed, in up to 1,000 characters."
 }
 
-pub fn check_visible(writing: Writing, text: Str) {
-  if not is_visible(text) { fail calls.invalid(writing.message, field: writing.field) }
+pub fn check_visible(required: RequiredText, text: Str) {
+  if not is_visible(text) { fail calls.invalid(required.message, field: required.field) }
 }
 
 pub fn is_visible(text: Str) -> Bool {

@@ -1,5 +1,6 @@
 // Text that leaves nothing to read is refused as empty text is.
 import calls { Edit }
+import json
 import test_tabs { BrowserTab, open_tab }
 import server/backend { Now, fake_user }
 import server/saved_state
@@ -8,7 +9,7 @@ import ./helpers { ask_about, joined, open_editor, reply_with, signed_in, stale_
 import ./main { play }
 import ./questions { Wording }
 import ./replies
-import ./state { Question, Reply, ReplyText, empty_board }
+import ./state { Question, Reply, ReplyText, Title, UserName, WhatChanged, empty_board }
 import ./threads
 
 const invisible = "\u{200b} \u{2060}"
@@ -20,6 +21,19 @@ test "text is visible just if it has a character that shows" (choices: List<u8>)
   padding = choices.map(choice => pieces[Int(choice) % pieces.size]).join("")
   expect not is_visible(padding)
   expect is_visible("{padding}{each("a", ".", "€", "字", "👩\u{200d}💻")}{padding}")
+}
+
+fn read_empty(required: RequiredText) -> Text {
+  match required {
+    :user_name => json.decode<UserName>(`""`)
+    :title => json.decode<Title>(`""`)
+    :new_reply | :edited_reply => json.decode<ReplyText>(`""`)
+    :challenge => json.decode<WhatChanged>(`""`)
+  }
+}
+
+test "invisible text gets the message that its type gives for empty text" (required: RequiredText) {
+  expect read_empty(required) fails e and e.reason.text() == required.message
 }
 
 // Sends a form with nothing to see in one field, and returns what the page then shows.
