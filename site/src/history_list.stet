@@ -3,22 +3,22 @@ import locale
 import ../../share/happening { Happening }
 import ../../share/status { Status }
 import ../../src/threads { ShownEvent }
-import ./looks { Look, Written, looks_of }
+import ./rendering { Rendering, Written, renderings_of }
 import ./writing { Writing }
 
 pub view HistoryList(events: List<ShownEvent>, title: Str) {
-  live looks = looks_of(events.map(quoted_in))
+  live renderings = renderings_of(events.map(quoted_in))
 
   <h2>"History"</h2>
   <ol class="history">
     for position, entry in events {
-      look = @looks[position]
+      rendering = @renderings[position]
       <li class="is-{color_of(entry.happening).name}">
-        <p class.is-deferred={look.is_deferred and entry.happening is :challenged(_)}>
+        <p class.is-deferred={rendering.is_deferred and entry.happening is :challenged(_)}>
           "{entry.person} {describe(entry, events[..position], title)}"
         </p>
         if earlier_details(entry) is some(details) {
-          <EarlierDetails text={details} look={look}/>
+          <EarlierDetails text={details} rendering={rendering}/>
         }
         <small class="muted">{locale.moment_date(entry.happened_at)}</small>
       </li>
@@ -26,10 +26,12 @@ pub view HistoryList(events: List<ShownEvent>, title: Str) {
   </ol>
 }
 
-// Every rewording keeps a copy of the details, so those share one allowance.
+// An entry that quotes nothing gets an empty text, which weighs nothing.
 fn quoted_in(entry: ShownEvent) -> Written {
-  if entry.happening is :challenged(text) { return Written { writer: entry.person, text } }
-  Written { writer: "", text: earlier_details(entry) else "" }
+  match entry.happening {
+    :challenged(text) => Written { allowance: :person(entry.person), text }
+    else => Written { allowance: :earlier_details, text: earlier_details(entry) else "" }
+  }
 }
 
 fn earlier_details(entry: ShownEvent) -> Str? {
@@ -39,11 +41,13 @@ fn earlier_details(entry: ShownEvent) -> Str? {
   }
 }
 
-view EarlierDetails(text: Str, look: Look) {
+view EarlierDetails(text: Str, rendering: Rendering) {
   if text.is_blank() {
     <p class="muted">"It had no details."</p>
   } else {
-    <details><summary>"Earlier details"</summary><Writing text={text} look={look}/></details>
+    <details>
+      <summary>"Earlier details"</summary><Writing text={text} rendering={rendering}/>
+    </details>
   }
 }
 

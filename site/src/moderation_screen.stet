@@ -6,13 +6,13 @@ import extra/data_table
 import widgets/relative_time { RelativeTime }
 import ../../src/moderation { EndedAnswer, OpenChallenge, StaleAnswer }
 import ./layout { Shell }
-import ./looks { Look, Written, looks_of }
+import ./rendering { Rendering, Written, renderings_of }
 import ./writing { Writing }
 
 view ModerationScreen() at "/moderation" in Shell {
   live desk = await Server.moderation.desk()
-  live looks = looks_of(@desk.challenges.map(it => Written {
-    writer: it.challenge.challenger,
+  live renderings = renderings_of(@desk.challenges.map(it => Written {
+    allowance: :person(it.challenge.challenger),
     text: it.challenge.what_changed,
   }))
 
@@ -31,7 +31,9 @@ view ModerationScreen() at "/moderation" in Shell {
       </hgroup>
     </header>
     if @desk.challenges.is_empty() { <p class="empty">"No challenges are waiting."</p> }
-    for i, waiting in @desk.challenges { <ChallengeRow waiting={waiting} look={@looks[i]}/> }
+    for i, waiting in @desk.challenges {
+      <ChallengeRow waiting={waiting} rendering={@renderings[i]}/>
+    }
   </section>
   <section class="ended-answers">
     <header>
@@ -60,13 +62,13 @@ view ModerationScreen() at "/moderation" in Shell {
   </section>
 }
 
-view ChallengeRow(waiting: OpenChallenge, look: Look) {
+view ChallengeRow(waiting: OpenChallenge, rendering: Rendering) {
   live challenge = waiting.challenge
 
   <article class="callout is-reopened open-challenge">
     <div class="stack">
       <h3>{waiting.title}</h3>
-      <Writing text={@challenge.what_changed} look={look}/>
+      <Writing text={@challenge.what_changed} rendering={rendering}/>
       <small class="muted">
         "{@challenge.challenger}, " <RelativeTime at={@challenge.made_at} is_past={true}/>
       </small>

@@ -4,7 +4,7 @@ import widgets/relative_time { RelativeTime }
 import ../../src/answers { Asked, Choice }
 import ../../src/replies
 import ../../src/threads { ListedReply, Thread }
-import ./looks { Look, Written, looks_of }
+import ./rendering { Rendering, Written, renderings_of }
 import ./reply_actions { AcceptButton, DeleteButton, ReplyEditor }
 import ./writing { Writing, formatting_hint }
 
@@ -12,7 +12,10 @@ pub view ReplyList(thread: Thread) {
   live count = thread.replies.size
   live wording = thread.outline.wording
   live asked = Asked { title: @wording.title, details: @wording.details }
-  live looks = looks_of(thread.replies.map(it => Written { writer: it.author, text: it.post.text }))
+  live renderings = renderings_of(thread.replies.map(it => Written {
+    allowance: :person(it.author),
+    text: it.post.text,
+  }))
 
   if @count > 0 {
     <h2>
@@ -25,11 +28,11 @@ pub view ReplyList(thread: Thread) {
   }
   for i, reply in thread.replies key reply.post.id {
     choice = Choice { asked: @asked, post: reply.post, replaces: thread.answer?.version }
-    <ReplyRow reply={reply} look={@looks[i]} choice={choice}/>
+    <ReplyRow reply={reply} rendering={@renderings[i]} choice={choice}/>
   }
 }
 
-view ReplyRow(reply: ListedReply, look: Look, choice: Choice) {
+view ReplyRow(reply: ListedReply, rendering: Rendering, choice: Choice) {
   var is_editing = false
 
   <article class="reply" tabindex="-1">
@@ -43,7 +46,7 @@ view ReplyRow(reply: ListedReply, look: Look, choice: Choice) {
       if @is_editing {
         <ReplyEditor post={reply.post} on.close={@is_editing = false}/>
       } else {
-        <Writing text={reply.post.text} look={look}/>
+        <Writing text={reply.post.text} rendering={rendering}/>
         <ReplyButtons reply={reply} choice={choice} on.open_editor={@is_editing = true}/>
       }
     </div>

@@ -2,20 +2,20 @@
 import extra/code_view
 import extra/viewer_parts
 import ../../share/formatting
-import ./looks { Look }
+import ./rendering { Rendering }
 
 pub const formatting_hint = "Links work. Put `code` in backticks, or between two lines of ```."
 
-// A screen that has many texts gets their looks from `looks_of`.
-pub view Writing(text: Str, look: Look = Look {}) {
-  <div class="writing" class.is-deferred={look.is_deferred} style.--length={text.char_count()}>
-    if look.style is :as_typed {
+// A screen that has many texts gets their renderings from `renderings_of`.
+pub view Writing(text: Str, rendering: Rendering = Rendering {}) {
+  <div class="writing" class.is-deferred={rendering.is_deferred} style.--length={text.char_count()}>
+    if rendering.mode is :as_typed {
       <p>{text.trim()}</p>
     } else {
       for i, block in formatting.blocks(text) key i {
         match block {
           :prose(words) => <Paragraph text={words}/>
-          :listing(language, code) if look.style is :uncolored => <UncoloredCode
+          :listing(language, code) if rendering.mode is :uncolored => <UncoloredCode
             code={code}
             language={language}
           />
