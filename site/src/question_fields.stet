@@ -24,14 +24,13 @@ pub view QuestionFields(edit wording: Draft<Wording>) {
 view TopicsField(edit topics: Draft<questions.Topics>) {
   var typed = ""
   live in_use = Server.board.topics()
-  live chosen = @topics.map(topic => as_option(topic.text()))
+  live chosen = @topics.map(topic => TopicRow.topic(topic.text()).option())
   live offered = (@in_use else [])
-    .map(topic => as_option(topic.name))
+    .map(topic => TopicRow.topic(topic.name).option())
     .filter(option => text_search.contains(option.label, @typed) and not @chosen.has(option))
 
   // MultiSelect's Enter takes its first option until an arrow is pressed, so that's what was typed.
-  // It has no value, since the list would leave it out if it matched a topic that's been chosen.
-  live as_typed = Option { value: "", label: @typed.trim() }
+  live first_row: TopicRow = if @typed.trim().is_empty() { :hint } else { :typed(@typed.trim()) }
 
   <div class="stack topics-field">
     <label for="topics">"Topics"</label>
@@ -41,26 +40,46 @@ view TopicsField(edit topics: Draft<questions.Topics>) {
       placeholder="Up to three, such as expenses"
       allows_custom={true}
       chosen={@chosen}
-      options={if @offered.is_empty() { [] } else { [@as_typed] + @offered }}
+      options={if @offered.is_empty() { [] } else { [@first_row.option()] + @offered }}
       on.search={@typed = value}
       on.change={
         @topics.clear()
-        for topic in Set.of(value.map(option => copy option.label)) {
-          if not topic.is_empty() { @topics.add().set(topic) }
+        for topic in Set.of(value.filter_map(option => TopicRow.of_option(option).topic_to_add())) {
+          @topics.add().set(topic)
         }
       }
     >
       view row(option) {
-        if option.label.is_empty() {
-          <span class="muted">"Type a topic, or choose one below"</span>
-        } else if option.value.is_empty() {
-          "Add “{option.label}”"
-        } else {
-          {option.label}
+        match TopicRow.of_option(option) {
+          :hint => <span class="muted">"Type a topic, or choose one below"</span>
+          :typed(text) => "Add “{text}”"
+          :topic(name) => "{name}"
         }
       }
     </MultiSelect>
   </div>
 }
 
-fn as_option(topic: Str) -> Option { Option { value: topic, label: topic } }
+type TopicRow = hint | typed(text: Text) | topic(name: Text)
+
+fn TopicRow.topic_to_add(self) -> Text? {
+  match self {
+    :hint => none
+    :typed(text) | :topic(text) => text
+  }
+}
+
+// MultiSelect only takes Options, so a row has to be spelled as two strings. What was typed has no
+// value, since the list would leave it out if it matched a topic that's been chosen.
+fn TopicRow.option(self) -> Option {
+  match self {
+    :hint => Option { value: "", label: "" }
+    :typed(text) => Option { value: "", label: text }
+    :topic(name) => Option { value: name, label: name }
+  }
+}
+
+fn TopicRow.of_option(option: Option) -> TopicRow {
+  if option.label.is_empty() { return :hint }
+  if option.value.is_empty() { :typed(option.label) } else { :topic(option.label) }
+}
