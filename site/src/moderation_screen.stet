@@ -1,5 +1,6 @@
 // The challenges and the ended answers that wait for a moderator, and the stale answers that most
 // people rely on.
+import fields
 import icons { Icon }
 import locale
 import extra/data_table
@@ -45,7 +46,9 @@ view ModerationScreen() at "/moderation" in Shell {
     if @desk.ended.is_empty() {
       <p class="empty">"No ended answers are waiting."</p>
     } else {
-      <EndedTable answers={@desk.ended}/>
+      <AnswerTable label="Ended answers" answers={@desk.ended} columns={ended_columns} default_sort="end_date">
+        view date(answer) { "{locale.date(answer.end_date)}" }
+      </AnswerTable>
     }
   </section>
   <section>
@@ -57,7 +60,9 @@ view ModerationScreen() at "/moderation" in Shell {
     if @desk.stale.is_empty() {
       <p class="empty">"Nothing has gone stale."</p>
     } else {
-      <StaleTable answers={@desk.stale}/>
+      <AnswerTable label="Stale answers" answers={@desk.stale} columns={stale_columns} default_sort="rank">
+        view date(answer) { "{locale.moment_date(answer.stale_since)}" }
+      </AnswerTable>
     }
   </section>
 }
@@ -79,43 +84,50 @@ view ChallengeRow(waiting: OpenChallenge, rendering: Rendering) {
   </article>
 }
 
-view EndedTable(answers: List<EndedAnswer>) {
-  live columns = [
-    data_table.column("title", "Question", cell_class: "wrap card-top"),
-    data_table.column("end_date", "End date"),
-    data_table.column("author", "Answered by"),
-  ]
-  live table =
-    data_table.table(answers, answer => answer.question_id, @columns, default_sort: "end_date")
+const ended_columns = [
+  data_table.column("title", "Question", cell_class: "wrap card-top"),
+  data_table.column("end_date", "End date"),
+  data_table.column("author", "Answered by"),
+]
 
-  <data_table.Table table={@table} label="Ended answers">
-    view cell(answer, field) {
-      match field {
-        "title" => <a class="row-link" href="/questions/{answer.question_id}">{answer.title}</a>
-        "end_date" => "{locale.date(answer.end_date)}"
-        else => "{@table.cell_text(answer, field)}"
-      }
-    }
-  </data_table.Table>
-  if answers.size > 10 { <data_table.Footer table={@table}/> }
+const stale_columns = [
+  data_table.column("rank", "Rank", width: 80, cell_class: "wide-only"),
+  data_table.column("title", "Question", cell_class: "wrap card-top"),
+  data_table.column("bookmark_count", "Bookmarks"),
+  data_table.column("stale_since", "Stale since"),
+  data_table.column("author", "Answered by"),
+]
+
+// What a row of either table has. Its id is its question's.
+trait ListedAnswer {
+  id(self) -> Text uses nothing
+  link_text(self) -> Text uses nothing
 }
 
-view StaleTable(answers: List<StaleAnswer>) {
-  live columns = [
-    data_table.column("rank", "Rank", width: 80, cell_class: "wide-only"),
-    data_table.column("title", "Question", cell_class: "wrap card-top"),
-    data_table.column("bookmark_count", "Bookmarks"),
-    data_table.column("stale_since", "Stale since"),
-    data_table.column("author", "Answered by"),
-  ]
-  live table =
-    data_table.table(answers, answer => answer.question_id, @columns, default_sort: "rank")
+EndedAnswer is ListedAnswer {
+  fn id(self) -> Text { @question_id }
+  fn link_text(self) -> Text { @title }
+}
 
-  <data_table.Table table={@table} label="Stale answers">
+StaleAnswer is ListedAnswer {
+  fn id(self) -> Text { @question_id }
+  fn link_text(self) -> Text { @title }
+}
+
+view AnswerTable<T: ListedAnswer + fields.Fields + Owned + Copy>(
+  label: Str,
+  answers: List<T>,
+  columns: [data_table.Column],
+  default_sort: Str,
+  date: view(T),
+) {
+  live table = data_table.table(answers, answer => answer.id(), columns, default_sort: default_sort)
+
+  <data_table.Table table={@table} label={label}>
     view cell(answer, field) {
       match field {
-        "title" => <a class="row-link" href="/questions/{answer.question_id}">{answer.title}</a>
-        "stale_since" => "{locale.moment_date(answer.stale_since)}"
+        "title" => <a class="row-link" href="/questions/{answer.id()}">{answer.link_text()}</a>
+        "end_date" | "stale_since" => date(answer)
         else => "{@table.cell_text(answer, field)}"
       }
     }
