@@ -2,7 +2,7 @@
 import avatar { Avatar }
 import locale
 import ../../src/threads { ShownAnswer }
-import ./challenge_form { EarlyChallenge }
+import ./challenge_form { ChallengeOffer }
 import ./challenge_panel { ChallengePanel, RetireButton }
 import ./end_date_row { EndDateRow }
 import ./freshness { LifespanLadder, StatusBadge, TimeLeft, UncheckedBadge, stamp }
@@ -31,7 +31,11 @@ pub view AnswerCard(answer: ShownAnswer) {
       </span>
     </footer>
     <EndDateRow answer={answer}/>
-    if answer.status is :fresh { <EarlyChallenge version={answer.version}/> }
+
+    // Most fresh answers are right, so their button is a quiet one.
+    if answer.status is :fresh {
+      <ChallengeOffer version={answer.version} is_quiet={true}/>
+    }
     if answer.status is :stale { <StaleCheck answer={answer}/> }
     if answer.status is :ended { <EndedNotice answer={answer}/> }
     if answer.challenge is some(challenge) {

@@ -3,22 +3,23 @@ import calls
 import icons { Icon }
 import ../../src/answers { Version }
 
-// Most fresh answers are right, so this is only a quiet button until it's pressed.
-pub view EarlyChallenge(version: Version) {
+// A button that gives way to the form. Any children are other buttons, which go before it.
+pub view ChallengeOffer(version: Version, is_quiet: Bool = false, children: view()) {
   var is_challenging = false
 
   if @is_challenging {
     <ChallengeForm version={version} on.cancel={@is_challenging = false}/>
   } else {
-    <div>
-      <button class="small ghost" on.click={@is_challenging = true}>
+    <div class={if not is_quiet { "row" }}>
+      children()
+      <button class={if is_quiet { "small ghost" }} on.click={@is_challenging = true}>
         <Icon name={icons.flag}/>"Something has changed"
       </button>
     </div>
   }
 }
 
-pub view ChallengeForm(version: Version, on.cancel) {
+view ChallengeForm(version: Version, on.cancel) {
   live decision = calls.deciding_on(version)
 
   <form on.submit={await Server.answers.challenge(@decision.seen, form)}>

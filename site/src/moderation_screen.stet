@@ -46,7 +46,12 @@ view ModerationScreen() at "/moderation" in Shell {
     if @desk.ended.is_empty() {
       <p class="empty">"No ended answers are waiting."</p>
     } else {
-      <AnswerTable label="Ended answers" answers={@desk.ended} columns={ended_columns} default_sort="end_date">
+      <AnswerTable
+        label="Ended answers"
+        answers={@desk.ended}
+        columns={ended_columns}
+        default_sort="end_date"
+      >
         view date(answer) { "{locale.date(answer.end_date)}" }
       </AnswerTable>
     }
@@ -60,7 +65,12 @@ view ModerationScreen() at "/moderation" in Shell {
     if @desk.stale.is_empty() {
       <p class="empty">"Nothing has gone stale."</p>
     } else {
-      <AnswerTable label="Stale answers" answers={@desk.stale} columns={stale_columns} default_sort="rank">
+      <AnswerTable
+        label="Stale answers"
+        answers={@desk.stale}
+        columns={stale_columns}
+        default_sort="rank"
+      >
         view date(answer) { "{locale.moment_date(answer.stale_since)}" }
       </AnswerTable>
     }

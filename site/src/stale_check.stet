@@ -5,12 +5,11 @@ import locale
 import widgets/toasts
 import ../../src/answers
 import ../../src/threads { ShownAnswer }
-import ./challenge_form { ChallengeForm }
+import ./challenge_form { ChallengeOffer }
 
 pub view StaleCheck(answer: ShownAnswer) {
   live decision = calls.deciding_on(answer.version)
   live next = how_long_if_confirmed(answer)
-  var is_challenging = false
 
   fn confirm() {
     earned = @next
@@ -27,20 +26,13 @@ pub view StaleCheck(answer: ShownAnswer) {
         <p>"You wrote it, so a coworker has to confirm it."</p>
       }
     </div>
-    if @is_challenging {
-      <ChallengeForm version={answer.version} on.cancel={@is_challenging = false}/>
-    } else {
-      <div class="row">
-        if answer.may_confirm {
-          <button class="primary" on.click={await confirm()}>
-            <Icon name={icons.check}/>"Yes, it's still right"
-          </button>
-        }
-        <button on.click={@is_challenging = true}>
-          <Icon name={icons.flag}/>"Something has changed"
+    <ChallengeOffer version={answer.version}>
+      if answer.may_confirm {
+        <button class="primary" on.click={await confirm()}>
+          <Icon name={icons.check}/>"Yes, it's still right"
         </button>
-      </div>
-    }
+      }
+    </ChallengeOffer>
   </div>
 }
 
