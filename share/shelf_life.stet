@@ -24,15 +24,21 @@ pub data ShelfLife { since: Moment, lifespan: Lifespan }
 
 pub fn ShelfLife.starting(now: Moment) -> ShelfLife {
   claim result.since == now and result.lifespan.days == 30
+  claim not result.began_with_confirmation()
 
   ShelfLife { since: now, lifespan: :one_month }
 }
 
 pub fn ShelfLife.confirmed(self, now: Moment) -> ShelfLife {
   claim result.since == now and result.lifespan.days == min(2 * @lifespan.days, 365)
+  claim result.began_with_confirmation()
 
   ShelfLife { since: now, lifespan: @lifespan.doubled() }
 }
+
+// What began a lifespan isn't saved. But accepting always gives one month, and confirming never
+// does, as the claims above say.
+pub fn ShelfLife.began_with_confirmation(self) -> Bool { @lifespan is not :one_month }
 
 pub fn ShelfLife.ends_at(self) -> Moment { @since + 24h * @lifespan.days }
 

@@ -3,15 +3,16 @@ import avatar { Avatar }
 import locale
 import ../../src/threads { ShownAnswer }
 import ./challenge_form { ChallengeOffer }
-import ./challenge_panel { ChallengePanel, RetireButton }
+import ./challenge_panel { ChallengePanel }
 import ./end_date_row { EndDateRow }
 import ./freshness { LifespanLadder, StatusBadge, TimeLeft, UncheckedBadge, stamp }
+import ./retire_button { RetireButton }
 import ./stale_check { StaleCheck }
 import ./writing { Writing }
 
 pub view AnswerCard(answer: ShownAnswer) {
   live life = answer.version.life
-  live last_check = if @life.lifespan is :one_month { "Accepted" } else { "Confirmed" }
+  live last_check = if @life.began_with_confirmation() { "Confirmed" } else { "Accepted" }
 
   <article class="answer is-{answer.status.name}" aria-label="Accepted answer">
     <header class="row">

@@ -1,12 +1,12 @@
 // An open challenge, with the buttons by which a moderator settles it or its maker withdraws it.
 import calls
-import widgets/dialog
 import widgets/relative_time { RelativeTime }
 import widgets/toasts
 import ../../src/answers { Version }
 import ../../src/moderation
 import ../../src/threads { ShownAnswer, ShownChallenge }
-import ./stale_check { how_long_if_confirmed }
+import ./freshness { how_long_if_confirmed }
+import ./retire_button { RetireButton }
 import ./writing { Writing }
 
 pub view ChallengePanel(challenge: ShownChallenge, answer: ShownAnswer) {
@@ -65,22 +65,4 @@ view RulingButtons(answer: ShownAnswer) {
       "You can't confirm it too. That's only for a coworker's answer that would be stale if you kept it."
     </p>
   }
-}
-
-pub view RetireButton(version: Version) {
-  live decision = calls.deciding_on(version)
-
-  fn retire() {
-    detail = "The question will be open until another reply is accepted."
-    if await dialog.confirm(
-      "Retire this answer?",
-      detail: detail,
-      accept: "Retire",
-      is_destructive: true,
-    ) {
-      await Server.moderation.settle(@decision.seen, :retire)
-    }
-  }
-
-  <button on.click={await retire()}>"Retire the answer"</button>
 }

@@ -1,8 +1,9 @@
-// The badge and the drawings that show how fresh an answer is.
+// The badges, words and drawings that show how fresh an answer is.
 import icons { Icon }
 import locale
 import ../../share/shelf_life { EndDate, Lifespan, ShelfLife }
 import ../../share/status { Status }
+import ../../src/threads { ShownAnswer }
 
 pub view StatusBadge(status: Status) {
   <span class="badge status-badge is-{status.name}">
@@ -29,6 +30,15 @@ pub fn stamp(status: Status, life: ShelfLife, end_date: EndDate?, challenged_at:
 
   date = locale.moment_date(life.ends_at())
   if status is :fresh { "Best before {date}" } else { "Stale since {date}" }
+}
+
+// This finishes a sentence such as "It's now fresh".
+pub fn how_long_if_confirmed(answer: ShownAnswer) -> Text {
+  if answer.is_next_lifespan_cut and answer.version.end_date is some(end) {
+    return "until it ends on {locale.date(end.day)}"
+  }
+
+  "for {answer.version.life.lifespan.doubled().label}"
 }
 
 // A bar that drains as the lifespan runs out.

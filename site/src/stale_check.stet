@@ -1,11 +1,11 @@
 // Asks the reader of a stale answer whether it's still right.
 import calls
 import icons { Icon }
-import locale
 import widgets/toasts
 import ../../src/answers
 import ../../src/threads { ShownAnswer }
 import ./challenge_form { ChallengeOffer }
+import ./freshness { how_long_if_confirmed }
 
 pub view StaleCheck(answer: ShownAnswer) {
   live decision = calls.deciding_on(answer.version)
@@ -34,12 +34,4 @@ pub view StaleCheck(answer: ShownAnswer) {
       }
     </ChallengeOffer>
   </div>
-}
-
-pub fn how_long_if_confirmed(answer: ShownAnswer) -> Text {
-  if answer.is_next_lifespan_cut and answer.version.end_date is some(end) {
-    return "until it ends on {locale.date(end.day)}"
-  }
-
-  "for {answer.version.life.lifespan.doubled().label}"
 }
