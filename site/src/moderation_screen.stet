@@ -3,6 +3,7 @@
 import fields
 import icons { Icon }
 import locale
+import time
 import extra/data_table
 import widgets/relative_time { RelativeTime }
 import ../../src/moderation { EndedAnswer, OpenChallenge, StaleAnswer }
@@ -51,9 +52,7 @@ view ModerationScreen() at "/moderation" in Shell {
         answers={@desk.ended}
         columns={ended_columns}
         default_sort="end_date"
-      >
-        view date(answer) { "{locale.date(answer.end_date)}" }
-      </AnswerTable>
+      />
     }
   </section>
   <section>
@@ -70,9 +69,7 @@ view ModerationScreen() at "/moderation" in Shell {
         answers={@desk.stale}
         columns={stale_columns}
         default_sort="rank"
-      >
-        view date(answer) { "{locale.moment_date(answer.stale_since)}" }
-      </AnswerTable>
+      />
     }
   </section>
 }
@@ -108,20 +105,26 @@ const stale_columns = [
   data_table.column("author", "Answered by"),
 ]
 
+// Everyone reads a day the same, but a moment's date goes by their time zone.
+type ListedDate = day(time.Date) | moment(Moment)
+
 // What a row of either table has. Its id is its question's.
 trait ListedAnswer {
   id(self) -> Text uses nothing
   link_text(self) -> Text uses nothing
+  date(self) -> ListedDate uses nothing
 }
 
 EndedAnswer is ListedAnswer {
   fn id(self) -> Text { @question_id }
   fn link_text(self) -> Text { @title }
+  fn date(self) -> ListedDate { :day(@end_date) }
 }
 
 StaleAnswer is ListedAnswer {
   fn id(self) -> Text { @question_id }
   fn link_text(self) -> Text { @title }
+  fn date(self) -> ListedDate { :moment(@stale_since) }
 }
 
 view AnswerTable<T: ListedAnswer + fields.Fields + Owned + Copy>(
@@ -129,7 +132,6 @@ view AnswerTable<T: ListedAnswer + fields.Fields + Owned + Copy>(
   answers: List<T>,
   columns: [data_table.Column],
   default_sort: Str,
-  date: view(T),
 ) {
   live table = data_table.table(answers, answer => answer.id(), columns, default_sort: default_sort)
 
@@ -137,7 +139,10 @@ view AnswerTable<T: ListedAnswer + fields.Fields + Owned + Copy>(
     view cell(answer, field) {
       match field {
         "title" => <a class="row-link" href="/questions/{answer.id()}">{answer.link_text()}</a>
-        "end_date" | "stale_since" => date(answer)
+        "end_date" | "stale_since" => match answer.date() {
+          :day(day) => "{locale.date(day)}"
+          :moment(moment) => "{locale.moment_date(moment)}"
+        }
         else => "{@table.cell_text(answer, field)}"
       }
     }
