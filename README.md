@@ -19,7 +19,7 @@ You need Stet, and Node 22.15 or later. Start the server from this folder, and l
 
 You'll see "Accepted. It's fresh for 1 month." The answer `45p` is now marked Fresh, and is stamped with a best-before date 30 days away. When that comes, it's marked Stale, and everyone but Bo is offered "Yes, it's still right".
 
-The board is saved in the folder data. To make someone a moderator, go to People in your account menu.
+The board is saved in the folder data. To make someone a moderator, go to People in your account menu. The server also starts with no settings, but then has no moderator.
 
 ## What's proved
 `stet prove` shows that these hold for every input. The proofs are about the server, and go by its clock. They assume that Stet's store and accounts work as documented, and they say nothing of a call that panics. A person here is an account, and one human may have two.

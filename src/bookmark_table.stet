@@ -1,5 +1,6 @@
 // Who has bookmarked what is private. Other modules can't name the table, and these functions give
 // them only a count, or the bookmarks of a User, which nothing but the caller's session can make.
+// Its rows aren't `Private`, since that doesn't hide a row's key, which here is the secret.
 part of state
 
 pub data BookmarkIndexes { reader: store.Index<Text> }
